@@ -1,0 +1,103 @@
+// Reading and writing dates as a catalogue has them.
+import unicode
+import ./span { Span, Year }
+
+// "c. 1520" is taken to mean this many years either way.
+const circa_years = 5
+
+pub fn write_year(year: Int) -> Text {
+  if year > 0 { "{year}" } else { "{1 - year} BC" }
+}
+
+// `read` gives the same span back.
+pub fn write(span: Span) -> Text {
+  if span.from == span.to { return write_year(span.from) }
+  if span.to <= 0 { return "{1 - span.from}–{write_year(span.to)}" }
+  if span.from <= 0 { return "{write_year(span.from)}–AD {span.to}" }
+  "{span.from}–{span.to}"
+}
+
+// Reads a year, a range, a decade or a century: "1520", "c. 1520", "1520–45", "1520s",
+// "16th century" or "447–432 BC".
+pub fn read(typed: Str) -> Span? {
+  text = unicode.trim(typed).lower_ascii().replace("–", "-").replace("—", "-").replace(" to ", "-")
+  (first, second) = text.cut('-')
+  start = try read_term(first)
+  end_text = second else return start.span(start.era else :ad)
+  end = try read_term(end_text)
+
+  // In "447–432 BC" the era at the end covers both years.
+  end_era = end.era else :ad
+  from = try start.span(start.era else end_era)
+  to = try written_in_full(end, start).span(end_era)
+  between(from.from, to.to)
+}
+
+type Era = ad | bc
+type Unit = year | decade | century
+
+// One side of a range.
+data Term { number: Int, unit: Unit, era: Era?, is_circa: Bool }
+
+const era_marks: List<(Str, Era)> = [("bce", :bc), ("bc", :bc), ("ce", :ad), ("ad", :ad)]
+const circa_marks: List<Str> = ["circa", "about", "ca", "c"]
+
+const unit_marks: List<(Str, Unit)> = [
+  ("", :year), ("s", :decade), ("stcentury", :century), ("ndcentury", :century),
+  ("rdcentury", :century), ("thcentury", :century),
+]
+
+fn read_term(text: Str) -> Term? {
+  digits_from = try text.bytes.find_where(byte => byte.is_digit())
+  digits_to = (try text.bytes.find_last_where(byte => byte.is_digit())) + 1
+  number = try text[digits_from..digits_to].parse_digits(10)
+  if not (1 <= number <= 99_999) { return none }
+
+  (before, era_before) = split_era(text[..digits_from])
+  (after, era_after) = split_era(text[digits_to..])
+  is_circa = circa_marks.has(before)
+  if not (is_circa or before.is_empty()) { return none }
+
+  (_, unit) = try unit_marks.first_where(((mark, _)) => mark == after)
+  Term { number, unit, era: if era_after is none { era_before } else { era_after }, is_circa }
+}
+
+// Takes an era off the end of the words beside a number, and drops their spaces and dots.
+fn split_era(words: Str) -> (Text, Era?) {
+  packed = words.replace(" ", "").replace(".", "")
+  for (mark, era) in era_marks {
+    if packed.strip_suffix(mark) is some(rest) { return (rest, era) }
+  }
+
+  (packed, none)
+}
+
+// In "1520–45", the end borrows the start's first digits.
+fn written_in_full(end: Term, start: Term) -> Term {
+  is_short = end.unit != :century and end.number < 100 <= start.number
+  if not is_short or start.era == :bc or end.era == :bc { return end }
+
+  size = if end.number < 10 { 10 } else { 100 }
+  Term { ..end, number: start.number - start.number % size + end.number }
+}
+
+fn Term.span(self, era: Era) -> Span? {
+  if @unit == :decade and @number % 10 != 0 { return none }
+
+  (low, high) = match @unit {
+    :year => (@number, @number)
+    :decade => (@number, @number + 9)
+    :century => (@number * 100 - 99, @number * 100)
+  }
+
+  slack = if @is_circa { circa_years } else { 0 }
+  match era {
+    :ad => between(low - slack, high + slack)
+    :bc => between(1 - high - slack, 1 - low + slack)
+  }
+}
+
+fn between(from: Int, to: Int) -> Span? {
+  if from > to { return none }
+  Span { from: try Year.of(from), to: try Year.of(to) }
+}

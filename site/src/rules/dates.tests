@@ -1,0 +1,37 @@
+fn reread(typed: Str) -> Text { read(typed).map(span => write(span)) else "refused" }
+
+test "years, ranges, decades and centuries are read" {
+  for (typed, meant) in [
+    ("1520", "1520"), (" 1520 - 1545 ", "1520–1545"), ("1520 to 1545", "1520–1545"),
+    ("1520–45", "1520–1545"), ("1503–6", "1503–1506"), ("1503–06", "1503–1506"),
+    ("1520s", "1520–1529"), ("1520s–40s", "1520–1549"), ("c. 1520", "1515–1525"),
+    ("ca 1503-19", "1498–1519"), ("16th century", "1501–1600"), ("1st Century", "1–100"),
+    ("1495–1500", "1495–1500"), ("AD 79", "79"), ("79 C.E.", "79"),
+  ] {
+    expect reread(typed) == meant
+  }
+}
+
+test "years before the era run backward, and there's no year 0" {
+  expect reread("447–432 BC") == "447–432 BC"
+  expect reread("120–80 BCE") == "120–80 BC"
+  expect reread("5th century BC") == "500–401 BC"
+  expect reread("c. 480 B.C.") == "485–475 BC"
+  expect read("1 BC–AD 1") == Span { from: 0, to: 1 }
+  expect reread("0") == "refused"
+}
+
+test "what isn't a date is refused, and not guessed at" {
+  for typed in [
+    "", "soon", "1545–1520", "432–447 BC", "-500", "1520-", "15 20", "15.20", "1523s", "1598–02",
+    "1520-03-04", "10000", "99999999999999999999", "May 1520", "1520?", "é1520",
+  ] {
+    expect (typed, reread(typed)) == (typed, "refused")
+  }
+}
+
+test "a span that's written out reads back the same" (span: Span) {
+  expect read(write(span)) == span
+}
+
+test "any text can be tried" (typed: Text) { _ = read(typed) }
