@@ -1,0 +1,97 @@
+// A card, what she has answered on it, and whether that makes it an anchor.
+import json { Json }
+import ./span { Span }
+
+// A card is an anchor while this many of its latest answers are all right.
+pub const answers_to_anchor = 2
+
+pub const answers_kept = 6
+
+pub type Direction = early | late
+pub Direction is Json
+
+// The card was put at least this many years from where it belongs.
+pub data Miss { direction: Direction, years: u32 }
+pub Miss is Json
+
+pub type Answer =
+  | right
+  | missed(Miss)
+  // The card was an anchor in a row that was quickest to fix by moving the anchor itself.
+  | doubted
+
+pub Answer is Json
+
+pub data Card {
+  key id: Int,
+  title: Text,
+  span: Span,
+  school: Text = "",  // This is empty for a card that belongs to no group.
+  note: Text = "",
+  answers: List<Answer> = [],  // The oldest is first.
+  last_round: Int = 0,
+}
+
+pub Card is Json
+
+pub fn Card.is_anchor(self) -> Bool {
+  claim result
+    == (@answers.size >= 2 and every answer in @answers[@answers.size - 2..] { answer == :right })
+
+  @answers.size >= answers_to_anchor
+    and @answers.last_items(answers_to_anchor).all(answer => answer == :right)
+}
+
+pub fn Card.is_new(self) -> Bool { @answers.is_empty() }
+
+pub fn Card.was_right(self) -> Bool { @answers.last() == some(Answer.right) }
+
+// How the latest answer went wrong, if it did.
+pub fn Card.miss(self) -> Miss? {
+  :missed(miss) = try @answers.last() else return none
+  miss
+}
+
+// How many of the answers that are kept have been right since the last that wasn't.
+pub fn Card.streak(self) -> Int {
+  @answers.size - 1 - (@answers.find_last_where(answer => answer != :right) else -1)
+}
+
+pub fn Card.record(edit self, answer: Answer, round: Int) {
+  claim @answers.last() == some(answer)
+  claim @is_anchor() == (answer == :right and old @was_right())
+  claim self == Card { ..old self, answers: @answers, last_round: round }
+
+  @answers.push(answer)
+  if @answers.size > answers_kept { _ = @answers.remove(0) }
+  @last_round = round
+}
+
+pub table Standing | label: Str {
+  anchor           | "Anchor"
+  learning         | "Right once"
+  early            | "Too early"
+  late             | "Too late"
+  doubted          | "In doubt"
+  new              | "Not yet tried"
+}
+
+pub fn Card.standing(self) -> Standing {
+  claim (result == :anchor) == @is_anchor()
+
+  match @answers.last() else return :new {
+    :right => if @is_anchor() { :anchor } else { :learning }
+    :missed(miss) => if miss.direction == :early { :early } else { :late }
+    :doubted => :doubted
+  }
+}
+
+// Cards that are sorted by their middles are in order, whatever overlaps they have.
+pub fn by_date(cards: [Card]) -> List<Card> {
+  claim is_permutation(result, cards)
+  claim every j in 0..result.size {
+    every i in 0..j { result[i].span.from <= result[j].span.to }
+  }
+
+  cards.sorted_by(card => card.span.middle())
+}

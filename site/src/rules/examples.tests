@@ -1,0 +1,18 @@
+// Cards for the tests to use.
+import ./card { Answer, Card, Direction, Miss }
+import ./span { Span, Year }
+
+// An event, whose id and title are its year.
+pub fn event(year: Year, school: Str = "", answers: List<Answer> = []) -> Card {
+  Card { id: year, title: "{year}", span: Span { from: year, to: year }, school, answers }
+}
+
+pub fn known(year: Year, school: Str = "") -> Card {
+  event(year, school: school, answers: [:right, :right])
+}
+
+pub fn slipped(year: Year, school: Str, direction: Direction, years: u32) -> Card {
+  event(year, school: school, answers: [:missed(Miss { direction, years })])
+}
+
+pub fn ids(cards: [Card]) -> List<Int> { cards.map(card => card.id) }
