@@ -1,0 +1,122 @@
+// Marking a finished row: how many mistakes it has, and what it says about each card.
+import ./card { Answer, Card, Miss }
+import ./order
+import ./round { Piece }
+import ./span { Span }
+
+pub data Mark {
+  piece: Piece,
+  must_move: Bool,
+  // An anchor that stays put wasn't asked, so it has no answer.
+  answer: Answer?,
+  // For a miss, a card that this one is on the wrong side of.
+  passed: Card?,
+}
+
+pub fn spans(row: [Piece]) -> List<Span> { row.map(piece => piece.card.span) }
+
+pub fn mistakes(row: [Piece]) -> Int {
+  claim (result == 0) == order.is_in_order(spans(row))
+  claim any stays: List<Bool> {
+    order.can_stay(spans(row), stays) and order.moves(stays) == result
+  }
+
+  claim every stays: List<Bool> {
+    if order.can_stay(spans(row), stays) { result <= order.moves(stays) }
+  }
+
+  order.moves(staying(row))
+}
+
+// When it's a toss-up which card is at fault, the one that she knows less well is blamed.
+fn staying(row: [Piece]) -> List<Bool> {
+  trust = row.map(piece => if piece.is_pinned { u8(100) } else { u8(min(piece.card.streak(), 9)) })
+  order.choose_staying(spans(row), trust)
+}
+
+pub fn mark_row(row: [Piece]) -> List<Mark> {
+  claim result.size == row.size and every i, mark in result { mark.piece == row[i] }
+  claim result.count(mark => mark.must_move) == mistakes(row)
+
+  // In a row that's in order, every card that she placed is right, and no anchor is touched.
+  claim if order.is_in_order(spans(row)) {
+    every mark in result {
+      mark.answer == if mark.piece.is_pinned { none } else { some(Answer.right) }
+    }
+  }
+
+  // A card never gets credit if it has to move, or if it's on the wrong side of an anchor.
+  claim every i, mark in result {
+    if mark.answer == some(Answer.right) {
+      not mark.must_move
+        and every j, other in row { not (other.is_pinned and are_crossed(row, i, j)) }
+    }
+  }
+
+  // "Too early by 30 years" means that she put it before a card that ended 30 years before it
+  // began.
+  claim every i, mark in result {
+    if mark.answer is some(:missed(miss)) {
+      any j, other in row {
+        if miss.direction == :early {
+          i < j and miss.years == row[i].card.span.from - other.card.span.to > 0
+        } else {
+          j < i and miss.years == other.card.span.from - row[i].card.span.to > 0
+        }
+      }
+    }
+  }
+
+  stays = staying(row)
+  List.filled_by(row.size, at => mark_card(row, stays, at))
+}
+
+// Whether the cards at these two places are the wrong way round.
+pub fn are_crossed(row: [Piece], i: Int, j: Int) -> Bool {
+  row[max(i, j)].card.span.is_before(row[min(i, j)].card.span)
+}
+
+// Three cards that are all dropped before one anchor are a single mistake, since moving the anchor
+// would fix them. They're still three misses, or a school that has slid as one would go unseen.
+fn mark_card(row: [Piece], stays: [Bool], at: Int) -> Mark {
+  require stays.size == row.size and 0 <= at < row.size
+
+  piece = row[at]
+  must_move = not stays[at]
+  if not piece.is_pinned and worst_crossing(row, stays, at) is some(other) {
+    miss = miss_between(piece.card.span, row[other].card.span)
+    return Mark { piece, must_move, answer: Answer.missed(miss), passed: row[other].card }
+  }
+
+  answer: Answer? = if must_move { :doubted } else if piece.is_pinned { none } else { :right }
+  Mark { piece, must_move, answer, passed: none }
+}
+
+// Of the anchors and the cards that stay, finds the farthest that this card is on the wrong side
+// of. Anchors come first, since they're the better evidence of where she thinks it goes.
+fn worst_crossing(row: [Piece], stays: [Bool], at: Int) -> Int? {
+  require stays.size == row.size and 0 <= at < row.size
+
+  crossed = List
+    .filled_by(row.size, i => i)
+    .filter(i => (row[i].is_pinned or stays[i]) and are_crossed(row, at, i))
+  crossed.max_by(i => (row[i].is_pinned, row[i].card.span.distance_to(row[at].card.span)))
+}
+
+// A card that was wrongly put before an older one is remembered too early.
+fn miss_between(placed: Span, passed: Span) -> Miss {
+  direction = if passed.is_before(placed) { card.Direction.early } else { :late }
+  Miss { direction, years: u32(placed.distance_to(passed)) }
+}
+
+// The row once each card that must move has been moved.
+pub fn mended(marks: [Mark]) -> List<Mark> {
+  var row = marks.filter(mark => not mark.must_move)
+  for mark in marks {
+    if mark.must_move {
+      row.insert(order.place_for(row.map(it => it.piece.card.span), mark.piece.card.span), mark)
+    }
+  }
+
+  row
+}

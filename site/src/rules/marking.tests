@@ -1,0 +1,58 @@
+import ./card { Direction }
+import ./examples { event, known }
+import ./span { Year }
+
+fn pinned(year: Year) -> Piece { Piece { card: known(year), is_pinned: true } }
+
+fn placed(year: Year) -> Piece { Piece { card: event(year), is_pinned: false } }
+
+fn missed(direction: Direction, years: u32) -> Answer? { Answer.missed(Miss { direction, years }) }
+
+fn answers(row: [Piece]) -> List<Answer?> { mark_row(row).map(mark => mark.answer) }
+
+test "a stray card is measured against the farthest anchor that it passed" {
+  row = [placed(1650), pinned(1500), placed(1550), pinned(1600), pinned(1700)]
+  expect mistakes(row) == 1
+  expect answers(row) == [missed(:early, 150), none, Answer.right, none, none]
+  expect mark_row(row)[0].passed?.id == 1500
+}
+
+test "a card that's swapped with an anchor takes the blame" {
+  expect answers([pinned(1600), placed(1580)]) == [none, missed(:late, 20)]
+}
+
+test "a school on the wrong side of one anchor is one mistake, and a miss for each of its cards" {
+  row = [pinned(1400), placed(1510), placed(1520), placed(1540), pinned(1500)]
+  expect mistakes(row) == 1
+  expect answers(row)
+    == [none, missed(:early, 10), missed(:early, 20), missed(:early, 40), Answer.doubted]
+}
+
+test "with no anchors, a card is measured against those that stay" {
+  expect answers([placed(1600), placed(1700), placed(1500)])
+    == [Answer.right, Answer.right, missed(:late, 200)]
+}
+
+// The years are few, so that ties and overlaps are common.
+type Small = Int where 0 <= it <= 12
+
+test "mending a row orders it, and only moves the cards that it said" (
+  drawn: List<(Small, Small, Bool)>,
+) {
+  var row = List<Piece>()
+  for id, (from, length, is_pinned) in drawn.first_items(9) {
+    row.push(Piece {
+      card: Card { id, title: "", span: Span { from, to: from + length / 4 } },
+      is_pinned,
+    })
+  }
+
+  marks = mark_row(row)
+  fixed = mended(marks)
+  expect fixed.sorted_by(mark => mark.piece.card.id) == marks
+  expect mistakes(fixed.map(mark => mark.piece)) == 0
+  expect fixed.filter(mark => not mark.must_move) == marks.filter(mark => not mark.must_move)
+
+  // A card that she placed and that must move always has a direction to report.
+  expect marks.all(mark => mark.piece.is_pinned or mark.answer != Answer.doubted)
+}
