@@ -1,0 +1,53 @@
+import ./examples { event, ids, known, slipped }
+
+// Each letter is a card: e for too early, l for too late, r for right and n for new.
+fn school_of(letters: Str, name: Str = "Fog") -> School {
+  var cards = List<Card>()
+  for i, letter in letters.bytes {
+    year = 1500 + i
+    cards.push(match letter {
+      'e' => slipped(year, name, :early, u32(10 * (i + 1)))
+      'l' => slipped(year, name, :late, u32(10 * (i + 1)))
+      'r' => known(year, school: name)
+      else => event(year, school: name)
+    })
+  }
+
+  School { name, cards }
+}
+
+test "most of a school going one way is a shift, by the median of its misses" {
+  expect school_of("eeerrn").shift() == Shift { direction: :early, years: 20 }
+  expect school_of("rllll").shift() == Shift { direction: :late, years: 30 }
+  expect school_of("eeel").shift()?.direction == Direction.early
+  expect school_of("ee").shift()?.direction == Direction.early
+}
+
+test "too few cards, half a school and misses both ways aren't shifts" {
+  for letters in ["", "e", "er", "een", "eennnn", "eeerrr", "eeell"] {
+    expect (letters, school_of(letters).shift()) == (letters, none)
+  }
+}
+
+test "cards that have no school can't shift together" {
+  loose = school_of("eeee", name: "")
+  expect loose.shift() is none and loose.cause(:early) == :stray
+}
+
+test "a card is a stray once its schoolmates have been seen to be in place" {
+  expect school_of("ennn").cause(:early) == :unclear
+  expect school_of("ernn").cause(:early) == :unclear
+  expect school_of("errn").cause(:early) == :stray
+  expect school_of("eerr").cause(:early) == :unclear
+  expect school_of("e").cause(:early) == :stray
+}
+
+test "each miss in a deck is put down to one cause" {
+  others = [slipped(1700, "Tin", :late, 5), known(1701, school: "Tin"), known(1702, school: "Tin")]
+  cards =
+    others + school_of("eeel").cards + [slipped(1600, "Wax", :late, 5), event(1601, school: "Wax")]
+  expect shifted_schools(cards).map(school => school.name) == ["Fog"]
+  expect ids(missed_as(cards, :with_school)) == [1500, 1501, 1502]
+  expect ids(missed_as(cards, :stray)) == [1503, 1700]
+  expect ids(missed_as(cards, :unclear)) == [1600]
+}
