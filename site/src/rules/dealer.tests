@@ -1,0 +1,59 @@
+import ./examples { event, ids, known, slipped }
+
+// Fifty cards, ten years apart.
+fn decades(make: fn(Int) -> Card) -> List<Card> { List.filled_by(50, i => make(1400 + 10 * i)) }
+
+fn dealt(cards: [Card], at_level: Level, seed: Int) -> Round {
+  var rng = random.new(seed)
+  drill(cards, at_level, 5, edit rng)
+}
+
+fn years_covered(round: Round) -> Int {
+  years = ids(round.cards()).sorted()
+  years[years.size - 1] - years[0]
+}
+
+test "a new deck deals four cards, and no anchors" {
+  round = dealt(decades(year => event(year)), 1, 7)
+  expect round.row.is_empty() and round.hand.size == 4
+}
+
+test "the row closes in at every level, until its cards are next to each other" {
+  cards = decades(year => known(year))
+  covered = List.filled_by(8, step => years_covered(dealt(cards, step + 1, step)))
+  expect covered.first_items(1).all(years => years >= 450)
+  for step in 1..8 { expect covered[step] < covered[step - 1] }
+  expect covered[7] == 70
+}
+
+test "a missed card comes back, among anchors" (seed: u8) {
+  cards = decades(year => if year == 1620 { slipped(year, "", :late, 9) } else { known(year) })
+  round = dealt(cards, 8, seed)
+  expect ids(round.hand).has(1620) and round.anchors().size == 4
+}
+
+test "no new cards come until the first four have settled" (seed: u8) {
+  tried = [1400, 1500, 1510, 1890]
+  cards = decades(year => event(year, answers: if tried.has(year) { [:right] } else { [] }))
+  expect ids(dealt(cards, 1, seed).hand).sorted() == tried
+}
+
+test "of two anchors that are as near, the better known is chosen" {
+  veteran = event(1520, answers: [:right, :right, :right])
+  expect best_anchor([known(1500), event(1510), veteran], [], 1) == 2
+}
+
+type Year = Int where 1500 <= it <= 1520
+
+test "any deck gives a card to ask, and no card twice" (
+  drawn: List<(Year, List<card.Answer>)>,
+  at_level: Level,
+  seed: u8,
+) {
+  var cards: List<Card> = [event(1510), known(1511)]
+  for id, (year, answers) in drawn { cards.push(Card { ..event(year, answers: answers), id }) }
+
+  round = dealt(cards, at_level, seed)
+  expect round.hand.size >= 1 and round.cards().size >= 2
+  expect Set.of(ids(round.cards())).size == round.cards().size
+}
