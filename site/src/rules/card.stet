@@ -10,8 +10,9 @@ pub const answers_kept = 6
 pub type Direction = early | late
 pub Direction is Json
 
-// The card was put at least this many years from where it belongs.
-pub data Miss { direction: Direction, years: u32 }
+// The card was put on the wrong side of the one whose id is `passed`, and so at least this many
+// years from where it belongs.
+pub data Miss { direction: Direction, years: u32, passed: Int }
 pub Miss is Json
 
 pub type Answer =

@@ -2,7 +2,7 @@ import ./examples { event, known }
 
 test "two right answers make an anchor, and one wrong one undoes it" {
   var card = event(1500), standings = [card.standing()].list()
-  late = Answer.missed(Miss { direction: :late, years: 10 })
+  late = Answer.missed(Miss { direction: :late, years: 10, passed: 1510 })
   for answer in [Answer.right, :right, late, :right, :right, :doubted] {
     card.record(answer, 1)
     standings.push(card.standing())

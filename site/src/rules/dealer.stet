@@ -16,31 +16,40 @@ pub fn drill(cards: [Card], at_level: Level, round_number: Int, edit rng: Rng) -
   timeline = by_date(cards)
   due = urgencies(timeline, round_number)
   focus = most_urgent(due, edit rng)
-  targets = targets_around(focus, level.reach(at_level, cards.size), cards.size, edit rng)
+  reach = level.reach(at_level, cards.size)
+  targets = targets_around(focus, reach, cards.size, edit rng)
 
-  var taken: List<Int> = [focus], anchors = List<Card>()
-  for target in targets.first_items(min(most_anchors, cards.size / 2)) {
-    invariant every anchor in anchors { cards.has(anchor) }
+  // A small deck keeps up to half of its cards back to be anchors.
+  kept_back = min(cards.size / 2, cards.count(card => card.is_anchor()))
+  var asked: List<Int> = [focus]
+  for target in targets.first_items(min(hand_size, cards.size - kept_back) - 1) {
+    free = free_places(timeline, asked)
+    asked.push(free.min_by(at => cost(due[at], (at - target).abs(), reach)) else break)
+  }
 
+  rng.shuffle(edit asked)
+  Round(:drill, neighbors(timeline, asked, targets.reversed()), asked.map(at => timeline[at]))
+}
+
+// Picks the anchors. A card that was missed meets the anchor that it passed again, since getting it
+// right among easier neighbors would say nothing about that mistake.
+fn neighbors(timeline: [Card], asked: [Int], targets: [Int]) -> List<Card> {
+  claim every anchor in result { timeline.has(anchor) and anchor.is_anchor() }
+
+  rematches =
+    asked.filter_map(at => timeline.find_where(other => timeline[at].miss()?.passed == other.id))
+  var taken = asked.list(), anchors = List<Card>()
+  for target in (Set.of(rematches).keys() + targets).first_items(most_anchors) {
     at = best_anchor(timeline, taken, target) else break
     taken.push(at)
     anchors.push(timeline[at])
   }
 
-  var hand: List<Card> = [timeline[focus]]
-  stride = max(1, level.reach(at_level, cards.size) / places)
-  for target in targets.last_items(hand_size - 1) {
-    at = free_places(timeline, taken).min_by(at => cost(due[at], (at - target).abs(), stride))
-      else break
-    taken.push(at)
-    hand.push(timeline[at])
-  }
-
-  rng.shuffle(edit hand)
-  Round(:drill, anchors, hand)
+  anchors
 }
 
-// How much each card needs asking. New cards wait while too many others are still unsettled.
+// How much each card needs asking. New cards wait while too many others are still unsettled, but
+// otherwise come before the routine review of any anchor.
 fn urgencies(timeline: [Card], round_number: Int) -> List<Int> {
   unsettled = timeline.count(card => not card.is_new() and not card.is_anchor())
   has_room = unsettled < hand_size + min(timeline.count(card => card.is_anchor()), 6)
@@ -48,11 +57,18 @@ fn urgencies(timeline: [Card], round_number: Int) -> List<Int> {
     waited = (round_number - card.last_round).clamp(1, 100)
     match card.standing() {
       :new => if has_room { 24 } else { 0 }
-      :anchor => waited * 3 / card.streak()
+      :anchor if is_contested(card, timeline) => 30
+      :anchor => min(waited * 3 / card.streak(), 20)
       :learning => waited * 10
       :early | :late | :doubted => waited * 15
     }
   })
+}
+
+// Whether a card has been put on the wrong side of this anchor since it was last asked. The fault
+// may be with either, so the anchor gets a hearing too.
+fn is_contested(anchor: Card, timeline: [Card]) -> Bool {
+  timeline.any(card => card.miss()?.passed == anchor.id and card.last_round > anchor.last_round)
 }
 
 fn most_urgent(due: [Int], edit rng: Rng) -> Int {
@@ -74,16 +90,17 @@ fn free_places(timeline: [Card], taken: [Int]) -> List<Int> {
   List.filled_by(timeline.size, at => at).filter(at => not taken.has(at))
 }
 
-// The anchor nearest the target, where a long streak makes up for being a card or two farther.
+// The anchor at the target or else near it, where a long streak makes up for being a card or two
+// farther.
 fn best_anchor(timeline: [Card], taken: [Int], target: Int) -> Int? {
   claim if result is some(at) { 0 <= at < timeline.size and timeline[at].is_anchor() }
 
   anchors = free_places(timeline, taken).filter(at => timeline[at].is_anchor())
-  anchors.min_by(at => 2 * (at - target).abs() - timeline[at].streak())
+  anchors.min_by(at => (at != target, 2 * (at - target).abs() - timeline[at].streak()))
 }
 
 // Weighs how far a card is from its place against how much it needs asking. One that needn't be
 // asked at all is the last resort.
-fn cost(urgency: Int, distance: Int, stride: Int) -> (Bool, Int) {
-  (urgency == 0, 12 * distance / stride - min(urgency, 30))
+fn cost(urgency: Int, distance: Int, reach: Int) -> (Bool, Int) {
+  (urgency == 0, 12 * distance / max(1, reach / places) - min(urgency, 30))
 }

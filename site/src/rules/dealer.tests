@@ -57,3 +57,15 @@ test "any deck gives a card to ask, and no card twice" (
   expect round.hand.size >= 1 and round.cards().size >= 2
   expect Set.of(ids(round.cards())).size == round.cards().size
 }
+
+test "an anchor that a card has been missed against is asked next" {
+  missed = Card { ..slipped(1620, "", :late, 10, passed: 1630), last_round: 4 }
+  cards = decades(year => if year == 1620 { missed } else { known(year) })
+  expect ids(dealt(cards, 8, 1).hand).has(1630)
+}
+
+test "a missed card meets the anchor that it passed again, however far off that is" (seed: u8) {
+  missed = slipped(1620, "", :late, 200, passed: 1820)
+  cards = decades(year => if year == 1620 { missed } else { known(year) })
+  expect ids(dealt(cards, 8, seed).anchors()).has(1820)
+}

@@ -67,6 +67,16 @@ pub fn School.shift(self) -> Shift? {
   Shift { direction, years: years[(years.size - 1) / 2] }
 }
 
+// A row only shows order, so one school that's too early looks just like the one before it being
+// too late. If most of a shift's misses were against one other school, this names it.
+pub fn School.rival(self, cards: [Card]) -> Text? {
+  shift = try @shift()
+  misses = @cards.filter_map(card => card.miss()).filter(miss => miss.direction == shift.direction)
+  names = misses.filter_map(miss => cards.first_where(card => card.id == miss.passed)?.school)
+  others = names.filter(name => name != @name)
+  others.first_where(name => name != "" and 2 * others.count(other => other == name) > others.size)
+}
+
 // What lies behind a card's miss.
 pub type Cause =
   | with_school  // It has moved with its school.

@@ -51,3 +51,11 @@ test "each miss in a deck is put down to one cause" {
   expect ids(missed_as(cards, :stray)) == [1503, 1700]
   expect ids(missed_as(cards, :unclear)) == [1600]
 }
+
+test "a shift that was mostly seen against one other school names that school" {
+  others = [known(1400, school: "Tin"), known(1410, school: "Tin"), known(1420)]
+  for (passed, rival) in [([1400, 1410, 1420], some("Tin")), ([1400, 1420, 1420], none)] {
+    cards = passed.map(id => slipped(id + 50, "Fog", :early, 50, passed: id))
+    expect School { name: "Fog", cards }.rival(others + cards) == rival
+  }
+}

@@ -11,8 +11,8 @@ pub fn known(year: Year, school: Str = "") -> Card {
   event(year, school: school, answers: [:right, :right])
 }
 
-pub fn slipped(year: Year, school: Str, direction: Direction, years: u32) -> Card {
-  event(year, school: school, answers: [:missed(Miss { direction, years })])
+pub fn slipped(year: Year, school: Str, direction: Direction, years: u32, passed: Int = 0) -> Card {
+  event(year, school: school, answers: [:missed(Miss { direction, years, passed })])
 }
 
 pub fn ids(cards: [Card]) -> List<Int> { cards.map(card => card.id) }

@@ -84,7 +84,7 @@ fn mark_card(row: [Piece], stays: [Bool], at: Int) -> Mark {
   piece = row[at]
   must_move = not stays[at]
   if not piece.is_pinned and worst_crossing(row, stays, at) is some(other) {
-    miss = miss_between(piece.card.span, row[other].card.span)
+    miss = miss_between(piece.card, row[other].card)
     return Mark { piece, must_move, answer: Answer.missed(miss), passed: row[other].card }
   }
 
@@ -104,9 +104,9 @@ fn worst_crossing(row: [Piece], stays: [Bool], at: Int) -> Int? {
 }
 
 // A card that was wrongly put before an older one is remembered too early.
-fn miss_between(placed: Span, passed: Span) -> Miss {
-  direction = if passed.is_before(placed) { card.Direction.early } else { :late }
-  Miss { direction, years: u32(placed.distance_to(passed)) }
+fn miss_between(placed: Card, passed: Card) -> Miss {
+  direction = if passed.span.is_before(placed.span) { card.Direction.early } else { :late }
+  Miss { direction, years: u32(placed.span.distance_to(passed.span)), passed: passed.id }
 }
 
 // The row once each card that must move has been moved.

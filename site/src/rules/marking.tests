@@ -6,31 +6,38 @@ fn pinned(year: Year) -> Piece { Piece { card: known(year), is_pinned: true } }
 
 fn placed(year: Year) -> Piece { Piece { card: event(year), is_pinned: false } }
 
-fn missed(direction: Direction, years: u32) -> Answer? { Answer.missed(Miss { direction, years }) }
+fn missed(direction: Direction, years: u32, passed: Int) -> Answer? {
+  Answer.missed(Miss { direction, years, passed })
+}
 
 fn answers(row: [Piece]) -> List<Answer?> { mark_row(row).map(mark => mark.answer) }
 
 test "a stray card is measured against the farthest anchor that it passed" {
   row = [placed(1650), pinned(1500), placed(1550), pinned(1600), pinned(1700)]
   expect mistakes(row) == 1
-  expect answers(row) == [missed(:early, 150), none, Answer.right, none, none]
+  expect answers(row) == [missed(:early, 150, 1500), none, Answer.right, none, none]
   expect mark_row(row)[0].passed?.id == 1500
 }
 
 test "a card that's swapped with an anchor takes the blame" {
-  expect answers([pinned(1600), placed(1580)]) == [none, missed(:late, 20)]
+  expect answers([pinned(1600), placed(1580)]) == [none, missed(:late, 20, 1600)]
 }
 
 test "a school on the wrong side of one anchor is one mistake, and a miss for each of its cards" {
   row = [pinned(1400), placed(1510), placed(1520), placed(1540), pinned(1500)]
   expect mistakes(row) == 1
-  expect answers(row)
-    == [none, missed(:early, 10), missed(:early, 20), missed(:early, 40), Answer.doubted]
+  expect answers(row) == [
+    none,
+    missed(:early, 10, 1500),
+    missed(:early, 20, 1500),
+    missed(:early, 40, 1500),
+    Answer.doubted,
+  ]
 }
 
 test "with no anchors, a card is measured against those that stay" {
   expect answers([placed(1600), placed(1700), placed(1500)])
-    == [Answer.right, Answer.right, missed(:late, 200)]
+    == [Answer.right, Answer.right, missed(:late, 200, 1700)]
 }
 
 // The years are few, so that ties and overlaps are common.

@@ -1,0 +1,137 @@
+// A deck: its cards, her progress with them, and the round that's under way.
+import json { Json }
+import random
+import ./card { Card }
+import ./dealer
+import ./level { Level }
+import ./marking
+import ./round { Piece, Round }
+import ./school_rounds
+
+const outcomes_kept = 40
+
+pub type Stage =
+  | idle
+  | studying(Round)  // Some of the round's dates are shown before it starts.
+  | placing(Round)
+  | marked(Round)  // Its cards are as they were before the answers were recorded.
+
+pub Stage is Json
+
+// How a row of the ordinary drill went. `gap` is the typical number of years between neighbors.
+pub data Outcome { round: Int, mistakes: Int, gap: Int }
+pub Outcome is Json
+
+pub type Deck {
+  pub readonly cards: List<Card> = [],
+  // Nobody can know an invented date, so those cards are shown before they're first asked.
+  pub readonly is_invented: Bool = false,
+  pub readonly level: Level = 1,
+  pub readonly rounds: Int = 0,
+  pub readonly outcomes: List<Outcome> = [],
+  pub readonly stage: Stage = :idle,
+  next_id: Int = 1,
+}
+  // Every anchor in an unfinished round is one of the deck's cards just as it is now, and that
+  // card's recent answers are right.
+  claim match @stage {
+    :studying(round) | :placing(round) => has_current_anchors(round, @cards)
+    :idle | :marked(_) => true
+  }
+
+pub Deck is Json
+
+fn has_current_anchors(round: Round, cards: [Card]) -> Bool {
+  round.anchors().all(anchor => cards.has(anchor) and anchor.is_anchor())
+}
+
+pub fn Deck.new(cards: List<Card> = [], is_invented: Bool = false) -> Deck {
+  Deck { cards, is_invented, next_id: (cards.map(card => card.id).max() else 0) + 1 }
+}
+
+pub fn Deck.can_deal(self) -> Bool { @cards.size >= 2 }
+
+// Starts the next round, unless one is already under way.
+pub fn Deck.deal(edit self, seed: Int) {
+  claim @cards == old @cards
+
+  if not @can_deal() or @stage is :studying(_) | :placing(_) { return }
+
+  var rng = random.new(seed)
+  probe = if @stage is :marked(last) { school_rounds.probe(@cards, last, edit rng) } else { none }
+  round = probe else dealer.drill(@cards, @level, @rounds + 1, edit rng)
+  has_strangers = @is_invented and round.hand.any(card => card.is_new())
+  @stage = if has_strangers { :studying(round) } else { :placing(round) }
+}
+
+// Starts the lesson for a school that has shifted, in place of any round that's under way.
+pub fn Deck.rebuild(edit self, school: Str, seed: Int) {
+  claim @cards == old @cards
+
+  if not school_rounds.can_rebuild(@cards, school) { return }
+
+  var rng = random.new(seed)
+  @stage = :studying(school_rounds.rebuild(@cards, school, edit rng))
+}
+
+pub fn Deck.hide_dates(edit self) {
+  if @stage is :studying(round) { @stage = :placing(round) }
+}
+
+pub fn Deck.place(edit self, id: Int, at: Size) {
+  if edit @stage is :placing(round) { round.place(id, at) }
+}
+
+pub fn Deck.hold(edit self, id: Int, at: Size) {
+  if edit @stage is :placing(round) { round.hold(id, at) }
+}
+
+// Marks the row and records its answers, once every card has been placed.
+pub fn Deck.check(edit self) {
+  // A row is never counted twice, or before it's finished.
+  spec is_finished = old @stage is :placing(open) and open.hand.is_empty()
+  claim if is_finished {
+    @stage is :marked(_) and @rounds == old @rounds + 1
+  } else {
+    self == old self
+  }
+
+  :placing(round) = copy @stage else return
+  if not round.hand.is_empty() { return }
+
+  @stage = :marked(round)
+  @rounds += 1
+  record_answers(edit @cards, round.row, @rounds)
+
+  // Other rounds don't follow the level, so they say nothing about it.
+  if round.purpose == :drill and not round.anchors().is_empty() {
+    mistakes = marking.mistakes(round.row)
+    @level = level.after_row(@level, mistakes)
+    @outcomes.push(Outcome { round: @rounds, mistakes, gap: typical_gap(round.cards()) })
+    if @outcomes.size > outcomes_kept { _ = @outcomes.remove(0) }
+  }
+}
+
+fn record_answers(edit cards: List<Card>, row: [Piece], round_number: Int) {
+  marks = marking.mark_row(row)
+  for edit card in cards {
+    if marks.first_where(mark => mark.piece.card.id == card.id)?.answer is some(answer) {
+      card.record(answer, round_number)
+    }
+  }
+}
+
+// The median of the years from each card's middle to the next one's.
+pub fn typical_gap(cards: [Card]) -> Int {
+  if cards.size < 2 { return 0 }
+
+  middles = cards.map(card => card.span.middle()).sorted()
+  gaps = List.filled_by(middles.size - 1, i => middles[i + 1] - middles[i]).sorted()
+  gaps[gaps.size / 2]
+}
+
+// Forgets every answer, and keeps the cards.
+pub fn Deck.start_over(edit self) {
+  cards = @cards.map(card => Card { ..card, answers: [], last_round: 0 })
+  self = Deck { cards, is_invented: @is_invented, next_id: @next_id }
+}

@@ -1,0 +1,101 @@
+import ./examples { event, ids, known, slipped }
+import ./invented
+import ./trainee
+
+fn outsiders() -> List<Card> {
+  [known(1300), known(1400), known(1480), known(1490), known(1495), known(1525), known(1900)]
+}
+
+fn shifted_fog() -> List<Card> {
+  missed = [1510, 1520, 1530].map(year => slipped(year, "Fog", :early, 30))
+  missed + [known(1505, school: "Fog"), event(1540, school: "Fog")]
+}
+
+test "a school is rebuilt between the outside anchors on either side of it" {
+  var rng = random.new(1)
+  round = rebuild(outsiders() + shifted_fog(), "Fog", edit rng)
+  expect ids(round.anchors()) == [1490, 1495, 1525, 1900]
+  expect ids(round.hand).sorted() == [1510, 1520, 1530, 1540]
+  expect nearest_anchor(round, event(1540))?.id == 1525
+}
+
+test "a rebuild needs a shift, and a date that she knows" {
+  expect can_rebuild(shifted_fog(), "Fog")
+  expect not can_rebuild(shifted_fog().first_items(3), "Fog")
+  expect not can_rebuild(outsiders() + shifted_fog().last_items(3), "Fog")
+}
+
+test "a miss is followed by its schoolmates, and a probe never by another" {
+  mates = [known(1510, school: "Fog"), known(1520, school: "Fog")]
+  cards = outsiders() + mates + [slipped(1530, "Fog", :early, 130)]
+  var rng = random.new(1), finished = Round(:drill, [known(1400)], [event(1530, school: "Fog")])
+  finished.place(1530, 0)
+
+  var next = probe(cards, finished, edit rng) else panic("there's a probe")
+  expect next.purpose == :probe("Fog") and ids(next.hand).sorted() == [1510, 1520]
+  next.place(1510, 0)
+  expect probe(cards, next, edit rng) is none
+
+  finished.place(1530, 1)
+  expect probe(cards, finished, edit rng) is none
+}
+
+// Plays Orrevane until a school is reported. It gives the school and which way it's out, and then
+// the other reading of the same rows, if the page would offer one.
+fn first_finding(seed: Int, error: fn(Card) -> Int) -> List<Text> {
+  var deck = invented.orrevane()
+  for round in 0..50 {
+    deck.deal(100 * seed + round)
+    trainee.play_round(edit deck, card => card.span.middle() + error(card))
+    school = diagnosis.shifted_schools(deck.cards).first() else continue
+    (way, other_way) = if school.slipped(:early) > school.slipped(:late) {
+      ("early", "late")
+    } else {
+      ("late", "early")
+    }
+
+    var readings: List<Text> = ["{school.name} {way}"]
+    if school.rival(deck.cards) is some(rival) { readings.push("{rival} {other_way}") }
+    return readings
+  }
+
+  []
+}
+
+// In a few runs the fault only ever shows on two cards of each school, which isn't enough to call.
+test "a school that's 70 years out is nearly always found, and is always among the readings" {
+  set_time_limit(120s)
+
+  var found = 0
+  for (name, years, truth) in [
+    ("Harbor School", -70, "Harbor School early"),
+    ("Harbor School", 70, "Harbor School late"),
+    ("Salt Painters", 70, "Salt Painters late"),
+    ("Fog Painters", -70, "Fog Painters early"),
+  ] {
+    for seed in 0..15 {
+      readings = first_finding(seed, card => if card.school == name { years } else { 0 })
+      expect readings.is_empty() or readings.has(truth)
+      found += Int(not readings.is_empty())
+    }
+  }
+
+  expect found >= 54
+}
+
+test "one card that she has wrong never gets a school blamed" {
+  for seed in 0..10 {
+    found = first_finding(seed, card => if card.title == "Fleet Becalmed" { -120 } else { 0 })
+    expect found.is_empty()
+  }
+}
+
+test "the sample trainee has both her faults found, and a clean rebuild clears the shift" {
+  var deck = trainee.sample()
+  expect diagnosis.shifted_schools(deck.cards).map(school => school.name) == ["Harbor School"]
+  expect diagnosis.missed_as(deck.cards, :stray).map(card => card.title) == ["Hill, Possibly"]
+
+  deck.rebuild("Harbor School", 1)
+  trainee.play_round(edit deck, card => card.span.middle())
+  expect diagnosis.shifted_schools(deck.cards).is_empty()
+}
