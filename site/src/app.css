@@ -1,0 +1,12 @@
+.brand { font: 600 1.2rem var(--font-heading) }
+.brand :global(svg) { color: #f0cd78; background: #1f3d38 }
+
+main {
+  display: flex;
+  flex-direction: column;
+  gap: 1.1rem;
+  width: 100%;
+  max-width: 1320px;
+  margin-inline: auto;
+  padding: 1.25rem clamp(0.75rem, 2.5vw, 2rem) 2.5rem;
+}

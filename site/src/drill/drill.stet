@@ -1,0 +1,11 @@
+// The drill's screen, which follows the stage that the deck is at.
+import ../library
+import ./study { Study }
+import ./welcome { Welcome }
+
+pub view Drill() {
+  match library.deck.stage {
+    :studying(round) => <Study round={round}/>
+    else => <Welcome/>
+  }
+}

@@ -1,0 +1,50 @@
+// The first screen of a deck, and the one between rounds if there's no marked row to show.
+import icons { Icon }
+import ../library
+import ../parts/face { Face }
+
+pub view Welcome() {
+  <header class="hero">
+    <h1>"Know at once when a date is out of place."</h1>
+    <p>
+      "Drop each card among others whose dates are hidden. The drill tells one stray card from a "
+      "whole school remembered too early, and rebuilds that school around dates you know."
+    </p>
+    <div class="row">
+      <button class="primary" on.click={library.deal()}>"Try an invented art history"</button>
+    </div>
+  </header>
+  <Sampler/>
+  <ul class="steps">
+    <li>
+      <h2><Icon name={icons.anchor}/>"Earn anchors"</h2>
+      "Place a card right twice running, and it's pinned up as a neighbor for the others. Miss it "
+      "once, and it has to earn that again."
+    </li>
+    <li>
+      <h2><Icon name={icons.fold_horizontal}/>"Close the gaps"</h2>
+      "Each clean row brings the neighbors nearer. Cards whose dates overlap are right in either "
+      "order, and only the fewest that must move count as mistakes."
+    </li>
+    <li>
+      <h2><Icon name={icons.hammer}/>"Rebuild what has slid"</h2>
+      "When most of a school goes wrong in the same direction, you're told which way and how far, "
+      "and you hang it again on your anchors."
+    </li>
+  </ul>
+}
+
+// A picture of a row in play, made of the first card of several schools.
+view Sampler() {
+  live cards = library.school_names.first_items(7).filter_map(name => {
+    library.deck.cards.first_where(card => card.school == name)
+  })
+
+  <div class="wall sampler" aria-hidden="true">
+    <div class="hang">
+      for i, card in @cards {
+        <div class="sample" class.lifted={i == 3}><Face card={card} is_anchor={i % 2 == 0}/></div>
+      }
+    </div>
+  </div>
+}

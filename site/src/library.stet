@@ -1,0 +1,33 @@
+// The decks, which are saved in the browser, and everything that she can do to the one that's open.
+import json { Json }
+import storage
+import ./rules/deck { Deck }
+import ./rules/invented
+
+pub table Shelf | label: Str {
+  invented      | "Orrevane, invented"
+}
+
+Shelf is Json
+
+const untouched_orrevane = invented.orrevane()
+
+live chosen = storage.slot("anchors.shelf", Shelf.invented)
+live invented_deck = storage.slot("anchors.invented", untouched_orrevane)
+
+pub live shelf = @chosen.value
+pub live deck = @invented_deck.value
+
+// The schools in the order that they were entered, which decides each one's color and pictures.
+pub live school_names = Set.of(@deck.cards.map(card => card.school)).keys().filter(name => name != "")
+
+fn change(make_change: pure fn(edit Deck)) { @invented_deck.change(make_change) }
+
+fn new_seed() -> Int { Random.below(1_000_000_000) }
+
+pub fn deal() {
+  seed = new_seed()
+  change(it => it.deal(seed))
+}
+
+pub fn hide_dates() { change(it => it.hide_dates()) }
