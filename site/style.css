@@ -4,6 +4,7 @@
 
 :root {
   --font-heading: "Iowan Old Style", "Palatino Linotype", Palatino, Georgia, "Liberation Serif", serif;
+  --nav-height: 0px;
   --font-size: 15px;
   --background: light-dark(#f8f4ec, #171614);
   --brass: light-dark(#8a6210, #e0b455);

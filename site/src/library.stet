@@ -19,7 +19,8 @@ pub live shelf = @chosen.value
 pub live deck = @invented_deck.value
 
 // The schools in the order that they were entered, which decides each one's color and pictures.
-pub live school_names = Set.of(@deck.cards.map(card => card.school)).keys().filter(name => name != "")
+pub live school_names =
+  Set.of(@deck.cards.map(card => card.school)).keys().filter(name => name != "")
 
 fn change(make_change: pure fn(edit Deck)) { @invented_deck.change(make_change) }
 
@@ -31,3 +32,9 @@ pub fn deal() {
 }
 
 pub fn hide_dates() { change(it => it.hide_dates()) }
+
+pub fn place(id: Int, at: Size) { change(it => it.place(id, at)) }
+
+pub fn hold(id: Int, at: Size) { change(it => it.hold(id, at)) }
+
+pub fn check() { change(it => it.check()) }

@@ -36,9 +36,8 @@ pub view Welcome() {
 
 // A picture of a row in play, made of the first card of several schools.
 view Sampler() {
-  live cards = library.school_names.first_items(7).filter_map(name => {
-    library.deck.cards.first_where(card => card.school == name)
-  })
+  live cards = library.school_names.first_items(7)
+    .filter_map(name => { library.deck.cards.first_where(card => card.school == name) })
 
   <div class="wall sampler" aria-hidden="true">
     <div class="hang">

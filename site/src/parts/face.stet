@@ -4,7 +4,13 @@ import ../rules/dates
 import ./picture { Picture }
 
 // A card's front. Its note may give its date away, so callers only add that beside the date.
-pub view Face(card: Card, is_anchor: Bool = false, shows_date: Bool = false, children: view(), ...div) {
+pub view Face(
+  card: Card,
+  is_anchor: Bool = false,
+  shows_date: Bool = false,
+  children: view(),
+  ...div,
+) {
   <div class="face" class.pinned={is_anchor} ...>
     <div class="picture"><Picture card={card}/></div>
     if is_anchor {

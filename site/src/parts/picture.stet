@@ -40,6 +40,7 @@ pub view Picture(card: Card) {
 
 view Gold(a: Int, b: Int) {
   x = 40 + a
+
   <rect width="120" height="80" fill="#7a5316"/>
   for left in [x - 108, x - 68, x - 28, x + 32, x + 72] {
     width = if left == x - 28 { 56 } else { 36 }
@@ -52,17 +53,25 @@ view Gold(a: Int, b: Int) {
 
 view Pans(a: Int, b: Int) {
   horizon = 34 + b / 3
+
   <rect width="120" height="80" fill="hsl({10 + b} 62% 86%)"/>
   <circle cx={20 + 2 * a} cy={horizon - 16} r="9" fill="#fffdf4"/>
   <rect y={horizon} width="120" height="50" fill="#dba3a0"/>
-  <path d="M0 {horizon + 9}h120M0 {horizon + 24}h120M45 {horizon}L15 80M75 {horizon}L110 80" stroke="#fdf3ec" stroke-width="2"/>
+  <path
+    d="M0 {horizon + 9}h120M0 {horizon + 24}h120M45 {horizon}L15 80M75 {horizon}L110 80"
+    stroke="#fdf3ec"
+    stroke-width="2"
+  />
   <path d="M{90 - 2 * a} {horizon + 5}l11-16l11 16zm-14 0l7-10l7 10z" fill="#fff"/>
 }
 
 view Flame(a: Int, b: Int) {
   (x, y) = (40 + a, 26 + b / 3)
+
   <rect width="120" height="80" fill="#1d120d"/>
-  for radius in [52, 36, 22, 12] { <circle cx={x} cy={y} r={radius} fill="#e8862e" opacity="0.2"/> }
+  for radius in [52, 36, 22, 12] {
+    <circle cx={x} cy={y} r={radius} fill="#e8862e" opacity="0.2"/>
+  }
   <rect x={x - 4} y={y + 8} width="8" height="50" fill="#efdcb4"/>
   <path d="M{x} {y - 11}q9 14 0 18q-9-4 0-18z" fill="#ffe9a3"/>
   <rect y="70" width="120" height="10" fill="#3b2113"/>
@@ -70,6 +79,7 @@ view Flame(a: Int, b: Int) {
 
 view Sail(a: Int, b: Int) {
   x = 38 + a
+
   <rect width="120" height="80" fill="hsl({190 + b} 48% 74%)"/>
   <path d="M{100 - 2 * a} 22a8 8 0 0 1 14-5a9 9 0 0 1 16 5z" fill="#f4f1e6"/>
   <g transform="rotate({b / 2 - 10} {x} 58)">
@@ -84,7 +94,14 @@ view Bloom(a: Int, b: Int) {
   for i, (x, y) in [(34 + a / 4, 36 - b / 4), (56 + b / 4, 20), (86 - a / 4, 26 + b / 3)] key i {
     <path d="M60 66Q60 44 {x} {y}" fill="none" stroke="#5d8a4c" stroke-width="2"/>
     for turn in 0..3 {
-      <ellipse cx={x} cy={y} rx="13" ry="5" transform="rotate({60 * turn + a} {x} {y})" fill="hsl({300 + 2 * b + 22 * i} 62% 68%)"/>
+      <ellipse
+        cx={x}
+        cy={y}
+        rx="13"
+        ry="5"
+        transform="rotate({60 * turn + a} {x} {y})"
+        fill="hsl({300 + 2 * b + 22 * i} 62% 68%)"
+      />
     }
     <circle cx={x} cy={y} r="3" fill="#f8dd7a"/>
   }
@@ -95,17 +112,26 @@ view Mist(a: Int, b: Int) {
   <rect width="120" height="80" fill="hsl({150 + 2 * b} 16% 86%)"/>
   <circle cx={100 - 2 * a} cy="20" r="8" fill="#fff" opacity="0.7"/>
   for i, peak in [20 + 2 * a, 100 - 2 * b, 30 + b] key i {
-    <path d="M-20 {52 + 12 * i}Q{peak} {6 + 18 * i} 140 {56 + 10 * i}V80H-20z" fill="#54706e" opacity="0.24"/>
+    <path
+      d="M-20 {52 + 12 * i}Q{peak} {6 + 18 * i} 140 {56 + 10 * i}V80H-20z"
+      fill="#54706e"
+      opacity="0.24"
+    />
   }
 }
 
 view Shards(a: Int, b: Int) {
   (x, y) = (36 + a, 20 + b)
   rim = [(0, 0), (30 + b, 0), (120, 0), (120, 20 + a), (120, 80), (80 - a, 80), (0, 80), (0, 30)]
+
   for i, from in rim key i {
     to = rim[(i + 1) % rim.size]
     hue = [250, 40, 215, 8][(i + a) % 4]
-    <path d="M{x} {y}L{from.0} {from.1}L{to.0} {to.1}z" fill="hsl({hue} 58% {40 + (i * 13 + b) % 36}%)" stroke="#1e1a2e"/>
+    <path
+      d="M{x} {y}L{from.0} {from.1}L{to.0} {to.1}z"
+      fill="hsl({hue} 58% {40 + (i * 13 + b) % 36}%)"
+      stroke="#1e1a2e"
+    />
   }
 }
 
@@ -113,7 +139,11 @@ view Document(a: Int, b: Int) {
   <rect width="120" height="80" fill="#b9aa8e"/>
   <g transform="rotate({b / 3 - 7} 60 40)">
     <rect x="28" y="8" width="64" height="80" fill="#f5ecd6"/>
-    <path d="M37 20h{26 + a / 2}M37 29h46M37 37h46M37 45h{20 + b / 2}" stroke="#8b7c62" stroke-width="2"/>
+    <path
+      d="M37 20h{26 + a / 2}M37 29h46M37 37h46M37 45h{20 + b / 2}"
+      stroke="#8b7c62"
+      stroke-width="2"
+    />
     <circle cx={48 + a * 2 / 3} cy="61" r="8" fill="#a3352a"/>
   </g>
 }

@@ -1,0 +1,41 @@
+// Ways for the page tests to start in the middle of things.
+import json
+import test_tabs { BrowserTab, css, open_blank_tab }
+import ./rules/card { Card }
+import ./rules/deck { Deck }
+import ./rules/round { Purpose, Round }
+import ./rules/span { Span, Year }
+
+pub fn card(title: Str, from: Year, to: Year? = none, school: Str = "", rights: Size = 0) -> Card {
+  span = Span { from, to: to else from }
+  Card { id: from, title, span, school, answers: List.filled(rights, :right) }
+}
+
+pub fn open_with(saved: Str) -> BrowserTab {
+  tab = open_blank_tab()
+  tab.store(:local, "anchors.invented", saved)
+  tab.resize(1280, 900)
+  tab.visit("/")
+  tab
+}
+
+// Opens a round with this hand, in a deck that also has the `others`.
+pub fn open_round(anchors: [Card], hand: [Card], others: [Card] = [], level: Int = 3) -> BrowserTab {
+  cards = json.encode(anchors + hand + others)
+  round = json.encode(Round(Purpose.drill, anchors, hand))
+  open_with(`{"next_id":5000,"level":` + "{level},\"cards\":{cards},\"stage\":\{\"placing\":{round}}}")
+}
+
+pub fn posts() -> List<Card> {
+  [card("Oak", 1500, rights: 2), card("Elm", 1600, rights: 2), card("Ash", 1700, rights: 2)]
+}
+
+pub fn row(tab: BrowserTab) -> List<Text> { tab.texts(css(".row-cards .title")) }
+
+pub fn hand(tab: BrowserTab) -> List<Text> { tab.texts(css(".hand-cards .title")) }
+
+// Presses a gap's digit for each card in the hand, and checks the row.
+pub fn play(tab: BrowserTab, digits: Str) {
+  for digit in digits.chars { tab.press("{digit}") }
+  tab.click("Check the row")
+}
