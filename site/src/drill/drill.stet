@@ -1,5 +1,6 @@
 // The drill's screen, which follows the stage that the deck is at.
 import ../library
+import ./marked { Marked }
 import ./placing { Placing }
 import ./study { Study }
 import ./welcome { Welcome }
@@ -8,6 +9,7 @@ pub view Drill() {
   match library.deck.stage {
     :studying(round) => <Study round={round}/>
     :placing(round) => <Placing round={round}/>
-    else => <Welcome/>
+    :marked(round) => <Marked key={library.deck.rounds} round={round}/>
+    :idle => <Welcome/>
   }
 }

@@ -109,6 +109,19 @@ fn miss_between(placed: Card, passed: Card) -> Miss {
   Miss { direction, years: u32(placed.span.distance_to(passed.span)), passed: passed.id }
 }
 
+// The neighbors whose middles are the wrong way round, but which are accepted since they overlap.
+pub fn swapped_overlaps(marks: [Mark]) -> List<(Card, Card)> {
+  var pairs = List<(Card, Card)>()
+  for i in 1..marks.size {
+    (left, right) = (marks[i - 1].piece.card, marks[i].piece.card)
+    if left.span.middle() > right.span.middle() and not right.span.is_before(left.span) {
+      pairs.push((left, right))
+    }
+  }
+
+  pairs
+}
+
 // The row once each card that must move has been moved.
 pub fn mended(marks: [Mark]) -> List<Mark> {
   var row = marks.filter(mark => not mark.must_move)

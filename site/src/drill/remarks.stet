@@ -1,0 +1,52 @@
+// What there is to say about a marked row, card by card.
+import ../library
+import ../rules/card { Card, Miss }
+import ../rules/dates
+import ../rules/marking { Mark }
+import ./threads { tone }
+
+pub view Remarks(marks: [Mark]) {
+  live earned = marks.filter(has_become_anchor).map(mark => mark.piece.card.title)
+
+  <ul class="remarks">
+    for mark in marks key mark.piece.card.id {
+      card = mark.piece.card
+      if mark.answer is some(:missed(miss)) and mark.passed is some(passed) {
+        <li data-tone={tone(mark)}>
+          <p><strong>{card.title}</strong> " {describe_miss(miss, passed)}"</p>
+          if not card.note.is_empty() { <small>{card.note}</small> }
+        </li>
+      } else if mark.must_move {
+        <li data-tone="doubted">
+          <p>
+            <strong>{card.title}</strong>
+            " is an anchor no longer. More than one card went past it, so moving it is the "
+            "quickest fix, and it has to earn its pin again."
+          </p>
+        </li>
+      }
+    }
+    for (first, second) in marking.swapped_overlaps(marks) key (first.id, second.id) {
+      <li data-tone="right">
+        <p>"{first.title} and {second.title} overlap, so either order is right."</p>
+      </li>
+    }
+    if not @earned.is_empty() {
+      <li data-tone="anchor">
+        <p><strong>"{@earned.size.with_noun("new anchor", "new anchors")}:"</strong> " {@earned.join(" · ")}"</p>
+      </li>
+    }
+  </ul>
+}
+
+fn describe_miss(miss: Miss, passed: Card) -> Text {
+  side = if miss.direction == :early { "after" } else { "before" }
+  years = Int(miss.years).with_noun("year", "years")
+  "comes {side} {passed.title} ({dates.write(passed.span)}), so you had it at least {years} too {miss.direction.name}."
+}
+
+// A mark's card is as it was before the row, and the deck's is as it is now.
+fn has_become_anchor(mark: Mark) -> Bool {
+  before = mark.piece.card
+  not before.is_anchor() and library.deck.cards.any(card => card.id == before.id and card.is_anchor())
+}
