@@ -38,3 +38,8 @@ pub fn place(id: Int, at: Size) { change(it => it.place(id, at)) }
 pub fn hold(id: Int, at: Size) { change(it => it.hold(id, at)) }
 
 pub fn check() { change(it => it.check()) }
+
+pub fn rebuild(school: Str) {
+  seed = new_seed()
+  change(it => it.rebuild(school, seed))
+}

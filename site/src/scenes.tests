@@ -6,7 +6,7 @@ import ./rules/deck { Deck }
 import ./rules/round { Purpose, Round }
 import ./rules/span { Span, Year }
 
-pub fn card(title: Str, from: Year, to: Year? = none, school: Str = "", rights: Size = 0) -> Card {
+pub fn dated(title: Str, from: Year, to: Year? = none, school: Str = "", rights: Size = 0) -> Card {
   span = Span { from, to: to else from }
   Card { id: from, title, span, school, answers: List.filled(rights, :right) }
 }
@@ -27,7 +27,7 @@ pub fn open_round(anchors: [Card], hand: [Card], others: [Card] = [], level: Int
 }
 
 pub fn posts() -> List<Card> {
-  [card("Oak", 1500, rights: 2), card("Elm", 1600, rights: 2), card("Ash", 1700, rights: 2)]
+  [dated("Oak", 1500, rights: 2), dated("Elm", 1600, rights: 2), dated("Ash", 1700, rights: 2)]
 }
 
 pub fn row(tab: BrowserTab) -> List<Text> { tab.texts(css(".row-cards .title")) }

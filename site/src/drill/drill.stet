@@ -1,5 +1,6 @@
 // The drill's screen, which follows the stage that the deck is at.
 import ../library
+import ./lesson { Lesson }
 import ./marked { Marked }
 import ./placing { Placing }
 import ./study { Study }
@@ -7,6 +8,7 @@ import ./welcome { Welcome }
 
 pub view Drill() {
   match library.deck.stage {
+    :studying(round) if round.purpose is :rebuild(school) => <Lesson round={round} school={school}/>
     :studying(round) => <Study round={round}/>
     :placing(round) => <Placing round={round}/>
     :marked(round) => <Marked key={library.deck.rounds} round={round}/>

@@ -2,8 +2,9 @@
 import icons { Icon }
 import ../library
 import ../parts/face { Face }
+import ../parts/findings { Shifts }
 import ../rules/marking { Mark }
-import ../rules/round { Round }
+import ../rules/round { Purpose, Round }
 import ./remarks { Remarks }
 import ./threads { Threads, tone }
 
@@ -18,7 +19,7 @@ pub view Marked(round: Round) {
       <h1>
         if @mistakes == 0 { "A clean row" } else { {@mistakes.with_noun("mistake", "mistakes")} }
       </h1>
-      <p>{summary(@mistakes)}</p>
+      <p>{summary(round.purpose, @mistakes)}</p>
     </hgroup>
     <div class="row">
       if @mistakes > 0 {
@@ -44,12 +45,22 @@ pub view Marked(round: Round) {
       <Threads marks={@shown}/>
     </div>
   </div>
+  <Shifts on.rebuild={library.rebuild(value)}/>
   <Remarks marks={@marks}/>
 }
 
-fn summary(mistakes: Int) -> Text {
-  if mistakes == 0 { return "No card needs to move." }
-  "Moving {mistakes.with_noun("card", "cards")} would fix the row, and moving fewer wouldn't."
+fn summary(purpose: Purpose, mistakes: Int) -> Text {
+  if mistakes > 0 {
+    return "Moving {mistakes.with_noun("card", "cards")} would fix the row, and moving fewer wouldn't."
+  }
+
+  match purpose {
+    :drill => "No card needs to move."
+    :probe(school) =>
+      "These cards of {school} are in place, so they didn't slip with the one you missed."
+    :rebuild(school) =>
+      "You've hung {school} on its anchors. Its cards will come up again, to see that it holds."
+  }
 }
 
 view MarkedCard(mark: Mark, has_moved: Bool) {

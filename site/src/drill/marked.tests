@@ -1,12 +1,12 @@
 import test_tabs { BrowserTab, css }
-import ../scenes { card, open_round, play, posts }
+import ../scenes { dated, open_round, play, posts }
 
 with test_tabs
 
 fn remarks(tab: BrowserTab) -> List<Text> { tab.texts(css(".remarks p")) }
 
 test "a clean row shows its dates, and names the card that has become an anchor" {
-  tab = open_round(posts(), [card("Wren", 1650, to: 1660, rights: 1), card("Lark", 1450)])
+  tab = open_round(posts(), [dated("Wren", 1650, to: 1660, rights: 1), dated("Lark", 1450)])
   play(tab, "31")
   expect tab.texts(css("h1")) == ["A clean row"]
   expect tab.texts(css(".date")) == ["1450", "1500", "1600", "1650–1660", "1700"]
@@ -15,7 +15,7 @@ test "a clean row shows its dates, and names the card that has become an anchor"
 }
 
 test "a card that has passed two anchors is one mistake, and can be seen put right" {
-  tab = open_round(posts(), [card("Wren", 1650), card("Lark", 1750)])
+  tab = open_round(posts(), [dated("Wren", 1650), dated("Lark", 1750)])
   play(tab, "15")
   expect tab.texts(css("h1")) == ["1 mistake"]
   expect tab.texts(css(".moves .title")) == ["Wren"]
@@ -32,7 +32,7 @@ test "a card that has passed two anchors is one mistake, and can be seen put rig
 
 test "overlapping cards are accepted in either order" {
   for digits in ["2", "3"] {
-    tab = open_round(posts(), [card("Wren", 1600, to: 1640)])
+    tab = open_round(posts(), [dated("Wren", 1600, to: 1640)])
     play(tab, digits)
     expect tab.texts(css("h1")) == ["A clean row"]
     expect remarks(tab).has("Wren and Elm overlap, so either order is right.") == (digits == "2")
@@ -41,7 +41,7 @@ test "overlapping cards are accepted in either order" {
 }
 
 test "an anchor that has to move loses its pin, and isn't pinned in the next row" {
-  tab = open_round(posts(), [card("Wren", 1550), card("Lark", 1560)])
+  tab = open_round(posts(), [dated("Wren", 1550), dated("Lark", 1560)])
   play(tab, "34")
   expect tab.texts(css("h1")) == ["1 mistake"]
   expect tab.texts(css(".verdict")).filter(text => text != "")

@@ -33,8 +33,8 @@ fn title(round: Round) -> Text {
   match round.purpose {
     :drill if round.anchors().is_empty() => "Put the cards in order"
     :drill => "Drop each card among the anchors"
-    :probe(school) => "One stray, or the whole {school}?"
-    :rebuild(school) => "Hang the {school} again"
+    :probe(school) => "One stray, or all of {school}?"
+    :rebuild(school) => "Hang {school} again"
   }
 }
 

@@ -1,10 +1,10 @@
 import test_tabs { BrowserTab, css, open_tab, wait }
-import ../scenes { card, hand, open_round, posts, row }
+import ../scenes { dated, hand, open_round, posts, row }
 
 with test_tabs
 
 fn start() -> BrowserTab {
-  open_round(posts(), [card("Wren", 1650), card("Lark", 1450)])
+  open_round(posts(), [dated("Wren", 1650), dated("Lark", 1450)])
 }
 
 fn lift(tab: BrowserTab, title: Str) {

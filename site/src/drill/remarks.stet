@@ -1,5 +1,6 @@
 // What there is to say about a marked row, card by card.
 import ../library
+import ../parts/findings
 import ../rules/card { Card, Miss }
 import ../rules/dates
 import ../rules/marking { Mark }
@@ -14,6 +15,7 @@ pub view Remarks(marks: [Mark]) {
       if mark.answer is some(:missed(miss)) and mark.passed is some(passed) {
         <li data-tone={tone(mark)}>
           <p><strong>{card.title}</strong> " {describe_miss(miss, passed)}"</p>
+          <span class="cause">{findings.describe_cause(card, miss.direction)}</span>
           if not card.note.is_empty() { <small>{card.note}</small> }
         </li>
       } else if mark.must_move {

@@ -37,7 +37,7 @@ pub fn School.slipped(self, direction: Direction) -> Int {
 
 fn School.has_shifted(self, direction: Direction) -> Bool {
   slipped = @slipped(direction)
-  against = @slipped(if direction == :early { :late } else { :early })
+  against = @slipped(direction.opposite())
   not @name.is_empty()
     and slipped >= @cards.size.clamp(2, cards_for_a_shift)
     and 2 * slipped > @tried()

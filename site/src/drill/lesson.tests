@@ -1,0 +1,86 @@
+import test_tabs { BrowserTab, css }
+import ../rules/card { Card }
+import ../scenes { dated, hand, open_round, play, posts, row }
+
+with test_tabs
+
+fn fog(title: Str, year: Int, rights: Size = 1) -> Card {
+  dated(title, year, school: "Fog", rights: rights)
+}
+
+// Puts each card of the hand first in the row, or else last.
+fn put_all(tab: BrowserTab, first: Bool) {
+  for _ in hand(tab) {
+    tab.press(if first { "1" } else { "{row(tab).size + 1}" })
+  }
+
+  tab.click("Check the row")
+}
+
+// Puts the hand in its true places, given every title in order of date.
+fn put_right(tab: BrowserTab, order: [Str]) {
+  for title in hand(tab) {
+    earlier = order[..order.find_where(it => it == title) else panic("it's in the order")]
+    tab.press("{row(tab).count(other => earlier.any(it => it == other)) + 1}")
+  }
+
+  tab.click("Check the row")
+}
+
+fn one_miss() -> BrowserTab {
+  tab = open_round(posts(), [fog("Haze", 1610)], others: [fog("Mist", 1630), fog("Murk", 1690)])
+  play(tab, "2")
+  tab
+}
+
+test "one miss is a stray, and its schoolmates are asked next to make sure" {
+  tab = one_miss()
+  expect tab.texts(css(".cause")) == ["A stray: you have 2 of its schoolmates in place."]
+  tab.click("Next row")
+  expect tab.is_visible("One stray, or all of Fog?") and hand(tab).sorted() == ["Mist", "Murk"]
+  put_right(tab, ["Oak", "Elm", "Mist", "Murk", "Ash"])
+  expect tab.is_visible(
+    "These cards of Fog are in place, so they didn't slip with the one you missed."
+  )
+  expect tab.count(css(".shift")) == 0
+}
+
+test "when the schoolmates slip too, the school is reported, and a clean rebuild clears it" {
+  tab = one_miss()
+  tab.click("Next row")
+  put_all(tab, true)
+
+  // The misses are 10, 130 and 190 years.
+  expect tab.texts(css(".shift h2, .shift p")) == [
+    "Fog: a whole school remembered too early",
+    "3 of the 3 cards you've tried went that way, typically by 130 years or more.",
+  ]
+  expect tab.texts(css(".cause")) == List.filled(2, "It has slid with the rest of Fog.")
+
+  tab.click("Rebuild Fog")
+  expect tab.texts(css(".date")) == ["1500", "1600", "1610", "1630", "1690", "1700"]
+  expect tab.texts(css(".ties p")) == [
+    "Haze comes 10 years after Elm.",
+    "Mist comes 30 years after Elm.",
+    "Murk comes 10 years before Ash.",
+  ]
+
+  tab.click("Hide the dates")
+  expect row(tab) == ["Oak", "Elm", "Ash"] and tab.count(css(".date")) == 0
+  put_right(tab, ["Oak", "Elm", "Haze", "Mist", "Murk", "Ash"])
+  expect tab.is_visible("A clean row") and tab.count(css(".shift")) == 0
+}
+
+test "a shift that was seen against one other school offers the other reading" {
+  tin = [
+    dated("Cup", 1700, school: "Tin", rights: 2),
+    dated("Pan", 1710, school: "Tin", rights: 2),
+    dated("Pot", 1720, school: "Tin", rights: 2),
+  ]
+  tab = open_round(tin, [fog("Haze", 1610), fog("Mist", 1630)])
+  put_all(tab, false)
+  expect tab.texts(css(".shift h2")) == ["Fog: a whole school remembered too late"]
+  expect tab.texts(css(".shift small")) == [
+    "Those misses were mostly against Tin, so it may instead be that school that you have too early.",
+  ]
+}

@@ -1,0 +1,46 @@
+// What the page has found out about a school, in words.
+import icons { Icon }
+import ../library
+import ../rules/card { Card, Direction }
+import ../rules/diagnosis
+import ../rules/school_rounds
+
+// A notice for each school that has shifted, with the button that rebuilds it.
+pub view Shifts(on.rebuild: Text) {
+  for school in diagnosis.shifted_schools(library.deck.cards) {
+    shift = school.shift() else continue
+    <section class="shift" data-tone={shift.direction}>
+      <Icon name={if shift.direction == :early { icons.arrow_left_to_line } else { icons.arrow_right_to_line }}/>
+      <div>
+        <h2>"{school.name}: a whole school remembered too {shift.direction.name}"</h2>
+        <p>
+          "{school.slipped(shift.direction)} of the {school.tried()} cards you've tried went that way, "
+          "typically by {shift.years.with_noun("year", "years")} or more."
+        </p>
+        if school.rival(library.deck.cards) is some(rival) {
+          <small>
+            "Those misses were mostly against {rival}, so it may instead be that school that you "
+            "have too {shift.direction.opposite().name}."
+          </small>
+        }
+      </div>
+      if school_rounds.can_rebuild(library.deck.cards, school.name) {
+        <button on.click={on.rebuild(school.name)}><Icon name={icons.hammer}/>"Rebuild {school.name}"</button>
+      } else {
+        <small>"Earn an anchor, and you can rebuild it around that."</small>
+      }
+    </section>
+  }
+}
+
+// Says whether a missed card has strayed alone.
+pub fn describe_cause(card: Card, direction: Direction) -> Text {
+  school = diagnosis.school_named(library.deck.cards, card.school)
+  match school.cause(direction) {
+    :with_school => "It has slid with the rest of {school.name}."
+    :stray if school.name.is_empty() or school.cards.size == 1 => "A stray, with no schoolmates."
+    :stray if school.shift() is not none => "A stray: the rest of its school has gone the other way."
+    :stray => "A stray: you have {school.right()} of its schoolmates in place."
+    :unclear => "It's too soon to tell whether its school has moved too."
+  }
+}
