@@ -48,6 +48,11 @@ h1, h2, h3 { font-family: var(--font-heading); font-weight: 600; letter-spacing:
 .heading hgroup { flex: 1 1 26rem }
 .heading p { color: var(--muted-foreground); max-width: 46rem }
 
+/* The look moves the nav to the bottom of a phone, and the hand has to sit above it. */
+@media (width < 40rem) {
+  :root { --nav-height: 3.5rem }
+}
+
 @media (width < 960px) {
   .wall { padding: 0.75rem }
   .hang { flex-direction: column; gap: 8px }

@@ -2,7 +2,6 @@
 import json
 import test_tabs { BrowserTab, css, open_blank_tab }
 import ./rules/card { Card }
-import ./rules/deck { Deck }
 import ./rules/round { Purpose, Round }
 import ./rules/span { Span, Year }
 
@@ -20,10 +19,17 @@ pub fn open_with(saved: Str) -> BrowserTab {
 }
 
 // Opens a round with this hand, in a deck that also has the `others`.
-pub fn open_round(anchors: [Card], hand: [Card], others: [Card] = [], level: Int = 3) -> BrowserTab {
+pub fn open_round(
+  anchors: [Card],
+  hand: [Card],
+  others: [Card] = [],
+  level: Int = 3,
+) -> BrowserTab {
   cards = json.encode(anchors + hand + others)
   round = json.encode(Round(Purpose.drill, anchors, hand))
-  open_with(`{"next_id":5000,"level":` + "{level},\"cards\":{cards},\"stage\":\{\"placing\":{round}}}")
+  open_with(
+    `{"next_id":5000,"level":` + "{level},\"cards\":{cards},\"stage\":\{\"placing\":{round}}}"
+  )
 }
 
 pub fn posts() -> List<Card> {

@@ -1,6 +1,6 @@
 .ties { display: grid; gap: 0.6rem; width: fit-content; margin: 0 auto; padding: 0; list-style: none; overflow-wrap: anywhere }
 .ties li { margin: 0; padding-left: 0.8rem; border-left: 3px solid var(--brass) }
-p { margin: 0; font: 1.15rem var(--font-heading) }
+.ties p { margin: 0; font: 1.15rem var(--font-heading) }
 b { color: var(--brass) }
 small { font-style: italic; color: var(--muted-foreground) }
 

@@ -35,7 +35,10 @@ pub view Remarks(marks: [Mark]) {
     }
     if not @earned.is_empty() {
       <li data-tone="anchor">
-        <p><strong>"{@earned.size.with_noun("new anchor", "new anchors")}:"</strong> " {@earned.join(" · ")}"</p>
+        <p>
+          <strong>"{@earned.size.with_noun("new anchor", "new anchors")}:"</strong>
+          " {@earned.join(" · ")}"
+        </p>
       </li>
     }
   </ul>
@@ -50,5 +53,6 @@ fn describe_miss(miss: Miss, passed: Card) -> Text {
 // A mark's card is as it was before the row, and the deck's is as it is now.
 fn has_become_anchor(mark: Mark) -> Bool {
   before = mark.piece.card
-  not before.is_anchor() and library.deck.cards.any(card => card.id == before.id and card.is_anchor())
+  not before.is_anchor()
+    and library.deck.cards.any(card => card.id == before.id and card.is_anchor())
 }

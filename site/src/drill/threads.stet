@@ -17,7 +17,11 @@ pub view Threads(marks: [Mark]) {
     <div class="bars">
       for mark in marks key mark.piece.card.id {
         span = mark.piece.card.span
-        <i data-tone={tone(mark)} style.left="{@years.percent(span.from)}%" style.width="{@years.width(span)}%"></i>
+        <i
+          data-tone={tone(mark)}
+          style.left="{@years.percent(span.from)}%"
+          style.width="{@years.width(span)}%"
+        ></i>
       }
     </div>
     <Axis scale={@years}/>

@@ -2,6 +2,7 @@
 import icons { Icon }
 import ../library
 import ../parts/face { Face }
+import ../screens { Screen }
 
 pub view Welcome() {
   <header class="hero">
@@ -12,6 +13,7 @@ pub view Welcome() {
     </p>
     <div class="row">
       <button class="primary" on.click={library.deal()}>"Try an invented art history"</button>
+      <button on.click={visit(:sample, :timeline)}>"See a trainee who has shifted a school"</button>
     </div>
   </header>
   <Sampler/>
@@ -32,6 +34,11 @@ pub view Welcome() {
       "and you hang it again on your anchors."
     </li>
   </ul>
+}
+
+fn visit(shelf: library.Shelf, screen: Screen) {
+  library.open(shelf)
+  screens.go(screen)
 }
 
 // A picture of a row in play, made of the first card of several schools.

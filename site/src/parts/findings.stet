@@ -10,7 +10,15 @@ pub view Shifts(on.rebuild: Text) {
   for school in diagnosis.shifted_schools(library.deck.cards) {
     shift = school.shift() else continue
     <section class="shift" data-tone={shift.direction}>
-      <Icon name={if shift.direction == :early { icons.arrow_left_to_line } else { icons.arrow_right_to_line }}/>
+      <Icon
+        name={
+          if shift.direction == :early {
+            icons.arrow_left_to_line
+          } else {
+            icons.arrow_right_to_line
+          }
+        }
+      />
       <div>
         <h2>"{school.name}: a whole school remembered too {shift.direction.name}"</h2>
         <p>
@@ -25,7 +33,9 @@ pub view Shifts(on.rebuild: Text) {
         }
       </div>
       if school_rounds.can_rebuild(library.deck.cards, school.name) {
-        <button on.click={on.rebuild(school.name)}><Icon name={icons.hammer}/>"Rebuild {school.name}"</button>
+        <button on.click={on.rebuild(school.name)}>
+          <Icon name={icons.hammer}/>"Rebuild {school.name}"
+        </button>
       } else {
         <small>"Earn an anchor, and you can rebuild it around that."</small>
       }
@@ -39,7 +49,8 @@ pub fn describe_cause(card: Card, direction: Direction) -> Text {
   match school.cause(direction) {
     :with_school => "It has slid with the rest of {school.name}."
     :stray if school.name.is_empty() or school.cards.size == 1 => "A stray, with no schoolmates."
-    :stray if school.shift() is not none => "A stray: the rest of its school has gone the other way."
+    :stray if school.shift() is not none =>
+      "A stray: the rest of its school has gone the other way."
     :stray => "A stray: you have {school.right()} of its schoolmates in place."
     :unclear => "It's too soon to tell whether its school has moved too."
   }

@@ -10,7 +10,9 @@ pub const answers_kept = 6
 pub type Direction = early | late
 pub Direction is Json
 
-pub fn Direction.opposite(self) -> Direction { if self == :early { :late } else { :early } }
+pub fn Direction.opposite(self) -> Direction {
+  if self == :early { :late } else { :early }
+}
 
 // The card was put on the wrong side of the one whose id is `passed`, and so at least this many
 // years from where it belongs.

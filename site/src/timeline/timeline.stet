@@ -1,0 +1,82 @@
+// The whole deck at a glance: what she knows, what has shifted, and how the gaps have closed.
+import ../library
+import ../parts/findings { Shifts }
+import ../rules/card { Card }
+import ../rules/deck { Outcome }
+import ../rules/diagnosis
+import ../screens
+import ./lanes { Lanes }
+
+pub view Timeline() {
+  live cards = library.deck.cards
+
+  <header class="heading">
+    <hgroup>
+      <h1>"The timeline as you know it"</h1>
+      <p>
+        "{@cards.count(card => card.is_anchor())} of {@cards.size.with_noun("card", "cards")} "
+        "anchored, after {library.deck.rounds.with_noun("row", "rows")}."
+        if library.shelf == :sample {
+          " This trainee is made up, and you can carry on in her place."
+        }
+      </p>
+    </hgroup>
+  </header>
+  <Shifts on.rebuild={rebuild(value)}/>
+  <Lanes/>
+  <div class="below">
+    <section>
+      <h2>"Cards out of place"</h2>
+      <Misses cards={diagnosis.missed_as(@cards, :stray) + diagnosis.missed_as(@cards, :unclear)}/>
+    </section>
+    <section>
+      <h2>"Years between neighbors"</h2>
+      <Gaps outcomes={library.deck.outcomes}/>
+    </section>
+  </div>
+}
+
+fn rebuild(school: Str) {
+  library.rebuild(school)
+  screens.go(:drill)
+}
+
+view Misses(cards: [Card]) {
+  if cards.is_empty() { <p class="muted">"No card is out of place by itself."</p> }
+  <ul class="misses">
+    for card in cards {
+      miss = card.miss() else continue
+      <li data-tone={miss.direction}>
+        <p>
+          <strong>{card.title}</strong>
+          " was at least {Int(miss.years).with_noun("year", "years")} too {miss.direction.name}."
+        </p>
+        <small>{findings.describe_cause(card, miss.direction)}</small>
+      </li>
+    }
+  </ul>
+}
+
+view Gaps(outcomes: [Outcome]) {
+  if outcomes.last() is some(latest) {
+    widest = max(1, outcomes.map(outcome => outcome.gap).max() else 0)
+    <p class="muted summary">
+      "The typical gap was {latest.gap.with_noun("year", "years")} in your latest row, and {widest} at its widest. "
+      "Green bars were clean rows."
+    </p>
+    <div class="gaps">
+      for outcome in outcomes key outcome.round {
+        label = "Row {outcome.round}: {outcome.gap.with_noun("year", "years")}, {outcome.mistakes.with_noun("mistake", "mistakes")}"
+        <i
+          role="img"
+          aria-label={label}
+          data-tip={label}
+          class.clean={outcome.mistakes == 0}
+          style.height="{100 * outcome.gap / widest}%"
+        ></i>
+      }
+    </div>
+  } else {
+    <p class="muted">"Once you play among anchors, you'll see the gaps close here."</p>
+  }
+}

@@ -1,0 +1,80 @@
+import json
+import test_tabs { BrowserTab, css, open_tab }
+import ../rules/examples { event, known, slipped }
+import ../scenes { open_with }
+
+with test_tabs
+
+fn open_timeline(cards: [Card], outcomes: [Outcome] = []) -> BrowserTab {
+  tab = open_with(
+    "\{\"rounds\":7,\"cards\":{json.encode(cards)},\"outcomes\":{json.encode(outcomes)}}"
+  )
+  tab.click("Timeline")
+  tab
+}
+
+fn mixed_deck() -> List<Card> {
+  fog = [(1700, 40), (1720, 100), (1750, 60)].map(
+    ((year, by)) => slipped(year, "Fog", :early, u32(by))
+  )
+  tin = [slipped(1500, "Tin", :late, 90), known(1510, school: "Tin"), known(1550, school: "Tin")]
+  [known(1400), event(1800), slipped(1600, "Wax", :early, 1), event(1610, school: "Wax")]
+    + fog
+    + tin
+}
+
+// The years that a shape covers, read off the screen by the dots for 1400 and 1800.
+fn years_under(tab: BrowserTab, selector: Str, overhang: F64) -> (F64, F64) {
+  first = tab.bounding_box(css("[aria-label^='1400,']"))
+  last = tab.bounding_box(css("[aria-label^='1800,']"))
+  shape = tab.bounding_box(css(selector))
+  origin = first.x + first.width / 2.0
+  years_a_pixel = 400.0 / (last.x - first.x)
+  from = 1400.0 + (shape.x + overhang - origin) * years_a_pixel
+  to = 1400.0 + (shape.x + shape.width - overhang - origin) * years_a_pixel
+  (from.round(), to.round())
+}
+
+test "each school has a lane, and misses are listed unless they moved with their school" {
+  tab = open_timeline(mixed_deck())
+  expect tab.is_visible("3 of 10 cards anchored, after 7 rows.")
+  expect tab.texts(css(".name strong")) == ["Tin", "Wax", "Fog", "No school"]
+  expect tab.texts(css(".name small"))
+    == ["2 of 3 anchored", "0 of 2 anchored", "0 of 3 anchored", "1 of 2 anchored"]
+  expect tab.texts(css(".misses p, .misses small")) == [
+    "1500 was at least 90 years too late.",
+    "A stray: you have 2 of its schoolmates in place.",
+    "1600 was at least 1 year too early.",
+    "It's too soon to tell whether its school has moved too.",
+  ]
+}
+
+test "a shifted school and a stray are drawn where she remembers them" {
+  tab = open_timeline(mixed_deck())
+  expect years_under(tab, ".shifted .band", 11.0) == (1700.0, 1750.0)
+  expect years_under(tab, ".ghost", 11.0) == (1640.0, 1690.0)
+  expect years_under(tab, ".slip[data-tone=late]", 0.0) == (1500.0, 1590.0)
+}
+
+test "each row's gap is a bar in proportion to the widest" {
+  outcomes = [
+    Outcome { round: 3, mistakes: 0, gap: 80 },
+    Outcome { round: 5, mistakes: 2, gap: 20 },
+  ]
+  tab = open_timeline(mixed_deck(), outcomes: outcomes)
+  expect tab.has_text(css(".summary"), "was 20 years in your latest row, and 80 at its widest")
+  expect tab.attribute(css(".clean"), "aria-label") == "Row 3: 80 years, 0 mistakes"
+  expect tab.attribute(css("[aria-label='Row 5: 20 years, 2 mistakes']"), "style") == "height: 25%;"
+}
+
+test "the sample trainee's school can be rebuilt, and her answers aren't mixed with the visitor's" {
+  tab = open_tab("/")
+  tab.click("See a trainee who has shifted a school")
+  expect tab.texts(css(".shift h2")) == ["Harbor School: a whole school remembered too early"]
+  tab.click("Rebuild Harbor School")
+  expect tab.is_visible("Rebuild Harbor School around dates you know")
+  tab.back()
+  tab.type("Deck", "Orrevane, invented")
+  expect tab.is_visible("0 of 48 cards anchored, after 0 rows.")
+  expect tab.is_visible("No card is out of place by itself.")
+}
