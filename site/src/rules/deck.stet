@@ -3,6 +3,7 @@ import json { Json }
 import random
 import ./card { Card }
 import ./dealer
+import ./entry { Entry }
 import ./level { Level }
 import ./marking
 import ./round { Piece, Round }
@@ -128,6 +129,60 @@ pub fn typical_gap(cards: [Card]) -> Int {
   middles = cards.map(card => card.span.middle()).sorted()
   gaps = List.filled_by(middles.size - 1, i => middles[i + 1] - middles[i]).sorted()
   gaps[gaps.size / 2]
+}
+
+pub fn Deck.add(edit self, entry: Entry) {
+  claim if fails { self == old self } else { @cards[..@cards.size - 1] == old @cards }
+
+  @cards.push(entry.to_card(@next_id, @cards))
+  @next_id += 1
+}
+
+// A card's answers were about its old dates, so they're only kept if those are the same. If another
+// tab has removed the card, it's added again.
+pub fn Deck.revise(edit self, id: Int, entry: Entry) {
+  claim if fails { self == old self }
+
+  at = @cards.find_where(card => card.id == id) else return @add(entry)
+  var card = entry.to_card(id, @cards.filter(other => other.id != id))
+  if card.span == @cards[at].span {
+    (card.answers, card.last_round) = (@cards[at].answers, @cards[at].last_round)
+  }
+
+  if card == @cards[at] { return }
+  @drop_round_with(id)
+  @cards[at] = card
+}
+
+pub fn Deck.remove(edit self, id: Int) {
+  claim @cards == (old @cards).filter(card => card.id != id)
+
+  @drop_round_with(id)
+  @cards.retain(card => card.id != id)
+}
+
+// Puts a removed card back with its answers. It fails if its title has been taken since.
+pub fn Deck.restore(edit self, card: Card) {
+  if @cards.any(other => other.id == card.id) { return }
+
+  checked = Entry.of(card).to_card(card.id, @cards)
+  @cards.push(Card { ..card, school: checked.school })
+  @cards.sort_by(other => other.id)
+}
+
+// A round holds copies of its cards, so it can't go on once one of them changes.
+fn Deck.drop_round_with(edit self, id: Int) {
+  claim self == Deck { ..old self, stage: @stage }
+  claim if @stage is :studying(round) | :placing(round) {
+    every anchor in round.anchors() { anchor.id != id }
+  }
+
+  match @stage {
+    :studying(round) | :placing(round) | :marked(round) => {
+      if round.cards().any(card => card.id == id) { @stage = :idle }
+    }
+    :idle => {}
+  }
 }
 
 // Forgets every answer, and keeps the cards.

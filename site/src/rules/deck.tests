@@ -69,3 +69,50 @@ test "a deck reads back from what's saved, at every stage" {
 }
 
 expect typical_gap([known(1500), known(1900), known(1510), known(1540)]) == 30
+
+fn entry(title: Str, dates: Str, school: Str = "") -> Entry { Entry { title, dates, school } }
+
+test "an entry is tidied, and joins a school however that's capitalized" {
+  var deck = Deck()
+  deck.add(entry(" Olympia ", "1863", school: "Realism "))
+  deck.add(entry("The Gleaners", "1850s", school: "realism"))
+  expect deck.cards.map(card => Entry.of(card)) == [
+    entry("Olympia", "1863", school: "Realism"),
+    entry("The Gleaners", "1850–1859", school: "Realism"),
+  ]
+}
+
+test "an entry needs its own title, and dates that can be read" {
+  var deck = Deck()
+  deck.add(entry("é".repeat(80), "1863"))
+  expect deck.add(entry(" ", "1863")) fails :no_title
+  expect deck.add(entry("é".repeat(81), "1863")) fails :long_title
+  expect deck.add(entry("É".repeat(80), "1900")) fails :repeated_title
+  expect deck.add(entry("Olympia", "1863?")) fails :bad_dates
+}
+
+test "new dates cost a card its answers, and a new title doesn't" {
+  var deck = Deck(cards: [known(1500)])
+  deck.revise(1500, entry("Renamed", "1500"))
+  expect deck.cards[0].title == "Renamed" and deck.cards[0].is_anchor()
+  deck.revise(1500, entry("Renamed", "1501"))
+  expect deck.cards[0].is_new()
+}
+
+test "changing a card ends a round that has it, and no other" {
+  var deck = Deck(cards: [known(1500), event(1600)])
+  deck.deal(1)
+  deck.add(entry("Later", "1700"))
+  deck.remove(1601)
+  expect deck.stage is :placing(_)
+  deck.revise(1500, entry("1500", "1650"))
+  expect deck.stage == :idle
+}
+
+test "a removed card can be restored once, with its answers" {
+  var deck = Deck(cards: [known(1500), event(1600)])
+  deck.remove(1500)
+  deck.restore(known(1500))
+  deck.restore(known(1500))
+  expect deck.cards == [known(1500), event(1600)]
+}
