@@ -1,8 +1,11 @@
 // A chronology drill. The rules are in rules/, and what's saved is in library.stet.
 import icons { Icon }
 import site
+import widgets/dialog
 import widgets/shortcuts
+import widgets/toasts
 import widgets/tooltips
+import ./cards/cards { Cards }
 import ./drill/drill { Drill }
 import ./drill/placing
 import ./library { Shelf }
@@ -24,11 +27,24 @@ view Page() {
     <Header/>
     <main key={library.shelf}>
       match screens.current {
+        :drill | :timeline if not library.deck.can_deal() => <TooFewCards/>
         :drill => <Drill/>
         :timeline => <Timeline/>
+        :cards => <Cards/>
       }
     </main>
+    <dialog.ConfirmDialog/>
+    <toasts.ToastList/>
     <tooltips.Tooltips delay={80ms}/>
+  </div>
+}
+
+view TooFewCards() {
+  <div class="empty">
+    <Icon name={icons.layers}/>
+    <h1>"A timeline needs at least two cards"</h1>
+    <p>"Enter the events and periods that you want to learn. A dozen or more make a good drill."</p>
+    <a class="button primary" href="?screen=cards">"Enter cards"</a>
   </div>
 }
 

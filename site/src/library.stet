@@ -1,12 +1,15 @@
 // The decks, which are saved in the browser, and everything that she can do to the one that's open.
 import json { Json }
 import storage
+import ./rules/card { Card }
 import ./rules/deck { Deck }
+import ./rules/entry { Entry }
 import ./rules/invented
 import ./rules/trainee
 
 pub table Shelf | label: Str {
   invented      | "Orrevane, invented"
+  own           | "My own cards"
   sample        | "A sample trainee"
 }
 
@@ -18,12 +21,14 @@ const trainees_orrevane = trainee.sample()
 // Each deck has a slot to itself, so that damage to one can't take the others with it.
 live chosen = storage.slot("anchors.shelf", Shelf.invented)
 live invented_deck = storage.slot("anchors.invented", untouched_orrevane)
+live own_deck = storage.slot("anchors.own", Deck())
 live sample_deck = storage.slot("anchors.sample", trainees_orrevane)
 
 pub live shelf = @chosen.value
 
 pub live deck = match @shelf {
   :invented => @invented_deck.value
+  :own => @own_deck.value
   :sample => @sample_deck.value
 }
 
@@ -34,6 +39,7 @@ pub live school_names =
 fn change(make_change: pure fn(edit Deck)) {
   match @shelf {
     :invented => @invented_deck.change(make_change)
+    :own => @own_deck.change(make_change)
     :sample => @sample_deck.change(make_change)
   }
 }
@@ -59,3 +65,17 @@ pub fn rebuild(school: Str) {
   seed = new_seed()
   change(it => it.rebuild(school, seed))
 }
+
+// The sample goes back to where its trainee left it, and the other decks to having no answers.
+pub fn start_over() {
+  if @shelf == :sample { @sample_deck.set(trainees_orrevane) } else { change(it => it.start_over()) }
+}
+
+// Only her own cards can be changed, so these don't depend on which deck is open.
+pub fn add(entry: Entry) { @own_deck.change(it => it.add(entry)) }
+
+pub fn revise(id: Int, entry: Entry) { @own_deck.change(it => it.revise(id, entry)) }
+
+pub fn remove(id: Int) { @own_deck.change(it => it.remove(id)) }
+
+pub fn restore(card: Card) { @own_deck.change(it => it.restore(card)) }

@@ -5,6 +5,7 @@ import router
 pub table Screen | label: Str | icon: icons.Drawing {
   drill          | "Drill"    | icons.gallery_horizontal
   timeline       | "Timeline" | icons.chart_gantt
+  cards          | "Cards"    | icons.layers
 }
 
 pub live current = Screen.from_name(router.query("screen") else "") else :drill

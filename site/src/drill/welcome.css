@@ -16,6 +16,6 @@
 @media (width < 960px) {
   .sampler { padding: 1rem }
   .sample { flex: none }
-  .sample:is(:nth-child(-n + 2), :nth-child(n + 6)) { display: none }
+  .sample:nth-child(n + 5) { display: none }
   .lifted { translate: 6px 0; rotate: -2deg; scale: 1 }
 }

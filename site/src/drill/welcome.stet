@@ -12,7 +12,12 @@ pub view Welcome() {
       "whole school remembered too early, and rebuilds that school around dates you know."
     </p>
     <div class="row">
-      <button class="primary" on.click={library.deal()}>"Try an invented art history"</button>
+      if library.shelf == :own {
+        <button class="primary" on.click={library.deal()}>"Deal a row of my cards"</button>
+      } else {
+        <button class="primary" on.click={library.deal()}>"Try an invented art history"</button>
+        <button on.click={visit(:own, :cards)}>"Enter my own dates"</button>
+      }
       <button on.click={visit(:sample, :timeline)}>"See a trainee who has shifted a school"</button>
     </div>
   </header>
@@ -41,15 +46,15 @@ fn visit(shelf: library.Shelf, screen: Screen) {
   screens.go(screen)
 }
 
-// A picture of a row in play, made of the first card of several schools.
+// A picture of a row in play. Its cards are taken from all through the deck.
 view Sampler() {
-  live cards = library.school_names.first_items(7)
-    .filter_map(name => { library.deck.cards.first_where(card => card.school == name) })
+  live all = library.deck.cards
+  live cards = @all.chunks(max(1, @all.size / 7)).list().first_items(7).map(some_cards => some_cards[0])
 
   <div class="wall sampler" aria-hidden="true">
     <div class="hang">
       for i, card in @cards {
-        <div class="sample" class.lifted={i == 3}><Face card={card} is_anchor={i % 2 == 0}/></div>
+        <div class="sample" class.lifted={i == 3}><Face card={card} is_anchor={card.is_anchor()}/></div>
       }
     </div>
   </div>

@@ -1,0 +1,68 @@
+// The screen where she enters her own cards, or looks through the invented ones.
+import icons { Icon }
+import widgets/dialog
+import ../library
+import ./form { CardForm }
+import ./listing { Listing }
+
+pub view Cards() {
+  live is_own = library.shelf == :own
+  live count = library.deck.cards.size.with_noun("card", "cards")
+
+  <header class="heading">
+    <hgroup>
+      <h1>
+        if @is_own { "My own cards" } else { "The art of Orrevane" }
+      </h1>
+      if @is_own {
+        <p>
+          "{@count}, kept in this browser. Give cards a school, and the drill can tell when it has shifted."
+        </p>
+      } else {
+        <p>"{@count} from an island that never was. Every name and date here is invented."</p>
+      }
+    </hgroup>
+    <div class="row">
+      if library.deck.rounds > 0 {
+        <button class="ghost" on.click={await start_over()}>
+          <Icon name={icons.rotate_ccw}/>"Start over"
+        </button>
+      }
+      if not @is_own {
+        <button on.click={library.open(:own)}>"Enter my own dates"</button>
+      }
+    </div>
+  </header>
+  if @is_own {
+    <section class="card" aria-label="Add a card">
+      <CardForm on.save={Window.focus("new-title")}>
+        <button class="primary"><Icon name={icons.plus}/>"Add card"</button>
+        if library.deck.can_deal() {
+          <a class="button ghost end" href="?screen=drill">
+            "Drill these cards" <Icon name={icons.arrow_right}/>
+          </a>
+        }
+      </CardForm>
+    </section>
+  }
+  <div><Listing is_editable={@is_own}/></div>
+}
+
+fn start_over() {
+  shelf = library.shelf
+  detail = if shelf == :sample {
+    "It goes back to where the trainee left it."
+  } else {
+    "Your answers and anchors are forgotten. The cards stay."
+  }
+
+  is_sure = await dialog.confirm(
+    "Start this deck over?",
+    detail: detail,
+    accept: "Forget my answers",
+    is_destructive: true,
+  )
+
+  // Another tab may have opened a different deck while the question was up.
+  if is_sure and library.shelf == shelf { library.start_over() }
+}

@@ -1,0 +1,111 @@
+import test_tabs { BrowserTab, css, open_tab }
+import ../scenes { hand, play }
+
+with test_tabs
+
+fn open_own() -> BrowserTab {
+  tab = open_tab("/")
+  tab.click("Enter my own dates")
+  tab
+}
+
+fn add(tab: BrowserTab, title: Str, dates: Str) {
+  tab.type("Event or period", title)
+  tab.type("When", dates)
+  tab.click("Add card")
+}
+
+fn titles(tab: BrowserTab) -> List<Text> { tab.texts(css(".named strong")) }
+
+// Two cards, with one clean row played.
+fn practiced() -> BrowserTab {
+  tab = open_own()
+  add(tab, "Olympia", "1863")
+  add(tab, "Parthenon", "447-432 BC")
+  tab.click("Drill these cards")
+  tab.click("Deal a row of my cards")
+  play(tab, if hand(tab)[0] == "Olympia" { "11" } else { "12" })
+  tab.click("Cards")
+  tab
+}
+
+test "cards are listed by date, and the school stays for the next one" {
+  tab = open_own()
+  tab.type("School (optional)", "Realism")
+  tab.type("When", "1850s")
+  expect tab.texts(css(".reading")) == ["Read as 1850–1859"]
+  add(tab, "Olympia", "1863")
+  add(tab, "Parthenon", "447-432 BC")
+  add(tab, "Book of Kells", "c. 800")
+  expect titles(tab) == ["Parthenon", "Book of Kells", "Olympia"]
+  expect tab.texts(css(".dates")) == ["447–432 BC", "795–805", "1863"]
+  expect tab.value("School (optional)") == "Realism" and tab.value("When") == ""
+  expect tab.is_focused("Event or period")
+}
+
+test "a card that's refused says why, and keeps what was typed" {
+  tab = open_own()
+  add(tab, "Olympia", "1865-1863")
+  expect tab.has_text(css("form [role=alert]"), "Write the dates as")
+  expect tab.value("Event or period") == "Olympia"
+  add(tab, "Olympia", "1863")
+  add(tab, "olympia", "1900")
+  expect tab.is_visible("Another card has that title.") and titles(tab) == ["Olympia"]
+}
+
+test "one card isn't enough to drill" {
+  tab = open_own()
+  add(tab, "Olympia", "1863")
+  tab.click("Drill")
+  expect tab.is_visible("A timeline needs at least two cards")
+}
+
+test "an edit can be canceled, and new dates clear the card's answers" {
+  tab = practiced()
+  tab.click("Edit Olympia")
+  tab.type(css("dialog [aria-label=When]"), "1865")
+  expect tab.is_visible("Read as 1865. This clears its answers.")
+  tab.click("Cancel")
+  expect tab.texts(css(".standing")) == ["Right once", "Right once"]
+
+  tab.click("Edit Olympia")
+  expect tab.value(css("dialog [aria-label=When]")) == "1863"
+  tab.type(css("dialog [aria-label=When]"), "1865")
+  tab.click("Save")
+  expect tab.texts(css(".dates, .standing"))
+    == ["447–432 BC", "Right once", "1865", "Not yet tried"]
+}
+
+test "a removal can be undone, even from another deck" {
+  tab = practiced()
+  tab.click("Remove Olympia")
+  expect titles(tab) == ["Parthenon"]
+  tab.type("Deck", "Orrevane, invented")
+  tab.click("Undo")
+  expect tab.has_text(css("hgroup"), "48 cards") and tab.count(css(".actions")) == 0
+  tab.type("Deck", "My own cards")
+  expect titles(tab) == ["Parthenon", "Olympia"]
+  expect tab.texts(css(".standing")) == ["Right once", "Right once"]
+}
+
+test "starting over asks first, and keeps the cards" {
+  tab = practiced()
+  tab.click("Start over")
+  tab.press("escape")
+  expect tab.texts(css(".standing")) == ["Right once", "Right once"]
+  tab.click("Start over")
+  tab.click("Forget my answers")
+  expect tab.texts(css(".standing")) == ["Not yet tried", "Not yet tried"]
+}
+
+test "two tabs can add cards in turn without losing any" {
+  tab = open_own()
+  other = open_tab("/?screen=cards")
+  other.type("Event or period", "Olympia")
+  add(tab, "Olympia", "1863")
+  other.type("When", "1865")
+  other.click("Add card")
+  expect other.is_visible("Another card has that title.")
+  add(other, "Guernica", "1937")
+  expect titles(tab) == ["Olympia", "Guernica"]
+}
