@@ -68,11 +68,19 @@ pub fn rebuild(school: Str) {
 
 // The sample goes back to where its trainee left it, and the other decks to having no answers.
 pub fn start_over() {
-  if @shelf == :sample { @sample_deck.set(trainees_orrevane) } else { change(it => it.start_over()) }
+  if @shelf == :sample {
+    @sample_deck.set(trainees_orrevane)
+  } else {
+    change(it => it.start_over())
+  }
 }
 
 // Only her own cards can be changed, so these don't depend on which deck is open.
 pub fn add(entry: Entry) { @own_deck.change(it => it.add(entry)) }
+
+pub fn add_all(entries: List<Entry>) -> Int {
+  @own_deck.change(it => it.add_all(entries)).count(problem => problem is none)
+}
 
 pub fn revise(id: Int, entry: Entry) { @own_deck.change(it => it.revise(id, entry)) }
 

@@ -1,11 +1,15 @@
 // The screen where she enters her own cards, or looks through the invented ones.
+import browser
 import icons { Icon }
 import widgets/dialog
 import ../library
+import ../rules/card_list
 import ./form { CardForm }
 import ./listing { Listing }
+import ./paste { PasteDialog }
 
 pub view Cards() {
+  var is_pasting = false
   live is_own = library.shelf == :own
   live count = library.deck.cards.size.with_noun("card", "cards")
 
@@ -28,7 +32,14 @@ pub view Cards() {
           <Icon name={icons.rotate_ccw}/>"Start over"
         </button>
       }
-      if not @is_own {
+      if @is_own and not library.deck.cards.is_empty() {
+        <button class="ghost" on.click={download()}><Icon name={icons.download}/>"Download"</button>
+      }
+      if @is_own {
+        <button on.click={@is_pasting = true}>
+          <Icon name={icons.clipboard_list}/>"Paste a list"
+        </button>
+      } else {
         <button on.click={library.open(:own)}>"Enter my own dates"</button>
       }
     </div>
@@ -45,7 +56,12 @@ pub view Cards() {
       </CardForm>
     </section>
   }
+  if @is_pasting { <PasteDialog on.close={@is_pasting = false}/> }
   <div><Listing is_editable={@is_own}/></div>
+}
+
+fn download() {
+  Files.download(File([card_list.write(library.deck.cards)], "cards.csv"))
 }
 
 fn start_over() {

@@ -26,16 +26,33 @@ pub view CardForm(card: Card? = none, on.save, children: view()) {
   <form on.submit={save()} on.input={@problem = none}>
     <label>
       "Event or period"
-      <input id={if card is none { "new-title" }} autocomplete="off" placeholder="Olympia" value={edit @typed.title}/>
+      <input
+        id={if card is none { "new-title" }}
+        autocomplete="off"
+        placeholder="Olympia"
+        value={edit @typed.title}
+      />
     </label>
     <label>
       "When"
-      <input autocomplete="off" aria-label="When" placeholder="1863, or 1860–65" value={edit @typed.dates}/>
+      <input
+        autocomplete="off"
+        aria-label="When"
+        placeholder="1863, or 1860–65"
+        value={edit @typed.dates}
+      />
       <small class="reading">{reading(@typed.dates, card)}</small>
     </label>
     <label>
       "School (optional)"
-      <combobox.Combobox text={@typed.school} options={@schools} no_options="" placeholder="Realism" on.input={@typed.school = value} on.pick={@typed.school = value}>
+      <combobox.Combobox
+        text={@typed.school}
+        options={@schools}
+        no_options=""
+        placeholder="Realism"
+        on.input={@typed.school = value}
+        on.pick={@typed.school = value}
+      >
         view row(name) { {name} }
       </combobox.Combobox>
     </label>

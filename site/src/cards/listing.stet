@@ -1,7 +1,7 @@
 // The deck as a table.
-import extra/data_table { DataTable }
 import fields
 import icons { Icon }
+import extra/data_table { DataTable }
 import widgets/dialog
 import widgets/toasts
 import ../library
@@ -15,7 +15,13 @@ pub data Line { id: Int, title: Text, year: Int, school: Text, standing: Text }
 pub Line is fields.Fields
 
 fn line_of(card: Card) -> Line {
-  Line { id: card.id, title: card.title, year: card.span.from, school: card.school, standing: card.standing().label }
+  Line {
+    id: card.id,
+    title: card.title,
+    year: card.span.from,
+    school: card.school,
+    standing: card.standing().label,
+  }
 }
 
 pub view Listing(is_editable: Bool) {
@@ -28,19 +34,31 @@ pub view Listing(is_editable: Bool) {
     data_table.column("standing", "Standing", filter: true),
   ] + if is_editable { [data_table.actions_column("Actions", width: 96)].list() } else { [] }
 
-  live table = data_table.table(library.deck.cards.map(line_of), line => "{line.id}", @columns, default_sort: "year")
+  live table = data_table.table(
+    library.deck.cards.map(line_of),
+    line => "{line.id}",
+    @columns,
+    default_sort: "year",
+  )
 
   <DataTable table={@table} label="Cards" empty="No cards yet. Add your first above.">
     view cell(line, field) {
       card = library.deck.cards.first_where(it => it.id == line.id) else return
       match field {
-        "title" => <div class="named"><span class="thumb"><Picture card={card}/></span><div><strong>{card.title}</strong><small>{card.note}</small></div></div>
+        "title" => <div class="named">
+          <span class="thumb"><Picture card={card}/></span>
+          <div><strong>{card.title}</strong><small>{card.note}</small></div>
+        </div>
         "year" => <span class="dates">{dates.write(card.span)}</span>
         "school" => "{card.school}"
         "standing" => <span class="standing" data-tone={card.standing()}>{line.standing}</span>
         else => <div class="actions">
-          <button class="ghost icon" aria-label="Edit {card.title}" on.click={@revising = card}><Icon name={icons.pencil}/></button>
-          <button class="ghost icon" aria-label="Remove {card.title}" on.click={remove(card)}><Icon name={icons.trash}/></button>
+          <button class="ghost icon" aria-label="Edit {card.title}" on.click={@revising = card}>
+            <Icon name={icons.pencil}/>
+          </button>
+          <button class="ghost icon" aria-label="Remove {card.title}" on.click={remove(card)}>
+            <Icon name={icons.trash}/>
+          </button>
         </div>
       }
     }

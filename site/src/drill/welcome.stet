@@ -49,12 +49,15 @@ fn visit(shelf: library.Shelf, screen: Screen) {
 // A picture of a row in play. Its cards are taken from all through the deck.
 view Sampler() {
   live all = library.deck.cards
-  live cards = @all.chunks(max(1, @all.size / 7)).list().first_items(7).map(some_cards => some_cards[0])
+  live cards =
+    @all.chunks(max(1, @all.size / 7)).list().first_items(7).map(some_cards => some_cards[0])
 
   <div class="wall sampler" aria-hidden="true">
     <div class="hang">
       for i, card in @cards {
-        <div class="sample" class.lifted={i == 3}><Face card={card} is_anchor={card.is_anchor()}/></div>
+        <div class="sample" class.lifted={i == 3}>
+          <Face card={card} is_anchor={card.is_anchor()}/>
+        </div>
       }
     </div>
   </div>

@@ -3,7 +3,7 @@ import json { Json }
 import random
 import ./card { Card }
 import ./dealer
-import ./entry { Entry }
+import ./entry { Entry, Names, Problem }
 import ./level { Level }
 import ./marking
 import ./round { Piece, Round }
@@ -134,8 +134,26 @@ pub fn typical_gap(cards: [Card]) -> Int {
 pub fn Deck.add(edit self, entry: Entry) {
   claim if fails { self == old self } else { @cards[..@cards.size - 1] == old @cards }
 
-  @cards.push(entry.to_card(@next_id, @cards))
+  var names = Names(@cards)
+  @cards.push(names.admit(entry, @next_id))
   @next_id += 1
+}
+
+// Adds the entries that can be added, and gives the problem with each of the others.
+pub fn Deck.add_all(edit self, entries: [Entry]) -> List<Problem?> {
+  var names = Names(@cards), added = List<Card>(), problems = List<Problem?>()
+  for entry in entries {
+    added.push(names.admit(entry, @next_id + added.size)) catch problem {
+      problems.push(problem)
+      continue
+    }
+
+    problems.push(none)
+  }
+
+  @next_id += added.size
+  @cards += added
+  problems
 }
 
 // A card's answers were about its old dates, so they're only kept if those are the same. If another
@@ -144,7 +162,8 @@ pub fn Deck.revise(edit self, id: Int, entry: Entry) {
   claim if fails { self == old self }
 
   at = @cards.find_where(card => card.id == id) else return @add(entry)
-  var card = entry.to_card(id, @cards.filter(other => other.id != id))
+  var names = Names(@cards.filter(other => other.id != id))
+  var card = names.admit(entry, id)
   if card.span == @cards[at].span {
     (card.answers, card.last_round) = (@cards[at].answers, @cards[at].last_round)
   }
@@ -165,7 +184,8 @@ pub fn Deck.remove(edit self, id: Int) {
 pub fn Deck.restore(edit self, card: Card) {
   if @cards.any(other => other.id == card.id) { return }
 
-  checked = Entry.of(card).to_card(card.id, @cards)
+  var names = Names(@cards)
+  checked = names.admit(Entry.of(card), card.id)
   @cards.push(Card { ..card, school: checked.school })
   @cards.sort_by(other => other.id)
 }

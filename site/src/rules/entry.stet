@@ -19,19 +19,27 @@ pub fn Entry.of(card: Card) -> Entry {
   Entry { title: card.title, dates: dates.write(card.span), school: card.school, note: card.note }
 }
 
-// Makes a card that has no answers. Its school takes the spelling that the `others` have for it, or
-// a stray capital would split the school in two.
-pub fn Entry.to_card(self, id: Int, others: [Card]) -> Card {
+// The titles and schools that a deck already has, by keys that ignore capitals.
+pub type Names { titles: Set<Text>, schools: Map<Text, Text> }
+
+pub fn Names.new(cards: [Card]) -> Names {
+  Names {
+    titles: Set.of(cards.map(card => unicode.name_key(card.title))),
+    schools: Map.of(cards, card => (unicode.name_key(card.school), card.school)),
+  }
+}
+
+// Makes a card that has no answers. Its school takes the spelling that's already in use, or a stray
+// capital would split the school in two.
+pub fn Names.admit(edit self, entry: Entry, id: Int) -> Card {
   claim if succeeds { result.id == id and result.is_new() }
 
-  title = unicode.trim(@title)
+  title = unicode.trim(entry.title)
   if title.is_empty() { fail Problem.no_title }
   if title.char_count() > longest_title { fail Problem.long_title }
+  span = dates.read(entry.dates) else fail Problem.bad_dates
+  if not @titles.add(unicode.name_key(title)) { fail Problem.repeated_title }
 
-  (title_key, school_key) = (unicode.name_key(title), unicode.name_key(@school))
-  if others.any(other => unicode.name_key(other.title) == title_key) { fail Problem.repeated_title }
-
-  span = dates.read(@dates) else fail Problem.bad_dates
-  school = others.first_where(other => unicode.name_key(other.school) == school_key)?.school
-  Card { id, title, span, school: school else unicode.trim(@school), note: unicode.trim(@note) }
+  school = @schools.get_or_insert(unicode.name_key(entry.school), unicode.trim(entry.school))
+  Card { id, title, span, school, note: unicode.trim(entry.note) }
 }

@@ -1,0 +1,101 @@
+// Adding many cards at once, from pasted text or a file.
+import uploads
+import widgets/dialog
+import widgets/toasts
+import ../library
+import ../rules/card_list
+import ../rules/entry { Entry }
+
+const example = """
+  The Arnolfini Portrait; 1434; Early Netherlandish
+  Sistine Chapel ceiling; 1508–12; High Renaissance
+  The Dutch Golden Age; 17th century
+  """
+
+const problems_shown = 5
+
+// What adding a list would do.
+data Preview { ready: List<Entry> = [], problems: List<Text> = [] }
+
+fn preview(text: Str) -> Preview {
+  lines = card_list.read(text) catch error { return Preview { problems: ["{error}"] } }
+  var trial = copy library.deck, found = Preview {}
+  for i, problem in trial.add_all(lines.map(line => line.entry)) {
+    match problem {
+      some(it) => found.problems.push("Line {lines[i].number}: {it.message}")
+      none => found.ready.push(lines[i].entry)
+    }
+  }
+
+  found
+}
+
+pub view PasteDialog(on.close) {
+  var text = ""
+  var is_file_unreadable = false
+  live found = preview(@text)
+
+  action open_file(file: File) {
+    queue if running
+
+    contents = await Files.read_text(file)
+    @is_file_unreadable = contents is none
+    if contents is some(it) { @text = it }
+  }
+
+  fn add() {
+    added = library.add_all(@found.ready)
+    toasts.show("Added {added.with_noun("card", "cards")}", kind: :success)
+    on.close()
+  }
+
+  <dialog.AlertDialog class="paste" aria-label="Paste a list" on.close={on.close()}>
+    <h2>"Paste a list"</h2>
+    <form on.submit={add()}>
+      <label>
+        "One card to a line"
+        <textarea
+          aria-label="List"
+          placeholder={example}
+          value={edit @text}
+          on.input={@is_file_unreadable = false}
+        ></textarea>
+        <small>
+          "Title, dates, school and note, with semicolons, tabs or commas between them."
+        </small>
+      </label>
+      if @is_file_unreadable {
+        <p class="alert danger" role="alert">
+          "That file isn't UTF-8 text. Save it as CSV UTF-8, or paste its cells."
+        </p>
+      }
+      if not @found.problems.is_empty() { <Problems found={@found}/> }
+      <footer>
+        <button class="primary" disabled={@found.ready.is_empty()}>
+          "Add {@found.ready.size.with_noun("card", "cards")}"
+        </button>
+        <uploads.FileButton
+          accept=".csv,.tsv,.txt"
+          multiple={false}
+          on.files={for file in value { open_file(file) }}
+        >
+          "Open a file"
+        </uploads.FileButton>
+        <button type="button" on.click={on.close()}>"Cancel"</button>
+      </footer>
+    </form>
+  </dialog.AlertDialog>
+}
+
+view Problems(found: Preview) {
+  <div class="alert warning problems" role="status">
+    <strong>
+      if found.ready.is_empty() {
+        "Nothing here can be added yet."
+      } else {
+        "{found.problems.size.with_noun("line", "lines")} will be left out."
+      }
+    </strong>
+    for i, problem in found.problems.first_items(problems_shown) key i { <span>{problem}</span> }
+  </div>
+}

@@ -1,0 +1,43 @@
+import test_tabs { BrowserTab, css, open_tab }
+
+with test_tabs
+
+fn open_dialog(browser: Str = "") -> BrowserTab {
+  tab = open_tab("/", browser: browser)
+  tab.click("Enter my own dates")
+  tab.click("Paste a list")
+  tab
+}
+
+test "the good lines of a list are added, and she's told of the others first" {
+  tab = open_dialog()
+  expect tab.is_disabled("Add 0 cards")
+  tab.type("List", "Olympia; 1863; Realism\n\nOLYMPIA; 1865\n; 1900\nThe Gleaners; 1857; realism")
+  expect tab.texts(css(".problems > *")) == [
+    "2 lines will be left out.",
+    "Line 3: Another card has that title.",
+    "Line 4: The card needs a title.",
+  ]
+
+  tab.click("Add 2 cards")
+  expect tab.texts(css(".named strong")) == ["The Gleaners", "Olympia"]
+  expect tab.count(css("td", text: "Realism")) == 2
+}
+
+test "a download can be opened in another browser, and a file that isn't text can't" {
+  tab = open_dialog()
+  tab.type("List", "Hill, Possibly; 447-432 BC; Fog; Gray")
+  tab.click("Add 1 card")
+  tab.click("Download")
+  saved = tab.downloads()[0].body
+
+  other = open_dialog(browser: "phone")
+  other.add_file("cards.csv", "text/csv", saved)
+  other.add_file("picture.csv", "text/csv", [0xff, 0xfe])
+  other.type(css("input[type=file]"), "picture.csv")
+  expect other.has_text(css("dialog [role=alert]"), "isn't UTF-8 text")
+  other.type(css("input[type=file]"), "cards.csv")
+  other.click("Add 1 card")
+  expect other.texts(css(".named strong, .named small, .dates"))
+    == ["Hill, Possibly", "Gray", "447–432 BC"]
+}

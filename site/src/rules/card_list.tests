@@ -1,0 +1,30 @@
+import ./invented
+
+fn entries(text: Str) -> List<Entry> { read(text).map(line => line.entry) }
+
+test "tabs, semicolons and commas all separate" {
+  expected = [Entry { title: "Hill, Possibly", dates: "1763", school: "Fog" }]
+  expect entries("Hill, Possibly\t1763\tFog\r\n") == expected
+  expect entries("\nHill, Possibly; 1763; Fog") == expected
+  expect entries("title,dates\n\"Hill, Possibly\",1763,Fog,") == expected
+}
+
+test "a line keeps its number, its quotation marks and all of its note" {
+  expect read("Olympia\n\nThe \"Night Watch\"; 1642; ; Cut down; twice") == [
+    Line { number: 1, entry: Entry { title: "Olympia" } },
+    Line {
+      number: 3,
+      entry: Entry { title: "The \"Night Watch\"", dates: "1642", note: "Cut down; twice" },
+    },
+  ]
+}
+
+test "a deck that's written out reads back the same" {
+  odd = Card { ..invented.orrevane().cards[0], title: "=1+1", note: "\"Quoted\"; with, both" }
+  cards = invented.orrevane().cards + [odd]
+  expect entries(write(cards)) == cards.map(card => Entry.of(card))
+}
+
+test "any text is read or refused" (text: Text) {
+  _ = read(text) catch _ { [] }
+}
