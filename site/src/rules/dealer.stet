@@ -20,7 +20,8 @@ pub fn drill(cards: [Card], at_level: Level, round_number: Int, edit rng: Rng) -
   targets = targets_around(focus, reach, cards.size, edit rng)
 
   // A small deck keeps up to half of its cards back to be anchors.
-  kept_back = min(cards.size / 2, cards.count(card => card.is_anchor()))
+  other_anchors = cards.count(card => card.is_anchor() and card.id != timeline[focus].id)
+  kept_back = min(cards.size / 2, other_anchors)
   var asked: List<Int> = [focus]
   for target in targets.first_items(min(hand_size, cards.size - kept_back) - 1) {
     free = free_places(timeline, asked)

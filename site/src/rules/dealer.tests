@@ -50,8 +50,10 @@ test "any deck gives a card to ask, and no card twice" (
   at_level: Level,
   seed: u8,
 ) {
-  var cards: List<Card> = [event(1510), known(1511)]
+  var cards = List<Card>()
   for id, (year, answers) in drawn { cards.push(Card { ..event(year, answers: answers), id }) }
+
+  while cards.size < 2 { cards.push(known(1510 + cards.size)) }
 
   round = dealt(cards, at_level, seed)
   expect round.hand.size >= 1 and round.cards().size >= 2
@@ -68,4 +70,10 @@ test "a missed card meets the anchor that it passed again, however far off that 
   missed = slipped(1620, "", :late, 200, passed: 1820)
   cards = decades(year => if year == 1620 { missed } else { known(year) })
   expect ids(dealt(cards, 8, seed).anchors()).has(1820)
+}
+
+test "a card is never asked with nothing to compare it to" {
+  missed = Card { ..slipped(1500, "", :late, 10, passed: 1510), last_round: 4 }
+  round = dealt([missed, known(1510)], 1, 1)
+  expect ids(round.cards()).sorted() == [1500, 1510]
 }
