@@ -5,8 +5,8 @@ import ./card { Card }
 import ./dealer
 import ./entry { Entry, Names, Problem }
 import ./level { Level }
-import ./marking
-import ./round { Piece, Round }
+import ./marking { Mark }
+import ./round { Round }
 import ./school_rounds
 
 const outcomes_kept = 40
@@ -97,12 +97,17 @@ pub fn Deck.check(edit self) {
     self == old self
   }
 
+  // Each card gets the answer that its mark gave it, and a card that wasn't asked is left alone.
+  claim if is_finished and old @stage is :placing(finished) {
+    have_recorded(old @cards, @cards, marking.mark_row(finished.row))
+  }
+
   :placing(round) = copy @stage else return
   if not round.hand.is_empty() { return }
 
   @stage = :marked(round)
   @rounds += 1
-  record_answers(edit @cards, round.row, @rounds)
+  record_answers(edit @cards, marking.mark_row(round.row), @rounds)
 
   // Other rounds don't follow the level, so they say nothing about it.
   if round.purpose == :drill and not round.anchors().is_empty() {
@@ -113,8 +118,19 @@ pub fn Deck.check(edit self) {
   }
 }
 
-fn record_answers(edit cards: List<Card>, row: [Piece], round_number: Int) {
-  marks = marking.mark_row(row)
+spec fn have_recorded(before: [Card], after: [Card], marks: [Mark]) -> Bool {
+  after.size == before.size and every i, card in before {
+    match marks.first_where(mark => mark.piece.card.id == card.id)?.answer {
+      some(answer) => after[i].answers.last() == some(answer)
+        and after[i].is_anchor() == (answer == :right and card.was_right())
+      none => after[i] == card
+    }
+  }
+}
+
+fn record_answers(edit cards: List<Card>, marks: [Mark], round_number: Int) {
+  claim have_recorded(old cards, cards, marks)
+
   for edit card in cards {
     if marks.first_where(mark => mark.piece.card.id == card.id)?.answer is some(answer) {
       card.record(answer, round_number)
