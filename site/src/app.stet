@@ -26,6 +26,11 @@ view Page() {
   <div class="shell" on.keydown={press(event)}>
     <Header/>
     <main key={library.shelf}>
+      if library.is_unreadable {
+        <p class="alert warning" role="alert">
+          "What this browser saved for this deck couldn't be read, so it has started afresh."
+        </p>
+      }
       match screens.current {
         :drill | :timeline if not library.deck.can_deal() => <TooFewCards/>
         :drill => <Drill/>

@@ -1,4 +1,6 @@
-import test_tabs { css, open_tab }
+import test_tabs { BrowserTab, css, open_tab }
+import ./rules/invented
+import ./scenes { dated, hand, open_round, open_with, play, posts, row }
 
 with test_tabs
 
@@ -9,4 +11,92 @@ test "the invented history starts by showing four cards with their dates, even a
   titles = tab.texts(css(".title"))
   tab.reload()
   expect tab.texts(css(".title")) == titles
+}
+
+fn progress(tab: BrowserTab) -> List<Text> { tab.texts(css(".progress > span")) }
+
+// Plays whatever row comes next, as someone who knows Orrevane by heart.
+fn play_perfectly(tab: BrowserTab) {
+  years = Map.of(invented.orrevane().cards, card => (card.title, card.span.middle()))
+  if tab.is_visible("Hide the dates") { tab.click("Hide the dates") }
+  for title in hand(tab) {
+    tab.press("{row(tab).count(other => years[other] < years[title]) + 1}")
+  }
+
+  tab.click("Check the row")
+}
+
+test "clean rows earn anchors, which are then pinned, and the gaps close" {
+  tab = open_tab("/")
+  tab.click("Try an invented art history")
+  play_perfectly(tab)
+  learned = tab.texts(css(".title"))
+  tab.click("Next row")
+  play_perfectly(tab)
+  expect progress(tab) == ["4 of 48 anchored", "Closeness 1 of 8"]
+
+  tab.click("Next row")
+  play_perfectly(tab)
+  expect tab.texts(css(".pinned .title")) == learned
+  expect progress(tab) == ["4 of 48 anchored", "Closeness 2 of 8"]
+}
+
+test "one mistake holds the gaps, and two open them" {
+  for (digits, closeness) in [("24", "Closeness 3 of 8"), ("41", "Closeness 2 of 8")] {
+    tab = open_round(posts(), [dated("Lark", 1450), dated("Wren", 1650)])
+    play(tab, digits)
+    expect progress(tab) == ["3 of 5 anchored", closeness]
+    tab.close()
+  }
+}
+
+test "a double click on Next row doesn't hide the new cards' dates" {
+  tab = open_tab("/")
+  tab.click("Try an invented art history")
+  play_perfectly(tab)
+  tab.click("Next row")
+  play_perfectly(tab)
+  tab.double_click("Next row")
+  expect tab.is_visible("Meet 4 new cards")
+}
+
+test "a digit does nothing to the row while another screen is open" {
+  tab = open_round(posts(), [dated("Lark", 1450)])
+  tab.click("Timeline")
+  tab.press("1")
+  tab.click("Drill")
+  expect hand(tab) == ["Lark"]
+}
+
+test "a saved round whose anchor has since been missed is refused, and she's told" {
+  good = open_round(posts(), [dated("Lark", 1450)])
+  saved = good.stored(:local, "anchors.invented") else panic("it was stored")
+  expect good.count(css(".alert")) == 0
+  good.close()
+
+  (cards, stage) = saved.cut_text(`"stage"`)
+  tab = open_with(cards.replace(`"right"]`, `"doubted"]`) + `"stage"` + (stage else ""))
+  expect tab.has_text(css(".alert"), "couldn't be read") and row(tab).is_empty()
+}
+
+test "every screen fits a phone, and the hand stays above the nav" {
+  tab = open_tab("/")
+  tab.resize(360, 640)
+  expect not tab.overflows_horizontally(css("html"))
+  tab.type("Deck", "A sample trainee")
+  for step in ["Timeline", "Cards", "Drill", "Rebuild Harbor School", "Hide the dates"] {
+    tab.click(step)
+    expect (step, tab.overflows_horizontally(css("html"))) == (step, false)
+  }
+
+  next = tab.bounding_box(css(".next"))
+  expect next.y + next.height <= tab.bounding_box(css("nav")).y
+}
+
+test "nothing that she presses makes the page panic" {
+  set_time_limit(120s)
+
+  tab = open_tab("/")
+  tab.type("Deck", each("Invented history", "My own cards", "A sample trainee"))
+  tab.run_random_steps(60)
 }

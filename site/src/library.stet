@@ -8,7 +8,7 @@ import ./rules/invented
 import ./rules/trainee
 
 pub table Shelf | label: Str {
-  invented      | "Orrevane, invented"
+  invented      | "Invented history"
   own           | "My own cards"
   sample        | "A sample trainee"
 }
@@ -30,6 +30,13 @@ pub live deck = match @shelf {
   :invented => @invented_deck.value
   :own => @own_deck.value
   :sample => @sample_deck.value
+}
+
+// The storage keeps a copy of what it couldn't read, so her cards aren't erased.
+pub live is_unreadable = match @shelf {
+  :invented => @invented_deck.is_unreadable
+  :own => @own_deck.is_unreadable
+  :sample => @sample_deck.is_unreadable
 }
 
 // The schools in the order that they were entered, which decides each one's color and pictures.

@@ -80,7 +80,7 @@ test "a removal can be undone, even from another deck" {
   tab = practiced()
   tab.click("Remove Olympia")
   expect titles(tab) == ["Parthenon"]
-  tab.type("Deck", "Orrevane, invented")
+  tab.type("Deck", "Invented history")
   tab.click("Undo")
   expect tab.has_text(css("hgroup"), "48 cards") and tab.count(css(".actions")) == 0
   tab.type("Deck", "My own cards")

@@ -3,10 +3,12 @@ import ../library
 import ./lesson { Lesson }
 import ./marked { Marked }
 import ./placing { Placing }
+import ./progress { Progress }
 import ./study { Study }
 import ./welcome { Welcome }
 
 pub view Drill() {
+  if library.deck.stage != :idle { <Progress/> }
   match library.deck.stage {
     :studying(round) if round.purpose is :rebuild(school) => <Lesson round={round} school={school}/>
     :studying(round) => <Study round={round}/>

@@ -5,6 +5,7 @@ import ../parts/face { Face }
 import ../parts/findings { Shifts }
 import ../rules/marking { Mark }
 import ../rules/round { Purpose, Round }
+import ./onward { Onward }
 import ./remarks { Remarks }
 import ./threads { Threads, tone }
 
@@ -30,9 +31,9 @@ pub view Marked(round: Round) {
           <button aria-pressed={@shows_mended} on.click={@shows_mended = true}>"Put right"</button>
         </div>
       }
-      <button class="primary" autofocus on.click={library.deal()}>
+      <Onward on.press={library.deal()}>
         "Next row" <Icon name={icons.arrow_right}/>
-      </button>
+      </Onward>
     </div>
   </header>
   <div class="wall">

@@ -20,7 +20,7 @@ test "a card that has passed two anchors is one mistake, and can be seen put rig
   expect tab.texts(css("h1")) == ["1 mistake"]
   expect tab.texts(css(".moves .title")) == ["Wren"]
   expect remarks(tab)
-    == ["Wren comes after Oak (1500), so you had it at least 150 years too early."]
+    == ["Wren comes after “Oak” (1500), so you had it at least 150 years too early."]
 
   // Wren is first of five, and its year is 159 of the 268 years from 1491 to 1759.
   expect tab.attribute(css("path[data-tone=early]"), "d") == "M10.0 0C10.0 55 59.3 45 59.3 100"
@@ -35,7 +35,8 @@ test "overlapping cards are accepted in either order" {
     tab = open_round(posts(), [dated("Wren", 1600, to: 1640)])
     play(tab, digits)
     expect tab.texts(css("h1")) == ["A clean row"]
-    expect remarks(tab).has("Wren and Elm overlap, so either order is right.") == (digits == "2")
+    expect remarks(tab).has("“Wren” and “Elm” overlap, so either order is right.")
+      == (digits == "2")
     tab.close()
   }
 }

@@ -1,4 +1,4 @@
-.table { display: flex; flex-direction: column; gap: 1.25rem; --between: 30px }
+.table { display: flex; flex-direction: column; gap: 1.25rem; --between: clamp(22px, 2.1vw, 30px) }
 
 /* The lists are extra/sortable's. Each row's handle, card and gaps lie in one cell of a grid. */
 .table .hang { flex-wrap: nowrap; align-items: stretch; min-height: 176px }
@@ -6,7 +6,7 @@
 .table :global(.sortable-row) { display: grid; grid-template: 1fr / minmax(0, 1fr); align-items: stretch; padding: 0; border: 0; background: none }
 .table :global(.sortable-row > *) { grid-area: 1 / 1 }
 .table :global(.sortable-gap) { border: 2px dashed #c79a3a; border-radius: 5px; background: #e0b45522 }
-.table :global(.sortable-handle) { z-index: 1; place-self: start end; margin: 10px; border-radius: 4px; background-color: #fffcf4d9; color: #2a251d }
+.table :global(.sortable-handle) { z-index: 1; place-self: end; margin: 0; color: #2a251d }
 .table :global(.sortable-row:has(.pinned)) { cursor: default }
 .table :global(.sortable-row:has(.pinned) > .sortable-handle) { display: none }
 
@@ -32,9 +32,18 @@
 .gap.last { justify-self: end; margin: 0 calc(-1 * var(--between)) 0 0 }
 .gap.first { justify-self: center; width: 150px; margin: 0; border: 2px dashed #c79a3a88 }
 .gap span { display: grid; place-items: center; width: 22px; height: 22px; border: 1px solid #d9c48f99; border-radius: 50%; font-size: 0.78rem; color: #ecdcae }
-.gap:is(:hover, :focus-visible) { background: #e0b45526 }
-.gap:is(:hover, :focus-visible) span { background: #e0b455; color: #2a251d }
+.gap:focus-visible span { background: #e0b455; color: #2a251d }
 .dragging .gap { visibility: hidden }
+
+@media (hover: hover) {
+  .gap:hover { background: #e0b45526 }
+  .gap:hover span { background: #e0b455; color: #2a251d }
+}
+
+@media (width >= 960px) {
+  .table :global(.words) { padding-bottom: 0.9rem }
+  .table.placed { --between: 12px }
+}
 
 .tray { display: flex; flex-direction: column; gap: 0.9rem }
 .next { outline: 3px solid var(--primary); outline-offset: 2px }
@@ -48,7 +57,7 @@
   .table { gap: 0.5rem; --between: 32px }
   .table .hang { min-height: 58px }
   .table .row-cards { padding: var(--between) 0 }
-  .table :global(.sortable-handle) { align-self: center }
+  .table :global(.sortable-handle) { align-self: center; margin-right: 8px }
   .table :global(.words) { padding-right: 2.5rem }
   .arrow { margin-bottom: 0 }
   .arrow span:last-child { display: none }

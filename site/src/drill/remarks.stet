@@ -30,7 +30,7 @@ pub view Remarks(marks: [Mark]) {
     }
     for (first, second) in marking.swapped_overlaps(marks) key (first.id, second.id) {
       <li data-tone="right">
-        <p>"{first.title} and {second.title} overlap, so either order is right."</p>
+        <p>"“{first.title}” and “{second.title}” overlap, so either order is right."</p>
       </li>
     }
     if not @earned.is_empty() {
@@ -47,7 +47,7 @@ pub view Remarks(marks: [Mark]) {
 fn describe_miss(miss: Miss, passed: Card) -> Text {
   side = if miss.direction == :early { "after" } else { "before" }
   years = Int(miss.years).with_noun("year", "years")
-  "comes {side} {passed.title} ({dates.write(passed.span)}), so you had it at least {years} too {miss.direction.name}."
+  "comes {side} “{passed.title}” ({dates.write(passed.span)}), so you had it at least {years} too {miss.direction.name}."
 }
 
 // A mark's card is as it was before the row, and the deck's is as it is now.

@@ -39,6 +39,14 @@
 .school { font-size: 0.72rem; line-height: 1.25; color: #645a48 }
 .date { padding-top: 3px; font: 700 1.08rem / 1.2 var(--font-heading); font-variant-numeric: lining-nums }
 
+/* The type shrinks with the card, so that a full row doesn't break words. */
+@media (width >= 960px) {
+  .words { container-type: inline-size }
+  .title { font-size: clamp(0.78rem, 15cqi, 1.02rem) }
+  .school { font-size: clamp(0.64rem, 12cqi, 0.74rem) }
+  .date { font-size: clamp(0.8rem, 18cqi, 1.08rem) }
+}
+
 @media (width < 960px) {
   .face { flex-direction: row; align-items: center; gap: 10px; padding: 6px }
   .picture { width: 66px }

@@ -74,7 +74,7 @@ test "the sample trainee's school can be rebuilt, and her answers aren't mixed w
   tab.click("Rebuild Harbor School")
   expect tab.is_visible("Rebuild Harbor School around dates you know")
   tab.back()
-  tab.type("Deck", "Orrevane, invented")
+  tab.type("Deck", "Invented history")
   expect tab.is_visible("0 of 48 cards anchored, after 0 rows.")
   expect tab.is_visible("No card is out of place by itself.")
 }

@@ -1,0 +1,30 @@
+import icons { Icon }
+import ../library
+import ../rules/level { top_level }
+
+// How many anchors she has, and how far the gaps have closed.
+pub view Progress() {
+  live deck = library.deck
+
+  <div class="progress">
+    <span class="anchored">
+      <Icon name={icons.anchor}/>
+      "{@deck.cards.count(card => card.is_anchor())} of {@deck.cards.size} anchored"
+    </span>
+    <span
+      class="closeness"
+      data-tip="A clean row among anchors closes the gaps by a step. Two mistakes open them."
+    >
+      // Each mark is nearer to the last, as the neighbors are.
+      <span class="marks" aria-hidden="true">
+        for step in 1..=top_level {
+          <i
+            class.reached={step <= @deck.level}
+            style.margin-right="{2 * (top_level - step)}px"
+          ></i>
+        }
+      </span>
+      "Closeness {@deck.level} of {top_level}"
+    </span>
+  </div>
+}
