@@ -100,3 +100,22 @@ test "nothing that she presses makes the page panic" {
   tab.type("Deck", each("Invented history", "My own cards", "A sample trainee"))
   tab.run_random_steps(60)
 }
+
+test "a deck of two thousand cards can be pasted, drilled and drawn" {
+  set_time_limit(120s)
+
+  tab = open_tab("/")
+  tab.click("Enter my own dates")
+  tab.click("Paste a list")
+  tab.paste(
+    "List",
+    List.filled_by(2000, i => "Work {i}; {1000 + i / 2}; School {i / 25}").join("\n"),
+  )
+  tab.click("Add 2,000 cards")
+  tab.click("Drill")
+  tab.click("Deal a row of my cards")
+  play(tab, "1111")
+  tab.click("Timeline")
+  expect tab.is_visible("0 of 2,000 cards anchored, after 1 row.")
+  expect tab.count(css(".track .dot")) == 2000
+}
