@@ -1,3 +1,4 @@
+import json
 import test_tabs { BrowserTab, css, open_tab }
 import ./rules/invented
 import ./scenes { dated, hand, open_round, open_with, play, posts, row }
@@ -118,4 +119,11 @@ test "a deck of two thousand cards can be pasted, drilled and drawn" {
   tab.click("Timeline")
   expect tab.is_visible("0 of 2,000 cards anchored, after 1 row.")
   expect tab.count(css(".track .dot")) == 2000
+}
+
+test "only the cards that she hasn't met are shown before a row" {
+  cards = json.encode([dated("Lark", 1450, rights: 1), dated("Wren", 1650)])
+  tab = open_with("\{\"is_invented\":true,\"cards\":{cards}}")
+  tab.click("Try an invented art history")
+  expect tab.is_visible("Meet 1 new card") and tab.texts(css(".title")) == ["Wren"]
 }

@@ -84,3 +84,13 @@ test "a shift that was seen against one other school offers the other reading" {
     "Those misses were mostly against Tin, so it may instead be that school that you have too early.",
   ]
 }
+
+test "a shift counts only the cards that she has tried" {
+  hand_of_three = [fog("Haze", 1610), fog("Mist", 1630), fog("Murk", 1690)]
+  tab = open_round(posts(), hand_of_three, others: [
+    fog("Smog", 1695),
+    fog("Damp", 1699, rights: 0),
+  ])
+  put_all(tab, true)
+  expect tab.has_text(css(".shift p"), "3 of the 4 cards you've tried")
+}

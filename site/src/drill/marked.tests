@@ -50,3 +50,17 @@ test "an anchor that has to move loses its pin, and isn't pinned in the next row
   tab.click("Next row")
   expect tab.texts(css(".pinned .title")) == ["Oak", "Ash"]
 }
+
+test "a card that's too late comes before what it passed, and a period's bar covers its years" {
+  tab = open_round(posts(), [dated("Wren", 1550, to: 1575)])
+  play(tab, "4")
+  expect remarks(tab)
+    == ["Wren comes before “Ash” (1700), so you had it at least 125 years too late."]
+
+  // The axis has the 214 years from 1493 to 1707, and a bar overhangs by 5 pixels at each end.
+  (axis, bar) = (tab.bounding_box(css(".axis")), tab.bounding_box(css(".bars [data-tone=late]")))
+  label = tab.bounding_box(css(".axis span", text: "1600"))
+  edges = [bar.x + 5.0, bar.x + bar.width - 5.0, label.x + label.width / 2.0]
+  expect edges.map(x => (1493.0 + 214.0 * (x - axis.x) / axis.width).round())
+    == [1550.0, 1575.0, 1600.0]
+}

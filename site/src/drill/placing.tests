@@ -73,3 +73,18 @@ test "a half-played row survives a reload, and two tabs play the same one" {
   other.click("Put Lark before Oak")
   expect row(tab) == ["Lark", "Oak", "Elm", "Ash", "Wren"] and row(other) == row(tab)
 }
+
+test "a placed card can be dragged back to the hand" {
+  tab = start()
+  tab.press("1")
+  wait(500ms)
+  lift(tab, "Wren")
+  for x in [900.0, 920.0] {
+    tab.point_at(css(".hand-cards"), x, 80)
+    wait(300ms)
+  }
+
+  tab.pointer_up()
+  wait(500ms)
+  expect row(tab) == ["Oak", "Elm", "Ash"] and hand(tab) == ["Lark", "Wren"]
+}
