@@ -5,7 +5,6 @@ import ../parts/face { Face }
 import ../rules/card { Card, by_date }
 import ../rules/round { Round }
 import ../rules/school_rounds
-import ./onward { Onward }
 
 pub view Lesson(round: Round, school: Str) {
   <header class="heading">
@@ -13,9 +12,9 @@ pub view Lesson(round: Round, school: Str) {
       <h1>"Rebuild {school} around dates you know"</h1>
       <p>"This is the true order. Tie each card to its anchor, then hang them from memory."</p>
     </hgroup>
-    <Onward on.press={library.hide_dates()}>
+    <button class="primary" autofocus on.click={library.hide_dates()}>
       <Icon name={icons.eye_off}/>"Hide the dates"
-    </Onward>
+    </button>
   </header>
   <div class="wall">
     <ol class="hang">

@@ -5,7 +5,6 @@ import ../parts/face { Face }
 import ../parts/findings { Shifts }
 import ../rules/marking { Mark }
 import ../rules/round { Purpose, Round }
-import ./onward { Onward }
 import ./remarks { Remarks }
 import ./threads { Threads, tone }
 
@@ -31,9 +30,9 @@ pub view Marked(round: Round) {
           <button aria-pressed={@shows_mended} on.click={@shows_mended = true}>"Put right"</button>
         </div>
       }
-      <Onward on.press={library.deal()}>
+      <button class="primary" autofocus on.click={library.deal()}>
         "Next row" <Icon name={icons.arrow_right}/>
-      </Onward>
+      </button>
     </div>
   </header>
   <div class="wall">

@@ -5,7 +5,6 @@ import widgets/shortcuts
 import ../library
 import ../parts/face { Face }
 import ../rules/round { Piece, Round }
-import ./onward { Onward }
 
 // The board's two lists.
 const row_list = 0
@@ -133,9 +132,9 @@ view Prompt(round: Round) {
       <p>"Where does " <strong>{card.title}</strong> " go?"</p>
       <small>"Drag it to the row, or press a gap's number. {round.hand.size} to place."</small>
     } else {
-      <Onward on.press={library.check()}>
+      <button class="primary" autofocus on.click={library.check()}>
         <Icon name={icons.eye}/>"Check the row"
-      </Onward>
+      </button>
       <small>"You can still move any card that isn't pinned."</small>
     }
   </div>

@@ -4,7 +4,6 @@ import ../library
 import ../parts/face { Face }
 import ../rules/card { by_date }
 import ../rules/round { Round }
-import ./onward { Onward }
 
 pub view Study(round: Round) {
   live strangers = by_date(round.hand.filter(card => card.is_new()))
@@ -14,9 +13,9 @@ pub view Study(round: Round) {
       <h1>"Meet {@strangers.size.with_noun("new card", "new cards")}"</h1>
       <p>"Read the dates and the stories. In a moment the dates will be hidden."</p>
     </hgroup>
-    <Onward on.press={library.hide_dates()}>
+    <button class="primary" autofocus on.click={library.hide_dates()}>
       <Icon name={icons.eye_off}/>"Hide the dates"
-    </Onward>
+    </button>
   </header>
   <div class="wall">
     <ol class="hang large">
