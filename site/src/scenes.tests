@@ -7,7 +7,13 @@ import ./rules/span { Span, Year }
 
 pub fn dated(title: Str, from: Year, to: Year? = none, school: Str = "", rights: Size = 0) -> Card {
   span = Span { from, to: to else from }
-  Card { id: from, title, span, school, answers: List.filled(rights, :right) }
+  Card {
+    id: from + 10_000 * (span.to - from),
+    title,
+    span,
+    school,
+    answers: List.filled(rights, :right),
+  }
 }
 
 pub fn open_with(saved: Str) -> BrowserTab {
