@@ -16,8 +16,17 @@ pub fn Direction.opposite(self) -> Direction {
 
 // The card was put on the wrong side of the one whose id is `passed`, and so at least this many
 // years from where it belongs.
-pub data Miss { direction: Direction, years: u32, passed: Int }
+pub data Miss {
+  direction: Direction,
+  years: u32,
+  passed: Int,
+  also_passed: List<Int> = [],  // Older decks were saved without these.
+}
+
 pub Miss is Json
+
+// The ids of all the cards that it went past.
+pub fn Miss.went_past(self) -> List<Int> { [@passed] + @also_passed }
 
 pub type Answer =
   | right

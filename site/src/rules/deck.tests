@@ -68,6 +68,16 @@ test "a deck reads back from what's saved, at every stage" {
   expect json.try_decode<Deck>(json.encode(deck)) == deck
 }
 
+test "a miss that was saved with only the card it was measured against went past just that one" {
+  deck = json.decode<Deck>("""
+    \{"cards":[\{"id":1,"title":"Neck","span":\{"from":1535,"to":1535},"school":"Mannerism",
+    "answers":["right",\{"missed":\{"direction":"late","years":107,"passed":2}}]}]}
+    """)
+  miss = card.Miss { direction: :late, years: 107, passed: 2 }
+  expect deck.cards.map(card => card.answers) == [[:right, :missed(miss)]]
+  expect miss.went_past() == [2]
+}
+
 expect typical_gap([known(1500), known(1900), known(1510), known(1540)]) == 30
 
 fn entry(title: Str, dates: Str, school: Str = "") -> Entry { Entry { title, dates, school } }

@@ -67,8 +67,27 @@ pub fn mark_row(row: [Piece]) -> List<Mark> {
     }
   }
 
+  claim every i, mark in result {
+    if mark.answer is some(:missed(miss)) {
+      lists_what_it_passed(miss, row, result.map(it => not it.must_move), i)
+    }
+  }
+
   stays = staying(row)
   List.filled_by(row.size, at => mark_card(row, stays, at))
+}
+
+// A miss went past just the cards that it's on the wrong side of, in its own direction, and that
+// are anchors or needn't move.
+spec fn lists_what_it_passed(miss: Miss, row: [Piece], stays: [Bool], at: Int) -> Bool {
+  every id: Int {
+    miss.went_past().has(id) == any j, other in row {
+      other.card.id == id
+        and (other.is_pinned or stays[j])
+        and are_crossed(row, at, j)
+        and (at < j) == (miss.direction == :early)
+    }
+  }
 }
 
 // Whether the cards at these two places are the wrong way round.
@@ -80,11 +99,14 @@ pub fn are_crossed(row: [Piece], i: Int, j: Int) -> Bool {
 // would fix them. They're still three misses, or a school that has slid as one would go unseen.
 fn mark_card(row: [Piece], stays: [Bool], at: Int) -> Mark {
   require stays.size == row.size and 0 <= at < row.size
+  claim if result.answer is some(:missed(miss)) { lists_what_it_passed(miss, row, stays, at) }
 
   piece = row[at]
   must_move = not stays[at]
-  if not piece.is_pinned and worst_crossing(row, stays, at) is some(other) {
-    miss = miss_between(piece.card, row[other].card)
+  crossed = crossings(row, stays, at)
+  if not piece.is_pinned and worst_crossing(row, crossed, at) is some(other) {
+    same_way = crossed.filter(i => i != other and (at < i) == (at < other))
+    miss = miss_between(piece.card, row[other].card, same_way.map(i => row[i].card.id))
     return Mark { piece, must_move, answer: Answer.missed(miss), passed: row[other].card }
   }
 
@@ -92,21 +114,30 @@ fn mark_card(row: [Piece], stays: [Bool], at: Int) -> Mark {
   Mark { piece, must_move, answer, passed: none }
 }
 
-// Of the anchors and the cards that stay, finds the farthest that this card is on the wrong side
-// of. Anchors come first, since they're the better evidence of where she thinks it goes.
-fn worst_crossing(row: [Piece], stays: [Bool], at: Int) -> Int? {
+// Of the anchors and the cards that stay, finds those that this card is on the wrong side of.
+fn crossings(row: [Piece], stays: [Bool], at: Int) -> List<Int> {
   require stays.size == row.size and 0 <= at < row.size
 
-  crossed = List
+  List
     .filled_by(row.size, i => i)
     .filter(i => (row[i].is_pinned or stays[i]) and are_crossed(row, at, i))
+}
+
+// Picks the farthest. Anchors come first, since they're the better evidence of where she thinks the
+// card goes.
+fn worst_crossing(row: [Piece], crossed: [Int], at: Int) -> Int? {
   crossed.max_by(i => (row[i].is_pinned, row[i].card.span.distance_to(row[at].card.span)))
 }
 
 // A card that was wrongly put before an older one is remembered too early.
-fn miss_between(placed: Card, passed: Card) -> Miss {
+fn miss_between(placed: Card, passed: Card, also_passed: List<Int>) -> Miss {
   direction = if passed.span.is_before(placed.span) { card.Direction.early } else { :late }
-  Miss { direction, years: u32(placed.span.distance_to(passed.span)), passed: passed.id }
+  Miss {
+    direction,
+    years: u32(placed.span.distance_to(passed.span)),
+    passed: passed.id,
+    also_passed,
+  }
 }
 
 // The neighbors whose middles are the wrong way round, but which are accepted since they overlap.

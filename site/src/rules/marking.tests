@@ -6,8 +6,8 @@ fn pinned(year: Year) -> Piece { Piece { card: known(year), is_pinned: true } }
 
 fn placed(year: Year) -> Piece { Piece { card: event(year), is_pinned: false } }
 
-fn missed(direction: Direction, years: u32, passed: Int) -> Answer? {
-  Answer.missed(Miss { direction, years, passed })
+fn missed(direction: Direction, years: u32, passed: Int, also_passed: List<Int> = []) -> Answer? {
+  Answer.missed(Miss { direction, years, passed, also_passed })
 }
 
 fn answers(row: [Piece]) -> List<Answer?> { mark_row(row).map(mark => mark.answer) }
@@ -15,7 +15,8 @@ fn answers(row: [Piece]) -> List<Answer?> { mark_row(row).map(mark => mark.answe
 test "a stray card is measured against the farthest anchor that it passed" {
   row = [placed(1650), pinned(1500), placed(1550), pinned(1600), pinned(1700)]
   expect mistakes(row) == 1
-  expect answers(row) == [missed(:early, 150, 1500), none, Answer.right, none, none]
+  expect answers(row)
+    == [missed(:early, 150, 1500, also_passed: [1550, 1600]), none, Answer.right, none, none]
   expect mark_row(row)[0].passed?.id == 1500
 }
 
@@ -37,7 +38,17 @@ test "a school on the wrong side of one anchor is one mistake, and a miss for ea
 
 test "with no anchors, a card is measured against those that stay" {
   expect answers([placed(1600), placed(1700), placed(1500)])
-    == [Answer.right, Answer.right, missed(:late, 200, 1700)]
+    == [Answer.right, Answer.right, missed(:late, 200, 1700, also_passed: [1600])]
+}
+
+test "a miss doesn't go past a placed card that must move" {
+  row = [placed(1900), placed(1800), pinned(1500), pinned(1600)]
+  expect answers(row)[0] == missed(:early, 400, 1500, also_passed: [1600])
+}
+
+test "a miss only goes past cards in its own direction" {
+  row = [placed(1700), placed(1710), placed(1720), placed(1600), pinned(1500)]
+  expect answers(row)[3] == missed(:early, 100, 1500)
 }
 
 // The years are few, so that ties and overlaps are common.
