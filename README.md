@@ -38,9 +38,15 @@ a **sample trainee** who already has a shifted school and a stray for you to loo
 - **Gaps.** A row is drawn from the whole deck at closeness 1, and from around eight consecutive
   cards at closeness 8. A clean drill among anchors goes up a step, and two or more mistakes go down
   one. Where you have few anchors, the nearest are used, however far off they are.
-- **Shifts.** By each card's latest answer, a school has shifted if at least three of its cards (or
-  both, if it has two) were missed the same way, they're more than half of those tried, and they
-  outnumber misses the other way by three to one.
+- **Misses that count.** A missed card *went past* each card that it was on the wrong side of, in the
+  direction of its miss, if that card was an anchor in the row or didn't have to move. The miss
+  *counts* toward a shift, or against one, only if it went past a card outside its own school. A card
+  with no school is outside every school. A card whose miss doesn't count has still been tried. A
+  miss that was saved without that list went past just the card that it was measured against.
+- **Shifts.** By each card's latest answer, a school has shifted if at least three of its misses that
+  count (or both, if it has two cards) went the same way, they're more than half of the cards tried,
+  and they outnumber those that count the other way by three to one. The notice's count and size
+  come from those misses.
 - **Strays.** A missed card is a stray if it has no schoolmates, if more of its school is right than
   missed, or if its school has shifted the other way. Otherwise it's too soon to tell. After a
   miss, the next row asks its schoolmates, if there are enough of them and enough anchors.
@@ -68,7 +74,8 @@ The claims are in site/src/rules/. For every row and every deck:
 - Checking records each card's marked answer and leaves the other cards alone. It does nothing to a
   row that's unfinished or already checked.
 - A school is only called shifted if at least two of its cards, and most of those tried, were last
-  missed in that direction. If three or more were tried and all went one way, it always is.
+  missed in that direction, past a card outside it. If three or more were tried and all did that, it
+  always is.
 - A row's mistakes move the closeness as above, and a higher closeness never aims at a wider stretch
   of the deck. Applying that after a drill, and dealing cards to fit it, are only tested.
 

@@ -8,7 +8,7 @@ import ../rules/school_rounds
 // A notice for each school that has shifted, with the button that rebuilds it.
 pub view Shifts(on.rebuild: Text) {
   for school in diagnosis.shifted_schools(library.deck.cards) {
-    shift = school.shift() else continue
+    shift = school.shift else continue
     <section class="shift" data-tone={shift.direction}>
       <Icon
         name={
@@ -22,7 +22,7 @@ pub view Shifts(on.rebuild: Text) {
       <div>
         <h2>"{school.name}: a whole school remembered too {shift.direction.name}"</h2>
         <p>
-          "{school.slipped(shift.direction)} of the {school.tried()} cards you've tried went that way, "
+          "{shift.misses} of the {school.tried()} cards you've tried went that way, "
           "typically by {shift.years.with_noun("year", "years")} or more."
         </p>
         if school.rival(library.deck.cards) is some(rival) {
@@ -49,8 +49,7 @@ pub fn describe_cause(card: Card, direction: Direction) -> Text {
   match school.cause(direction) {
     :with_school => "It has slid with the rest of {school.name}."
     :stray if school.name.is_empty() or school.cards.size == 1 => "A stray, with no schoolmates."
-    :stray if school.shift() is not none =>
-      "A stray: the rest of its school has gone the other way."
+    :stray if school.shift is not none => "A stray: the rest of its school has gone the other way."
     :stray => "A stray: you have {school.right()} of its schoolmates in place."
     :unclear => "It's too soon to tell whether its school has moved too."
   }

@@ -1,4 +1,5 @@
 import test_tabs { BrowserTab, css }
+import ../rules/card { Card, Miss }
 import ../scenes { dated, open_round, play }
 
 with test_tabs
@@ -59,4 +60,25 @@ test "misses that only went past a schoolmate don't add to one that went outside
   expect tab.texts(css(".moves .title")) == ["Orgaz", "Venus"]
   expect verdicts(tab) == ["In doubt", "Too late", "Too late", "Too late"]
   expect_no_shift(tab)
+}
+
+test "the notice's count and size leave out a miss that only went past a schoolmate" {
+  orgaz = anchor("Orgaz", 1586, school: "Mannerism")
+  others = [deposition, neck, venus].map(card => {
+    miss = Miss {
+      direction: :late,
+      years: u32(1642 - card.span.to),
+      passed: watch.id,
+      also_passed: [matthew.id],
+    }
+
+    Card { ..card, answers: [:missed(miss)] }
+  })
+
+  tab = check_row(
+    [supper, orgaz, dated("Perseus", 1554, school: "Mannerism"), matthew, watch],
+    others: others,
+  )
+  expect tab.texts(css(".shift p"))
+    == ["3 of the 5 cards you've tried went that way, typically by 107 years or more."]
 }

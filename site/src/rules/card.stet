@@ -66,6 +66,9 @@ pub fn Card.miss(self) -> Miss? {
   miss
 }
 
+// The ids of the cards that the latest answer went past, if it was a miss.
+pub fn Card.went_past(self) -> List<Int> { @miss()?.went_past() else [] }
+
 // How many of the answers that are kept have been right since the last that wasn't.
 pub fn Card.streak(self) -> Int {
   @answers.size - 1 - (@answers.find_last_where(answer => answer != :right) else -1)

@@ -1,24 +1,32 @@
 // Telling a single stray card from a whole school that has shifted. Only each card's latest answer
 // counts, so a finding goes away as soon as she puts it right.
-import ./card { Card, Direction, by_date }
+import ./card { Card, Direction, Miss, by_date }
 import ./span { Span }
 
 // Two cards can easily slip the same way by chance.
 const cards_for_a_shift = 3
 
-pub data School { key name: Text, cards: List<Card> }
+// `misses` is how many misses count toward it. `years` is their median, and each of them is the
+// least that its card can be out by.
+pub data Shift { direction: Direction, misses: Int, years: Int }
+
+pub data School { key name: Text, cards: List<Card>, shift: Shift? }
 
 // The schools from earliest to latest, with the cards that belong to none as one that has no name.
 pub fn schools(cards: [Card]) -> List<School> {
+  claim every school in result { school.shift == shift_of(cards, school.name) }
+
   by_date(cards)
     .group_by(card => copy card.school)
-    .map((name, members) => School { name, cards: members })
+    .map((name, members) => School { name, cards: members, shift: shift_of(cards, name) })
 }
 
 pub fn school_named(cards: [Card], name: Str) -> School {
   claim every card in result.cards { card.school == name and cards.has(card) }
+  claim result.shift == shift_of(cards, name)
 
-  School { name, cards: by_date(cards.filter(card => card.school == name)) }
+  members = by_date(cards.filter(card => card.school == name))
+  School { name, cards: members, shift: shift_of(cards, name) }
 }
 
 pub fn School.span(self) -> Span? {
@@ -35,42 +43,116 @@ pub fn School.slipped(self, direction: Direction) -> Int {
   @cards.count(card => card.miss()?.direction == direction)
 }
 
-fn School.has_shifted(self, direction: Direction) -> Bool {
-  slipped = @slipped(direction)
-  against = @slipped(direction.opposite())
-  not @name.is_empty()
-    and slipped >= @cards.size.clamp(2, cards_for_a_shift)
-    and 2 * slipped > @tried()
-    and slipped >= 3 * against
+// Whether this card's latest answer was a miss in this direction that went past the other card,
+// from outside its school.
+spec fn went_outside(card: Card, direction: Direction, other: Card) -> Bool {
+  card.miss()?.direction == direction
+    and card.went_past().has(other.id)
+    and other.school != card.school
 }
 
-// `years` is the median of the cards' misses, each of which is the least that it can be out by.
-pub data Shift { direction: Direction, years: Int }
+spec fn counts(card: Card, direction: Direction, cards: [Card]) -> Bool {
+  cards.any(other => went_outside(card, direction, other))
+}
 
-pub fn School.shift(self) -> Shift? {
+// How many of a school's misses count in this direction.
+spec fn counted(cards: [Card], name: Str, direction: Direction) -> Int {
+  cards.count(card => card.school == name and counts(card, direction, cards))
+}
+
+fn shift_of(cards: [Card], name: Str) -> Shift? {
+  spec tried = cards.count(card => card.school == name and not card.is_new())
+
   // A school is only blamed if most of the cards that she has tried, and never just one, went the
-  // way that's reported.
+  // way that's reported, past a card outside it.
   claim if result is some(shift) {
-    @slipped(shift.direction) >= 2 and 2 * @slipped(shift.direction) > @tried()
+    shift.misses == counted(cards, name, shift.direction)
+      and shift.misses >= 2
+      and 2 * shift.misses > tried
   }
 
-  // If three or more were tried and they all went one way, that's never overlooked.
+  // If three or more were tried and they all did that, it's never overlooked.
   claim every direction: Direction {
-    if @name != "" and @slipped(direction) == @tried() >= 3 { result?.direction == direction }
+    if name != "" and counted(cards, name, direction) == tried >= 3 {
+      result?.direction == direction
+    }
   }
 
-  direction: Direction = if @has_shifted(:early) { :early } else { :late }
-  if not @has_shifted(direction) { return none }
+  if name.is_empty() { return none }
 
-  misses = @cards.filter_map(card => card.miss()).filter(miss => miss.direction == direction)
-  years = misses.map(miss => miss.years).sorted()
-  Shift { direction, years: years[(years.size - 1) / 2] }
+  members = cards.filter(card => card.school == name)
+  early = evidence(cards, name, members, :early)
+  late = evidence(cards, name, members, :late)
+  (toward, against) = if early.misses.size > late.misses.size {
+    (early, late)
+  } else {
+    (late, early)
+  }
+
+  slipped = toward.misses.size
+  prove counted(cards, name, :early) + counted(cards, name, :late) <= tried
+  has_shifted = slipped >= members.size.clamp(2, cards_for_a_shift)
+    and 2 * slipped > members.count(card => not card.is_new())
+    and slipped >= 3 * against.misses.size
+  if not has_shifted { return none }
+
+  years = toward.misses.map(miss => miss.years).sorted()
+  Shift { direction: toward.direction, misses: slipped, years: years[(years.size - 1) / 2] }
+}
+
+// A school's misses that count in one direction.
+data Evidence { direction: Direction, misses: List<Miss> }
+
+// A school that slides keeps its own order, so a miss only counts if it went past a card that's now
+// in the deck and outside the school.
+fn evidence(cards: [Card], name: Str, members: [Card], direction: Direction) -> Evidence {
+  proved require members == cards.filter(card => card.school == name)
+  claim result.direction == direction and result.misses.size == counted(cards, name, direction)
+
+  missed = members.filter(card => card.miss()?.direction == direction)
+  outsiders = outsiders_passed(cards, name, missed)
+  counting = missed.filter(card => card.went_past().any(id => outsiders.has(id)))
+  prove every card in missed {
+    card.went_past().any(id => outsiders.has(id)) == counts(card, direction, cards)
+  }
+
+  proof count_same(
+    missed,
+    card => card.went_past().any(id => outsiders.has(id)),
+    card => counts(card, direction, cards),
+  )
+  prove counting.size == missed.count(card => counts(card, direction, cards))
+  prove counting.size
+    == members.count(card => card.miss()?.direction == direction and counts(card, direction, cards))
+  prove counting.size == members.count(card => counts(card, direction, cards))
+  prove counting.size == counted(cards, name, direction)
+  Evidence { direction, misses: counting.map(card => card.miss() else panic("it was missed")) }
+}
+
+// The ids of the cards outside the school that these cards went past.
+fn outsiders_passed(cards: [Card], name: Str, missed: [Card]) -> Set<Int> {
+  claim every id in result {
+    any other in cards { other.id == id and other.school != name }
+  }
+
+  claim every id in result {
+    any card in missed { card.went_past().has(id) }
+  }
+
+  claim every other in cards {
+    every card in missed {
+      if other.school != name and card.went_past().has(other.id) { result.has(other.id) }
+    }
+  }
+
+  passed = Set.of(missed.flat_map(card => card.went_past()))
+  Set.of(cards.filter(card => passed.has(card.id) and card.school != name).map(card => card.id))
 }
 
 // A row only shows order, so one school that's too early looks just like the one before it being
 // too late. If most of a shift's misses were against one other school, this names it.
 pub fn School.rival(self, cards: [Card]) -> Text? {
-  shift = try @shift()
+  shift = try @shift
   misses = @cards.filter_map(card => card.miss()).filter(miss => miss.direction == shift.direction)
   names = misses.filter_map(miss => cards.first_where(card => card.id == miss.passed)?.school)
   others = names.filter(name => name != @name)
@@ -84,9 +166,9 @@ pub type Cause =
   | unclear      // Too few of its schoolmates have been right to say.
 
 pub fn School.cause(self, direction: Direction) -> Cause {
-  claim (result == :with_school) == (@shift()?.direction == direction)
+  claim (result == :with_school) == (@shift?.direction == direction)
 
-  if @shift() is some(shift) {
+  if @shift is some(shift) {
     return if shift.direction == direction { :with_school } else { :stray }
   }
 
@@ -96,7 +178,7 @@ pub fn School.cause(self, direction: Direction) -> Cause {
 }
 
 pub fn shifted_schools(cards: [Card]) -> List<School> {
-  schools(cards).filter(school => school.shift() is not none)
+  schools(cards).filter(school => school.shift is not none)
 }
 
 // The cards whose latest answer was a miss with this cause.

@@ -11,8 +11,15 @@ pub fn known(year: Year, school: Str = "") -> Card {
   event(year, school: school, answers: [:right, :right])
 }
 
-pub fn slipped(year: Year, school: Str, direction: Direction, years: u32, passed: Int = 0) -> Card {
-  event(year, school: school, answers: [:missed(Miss { direction, years, passed })])
+pub fn slipped(
+  year: Year,
+  school: Str,
+  direction: Direction,
+  years: u32,
+  passed: Int = 0,
+  also_passed: List<Int> = [],
+) -> Card {
+  event(year, school: school, answers: [:missed(Miss { direction, years, passed, also_passed })])
 }
 
 pub fn ids(cards: [Card]) -> List<Int> { cards.map(card => card.id) }

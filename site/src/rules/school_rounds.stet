@@ -20,7 +20,7 @@ pub fn probe(cards: [Card], finished: Round, edit rng: Rng) -> Round? {
   for mark in marking.mark_row(finished.row) {
     name = mark.piece.card.school
     school = diagnosis.school_named(cards, name)
-    if mark.passed is none or name.is_empty() or school.shift() is not none { continue }
+    if mark.passed is none or name.is_empty() or school.shift is not none { continue }
 
     mates = witnesses(school, finished)
     outsiders = cards.filter(card => card.is_anchor() and card.school != name)
@@ -43,7 +43,7 @@ fn witnesses(school: diagnosis.School, finished: Round) -> List<Card> {
 
 // Whether the school has shifted, and she knows a date to rebuild it around.
 pub fn can_rebuild(cards: [Card], name: Str) -> Bool {
-  diagnosis.school_named(cards, name).shift() is not none and cards.any(card => card.is_anchor())
+  diagnosis.school_named(cards, name).shift is not none and cards.any(card => card.is_anchor())
 }
 
 pub fn rebuild(cards: [Card], name: Str, edit rng: Rng) -> Round {

@@ -7,7 +7,9 @@ fn outsiders() -> List<Card> {
 }
 
 fn shifted_fog() -> List<Card> {
-  missed = [1510, 1520, 1530].map(year => slipped(year, "Fog", :early, 30))
+  missed = [1510, 1520, 1530].map(
+    year => slipped(year, "Fog", :early, 30, passed: 1480, also_passed: [1490])
+  )
   missed + [known(1505, school: "Fog"), event(1540, school: "Fog")]
 }
 
@@ -20,8 +22,9 @@ test "a school is rebuilt between the outside anchors on either side of it" {
 }
 
 test "a rebuild needs a shift, and a date that she knows" {
-  expect can_rebuild(shifted_fog(), "Fog")
-  expect not can_rebuild(shifted_fog().first_items(3), "Fog")
+  unknown = [event(1480), event(1490)]
+  expect can_rebuild(unknown + shifted_fog(), "Fog")
+  expect not can_rebuild(unknown + shifted_fog().first_items(3), "Fog")
   expect not can_rebuild(outsiders() + shifted_fog().last_items(3), "Fog")
 }
 
@@ -48,14 +51,9 @@ fn first_finding(seed: Int, error: fn(Card) -> Int) -> List<Text> {
     deck.deal(100 * seed + round)
     trainee.play_round(edit deck, card => card.span.middle() + error(card))
     school = diagnosis.shifted_schools(deck.cards).first() else continue
-    (way, other_way) = if school.slipped(:early) > school.slipped(:late) {
-      ("early", "late")
-    } else {
-      ("late", "early")
-    }
-
-    var readings: List<Text> = ["{school.name} {way}"]
-    if school.rival(deck.cards) is some(rival) { readings.push("{rival} {other_way}") }
+    way = school.shift?.direction else panic("it has shifted")
+    var readings: List<Text> = ["{school.name} {way.name}"]
+    if school.rival(deck.cards) is some(rival) { readings.push("{rival} {way.opposite().name}") }
     return readings
   }
 

@@ -10,7 +10,7 @@ import ./span
 
 const school_names: List<Text> = ["Fog", "Fog", "Tin", ""]
 
-data Finding { school: Text, direction: Direction, years: Int }
+data Finding { school: Text, direction: Direction, misses: Int, years: Int }
 
 // A card's place in the row that gave it its latest answer.
 data Answered { marks: List<Mark>, at: Int }
@@ -58,7 +58,7 @@ fn finding(
   is_most = 2 * years.size > members.count(card => not card.answers.is_empty())
   if not (is_enough and is_most and years.size >= 3 * against) { return none }
 
-  Finding { school, direction, years: years.sorted()[(years.size - 1) / 2] }
+  Finding { school, direction, misses: years.size, years: years.sorted()[(years.size - 1) / 2] }
 }
 
 fn expected(cards: [Card], latest: Map<Int, Answered>) -> List<Finding> {
@@ -72,8 +72,13 @@ fn expected(cards: [Card], latest: Map<Int, Answered>) -> List<Finding> {
 
 fn reported(cards: [Card]) -> List<Finding> {
   diagnosis.shifted_schools(cards).sorted_by(school => copy school.name).filter_map(school => {
-    shift = try school.shift()
-    Finding { school: school.name, direction: shift.direction, years: shift.years }
+    shift = try school.shift
+    Finding {
+      school: school.name,
+      direction: shift.direction,
+      misses: shift.misses,
+      years: shift.years,
+    }
   })
 }
 

@@ -23,7 +23,7 @@ pub view Lanes() {
 }
 
 view Lane(school: School, years: Scale) {
-  <div class="lane" class.shifted={school.shift() is not none}>
+  <div class="lane" class.shifted={school.shift is not none}>
     <div class="name">
       <strong>
         if school.name.is_empty() { "No school" } else { {school.name} }
@@ -63,7 +63,7 @@ view Band(school: School, years: Scale) {
     to={span.to}
     style.background-color={picture.manner_of(school.name).color}
   />
-  if school.shift() is some(shift) {
+  if school.shift is some(shift) {
     <Stretch
       class="ghost"
       data-tone={shift.direction}

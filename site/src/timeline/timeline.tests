@@ -15,7 +15,7 @@ fn open_timeline(cards: [Card], outcomes: [Outcome] = []) -> BrowserTab {
 
 fn mixed_deck() -> List<Card> {
   fog = [(1700, 40), (1720, 100), (1750, 60)].map(
-    ((year, by)) => slipped(year, "Fog", :early, u32(by))
+    ((year, by)) => slipped(year, "Fog", :early, u32(by), passed: 1400, also_passed: [1510])
   )
   tin = [slipped(1500, "Tin", :late, 90), known(1510, school: "Tin"), known(1550, school: "Tin")]
   [known(1400), event(1800), slipped(1600, "Wax", :early, 1), event(1610, school: "Wax")]
