@@ -1,5 +1,7 @@
-import test_tabs { BrowserTab, css }
+import json
+import test_tabs { BrowserTab, css, open_tab }
 import ../rules/card { Card, Miss }
+import ../rules/deck { Deck }
 import ../scenes { dated, open_round, play }
 
 with test_tabs
@@ -31,6 +33,12 @@ fn check_row(cards: [Card], others: [Card] = []) -> BrowserTab {
 }
 
 fn verdicts(tab: BrowserTab) -> List<Text> { tab.texts(css(".verdict")).filter(text => text != "") }
+
+fn notice(tab: BrowserTab) -> List<Text> { tab.texts(css(".shift h2, .shift p")) }
+
+fn saved(tab: BrowserTab) -> Text {
+  tab.stored(:local, "anchors.invented") else panic("it was saved")
+}
 
 // Looks at the screen that's open and then at the Timeline.
 fn expect_no_shift(tab: BrowserTab) {
@@ -81,4 +89,83 @@ test "the notice's count and size leave out a miss that only went past a schoolm
   )
   expect tab.texts(css(".shift p"))
     == ["3 of the 5 cards you've tried went that way, typically by 107 years or more."]
+}
+
+test "three cards that went past one stray anchor aren't a shift" {
+  tab = check_row([supper, watch, deposition, neck, venus, swing], others: [matthew])
+  expect tab.texts(css("h1")) == ["1 mistake"]
+  expect verdicts(tab) == ["In doubt", "Too late", "Too late", "Too late"]
+  expect tab.texts(css(".cause"))
+    == List.filled(3, "It's too soon to tell whether its school has moved too.")
+  expect_no_shift(tab)
+}
+
+test "three cards that went past two outside cards are a shift, even after a reload" {
+  tab = check_row([supper, matthew, watch, deposition, neck, venus, swing])
+  expected: List<Text> = [
+    "Mannerism: a whole school remembered too late",
+    "3 of the 3 cards you've tried went that way, typically by 107 years or more.",
+  ]
+  expect tab.texts(css("h1")) == ["2 mistakes"] and notice(tab) == expected
+  tab.reload()
+  expect notice(tab) == expected
+  tab.click("Timeline")
+  expect notice(tab) == expected and tab.count(css(".ghost")) == 1
+  expect tab.is_visible("Rebuild Mannerism")
+}
+
+test "the two outside cards may come from different rows" {
+  first = check_row([supper, watch, deposition, neck, venus, swing], others: [matthew])
+  cards = json.decode<Deck>(saved(first)).cards
+  first.close()
+
+  asked = cards.filter(card => card.id == deposition.id)
+  rest = cards.filter(card => not [supper.id, matthew.id, deposition.id, swing.id].has(card.id))
+  tab = check_row([supper, matthew, asked[0], swing], others: rest)
+  expect tab.texts(css("h1")) == ["1 mistake"]
+  expect notice(tab) == [
+    "Mannerism: a whole school remembered too late",
+    "3 of the 3 cards you've tried went that way, typically by 97 years or more.",
+  ]
+}
+
+test "a school of two needs two outside cards as well" {
+  one = check_row([supper, watch, deposition, neck, swing], others: [matthew])
+  expect_no_shift(one)
+  one.close()
+
+  expect notice(check_row([supper, matthew, watch, deposition, neck, swing])) == [
+    "Mannerism: a whole school remembered too late",
+    "2 of the 2 cards you've tried went that way, typically by 107 years or more.",
+  ]
+}
+
+// Only her own cards can be changed, so this makes them hers, with Mannerism too late.
+fn open_own_shift() -> BrowserTab {
+  played = check_row([supper, matthew, watch, deposition, neck, venus, swing])
+  played.store(:local, "anchors.own", saved(played))
+  played.close()
+
+  tab = open_tab("/?screen=timeline")
+  tab.type("Deck", "My own cards")
+  expect tab.count(css(".shift")) == 1
+  tab.click("Cards")
+  tab
+}
+
+test "a shift goes when one of its two outside cards is removed, and returns if that's undone" {
+  tab = open_own_shift()
+  tab.click("Remove Matthew")
+  expect_no_shift(tab)
+  tab.click("Undo")
+  expect tab.count(css(".shift")) == 1
+}
+
+test "a shift goes when one of its two outside cards joins the school" {
+  tab = open_own_shift()
+  tab.click("Edit Matthew")
+  tab.type(css("dialog [role=combobox]"), "Mannerism")
+  tab.click("Save")
+  expect_no_shift(tab)
+  expect tab.texts(css(".name small")).has("0 of 4 anchored")
 }
