@@ -60,6 +60,17 @@ spec fn counted(cards: [Card], name: Str, direction: Direction) -> Int {
   cards.count(card => card.school == name and counts(card, direction, cards))
 }
 
+// Whether a school's misses in this direction went past two different cards outside it.
+spec fn passed_two_outsiders(cards: [Card], name: Str, direction: Direction) -> Bool {
+  any one in cards {
+    any another in cards {
+      one.id != another.id
+        and cards.any(card => card.school == name and went_outside(card, direction, one))
+        and cards.any(card => card.school == name and went_outside(card, direction, another))
+    }
+  }
+}
+
 fn shift_of(cards: [Card], name: Str) -> Shift? {
   spec tried = cards.count(card => card.school == name and not card.is_new())
 
@@ -70,6 +81,9 @@ fn shift_of(cards: [Card], name: Str) -> Shift? {
       and shift.misses >= 2
       and 2 * shift.misses > tried
   }
+
+  // No school is blamed on the evidence of one outside card, or of its own cards alone.
+  claim if result is some(shift) { passed_two_outsiders(cards, name, shift.direction) }
 
   // If three or more were tried and they all did that, it's never overlooked.
   claim every direction: Direction {

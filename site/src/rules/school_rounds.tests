@@ -88,6 +88,17 @@ test "one card that she has wrong never gets a school blamed" {
   }
 }
 
+test "no school is blamed when any one of the cards is 120 years out, either way" {
+  set_time_limit(120s)
+
+  for id in 1..=48 {
+    for years in [-120, 120] {
+      found = first_finding(id, card => if card.id == id { years } else { 0 })
+      expect (id, years, found.join(" or ")) == (id, years, "")
+    }
+  }
+}
+
 test "the sample trainee has both her faults found, and a clean rebuild clears the shift" {
   var deck = trainee.sample()
   expect diagnosis.shifted_schools(deck.cards).map(school => school.name) == ["Harbor School"]

@@ -44,19 +44,26 @@ fn finding(
 ) -> Finding? {
   members = cards.filter(card => card.school == school)
   outside = cards.filter(card => card.school != school).map(card => card.id)
-  var years = List<Int>(), against = 0
+  var years = List<Int>(), against = 0, passed_by_any = Set<Int>()
   for card in members {
     answered = latest.get(card.id) else continue
     miss = card.miss() else continue
     passed = went_past(answered, miss.direction).filter(id => outside.has(id))
     if passed.is_empty() { continue }
 
-    if miss.direction == direction { years.push(miss.years) } else { against += 1 }
+    if miss.direction == direction {
+      years.push(miss.years)
+      for id in passed { _ = passed_by_any.add(id) }
+    } else {
+      against += 1
+    }
   }
 
   is_enough = years.size >= 3 or (years.size == 2 and members.size == 2)
   is_most = 2 * years.size > members.count(card => not card.answers.is_empty())
-  if not (is_enough and is_most and years.size >= 3 * against) { return none }
+  if not (is_enough and is_most and years.size >= 3 * against and passed_by_any.size >= 2) {
+    return none
+  }
 
   Finding { school, direction, misses: years.size, years: years.sorted()[(years.size - 1) / 2] }
 }
