@@ -45,16 +45,21 @@ a **sample trainee** who already has a shifted school and a stray for you to loo
   miss that was saved without that list went past just the card that it was measured against.
 - **Shifts.** By each card's latest answer, a school has shifted if at least three of its misses that
   count (or both, if it has two cards) went the same way, they're more than half of the cards tried,
-  and they outnumber those that count the other way by three to one. The notice's count and size
-  come from those misses.
+  and they outnumber those that count the other way by three to one. Between them they must have
+  gone past at least two different outside cards, in one row or in several. The notice's count and
+  size come from those misses.
 - **Strays.** A missed card is a stray if it has no schoolmates, if more of its school is right than
-  missed, or if its school has shifted the other way. Otherwise it's too soon to tell. After a
-  miss, the next row asks its schoolmates, if there are enough of them and enough anchors.
-- **Editing.** New dates clear a card's answers. Changing or removing a card ends a round that has it.
+  missed, or if its school has shifted the other way. Otherwise it's too soon to tell. Here every
+  miss is a miss, whether or not it counts. After a miss, the next row asks its schoolmates, if there
+  are enough of them and enough anchors.
+- **Editing.** New dates clear a card's answers, but other cards' misses still went past it. Changing
+  or removing a card ends a round that has it. Shifts take the cards as they are now, so they follow
+  a change of school or a removal.
 
-A row only shows order, which limits what can be found. A school that has slid without crossing
-another card can't be seen. One school too early looks like the one before it too late, so when the
-misses were mostly against one other school, the page gives both readings.
+A row only shows order, which limits what can be found. **A school that has slid past only one card
+isn't reported,** since that card may be the stray, and one that has crossed none can't be seen. One
+school too early looks like the one before it too late, so when the misses were mostly against one
+other school, the page gives both readings.
 
 ## What's proved
 
@@ -73,21 +78,24 @@ The claims are in site/src/rules/. For every row and every deck:
 - Anchors are dealt in order. Moving a card never reorders them, or loses or repeats a card.
 - Checking records each card's marked answer and leaves the other cards alone. It does nothing to a
   row that's unfinished or already checked.
-- A school is only called shifted if at least two of its cards, and most of those tried, were last
-  missed in that direction, past a card outside it. If three or more were tried and all did that, it
-  always is.
+- A miss records just the cards that it went past, as above.
+- A school is called shifted exactly when its misses meet the rule above, and the shift's count is
+  the number of misses that count toward it. So no school is blamed on the evidence of one outside
+  card, or of its own cards alone.
 - A row's mistakes move the closeness as above, and a higher closeness never aims at a wider stretch
   of the deck. Applying that after a drill, and dealing cards to fit it, are only tested.
 
 ## What's only tested
 
-- Which cards and anchors are dealt, the rest of the rules for shifts and strays, a shift's size,
-  rebuilds, and the row that **Put right** shows.
+- Which cards and anchors are dealt, the rule for strays, listing the shifted schools, a shift's size
+  and its other reading, rebuilds, and the row that **Put right** shows. Shifts are also compared
+  with a slow model, after drawn rows, changes of school and removals.
 - That shifts are found. A simulated trainee with one school 70 years out plays 60 runs of up to 50
   rows. At least 54 must report a shift, and in each of those the true one has to be among the
-  readings. In ten runs with a single wrong card, no school is blamed.
-- Reading dates and lists, editing cards, and saving. Two tabs share a deck, but the browser has no
-  lock, so a change may be lost if both save within a few milliseconds.
+  readings. In 106 runs with a single wrong card, which try each card 120 years out both ways, no
+  school is blamed.
+- Reading dates and lists, editing cards, saving, and opening an older deck. Two tabs share a deck,
+  but the browser has no lock, so a change may be lost if both save within a few milliseconds.
 - All that the page draws and says. Page tests read back its figures, lists and drawings, and try
   dragging, the keys, reloads, two tabs, a phone's width and a deck of 2,000 cards. Dragging by
   touch is extra/sortable's, and isn't tested here.

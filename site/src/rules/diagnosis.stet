@@ -6,6 +6,9 @@ import ./span { Span }
 // Two cards can easily slip the same way by chance.
 const cards_for_a_shift = 3
 
+// If a school has only gone past one outside card, that card may be the one that's out of place.
+const outsiders_for_a_shift = 2
+
 // `misses` is how many misses count toward it. `years` is their median, and each of them is the
 // least that its card can be out by.
 pub data Shift { direction: Direction, misses: Int, years: Int }
@@ -46,8 +49,9 @@ pub fn School.slipped(self, direction: Direction) -> Int {
 // Whether this card's latest answer was a miss in this direction that went past the other card,
 // from outside its school.
 spec fn went_outside(card: Card, direction: Direction, other: Card) -> Bool {
-  card.miss()?.direction == direction
-    and card.went_past().has(other.id)
+  card.miss() is some(miss)
+    and miss.direction == direction
+    and (miss.passed == other.id or miss.also_passed.has(other.id))
     and other.school != card.school
 }
 
@@ -71,25 +75,34 @@ spec fn passed_two_outsiders(cards: [Card], name: Str, direction: Direction) -> 
   }
 }
 
-fn shift_of(cards: [Card], name: Str) -> Shift? {
-  spec tried = cards.count(card => card.school == name and not card.is_new())
+spec fn tried_in(cards: [Card], name: Str) -> Int {
+  cards.count(card => card.school == name and not card.is_new())
+}
 
+spec fn meets_the_rule(cards: [Card], name: Str, direction: Direction) -> Bool {
+  misses = counted(cards, name, direction)
+  name != ""
+    and (misses >= 3 or misses == cards.count(card => card.school == name) == 2)
+    and 2 * misses > tried_in(cards, name)
+    and misses >= 3 * counted(cards, name, direction.opposite())
+    and passed_two_outsiders(cards, name, direction)
+}
+
+fn shift_of(cards: [Card], name: Str) -> Shift? {
   // A school is only blamed if most of the cards that she has tried, and never just one, went the
   // way that's reported, past a card outside it.
   claim if result is some(shift) {
     shift.misses == counted(cards, name, shift.direction)
       and shift.misses >= 2
-      and 2 * shift.misses > tried
+      and 2 * shift.misses > tried_in(cards, name)
   }
 
   // No school is blamed on the evidence of one outside card, or of its own cards alone.
   claim if result is some(shift) { passed_two_outsiders(cards, name, shift.direction) }
 
-  // If three or more were tried and they all did that, it's never overlooked.
+  // Misses that meet the rule are never overlooked, and no others are a shift.
   claim every direction: Direction {
-    if name != "" and counted(cards, name, direction) == tried >= 3 {
-      result?.direction == direction
-    }
+    (result?.direction == direction) == meets_the_rule(cards, name, direction)
   }
 
   if name.is_empty() { return none }
@@ -104,24 +117,28 @@ fn shift_of(cards: [Card], name: Str) -> Shift? {
   }
 
   slipped = toward.misses.size
-  prove counted(cards, name, :early) + counted(cards, name, :late) <= tried
+  prove members.count(card => not card.is_new()) == tried_in(cards, name)
+  prove members.size == cards.count(card => card.school == name)
+  prove slipped <= members.size
   has_shifted = slipped >= members.size.clamp(2, cards_for_a_shift)
     and 2 * slipped > members.count(card => not card.is_new())
     and slipped >= 3 * against.misses.size
+    and toward.outsiders.size >= outsiders_for_a_shift
   if not has_shifted { return none }
 
   years = toward.misses.map(miss => miss.years).sorted()
   Shift { direction: toward.direction, misses: slipped, years: years[(years.size - 1) / 2] }
 }
 
-// A school's misses that count in one direction.
-data Evidence { direction: Direction, misses: List<Miss> }
+// A school's misses that count in one direction, and the ids of the outside cards that they passed.
+data Evidence { direction: Direction, misses: List<Miss>, outsiders: Set<Int> }
 
 // A school that slides keeps its own order, so a miss only counts if it went past a card that's now
 // in the deck and outside the school.
 fn evidence(cards: [Card], name: Str, members: [Card], direction: Direction) -> Evidence {
   proved require members == cards.filter(card => card.school == name)
   claim result.direction == direction and result.misses.size == counted(cards, name, direction)
+  claim (result.outsiders.size >= 2) == passed_two_outsiders(cards, name, direction)
 
   missed = members.filter(card => card.miss()?.direction == direction)
   outsiders = outsiders_passed(cards, name, missed)
@@ -140,7 +157,24 @@ fn evidence(cards: [Card], name: Str, members: [Card], direction: Direction) -> 
     == members.count(card => card.miss()?.direction == direction and counts(card, direction, cards))
   prove counting.size == members.count(card => counts(card, direction, cards))
   prove counting.size == counted(cards, name, direction)
-  Evidence { direction, misses: counting.map(card => card.miss() else panic("it was missed")) }
+  prove every id in outsiders {
+    any other in cards {
+      other.id == id
+        and cards.any(card => card.school == name and went_outside(card, direction, other))
+    }
+  }
+
+  prove if outsiders.size >= 2 {
+    outsiders.keys()[0] != outsiders.keys()[1]
+      and outsiders.has(outsiders.keys()[0])
+      and outsiders.has(outsiders.keys()[1])
+  }
+
+  Evidence {
+    direction,
+    misses: counting.map(card => card.miss() else panic("it was missed")),
+    outsiders,
+  }
 }
 
 // The ids of the cards outside the school that these cards went past.
