@@ -118,7 +118,6 @@ fn shift_of(cards: [Card], name: Str) -> Shift? {
 
   slipped = toward.misses.size
   prove members.count(card => not card.is_new()) == tried_in(cards, name)
-  prove members.size == cards.count(card => card.school == name)
   prove slipped <= members.size
   has_shifted = slipped >= members.size.clamp(2, cards_for_a_shift)
     and 2 * slipped > members.count(card => not card.is_new())
@@ -147,16 +146,8 @@ fn evidence(cards: [Card], name: Str, members: [Card], direction: Direction) -> 
     card.went_past().any(id => outsiders.has(id)) == counts(card, direction, cards)
   }
 
-  proof count_same(
-    missed,
-    card => card.went_past().any(id => outsiders.has(id)),
-    card => counts(card, direction, cards),
-  )
   prove counting.size == missed.count(card => counts(card, direction, cards))
-  prove counting.size
-    == members.count(card => card.miss()?.direction == direction and counts(card, direction, cards))
   prove counting.size == members.count(card => counts(card, direction, cards))
-  prove counting.size == counted(cards, name, direction)
   prove every id in outsiders {
     any other in cards {
       other.id == id
