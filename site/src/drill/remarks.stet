@@ -3,6 +3,7 @@ import ../library
 import ../parts/findings
 import ../rules/card { Card, Miss }
 import ../rules/dates
+import ../rules/diagnosis
 import ../rules/marking { Mark }
 import ./threads { tone }
 
@@ -13,9 +14,10 @@ pub view Remarks(marks: [Mark]) {
     for mark in marks key mark.piece.card.id {
       card = mark.piece.card
       if mark.answer is some(:missed(miss)) and mark.passed is some(passed) {
+        school = diagnosis.school_named(library.deck.cards, card.school)
         <li data-tone={tone(mark)}>
           <p><strong>{card.title}</strong> " {describe_miss(miss, passed)}"</p>
-          <span class="cause">{findings.describe_cause(card, miss.direction)}</span>
+          <span class="cause">{findings.describe_cause(school, miss.direction)}</span>
           if not card.note.is_empty() { <small>{card.note}</small> }
         </li>
       } else if mark.must_move {

@@ -1,8 +1,8 @@
 // What the page has found out about a school, in words.
 import icons { Icon }
 import ../library
-import ../rules/card { Card, Direction }
-import ../rules/diagnosis
+import ../rules/card { Direction }
+import ../rules/diagnosis { School }
 import ../rules/school_rounds
 
 // A notice for each school that has shifted, with the button that rebuilds it.
@@ -43,9 +43,8 @@ pub view Shifts(on.rebuild: Text) {
   }
 }
 
-// Says whether a missed card has strayed alone.
-pub fn describe_cause(card: Card, direction: Direction) -> Text {
-  school = diagnosis.school_named(library.deck.cards, card.school)
+// Says whether a missed card of this school has strayed alone.
+pub fn describe_cause(school: School, direction: Direction) -> Text {
   match school.cause(direction) {
     :with_school => "It has slid with the rest of {school.name}."
     :stray if school.name.is_empty() or school.cards.size == 1 => "A stray, with no schoolmates."

@@ -105,9 +105,9 @@ fn shift_of(cards: [Card], name: Str) -> Shift? {
     (result?.direction == direction) == meets_the_rule(cards, name, direction)
   }
 
-  if name.is_empty() { return none }
-
   members = cards.filter(card => card.school == name)
+  if name.is_empty() or members.size < 2 { return none }
+
   early = evidence(cards, name, members, :early)
   late = evidence(cards, name, members, :late)
   (toward, against) = if early.misses.size > late.misses.size {
@@ -119,7 +119,7 @@ fn shift_of(cards: [Card], name: Str) -> Shift? {
   slipped = toward.misses.size
   prove members.count(card => not card.is_new()) == tried_in(cards, name)
   prove slipped <= members.size
-  has_shifted = slipped >= members.size.clamp(2, cards_for_a_shift)
+  has_shifted = slipped >= min(members.size, cards_for_a_shift)
     and 2 * slipped > members.count(card => not card.is_new())
     and slipped >= 3 * against.misses.size
     and toward.outsiders.size >= outsiders_for_a_shift

@@ -42,16 +42,19 @@ fn rebuild(school: Str) {
 }
 
 view Misses(cards: [Card]) {
+  live schools = Map.of(diagnosis.schools(library.deck.cards), school => (school.name, school))
+
   if cards.is_empty() { <p class="muted">"No card is out of place by itself."</p> }
   <ul class="misses">
     for card in cards {
       miss = card.miss() else continue
+      school = @schools.get(card.school) else continue
       <li data-tone={miss.direction}>
         <p>
           <strong>{card.title}</strong>
           " was at least {Int(miss.years).with_noun("year", "years")} too {miss.direction.name}."
         </p>
-        <small>{findings.describe_cause(card, miss.direction)}</small>
+        <small>{findings.describe_cause(school, miss.direction)}</small>
       </li>
     }
   </ul>
