@@ -49,15 +49,16 @@ a **sample trainee** who already has a shifted school and a stray for you to loo
   gone past at least two different outside cards, in one row or in several. The notice's count and
   size come from those misses.
 - **Strays.** A missed card is a stray if it has no schoolmates, if more of its school is right than
-  missed, or if its school has shifted the other way. Otherwise it's too soon to tell. Here every
-  miss is a miss, whether or not it counts. After a miss, the next row asks its schoolmates, if there
-  are enough of them and enough anchors.
+  missed, or if its school has shifted the other way. Otherwise it's too soon to tell. This takes in
+  the misses that don't count toward a shift. After a miss, the next row asks its schoolmates, if
+  there are enough of them and enough anchors.
 - **Editing.** New dates clear a card's answers, but other cards' misses still went past it. Changing
   or removing a card ends a round that has it. Shifts take the cards as they are now, so they follow
   a change of school or a removal.
 
 A row only shows order, which limits what can be found. **A school that has slid past only one card
-isn't reported,** since that card may be the stray, and one that has crossed none can't be seen. One
+isn't reported,** since that card may be the stray, and one that has crossed none can't be seen. A
+stray anchor can still get a school blamed if it leads her past a second outside card as well. One
 school too early looks like the one before it too late, so when the misses were mostly against one
 other school, the page gives both readings.
 
@@ -80,8 +81,8 @@ The claims are in site/src/rules/. For every row and every deck:
   row that's unfinished or already checked.
 - A miss records just the cards that it went past, as above.
 - A school is called shifted exactly when its misses meet the rule above, and the shift's count is
-  the number of misses that count toward it. So no school is blamed on the evidence of one outside
-  card, or of its own cards alone.
+  the number of misses that count toward it. So no school is called shifted on the evidence of one
+  outside card, or of its own cards alone.
 - A row's mistakes move the closeness as above, and a higher closeness never aims at a wider stretch
   of the deck. Applying that after a drill, and dealing cards to fit it, are only tested.
 
@@ -92,8 +93,8 @@ The claims are in site/src/rules/. For every row and every deck:
   with a slow model, after drawn rows, changes of school and removals.
 - That shifts are found. A simulated trainee with one school 70 years out plays 60 runs of up to 50
   rows. At least 54 must report a shift, and in each of those the true one has to be among the
-  readings. In 106 runs with a single wrong card, which try each card 120 years out both ways, no
-  school is blamed.
+  readings. No school is blamed in 106 runs with a single wrong card, in which each card of the deck
+  gets a turn at being 120 years early and late.
 - Reading dates and lists, editing cards, saving, and opening an older deck. Two tabs share a deck,
   but the browser has no lock, so a change may be lost if both save within a few milliseconds.
 - All that the page draws and says. Page tests read back its figures, lists and drawings, and try

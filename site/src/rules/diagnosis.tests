@@ -50,6 +50,13 @@ test "a miss counts if it was measured against a schoolmate, and also went past 
   expect school.shift == Shift { direction: :early, misses: 3, years: 120 }
 }
 
+test "misses that each name just one card, as older decks' do, need two between them" {
+  for (passed, is_shift) in [([1400, 1400, 1400], false), ([1400, 1400, 1410], true)] {
+    missed = List.filled_by(3, i => slipped(1500 + i, "Fog", :early, 90, passed: passed[i]))
+    expect (school_named(outsiders() + missed, "Fog").shift is not none) == is_shift
+  }
+}
+
 test "cards that have no school can't shift together" {
   loose = school_of("eeee", name: "")
   expect loose.shift is none and loose.cause(:early) == :stray
