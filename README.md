@@ -60,7 +60,9 @@ A row only shows order, which limits what can be found. **A school that has slid
 isn't reported,** since that card may be the stray, and one that has crossed none can't be seen. A
 stray anchor can still get a school blamed if it leads her past a second outside card as well. One
 school too early looks like the one before it too late, so when the misses were mostly against one
-other school, the page gives both readings.
+other school, the page gives both readings. That means that more than half of the misses that the
+notice counts went past a card of that school. If that's true of several, it names the one that the
+most went past, and then the one that the most were measured against.
 
 ## What's proved
 

@@ -140,6 +140,20 @@ test "a school of two needs two outside cards as well" {
   ]
 }
 
+test "another school gets the second reading only if most of the misses went past it" {
+  hunters = anchor("Hunters", 1565)
+  orgaz = anchor("Orgaz", 1586, school: "Mannerism")
+  one = check_row([supper, hunters, orgaz, deposition, neck, watch, venus, swing])
+  expect one.has_text(css(".shift p"), "3 of the 4 cards you've tried")
+  expect one.texts(css(".shift small")).is_empty()
+  one.close()
+
+  two = check_row([supper, hunters, orgaz, deposition, watch, neck, venus, swing])
+  expect two.texts(css(".shift small")) == [
+    "Those misses were mostly against Dutch Golden Age, so it may instead be that school that you have too early.",
+  ]
+}
+
 // Only her own cards can be changed, so this makes them hers, with Mannerism too late.
 fn open_own_shift() -> BrowserTab {
   played = check_row([supper, matthew, watch, deposition, neck, venus, swing])

@@ -11,7 +11,7 @@ const outsiders_for_a_shift = 2
 
 // `misses` is how many misses count toward it. `years` is their median, and each of them is the
 // least that its card can be out by.
-pub data Shift { direction: Direction, misses: Int, years: Int }
+pub data Shift { direction: Direction, misses: Size, years: Int }
 
 pub data School { key name: Text, cards: List<Card>, shift: Shift? }
 
@@ -188,14 +188,100 @@ fn outsiders_passed(cards: [Card], name: Str, missed: [Card]) -> Set<Int> {
   Set.of(cards.filter(card => passed.has(card.id) and card.school != name).map(card => card.id))
 }
 
+// How many of a school's misses in this direction went past a card of the `rival` school.
+spec fn went_against(cards: [Card], name: Str, direction: Direction, rival: Str) -> Int {
+  cards.count(card => {
+    card.school == name
+      and cards.any(other => other.school == rival and went_outside(card, direction, other))
+  })
+}
+
 // A row only shows order, so one school that's too early looks just like the one before it being
-// too late. If most of a shift's misses were against one other school, this names it.
+// too late. If most of a shift's misses went past one other school, this names it.
 pub fn School.rival(self, cards: [Card]) -> Text? {
+  // "Those misses were mostly against…" is true of the misses that the notice counts.
+  claim if result is some(rival) {
+    @shift is some(shift)
+      and rival != ""
+      and rival != @name
+      and 2 * went_against(cards, @name, shift.direction, rival) > shift.misses
+  }
+
+  // If that's true of any school, one is named, and no other was passed by more of the misses.
+  claim if @shift is some(shift) {
+    every other in cards {
+      passes = went_against(cards, @name, shift.direction, other.school)
+      if other.school != "" and 2 * passes > shift.misses {
+        result is some(rival) and went_against(cards, @name, shift.direction, rival) >= passes
+      }
+    }
+  }
+
   shift = try @shift
-  misses = @cards.filter_map(card => card.miss()).filter(miss => miss.direction == shift.direction)
-  names = misses.filter_map(miss => cards.first_where(card => card.id == miss.passed)?.school)
-  others = names.filter(name => name != @name)
-  others.first_where(name => name != "" and 2 * others.count(other => other == name) > others.size)
+  missed = cards.filter(card => card.school == @name and card.miss()?.direction == shift.direction)
+  outsiders = outsiders_passed(cards, @name, missed)
+  passed = cards.filter(card => outsiders.has(card.id) and card.school != @name)
+  prove every card in missed {
+    every other in cards {
+      went_outside(card, shift.direction, other)
+        == (passed.has(other) and card.went_past().has(other.id))
+    }
+  }
+
+  prove every school: Text {
+    passes_of(missed, passed, school) == went_against(cards, @name, shift.direction, school)
+  } by {
+    prove every card in missed {
+      passed.any(other => other.school == school and card.went_past().has(other.id))
+        == cards.any(other => other.school == school and went_outside(card, shift.direction, other))
+    }
+
+    prove passes_of(missed, passed, school) == missed.count(
+      card => cards.any(
+        other => other.school == school and went_outside(card, shift.direction, other)
+      )
+    )
+  }
+
+  (rival, passes) = try most_passed(missed, passed)
+  if 2 * passes > shift.misses { rival } else { none }
+}
+
+spec fn passes_of(missed: [Card], passed: [Card], school: Str) -> Int {
+  missed.count(
+    card => passed.any(other => other.school == school and card.went_past().has(other.id))
+  )
+}
+
+// Of the schools that were passed, the one that the most misses went past, and how many did. A tie
+// goes to the one that more of them were measured against.
+fn most_passed(missed: [Card], passed: [Card]) -> (Text, Int)? {
+  claim if result is some((school, passes)) {
+    school != ""
+      and passed.any(card => card.school == school)
+      and passes == passes_of(missed, passed, school)
+  }
+
+  claim every card in passed {
+    if card.school != "" {
+      result is some((_, passes)) and passes >= passes_of(missed, passed, card.school)
+    }
+  }
+
+  names = Set.of(passed.map(card => card.school)).keys().filter(name => name != "")
+  best = try names.max_by(name => tally(missed, passed, name))
+  (best, tally(missed, passed, best).0)
+}
+
+// How many of these cards went past one of the school's, and how many were measured against one.
+fn tally(missed: [Card], passed: [Card], school: Str) -> (Int, Int) {
+  claim result.0 == passes_of(missed, passed, school)
+
+  ids = Set.of(passed.filter(card => card.school == school).map(card => card.id))
+  (
+    missed.count(card => card.went_past().any(id => ids.has(id))),
+    missed.count(card => card.miss() is some(miss) and ids.has(miss.passed)),
+  )
 }
 
 // What lies behind a card's miss.

@@ -90,3 +90,39 @@ test "a shift that was mostly seen against one other school names that school" {
     expect school_named(others + cards, "Fog").rival(others + cards) == rival
   }
 }
+
+// Each list is one of Fog's misses: the card that it was measured against, and the others it
+// passed.
+fn rival_after(misses: List<List<Int>>) -> Text? {
+  var cards: List<Card> = [
+    known(1390, school: "Fog"),
+    known(1400, school: "Tin"),
+    known(1410, school: "Tin"),
+    known(1420, school: "Wax"),
+    known(1430),
+  ]
+  for i, passed in misses {
+    cards.push(slipped(1500 + i, "Fog", :early, 50, passed: passed[0], also_passed: passed[1..]))
+  }
+
+  school = school_named(cards, "Fog")
+  expect school.shift is not none
+  school.rival(cards)
+}
+
+test "the second reading needs more than half of the misses that the notice counts" {
+  expect rival_after([[1390, 1430], [1390, 1430], [1400]]) is none
+  expect rival_after([[1400], [1410], [1430], [1430]]) is none
+  expect rival_after([[1400, 1410], [1430], [1430]]) is none
+  expect rival_after([[1400], [1410], [1430], [1390]]) == "Tin"
+}
+
+test "the second reading follows every card that was passed, and not just the one that's named" {
+  expect rival_after([[1390, 1400], [1390, 1410], [1430]]) == "Tin"
+  expect rival_after([[1400, 1420], [1400, 1420], [1420]]) == "Wax"
+}
+
+test "of two schools that were passed as often, the one that was measured against is named" {
+  expect rival_after([[1400, 1420], [1400, 1420], [1420, 1400]]) == "Tin"
+  expect rival_after([[1400, 1420], [1420, 1400], [1420, 1400]]) == "Wax"
+}
