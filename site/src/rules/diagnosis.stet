@@ -15,9 +15,17 @@ pub data Shift { direction: Direction, misses: Size, years: Int }
 
 pub data School { key name: Text, cards: List<Card>, shift: Shift? }
 
+// Whether this has all of the deck's cards that have its name, no others, and their shift.
+spec fn describes(school: School, cards: [Card]) -> Bool {
+  is_permutation(school.cards, cards.filter(card => card.school == school.name))
+    and school.shift == shift_of(cards, school.name)
+}
+
 // The schools from earliest to latest, with the cards that belong to none as one that has no name.
 pub fn schools(cards: [Card]) -> List<School> {
-  claim every school in result { school.shift == shift_of(cards, school.name) }
+  claim every school in result { describes(school, cards) }
+  claim every card in cards { result.any(school => school.name == card.school) }
+  claim result.all_distinct(school => school.name)
 
   by_date(cards)
     .group_by(card => copy card.school)
@@ -26,7 +34,7 @@ pub fn schools(cards: [Card]) -> List<School> {
 
 pub fn school_named(cards: [Card], name: Str) -> School {
   claim every card in result.cards { card.school == name and cards.has(card) }
-  claim result.shift == shift_of(cards, name)
+  claim result.name == name and describes(result, cards)
 
   members = by_date(cards.filter(card => card.school == name))
   School { name, cards: members, shift: shift_of(cards, name) }
@@ -39,6 +47,19 @@ pub fn School.span(self) -> Span? {
 }
 
 pub fn School.tried(self) -> Int { @cards.count(card => not card.is_new()) }
+
+// The notice's "3 of the 5 cards you've tried" is true of the deck.
+pub proof fn notice_counts_the_deck(school: School, cards: [Card]) {
+  claim if describes(school, cards) and school.shift is some(shift) {
+    shift.misses == counted(cards, school.name, shift.direction)
+      and school.tried() == tried_in(cards, school.name)
+      and shift.misses <= school.tried()
+  }
+
+  members = cards.filter(card => card.school == school.name)
+  prove members.count(card => not card.is_new()) == tried_in(cards, school.name)
+  prove if describes(school, cards) { school.tried() == members.count(card => not card.is_new()) }
+}
 
 pub fn School.right(self) -> Int { @cards.count(card => card.was_right()) }
 
@@ -62,6 +83,17 @@ spec fn counts(card: Card, direction: Direction, cards: [Card]) -> Bool {
 // How many of a school's misses count in this direction.
 spec fn counted(cards: [Card], name: Str, direction: Direction) -> Int {
   cards.count(card => card.school == name and counts(card, direction, cards))
+}
+
+spec fn is_out_by(card: Card, years: Int) -> Bool {
+  card.miss() is some(miss) and miss.years >= years
+}
+
+// How many of the misses that count are of at least this many years.
+spec fn counted_from(cards: [Card], name: Str, direction: Direction, years: Int) -> Int {
+  cards.count(
+    card => card.school == name and counts(card, direction, cards) and is_out_by(card, years)
+  )
 }
 
 // Whether a school's misses in this direction went past two different cards outside it.
@@ -105,6 +137,13 @@ fn shift_of(cards: [Card], name: Str) -> Shift? {
     (result?.direction == direction) == meets_the_rule(cards, name, direction)
   }
 
+  // Its size is the median of the misses that count, or the lower of the middle two. So more than
+  // half of those cards really are out by "that many years or more".
+  claim if result is some(shift) {
+    2 * counted_from(cards, name, shift.direction, shift.years) > shift.misses
+      and 2 * counted_from(cards, name, shift.direction, shift.years + 1) <= shift.misses
+  }
+
   members = cards.filter(card => card.school == name)
   if name.is_empty() or members.size < 2 { return none }
 
@@ -125,8 +164,32 @@ fn shift_of(cards: [Card], name: Str) -> Shift? {
     and toward.outsiders.size >= outsiders_for_a_shift
   if not has_shifted { return none }
 
-  years = toward.misses.map(miss => miss.years).sorted()
-  Shift { direction: toward.direction, misses: slipped, years: years[(years.size - 1) / 2] }
+  Shift { direction: toward.direction, misses: slipped, years: median_years(toward.misses) }
+}
+
+fn median_years(misses: [Miss]) -> u32 {
+  require misses.size > 0
+  claim 2 * misses.count(miss => miss.years >= result) > misses.size
+  claim 2 * misses.count(miss => miss.years >= result + 1) <= misses.size
+
+  years = misses.map(miss => miss.years).sorted()
+  middle = (years.size - 1) / 2
+  median = years[middle]
+  proof splits_at(years, middle, median)
+  proof splits_at(years, middle + 1, median + 1)
+  prove misses.count(miss => miss.years >= median) == years.count(it => it >= median)
+  prove misses.count(miss => miss.years >= median + 1) == years.count(it => it >= median + 1)
+  median
+}
+
+proof fn splits_at(years: [u32], at: Int, least: Int) {
+  require 0 <= at <= years.size
+  claim if years[at..].all(it => it >= least) { years.count(it => it >= least) >= years.size - at }
+  claim if years[..at].all(it => it < least) { years.count(it => it >= least) <= years.size - at }
+
+  prove years == years[..at] + years[at..]
+
+  count_join(years[..at], years[at..], it => it >= least)
 }
 
 // A school's misses that count in one direction, and the ids of the outside cards that they passed.
@@ -137,6 +200,10 @@ data Evidence { direction: Direction, misses: List<Miss>, outsiders: Set<Int> }
 fn evidence(cards: [Card], name: Str, members: [Card], direction: Direction) -> Evidence {
   proved require members == cards.filter(card => card.school == name)
   claim result.direction == direction and result.misses.size == counted(cards, name, direction)
+  claim every years in 0..=Int(u32.max_value()) + 1 {
+    result.misses.count(miss => miss.years >= years) == counted_from(cards, name, direction, years)
+  }
+
   claim (result.outsiders.size >= 2) == passed_two_outsiders(cards, name, direction)
 
   missed = members.filter(card => card.miss()?.direction == direction)
@@ -161,11 +228,19 @@ fn evidence(cards: [Card], name: Str, members: [Card], direction: Direction) -> 
       and outsiders.has(outsiders.keys()[1])
   }
 
-  Evidence {
-    direction,
-    misses: counting.map(card => card.miss() else panic("it was missed")),
-    outsiders,
+  misses = counting.map(card => card.miss() else panic("it was missed"))
+  prove every years in 0..=Int(u32.max_value()) + 1 {
+    misses.count(miss => miss.years >= years) == counted_from(cards, name, direction, years)
+  } by {
+    prove misses.count(miss => miss.years >= years)
+      == counting.count(card => is_out_by(card, years))
+    prove counting.count(card => is_out_by(card, years))
+      == missed.count(card => counts(card, direction, cards) and is_out_by(card, years))
+    prove counting.count(card => is_out_by(card, years))
+      == members.count(card => counts(card, direction, cards) and is_out_by(card, years))
   }
+
+  Evidence { direction, misses, outsiders }
 }
 
 // The ids of the cards outside the school that these cards went past.
@@ -302,7 +377,19 @@ pub fn School.cause(self, direction: Direction) -> Cause {
   if is_alone or @right() > missed { :stray } else { :unclear }
 }
 
+// There's a notice for each of these.
 pub fn shifted_schools(cards: [Card]) -> List<School> {
+  // It has every school that meets the rule, once, and no other.
+  claim every name: Text {
+    every direction: Direction {
+      result.any(school => school.name == name and school.shift?.direction == direction)
+        == meets_the_rule(cards, name, direction)
+    }
+  }
+
+  claim result.all_distinct(school => school.name)
+  claim every school in result { school.shift is not none and describes(school, cards) }
+
   schools(cards).filter(school => school.shift is not none)
 }
 
