@@ -11,6 +11,8 @@ pub type Direction = early | late
 pub Direction is Json
 
 pub fn Direction.opposite(self) -> Direction {
+  claim result != self
+
   if self == :early { :late } else { :early }
 }
 
@@ -59,6 +61,16 @@ pub fn Card.is_anchor(self) -> Bool {
 pub fn Card.is_new(self) -> Bool { @answers.is_empty() }
 
 pub fn Card.was_right(self) -> Bool { @answers.last() == some(Answer.right) }
+
+// The claims about shifts and strays read a card through these functions, as the code does.
+pub proof fn only_the_latest_answer_counts(card: Card, answer: Answer) {
+  claim Card { ..card, answers: [] }.is_new()
+  claim if card.answers.last() == some(answer) {
+    not card.is_new()
+      and card.was_right() == (answer == :right)
+      and card.miss() == (if answer is :missed(miss) { some(miss) } else { none })
+  }
+}
 
 // How the latest answer went wrong, if it did.
 pub fn Card.miss(self) -> Miss? {

@@ -18,11 +18,18 @@ pub data School { key name: Text, cards: List<Card>, shift: Shift? }
 // Whether this has all of the deck's cards that have its name, no others, and their shift.
 spec fn describes(school: School, cards: [Card]) -> Bool {
   is_permutation(school.cards, cards.filter(card => card.school == school.name))
-    and school.shift == shift_of(cards, school.name)
+    and (every direction: Direction {
+      (school.shift?.direction == direction) == meets_the_rule(cards, school.name, direction)
+    })
+    and if school.shift is some(shift) {
+      shift.misses == counted(cards, school.name, shift.direction)
+        and has_median_size(shift, cards, school.name)
+    }
 }
 
 // The schools from earliest to latest, with the cards that belong to none as one that has no name.
 pub fn schools(cards: [Card]) -> List<School> {
+  claim every school in result { school.shift == shift_of(cards, school.name) }
   claim every school in result { describes(school, cards) }
   claim every card in cards { result.any(school => school.name == card.school) }
   claim result.all_distinct(school => school.name)
@@ -34,6 +41,7 @@ pub fn schools(cards: [Card]) -> List<School> {
 
 pub fn school_named(cards: [Card], name: Str) -> School {
   claim every card in result.cards { card.school == name and cards.has(card) }
+  claim result.shift == shift_of(cards, name)
   claim result.name == name and describes(result, cards)
 
   members = by_date(cards.filter(card => card.school == name))
@@ -96,6 +104,13 @@ spec fn counted_from(cards: [Card], name: Str, direction: Direction, years: Int)
   )
 }
 
+// A shift's size is the median of the misses that count, or the lower of the middle two. So more
+// than half of those cards really are out by "that many years or more".
+spec fn has_median_size(shift: Shift, cards: [Card], name: Str) -> Bool {
+  2 * counted_from(cards, name, shift.direction, shift.years) > shift.misses
+    and 2 * counted_from(cards, name, shift.direction, shift.years + 1) <= shift.misses
+}
+
 // Whether a school's misses in this direction went past two different cards outside it.
 spec fn passed_two_outsiders(cards: [Card], name: Str, direction: Direction) -> Bool {
   any one in cards {
@@ -137,12 +152,7 @@ fn shift_of(cards: [Card], name: Str) -> Shift? {
     (result?.direction == direction) == meets_the_rule(cards, name, direction)
   }
 
-  // Its size is the median of the misses that count, or the lower of the middle two. So more than
-  // half of those cards really are out by "that many years or more".
-  claim if result is some(shift) {
-    2 * counted_from(cards, name, shift.direction, shift.years) > shift.misses
-      and 2 * counted_from(cards, name, shift.direction, shift.years + 1) <= shift.misses
-  }
+  claim if result is some(shift) { has_median_size(shift, cards, name) }
 
   members = cards.filter(card => card.school == name)
   if name.is_empty() or members.size < 2 { return none }
@@ -365,6 +375,50 @@ pub type Cause =
   | stray        // Its schoolmates are mostly in place, or it has none.
   | unclear      // Too few of its schoolmates have been right to say.
 
+spec fn cause_by_the_rule(cards: [Card], name: Str, direction: Direction) -> Cause {
+  if meets_the_rule(cards, name, direction) { return :with_school }
+
+  members = cards.filter(card => card.school == name)
+  is_stray = name == ""
+    or members.size == 1
+    or members.count(card => card.was_right()) > members.count(card => card.miss() is not none)
+    or meets_the_rule(cards, name, direction.opposite())
+  if is_stray { :stray } else { :unclear }
+}
+
+pub proof fn causes_follow_the_rule(school: School, cards: [Card], direction: Direction) {
+  claim if describes(school, cards) {
+    school.cause(direction) == cause_by_the_rule(cards, school.name, direction)
+  }
+
+  members = cards.filter(card => card.school == school.name)
+  prove school.slipped(:early) + school.slipped(:late)
+    == school.cards.count(card => card.miss() is not none)
+}
+
+// She's never told to look at one card alone when half of its school has gone the same way.
+pub proof fn strays_are_a_minority(school: School, cards: [Card], direction: Direction) {
+  claim if describes(school, cards) and school.cause(direction) == :stray {
+    school.name == "" or school.cards.size == 1 or 2 * school.slipped(direction) < school.tried()
+  }
+
+  notice_counts_the_deck(school, cards)
+  members = cards.filter(card => card.school == school.name)
+  prove school.right() + school.slipped(:early) + school.slipped(:late) <= school.tried()
+  other_way = direction.opposite()
+  prove counted(cards, school.name, other_way)
+    <= members.count(card => card.miss()?.direction == other_way)
+  prove if describes(school, cards) {
+    counted(cards, school.name, other_way) <= school.slipped(other_way)
+  }
+
+  prove school.slipped(direction) + school.slipped(other_way)
+    == school.slipped(:early) + school.slipped(:late)
+  prove if describes(school, cards) and school.shift is some(shift) {
+    2 * shift.misses > school.tried()
+  }
+}
+
 pub fn School.cause(self, direction: Direction) -> Cause {
   claim (result == :with_school) == (@shift?.direction == direction)
 
@@ -393,9 +447,41 @@ pub fn shifted_schools(cards: [Card]) -> List<School> {
   schools(cards).filter(school => school.shift is not none)
 }
 
+spec fn is_missed_as(card: Card, cause: Cause, cards: [Card]) -> Bool {
+  card.miss() is some(miss) and cause_by_the_rule(cards, card.school, miss.direction) == cause
+}
+
 // The cards whose latest answer was a miss with this cause.
 pub fn missed_as(cards: [Card], cause: Cause) -> List<Card> {
-  schools(cards).flat_map(school => {
-    school.cards.filter(card => card.miss() is some(miss) and school.cause(miss.direction) == cause)
-  })
+  claim every card in result { cards.has(card) and is_missed_as(card, cause, cards) }
+  claim every card in cards {
+    if is_missed_as(card, cause, cards) { result.has(card) }
+  }
+
+  all = schools(cards)
+  var missed = List<Card>()
+  for at, school in all {
+    invariant every card in missed { cards.has(card) and is_missed_as(card, cause, cards) }
+    invariant every done in all[..at] {
+      every card in cards {
+        if card.school == done.name and is_missed_as(card, cause, cards) { missed.has(card) }
+      }
+    }
+
+    missed += missed_in(school, cause, cards)
+  }
+
+  missed
+}
+
+fn missed_in(school: School, cause: Cause, cards: [Card]) -> List<Card> {
+  proved require describes(school, cards)
+  claim every card in result { cards.has(card) and is_missed_as(card, cause, cards) }
+  claim every card in cards {
+    if card.school == school.name and is_missed_as(card, cause, cards) { result.has(card) }
+  }
+
+  proof causes_follow_the_rule(school, cards, :early)
+  proof causes_follow_the_rule(school, cards, :late)
+  school.cards.filter(card => card.miss() is some(miss) and school.cause(miss.direction) == cause)
 }
