@@ -83,7 +83,12 @@ pub fn Card.went_past(self) -> List<Int> { @miss()?.went_past() else [] }
 
 // How many of the answers that are kept have been right since the last that wasn't.
 pub fn Card.streak(self) -> Int {
-  @answers.size - 1 - (@answers.find_last_where(answer => answer != :right) else -1)
+  claim 0 <= result <= min(@answers.size, answers_kept)
+  claim every i in @answers.size - result..@answers.size { @answers[i] == :right }
+  claim result == min(@answers.size, answers_kept) or @answers[@answers.size - result - 1] != :right
+
+  run = @answers.size - 1 - (@answers.find_last_where(answer => answer != :right) else -1)
+  min(run, answers_kept)
 }
 
 pub fn Card.record(edit self, answer: Answer, round: Int) {

@@ -28,15 +28,60 @@ pub fn mistakes(row: [Piece]) -> Int {
   order.moves(staying(row))
 }
 
+// How many anchors stay, and the total of the runs of right answers of all the cards that do.
+spec fn anchors_kept(row: [Piece], stays: [Bool]) -> Int {
+  if row.is_empty() or stays.is_empty() { return 0 }
+  Int(stays[0] and row[0].is_pinned) + anchors_kept(row[1..], stays[1..])
+}
+
+spec fn runs_kept(row: [Piece], stays: [Bool]) -> Int {
+  if row.is_empty() or stays.is_empty() { return 0 }
+  (if stays[0] { row[0].card.streak() } else { 0 }) + runs_kept(row[1..], stays[1..])
+}
+
+// Whether no other way to fix the row in as few moves keeps more anchors, or as many anchors and
+// longer runs.
+spec fn settles_ties(row: [Piece], stays: [Bool]) -> Bool {
+  every other: List<Bool> {
+    if order.can_stay(spans(row), other) and order.moves(other) == order.moves(stays) {
+      anchors_kept(row, other) < anchors_kept(row, stays)
+        or (anchors_kept(row, other) == anchors_kept(row, stays)
+          and runs_kept(row, other) <= runs_kept(row, stays))
+    }
+  }
+}
+
 // When it's a toss-up which card is at fault, the one that she knows less well is blamed.
 fn staying(row: [Piece]) -> List<Bool> {
-  trust = row.map(piece => if piece.is_pinned { u8(100) } else { u8(min(piece.card.streak(), 9)) })
+  claim if row.size <= round.max_cards { settles_ties(row, result) }
+
+  trust = row.map(piece => trust_in(piece))
+  prove every stays: List<Bool> {
+    order.trust_kept(trust, stays) == 100 * anchors_kept(row, stays) + runs_kept(row, stays)
+      and 0 <= runs_kept(row, stays) <= card.answers_kept * row.size
+  } by {
+    trust_adds_up(row, trust, stays)
+  }
+
   order.choose_staying(spans(row), trust)
+}
+
+// A pin is worth more than all the runs that a row can have.
+fn trust_in(piece: Piece) -> u8 { u8(100 * Int(piece.is_pinned) + piece.card.streak()) }
+
+proof fn trust_adds_up(row: [Piece], trust: [u8], stays: [Bool]) {
+  require trust.size == row.size and every i, piece in row { trust[i] == trust_in(piece) }
+  claim order.trust_kept(trust, stays) == 100 * anchors_kept(row, stays) + runs_kept(row, stays)
+  claim 0 <= runs_kept(row, stays) <= card.answers_kept * row.size
+
+  if row.size > 0 and stays.size > 0 { trust_adds_up(row[1..], trust[1..], stays[1..]) }
 }
 
 pub fn mark_row(row: [Piece]) -> List<Mark> {
   claim result.size == row.size and every i, mark in result { mark.piece == row[i] }
   claim result.count(mark => mark.must_move) == mistakes(row)
+  claim order.can_stay(spans(row), result.map(mark => not mark.must_move))
+  claim if row.size <= round.max_cards { settles_ties(row, result.map(mark => not mark.must_move)) }
 
   // In a row that's in order, every card that she placed is right, and no anchor is touched.
   claim if order.is_in_order(spans(row)) {

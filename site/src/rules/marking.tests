@@ -74,3 +74,23 @@ test "mending a row orders it, and only moves the cards that it said" (
   // A card that she placed and that must move always has a direction to report.
   expect marks.all(mark => mark.piece.is_pinned or mark.answer != Answer.doubted)
 }
+
+fn with_run(piece: Piece, run: Size) -> Piece {
+  Piece { ..piece, card: Card { ..piece.card, answers: List.filled(run, :right) } }
+}
+
+fn moving(row: [Piece]) -> List<Int> {
+  mark_row(row).filter(mark => mark.must_move).map(mark => mark.piece.card.id)
+}
+
+test "an anchor stays ahead of any run, and a longer run ahead of a shorter one" {
+  expect moving([with_run(placed(1600), 6), pinned(1500)]) == [1600]
+  expect moving([with_run(placed(1600), 1), with_run(placed(1500), 2)]) == [1600]
+  expect moving([with_run(placed(1600), 2), with_run(placed(1500), 1)]) == [1500]
+}
+
+test "when one of two anchors has to move, the one with the longer run stays" {
+  middle = [placed(1650), placed(1660), placed(1400), placed(1410)]
+  expect moving([with_run(pinned(1500), 6)] + middle + [pinned(1600)]) == [1400, 1410, 1600]
+  expect moving([pinned(1500)] + middle + [with_run(pinned(1600), 6)]) == [1500, 1650, 1660]
+}

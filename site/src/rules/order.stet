@@ -24,6 +24,12 @@ pub spec fn can_stay(row: [Span], stays: [Bool]) -> Bool {
   }
 }
 
+// The total trust of the cards that stay.
+pub spec fn trust_kept(trust: [u8], stays: [Bool]) -> Int {
+  if trust.is_empty() or stays.is_empty() { return 0 }
+  (if stays[0] { Int(trust[0]) } else { 0 }) + trust_kept(trust[1..], stays[1..])
+}
+
 // Marks the cards that stay where they are, so that as few as possible move. Where several choices
 // move equally few, it keeps the cards that have the most `trust`.
 pub fn choose_staying(row: [Span], trust: [u8]) -> List<Bool> {
@@ -32,6 +38,12 @@ pub fn choose_staying(row: [Span], trust: [u8]) -> List<Bool> {
   claim (moves(result) == 0) == is_in_order(row)
   claim every other: List<Bool> {
     if can_stay(row, other) { moves(result) <= moves(other) }
+  }
+
+  claim every other: List<Bool> {
+    if can_stay(row, other) and moves(other) == moves(result) {
+      trust_kept(trust, other) <= trust_kept(trust, result)
+    }
   }
 
   spec every_card = row.map(_ => true)
@@ -51,20 +63,26 @@ spec fn all_reach(row: [Span], stays: [Bool], floor: Int) -> Bool {
   }
 }
 
+spec fn is_as_good(choice: Choice, other: [Bool], trust: [u8]) -> Bool {
+  moves(choice.stays) < moves(other)
+    or (moves(choice.stays) == moves(other) and choice.trust >= trust_kept(trust, other))
+}
+
 // Tries the first card both ways, which is quick enough for the nine cards that a row can have.
 // `floor` is the latest start among the cards that were kept to the left of `row`.
 fn best_from(row: [Span], trust: [u8], floor: Int) -> Choice {
   require trust.size == row.size
   claim all_reach(row, result.stays, floor)
+  claim result.trust == trust_kept(trust, result.stays)
   claim every other: List<Bool> {
-    if all_reach(row, other, floor) { moves(result.stays) <= moves(other) }
+    if all_reach(row, other, floor) { is_as_good(result, other, trust) }
   }
 
   first = row.first() else return Choice { stays: [], trust: 0 }
   without = best_from(row[1..], trust[1..], floor)
   moved = Choice { stays: [false] + without.stays, trust: without.trust }
   prove every other: List<Bool> {
-    if all_reach(row, other, floor) and not other[0] { moves(moved.stays) <= moves(other) }
+    if all_reach(row, other, floor) and not other[0] { is_as_good(moved, other, trust) }
   } by {
     drop_first(row, other, floor)
   }
@@ -74,7 +92,7 @@ fn best_from(row: [Span], trust: [u8], floor: Int) -> Choice {
   rest = best_from(row[1..], trust[1..], max(floor, first.from))
   kept = Choice { stays: [true] + rest.stays, trust: rest.trust + trust[0] }
   prove every other: List<Bool> {
-    if all_reach(row, other, floor) and other[0] { moves(kept.stays) <= moves(other) }
+    if all_reach(row, other, floor) and other[0] { is_as_good(kept, other, trust) }
   } by {
     drop_first(row, other, floor)
   }
