@@ -98,17 +98,24 @@ pub fn mark_row(row: [Piece]) -> List<Mark> {
     }
   }
 
-  // "Too early by 30 years" means that she put it before a card that ended 30 years before it
-  // began.
+  // A card that she placed is missed if it must move or is on the wrong side of an anchor, and is
+  // right otherwise. An anchor is doubted just when it must move.
+  claim every i, mark in result {
+    if mark.piece.is_pinned {
+      mark.answer == if mark.must_move { some(Answer.doubted) } else { none }
+    } else if mark.must_move or any j, other in row { other.is_pinned and are_crossed(row, i, j) } {
+      mark.answer is some(:missed(_))
+    } else {
+      mark.answer == some(Answer.right)
+    }
+  }
+
+  // The page explains every miss by the card that its mark names.
   claim every i, mark in result {
     if mark.answer is some(:missed(miss)) {
-      any j, other in row {
-        if miss.direction == :early {
-          i < j and miss.years == row[i].card.span.from - other.card.span.to > 0
-        } else {
-          j < i and miss.years == other.card.span.from - row[i].card.span.to > 0
-        }
-      }
+      mark.passed is some(named) and is_measured_against(named, miss, row, i)
+    } else {
+      mark.passed is none
     }
   }
 
@@ -119,7 +126,43 @@ pub fn mark_row(row: [Piece]) -> List<Mark> {
   }
 
   stays = staying(row)
+  prove every at in 0..row.size {
+    if not stays[at] {
+      any j in 0..row.size { stays[j] and are_crossed(row, at, j) }
+    }
+  } by {
+    moves_for_a_reason(row, stays, at)
+  }
+
   List.filled_by(row.size, at => mark_card(row, stays, at))
+}
+
+// If a card that moves were in order with all those that stay, it could have stayed too.
+proof fn moves_for_a_reason(row: [Piece], stays: [Bool], at: Int) {
+  require order.can_stay(spans(row), stays) and 0 <= at < row.size and not stays[at]
+  require every other: List<Bool> {
+    if order.can_stay(spans(row), other) { order.moves(stays) <= order.moves(other) }
+  }
+
+  claim any j in 0..row.size { stays[j] and are_crossed(row, at, j) }
+
+  with_it = stays.with_item_at(at, true)
+  count_with(stays, at, true, it => not it)
+  prove order.moves(with_it) < order.moves(stays)
+  prove not order.can_stay(spans(row), with_it)
+}
+
+// "Comes after Oak, so you had it at least 30 years too early" means that she put it before Oak,
+// and that Oak ended 30 years before it began.
+spec fn is_measured_against(named: Card, miss: Miss, row: [Piece], at: Int) -> Bool {
+  miss.passed == named.id and any j, other in row {
+    other.card == named
+      and if miss.direction == :early {
+        at < j and miss.years == row[at].card.span.from - named.span.to > 0
+      } else {
+        j < at and miss.years == named.span.from - row[at].card.span.to > 0
+      }
+  }
 }
 
 // A miss went past just the cards that it's on the wrong side of, in its own direction, and that
@@ -137,6 +180,12 @@ spec fn lists_what_it_passed(miss: Miss, row: [Piece], stays: [Bool], at: Int) -
 
 // Whether the cards at these two places are the wrong way round.
 pub fn are_crossed(row: [Piece], i: Int, j: Int) -> Bool {
+  require 0 <= i < row.size and 0 <= j < row.size
+  claim never panics
+  claim result
+    == (i < j and row[i].card.span.from > row[j].card.span.to
+      or j < i and row[j].card.span.from > row[i].card.span.to)
+
   row[max(i, j)].card.span.is_before(row[min(i, j)].card.span)
 }
 
@@ -145,6 +194,9 @@ pub fn are_crossed(row: [Piece], i: Int, j: Int) -> Bool {
 fn mark_card(row: [Piece], stays: [Bool], at: Int) -> Mark {
   require stays.size == row.size and 0 <= at < row.size
   claim if result.answer is some(:missed(miss)) { lists_what_it_passed(miss, row, stays, at) }
+  claim if result.answer is some(:missed(miss)) {
+    result.passed is some(named) and is_measured_against(named, miss, row, at)
+  }
 
   piece = row[at]
   must_move = not stays[at]
