@@ -239,6 +239,11 @@ fn miss_between(placed: Card, passed: Card, also_passed: List<Int>) -> Miss {
 
 // The neighbors whose middles are the wrong way round, but which are accepted since they overlap.
 pub fn swapped_overlaps(marks: [Mark]) -> List<(Card, Card)> {
+  // She's only told that either order is right if the two do share a year.
+  claim every pair in result {
+    pair.0.span.from <= pair.1.span.to and pair.1.span.from <= pair.0.span.to
+  }
+
   var pairs = List<(Card, Card)>()
   for i in 1..marks.size {
     (left, right) = (marks[i - 1].piece.card, marks[i].piece.card)
@@ -250,14 +255,45 @@ pub fn swapped_overlaps(marks: [Mark]) -> List<(Card, Card)> {
   pairs
 }
 
+spec fn is_in_order(marks: [Mark]) -> Bool {
+  every j in 0..marks.size {
+    every i in 0..j { marks[i].piece.card.span.from <= marks[j].piece.card.span.to }
+  }
+}
+
 // The row once each card that must move has been moved.
 pub fn mended(marks: [Mark]) -> List<Mark> {
+  spec staying_marks = marks.filter(mark => not mark.must_move)
+  claim is_permutation(result, marks)
+  claim result.filter(mark => not mark.must_move) == staying_marks
+  claim if is_in_order(staying_marks) { is_in_order(result) }
+
   var row = marks.filter(mark => not mark.must_move)
-  for mark in marks {
+  for at, mark in marks {
+    invariant is_permutation(row, staying_marks + marks[..at].filter(it => it.must_move))
+    invariant row.filter(it => not it.must_move) == staying_marks
+    invariant if is_in_order(staying_marks) { is_in_order(row) }
+
     if mark.must_move {
       row.insert(order.place_for(row.map(it => it.piece.card.span), mark.piece.card.span), mark)
     }
   }
 
   row
+}
+
+pub proof fn put_right_is_in_order(row: [Piece]) {
+  claim is_in_order(mended(mark_row(row)))
+
+  if mark_row(row) returns marks {
+    prove every j in 0..marks.size {
+      every i in 0..j {
+        if not marks[i].must_move and not marks[j].must_move {
+          marks[i].piece.card.span.from <= marks[j].piece.card.span.to
+        }
+      }
+    }
+
+    prove is_in_order(marks.filter(mark => not mark.must_move))
+  }
 }
