@@ -6,6 +6,7 @@ import ./dealer
 import ./entry { Entry, Names, Problem }
 import ./level { Level }
 import ./marking { Mark }
+import ./order
 import ./round { Round }
 import ./school_rounds
 
@@ -38,6 +39,10 @@ pub type Deck {
   claim match @stage {
     :studying(round) | :placing(round) => has_current_anchors(round, @cards)
     :idle | :marked(_) => true
+  }
+  // Nothing but checking a row or starting over moves the closeness or the record of her rows.
+  claim every method except [check, start_over] {
+    @level == old @level and @rounds == old @rounds and @outcomes == old @outcomes
   }
 
 pub Deck is Json
@@ -101,6 +106,28 @@ pub fn Deck.check(edit self) {
   claim if is_finished and old @stage is :placing(finished) {
     have_recorded(old @cards, @cards, marking.mark_row(finished.row))
   }
+
+  // A drill among anchors takes the closeness one step by its mistakes, and no other row moves it.
+  claim if is_finished and old @stage is :placing(finished) {
+    if finished.purpose == :drill and finished.row.any(piece => piece.is_pinned) {
+      made = marking.mistakes(finished.row)
+      @level == level.after_row(old @level, made) and @outcomes.last()?.mistakes == made
+    } else {
+      @level == old @level and @outcomes == old @outcomes
+    }
+  }
+
+  // She's never set back by a row that's in order, or moved on by one that isn't.
+  claim if old @stage is :placing(finished) {
+    if order.is_in_order(marking.spans(finished.row)) {
+      @level >= old @level
+    } else {
+      @level <= old @level
+    }
+  }
+
+  // The row that she's then shown is the one that was recorded.
+  claim if is_finished and old @stage is :placing(finished) { @stage == :marked(finished) }
 
   :placing(round) = copy @stage else return
   if not round.hand.is_empty() { return }
@@ -223,6 +250,9 @@ fn Deck.drop_round_with(edit self, id: Int) {
 
 // Forgets every answer, and keeps the cards.
 pub fn Deck.start_over(edit self) {
+  claim @level == 1 and @stage == :idle and @cards.size == old @cards.size
+  claim every i, card in old @cards { @cards[i] == Card { ..card, answers: [], last_round: 0 } }
+
   cards = @cards.map(card => Card { ..card, answers: [], last_round: 0 })
   self = Deck { cards, is_invented: @is_invented, next_id: @next_id }
 }

@@ -11,9 +11,9 @@ pub const places = 8
 // How many of the deck's cards, in order of date, a row is spread over. That's all of them at the
 // first level, and no more than the row needs at the last.
 pub fn reach(level: Level, deck_size: Size) -> Size {
-  claim result <= deck_size
+  claim min(deck_size, places) <= result <= deck_size
   claim if level == 1 { result == deck_size }
-  claim if level == top_level { result == min(deck_size, places) }
+  claim if level == top_level { result == min(deck_size, 8) }
 
   spare = max(0, deck_size - places)
   deck_size - spare + spare * (top_level - level) / (top_level - 1)
@@ -21,6 +21,9 @@ pub fn reach(level: Level, deck_size: Size) -> Size {
 
 pub proof fn reach_never_widens(lower: Level, higher: Level, deck_size: Size) {
   claim if lower <= higher { reach(higher, deck_size) <= reach(lower, deck_size) }
+
+  // With 15 cards, there's one to spare for each step.
+  claim if lower < higher and deck_size >= 15 { reach(higher, deck_size) < reach(lower, deck_size) }
 }
 
 // A clean row closes the gaps by a step, one mistake holds them, and more open them by a step.
