@@ -120,6 +120,8 @@ pub fn Card.standing(self) -> Standing {
   }
 }
 
+pub spec fn have_distinct_ids(cards: [Card]) -> Bool { cards.all_distinct(card => card.id) }
+
 // Cards that are sorted by their middles are in order, whatever overlaps they have.
 pub fn by_date(cards: [Card]) -> List<Card> {
   claim is_permutation(result, cards)

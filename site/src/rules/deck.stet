@@ -1,7 +1,7 @@
 // A deck: its cards, her progress with them, and the round that's under way.
 import json { Json }
 import random
-import ./card { Card }
+import ./card { Card, have_distinct_ids }
 import ./dealer
 import ./entry { Entry, Names, Problem }
 import ./level { Level }
@@ -39,6 +39,11 @@ pub type Deck {
   claim match @stage {
     :studying(round) | :placing(round) => has_current_anchors(round, @cards)
     :idle | :marked(_) => true
+  }
+  // Rounds, answers and misses all know a card by its id, so no two are ever given the same one.
+  // This isn't asked of a saved deck, since she would lose all of one that broke it.
+  claim every method {
+    if have_distinct_ids(old @cards) { have_distinct_ids(@cards) }
   }
   // Nothing but checking a row or starting over moves the closeness or the record of her rows.
   claim every method except [check, start_over] {
@@ -174,19 +179,30 @@ pub fn typical_gap(cards: [Card]) -> Int {
   gaps[gaps.size / 2]
 }
 
+// The ids from here up are unused. A restored card may be from a deck whose count had got further.
+fn Deck.first_free_id(self) -> Int {
+  claim result >= @next_id and every card in @cards { card.id < result }
+
+  max(@next_id, (@cards.map(card => card.id).max() else 0) + 1)
+}
+
 pub fn Deck.add(edit self, entry: Entry) {
   claim if fails { self == old self } else { @cards[..@cards.size - 1] == old @cards }
 
   var names = Names(@cards)
-  @cards.push(names.admit(entry, @next_id))
-  @next_id += 1
+  id = @first_free_id()
+  @cards.push(names.admit(entry, id))
+  @next_id = id + 1
 }
 
 // Adds the entries that can be added, and gives the problem with each of the others.
 pub fn Deck.add_all(edit self, entries: [Entry]) -> List<Problem?> {
   var names = Names(@cards), added = List<Card>(), problems = List<Problem?>()
+  first_id = @first_free_id()
   for entry in entries {
-    added.push(names.admit(entry, @next_id + added.size)) catch problem {
+    invariant every i, card in added { card.id == first_id + i }
+
+    added.push(names.admit(entry, first_id + added.size)) catch problem {
       problems.push(problem)
       continue
     }
@@ -194,7 +210,7 @@ pub fn Deck.add_all(edit self, entries: [Entry]) -> List<Problem?> {
     problems.push(none)
   }
 
-  @next_id += added.size
+  @next_id = first_id + added.size
   @cards += added
   problems
 }

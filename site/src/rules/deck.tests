@@ -1,4 +1,4 @@
-import ./examples { event, known }
+import ./examples { event, ids, known }
 import ./invented
 import ./trainee
 
@@ -125,4 +125,23 @@ test "a removed card can be restored once, with its answers" {
   deck.restore(known(1500))
   deck.restore(known(1500))
   expect deck.cards == [known(1500), event(1600)]
+}
+
+test "a removed card's id isn't used again, or the misses that went past it would count again" {
+  var deck = Deck(cards: [known(1500), known(1600)])
+  deck.remove(1600)
+  deck.start_over()
+  deck.add(entry("Olympia", "1863"))
+  _ = deck.add_all([entry("Guernica", "1937")])
+  expect ids(deck.cards) == [1500, 1601, 1602]
+}
+
+// Undo can outlive the deck that it came from, as when the browser's storage is cleared.
+test "a card that's restored to a deck that never had it doesn't get its id given to another" {
+  var deck = Deck()
+  deck.restore(Card { ..known(1500), id: 1 })
+  deck.add(entry("Olympia", "1863"))
+  deck.restore(Card { ..known(1600), id: 3 })
+  _ = deck.add_all([entry("Guernica", "1937")])
+  expect ids(deck.cards) == [1, 2, 3, 4]
 }
