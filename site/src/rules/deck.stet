@@ -7,7 +7,7 @@ import ./entry { Entry, Names, Problem }
 import ./level { Level }
 import ./marking { Mark }
 import ./order
-import ./round { Round }
+import ./round { Round, is_playable }
 import ./school_rounds
 
 const outcomes_kept = 40
@@ -65,6 +65,11 @@ pub fn Deck.can_deal(self) -> Bool { @cards.size >= 2 }
 // Starts the next round, unless one is already under way.
 pub fn Deck.deal(edit self, seed: Int) {
   claim @cards == old @cards
+  claim if @cards.size >= 2 and old @stage is :idle | :marked(_) {
+    @stage is :studying(dealt) | :placing(dealt) and is_playable(dealt, @cards)
+  } else {
+    self == old self
+  }
 
   if not @can_deal() or @stage is :studying(_) | :placing(_) { return }
 
@@ -78,6 +83,11 @@ pub fn Deck.deal(edit self, seed: Int) {
 // Starts the lesson for a school that has shifted, in place of any round that's under way.
 pub fn Deck.rebuild(edit self, school: Str, seed: Int) {
   claim @cards == old @cards
+  claim if school_rounds.can_rebuild(@cards, school) {
+    @stage is :studying(dealt) and dealt.purpose == :rebuild(school) and is_playable(dealt, @cards)
+  } else {
+    self == old self
+  }
 
   if not school_rounds.can_rebuild(@cards, school) { return }
 

@@ -1,6 +1,6 @@
 // Telling a single stray card from a whole school that has shifted. Only each card's latest answer
 // counts, so a finding goes away as soon as she puts it right.
-import ./card { Card, Direction, Miss, by_date }
+import ./card { Card, Direction, Miss, by_date, have_distinct_ids }
 import ./span { Span }
 
 // Two cards can easily slip the same way by chance.
@@ -42,6 +42,7 @@ pub fn schools(cards: [Card]) -> List<School> {
 pub fn school_named(cards: [Card], name: Str) -> School {
   claim every card in result.cards { card.school == name and cards.has(card) }
   claim result.shift == shift_of(cards, name)
+  claim if have_distinct_ids(cards) { have_distinct_ids(result.cards) }
   claim result.name == name and describes(result, cards)
 
   members = by_date(cards.filter(card => card.school == name))

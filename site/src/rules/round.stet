@@ -1,6 +1,6 @@
 // A round in play: a row that starts with anchors, and a hand of cards to drop among them.
 import json { Json }
-import ./card { Card, by_date }
+import ./card { Card, by_date, have_distinct_ids }
 
 pub const max_cards = 9
 
@@ -29,8 +29,9 @@ pub type Round {
 pub Round is Json
 
 pub fn Round.new(purpose: Purpose, anchors: [Card], hand: [Card]) -> Round {
-  require anchors.size + hand.size <= max_cards
-  require anchors.all(card => card.is_anchor())
+  proved require anchors.size + hand.size <= max_cards
+  proved require anchors.all(card => card.is_anchor())
+  claim is_permutation(result.cards(), anchors + hand)
   claim result.hand == hand and result.purpose == purpose
   claim every piece in result.row { piece.is_pinned and anchors.has(piece.card) }
   claim every j in 0..result.row.size {
@@ -38,6 +39,16 @@ pub fn Round.new(purpose: Purpose, anchors: [Card], hand: [Card]) -> Round {
   }
 
   Round { purpose, row: by_date(anchors).map(card => Piece { card, is_pinned: true }), hand }
+}
+
+// Whether a round that has just been dealt has a card to ask and another to compare it with, all of
+// them from the deck, and none twice.
+pub spec fn is_playable(round: Round, deck: [Card]) -> Bool {
+  round.hand.size >= 1
+    and round.row.size + round.hand.size >= 2
+    and (every piece in round.row { deck.has(piece.card) })
+    and (every card in round.hand { deck.has(card) })
+    and if have_distinct_ids(deck) { have_distinct_ids(round.cards()) }
 }
 
 pub fn Round.anchors(self) -> List<Card> {
