@@ -1,8 +1,11 @@
 // Choosing the cards to ask, and the anchors to ask them among.
 import random { Rng }
 import ./card { Card, by_date, have_distinct_ids }
+import ./closeness { is_asked_near, is_due, is_pinned_near, keeps_close, leeway }
 import ./level { Level, places }
 import ./round { Round, is_playable }
+
+part proofs/dealer
 
 const hand_size = 4
 const most_anchors = 4
@@ -12,66 +15,103 @@ const most_anchors = 4
 pub fn drill(cards: [Card], at_level: Level, round_number: Int, edit rng: Rng) -> Round {
   require cards.size >= 2
   claim result.purpose == :drill and is_playable(result, cards)
+  claim keeps_close(result, by_date(cards), level.reach(at_level, cards.size), round_number)
 
   timeline = by_date(cards)
+  prove if have_distinct_ids(cards) { have_distinct_ids(timeline) }
+  deal_from(timeline, level.reach(at_level, cards.size), round_number, edit rng)
+}
+
+fn deal_from(timeline: [Card], reach: Int, round_number: Int, edit rng: Rng) -> Round {
+  proved require timeline.size >= 2 and 1 <= reach <= timeline.size
+  claim result.purpose == :drill and is_playable(result, timeline)
+  claim keeps_close(result, timeline, reach, round_number)
+
   due = urgencies(timeline, round_number)
   focus = most_urgent(due, edit rng)
-  reach = level.reach(at_level, cards.size)
-  targets = targets_around(focus, reach, cards.size, edit rng)
+  start = (focus - rng.below(reach)).clamp(0, timeline.size - reach)
+  prove start <= focus < start + reach
+  targets = targets_from(start, reach, focus, edit rng)
 
   // A small deck keeps up to half of its cards back to be anchors.
-  other_anchors = cards.count(card => card.is_anchor() and card.id != timeline[focus].id)
-  kept_back = min(cards.size / 2, other_anchors)
-  wanted = min(hand_size, cards.size - kept_back)
-  var asked = to_ask(timeline, due, focus, targets.first_items(wanted - 1), reach)
-  rng.shuffle(edit asked)
+  other_anchors = timeline.count(card => card.is_anchor() and card.id != timeline[focus].id)
+  kept_back = min(timeline.size / 2, other_anchors)
+  wanted = min(hand_size, timeline.size - kept_back)
+  asked = to_ask(timeline, due, focus, targets.first_items(wanted - 1), reach, edit rng)
   pinned = neighbors(timeline, asked, targets.reversed())
   prove if other_anchors > 0 {
     any at in 0..timeline.size { at != focus and timeline[at].is_anchor() }
   }
 
   prove asked.size + pinned.size >= 2
+  round = round_at(timeline, asked, pinned)
+  prove every at in asked {
+    is_asked_near(timeline[at], start, reach, round.hand, timeline, round_number)
+  } by {
+    prove any target in start..start + reach { is_nearest_due(at, target, due, asked, reach) } by {
+      prove is_nearest_due(focus, focus, due, asked, reach)
+    }
+
+    asked_near(at, asked, due, start, reach, round, timeline, round_number)
+  }
+
+  prove every at in pinned { is_pinned_near(timeline[at], start, reach, round, timeline) } by {
+    pinned_near(at, asked, pinned, start, reach, round, timeline)
+  }
+
+  prove every card in round.hand {
+    is_asked_near(card, start, reach, round.hand, timeline, round_number)
+  }
+
+  prove every piece in round.row { is_pinned_near(piece.card, start, reach, round, timeline) }
+  round
+}
+
+// Makes a drill of the cards at these positions.
+fn round_at(timeline: [Card], asked: [Int], pinned: [Int]) -> Round {
+  proved require are_positions(asked, timeline.size) and are_positions(pinned, timeline.size)
+  proved require every at in pinned { timeline[at].is_anchor() and not asked.has(at) }
+  proved require asked.size >= 1 and 2 <= asked.size + pinned.size <= places
+  claim result.purpose == :drill and is_playable(result, timeline)
+  claim every at in asked { result.hand.has(timeline[at]) }
+  claim every at in pinned { result.row.any(piece => piece.card == timeline[at]) }
+  claim every card in result.hand {
+    any at in asked { timeline[at] == card }
+  }
+
+  claim every piece in result.row {
+    any at in pinned { timeline[at] == piece.card }
+  }
+
   (anchors, hand) = (pinned.map(at => timeline[at]), asked.map(at => timeline[at]))
-  prove if have_distinct_ids(cards) { have_distinct_ids(timeline) }
   proof different_positions_differ(timeline, pinned, asked, anchors, hand)
-  prove every card in anchors + hand { cards.has(card) }
   Round(:drill, anchors, hand)
 }
 
-// Whether these are different positions on a timeline of this size.
-spec fn are_positions(positions: [Int], size: Int) -> Bool {
-  positions.all_distinct(at => at) and every at in positions { 0 <= at < size }
-}
-
-proof fn different_positions_differ(
-  timeline: [Card],
-  pinned: [Int],
-  asked: [Int],
-  anchors: [Card],
-  hand: [Card],
-) {
-  require are_positions(pinned, timeline.size) and are_positions(asked, timeline.size)
-  require every at in pinned { not asked.has(at) }
-  require anchors.size == pinned.size and every i, at in pinned { anchors[i] == timeline[at] }
-  require hand.size == asked.size and every i, at in asked { hand[i] == timeline[at] }
-  claim if have_distinct_ids(timeline) { have_distinct_ids(anchors + hand) }
-
-  prove if have_distinct_ids(timeline) { have_distinct_ids(anchors) and have_distinct_ids(hand) }
-  prove if have_distinct_ids(timeline) {
-    every anchor in anchors {
-      every card in hand { anchor.id != card.id }
-    }
-  }
-}
-
 // Picks the cards to ask: the one in focus, and another for each target.
-fn to_ask(timeline: [Card], due: [Int], focus: Int, targets: [Int], reach: Int) -> List<Int> {
+fn to_ask(
+  timeline: [Card],
+  due: [Int],
+  focus: Int,
+  targets: [Int],
+  reach: Int,
+  edit rng: Rng,
+) -> List<Int> {
   proved require due.size == timeline.size and 0 <= focus < timeline.size
+  proved require every urgency in due { urgency >= 0 }
+  proved require every target in targets { 0 <= target < timeline.size }
   claim are_positions(result, timeline.size) and result.has(focus)
   claim min(2, min(targets.size + 1, timeline.size)) <= result.size <= targets.size + 1
+  claim every at in result {
+    at == focus or any target in targets { is_nearest_due(at, target, due, result, reach) }
+  }
 
   var asked: List<Int> = [focus]
   for done, target in targets {
+    invariant every i in 1..asked.size {
+      is_nearest_due(asked[i], targets[i - 1], due, asked, reach)
+    }
+
     invariant are_positions(asked, timeline.size) and asked[0] == focus and asked.size == done + 1
 
     free = free_places(timeline, asked)
@@ -79,25 +119,66 @@ fn to_ask(timeline: [Card], due: [Int], focus: Int, targets: [Int], reach: Int) 
       free.has(if focus == 0 { 1 } else { 0 })
     }
 
-    asked.push(free.min_by(at => cost(due[at], (at - target).abs(), reach)) else break)
+    best = free.min_by(at => cost(due[at], (at - target).abs(), reach)) else break
+    prove every other in free {
+      if due[other] > 0 {
+        (best - target).abs() <= (other - target).abs() + leeway(reach)
+      }
+    } by {
+      urgency_buys_little(
+        due[best],
+        (best - target).abs(),
+        due[other],
+        (other - target).abs(),
+        reach,
+      )
+    }
+
+    asked.push(best)
   }
 
+  spec picked = asked
+  prove every at in picked {
+    at == focus or any target in targets { is_nearest_due(at, target, due, picked, reach) }
+  }
+
+  rng.shuffle(edit asked)
+  proof permutation_distinct(asked, picked, at => at)
   asked
 }
 
 // Picks the anchors. A card that was missed meets the anchor that it passed again, since getting it
 // right among easier neighbors would say nothing about that mistake.
 fn neighbors(timeline: [Card], asked: [Int], targets: [Int]) -> List<Int> {
+  proved require every at in asked { 0 <= at < timeline.size }
+  proved require every target in targets { 0 <= target < timeline.size }
   claim are_positions(result, timeline.size) and result.size <= most_anchors
   claim every at in result { timeline[at].is_anchor() and not asked.has(at) }
   claim if result.is_empty() and not targets.is_empty() {
     every at, card in timeline { not card.is_anchor() or asked.has(at) }
   }
 
+  claim every at in result {
+    any target in 0..timeline.size {
+      (targets.has(target) or is_rematch(target, timeline, asked))
+        and is_nearest_anchor(at, target, timeline, asked + result)
+    }
+  }
+
   rematches =
     asked.filter_map(at => timeline.find_where(other => timeline[at].miss()?.passed == other.id))
   var pinned = List<Int>()
-  for done, target in (Set.of(rematches).keys() + targets).first_items(most_anchors) {
+  aims = Set.of(rematches).keys() + targets
+  prove every target in rematches {
+    0 <= target < timeline.size and is_rematch(target, timeline, asked)
+  }
+
+  prove every target in aims {
+    0 <= target < timeline.size and (targets.has(target) or is_rematch(target, timeline, asked))
+  }
+
+  for done, target in aims.first_items(most_anchors) {
+    invariant every i, at in pinned { is_nearest_anchor(at, aims[i], timeline, asked + pinned) }
     invariant are_positions(pinned, timeline.size) and pinned.size == done
     invariant every at in pinned { timeline[at].is_anchor() and not asked.has(at) }
 
@@ -110,6 +191,9 @@ fn neighbors(timeline: [Card], asked: [Int], targets: [Int]) -> List<Int> {
 // How much each card needs asking. New cards wait while too many others are still unsettled, but
 // otherwise come before the routine review of any anchor.
 fn urgencies(timeline: [Card], round_number: Int) -> List<Int> {
+  claim result.size == timeline.size
+  claim every at, card in timeline { result[at] >= Int(is_due(card, timeline, round_number)) }
+
   unsettled = timeline.count(card => not card.is_new() and not card.is_anchor())
   has_room = unsettled < hand_size + min(timeline.count(card => card.is_anchor()), 6)
   timeline.map(card => {
@@ -139,10 +223,10 @@ fn most_urgent(due: [Int], edit rng: Rng) -> Int {
 }
 
 // The row's other places, as positions on the timeline, in a random order.
-fn targets_around(focus: Int, reach: Int, deck_size: Int, edit rng: Rng) -> List<Int> {
-  claim result.size == places - 1
+fn targets_from(start: Int, reach: Int, focus: Int, edit rng: Rng) -> List<Int> {
+  proved require reach >= 1
+  claim result.size == places - 1 and every target in result { start <= target < start + reach }
 
-  start = (focus - rng.below(reach)).clamp(0, deck_size - reach)
   var targets = List.filled_by(places, place => start + place * (reach - 1) / (places - 1))
   _ = targets.remove(targets.find_min_by(target => (target - focus).abs()) else 0)
   rng.shuffle(edit targets)
@@ -163,6 +247,7 @@ fn best_anchor(timeline: [Card], taken: [Int], target: Int) -> Int? {
     0 <= at < timeline.size and timeline[at].is_anchor() and not taken.has(at)
   }
 
+  claim if result is some(at) { is_nearest_anchor(at, target, timeline, taken) }
   claim if result is none {
     every at, card in timeline { not card.is_anchor() or taken.has(at) }
   }

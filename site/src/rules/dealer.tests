@@ -26,6 +26,46 @@ test "the row closes in at every level, until its cards are next to each other" 
   expect covered[7] == 70
 }
 
+// The claims only keep a row from being too wide. The most due card takes the nearest of the eight
+// places, so a row may fall short by half of the gap between two.
+test "a row among well-known cards fills its stretch" (seed: u16) {
+  cards = decades(year => known(year))
+  for step, stretch in [50, 44, 38, 32, 26, 20, 14, 8] {
+    width = years_covered(dealt(cards, step + 1, seed)) / 10 + 1
+    expect stretch - (stretch - 1) / 14 <= width <= stretch
+  }
+}
+
+test "with few anchors the nearest are used, however far off they are" {
+  anchors = [1400, 1410, 1420, 1430, 1440, 1450]
+  cards = decades(year => {
+    event(
+      year,
+      answers: if anchors.has(year) {
+        [:right, :right]
+      } else if year == 1890 {
+        [:right]
+      } else {
+        []
+      },
+    )
+  })
+
+  expect ids(dealt(cards, 8, each(0..20)).anchors()) == [1420, 1430, 1440, 1450]
+}
+
+test "a card's place in the hand doesn't give its date away" {
+  cards = decades(year => known(year))
+  var earliest_at = List.filled(4, 0)
+  for seed in 0..400 {
+    earliest_at[
+      dealt(cards, 1, seed).hand.find_min_by(card => card.id) else panic("it has cards")
+    ] += 1
+  }
+
+  expect earliest_at.all(times => 70 <= times <= 130)
+}
+
 test "a missed card comes back, among anchors" (seed: u8) {
   cards = decades(year => if year == 1620 { slipped(year, "", :late, 9) } else { known(year) })
   round = dealt(cards, 8, seed)

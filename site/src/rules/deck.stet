@@ -2,6 +2,7 @@
 import json { Json }
 import random
 import ./card { Card, have_distinct_ids }
+import ./closeness
 import ./dealer
 import ./entry { Entry, Names, Problem }
 import ./level { Level }
@@ -69,6 +70,17 @@ pub fn Deck.deal(edit self, seed: Int) {
     @stage is :studying(dealt) | :placing(dealt) and is_playable(dealt, @cards)
   } else {
     self == old self
+  }
+
+  // A drill is dealt to fit the closeness that she's at now.
+  claim if old @stage is :idle | :marked(_) and @stage is :studying(dealt) | :placing(dealt) {
+    dealt.purpose is :probe(_)
+      or closeness.keeps_close(
+        dealt,
+        card.by_date(@cards),
+        level.reach(@level, @cards.size),
+        @rounds + 1,
+      )
   }
 
   if not @can_deal() or @stage is :studying(_) | :placing(_) { return }

@@ -34,6 +34,7 @@ pub fn Round.new(purpose: Purpose, anchors: [Card], hand: [Card]) -> Round {
   claim is_permutation(result.cards(), anchors + hand)
   claim result.hand == hand and result.purpose == purpose
   claim every piece in result.row { piece.is_pinned and anchors.has(piece.card) }
+  claim every anchor in anchors { result.row.any(piece => piece.card == anchor) }
   claim every j in 0..result.row.size {
     every i in 0..j { result.row[i].card.span.from <= result.row[j].card.span.to }
   }

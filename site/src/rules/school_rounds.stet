@@ -4,6 +4,7 @@ import random { Rng }
 import ./card { Card, have_distinct_ids }
 import ./diagnosis
 import ./marking
+import ./order
 import ./round { Purpose, Round, is_playable }
 
 const most_anchors = 4
@@ -12,6 +13,8 @@ const most_anchors = 4
 // since she has just seen its date.
 pub fn probe(cards: [Card], finished: Round, edit rng: Rng) -> Round? {
   claim if result is some(round) { finished.purpose == :drill and is_playable(round, cards) }
+
+  claim if order.is_in_order(marking.spans(finished.row)) { result is none }
 
   // It asks at least two cards of one school among anchors from outside it, and none that she has
   // just placed.
