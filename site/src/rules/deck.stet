@@ -46,6 +46,14 @@ pub type Deck {
   claim every method {
     if have_distinct_ids(old @cards) { have_distinct_ids(@cards) }
   }
+  // A round holds copies of its cards, and is never marked by dates that have since been changed.
+  claim every method {
+    if has_current_cards(old @stage, old @cards) { has_current_cards(@stage, @cards) }
+  }
+  // Playing a row changes no card until it's checked.
+  claim every method except [check, add, add_all, revise, remove, restore, start_over] {
+    @cards == old @cards
+  }
   // Nothing but checking a row or starting over moves the closeness or the record of her rows.
   claim every method except [check, start_over] {
     @level == old @level and @rounds == old @rounds and @outcomes == old @outcomes
@@ -55,6 +63,17 @@ pub Deck is Json
 
 fn has_current_anchors(round: Round, cards: [Card]) -> Bool {
   round.anchors().all(anchor => cards.has(anchor) and anchor.is_anchor())
+}
+
+spec fn has_current_cards(stage: Stage, cards: [Card]) -> Bool {
+  if stage is :studying(round) | :placing(round) {
+    every card in round.cards() { cards.has(card) }
+  }
+}
+
+spec fn has_in_play(stage: Stage, id: Int) -> Bool {
+  stage is :studying(round) | :placing(round) | :marked(round)
+    and round.cards().any(card => card.id == id)
 }
 
 pub fn Deck.new(cards: List<Card> = [], is_invented: Bool = false) -> Deck {
@@ -219,9 +238,14 @@ pub fn Deck.add(edit self, entry: Entry) {
 
 // Adds the entries that can be added, and gives the problem with each of the others.
 pub fn Deck.add_all(edit self, entries: [Entry]) -> List<Problem?> {
+  claim @cards[..old @cards.size] == old @cards and @stage == old @stage
+  claim result.size == entries.size
+  claim @cards.size == old @cards.size + result.count(problem => problem is none)
+
   var names = Names(@cards), added = List<Card>(), problems = List<Problem?>()
   first_id = @first_free_id()
-  for entry in entries {
+  for done, entry in entries {
+    invariant problems.size == done and added.size == problems.count(problem => problem is none)
     invariant every i, card in added { card.id == first_id + i }
 
     added.push(names.admit(entry, first_id + added.size)) catch problem {
@@ -241,6 +265,19 @@ pub fn Deck.add_all(edit self, entries: [Entry]) -> List<Problem?> {
 // tab has removed the card, it's added again.
 pub fn Deck.revise(edit self, id: Int, entry: Entry) {
   claim if fails { self == old self }
+  claim every i, was in old @cards {
+    now = @cards[i]
+    if was.id != id {
+      now == was
+    } else {
+      now.id == id and now.answers == if now.span == was.span { was.answers } else { [] }
+    }
+  }
+
+  // A change ends the round that has the card, and no other.
+  claim if (old @cards).any(card => card.id == id) {
+    @stage == if @cards != old @cards and has_in_play(old @stage, id) { :idle } else { old @stage }
+  }
 
   at = @cards.find_where(card => card.id == id) else return @add(entry)
   var names = Names(@cards.filter(other => other.id != id))
@@ -256,6 +293,7 @@ pub fn Deck.revise(edit self, id: Int, entry: Entry) {
 
 pub fn Deck.remove(edit self, id: Int) {
   claim @cards == (old @cards).filter(card => card.id != id)
+  claim @stage == if has_in_play(old @stage, id) { :idle } else { old @stage }
 
   @drop_round_with(id)
   @cards.retain(card => card.id != id)
@@ -263,6 +301,11 @@ pub fn Deck.remove(edit self, id: Int) {
 
 // Puts a removed card back with its answers. It fails if its title has been taken since.
 pub fn Deck.restore(edit self, card: Card) {
+  claim every other in old @cards { @cards.has(other) }
+  claim if succeeds and not (old @cards).any(other => other.id == card.id) {
+    @cards.any(other => other == Card { ..card, school: other.school })
+  }
+
   if @cards.any(other => other.id == card.id) { return }
 
   var names = Names(@cards)
@@ -274,6 +317,7 @@ pub fn Deck.restore(edit self, card: Card) {
 // A round holds copies of its cards, so it can't go on once one of them changes.
 fn Deck.drop_round_with(edit self, id: Int) {
   claim self == Deck { ..old self, stage: @stage }
+  claim @stage == if has_in_play(old @stage, id) { :idle } else { old @stage }
   claim if @stage is :studying(round) | :placing(round) {
     every anchor in round.anchors() { anchor.id != id }
   }

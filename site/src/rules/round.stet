@@ -25,6 +25,7 @@ pub type Round {
   claim every piece in @row {
     if piece.is_pinned { piece.card.is_anchor() }
   }
+  claim every method { @purpose == old @purpose }
 
 pub Round is Json
 
@@ -58,10 +59,21 @@ pub fn Round.anchors(self) -> List<Card> {
 
 pub fn Round.cards(self) -> List<Card> { @row.map(piece => piece.card) + @hand }
 
+spec fn can_move(round: Round, id: Int) -> Bool {
+  round.hand.any(card => card.id == id)
+    or round.row.any(piece => piece.card.id == id and not piece.is_pinned)
+}
+
 // Puts a card from the hand or the row so that `at` other cards come before it.
 pub fn Round.place(edit self, id: Int, at: Size) {
   claim @anchors() == old @anchors()
   claim is_permutation(@cards(), old @cards())
+  claim if can_move(old self, id) {
+    piece = @row[min(at, @row.size - 1)]
+    piece.card.id == id and not piece.is_pinned
+  } else {
+    self == old self
+  }
 
   card = @pick_up(id) else return
   @row.insert(min(at, @row.size), Piece { card, is_pinned: false })
