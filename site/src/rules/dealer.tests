@@ -106,6 +106,12 @@ test "an anchor that a card has been missed against is asked next" {
   expect ids(dealt(cards, 8, 1).hand).has(1630)
 }
 
+test "an anchor that has had its hearing waits its turn again" {
+  missed = Card { ..slipped(1620, "", :late, 10, passed: 1630), last_round: 3 }
+  due = [2, 4].map(last_round => urgencies([missed, Card { ..known(1630), last_round }], 5)[1])
+  expect due == [30, 1]
+}
+
 test "a missed card meets the anchor that it passed again, however far off that is" (seed: u8) {
   missed = slipped(1620, "", :late, 200, passed: 1820)
   cards = decades(year => if year == 1620 { missed } else { known(year) })

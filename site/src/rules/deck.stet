@@ -127,14 +127,29 @@ pub fn Deck.rebuild(edit self, school: Str, seed: Int) {
 }
 
 pub fn Deck.hide_dates(edit self) {
+  claim @stage == if old @stage is :studying(shown) { :placing(shown) } else { old @stage }
+
   if @stage is :studying(round) { @stage = :placing(round) }
 }
 
+// Cards can only be moved while the dates are hidden, and never once the row has been checked.
+spec fn only_rearranges(before: Stage, after: Stage) -> Bool {
+  :placing(was) = before else return after == before
+  after is :placing(now)
+    and now.purpose == was.purpose
+    and now.anchors() == was.anchors()
+    and is_permutation(now.cards(), was.cards())
+}
+
 pub fn Deck.place(edit self, id: Int, at: Size) {
+  claim only_rearranges(old @stage, @stage)
+
   if edit @stage is :placing(round) { round.place(id, at) }
 }
 
 pub fn Deck.hold(edit self, id: Int, at: Size) {
+  claim only_rearranges(old @stage, @stage)
+
   if edit @stage is :placing(round) { round.hold(id, at) }
 }
 

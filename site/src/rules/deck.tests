@@ -145,3 +145,40 @@ test "a card that's restored to a deck that never had it doesn't get its id give
   _ = deck.add_all([entry("Guernica", "1937")])
   expect ids(deck.cards) == [1, 2, 3, 4]
 }
+
+test "a restored card joins its school as that's spelled now" {
+  var deck = Deck(cards: [known(1500, school: "fog")])
+  deck.remove(1500)
+  deck.add(entry("Haze", "1600", school: "Fog"))
+  deck.restore(known(1500, school: "fog"))
+  expect deck.cards.map(card => card.school) == ["Fog", "Fog"]
+}
+
+// The claims say nothing of a call that panics, or of a deck that can't be read back.
+test "whatever she does to her own deck, it can be saved and a round can be played" (seed: u16) {
+  var rng = random.new(seed), deck = Deck(), removed = List<Card>()
+  for step in 0..60 {
+    school = ["Fog", "Fog", "Tin", ""][rng.below(4)]
+    typed = entry("Work {rng.below(20)}", "{1500 + rng.below(30)}", school: school)
+    picked = rng.choice(deck.cards) else event(1500)
+    match rng.below(12) {
+      0 | 1 | 2 => deck.add(typed) catch _ {}
+      3 => deck.revise(picked.id, typed) catch _ {}
+      4 => {
+        removed.push(picked)
+        deck.remove(picked.id)
+      }
+      5 => deck.restore(removed.pop() else continue) catch _ {}
+      6 => deck.rebuild("Fog", step)
+      7 => deck.deal(step)
+      else => {
+        rounds = deck.rounds
+        deck.deal(step)
+        trainee.play_round(edit deck, card => truly(card) - 15 * Int(card.school == "Fog"))
+        expect deck.rounds == rounds + Int(deck.cards.size >= 2)
+      }
+    }
+
+    expect json.try_decode<Deck>(json.encode(deck)) == deck
+  }
+}

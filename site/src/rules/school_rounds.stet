@@ -16,11 +16,12 @@ pub fn probe(cards: [Card], finished: Round, edit rng: Rng) -> Round? {
 
   claim if order.is_in_order(marking.spans(finished.row)) { result is none }
 
-  // It asks at least two cards of one school among anchors from outside it, and none that she has
-  // just placed.
+  // It asks at least two cards of one school, none of which she has just placed, among at least two
+  // anchors from outside it.
   claim if result is some(round) {
     round.purpose is :probe(name)
       and round.hand.size >= 2
+      and round.row.size >= 2
       and (every card in round.hand { card.school == name and not was_asked(card, finished) })
       and every piece in round.row { piece.card.school != name }
   }

@@ -43,6 +43,47 @@ test "a miss is followed by its schoolmates, and a probe never by another" {
   expect probe(cards, finished, edit rng) is none
 }
 
+// The hand that's dealt after Fog's card for 1530 was put before 1400.
+fn probed(cards: [Card], seed: Int = 1) -> List<Int>? {
+  var rng = random.new(seed), finished = Round(:drill, [known(1400)], [event(1530, school: "Fog")])
+  finished.place(1530, 0)
+  ids((try probe(cards + [slipped(1530, "Fog", :early, 130)], finished, edit rng)).hand)
+}
+
+fn mates(years: [Int]) -> List<Card> { years.map(year => known(year, school: "Fog")) }
+
+test "a probe needs two schoolmates and two outside anchors, and a school that hasn't shifted" {
+  two_anchors = [known(1400), known(1900)]
+  expect probed(two_anchors + mates([1510, 1520]))?.sorted() == [1510, 1520]
+  expect probed(two_anchors + mates([1510])) is none
+  expect probed([known(1400)] + mates([1510, 1520])) is none
+
+  slid = [1511, 1512, 1513, 1514].map(year => {
+    slipped(year, "Fog", :early, 30, passed: 1480, also_passed: [1490])
+  })
+
+  expect probed(outsiders() + slid + mates([1510, 1520])) is none
+  expect probed(outsiders() + slid.first_items(2) + mates([1510, 1520])) is not none
+}
+
+test "a probe asks the four schoolmates that have waited longest" {
+  cards =
+    mates([1501, 1502, 1503, 1504, 1505]).map(card => Card { ..card, last_round: 1510 - card.id })
+  expect probed(outsiders() + cards)?.sorted() == [1502, 1503, 1504, 1505]
+}
+
+test "a rebuild of a large school takes its missed cards first" {
+  untried = [1501, 1502, 1503, 1504].map(year => event(year, school: "Fog"))
+  var rng = random.new(1)
+  round = rebuild(outsiders() + untried + shifted_fog(), "Fog", edit rng)
+  expect ids(round.hand).sorted() == [1501, 1502, 1510, 1520, 1530]
+}
+
+test "a school's cards are dealt in any order, so that the hand doesn't give their dates away" {
+  cards = outsiders() + mates([1505, 1510, 1520])
+  expect Set.of(List.filled_by(60, seed => probed(cards, seed: seed) else [])).size == 6
+}
+
 // Plays Orrevane until a school is reported. It gives the school and which way it's out, and then
 // the other reading of the same rows, if the page would offer one.
 fn first_finding(seed: Int, error: fn(Card) -> Int) -> List<Text> {
