@@ -1,4 +1,8 @@
+import json
 import test_tabs { BrowserTab, css, open_tab, wait }
+import ../rules/card { Card }
+import ../rules/deck { Deck }
+import ../rules/span { Year }
 import ../scenes { dated, hand, open_round, posts, row }
 
 with test_tabs
@@ -31,6 +35,35 @@ test "a gap's button or its digit places the next card, and no date is shown" {
   expect row(tab) == ["Lark", "Oak", "Elm", "Wren", "Ash"] and hand(tab).is_empty()
   expect tab.is_focused("Check the row")
   for year in ["1450", "1500", "1600", "1650", "1700"] { expect not tab.screen().contains(year) }
+}
+
+// A note, a tooltip or a picture could give a date away as well as the date itself.
+fn drawn_with(years: [Year], note: Str) -> List<Text> {
+  cards = List.filled_by(4, id => {
+    Card {
+      ..dated(["Oak", "Elm", "Wren", "Lark"][id], years[id], rights: if id < 2 { 2 } else { 0 }),
+      id,
+      note,
+    }
+  })
+
+  tab = open_round(cards[..2], cards[2..])
+  tab.press("2")
+  expect row(tab) == ["Oak", "Wren", "Elm"] and hand(tab) == ["Lark"]
+  var drawn = [tab.screen()].list()
+  for name in ["title", "data-tip", "aria-label", "aria-description", "style"] {
+    for year in years { drawn.push("{tab.count(css("[{name}*='{year}']"))}") }
+    drawn.push("{tab.count(css("[{name}*='{note}']"))}")
+  }
+
+  tab.close()
+  drawn
+}
+
+test "until it's checked, a row reads the same whatever its cards' dates and notes are" {
+  drawn = drawn_with([1501, 1602, 1553, 1704], "Painted early")
+  expect drawn[1..].all(mentions => mentions == "0")
+  expect drawn == drawn_with([1211, 1912, 1993, 1004], "Painted late")
 }
 
 test "any card in the hand can be dragged to the row" {
@@ -72,6 +105,36 @@ test "a half-played row survives a reload, and two tabs play the same one" {
   tab.reload()
   other.click("Put Lark before Oak")
   expect row(tab) == ["Lark", "Oak", "Elm", "Ash", "Wren"] and row(other) == row(tab)
+}
+
+// The tab acts before it has heard what another one saved.
+fn race(tab: BrowserTab, other_tab_does: fn(edit Deck), step: Str) -> Deck {
+  var theirs = saved_deck(tab)
+  other_tab_does(edit theirs)
+  tab.store(:local, "anchors.invented", json.encode(theirs), is_heard: false)
+  tab.click(step)
+  expect saved_deck(tab) == theirs
+  theirs
+}
+
+fn saved_deck(tab: BrowserTab) -> Deck {
+  json.try_decode<Deck>(tab.stored(:local, "anchors.invented") else "") else panic("it was saved")
+}
+
+test "a row that two tabs check at once is counted once" {
+  tab = start()
+  tab.press("3")
+  tab.press("1")
+  deck = race(tab, (edit theirs) => theirs.check(), "Check the row")
+  expect deck.rounds == 1 and deck.level == 4 and tab.is_visible("A clean row")
+}
+
+test "a row isn't checked once another tab has removed one of its cards" {
+  tab = start()
+  tab.press("3")
+  tab.press("1")
+  deck = race(tab, (edit theirs) => theirs.remove(1650), "Check the row")
+  expect deck.rounds == 0 and row(tab).is_empty()
 }
 
 test "a placed card can be dragged back to the hand" {

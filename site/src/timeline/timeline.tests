@@ -1,5 +1,6 @@
 import json
 import test_tabs { BrowserTab, css, open_tab }
+import ../rules/card
 import ../rules/examples { event, known, slipped }
 import ../scenes { open_with }
 
@@ -46,6 +47,53 @@ test "each school has a lane, and misses are listed unless they moved with their
     "A stray: you have 2 of its schoolmates in place.",
     "1600 was at least 1 year too early.",
     "It's too soon to tell whether its school has moved too.",
+  ]
+}
+
+// Three cards that went the same way past 1400 and 1410, or past 1800 and 1810.
+fn slid(school: Str, from: Int, direction: card.Direction, years: u32) -> List<Card> {
+  passed = if direction == :early { 1400 } else { 1800 }
+  List.filled_by(3, i => slipped(from + i, school, direction, years, passed: passed, also_passed: [
+    passed + 10,
+  ]))
+}
+
+fn untried_posts() -> List<Card> { [event(1400), event(1410), event(1800), event(1810)] }
+
+test "every shifted school has one notice, and none offers a rebuild until she has an anchor" {
+  cards = untried_posts()
+    + slid("Wax", 1700, :late, 110)
+    + slid("Fog", 1500, :early, 100)
+    + slid("Tin", 1600, :late, 210).first_items(2)
+    + [event(1650, school: "Tin")]
+  tab = open_timeline(cards)
+  expect tab.texts(css(".shift h2, .shift p")) == [
+    "Fog: a whole school remembered too early",
+    "3 of the 3 cards you've tried went that way, typically by 100 years or more.",
+    "Wax: a whole school remembered too late",
+    "3 of the 3 cards you've tried went that way, typically by 110 years or more.",
+  ]
+  expect tab.count(css(".shift button")) == 0
+  expect tab.texts(css(".shift small"))
+    == List.filled(2, "Earn an anchor, and you can rebuild it around that.")
+  tab.close()
+
+  expect open_timeline(cards + [known(1900)]).texts(css(".shift button"))
+    == ["Rebuild Fog", "Rebuild Wax"]
+}
+
+test "a stray is told why it's one" {
+  strays = [
+    slipped(1510, "Fog", :late, 5), slipped(1600, "Tin", :late, 5), slipped(1700, "", :early, 5),
+  ]
+  tab = open_timeline(untried_posts() + slid("Fog", 1500, :early, 100) + strays)
+  expect tab.texts(css(".misses strong, .misses small")) == [
+    "1700",
+    "A stray, with no schoolmates.",
+    "1510",
+    "A stray: the rest of its school has gone the other way.",
+    "1600",
+    "A stray, with no schoolmates.",
   ]
 }
 
