@@ -18,7 +18,6 @@ pub fn drill(cards: [Card], at_level: Level, round_number: Int, edit rng: Rng) -
   claim keeps_close(result, by_date(cards), level.reach(at_level, cards.size), round_number)
 
   timeline = by_date(cards)
-  prove if have_distinct_ids(cards) { have_distinct_ids(timeline) }
   deal_from(timeline, level.reach(at_level, cards.size), round_number, edit rng)
 }
 
@@ -43,15 +42,10 @@ fn deal_from(timeline: [Card], reach: Int, round_number: Int, edit rng: Rng) -> 
     any at in 0..timeline.size { at != focus and timeline[at].is_anchor() }
   }
 
-  prove asked.size + pinned.size >= 2
   round = round_at(timeline, asked, pinned)
   prove every at in asked {
     is_asked_near(timeline[at], start, reach, round.hand, timeline, round_number)
   } by {
-    prove any target in start..start + reach { is_nearest_due(at, target, due, asked, reach) } by {
-      prove is_nearest_due(focus, focus, due, asked, reach)
-    }
-
     asked_near(at, asked, due, start, reach, round, timeline, round_number)
   }
 
@@ -59,11 +53,6 @@ fn deal_from(timeline: [Card], reach: Int, round_number: Int, edit rng: Rng) -> 
     pinned_near(at, asked, pinned, start, reach, round, timeline)
   }
 
-  prove every card in round.hand {
-    is_asked_near(card, start, reach, round.hand, timeline, round_number)
-  }
-
-  prove every piece in round.row { is_pinned_near(piece.card, start, reach, round, timeline) }
   round
 }
 
@@ -108,17 +97,14 @@ fn to_ask(
 
   var asked: List<Int> = [focus]
   for done, target in targets {
+    invariant are_positions(asked, timeline.size) and asked[0] == focus and asked.size == done + 1
+
+    // A card that was nearest to its target stays so as others are taken.
     invariant every i in 1..asked.size {
       is_nearest_due(asked[i], targets[i - 1], due, asked, reach)
     }
 
-    invariant are_positions(asked, timeline.size) and asked[0] == focus and asked.size == done + 1
-
     free = free_places(timeline, asked)
-    prove if done == 0 and timeline.size >= 2 {
-      free.has(if focus == 0 { 1 } else { 0 })
-    }
-
     best = free.min_by(at => cost(due[at], (at - target).abs(), reach)) else break
     prove every other in free {
       if due[other] > 0 {
@@ -143,7 +129,6 @@ fn to_ask(
   }
 
   rng.shuffle(edit asked)
-  proof permutation_distinct(asked, picked, at => at)
   asked
 }
 
@@ -167,20 +152,14 @@ fn neighbors(timeline: [Card], asked: [Int], targets: [Int]) -> List<Int> {
 
   rematches =
     asked.filter_map(at => timeline.find_where(other => timeline[at].miss()?.passed == other.id))
-  var pinned = List<Int>()
   aims = Set.of(rematches).keys() + targets
-  prove every target in rematches {
-    0 <= target < timeline.size and is_rematch(target, timeline, asked)
-  }
-
   prove every target in aims {
     0 <= target < timeline.size and (targets.has(target) or is_rematch(target, timeline, asked))
   }
 
+  var pinned = List<Int>()
   for done, target in aims.first_items(most_anchors) {
-    invariant every i, at in pinned { is_nearest_anchor(at, aims[i], timeline, asked + pinned) }
     invariant are_positions(pinned, timeline.size) and pinned.size == done
-    invariant every at in pinned { timeline[at].is_anchor() and not asked.has(at) }
 
     pinned.push(best_anchor(timeline, asked + copy pinned, target) else break)
   }

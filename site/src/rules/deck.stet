@@ -259,8 +259,7 @@ pub fn Deck.add_all(edit self, entries: [Entry]) -> List<Problem?> {
 
   var names = Names(@cards), added = List<Card>(), problems = List<Problem?>()
   first_id = @first_free_id()
-  for done, entry in entries {
-    invariant problems.size == done and added.size == problems.count(problem => problem is none)
+  for entry in entries {
     invariant every i, card in added { card.id == first_id + i }
 
     added.push(names.admit(entry, first_id + added.size)) catch problem {

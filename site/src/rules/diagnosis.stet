@@ -168,7 +168,6 @@ fn shift_of(cards: [Card], name: Str) -> Shift? {
 
   slipped = toward.misses.size
   prove members.count(card => not card.is_new()) == tried_in(cards, name)
-  prove slipped <= members.size
   has_shifted = slipped >= min(members.size, cards_for_a_shift)
     and 2 * slipped > members.count(card => not card.is_new())
     and slipped >= 3 * against.misses.size
@@ -188,8 +187,6 @@ fn median_years(misses: [Miss]) -> u32 {
   median = years[middle]
   proof splits_at(years, middle, median)
   proof splits_at(years, middle + 1, median + 1)
-  prove misses.count(miss => miss.years >= median) == years.count(it => it >= median)
-  prove misses.count(miss => miss.years >= median + 1) == years.count(it => it >= median + 1)
   median
 }
 
@@ -197,8 +194,6 @@ proof fn splits_at(years: [u32], at: Int, least: Int) {
   require 0 <= at <= years.size
   claim if years[at..].all(it => it >= least) { years.count(it => it >= least) >= years.size - at }
   claim if years[..at].all(it => it < least) { years.count(it => it >= least) <= years.size - at }
-
-  prove years == years[..at] + years[at..]
 
   count_join(years[..at], years[at..], it => it >= least)
 }
@@ -225,7 +220,6 @@ fn evidence(cards: [Card], name: Str, members: [Card], direction: Direction) -> 
   }
 
   prove counting.size == missed.count(card => counts(card, direction, cards))
-  prove counting.size == members.count(card => counts(card, direction, cards))
   prove every id in outsiders {
     any other in cards {
       other.id == id
@@ -392,7 +386,6 @@ pub proof fn causes_follow_the_rule(school: School, cards: [Card], direction: Di
     school.cause(direction) == cause_by_the_rule(cards, school.name, direction)
   }
 
-  members = cards.filter(card => card.school == school.name)
   prove school.slipped(:early) + school.slipped(:late)
     == school.cards.count(card => card.miss() is not none)
 }
@@ -404,19 +397,10 @@ pub proof fn strays_are_a_minority(school: School, cards: [Card], direction: Dir
   }
 
   notice_counts_the_deck(school, cards)
-  members = cards.filter(card => card.school == school.name)
   prove school.right() + school.slipped(:early) + school.slipped(:late) <= school.tried()
   other_way = direction.opposite()
-  prove counted(cards, school.name, other_way)
-    <= members.count(card => card.miss()?.direction == other_way)
   prove if describes(school, cards) {
     counted(cards, school.name, other_way) <= school.slipped(other_way)
-  }
-
-  prove school.slipped(direction) + school.slipped(other_way)
-    == school.slipped(:early) + school.slipped(:late)
-  prove if describes(school, cards) and school.shift is some(shift) {
-    2 * shift.misses > school.tried()
   }
 }
 
@@ -462,7 +446,6 @@ pub fn missed_as(cards: [Card], cause: Cause) -> List<Card> {
   all = schools(cards)
   var missed = List<Card>()
   for at, school in all {
-    invariant every card in missed { cards.has(card) and is_missed_as(card, cause, cards) }
     invariant every done in all[..at] {
       every card in cards {
         if card.school == done.name and is_missed_as(card, cause, cards) { missed.has(card) }
@@ -482,7 +465,12 @@ fn missed_in(school: School, cause: Cause, cards: [Card]) -> List<Card> {
     if card.school == school.name and is_missed_as(card, cause, cards) { result.has(card) }
   }
 
-  proof causes_follow_the_rule(school, cards, :early)
-  proof causes_follow_the_rule(school, cards, :late)
+  // The rule is needed for misses in either direction.
+  prove every direction: Direction {
+    school.cause(direction) == cause_by_the_rule(cards, school.name, direction)
+  } by {
+    causes_follow_the_rule(school, cards, direction)
+  }
+
   school.cards.filter(card => card.miss() is some(miss) and school.cause(miss.direction) == cause)
 }

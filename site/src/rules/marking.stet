@@ -59,8 +59,6 @@ fn staying(row: [Piece]) -> List<Bool> {
   prove every stays: List<Bool> {
     order.trust_kept(trust, stays) == 100 * anchors_kept(row, stays) + runs_kept(row, stays)
       and 0 <= runs_kept(row, stays) <= card.answers_kept * row.size
-  } by {
-    trust_adds_up(row, trust, stays)
   }
 
   order.choose_staying(spans(row), trust)
@@ -68,14 +66,6 @@ fn staying(row: [Piece]) -> List<Bool> {
 
 // A pin is worth more than all the runs that a row can have.
 fn trust_in(piece: Piece) -> u8 { u8(100 * Int(piece.is_pinned) + piece.card.streak()) }
-
-proof fn trust_adds_up(row: [Piece], trust: [u8], stays: [Bool]) {
-  require trust.size == row.size and every i, piece in row { trust[i] == trust_in(piece) }
-  claim order.trust_kept(trust, stays) == 100 * anchors_kept(row, stays) + runs_kept(row, stays)
-  claim 0 <= runs_kept(row, stays) <= card.answers_kept * row.size
-
-  if row.size > 0 and stays.size > 0 { trust_adds_up(row[1..], trust[1..], stays[1..]) }
-}
 
 pub fn mark_row(row: [Piece]) -> List<Mark> {
   claim result.size == row.size and every i, mark in result { mark.piece == row[i] }
@@ -146,10 +136,10 @@ proof fn moves_for_a_reason(row: [Piece], stays: [Bool], at: Int) {
 
   claim any j in 0..row.size { stays[j] and are_crossed(row, at, j) }
 
-  with_it = stays.with_item_at(at, true)
   count_with(stays, at, true, it => not it)
-  prove order.moves(with_it) < order.moves(stays)
-  prove not order.can_stay(spans(row), with_it)
+
+  // Keeping it would move fewer cards, so that can't be in order.
+  prove not order.can_stay(spans(row), stays.with_item_at(at, true))
 }
 
 // "Comes after Oak, so you had it at least 30 years too early" means that she put it before Oak,

@@ -42,13 +42,6 @@ proof fn different_positions_differ(
   require anchors.size == pinned.size and every i, at in pinned { anchors[i] == timeline[at] }
   require hand.size == asked.size and every i, at in asked { hand[i] == timeline[at] }
   claim if have_distinct_ids(timeline) { have_distinct_ids(anchors + hand) }
-
-  prove if have_distinct_ids(timeline) { have_distinct_ids(anchors) and have_distinct_ids(hand) }
-  prove if have_distinct_ids(timeline) {
-    every anchor in anchors {
-      every card in hand { anchor.id != card.id }
-    }
-  }
 }
 
 proof fn urgency_buys_little(
@@ -63,6 +56,7 @@ proof fn urgency_buys_little(
     distance <= other_distance + leeway(reach)
   }
 
+  // Urgency takes at most 30 off a cost, and a step of distance adds 12.
   step = max(1, reach / places)
   prove if 12 * distance / step < 12 * other_distance / step + 30 {
     12 * (distance - other_distance) < 30 * step
