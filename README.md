@@ -29,7 +29,8 @@ a **sample trainee** who already has a shifted school and a stray for you to loo
 
 - **Overlaps.** Two cards whose dates share a year are right in either order.
 - **Mistakes** are the fewest cards that must move to fix the row. If there's a choice, anchors stay,
-  and then the cards with longer runs of right answers.
+  and then the cards with longer runs of right answers, anchors included. Runs count up to six, and
+  are added up over the cards that stay.
 - **Misses.** A card you placed is missed if it must move, or if it's on the wrong side of an anchor.
   So three cards dropped past one anchor are one mistake and three misses. That anchor is then in
   doubt, which counts as a wrong answer.
@@ -37,7 +38,9 @@ a **sample trainee** who already has a shifted school and a stray for you to loo
   again from time to time, and sooner if a card has been missed against them.
 - **Gaps.** A row is drawn from the whole deck at closeness 1, and from around eight consecutive
   cards at closeness 8. A clean drill among anchors goes up a step, and two or more mistakes go down
-  one. Where you have few anchors, the nearest are used, however far off they are.
+  one. Where you have few anchors, the nearest are used, however far off they are, and so are the
+  nearest cards that are due. A missed card also meets the anchor that it was measured against
+  again, wherever that is.
 - **Misses that count.** A missed card *went past* each card that it was on the wrong side of, in the
   direction of its miss, if that card was an anchor in the row or didn't have to move. The miss
   *counts* toward a shift, or against one, only if it went past a card outside its own school. A card
@@ -49,9 +52,10 @@ a **sample trainee** who already has a shifted school and a stray for you to loo
   gone past at least two different outside cards, in one row or in several. The notice's count and
   size come from those misses.
 - **Strays.** A missed card is a stray if it has no schoolmates, if more of its school is right than
-  missed, or if its school has shifted the other way. Otherwise it's too soon to tell. This takes in
-  the misses that don't count toward a shift. After a miss, the next row asks its schoolmates, if
-  there are enough of them and enough anchors.
+  missed, or if its school has shifted the other way. If its school has shifted the same way, it has
+  slid with the rest. Otherwise it's too soon to tell. This takes in the misses that don't count
+  toward a shift. After a miss in a drill, the next row *probes* its schoolmates, if there are two
+  to ask and two anchors outside the school, and the school hasn't been found to have shifted.
 - **Editing.** New dates clear a card's answers, but other cards' misses still went past it. Changing
   or removing a card ends a round that has it. Shifts take the cards as they are now, so they follow
   a change of school or a removal.
@@ -66,47 +70,97 @@ most went past, and then the one that the most were measured against.
 
 ## What's proved
 
-The claims are in site/src/rules/. For every row and every deck:
+The claims are in site/src/rules/. They hold for every row and every deck, and stop at the values
+that the page is given to draw. They say nothing about a call that panics.
+
+**Marking**
 
 - A row has no mistakes exactly when no card comes after one that began after it ended. Two cards go
   either way round exactly when they share a year.
-- The cards that aren't marked as having to move are in order, and no choice moves fewer. Any card
-  can be put into an ordered row in one move.
-- In a row that's in order, every placed card is right and no anchor is doubted. A card that must
-  move, or is on the wrong side of an anchor, is never marked right.
-- "At least 30 years too early" means that the card was put before one that ended 30 years before it
-  began, and likewise for too late. Naming that card is only tested.
+- The cards that aren't marked as having to move are in order, and no choice moves fewer. None that
+  moves as few keeps more anchors, or as many anchors and longer runs.
+- **Put right** has the same cards, in order, and moves only those that must move.
+- A placed card is missed exactly when it must move or is on the wrong side of an anchor, and is
+  right otherwise. An anchor is doubted exactly when it must move.
+- "Comes after Oak, so you had it at least 30 years too early" means that the card was put before
+  Oak, and that Oak ended 30 years before it began, and likewise for too late. Which of the cards
+  that it passed gets named is only tested.
+- A miss records just the cards that it went past, as above.
+
+**Dealing**
+
+- A deck of two or more cards deals a row when none is under way. Every drill, probe and rebuild has
+  a card to ask and another to compare it with, all from the deck, and no card twice.
+- Each drill is dealt for a stretch of consecutive cards: the whole deck at closeness 1, and eight
+  at closeness 8. The stretch never widens as the closeness rises, and with 15 cards or more it
+  narrows at every step.
+- A drill leaves its stretch only as far as it must, give or take a margin. Each card has a place in
+  the stretch, or for a rematch at the card that was passed. No anchor that was left out is more
+  than two cards nearer to a pinned card's place. No due card that was left out is nearer to an
+  asked card's place by more than a third of the stretch, or two cards if that's more. Here a card
+  is due if she has tried it but not in the last row, or if it's new and few are unsettled. That a
+  row also *fills* its stretch is only tested.
+- A probe only follows a drill that had a mistake. It asks two or more cards of one school, none of
+  them just placed, among anchors from outside it. A rebuild asks only its school's cards that
+  aren't anchors, and pins none of that school's own while she has any other anchor.
 - Every card pinned in an unfinished round is one of the deck's cards as it is now, and its last two
-  answers are right. A saved deck that breaks this is refused when it's read.
-- Anchors are dealt in order. Moving a card never reorders them, or loses or repeats a card.
+  answers are right. Anchors are dealt in order. Moving a card never reorders them, or loses or
+  repeats a card, and nothing moves once the row has been checked.
+
+**Checking and editing**
+
 - Checking records each card's marked answer and leaves the other cards alone. It does nothing to a
   row that's unfinished or already checked.
-- A miss records just the cards that it went past, as above.
-- A school is called shifted exactly when its misses meet the rule above, and the shift's count is
-  the number of misses that count toward it. So no school is called shifted on the evidence of one
-  outside card, or of its own cards alone.
-- A row's mistakes move the closeness as above, and a higher closeness never aims at a wider stretch
-  of the deck. Applying that after a drill, and dealing cards to fit it, are only tested.
+- Checking a drill among anchors moves the closeness as above. No other row moves it, and nothing
+  else does but starting over.
+- New dates clear a card's answers, and any other edit keeps them. Changing or removing a card ends
+  the round that has it and no other, so a row is never marked by dates that have since changed.
+- No two cards are given the same id.
+
+**Findings**
+
+- The list that the notices come from has every school whose misses meet the rule above, once, and
+  no other. So no school is called shifted on the evidence of one outside card, or of its own cards
+  alone.
+- A notice's count is the number of misses that count toward it, out of the cards tried. Its size is
+  their median, or the lower of the middle two.
+- There's a second reading exactly when more than half of those misses went past one other school,
+  and it names one that the most went past. Settling a tie between two is only tested.
+- A miss is called a stray, part of a shift or too soon to tell by the rule above, and the
+  Timeline's lists have just those cards. A card that has schoolmates is never called a stray when
+  half of those tried, itself included, were missed the same way.
+
+## What's checked as it runs
+
+A saved deck is refused when it's read if a round has more than nine cards, if an unfinished one
+pins a card that isn't an anchor of that deck, or if a year or the closeness is out of range. It
+isn't checked for repeated ids, or for out-of-date cards in the hand. So the proofs that no card is
+dealt twice or marked by old dates don't cover a deck that was edited by hand, or that already had a
+repeated id.
 
 ## What's only tested
 
-- Which cards and anchors are dealt, the rule for strays, listing the shifted schools, a shift's size
-  and its other reading, rebuilds, and the row that **Put right** shows. Shifts are also compared
-  with a slow model, after drawn rows, changes of school and removals.
+- Which card is most due, when anchors are asked again, which miss gets a probe, which of a school's
+  cards and anchors a probe or a rebuild takes, and that a hand is shuffled. Shifts are also
+  compared with a slow model, after drawn rows, changes of school and removals.
+- That nothing panics, in drawn sessions of edits and rows and under random presses.
 - That shifts are found. A simulated trainee with one school 70 years out plays 60 runs of up to 50
   rows. At least 54 must report a shift, and in each of those the true one has to be among the
   readings. No school is blamed in 106 runs with a single wrong card, in which each card of the deck
   gets a turn at being 120 years early and late.
-- Reading dates and lists, editing cards, saving, and opening an older deck. Two tabs share a deck,
-  but the browser has no lock, so a change may be lost if both save within a few milliseconds.
-- All that the page draws and says. Page tests read back its figures, lists and drawings, and try
-  dragging, the keys, reloads, two tabs, a phone's width and a deck of 2,000 cards. Dragging by
-  touch is extra/sortable's, and isn't tested here.
+- Reading dates and lists, tidying an entry, saving, and opening an older deck. Two tabs share a
+  deck, and a row that both check is counted once. But the browser has no lock, so a change may be
+  lost if both save within a few milliseconds.
+- All that the page draws and says, including that a row shows no date or note until it's checked.
+  Page tests read back its figures, lists and drawings, and try dragging, the keys, reloads, two
+  tabs, a phone's width and a deck of 2,000 cards. Dragging by touch is extra/sortable's, and isn't
+  tested here.
 
 ## The code
 
-site/src/rules/ has the rules, with no vars or views. library.stet has what's saved, and drill/,
-timeline/ and cards/ are the three screens, which share parts/.
+site/src/rules/ has the rules, with no vars or views. There closeness.stet says what a drill that
+fits its closeness is, and proofs/ has the dealer's lemmas. library.stet has what's saved, and
+drill/, timeline/ and cards/ are the three screens, which share parts/.
 
 It uses Stet's look, icons, extra/sortable, extra/data_table, uploads, and the dialog, toast,
 tooltip, shortcut and combobox widgets. It leaves widgets/tabs, because the screens are links that

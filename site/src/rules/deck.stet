@@ -91,6 +91,14 @@ pub fn Deck.deal(edit self, seed: Int) {
     self == old self
   }
 
+  // A probe only follows a drill that had a mistake.
+  claim if old @stage is :idle | :marked(_) and @stage is :studying(dealt) | :placing(dealt) {
+    dealt.purpose == :drill
+      or (old @stage is :marked(checked)
+        and checked.purpose == :drill
+        and not order.is_in_order(marking.spans(checked.row)))
+  }
+
   // A drill is dealt to fit the closeness that she's at now.
   claim if old @stage is :idle | :marked(_) and @stage is :studying(dealt) | :placing(dealt) {
     dealt.purpose is :probe(_)
