@@ -30,6 +30,10 @@ test "what isn't a date is refused, and not guessed at" {
   }
 }
 
+test "a catalogue's shorthand isn't taken for some other date" {
+  expect reread(each("15–16th century", "C16", "BC 447–432", "c. 1520–1517")) == "refused"
+}
+
 test "a span that's written out reads back the same" (span: Span) {
   expect read(write(span)) == span
 }
