@@ -34,6 +34,46 @@ test "a catalogue's shorthand isn't taken for some other date" {
   expect reread(each("15–16th century", "C16", "BC 447–432", "c. 1520–1517")) == "refused"
 }
 
+type Century = Int where 1 <= it <= 20
+type Step = Int where 1 <= it <= 9
+
+test "however a date is shortened, it's read as it was meant or else refused" (
+  century: Century,
+  step: Step,
+) {
+  (next, low, high) = (century + 1, 100 * century, 100 * century + step)
+  for (meant, ways) in [
+    ("{low - 99}–{low}", ["C{century}", "c{century}", "{century}th c."]),
+    (
+      "{low - 99}–{low + 100}",
+      ["{century}–{next}th century", "{century}th–{next}th century", "C{century}–{next}"],
+    ),
+    (
+      "{low + 100}–{low - 99} BC",
+      [
+        "{next}–{century}th century BC",
+        "{next}th century BC–{century}th century",
+        "C{next}–C{century} BC",
+      ],
+    ),
+    ("{high}–{low} BC", ["BC {high}–{low}", "{high} BC–{low}", "{high} BCE to {low}"]),
+  ] {
+    for typed in ways { expect [meant, "refused"].has(reread(typed)) }
+  }
+}
+
+test "a range is read if it runs forward and refused if it doesn't, with or without a circa" (
+  century: Century,
+  step: Step,
+) {
+  (low, high) = (100 * century, 100 * century + step)
+  (first, second) = (each("", "c. "), each("", "c. "))
+  expect read("{first}{low}–{second}{high}") is not none
+  expect read("{first}{high}–{second}{low}") is none
+  expect read("{first}{high}–{second}{low} BC") is not none
+  expect read("{first}{low}–{second}{high} BC") is none
+}
+
 test "a span that's written out reads back the same" (span: Span) {
   expect read(write(span)) == span
 }
