@@ -25,7 +25,20 @@ pub fn read(typed: Str) -> Span? {
   start = try read_term(first)
   end_text = second else return start.span(start.era else :ad)
   end = try read_term(end_text)
+  if is_ambiguous(start, end) { return none }
 
+  // The years that a circa adds mustn't hide that a range runs backward.
+  _ = try range(Term { ..start, is_circa: false }, Term { ..end, is_circa: false })
+  range(start, end)
+}
+
+// "15–16th century" may start at a year or a century, and "27 BC–14" may end in either era.
+fn is_ambiguous(start: Term, end: Term) -> Bool {
+  (start.unit == :year and start.number < 100 and end.unit == :century)
+    or (start.era == :bc and end.era is none and end.number < start.number)
+}
+
+fn range(start: Term, end: Term) -> Span? {
   // In "447–432 BC" the era at the end covers both years.
   end_era = end.era else :ad
   from = try start.span(start.era else end_era)
@@ -53,6 +66,8 @@ fn read_term(text: Str) -> Term? {
   number = try text[digits_from..digits_to].parse_digits(10)
   if not (1 <= number <= 99_999) { return none }
 
+  // Some catalogues write the 16th century as "C16", which looks like a circa.
+  if text[..digits_from].trim_start() == "c" and number <= 21 { return none }
   (before, era_before) = split_era(text[..digits_from])
   (after, era_after) = split_era(text[digits_to..])
   is_circa = circa_marks.has(before)
