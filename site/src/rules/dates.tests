@@ -34,6 +34,11 @@ test "a catalogue's shorthand isn't taken for some other date" {
   expect reread(each("15–16th century", "C16", "BC 447–432", "c. 1520–1517")) == "refused"
 }
 
+test "a date that's copied from a web page is read, though its space is a special one" {
+  expect reread("c.\u{2009}1520") == "1515–1525"
+  expect reread("447\u{a0}BC") == "447 BC"
+}
+
 type Century = Int where 1 <= it <= 20
 type Step = Int where 1 <= it <= 9
 
