@@ -20,7 +20,8 @@ pub fn write(span: Span) -> Text {
 // Reads a year, a range, a decade or a century: "1520", "c. 1520", "1520–45", "1520s",
 // "16th century" or "447–432 BC".
 pub fn read(typed: Str) -> Span? {
-  text = unicode.trim(typed).lower_ascii().replace("–", "-").replace("—", "-").replace(" to ", "-")
+  spaced = unicode.words(typed).join(" ")
+  text = spaced.lower_ascii().replace("–", "-").replace("—", "-").replace(" to ", "-")
   (first, second) = text.cut('-')
   start = try read_term(first)
   end_text = second else return start.span(start.era else :ad)
