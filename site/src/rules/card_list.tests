@@ -9,6 +9,16 @@ test "tabs, semicolons and commas all separate" {
   expect entries("title,dates\n\"Hill, Possibly\",1763,Fog,") == expected
 }
 
+test "a tab or a semicolon in the first line isn't taken for the separator" {
+  expect entries("Olympia;\t1863") == [Entry { title: "Olympia", dates: "1863" }]
+  expect entries("Olympia,1863,,\"Shown; hated\"")
+    == [Entry { title: "Olympia", dates: "1863", note: "Shown; hated" }]
+}
+
+test "a note that has the separator in it is kept as it was written" {
+  expect entries("Olympia, 1863, , Insured for 1,000,000")[0].note == "Insured for 1,000,000"
+}
+
 test "a line keeps its number, its quotation marks and all of its note" {
   expect read("Olympia\n\nThe \"Night Watch\"; 1642; ; Cut down; twice") == [
     Line { number: 1, entry: Entry { title: "Olympia" } },
