@@ -29,6 +29,17 @@ test "a line keeps its number, its quotation marks and all of its note" {
   ]
 }
 
+test "a list is read whatever its separator, its padding and its punctuation" {
+  (separator, pad) = (each(",", ";"), each("", " ", "\t"))
+  title = each("Olympia", "Hill, Possibly", "Rain; Steam")
+  note = each("", "Shown, hated", "Shown; hated", "1,000,000", "a;;b")
+  quoted = if title.contains(separator) { "\"{title}\"" } else { "{title}" }
+  first = "{quoted}{separator}{pad}1863{separator}{pad}Fog{separator}{pad}{note}"
+  second = "Haze{separator}{pad}1900"
+  expect entries("{pad}{first}{pad}\n{pad}{second}")
+    == [Entry { title, dates: "1863", school: "Fog", note }, Entry { title: "Haze", dates: "1900" }]
+}
+
 test "a deck that's written out reads back the same" {
   odd = Card { ..invented.orrevane().cards[0], title: "=1+1", note: "\"Quoted\"; with, both" }
   cards = invented.orrevane().cards + [odd]
