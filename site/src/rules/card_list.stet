@@ -1,15 +1,20 @@
 // Cards as lines of text, to paste from a spreadsheet or keep in a file.
 import csv
 import ./card { Card }
+import ./dates
 import ./entry { Entry }
 
 pub data Line { number: Int, entry: Entry }
 
 const headings: List<Text> = ["Title", "Dates", "School", "Note"]
 
+// A tab is last, since it may only be there to line up the cells after another separator.
+const separators: List<csv.Separator> = [';', ',', '\t']
+
 // Reads a title, dates, school and note from each line. The last two may be left off.
-pub fn read(text: Str) -> List<Line> {
-  separator = separator_of(text)
+pub fn read(text: Str) -> List<Line> { read_with(text, separator_of(text)) }
+
+fn read_with(text: Str, separator: csv.Separator) -> List<Line> {
   repaired = csv.repair(text, separator, leniency: csv.Leniency {
     quotes: :allow_stray,
     trim_around_quotes: true,
@@ -21,13 +26,11 @@ pub fn read(text: Str) -> List<Line> {
     is_heading = lines.is_empty() and cells.get(1)?.lower_ascii() == "dates"
     if is_heading or cells.all(cell => cell.is_empty()) { continue }
 
-    // A note may have the separator in it.
-    note = cells[min(3, cells.size)..].filter(cell => cell != "").join("{Char(separator)} ")
     entry = Entry {
       title: cells[0],
       dates: cells.get(1) else "",
       school: cells.get(2) else "",
-      note,
+      note: note_in(reader.row[min(3, cells.size)..], separator),
     }
 
     lines.push(Line { number: reader.line, entry })
@@ -36,11 +39,26 @@ pub fn read(text: Str) -> List<Line> {
   lines
 }
 
-// Titles often have commas, so a comma only separates if the first line that has a
-// separator has no other kind.
+// A note may have the separator in it, and so run on over several cells.
+fn note_in(cells: [Text], separator: csv.Separator) -> Text {
+  first = cells.find_where(cell => not cell.is_blank()) else return ""
+  last = cells.find_last_where(cell => not cell.is_blank()) else panic("one isn't blank")
+  csv.unescape_formula(cells[first..=last].join("{Char(separator)}").trim())
+}
+
+// Titles and notes may have any of the separators, so this takes the one that gives the most lines
+// a date. A tie goes to one that the first line has.
 fn separator_of(text: Str) -> csv.Separator {
   first = text.lines().first_where(line => line.bytes.any(byte => byte is '\t' | ';' | ',')) else ""
-  if first.has('\t') { '\t' } else if first.has(';') { ';' } else { ',' }
+  separators.max_by(it => (dated_lines(text, it), first.bytes.has(it)))
+    else panic("there are three")
+}
+
+fn dated_lines(text: Str, separator: csv.Separator) -> Int {
+  lines = read_with(text, separator) catch _ { return 0 }
+
+  // A title that has a tab in it is several of a spreadsheet's cells.
+  lines.count(line => not line.entry.title.has('\t') and dates.read(line.entry.dates) is not none)
 }
 
 pub fn write(cards: [Card]) -> Text {

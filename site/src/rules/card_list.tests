@@ -15,6 +15,11 @@ test "a tab or a semicolon in the first line isn't taken for the separator" {
     == [Entry { title: "Olympia", dates: "1863", note: "Shown; hated" }]
 }
 
+test "a year in a spreadsheet's note isn't taken for the card's date" {
+  expect entries("Olympia\t1863\t\tSalon, 1865")
+    == [Entry { title: "Olympia", dates: "1863", note: "Salon, 1865" }]
+}
+
 test "a note that has the separator in it is kept as it was written" {
   expect entries("Olympia, 1863, , Insured for 1,000,000")[0].note == "Insured for 1,000,000"
 }
