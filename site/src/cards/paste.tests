@@ -24,6 +24,15 @@ test "the good lines of a list are added, and she's told of the others first" {
   expect tab.count(css("td", text: "Realism")) == 2
 }
 
+test "a download has the mark that tells a spreadsheet that it's UTF-8" {
+  tab = open_dialog()
+  tab.type("List", "Café Prism; 1855-66")
+  tab.click("Add 1 card")
+  tab.click("Download")
+  expect tab.downloads()[0].body
+    == "\u{feff}Title,Dates,School,Note\r\nCafé Prism,1855–1866,,\r\n".bytes
+}
+
 test "a download can be opened in another browser, and a file that isn't text can't" {
   tab = open_dialog()
   tab.type("List", "Hill, Possibly; 447-432 BC; Fog; Gray")
