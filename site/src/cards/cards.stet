@@ -61,7 +61,8 @@ pub view Cards() {
 }
 
 fn download() {
-  Files.download(File([card_list.write(library.deck.cards)], "cards.csv"))
+  // Without the byte-order mark, Excel garbles accents and the dash in a range.
+  Files.download(File(["\u{feff}{card_list.write(library.deck.cards)}"], "cards.csv"))
 }
 
 fn start_over() {
