@@ -109,3 +109,12 @@ test "two tabs can add cards in turn without losing any" {
   add(other, "Guernica", "1937")
   expect titles(tab) == ["Olympia", "Guernica"]
 }
+
+test "a list that she's typing isn't lost when another tab opens a different deck" {
+  tab = open_own()
+  tab.click("Paste a list")
+  tab.type("List", "Olympia; 1863")
+  open_tab("/").type("Deck", "Invented history")
+  tab.click("Add 1 card")
+  expect titles(tab) == ["Olympia"]
+}
