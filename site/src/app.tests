@@ -80,6 +80,17 @@ test "a saved round whose anchor has since been missed is refused, and she's tol
   expect tab.has_text(css(".alert"), "couldn't be read") and row(tab).is_empty()
 }
 
+test "a tab keeps its deck whichever another opens, and a new tab starts with the latest" {
+  labels = Shelf.all.map(shelf => shelf.label)
+  tab = open_tab("/?screen={each("drill", "timeline", "cards")}")
+  tab.type("Deck", labels[each(0..3)])
+  before = tab.screen()
+  other = open_tab("/")
+  other.type("Deck", labels[each(0..3)])
+  expect tab.screen() == before
+  expect open_tab("/").value("Deck") == other.value("Deck")
+}
+
 test "every screen fits a phone, and the hand stays above the nav" {
   tab = open_tab("/")
   tab.resize(360, 640)
