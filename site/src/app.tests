@@ -81,13 +81,19 @@ test "a saved round whose anchor has since been missed is refused, and she's tol
 }
 
 test "a tab keeps its deck whichever another opens, and a new tab starts with the latest" {
-  labels = Shelf.all.map(shelf => shelf.label)
-  tab = open_tab("/?screen={each("drill", "timeline", "cards")}")
-  tab.type("Deck", labels[each(0..3)])
-  before = tab.screen()
-  other = open_tab("/")
-  other.type("Deck", labels[each(0..3)])
-  expect tab.screen() == before
+  set_time_limit(120s)
+
+  (tab, other) = (open_tab("/"), open_tab("/"))
+  tab.type("Deck", Shelf.all[each(0..3)].label)
+  for screen in Screen.all {
+    tab.click(screen.label)
+    before = tab.screen()
+    for theirs in Shelf.all {
+      other.type("Deck", theirs.label)
+      expect tab.screen() == before
+    }
+  }
+
   expect open_tab("/").value("Deck") == other.value("Deck")
 }
 

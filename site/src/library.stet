@@ -24,7 +24,9 @@ live invented_deck = storage.slot("anchors.invented", untouched_orrevane)
 live own_deck = storage.slot("anchors.own", Deck())
 live sample_deck = storage.slot("anchors.sample", trainees_orrevane)
 
-pub live shelf = @chosen.value
+// A tab starts with the deck that was last chosen. It doesn't follow other tabs after that, or it
+// would lose what she was typing.
+pub var shelf = @chosen.value
 
 pub live deck = match @shelf {
   :invented => @invented_deck.value
@@ -51,7 +53,10 @@ fn change(make_change: pure fn(edit Deck)) {
   }
 }
 
-pub fn open(next: Shelf) { @chosen.set(next) }
+pub fn open(next: Shelf) {
+  @shelf = next
+  @chosen.set(next)
+}
 
 fn new_seed() -> Int { Random.below(1_000_000_000) }
 

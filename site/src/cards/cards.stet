@@ -66,8 +66,7 @@ fn download() {
 }
 
 fn start_over() {
-  shelf = library.shelf
-  detail = if shelf == :sample {
+  detail = if library.shelf == :sample {
     "It goes back to where the trainee left it."
   } else {
     "Your answers and anchors are forgotten. The cards stay."
@@ -80,6 +79,5 @@ fn start_over() {
     is_destructive: true,
   )
 
-  // Another tab may have opened a different deck while the question was up.
-  if is_sure and library.shelf == shelf { library.start_over() }
+  if is_sure { library.start_over() }
 }
