@@ -24,6 +24,14 @@ test "the good lines of a list are added, and she's told of the others first" {
   expect tab.count(css("td", text: "Realism")) == 2
 }
 
+test "a list isn't lost to a stray Escape" {
+  tab = open_dialog()
+  tab.type("List", "Olympia; 1863")
+  tab.press("escape")
+  tab.click("Paste a list")
+  expect tab.value("List") == "Olympia; 1863"
+}
+
 test "a download has the mark that tells a spreadsheet that it's UTF-8" {
   tab = open_dialog()
   tab.type("List", "Café Prism; 1855-66")
