@@ -32,6 +32,35 @@ test "a list isn't lost to a stray Escape" {
   expect tab.value("List") == "Olympia; 1863"
 }
 
+test "however she leaves a list, each line is either a card or still there" {
+  tab = open_dialog()
+  tab.type("List", "Guernica; soon\nOlympia; 1863\nThe Kiss; later; ; \"Gold\nleaf\"")
+  match each("Cancel", "Back", "another deck", "a file", "Add") {
+    "Cancel" => tab.click("Cancel")
+    "Back" => {
+      tab.back()
+      tab.forward()
+    }
+    "another deck" => {
+      tab.press("escape")
+      tab.type("Deck", "Invented history")
+      tab.type("Deck", "My own cards")
+    }
+    "a file" => {
+      tab.add_file("more.csv", "text/csv", "Haze,1900".bytes)
+      tab.type(css("input[type=file]"), "more.csv")
+      tab.click("Keep my list")
+      tab.click("Cancel")
+    }
+    else => tab.click("Add 1 card")
+  }
+
+  added = tab.texts(css(".named strong"))
+  tab.click("Paste a list")
+  olympia = if added == ["Olympia"] { "" } else { "Olympia; 1863\n" }
+  expect tab.value("List") == "Guernica; soon\n{olympia}The Kiss; later; ; \"Gold\nleaf\""
+}
+
 test "a download has the mark that tells a spreadsheet that it's UTF-8" {
   tab = open_dialog()
   tab.type("List", "Café Prism; 1855-66")
