@@ -3,7 +3,7 @@ import json { Json }
 import storage
 import ./rules/card { Card }
 import ./rules/deck { Deck }
-import ./rules/entry { Entry }
+import ./rules/entry { Entry, Problem }
 import ./rules/invented
 import ./rules/trainee
 
@@ -90,8 +90,8 @@ pub fn start_over() {
 // Only her own cards can be changed, so these don't depend on which deck is open.
 pub fn add(entry: Entry) { @own_deck.change(it => it.add(entry)) }
 
-pub fn add_all(entries: List<Entry>) -> Int {
-  @own_deck.change(it => it.add_all(entries)).count(problem => problem is none)
+pub fn add_all(entries: List<Entry>) -> List<Problem?> {
+  @own_deck.change(it => it.add_all(entries))
 }
 
 pub fn revise(id: Int, entry: Entry) { @own_deck.change(it => it.revise(id, entry)) }

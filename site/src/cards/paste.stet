@@ -3,8 +3,7 @@ import uploads
 import widgets/dialog
 import widgets/toasts
 import ../library
-import ../rules/card_list
-import ../rules/entry { Entry }
+import ../rules/card_list { Line }
 
 const example = """
   The Arnolfini Portrait; 1434; Early Netherlandish
@@ -14,16 +13,19 @@ const example = """
 
 const problems_shown = 5
 
-// What adding a list would do.
-data Preview { ready: List<Entry> = [], problems: List<Text> = [] }
+// This outlasts the dialog, so that a line stays until she has added it or deleted it.
+var text = ""
 
-fn preview(text: Str) -> Preview {
-  lines = card_list.read(text) catch error { return Preview { problems: ["{error}"] } }
-  var trial = copy library.deck, found = Preview {}
+// What adding a list would do. `ready` is how many of its lines would become cards.
+data Preview { lines: List<Line> = [], ready: Int = 0, problems: List<Text> = [] }
+
+fn preview(list: Str) -> Preview {
+  lines = card_list.read(list) catch error { return Preview { problems: ["{error}"] } }
+  var trial = copy library.deck, found = Preview { lines }
   for i, problem in trial.add_all(lines.map(line => line.entry)) {
     match problem {
       some(it) => found.problems.push("Line {lines[i].number}: {it.message}")
-      none => found.ready.push(lines[i].entry)
+      none => found.ready += 1
     }
   }
 
@@ -31,7 +33,6 @@ fn preview(text: Str) -> Preview {
 }
 
 pub view PasteDialog(on.close) {
-  var text = ""
   var is_file_unreadable = false
   live found = preview(@text)
 
@@ -40,11 +41,20 @@ pub view PasteDialog(on.close) {
 
     contents = await Files.read_text(file)
     @is_file_unreadable = contents is none
-    if contents is some(it) { @text = it }
+    list = contents else return
+    if @text.is_blank() or await agrees_to_replace() { @text = list }
   }
 
   fn add() {
-    added = library.add_all(@found.ready)
+    lines = copy @found.lines
+    problems = library.add_all(lines.map(line => line.entry))
+    var left_out = List<Text>()
+    for i, written in card_list.as_written(@text, lines) {
+      if problems[i] is not none { left_out.push(written) }
+    }
+
+    @text = left_out.join("\n")
+    added = lines.size - left_out.size
     toasts.show("Added {added.with_noun("card", "cards")}", kind: :success)
     on.close()
   }
@@ -71,8 +81,8 @@ pub view PasteDialog(on.close) {
       }
       if not @found.problems.is_empty() { <Problems found={@found}/> }
       <footer>
-        <button class="primary" disabled={@found.ready.is_empty()}>
-          "Add {@found.ready.size.with_noun("card", "cards")}"
+        <button class="primary" disabled={@found.ready == 0}>
+          "Add {@found.ready.with_noun("card", "cards")}"
         </button>
         <uploads.FileButton
           accept=".csv,.tsv,.txt"
@@ -87,10 +97,19 @@ pub view PasteDialog(on.close) {
   </dialog.AlertDialog>
 }
 
+fn agrees_to_replace() -> Bool {
+  await dialog.confirm(
+    "Replace your list with this file?",
+    accept: "Replace it",
+    decline: "Keep my list",
+    is_destructive: true,
+  )
+}
+
 view Problems(found: Preview) {
   <div class="alert warning problems" role="status">
     <strong>
-      if found.ready.is_empty() {
+      if found.ready == 0 {
         "Nothing here can be added yet."
       } else {
         "{found.problems.size.with_noun("line", "lines")} will be left out."

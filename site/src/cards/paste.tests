@@ -61,6 +61,18 @@ test "however she leaves a list, each line is either a card or still there" {
   expect tab.value("List") == "Guernica; soon\n{olympia}The Kiss; later; ; \"Gold\nleaf\""
 }
 
+test "a file replaces her list if she agrees, and a list that's all added is cleared" {
+  tab = open_dialog()
+  tab.type("List", "Olympia; 1863")
+  tab.add_file("more.csv", "text/csv", "Haze,1900".bytes)
+  tab.type(css("input[type=file]"), "more.csv")
+  tab.click("Replace it")
+  tab.click("Add 1 card")
+  expect tab.texts(css(".named strong")) == ["Haze"]
+  tab.click("Paste a list")
+  expect tab.value("List") == ""
+}
+
 test "a download has the mark that tells a spreadsheet that it's UTF-8" {
   tab = open_dialog()
   tab.type("List", "Café Prism; 1855-66")

@@ -12,7 +12,21 @@ const headings: List<Text> = ["Title", "Dates", "School", "Note"]
 const separators: List<csv.Separator> = [';', ',', '\t']
 
 // Reads a title, dates, school and note from each line. The last two may be left off.
-pub fn read(text: Str) -> List<Line> { read_with(text, separator_of(text)) }
+pub fn read(text: Str) -> List<Line> {
+  plain = with_plain_breaks(text)
+  read_with(plain, separator_of(plain))
+}
+
+// The text of each of the `lines` that `read` gave. A quoted cell may run on over line breaks.
+pub fn as_written(text: Str, lines: [Line]) -> List<Text> {
+  plain = with_plain_breaks(text)
+  all = plain.lines()
+  starts = lines.map(line => line.number - 1) + [all.size]
+  List.filled_by(lines.size, i => all[starts[i]..starts[i + 1]].join("\n"))
+}
+
+// A text box takes each of these for a line break, and so the lines' numbers do too.
+fn with_plain_breaks(text: Str) -> Text { text.replace("\r\n", "\n").replace("\r", "\n") }
 
 fn read_with(text: Str, separator: csv.Separator) -> List<Line> {
   repaired = csv.repair(text, separator, leniency: csv.Leniency {

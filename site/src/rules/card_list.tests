@@ -52,5 +52,12 @@ test "a deck that's written out reads back the same" {
 }
 
 test "any text is read or refused" (text: Text) {
-  _ = read(text) catch _ { [] }
+  lines = read(text) catch _ { [] }
+  expect as_written(text, lines).size == lines.size
+}
+
+test "each line can be given back as it was written" {
+  text =
+    "Title,Dates\nHaze, soon,,\"Gold\nleaf\"\nMist,1600\n".replace("\n", each("\n", "\r\n", "\r"))
+  expect as_written(text, read(text)) == ["Haze, soon,,\"Gold\nleaf\"", "Mist,1600"]
 }
