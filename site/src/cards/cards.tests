@@ -118,3 +118,16 @@ test "a list that she's typing isn't lost when another tab opens a different dec
   tab.click("Add 1 card")
   expect titles(tab) == ["Olympia"]
 }
+
+test "giving a card a school doesn't undo the date that another tab has corrected" {
+  tab = open_own()
+  add(tab, "Olympia", "1836")
+  tab.click("Edit Olympia")
+  other = open_tab("/?screen=cards")
+  other.click("Edit Olympia")
+  other.type(css("dialog [aria-label=When]"), "1863")
+  other.click("Save")
+  tab.type(css("dialog [role=combobox]"), "Realism")
+  tab.click("Save")
+  expect tab.texts(css(".dates")) == ["1863"]
+}
