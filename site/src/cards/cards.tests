@@ -131,3 +131,25 @@ test "giving a card a school doesn't undo the date that another tab has correcte
   tab.click("Save")
   expect tab.texts(css(".dates")) == ["1863"]
 }
+
+test "when two tabs edit a card, each field ends up as it was last changed" {
+  set_time_limit(120s)
+
+  fields = ["Olympia", "1863", "Realism", "Shown"].map(hint => "dialog [placeholder^='{hint}']")
+  (tab, other) = (open_own(), open_tab("/?screen=cards"))
+  add(tab, "1000", "1000")
+  var expected: List<Text> = ["1000", "1000", "", ""]
+  for turn in 0..16 {
+    for it in [tab, other] { it.click(css("button[aria-label^=Edit]")) }
+
+    for (it, field, year) in [(other, turn / 4, 1100 + turn), (tab, turn % 4, 1200 + turn)] {
+      it.type(css(fields[field]), "{year}")
+      it.press("enter")
+      expected[field] = "{year}"
+    }
+
+    tab.click(css("button[aria-label^=Edit]"))
+    expect fields.map(field => tab.value(css(field))) == expected
+    tab.click("Cancel")
+  }
+}
