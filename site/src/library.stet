@@ -94,7 +94,13 @@ pub fn add_all(entries: List<Entry>) -> List<Problem?> {
   @own_deck.change(it => it.add_all(entries))
 }
 
-pub fn revise(id: Int, entry: Entry) { @own_deck.change(it => it.revise(id, entry)) }
+// `was` is the card as it was when she began to edit it.
+pub fn revise(was: Card, typed: Entry) {
+  @own_deck.change(it => {
+    now = it.cards.first_where(card => card.id == was.id) else was
+    it.revise(was.id, typed.merged(Entry.of(was), Entry.of(now)))
+  })
+}
 
 pub fn remove(id: Int) { @own_deck.change(it => it.remove(id)) }
 

@@ -14,7 +14,7 @@ pub view CardForm(card: Card? = none, on.save, children: view()) {
 
   fn save() {
     sent = copy @typed
-    (if card is some(it) { library.revise(it.id, sent) } else { library.add(sent) }) catch refusal {
+    (if card is some(it) { library.revise(it, sent) } else { library.add(sent) }) catch refusal {
       @problem = refusal
       return
     }

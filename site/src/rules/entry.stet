@@ -19,6 +19,19 @@ pub fn Entry.of(card: Card) -> Entry {
   Entry { title: card.title, dates: dates.write(card.span), school: card.school, note: card.note }
 }
 
+// Her changes to what a card `was`, made to what it is `now`, which another tab may have edited.
+pub fn Entry.merged(self, was: Entry, now: Entry) -> Entry {
+  claim if now == was { result == self }
+  claim if self == was { result == now }
+
+  Entry {
+    title: if @title == was.title { now.title } else { @title },
+    dates: if @dates == was.dates { now.dates } else { @dates },
+    school: if @school == was.school { now.school } else { @school },
+    note: if @note == was.note { now.note } else { @note },
+  }
+}
+
 // The titles and schools that a deck already has, by keys that ignore capitals.
 pub type Names { titles: Set<Text>, schools: Map<Text, Text> }
 
