@@ -3,7 +3,7 @@ import test_tabs { BrowserTab, css, open_tab, wait }
 import ../rules/card { Card }
 import ../rules/deck { Deck }
 import ../rules/span { Year }
-import ../scenes { dated, hand, open_round, posts, row }
+import ../scenes { dated, hand, open_round, open_with, posts, row }
 
 with test_tabs
 
@@ -64,6 +64,21 @@ test "until it's checked, a row reads the same whatever its cards' dates and not
   drawn = drawn_with([1501, 1602, 1553, 1704], "Painted early")
   expect drawn[1..].all(mentions => mentions == "0")
   expect drawn == drawn_with([1211, 1912, 1993, 1004], "Painted late")
+}
+
+// Deals from a deck whose cards have these runs of right answers.
+fn deal_with_runs(runs: [Size]) -> BrowserTab {
+  cards = List.filled_by(runs.size, i => dated("Work {i}", 1500 + i, rights: runs[i]))
+  tab = open_with("\{\"rounds\":9,\"cards\":{json.encode(cards)}}")
+  tab.click("Try an invented art history")
+  tab
+}
+
+fn denies_anchors(tab: BrowserTab) -> Bool { tab.has_text(css("hgroup"), "You have no anchors") }
+
+test "she isn't told that she has no anchors when her only one is being asked" {
+  tab = deal_with_runs([1, 2, 1, 1, 1])
+  expect row(tab).is_empty() and not denies_anchors(tab)
 }
 
 test "any card in the hand can be dragged to the row" {
