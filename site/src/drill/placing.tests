@@ -81,6 +81,12 @@ test "she isn't told that she has no anchors when her only one is being asked" {
   expect row(tab).is_empty() and not denies_anchors(tab)
 }
 
+test "in any small deck, she's told that she has no anchors exactly when that's so" {
+  (size, anchors) = (each(2..7), each(0..5))
+  tab = deal_with_runs(List.filled_by(size, i => if i < anchors { 2 } else { 1 }))
+  expect denies_anchors(tab) == (anchors == 0)
+}
+
 test "any card in the hand can be dragged to the row" {
   tab = start()
   lift(tab, "Lark")
