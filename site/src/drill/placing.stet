@@ -40,8 +40,10 @@ fn title(round: Round) -> Text {
 
 fn instructions(round: Round) -> Str {
   match round.purpose {
-    :drill if round.anchors().is_empty() =>
+    :drill if not library.deck.cards.any(card => card.is_anchor()) =>
       "You have no anchors yet. A card becomes one when you've placed it right twice running."
+    :drill if round.anchors().is_empty() =>
+      "No card is pinned this time, since your anchors are being asked again."
     :drill => "The pinned cards are ones that you know, and they're already in order."
     :probe(_) => "You missed one of its cards, so here are some others. Have they slipped too?"
     :rebuild(_) => "These are the same anchors, now with the dates hidden."
