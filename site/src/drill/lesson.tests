@@ -45,6 +45,17 @@ test "one miss is a stray, and its schoolmates are asked next to make sure" {
   expect tab.count(css(".shift")) == 0
 }
 
+// She has all of Fog 70 years early, which takes Haze past Elm and leaves the others after it.
+test "a clean probe doesn't tell her that a school which has slipped hasn't" {
+  tab = open_round(posts(), [fog("Haze", 1610)], others: [fog("Mist", 1680), fog("Murk", 1690)])
+  believed = ["Oak", "Haze", "Elm", "Mist", "Murk", "Ash"]
+  put_right(tab, believed)
+  tab.click("Next row")
+  put_right(tab, believed)
+  expect tab.texts(css("hgroup p"))
+    == ["These cards of Fog are in place, so there's no sign yet that they've slipped too."]
+}
+
 test "when the schoolmates slip too, the school is reported, and a clean rebuild clears it" {
   tab = one_miss()
   tab.click("Next row")
