@@ -40,7 +40,7 @@ test "one miss is a stray, and its schoolmates are asked next to make sure" {
   expect tab.is_visible("One stray, or all of Fog?") and hand(tab).sorted() == ["Mist", "Murk"]
   put_right(tab, ["Oak", "Elm", "Mist", "Murk", "Ash"])
   expect tab.is_visible(
-    "These cards of Fog are in place, so they didn't slip with the one you missed."
+    "These cards of Fog are in place, so there's no sign yet that they've slipped too."
   )
   expect tab.count(css(".shift")) == 0
 }

@@ -57,7 +57,7 @@ fn summary(purpose: Purpose, mistakes: Int) -> Text {
   match purpose {
     :drill => "No card needs to move."
     :probe(school) =>
-      "These cards of {school} are in place, so they didn't slip with the one you missed."
+      "These cards of {school} are in place, so there's no sign yet that they've slipped too."
     :rebuild(school) =>
       "You've hung {school} on its anchors. Its cards will come up again, to see that it holds."
   }
