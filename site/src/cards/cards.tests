@@ -1,4 +1,4 @@
-import test_tabs { BrowserTab, css, open_tab }
+import test_tabs { BrowserTab, css, open_tab, wait }
 import ../scenes { hand, play }
 
 with test_tabs
@@ -152,4 +152,11 @@ test "when two tabs edit a card, each field ends up as it was last changed" {
     expect fields.map(field => tab.value(css(field))) == expected
     tab.click("Cancel")
   }
+}
+
+test "a search finds a year before the era" {
+  tab = practiced()
+  tab.type("Search", "447")
+  wait(1s)
+  expect titles(tab) == ["Parthenon"]
 }
