@@ -160,3 +160,18 @@ test "a search finds a year before the era" {
   wait(1s)
   expect titles(tab) == ["Parthenon"]
 }
+
+test "a search finds a card by each word that's shown for it, and not by what's hidden" {
+  tab = open_own()
+  add(tab, "Olympia", "1863")
+  tab.type("School (optional)", "Classical")
+  tab.type("Note (optional)", "Marble")
+  add(tab, "Parthenon", "447-432 BC")
+  shown = tab.texts(css("tbody tr"))[0]
+  for word in ["Parthenon", "Marble", "447", "432", "BC", "Classical", "446", "431"] {
+    tab.type("Search", word)
+    wait(1s)
+    expect (word, titles(tab).join(""))
+      == (word, if shown.contains(word) { "Parthenon" } else { "" })
+  }
+}
