@@ -10,14 +10,16 @@ import ../rules/card { Card }
 import ../rules/dates
 import ./form { CardForm }
 
-// `year` is what the Dates column sorts by.
-pub data Line { id: Int, title: Text, year: Int, school: Text, standing: Text }
+// The Dates column sorts by `year`, which isn't what she sees, so the search goes by `dates`.
+pub data Line { id: Int, title: Text, note: Text, dates: Text, year: Int, school: Text, standing: Text }
 pub Line is fields.Fields
 
 fn line_of(card: Card) -> Line {
   Line {
     id: card.id,
     title: card.title,
+    note: card.note,
+    dates: dates.write(card.span),
     year: card.span.from,
     school: card.school,
     standing: card.standing().label,
@@ -28,8 +30,8 @@ pub view Listing(is_editable: Bool) {
   var revising: Card? = none
 
   live columns = [
-    data_table.column("title", "Card"),
-    data_table.column("year", "Dates"),
+    data_table.column("title", "Card", also_shows: ["note", "dates"]),
+    data_table.column("year", "Dates", searchable: false),
     data_table.column("school", "School", filter: true),
     data_table.column("standing", "Standing", filter: true),
   ] + if is_editable { [data_table.actions_column("Actions", width: 96)].list() } else { [] }
@@ -49,7 +51,7 @@ pub view Listing(is_editable: Bool) {
           <span class="thumb"><Picture card={card}/></span>
           <div><strong>{card.title}</strong><small>{card.note}</small></div>
         </div>
-        "year" => <span class="dates">{dates.write(card.span)}</span>
+        "year" => <span class="dates">{line.dates}</span>
         "school" => "{card.school}"
         "standing" => <span class="standing" data-tone={card.standing()}>{line.standing}</span>
         else => <div class="actions">
