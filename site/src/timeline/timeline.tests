@@ -1,5 +1,5 @@
 import json
-import test_tabs { BrowserTab, css, open_tab }
+import test_tabs { BrowserTab, css, open_tab, role, wait }
 import ../rules/card
 import ../rules/examples { event, known, slipped }
 import ../scenes { open_with }
@@ -125,4 +125,11 @@ test "the sample trainee's school can be rebuilt, and her answers aren't mixed w
   tab.type("Deck", "Invented history")
   expect tab.is_visible("0 of 48 cards anchored, after 0 rows.")
   expect tab.is_visible("No card is out of place by itself.")
+}
+
+test "a row's gap and mistakes can be read without a mouse" {
+  tab = open_timeline(mixed_deck(), outcomes: [Outcome { round: 5, mistakes: 2, gap: 20 }])
+  tab.press_in("Rebuild Fog", "tab")
+  wait(1s)
+  expect tab.texts(role(:tooltip)) == ["Row 5: 20 years, 2 mistakes"]
 }
