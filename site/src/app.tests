@@ -97,6 +97,18 @@ test "a tab keeps its deck whichever another opens, and a new tab starts with th
   expect open_tab("/").value("Deck") == other.value("Deck")
 }
 
+// A deck may have thousands of dots, and the Cards screen lists all that their tooltips say.
+test "the keys can reach every tooltip but a dot's" {
+  tab = open_tab("/")
+  tab.type("Deck", "A sample trainee")
+  expect tab.count(css("[data-tip]")) > 0
+  for screen in Screen.all {
+    tab.click(screen.label)
+    unreachable = tab.count(css("[data-tip]:not(.dot, a, button, [tabindex='0'])"))
+    expect (screen, unreachable) == (screen, 0)
+  }
+}
+
 test "every screen fits a phone, and the hand stays above the nav" {
   tab = open_tab("/")
   tab.resize(360, 640)
