@@ -13,6 +13,7 @@ pub view Progress() {
     </span>
     <span
       class="closeness"
+      tabindex="0"
       data-tip="A clean row among anchors closes the gaps by a step. Two mistakes open them."
     >
       // Each mark is nearer to the last, as the neighbors are.

@@ -72,6 +72,7 @@ view Gaps(outcomes: [Outcome]) {
         label = "Row {outcome.round}: {outcome.gap.with_noun("year", "years")}, {outcome.mistakes.with_noun("mistake", "mistakes")}"
         <i
           role="img"
+          tabindex="0"
           aria-label={label}
           data-tip={label}
           class.clean={outcome.mistakes == 0}
