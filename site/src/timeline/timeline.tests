@@ -2,7 +2,7 @@ import json
 import test_tabs { BrowserTab, css, open_tab, role, wait }
 import ../rules/card
 import ../rules/examples { event, known, slipped }
-import ../scenes { open_with }
+import ../scenes { dated, open_with }
 
 with test_tabs
 
@@ -132,4 +132,17 @@ test "a row's gap and mistakes can be read without a mouse" {
   tab.press_in("Rebuild Fog", "tab")
   wait(1s)
   expect tab.texts(role(:tooltip)) == ["Row 5: 20 years, 2 mistakes"]
+}
+
+// Whether the middle of the first card's dot lies under the second's.
+fn is_under(tab: BrowserTab, title: Str, other: Str) -> Bool {
+  dot = tab.bounding_box(css("[aria-label^='{title},']"))
+  cover = tab.bounding_box(css("[aria-label^='{other},']"))
+  cover.x <= dot.x + dot.width / 2.0 <= cover.x + cover.width
+    and cover.y <= dot.y + dot.height / 2.0 <= cover.y + cover.height
+}
+
+test "a period doesn't hide an event that falls within it" {
+  tab = open_timeline([dated("Golden Age", 1601, to: 1700), dated("Watch", 1642)])
+  expect not is_under(tab, "Watch", "Golden Age")
 }
