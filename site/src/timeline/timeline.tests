@@ -146,3 +146,16 @@ test "a period doesn't hide an event that falls within it" {
   tab = open_timeline([dated("Golden Age", 1601, to: 1700), dated("Watch", 1642)])
   expect not is_under(tab, "Watch", "Golden Age")
 }
+
+test "however their dates overlap, no card is drawn over another" {
+  spans = [(0, 0), (0, 0), (0, 1), (0, 2), (0, 2), (1, 1), (1, 2), (1, 3), (2, 2), (3, 3)]
+  cards = List.filled_by(spans.size, id => {
+    Card { ..dated("Work {id}", 1500 + 50 * spans[id].0, to: 1500 + 50 * spans[id].1), id }
+  })
+
+  tab = open_timeline(cards)
+  tab.resize(each(1280, 360), 900)
+  for one in cards {
+    expect cards.filter(other => is_under(tab, one.title, other.title)) == [one]
+  }
+}
