@@ -15,6 +15,37 @@ pub fn Scale.percent(self, year: Int) -> F64 { 100.0 * F64(year - @from) / F64(@
 
 pub fn Scale.width(self, span: Span) -> F64 { @percent(span.to) - @percent(span.from) }
 
+spec fn keeps_overlaps_apart(spans: [Span], lines: [Int]) -> Bool {
+  lines.size <= spans.size and every j in 0..lines.size {
+    every i in 0..j {
+      lines[i] != lines[j] or spans[i].to < spans[j].from or spans[j].to < spans[i].from
+    }
+  }
+}
+
+// The line that each span is drawn on, which is the first where it has room.
+pub fn tiers(spans: [Span]) -> List<Int> {
+  claim result.size == spans.size and keeps_overlaps_apart(spans, result)
+
+  var chosen = List<Int>()
+  for at, span in spans {
+    invariant chosen.size == at and keeps_overlaps_apart(spans, chosen)
+
+    var taken = Set<Int>()
+    for i, other in spans[..at] {
+      invariant every k in 0..i { span.distance_to(spans[k]) > 0 or taken.has(chosen[k]) }
+
+      if span.distance_to(other) == 0 { _ = taken.add(chosen[i]) }
+    }
+
+    var tier = 0
+    while taken.has(tier) { tier += 1 }
+    chosen.push(tier)
+  }
+
+  chosen
+}
+
 // Up to `most` round years to label.
 pub fn Scale.ticks(self, most: Int) -> List<Int> {
   require most >= 2

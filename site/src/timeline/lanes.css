@@ -1,5 +1,10 @@
 figure { margin: 0; padding-inline: 1.5rem }
 .lane { display: grid; grid-template-columns: 9.5rem minmax(0, 1fr); gap: 0 1rem }
+
+/* Cards that overlap go on further lines, below the track. */
+.lane { --tier-height: 15px; --below: calc(var(--last-tier, 0) * var(--tier-height)); padding-bottom: var(--below) }
+.track .dot { margin-bottom: calc(-1 * var(--tier) * var(--tier-height)) }
+
 .name { display: grid; align-content: end; padding-block: 3px; line-height: 1.2; overflow-wrap: anywhere }
 .name strong { font: 600 1rem / 1.15 var(--font-heading) }
 .name small { font-size: 0.72rem; color: #b9c6bb }
@@ -8,7 +13,7 @@ figure { margin: 0; padding-inline: 1.5rem }
 .shifted .track { min-height: 70px }
 .track i { position: absolute; box-sizing: content-box }
 
-.band { bottom: 8px; height: 26px; margin-left: -11px; padding-inline: 11px; border-radius: 13px; opacity: 0.42 }
+.band { bottom: calc(8px - var(--below)); height: calc(26px + var(--below)); margin-left: -11px; padding-inline: 11px; border-radius: 13px; opacity: 0.42 }
 
 .ghost { bottom: 38px; height: 22px; margin-left: -11px; padding-inline: 10px; border: 1.5px dashed var(--tone); border-radius: 13px; color: var(--tone); font-size: 0.75rem; line-height: 22px; text-align: center; white-space: nowrap }
 .ghost[data-tone="early"]::after { content: "← as you remember it" }

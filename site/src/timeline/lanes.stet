@@ -23,7 +23,9 @@ pub view Lanes() {
 }
 
 view Lane(school: School, years: Scale) {
-  <div class="lane" class.shifted={school.shift is not none}>
+  live tiers = scale.tiers(school.cards.map(card => card.span))
+
+  <div class="lane" class.shifted={school.shift is not none} style.--last-tier={@tiers.max() else 0}>
     <div class="name">
       <strong>
         if school.name.is_empty() { "No school" } else { {school.name} }
@@ -47,7 +49,7 @@ view Lane(school: School, years: Scale) {
           />
         }
       }
-      for card in school.cards { <Dot card={card} years={years}/> }
+      for i, card in school.cards { <Dot card={card} years={years} tier={@tiers[i]}/> }
     </div>
   </div>
 }
@@ -78,7 +80,7 @@ fn moved(year: Int, direction: Direction, by: Int) -> Int {
   if direction == :early { year - by } else { year + by }
 }
 
-view Dot(card: Card, years: Scale) {
+view Dot(card: Card, years: Scale, tier: Int) {
   label = "{card.title}, {dates.write(card.span)}: {card.standing().label}"
 
   <Stretch
@@ -86,6 +88,7 @@ view Dot(card: Card, years: Scale) {
     years={years}
     from={card.span.from}
     to={card.span.to}
+    style.--tier={tier}
     role="img"
     aria-label={label}
     data-tip={label}
