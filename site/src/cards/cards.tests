@@ -1,5 +1,7 @@
+import json
 import test_tabs { BrowserTab, css, open_tab, wait }
-import ../scenes { hand, play }
+import ../rules/card { Card }
+import ../scenes { dated, hand, play }
 
 with test_tabs
 
@@ -174,4 +176,15 @@ test "a search finds a card by each word that's shown for it, and not by what's 
     expect (word, titles(tab).join(""))
       == (word, if shown.contains(word) { "Parthenon" } else { "" })
   }
+}
+
+test "two cards that were saved with one id are both listed, and can be removed separately" {
+  twins = [Card { ..dated("Olympia", 1863), id: 1 }, Card { ..dated("Guernica", 1937), id: 1 }]
+  tab = open_own()
+  tab.store(:local, "anchors.own", "\{\"cards\":{json.encode(twins)}}")
+  tab.reload()
+  expect titles(tab) == ["Olympia", "Guernica"]
+  tab.click("Remove Olympia")
+  tab.reload()
+  expect titles(tab) == ["Guernica"]
 }
