@@ -11,7 +11,16 @@ import ../rules/dates
 import ./form { CardForm }
 
 // The Dates column sorts by `year`, which isn't what she sees, so the search goes by `dates`.
-pub data Line { id: Int, title: Text, note: Text, dates: Text, year: Int, school: Text, standing: Text }
+pub data Line {
+  id: Int,
+  title: Text,
+  note: Text,
+  dates: Text,
+  year: Int,
+  school: Text,
+  standing: Text,
+}
+
 pub Line is fields.Fields
 
 fn line_of(card: Card) -> Line {

@@ -25,7 +25,11 @@ pub view Lanes() {
 view Lane(school: School, years: Scale) {
   live tiers = scale.tiers(school.cards.map(card => card.span))
 
-  <div class="lane" class.shifted={school.shift is not none} style.--last-tier={@tiers.max() else 0}>
+  <div
+    class="lane"
+    class.shifted={school.shift is not none}
+    style.--last-tier={@tiers.max() else 0}
+  >
     <div class="name">
       <strong>
         if school.name.is_empty() { "No school" } else { {school.name} }
