@@ -20,9 +20,12 @@ const trainees_orrevane = trainee.sample()
 
 // Each deck has a slot to itself, so that damage to one can't take the others with it.
 live chosen = storage.slot("anchors.shelf", Shelf.invented)
-live invented_deck = storage.slot("anchors.invented", untouched_orrevane)
-live own_deck = storage.slot("anchors.own", Deck())
-live sample_deck = storage.slot("anchors.sample", trainees_orrevane)
+
+live invented_deck =
+  storage.slot("anchors.invented", untouched_orrevane, from_text: Deck.from_saved)
+
+live own_deck = storage.slot("anchors.own", Deck(), from_text: Deck.from_saved)
+live sample_deck = storage.slot("anchors.sample", trainees_orrevane, from_text: Deck.from_saved)
 
 // A tab starts with the deck that was last chosen. It doesn't follow other tabs after that, or it
 // would lose what she was typing.

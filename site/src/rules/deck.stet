@@ -80,6 +80,18 @@ pub fn Deck.new(cards: List<Card> = [], is_invented: Bool = false) -> Deck {
   Deck { cards, is_invented, next_id: (cards.map(card => card.id).max() else 0) + 1 }
 }
 
+// Reads a saved deck. It then has all that the claims on Deck's methods start from.
+pub fn Deck.from_saved(text: Str) -> Deck? {
+  claim (result is none) == (json.try_decode<Deck>(text) is none)
+  claim if result is some(deck) { is_sound(deck) }
+
+  json.try_decode<Deck>(text)
+}
+
+spec fn is_sound(deck: Deck) -> Bool {
+  have_distinct_ids(deck.cards) and has_current_cards(deck.stage, deck.cards)
+}
+
 pub fn Deck.can_deal(self) -> Bool { @cards.size >= 2 }
 
 // Starts the next round, unless one is already under way.
