@@ -42,7 +42,8 @@ pub type Deck {
     :idle | :marked(_) => true
   }
   // Rounds, answers and misses all know a card by its id, so no two are ever given the same one.
-  // This isn't asked of a saved deck, since she would lose all of one that broke it.
+  // A saved deck that breaks this is mended by `from_saved`, since she would lose one that's
+  // refused.
   claim every method {
     if have_distinct_ids(old @cards) { have_distinct_ids(@cards) }
   }
@@ -85,7 +86,43 @@ pub fn Deck.from_saved(text: Str) -> Deck? {
   claim (result is none) == (json.try_decode<Deck>(text) is none)
   claim if result is some(deck) { is_sound(deck) }
 
-  json.try_decode<Deck>(text)
+  // She keeps every card and answer, and a deck that was sound is left as it was.
+  claim if result is some(deck) and json.try_decode<Deck>(text) is some(saved) {
+    differ_only_in_ids(saved.cards, deck.cards) and if is_sound(saved) { deck == saved }
+  }
+
+  found = try json.try_decode<Deck>(text)
+  cards = with_own_ids(found.cards, found.first_free_id())
+  is_stale = found.stage is :studying(round) | :placing(round)
+    and not round.cards().all(card => cards.has(card))
+  if cards == found.cards and not is_stale { return found }
+
+  Deck { ..found, cards, stage: :idle, next_id: found.first_free_id() + cards.size }
+}
+
+spec fn differ_only_in_ids(before: [Card], after: [Card]) -> Bool {
+  after.size == before.size
+    and every i, card in before { after[i] == Card { ..card, id: after[i].id } }
+}
+
+// Gives a new id to each card that has an earlier card's.
+fn with_own_ids(cards: [Card], free_id: Int) -> List<Card> {
+  proved require every card in cards { card.id < free_id }
+  claim have_distinct_ids(result) and differ_only_in_ids(cards, result)
+  claim if have_distinct_ids(cards) { result == cards }
+
+  var seen = Set<Int>(), renumbered = List<Card>()
+  for at, card in cards {
+    invariant differ_only_in_ids(cards[..at], renumbered) and have_distinct_ids(renumbered)
+    invariant every done in renumbered { seen.has(done.id) or free_id <= done.id < free_id + at }
+    invariant every id in seen { cards[..at].any(done => done.id == id) }
+    invariant if have_distinct_ids(cards) { renumbered == cards[..at] }
+
+    id = if seen.add(card.id) { card.id } else { free_id + at }
+    renumbered.push(Card { ..card, id })
+  }
+
+  renumbered
 }
 
 spec fn is_sound(deck: Deck) -> Bool {

@@ -78,6 +78,14 @@ test "a miss that was saved with only the card it was measured against went past
   expect miss.went_past() == [2]
 }
 
+test "a saved round is dropped if its hand has a card whose dates have changed" {
+  var deck = Deck(cards: [event(1500), event(1600)])
+  deck.deal(1)
+  edited = Deck { ..deck, cards: [event(1500), Card { ..event(1400), id: 1600 }] }
+  opened = Deck.from_saved(json.encode(edited)) else panic("it can be read")
+  expect opened.stage == :idle and opened.cards == edited.cards
+}
+
 expect typical_gap([known(1500), known(1900), known(1510), known(1540)]) == 30
 
 fn entry(title: Str, dates: Str, school: Str = "") -> Entry { Entry { title, dates, school } }
