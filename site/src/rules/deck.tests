@@ -154,6 +154,14 @@ test "a card that's restored to a deck that never had it doesn't get its id give
   expect ids(deck.cards) == [1, 2, 3, 4]
 }
 
+test "a card comes back even if another has been given its id since" {
+  var deck = Deck()
+  deck.add(entry("Olympia", "1863"))
+  deck.restore(Card { ..known(1500), id: 1 })
+  expect deck.cards.map(card => (card.title, card.is_anchor()))
+    == [("Olympia", false), ("1500", true)]
+}
+
 test "a restored card joins its school as that's spelled now" {
   var deck = Deck(cards: [known(1500, school: "fog")])
   deck.remove(1500)
