@@ -373,6 +373,7 @@ pub fn Deck.remove(edit self, id: Int) {
 // Puts a removed card back with its answers. It fails if its title has been taken since.
 pub fn Deck.restore(edit self, card: Card) {
   claim every other in old @cards { @cards.has(other) }
+  claim if succeeds { @cards.any(other => other.title == card.title) }
   claim if succeeds and not (old @cards).any(other => other.id == card.id) {
     @cards.any(other => other == Card { ..card, school: other.school })
   }
