@@ -378,11 +378,13 @@ pub fn Deck.restore(edit self, card: Card) {
     @cards.any(other => other == Card { ..card, school: other.school })
   }
 
-  if @cards.any(other => other.id == card.id) { return }
+  if @cards.any(other => other.id == card.id and other.title == card.title) { return }
 
   var names = Names(@cards)
   checked = names.admit(Entry.of(card), card.id)
-  @cards.push(Card { ..card, school: checked.school })
+  id = if @cards.any(other => other.id == card.id) { @first_free_id() } else { card.id }
+  @cards.push(Card { ..card, id, school: checked.school })
+  @next_id = max(@next_id, id + 1)
   @cards.sort_by(other => other.id)
 }
 
