@@ -93,6 +93,9 @@ pub fn Card.streak(self) -> Int {
 
 pub fn Card.record(edit self, answer: Answer, round: Int) {
   claim @answers.last() == some(answer)
+
+  // Only the oldest answer is ever forgotten, and not until there are six.
+  claim @answers == (old @answers + [answer])[Int(old @answers.size >= 6)..]
   claim @is_anchor() == (answer == :right and old @was_right())
   claim self == Card { ..old self, answers: @answers, last_round: round }
 

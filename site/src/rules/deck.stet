@@ -222,7 +222,7 @@ pub fn Deck.check(edit self) {
 
   // Each card gets the answer that its mark gave it, and a card that wasn't asked is left alone.
   claim if is_finished and old @stage is :placing(finished) {
-    have_recorded(old @cards, @cards, marking.mark_row(finished.row))
+    have_recorded(old @cards, @cards, marking.mark_row(finished.row), @rounds)
   }
 
   // A drill among anchors takes the closeness one step by its mistakes, and no other row moves it.
@@ -263,18 +263,20 @@ pub fn Deck.check(edit self) {
   }
 }
 
-spec fn have_recorded(before: [Card], after: [Card], marks: [Mark]) -> Bool {
+spec fn have_recorded(before: [Card], after: [Card], marks: [Mark], round_number: Int) -> Bool {
   after.size == before.size and every i, card in before {
     match marks.first_where(mark => mark.piece.card.id == card.id)?.answer {
       some(answer) => after[i].answers.last() == some(answer)
         and after[i].is_anchor() == (answer == :right and card.was_right())
+        and after[i].answers == (card.answers + [answer])[Int(card.answers.size >= 6)..]
+        and after[i] == Card { ..card, answers: after[i].answers, last_round: round_number }
       none => after[i] == card
     }
   }
 }
 
 fn record_answers(edit cards: List<Card>, marks: [Mark], round_number: Int) {
-  claim have_recorded(old cards, cards, marks)
+  claim have_recorded(old cards, cards, marks, round_number)
 
   for edit card in cards {
     if marks.first_where(mark => mark.piece.card.id == card.id)?.answer is some(answer) {
