@@ -10,11 +10,20 @@ part proofs/dealer
 const hand_size = 4
 const most_anchors = 4
 
+// Whether four anchors are pinned, or else every one that isn't being asked.
+pub spec fn uses_her_anchors(round: Round, cards: [Card]) -> Bool {
+  round.row.size == 4 or every card in cards {
+    if card.is_anchor() {
+      round.hand.has(card) or round.row.any(piece => piece.card == card)
+    }
+  }
+}
+
 // Deals the card that's most due, and fills a row around it. The row's places are spread evenly
 // over the level's reach, and each goes at random to an anchor or to another card to ask.
 pub fn drill(cards: [Card], at_level: Level, round_number: Int, edit rng: Rng) -> Round {
   require cards.size >= 2
-  claim result.purpose == :drill and is_playable(result, cards)
+  claim result.purpose == :drill and is_playable(result, cards) and uses_her_anchors(result, cards)
   claim keeps_close(result, by_date(cards), level.reach(at_level, cards.size), round_number)
 
   timeline = by_date(cards)
@@ -25,6 +34,7 @@ fn deal_from(timeline: [Card], reach: Int, round_number: Int, edit rng: Rng) -> 
   proved require timeline.size >= 2 and 1 <= reach <= timeline.size
   claim result.purpose == :drill and is_playable(result, timeline)
   claim keeps_close(result, timeline, reach, round_number)
+  claim uses_her_anchors(result, timeline)
 
   due = urgencies(timeline, round_number)
   focus = most_urgent(due, edit rng)
@@ -62,6 +72,7 @@ fn round_at(timeline: [Card], asked: [Int], pinned: [Int]) -> Round {
   proved require every at in pinned { timeline[at].is_anchor() and not asked.has(at) }
   proved require asked.size >= 1 and 2 <= asked.size + pinned.size <= places
   claim result.purpose == :drill and is_playable(result, timeline)
+  claim result.row.size == pinned.size
   claim every at in asked { result.hand.has(timeline[at]) }
   claim every at in pinned { result.row.any(piece => piece.card == timeline[at]) }
   claim every card in result.hand {
@@ -139,8 +150,8 @@ fn neighbors(timeline: [Card], asked: [Int], targets: [Int]) -> List<Int> {
   proved require every target in targets { 0 <= target < timeline.size }
   claim are_positions(result, timeline.size) and result.size <= most_anchors
   claim every at in result { timeline[at].is_anchor() and not asked.has(at) }
-  claim if result.is_empty() and not targets.is_empty() {
-    every at, card in timeline { not card.is_anchor() or asked.has(at) }
+  claim if result.size < min(most_anchors, targets.size) {
+    every at, card in timeline { not card.is_anchor() or asked.has(at) or result.has(at) }
   }
 
   claim every at in result {

@@ -148,6 +148,11 @@ pub fn Deck.deal(edit self, seed: Int) {
         and not order.is_in_order(marking.spans(checked.row)))
   }
 
+  // The claim below would pass a drill that pinned nothing.
+  claim if old @stage is :idle | :marked(_) and @stage is :studying(dealt) | :placing(dealt) {
+    dealt.purpose is :probe(_) or dealer.uses_her_anchors(dealt, @cards)
+  }
+
   // A drill is dealt to fit the closeness that she's at now.
   claim if old @stage is :idle | :marked(_) and @stage is :studying(dealt) | :placing(dealt) {
     dealt.purpose is :probe(_)
