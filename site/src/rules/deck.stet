@@ -4,7 +4,7 @@ import random
 import ./card { Card, have_distinct_ids }
 import ./closeness
 import ./dealer
-import ./entry { Entry, Names, Problem }
+import ./entry { Entry, Names, Problem, is_made_from }
 import ./level { Level }
 import ./marking { Mark }
 import ./order
@@ -308,6 +308,7 @@ fn Deck.first_free_id(self) -> Int {
 
 pub fn Deck.add(edit self, entry: Entry) {
   claim if fails { self == old self } else { @cards[..@cards.size - 1] == old @cards }
+  claim if succeeds { is_made_from(@cards[@cards.size - 1], entry) }
 
   var names = Names(@cards)
   id = @first_free_id()
@@ -343,6 +344,7 @@ pub fn Deck.add_all(edit self, entries: [Entry]) -> List<Problem?> {
 // tab has removed the card, it's added again.
 pub fn Deck.revise(edit self, id: Int, entry: Entry) {
   claim if fails { self == old self }
+  claim if succeeds { @cards.any(card => is_made_from(card, entry)) }
   claim every i, was in old @cards {
     now = @cards[i]
     if was.id != id {

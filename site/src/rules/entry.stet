@@ -42,10 +42,18 @@ pub fn Names.new(cards: [Card]) -> Names {
   }
 }
 
+pub spec fn is_made_from(card: Card, entry: Entry) -> Bool {
+  card.title == unicode.trim(entry.title)
+    and dates.read(entry.dates) == some(card.span)
+    and card.note == unicode.trim(entry.note)
+}
+
 // Makes a card that has no answers. Its school takes the spelling that's already in use, or a stray
 // capital would split the school in two.
 pub fn Names.admit(edit self, entry: Entry, id: Int) -> Card {
-  claim if succeeds { result.id == id and result.is_new() }
+  claim if succeeds {
+    result.id == id and result.is_new() and is_made_from(result, entry)
+  }
 
   title = unicode.trim(entry.title)
   if title.is_empty() { fail Problem.no_title }
