@@ -1,5 +1,5 @@
 import json
-import test_tabs { BrowserTab, css, open_tab, wait }
+import test_tabs { BrowserTab, css, open_blank_tab, open_tab, wait }
 import ../rules/card { Card }
 import ../rules/deck { Deck }
 import ../rules/span { Year }
@@ -108,6 +108,25 @@ test "a drag that's canceled changes nothing, and an anchor can't be dragged" {
   expect tab.count(css(".sortable-gap")) == 0
   tab.pointer_up()
   expect row(tab) == ["Oak", "Elm", "Ash"] and hand(tab) == ["Wren", "Lark"]
+}
+
+test "on a phone, a finger can carry the next card to the row" {
+  start().close()
+  phone = open_blank_tab()
+  phone.add_touch_screen()
+  phone.resize(390, 800)
+  phone.visit("/")
+  (gap, wall) = (phone.bounding_box(css(".gap", text: "3")), phone.bounding_box(css(".wall")))
+  phone.finger_down(css(".title", text: "Wren"), 10, 5)
+  wait(800ms)
+  for x in [140.0, 150.0] {
+    phone.finger_move(css(".wall"), x, gap.y + gap.height / 2.0 - wall.y)
+    wait(400ms)
+  }
+
+  phone.finger_up()
+  wait(600ms)
+  expect row(phone) == ["Oak", "Elm", "Wren", "Ash"]
 }
 
 test "a placed card can be moved by the keys" {
