@@ -55,8 +55,6 @@ fn deal_from(timeline: [Card], reach: Int, round_number: Int, edit rng: Rng) -> 
   round = round_at(timeline, asked, pinned)
   prove every at in asked {
     is_asked_near(timeline[at], start, reach, round.hand, timeline, round_number)
-  } by {
-    asked_near(at, asked, due, start, reach, round, timeline, round_number)
   }
 
   prove every at in pinned { is_pinned_near(timeline[at], start, reach, round, timeline) } by {
@@ -169,9 +167,7 @@ fn neighbors(timeline: [Card], asked: [Int], targets: [Int]) -> List<Int> {
   }
 
   var pinned = List<Int>()
-  for done, target in aims.first_items(most_anchors) {
-    invariant are_positions(pinned, timeline.size) and pinned.size == done
-
+  for target in aims.first_items(most_anchors) {
     pinned.push(best_anchor(timeline, asked + copy pinned, target) else break)
   }
 

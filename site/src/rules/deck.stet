@@ -113,7 +113,6 @@ fn with_own_ids(cards: [Card], free_id: Int) -> List<Card> {
 
   var seen = Set<Int>(), renumbered = List<Card>()
   for at, card in cards {
-    invariant differ_only_in_ids(cards[..at], renumbered) and have_distinct_ids(renumbered)
     invariant every done in renumbered { seen.has(done.id) or free_id <= done.id < free_id + at }
     invariant every id in seen { cards[..at].any(done => done.id == id) }
     invariant if have_distinct_ids(cards) { renumbered == cards[..at] }

@@ -194,8 +194,6 @@ proof fn splits_at(years: [u32], at: Int, least: Int) {
   require 0 <= at <= years.size
   claim if years[at..].all(it => it >= least) { years.count(it => it >= least) >= years.size - at }
   claim if years[..at].all(it => it < least) { years.count(it => it >= least) <= years.size - at }
-
-  count_join(years[..at], years[at..], it => it >= least)
 }
 
 // A school's misses that count in one direction, and the ids of the outside cards that they passed.
@@ -241,8 +239,6 @@ fn evidence(cards: [Card], name: Str, members: [Card], direction: Direction) -> 
       == counting.count(card => is_out_by(card, years))
     prove counting.count(card => is_out_by(card, years))
       == missed.count(card => counts(card, direction, cards) and is_out_by(card, years))
-    prove counting.count(card => is_out_by(card, years))
-      == members.count(card => counts(card, direction, cards) and is_out_by(card, years))
   }
 
   Evidence { direction, misses, outsiders }

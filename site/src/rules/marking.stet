@@ -136,8 +136,6 @@ proof fn moves_for_a_reason(row: [Piece], stays: [Bool], at: Int) {
 
   claim any j in 0..row.size { stays[j] and are_crossed(row, at, j) }
 
-  count_with(stays, at, true, it => not it)
-
   // Keeping it would move fewer cards, so that can't be in order.
   prove not order.can_stay(spans(row), stays.with_item_at(at, true))
 }

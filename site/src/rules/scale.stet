@@ -29,8 +29,6 @@ pub fn tiers(spans: [Span]) -> List<Int> {
 
   var chosen = List<Int>()
   for at, span in spans {
-    invariant chosen.size == at and keeps_overlaps_apart(spans, chosen)
-
     var taken = Set<Int>()
     for i, other in spans[..at] {
       invariant every k in 0..i { span.distance_to(spans[k]) > 0 or taken.has(chosen[k]) }

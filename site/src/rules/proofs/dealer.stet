@@ -63,23 +63,6 @@ proof fn urgency_buys_little(
   }
 }
 
-proof fn asked_near(
-  at: Int,
-  asked: [Int],
-  due: [Int],
-  start: Int,
-  reach: Int,
-  round: Round,
-  timeline: [Card],
-  round_number: Int,
-) {
-  require 0 <= at < timeline.size and due.size == timeline.size
-  require every i, card in timeline { due[i] >= Int(is_due(card, timeline, round_number)) }
-  require every i in asked { 0 <= i < timeline.size and round.hand.has(timeline[i]) }
-  require any target in start..start + reach { is_nearest_due(at, target, due, asked, reach) }
-  claim is_asked_near(timeline[at], start, reach, round.hand, timeline, round_number)
-}
-
 proof fn pinned_near(
   at: Int,
   asked: [Int],
