@@ -12,18 +12,41 @@ tried in Chromium. What you enter stays in your browser.
     stet prove          # proves the claims
     stet release        # writes the site to site/dist
 
+## Open questions
+
+- **Should the second reading have a Rebuild button too?** In 180 simulated runs with one school 70
+  years out, 157 got a notice. In 50 of those it named another school, and the one that had moved was
+  only the second reading, which can't be rebuilt.
+- **Should a right answer clear a miss only if it could have shown it again?** Today any does,
+  however far off the anchors were. For a simulated trainee who learns nothing, 77 of 107 rebuilds
+  still cleared the notice, and 211 of 348 probes of her shifted school were clean.
+- **Should correcting a card's dates drop the misses that went past it?** They stay, so two mistyped
+  cards can leave a school blamed until its cards are asked again.
+- **Should anchors lapse with time?** "Recent" means the last two answers, however old they are.
+- **Should a school's capitals be editable?** A card takes the spelling that its schoolmates have, so
+  changing "realism" to "Realism" does nothing while another card has the school.
+- **Is `1500s` a decade or a century?** It's read as 1500–1509. A pasted list doesn't show how its
+  dates were read, and between commas `30,000 BC` is the year 30 and a school.
+- **Is one slot of the browser's storage enough for her own deck?** A browser that's killed can lose
+  its last minute of saves, and a change may be lost if two tabs save within a few milliseconds. A
+  deck that can't be read is kept aside, but the page has no way to get it back.
+
 ## Using it
 
 Choose a deck at the top: the **invented history** of the island of Orrevane, **your own cards**, or
-a **sample trainee** who already has a shifted school and a stray for you to look at.
+a **sample trainee** who already has a shifted school and a stray for you to look at. A tab starts
+with the deck that was last chosen, and doesn't follow other tabs' choices.
 
 - **Drill.** Drag each card into the row, or click a gap, or press its digit. Then check the row. A
   thread runs from each card to its true date, and each miss is explained.
 - **Timeline.** Every card is drawn at its date, with an outline where you remember a shifted school.
   **Rebuild** ties that school's cards to your nearest anchors, then has you hang them from memory.
+  Cards that share a year go on separate lines, but dots that are only close may cover each other.
 - **Cards.** Type cards in, paste a list, or open a CSV file. Dates can be `1520`, `1520–45`,
-  `1520s`, `16th century`, `447–432 BC` or `c. 1520`, which means five years either way. Download
-  saves the cards, but not your answers.
+  `1520s`, `16th century`, `447–432 BC` or `c. 1520`, which means five years either way. Those
+  that could be read two ways, such as `15–16th century`, `C16` and `27 BC–14`, are refused. A list's
+  lines stay in its box until they're added or the page is reloaded. Download saves the cards, but
+  not your answers.
 
 ## The rules
 
@@ -91,6 +114,7 @@ that the page is given to draw. They say nothing about a call that panics.
 
 - A deck of two or more cards deals a row when none is under way. Every drill, probe and rebuild has
   a card to ask and another to compare it with, all from the deck, and no card twice.
+- A drill pins four anchors, or else every one that it isn't asking.
 - Each drill is dealt for a stretch of consecutive cards: the whole deck at closeness 1, and eight
   at closeness 8. The stretch never widens as the closeness rises, and with 15 cards or more it
   narrows at every step.
@@ -109,13 +133,16 @@ that the page is given to draw. They say nothing about a call that panics.
 
 **Checking and editing**
 
-- Checking records each card's marked answer and leaves the other cards alone. It does nothing to a
-  row that's unfinished or already checked.
+- Checking adds each card's marked answer to its last five, notes the row, and changes nothing else
+  on any card. It does nothing to a row that's unfinished or already checked.
 - Checking a drill among anchors moves the closeness as above. No other row moves it, and nothing
   else does but starting over.
 - New dates clear a card's answers, and any other edit keeps them. Changing or removing a card ends
   the round that has it and no other, so a row is never marked by dates that have since changed.
-- No two cards are given the same id.
+- A card that's added or edited by itself has the title, dates and note that were read from the
+  entry. Which entries are accepted, and the cards that a list makes, are only tested.
+- No two cards are given the same id. Opening a saved deck mends repeated ids and drops a round whose
+  cards are out of date, and keeps every card and answer.
 
 **Findings**
 
@@ -133,28 +160,24 @@ that the page is given to draw. They say nothing about a call that panics.
 ## What's checked as it runs
 
 A saved deck is refused when it's read if a round has more than nine cards, if an unfinished one
-pins a card that isn't an anchor of that deck, or if a year or the closeness is out of range. It
-isn't checked for repeated ids, or for out-of-date cards in the hand. So the proofs that no card is
-dealt twice or marked by old dates don't cover a deck that was edited by hand, or that already had a
-repeated id.
-
+pins a card that isn't an anchor of that deck, or if a year or the closeness is out of range.
 ## What's only tested
 
-- Which card is most due, when anchors are asked again, which miss gets a probe, which of a school's
-  cards and anchors a probe or a rebuild takes, and that a hand is shuffled. Shifts are also
-  compared with a slow model, after drawn rows, changes of school and removals.
+- Which card is most due, how many are asked, when anchors are asked again, that a better known
+  anchor is preferred, which miss gets a probe, which of a school's cards and anchors a probe or a
+  rebuild takes, and that a hand is shuffled. Shifts are also compared with a slow model, after drawn
+  rows, changes of school and removals.
 - That nothing panics, in drawn sessions of edits and rows and under random presses.
 - That shifts are found. A simulated trainee with one school 70 years out plays 60 runs of up to 50
   rows. At least 54 must report a shift, and in each of those the true one has to be among the
   readings. No school is blamed in 106 runs with a single wrong card, in which each card of the deck
   gets a turn at being 120 years early and late.
 - Reading dates and lists, tidying an entry, saving, and opening an older deck. Two tabs share a
-  deck, and a row that both check is counted once. But the browser has no lock, so a change may be
-  lost if both save within a few milliseconds.
+  deck: a row that both check is counted once, and if both edit a card, each field is as it was last
+  changed.
 - All that the page draws and says, including that a row shows no date or note until it's checked.
-  Page tests read back its figures, lists and drawings, and try dragging, the keys, reloads, two
-  tabs, a phone's width and a deck of 2,000 cards. Dragging by touch is extra/sortable's, and isn't
-  tested here.
+  Page tests read back its figures, lists and drawings, and try dragging by mouse and by touch, the
+  keys, reloads, two tabs, a phone's width and a deck of 2,000 cards.
 
 ## The code
 
