@@ -133,8 +133,8 @@ that the page is given to draw. They say nothing about a call that panics.
 
 **Checking and editing**
 
-- Checking adds each card's marked answer to its last five, notes the row, and changes nothing else
-  on any card. It does nothing to a row that's unfinished or already checked.
+- Checking adds each card's marked answer to its last five, notes when it was asked, and changes
+  nothing else on any card. It does nothing to a row that's unfinished or already checked.
 - Checking a drill among anchors moves the closeness as above. No other row moves it, and nothing
   else does but starting over.
 - New dates clear a card's answers, and any other edit keeps them. Changing or removing a card ends
