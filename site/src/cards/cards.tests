@@ -188,3 +188,19 @@ test "two cards that were saved with one id are both listed, and can be removed 
   tab.reload()
   expect titles(tab) == ["Guernica"]
 }
+
+test "a round hundred with an s is refused, and she's shown how to write either meaning" {
+  tab = open_own()
+  for dates in ["1500s", "c. 1900s", "1490s–1500s"] {
+    add(tab, "Olympia", dates)
+    expect titles(tab).is_empty()
+    expect tab.has_text(
+      css("form [role=alert]"),
+      "decade as 1500–09, and the century as 16th century",
+    )
+  }
+
+  add(tab, "Stanze", "1510s")
+  add(tab, "David", "1500–09")
+  expect tab.texts(css(".dates")) == ["1500–1509", "1510–1519"]
+}

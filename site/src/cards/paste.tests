@@ -99,3 +99,17 @@ test "a download can be opened in another browser, and a file that isn't text ca
   expect other.texts(css(".named strong, .named small, .dates"))
     == ["Hill, Possibly", "Gray", "447–432 BC"]
 }
+
+test "a list's round hundreds are left out, and its other decades are added" {
+  tab = open_dialog()
+  refused = "Pietà; 1500s\nFauves; c. 1900s\nSupper; 1490s–1500s"
+  tab.type("List", "{refused}\nStanze; 1510s\nDavid; 1500–09")
+  expect tab.texts(css(".problems span")) == [1, 2, 3].map(line => {
+    "Line {line}: That may be a decade or a century. Write the decade as 1500–09, and the century as 16th century."
+  })
+
+  tab.click("Add 2 cards")
+  expect tab.texts(css(".dates")) == ["1500–1509", "1510–1519"]
+  tab.click("Paste a list")
+  expect tab.value("List") == refused
+}
