@@ -84,3 +84,18 @@ test "a span that's written out reads back the same" (span: Span) {
 }
 
 test "any text can be tried" (typed: Text) { _ = read(typed) }
+
+test "a date with an s is read as ten years, unless it could as well be a hundred" {
+  for tens in 1..999 {
+    year = 10 * tens
+    for (typed, meant) in [
+      ("{year}s", Span { from: year, to: year + 9 }),
+      ("{year}s BC", Span { from: -year - 8, to: 1 - year }),
+      ("c. {year}S", Span { from: year - 5, to: year + 14 }),
+      ("{year}s–9999", Span { from: year, to: 9999 }),
+      ("AD 1 to {year}s", Span { from: 1, to: year + 9 }),
+    ] {
+      expect (typed, read(typed)) == (typed, if year % 100 == 0 { none } else { some(meant) })
+    }
+  }
+}
