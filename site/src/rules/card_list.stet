@@ -72,7 +72,12 @@ fn dated_lines(text: Str, separator: csv.Separator) -> Int {
   lines = read_with(text, separator) catch _ { return 0 }
 
   // A title that has a tab in it is several of a spreadsheet's cells.
-  lines.count(line => not line.entry.title.has('\t') and dates.read(line.entry.dates) is not none)
+  lines.count(line => not line.entry.title.has('\t') and is_a_date(line.entry.dates))
+}
+
+// "1500s" is refused, but it still shows where a line's dates are.
+fn is_a_date(cell: Str) -> Bool {
+  dates.read(cell) is not none or dates.has_round_hundred(cell)
 }
 
 pub fn write(cards: [Card]) -> Text {

@@ -20,6 +20,11 @@ test "a year in a spreadsheet's note isn't taken for the card's date" {
     == [Entry { title: "Olympia", dates: "1863", note: "Salon, 1865" }]
 }
 
+test "a year in a note isn't taken for the date of a card whose own will be refused" {
+  expect entries("Pietà; 1500s; ; Moved, 1749")
+    == [Entry { title: "Pietà", dates: "1500s", note: "Moved, 1749" }]
+}
+
 test "a note that has the separator in it is kept as it was written" {
   expect entries("Olympia, 1863, , Insured for 1,000,000")[0].note == "Insured for 1,000,000"
 }

@@ -20,17 +20,28 @@ pub fn write(span: Span) -> Text {
 // Reads a year, a range, a decade or a century: "1520", "c. 1520", "1520–45", "1520s",
 // "16th century" or "447–432 BC".
 pub fn read(typed: Str) -> Span? {
-  spaced = unicode.words(typed).join(" ")
-  text = spaced.lower_ascii().replace("–", "-").replace("—", "-").replace(" to ", "-")
-  (first, second) = text.cut('-')
-  start = try read_term(first)
-  end_text = second else return start.span(start.era else :ad)
-  end = try read_term(end_text)
+  (start, second) = try read_terms(typed)
+  end = second else return start.span(start.era else :ad)
   if is_ambiguous(start, end) { return none }
 
   // The years that a circa adds mustn't hide that a range runs backward.
   _ = try range(Term { ..start, is_circa: false }, Term { ..end, is_circa: false })
   range(start, end)
+}
+
+// Whether these dates have a term such as "1500s", which `read` refuses.
+pub fn has_round_hundred(typed: Str) -> Bool {
+  (start, end) = read_terms(typed) else return false
+  start.is_round_hundred() or (end?.is_round_hundred() else false)
+}
+
+fn read_terms(typed: Str) -> (Term, Term?)? {
+  spaced = unicode.words(typed).join(" ")
+  text = spaced.lower_ascii().replace("–", "-").replace("—", "-").replace(" to ", "-")
+  (first, second) = text.cut('-')
+  start = try read_term(first)
+  end_text = second else return (start, none)
+  (start, some(try read_term(end_text)))
 }
 
 // "15–16th century" may start at a year or a century, and "27 BC–14" may end in either era.
@@ -97,8 +108,11 @@ fn written_in_full(end: Term, start: Term) -> Term {
   Term { ..end, number: start.number - start.number % size + end.number }
 }
 
+// "1500s" may be a decade or a century.
+fn Term.is_round_hundred(self) -> Bool { @unit == :decade and @number % 100 == 0 }
+
 fn Term.span(self, era: Era) -> Span? {
-  if @unit == :decade and @number % 10 != 0 { return none }
+  if (@unit == :decade and @number % 10 != 0) or @is_round_hundred() { return none }
 
   (low, high) = match @unit {
     :year => (@number, @number)

@@ -13,6 +13,7 @@ pub table Problem | message: Str {
   long_title      | "The title can have at most 80 characters."
   repeated_title  | "Another card has that title."
   bad_dates       | "Write the dates as 1520, 1520–45, c. 1520, 1520s, 16th century or 447–432 BC."
+  round_hundred   | "That may be a decade or a century. Write the decade as 1500–09, and the century as 16th century."
 }
 
 pub fn Entry.of(card: Card) -> Entry {
@@ -58,9 +59,14 @@ pub fn Names.admit(edit self, entry: Entry, id: Int) -> Card {
   title = unicode.trim(entry.title)
   if title.is_empty() { fail Problem.no_title }
   if title.char_count() > longest_title { fail Problem.long_title }
-  span = dates.read(entry.dates) else fail Problem.bad_dates
+  span = dates.read(entry.dates) else fail problem_with(entry.dates)
   if not @titles.add(unicode.name_key(title)) { fail Problem.repeated_title }
 
   school = @schools.get_or_insert(unicode.name_key(entry.school), unicode.trim(entry.school))
   Card { id, title, span, school, note: unicode.trim(entry.note) }
+}
+
+// Why these dates can't be read.
+fn problem_with(typed: Str) -> Problem {
+  if dates.has_round_hundred(typed) { :round_hundred } else { :bad_dates }
 }
