@@ -113,3 +113,19 @@ test "a list's round hundreds are left out, and its other decades are added" {
   tab.click("Paste a list")
   expect tab.value("List") == refused
 }
+
+test "a line whose year has a comma in it is left out, and stays in the box" {
+  tab = open_dialog()
+  refused = "Chauvet,30,000 BC,Paleolithic"
+  tab.type("List", "{refused}\nChauvet,30000 BC,Paleolithic\nOlympia,1863,291 Gallery")
+  expect tab.texts(css(".problems span")) == [
+    "Line 1: Write a year with no comma in it, as in 30000 BC. If the comma ends the dates, put a space after it.",
+  ]
+
+  tab.click("Add 2 cards")
+  expect tab.texts(css(".dates")) == ["30000 BC", "1863"]
+  expect tab.count(css("td", text: "Paleolithic")) == 1
+  expect tab.count(css("td", text: "291 Gallery")) == 1
+  tab.click("Paste a list")
+  expect tab.value("List") == refused
+}
