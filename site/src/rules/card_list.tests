@@ -1,3 +1,4 @@
+import ./examples
 import ./invented
 
 fn entries(text: Str) -> List<Entry> { read(text).map(line => line.entry) }
@@ -65,4 +66,35 @@ test "each line can be given back as it was written" {
   text =
     "Title,Dates\nHaze, soon,,\"Gold\nleaf\"\nMist,1600\n".replace("\n", each("\n", "\r\n", "\r"))
   expect as_written(text, read(text)) == ["Haze, soon,,\"Gold\nleaf\"", "Mist,1600"]
+}
+
+// The dates of the cards that this list would add.
+fn dates_added(text: Str) -> List<Text> {
+  entries(text).filter_map(entry => dates.write(try dates.read(entry.dates)))
+}
+
+test "no part of a year that has a comma in it is taken for a card's date" {
+  (separator, pad) = (each(",", ";", "\t"), each("", " "))
+  year = each("1,066", "30,000 BC", "17,500 BC", "c. 17,500 BC", "32000–30,500 BC", "100,200")
+  rest = each("", "{separator}{pad}Paleolithic")
+  expect dates_added("Cave{separator}{pad}{year}{rest}").is_empty()
+}
+
+test "a school that starts with a number is kept, unless it could be the rest of the year" {
+  (year, number) = (each("8", "79", "800", "1863"), each("9", "29", "291", "2910"))
+  school = "{number}{each("", " Gallery")}"
+  is_split = year.size <= 3 and number.size == 3
+  expect dates_added("Opus 12,{year},{school}") == if is_split { [] } else { ["{year}"].list() }
+
+  for cells in [
+    "{year}, {school}",
+    "{year} ,{school}",
+    "\"{year}\",{school}",
+    "{year},\"{school}\"",
+  ] {
+    expect entries("Opus 12,{cells}") == [Entry { title: "Opus 12", dates: year, school }]
+  }
+
+  card = Card { ..examples.event(year.to_int() else panic("it's a number")), school }
+  expect entries(write([card])) == [Entry.of(card)]
 }
