@@ -25,7 +25,6 @@ tried in Chromium. What you enter stays in your browser.
 - **Should anchors lapse with time?** "Recent" means the last two answers, however old they are.
 - **Should a school's capitals be editable?** A card takes the spelling that its schoolmates have, so
   changing "realism" to "Realism" does nothing while another card has the school.
-- **Should a list refuse `30,000 BC`?** Between commas it's the year 30 and a school.
 - **Is one slot of the browser's storage enough for her own deck?** A browser that's killed can lose
   its last minute of saves, and a change may be lost if two tabs save within a few milliseconds. A
   deck that can't be read is kept aside, but the page has no way to get it back.
@@ -44,8 +43,10 @@ with the deck that was last chosen, and doesn't follow other tabs' choices.
 - **Cards.** Type cards in, paste a list, or open a CSV file. Dates can be `1520`, `1520–45`,
   `1520s`, `16th century`, `447–432 BC` or `c. 1520`, which means five years either way. Those
   that could be read two ways, such as `1500s`, `15–16th century`, `C16` and `27 BC–14`, are
-  refused. A list's lines stay in its box until they're added or the page is reloaded.
-  Download saves the cards, but not your answers.
+  refused. So is a year with a comma, such as `30,000 BC`. Between commas, that means dates which end
+  in one to three digits and run on into a comma and exactly three more, so write `800, 291 Gallery`
+  with a space, as Download does. A list's lines stay in its box until they're added or the page is
+  reloaded. Download saves the cards, but not your answers.
 
 ## The rules
 

@@ -119,7 +119,7 @@ test "a line whose year has a comma in it is left out, and stays in the box" {
   refused = "Chauvet,30,000 BC,Paleolithic"
   tab.type("List", "{refused}\nChauvet,30000 BC,Paleolithic\nOlympia,1863,291 Gallery")
   expect tab.texts(css(".problems span")) == [
-    "Line 1: Write a year with no comma in it, as in 30000 BC. If the comma ends the dates, put a space after it.",
+    "Line 1: Write a year with no comma, as in 30000 BC. In a list, put a space before a school that starts with a number.",
   ]
 
   tab.click("Add 2 cards")

@@ -14,7 +14,24 @@ const separators: List<csv.Separator> = [';', ',', '\t']
 // Reads a title, dates, school and note from each line. The last two may be left off.
 pub fn read(text: Str) -> List<Line> {
   plain = with_plain_breaks(text)
-  read_with(plain, separator_of(plain))
+  separator = separator_of(plain)
+  lines = read_with(plain, separator)
+  if separator != ',' { return lines }
+
+  written = as_written(plain, lines)
+  List.filled_by(lines.size, i => Line { ..lines[i], entry: rejoined(lines[i].entry, written[i]) })
+}
+
+// Commas cut "30,000 BC" into a year and a school. This puts it together again, to be refused,
+// unless a space or a quotation mark shows that she meant two cells.
+fn rejoined(entry: Entry, written: Str) -> Entry {
+  is_split = dates.could_be_one_number(entry.dates, entry.school)
+    and written.contains("{entry.dates},{entry.school[..3]}")
+  if is_split {
+    Entry { ..entry, dates: "{entry.dates},{entry.school}", school: "" }
+  } else {
+    entry
+  }
 }
 
 // The text of each of the `lines` that `read` gave. A quoted cell may run on over line breaks.
@@ -72,12 +89,15 @@ fn dated_lines(text: Str, separator: csv.Separator) -> Int {
   lines = read_with(text, separator) catch _ { return 0 }
 
   // A title that has a tab in it is several of a spreadsheet's cells.
-  lines.count(line => not line.entry.title.has('\t') and is_a_date(line.entry.dates))
+  lines.count(line => not line.entry.title.has('\t') and is_dated(line.entry))
 }
 
-// "1500s" is refused, but it still shows where a line's dates are.
-fn is_a_date(cell: Str) -> Bool {
-  dates.read(cell) is not none or dates.has_round_hundred(cell)
+// "1500s" and "17,500 BC" are refused, but they still show where a line's dates are. After an
+// earlier comma, "17,500" is likelier to be in the note of a line that commas separate.
+fn is_dated(entry: Entry) -> Bool {
+  dates.read(entry.dates) is not none
+    or dates.has_round_hundred(entry.dates)
+    or (dates.has_comma_in_year(entry.dates) and not entry.title.has(','))
 }
 
 pub fn write(cards: [Card]) -> Text {
@@ -85,7 +105,10 @@ pub fn write(cards: [Card]) -> Text {
   writer.write_row(headings)
   for card in cards {
     entry = Entry.of(card)
-    writer.write_row([entry.title, entry.dates, entry.school, entry.note])
+
+    // Without the space, "800,291 Gallery" would be refused when it's read back.
+    gap = if dates.could_be_one_number(entry.dates, entry.school) { " " } else { "" }
+    writer.write_row([entry.title, entry.dates, "{gap}{entry.school}", entry.note])
   }
 
   writer.take_text()

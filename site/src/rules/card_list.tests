@@ -28,6 +28,7 @@ test "a year in a note isn't taken for the date of a card whose own will be refu
 
 test "a note that has the separator in it is kept as it was written" {
   expect entries("Olympia, 1863, , Insured for 1,000,000")[0].note == "Insured for 1,000,000"
+  expect entries("Olympia,1863,,Sold; 1,000")[0].note == "Sold; 1,000"
 }
 
 test "a line keeps its number, its quotation marks and all of its note" {

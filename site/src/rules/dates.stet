@@ -35,6 +35,19 @@ pub fn has_round_hundred(typed: Str) -> Bool {
   start.is_round_hundred() or (end?.is_round_hundred() else false)
 }
 
+// Whether a comma between these would look like the one in "30,000".
+pub fn could_be_one_number(before: Str, after: Str) -> Bool {
+  trailing = before.size - 1 - (before.bytes.find_last_where(byte => not byte.is_digit()) else -1)
+  leading = after.bytes.find_where(byte => not byte.is_digit()) else after.size
+  1 <= trailing <= 3 and leading == 3
+}
+
+// Whether these dates have a year such as "30,000", which `read` refuses.
+pub fn has_comma_in_year(typed: Str) -> Bool {
+  (before, some(after)) = typed.cut(',') else return false
+  could_be_one_number(before, after)
+}
+
 fn read_terms(typed: Str) -> (Term, Term?)? {
   spaced = unicode.words(typed).join(" ")
   text = spaced.lower_ascii().replace("–", "-").replace("—", "-").replace(" to ", "-")

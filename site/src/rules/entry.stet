@@ -14,6 +14,7 @@ pub table Problem | message: Str {
   repeated_title  | "Another card has that title."
   bad_dates       | "Write the dates as 1520, 1520–45, c. 1520, 1520s, 16th century or 447–432 BC."
   round_hundred   | "That may be a decade or a century. Write the decade as 1500–09, and the century as 16th century."
+  comma_in_year   | "Write a year with no comma, as in 30000 BC. In a list, put a space before a school that starts with a number."
 }
 
 pub fn Entry.of(card: Card) -> Entry {
@@ -68,5 +69,6 @@ pub fn Names.admit(edit self, entry: Entry, id: Int) -> Card {
 
 // Why these dates can't be read.
 fn problem_with(typed: Str) -> Problem {
-  if dates.has_round_hundred(typed) { :round_hundred } else { :bad_dates }
+  if dates.has_round_hundred(typed) { return :round_hundred }
+  if dates.has_comma_in_year(typed) { :comma_in_year } else { :bad_dates }
 }
