@@ -204,3 +204,15 @@ test "a round hundred with an s is refused, and she's shown how to write either 
   add(tab, "David", "1500–09")
   expect tab.texts(css(".dates")) == ["1500–1509", "1510–1519"]
 }
+
+test "a school's capitals can be corrected, and a new card takes the spelling in use" {
+  tab = open_own()
+  tab.type("School (optional)", "realism")
+  add(tab, "Olympia", "1863")
+  add(tab, "The Gleaners", "1857")
+  tab.click("Edit Olympia")
+  tab.type(css("dialog [role=combobox]"), "Realism")
+  if each(true, false) { tab.click("Save") } else { tab.press("enter") }
+  add(tab, "The Stone Breakers", "1849")
+  expect tab.texts(css("tbody td:nth-child(3)")) == ["Realism", "Realism", "Realism"]
+}
