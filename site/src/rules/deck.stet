@@ -1,6 +1,7 @@
 // A deck: its cards, her progress with them, and the round that's under way.
 import json { Json }
 import random
+import unicode
 import ./card { Card, have_distinct_ids }
 import ./closeness
 import ./dealer
@@ -344,6 +345,15 @@ pub fn Deck.add_all(edit self, entries: [Entry]) -> List<Problem?> {
 pub fn Deck.revise(edit self, id: Int, entry: Entry) {
   claim if fails { self == old self }
   claim if succeeds { @cards.any(card => is_made_from(card, entry)) }
+
+  // If the card stays in its school, all of that school is spelled as she has just typed it.
+  spec edited = (old @cards).first_where(card => card.id == id)
+  claim if succeeds and edited is some(card) and entry.is_in_school(card.school) {
+    every i, was in old @cards {
+      if was.school == card.school { @cards[i].school == unicode.trim(entry.school) }
+    }
+  }
+
   claim every i, was in old @cards {
     now = @cards[i]
     if was.id != id {

@@ -21,6 +21,11 @@ pub fn Entry.of(card: Card) -> Entry {
   Entry { title: card.title, dates: dates.write(card.span), school: card.school, note: card.note }
 }
 
+// Whether this names that school, whatever its capitals.
+pub fn Entry.is_in_school(self, name: Str) -> Bool {
+  unicode.name_key(@school) == unicode.name_key(name)
+}
+
 // Her changes to what a card `was`, made to what it is `now`, which another tab may have edited.
 pub fn Entry.merged(self, was: Entry, now: Entry) -> Entry {
   claim if now == was { result == self }
