@@ -23,8 +23,6 @@ tried in Chromium. What you enter stays in your browser.
 - **Should correcting a card's dates drop the misses that went past it?** They stay, so two mistyped
   cards can leave a school blamed until its cards are asked again.
 - **Should anchors lapse with time?** "Recent" means the last two answers, however old they are.
-- **Should a school's capitals be editable?** A card takes the spelling that its schoolmates have, so
-  changing "realism" to "Realism" does nothing while another card has the school.
 - **Is one slot of the browser's storage enough for her own deck?** A browser that's killed can lose
   its last minute of saves, and a change may be lost if two tabs save within a few milliseconds. A
   deck that can't be read is kept aside, but the page has no way to get it back.
@@ -81,7 +79,9 @@ with the deck that was last chosen, and doesn't follow other tabs' choices.
   to ask and two anchors outside the school, and the school hasn't been found to have shifted.
 - **Editing.** New dates clear a card's answers, but other cards' misses still went past it. Changing
   or removing a card ends a round that has it. Shifts take the cards as they are now, so they follow
-  a change of school or a removal.
+  a change of school or a removal. A card that joins a school takes the spelling in use. An edit that
+  changes only the capitals of a card's school, whatever it does to the other fields, respells all of
+  that school's cards. They keep their answers, and a round that has one of them ends.
 
 A row only shows order, which limits what can be found. **A school that has slid past only one card
 isn't reported,** since that card may be the stray, and one that has crossed none can't be seen. A
@@ -137,8 +137,10 @@ that the page is given to draw. They say nothing about a call that panics.
   nothing else on any card. It does nothing to a row that's unfinished or already checked.
 - Checking a drill among anchors moves the closeness as above. No other row moves it, and nothing
   else does but starting over.
-- New dates clear a card's answers, and any other edit keeps them. Changing or removing a card ends
-  the round that has it and no other, so a row is never marked by dates that have since changed.
+- New dates clear a card's answers, and any other edit keeps them. New capitals for its school go to
+  all of that school's cards, and an edit changes nothing else on any other card. Changing, respelling
+  or removing a card ends the round that has it and no other, so a row is never marked by dates that
+  have since changed.
 - A card that's added or edited by itself has the title, dates and note that were read from the
   entry. Which entries are accepted, and the cards that a list makes, are only tested.
 - No two cards are given the same id. Opening a saved deck mends repeated ids and drops a round whose

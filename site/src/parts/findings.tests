@@ -183,3 +183,16 @@ test "a shift goes when one of its two outside cards joins the school" {
   expect_no_shift(tab)
   expect tab.texts(css(".name small")).has("0 of 4 anchored")
 }
+
+test "a notice follows its school's new capitals, and keeps its figures" {
+  tab = open_own_shift()
+  tab.click("Edit Neck")
+  tab.type(css("dialog [role=combobox]"), "MANNERISM")
+  tab.click("Save")
+  expect tab.texts(css("td")).count(text => text == "MANNERISM") == 3
+  tab.click("Timeline")
+  expect notice(tab) == [
+    "MANNERISM: a whole school remembered too late",
+    "3 of the 3 cards you've tried went that way, typically by 107 years or more.",
+  ]
+}

@@ -53,7 +53,7 @@ pub type Deck {
     if has_current_cards(old @stage, old @cards) { has_current_cards(@stage, @cards) }
   }
   // Playing a row changes no card until it's checked.
-  claim every method except [check, add, add_all, revise, remove, restore, start_over] {
+  claim every method except [check, add, add_all, revise, respell, remove, restore, start_over] {
     @cards == old @cards
   }
   // Nothing but checking a row or starting over moves the closeness or the record of her rows.
@@ -76,6 +76,11 @@ spec fn has_current_cards(stage: Stage, cards: [Card]) -> Bool {
 spec fn has_in_play(stage: Stage, id: Int) -> Bool {
   stage is :studying(round) | :placing(round) | :marked(round)
     and round.cards().any(card => card.id == id)
+}
+
+fn has_school_in_play(stage: Stage, school: Str) -> Bool {
+  stage is :studying(round) | :placing(round) | :marked(round)
+    and round.cards().any(card => card.school == school)
 }
 
 pub fn Deck.new(cards: List<Card> = [], is_invented: Bool = false) -> Deck {
@@ -340,6 +345,13 @@ pub fn Deck.add_all(edit self, entries: [Entry]) -> List<Problem?> {
   problems
 }
 
+// Whether this edit gives the card's own school, which is `school`, other capitals.
+spec fn respells(cards: [Card], id: Int, entry: Entry, school: Str) -> Bool {
+  cards.first_where(card => card.id == id)?.school == school
+    and entry.is_in_school(school)
+    and unicode.trim(entry.school) != school
+}
+
 // A card's answers were about its old dates, so they're only kept if those are the same. If another
 // tab has removed the card, it's added again.
 pub fn Deck.revise(edit self, id: Int, entry: Entry) {
@@ -356,28 +368,51 @@ pub fn Deck.revise(edit self, id: Int, entry: Entry) {
 
   claim every i, was in old @cards {
     now = @cards[i]
-    if was.id != id {
-      now == was
-    } else {
+    if was.id == id {
       now.id == id and now.answers == if now.span == was.span { was.answers } else { [] }
+    } else if respells(old @cards, id, entry, was.school) {
+      now == Card { ..was, school: now.school }
+    } else {
+      now == was
     }
   }
 
-  // A change ends the round that has the card, and no other.
+  // A change ends the round that has the card or one that was respelled with it, and no other.
   claim if (old @cards).any(card => card.id == id) {
-    @stage == if @cards != old @cards and has_in_play(old @stage, id) { :idle } else { old @stage }
+    is_touched = has_in_play(old @stage, id)
+      or (old @stage is :studying(round) | :placing(round) | :marked(round)
+        and round.cards().any(card => respells(old @cards, id, entry, card.school)))
+    @stage == if @cards != old @cards and is_touched { :idle } else { old @stage }
   }
 
   at = @cards.find_where(card => card.id == id) else return @add(entry)
+  was = copy @cards[at]
   var names = Names(@cards.filter(other => other.id != id))
   var card = names.admit(entry, id)
-  if card.span == @cards[at].span {
-    (card.answers, card.last_round) = (@cards[at].answers, @cards[at].last_round)
+  if card.span == was.span {
+    (card.answers, card.last_round) = (was.answers, was.last_round)
   }
 
-  if card == @cards[at] { return }
+  if entry.is_in_school(was.school) {
+    card.school = unicode.trim(entry.school)
+    if card.school != was.school { @respell(was.school, card.school) }
+  }
+
+  if card == was { return }
   @drop_round_with(id)
   @cards[at] = card
+}
+
+fn Deck.respell(edit self, school: Str, spelling: Str) {
+  claim self == Deck { ..old self, cards: @cards, stage: @stage } and @cards.size == old @cards.size
+  claim @stage == if has_school_in_play(old @stage, school) { :idle } else { old @stage }
+  claim every i, card in old @cards {
+    @cards[i] == if card.school == school { Card { ..card, school: spelling } } else { card }
+  }
+
+  if has_school_in_play(@stage, school) { @stage = :idle }
+  @cards =
+    @cards.map(card => if card.school == school { Card { ..card, school: spelling } } else { card })
 }
 
 pub fn Deck.remove(edit self, id: Int) {

@@ -127,6 +127,26 @@ test "changing a card ends a round that has it, and no other" {
   expect deck.stage == :idle
 }
 
+test "new capitals respell a whole school, keep its answers, and end a round that has one of it" {
+  fog: List<Card> = [known(1500, school: "fog"), known(1510, school: "fog")]
+  others: List<Card> = [known(1600, school: "Tin"), event(1700)]
+  for (pinned, is_ended) in [(fog[1], true), (others[0], false)] {
+    round = Round(:drill, [pinned], [others[1]])
+    for stage in [Stage.studying(round), :placing(round), :marked(round)] {
+      var deck = Deck { cards: fog + others, stage }
+      deck.revise(1500, entry("1500", "1500", school: " Fog "))
+      expect deck.cards == [known(1500, school: "Fog"), known(1510, school: "Fog")] + others
+      expect deck.stage == if is_ended { :idle } else { stage }
+    }
+  }
+}
+
+test "a card that moves to another school takes the spelling in use" {
+  var deck = Deck(cards: [known(1500, school: "Fog"), known(1600, school: "Tin")])
+  deck.revise(1600, entry("1600", "1600", school: "FOG"))
+  expect deck.cards.map(card => card.school) == ["Fog", "Fog"]
+}
+
 test "a removed card can be restored once, with its answers" {
   var deck = Deck(cards: [known(1500), event(1600)])
   deck.remove(1500)
@@ -174,7 +194,7 @@ test "a restored card joins its school as that's spelled now" {
 test "whatever she does to her own deck, it can be saved and a round can be played" (seed: u16) {
   var rng = random.new(seed), deck = Deck(), removed = List<Card>()
   for step in 0..60 {
-    school = ["Fog", "Fog", "Tin", ""][rng.below(4)]
+    school = ["Fog", "Fog", "FOG", "Tin", ""][rng.below(5)]
     typed = entry("Work {rng.below(20)}", "{1500 + rng.below(30)}", school: school)
     picked = rng.choice(deck.cards) else event(1500)
     match rng.below(12) {
