@@ -1,0 +1,87 @@
+// What it takes for a notice to go, followed through the page on one small deck of her own.
+import json
+import test_tabs { BrowserTab, css, open_blank_tab }
+import ./rules/card { Card }
+import ./rules/deck { Deck }
+import ./rules/round { Round }
+import ./scenes { dated, hand, row }
+
+with test_tabs
+
+const paintings: List<Card> = [
+  dated("Supper", 1498, rights: 2),
+  dated("Deposition", 1528, school: "Mannerism"),
+  dated("Neck", 1535, school: "Mannerism"),
+  dated("Venus", 1545, school: "Mannerism"),
+  dated("Matthew", 1600, school: "Baroque", rights: 2),
+  dated("Watch", 1642, school: "Baroque", rights: 2),
+  dated("Swing", 1767, rights: 2),
+]
+
+const too_late: List<Text> = [
+  "Mannerism: a whole school remembered too late",
+  "3 of the 3 cards you've tried went that way, typically by 107 years or more.",
+  "Those misses were mostly against Baroque, so it may instead be that school that you have too early.",
+]
+
+fn notice(tab: BrowserTab) -> List<Text> { tab.texts(css(".shift h2, .shift p, .shift div small")) }
+
+fn saved(tab: BrowserTab) -> Deck {
+  json.decode<Deck>(tab.stored(:local, "anchors.own") else panic("it was saved"))
+}
+
+fn card_named(tab: BrowserTab, title: Str) -> Card {
+  saved(tab).cards.first_where(card => card.title == title) else panic("it's in the deck")
+}
+
+fn open_deck(cards: [Card]) -> BrowserTab {
+  tab = open_blank_tab()
+  tab.store(:local, "anchors.shelf", `"own"`)
+  tab.store(:local, "anchors.own", json.encode(Deck(cards: cards)))
+  tab.resize(1280, 900)
+  tab.visit("/")
+  tab
+}
+
+// Places the hand so that the row's titles come in this order, and checks it.
+fn finish(tab: BrowserTab, order: Str) {
+  for title in hand(tab) {
+    (earlier, _) = order.cut_text(title)
+    tab.press("{row(tab).count(other => earlier.contains(other)) + 1}")
+  }
+
+  tab.click("Check the row")
+}
+
+// Deals a drill of just these cards, with the anchors pinned, and finishes it in this order.
+fn drill(tab: BrowserTab, order: Str) {
+  cards = order.words().list().map(title => card_named(tab, title))
+  round = Round(:drill, cards.filter(it => it.is_anchor()), cards.filter(it => not it.is_anchor()))
+  deck = saved(tab)
+  progress = "\"level\":{deck.level},\"rounds\":{deck.rounds},\"cards\":{json.encode(deck.cards)}"
+  tab.store(:local, "anchors.own", "\{{progress},\"stage\":\{\"placing\":{json.encode(round)}}}")
+  tab.reload()
+  finish(tab, order)
+  expect tab.texts(css(".marked .title")).join(" ") == order
+}
+
+// She has put all of Mannerism after the two Baroque anchors, which are now in doubt.
+fn open_shifted(others: [Card] = []) -> BrowserTab {
+  tab = open_deck(paintings + others)
+  drill(tab, "Supper Matthew Watch Deposition Neck Venus Swing")
+  expect notice(tab) == too_late
+  tab
+}
+
+test "a notice goes when a corrected date shows that the misses never went past that card" {
+  for (year, expected) in [("1500", List<Text>()), ("1599", too_late)] {
+    tab = open_shifted()
+    tab.click("Cards")
+    tab.click("Edit Matthew")
+    tab.type(css("dialog [aria-label=When]"), year)
+    tab.click("Save")
+    tab.click("Timeline")
+    expect notice(tab) == expected
+    tab.close()
+  }
+}
