@@ -77,12 +77,17 @@ pub fn School.slipped(self, direction: Direction) -> Int {
 }
 
 // Whether this card's latest answer was a miss in this direction that went past the other card,
-// from outside its school.
+// from outside its school. By today's dates, that card has to lie wholly on that side of it.
 spec fn went_outside(card: Card, direction: Direction, other: Card) -> Bool {
   card.miss() is some(miss)
     and miss.direction == direction
     and (miss.passed == other.id or miss.also_passed.has(other.id))
     and other.school != card.school
+    and if direction == :early {
+      other.span.to < card.span.from
+    } else {
+      card.span.to < other.span.from
+    }
 }
 
 spec fn counts(card: Card, direction: Direction, cards: [Card]) -> Bool {

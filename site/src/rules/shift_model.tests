@@ -43,12 +43,17 @@ fn finding(
   direction: Direction,
 ) -> Finding? {
   members = cards.filter(card => card.school == school)
-  outside = cards.filter(card => card.school != school).map(card => card.id)
+  outside = cards.filter(card => card.school != school)
   var years = List<Int>(), against = 0, passed_by_any = Set<Int>()
   for card in members {
     answered = latest.get(card.id) else continue
     miss = card.miss() else continue
-    passed = went_past(answered, miss.direction).filter(id => outside.has(id))
+    still_there = outside.filter(other => match miss.direction {
+      :early => other.span.to < card.span.from
+      :late => other.span.from > card.span.to
+    })
+
+    passed = went_past(answered, miss.direction).filter(id => still_there.any(it => it.id == id))
     if passed.is_empty() { continue }
 
     if miss.direction == direction {
@@ -112,7 +117,7 @@ fn draw_row(cards: [Card], edit rng: Rng) -> List<Piece> {
   row
 }
 
-test "after any rows, changes of school and removals, the shifts are those that the rule gives" {
+test "after any rows, edits and removals, the shifts are those that the rule gives" {
   set_time_limit(120s)
 
   var shifts = 0
@@ -121,9 +126,10 @@ test "after any rows, changes of school and removals, the shifts are those that 
     for id in 0..4 + rng.below(7) { cards.push(draw_card(id, edit rng)) }
     for step in 0..6 {
       at = rng.below(cards.size)
-      match rng.below(6) {
+      match rng.below(7) {
         0 => cards[at].school = school_names[rng.below(4)]
         1 if cards.size > 2 => _ = cards.remove(at)
+        2 => cards[at] = Card { ..cards[at], span: draw_card(0, edit rng).span, answers: [] }
         else => {
           marks = marking.mark_row(draw_row(cards, edit rng))
           for edit card in cards {
