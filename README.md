@@ -20,8 +20,6 @@ tried in Chromium. What you enter stays in your browser.
 - **Should a right answer clear a miss only if it could have shown it again?** Today any does,
   however far off the anchors were. For a simulated trainee who learns nothing, 77 of 107 rebuilds
   still cleared the notice, and 211 of 348 probes of her shifted school were clean.
-- **Should correcting a card's dates drop the misses that went past it?** They stay, so two mistyped
-  cards can leave a school blamed until its cards are asked again.
 - **Should anchors lapse with time?** "Recent" means the last two answers, however old they are.
 - **Is one slot of the browser's storage enough for her own deck?** A browser that's killed can lose
   its last minute of saves, and a change may be lost if two tabs save within a few milliseconds. A
@@ -63,10 +61,12 @@ with the deck that was last chosen, and doesn't follow other tabs' choices.
   nearest cards that are due. A missed card also meets the anchor that it was measured against
   again, wherever that is.
 - **Misses that count.** A missed card *went past* each card that it was on the wrong side of, in the
-  direction of its miss, if that card was an anchor in the row or didn't have to move. The miss
-  *counts* toward a shift, or against one, only if it went past a card outside its own school. A card
-  with no school is outside every school. A card whose miss doesn't count has still been tried. A
-  miss that was saved without that list went past just the card that it was measured against.
+  direction of its miss, if that card was an anchor in the row or didn't have to move. That holds
+  only while the other card, by today's dates, lies wholly on the side that the miss went. The miss's
+  years stay as recorded. It *counts* toward a shift, or against one, only if it went past a card
+  outside its own school. A card with no school is outside every school. A card whose miss doesn't
+  count has still been tried. A miss that was saved without that list went past just the card that
+  it was measured against.
 - **Shifts.** By each card's latest answer, a school has shifted if at least three of its misses that
   count (or both, if it has two cards) went the same way, they're more than half of the cards tried,
   and they outnumber those that count the other way by three to one. Between them they must have
@@ -77,11 +77,11 @@ with the deck that was last chosen, and doesn't follow other tabs' choices.
   slid with the rest. Otherwise it's too soon to tell. This takes in the misses that don't count
   toward a shift. After a miss in a drill, the next row *probes* its schoolmates, if there are two
   to ask and two anchors outside the school, and the school hasn't been found to have shifted.
-- **Editing.** New dates clear a card's answers, but other cards' misses still went past it. Changing
-  or removing a card ends a round that has it. Shifts take the cards as they are now, so they follow
-  a change of school or a removal. A card that joins a school takes the spelling in use. An edit that
-  changes only the capitals of a card's school, whatever it does to the other fields, respells all of
-  that school's cards. They keep their answers, and a round that has one of them ends.
+- **Editing.** New dates clear a card's answers. Changing or removing a card ends a round that has
+  it. Shifts take the cards as they are now, so they follow a change of dates or school, or a
+  removal. A card that joins a school takes the spelling in use. An edit that changes only the
+  capitals of a card's school, whatever it does to the other fields, respells all of that school's
+  cards. They keep their answers, and a round that has one of them ends.
 
 A row only shows order, which limits what can be found. **A school that has slid past only one card
 isn't reported,** since that card may be the stray, and one that has crossed none can't be seen. A
@@ -168,7 +168,7 @@ pins a card that isn't an anchor of that deck, or if a year or the closeness is 
 - Which card is most due, how many are asked, when anchors are asked again, that a better known
   anchor is preferred, which miss gets a probe, which of a school's cards and anchors a probe or a
   rebuild takes, and that a hand is shuffled. Shifts are also compared with a slow model, after drawn
-  rows, changes of school and removals.
+  rows, changes of dates or school, and removals.
 - That nothing panics, in drawn sessions of edits and rows and under random presses.
 - That shifts are found. A simulated trainee with one school 70 years out plays 60 runs of up to 50
   rows. At least 54 must report a shift, and in each of those the true one has to be among the

@@ -16,6 +16,11 @@ pub fn Direction.opposite(self) -> Direction {
   if self == :early { :late } else { :early }
 }
 
+// Whether `to` lies wholly on this side of `from`.
+pub fn Direction.leads(self, from: Span, to: Span) -> Bool {
+  if self == :early { to.is_before(from) } else { from.is_before(to) }
+}
+
 // The card was put on the wrong side of the one whose id is `passed`, and so at least this many
 // years from where it belongs.
 pub data Miss {
@@ -27,7 +32,7 @@ pub data Miss {
 
 pub Miss is Json
 
-// The ids of all the cards that it went past.
+// The ids of all the cards that it went past, by the dates that they had then.
 pub fn Miss.went_past(self) -> List<Int> { [@passed] + @also_passed }
 
 pub type Answer =

@@ -163,8 +163,8 @@ fn shift_of(cards: [Card], name: Str) -> Shift? {
   members = cards.filter(card => card.school == name)
   if name.is_empty() or members.size < 2 { return none }
 
-  early = evidence(cards, name, members, :early)
-  late = evidence(cards, name, members, :late)
+  early = evidence(cards, name, :early)
+  late = evidence(cards, name, :late)
   (toward, against) = if early.misses.size > late.misses.size {
     (early, late)
   } else {
@@ -204,10 +204,7 @@ proof fn splits_at(years: [u32], at: Int, least: Int) {
 // A school's misses that count in one direction, and the ids of the outside cards that they passed.
 data Evidence { direction: Direction, misses: List<Miss>, outsiders: Set<Int> }
 
-// A school that slides keeps its own order, so a miss only counts if it went past a card that's now
-// in the deck and outside the school.
-fn evidence(cards: [Card], name: Str, members: [Card], direction: Direction) -> Evidence {
-  proved require members == cards.filter(card => card.school == name)
+fn evidence(cards: [Card], name: Str, direction: Direction) -> Evidence {
   claim result.direction == direction and result.misses.size == counted(cards, name, direction)
   claim every years in 0..=Int(u32.max_value()) + 1 {
     result.misses.count(miss => miss.years >= years) == counted_from(cards, name, direction, years)
@@ -215,58 +212,57 @@ fn evidence(cards: [Card], name: Str, members: [Card], direction: Direction) -> 
 
   claim (result.outsiders.size >= 2) == passed_two_outsiders(cards, name, direction)
 
-  missed = members.filter(card => card.miss()?.direction == direction)
-  outsiders = outsiders_passed(cards, name, missed)
-  counting = missed.filter(card => card.went_past().any(id => outsiders.has(id)))
-  prove every card in missed {
-    card.went_past().any(id => outsiders.has(id)) == counts(card, direction, cards)
-  }
-
-  prove counting.size == missed.count(card => counts(card, direction, cards))
-  prove every id in outsiders {
-    any other in cards {
-      other.id == id
-        and cards.any(card => card.school == name and went_outside(card, direction, other))
-    }
-  }
-
-  prove if outsiders.size >= 2 {
-    outsiders.keys()[0] != outsiders.keys()[1]
-      and outsiders.has(outsiders.keys()[0])
-      and outsiders.has(outsiders.keys()[1])
-  }
-
-  misses = counting.map(card => card.miss() else panic("it was missed"))
-  prove every years in 0..=Int(u32.max_value()) + 1 {
-    misses.count(miss => miss.years >= years) == counted_from(cards, name, direction, years)
-  } by {
-    prove misses.count(miss => miss.years >= years)
-      == counting.count(card => is_out_by(card, years))
-    prove counting.count(card => is_out_by(card, years))
-      == missed.count(card => counts(card, direction, cards) and is_out_by(card, years))
-  }
-
-  Evidence { direction, misses, outsiders }
+  found = slips(cards, name, direction)
+  Evidence { direction, misses: found.map(slip => slip.miss), outsiders: ids_passed(found) }
 }
 
-// The ids of the cards outside the school that these cards went past.
-fn outsiders_passed(cards: [Card], name: Str, missed: [Card]) -> Set<Int> {
-  claim every id in result {
-    any other in cards { other.id == id and other.school != name }
-  }
+fn ids_passed(found: [Slip]) -> Set<Int> {
+  Set.of(found.flat_map(slip => slip.passed.map(card => card.id)))
+}
 
-  claim every id in result {
-    any card in missed { card.went_past().has(id) }
-  }
+// A miss that counts, and the cards outside its school that it went past.
+pub data Slip { card: Card, miss: Miss, passed: List<Card> }
 
-  claim every other in cards {
-    every card in missed {
-      if other.school != name and card.went_past().has(other.id) { result.has(other.id) }
+// Whether this has the card's latest miss, and just the deck's cards that it went outside past.
+spec fn is_slip(slip: Slip, cards: [Card]) -> Bool {
+  slip.card.miss() == some(slip.miss)
+    and (every other in slip.passed {
+      cards.has(other) and went_outside(slip.card, slip.miss.direction, other)
+    })
+    and every other in cards {
+      if went_outside(slip.card, slip.miss.direction, other) { slip.passed.has(other) }
     }
-  }
+}
 
-  passed = Set.of(missed.flat_map(card => card.went_past()))
-  Set.of(cards.filter(card => passed.has(card.id) and card.school != name).map(card => card.id))
+// A school that slides keeps its own order, so a miss only counts if it went past a card that's now
+// in the deck and outside the school.
+fn slips(cards: [Card], name: Str, direction: Direction) -> List<Slip> {
+  claim result.map(slip => slip.card)
+    == cards.filter(card => card.school == name and counts(card, direction, cards))
+  claim every slip in result { slip.miss.direction == direction and is_slip(slip, cards) }
+
+  missed = cards.filter(card => card.school == name and card.miss()?.direction == direction)
+  ids = Set.of(missed.flat_map(card => card.went_past()))
+  by_id = cards.filter(card => ids.has(card.id)).group_by(card => card.id)
+  missed.map(card => slip_of(card, by_id)).filter(slip => not slip.passed.is_empty())
+}
+
+fn slip_of(card: Card, by_id: Map<Int, List<Card>>) -> Slip {
+  miss = card.miss() else panic("it was missed")
+  named = miss.went_past().flat_map(id => by_id.get(id) else [])
+  Slip { card, miss, passed: outsiders_passed(card, named) }
+}
+
+// Those of these cards that the card's latest answer went past, outside its school. One whose dates
+// have since been corrected may no longer be on that side.
+fn outsiders_passed(card: Card, cards: [Card]) -> List<Card> {
+  miss = card.miss() else return []
+  ids = miss.went_past()
+  cards.filter(other => {
+    ids.has(other.id)
+      and other.school != card.school
+      and miss.direction.leads(card.span, other.span)
+  })
 }
 
 // How many of a school's misses in this direction went past a card of the `rival` school.
@@ -299,69 +295,46 @@ pub fn School.rival(self, cards: [Card]) -> Text? {
   }
 
   shift = try @shift
-  missed = cards.filter(card => card.school == @name and card.miss()?.direction == shift.direction)
-  outsiders = outsiders_passed(cards, @name, missed)
-  passed = cards.filter(card => outsiders.has(card.id) and card.school != @name)
-  prove every card in missed {
-    every other in cards {
-      went_outside(card, shift.direction, other)
-        == (passed.has(other) and card.went_past().has(other.id))
-    }
-  }
-
-  prove every school: Text {
-    passes_of(missed, passed, school) == went_against(cards, @name, shift.direction, school)
-  } by {
-    prove every card in missed {
-      passed.any(other => other.school == school and card.went_past().has(other.id))
-        == cards.any(other => other.school == school and went_outside(card, shift.direction, other))
-    }
-
-    prove passes_of(missed, passed, school) == missed.count(
-      card => cards.any(
-        other => other.school == school and went_outside(card, shift.direction, other)
-      )
-    )
-  }
-
-  (rival, passes) = try most_passed(missed, passed)
+  found = slips(cards, @name, shift.direction)
+  outsiders = ids_passed(found)
+  (rival, passes) = try most_passed(found, cards.filter(card => outsiders.has(card.id)))
   if 2 * passes > shift.misses { rival } else { none }
 }
 
-spec fn passes_of(missed: [Card], passed: [Card], school: Str) -> Int {
-  missed.count(
-    card => passed.any(other => other.school == school and card.went_past().has(other.id))
-  )
+spec fn passes_of(found: [Slip], school: Str) -> Int {
+  found.count(slip => slip.passed.any(other => other.school == school))
 }
 
 // Of the schools that were passed, the one that the most misses went past, and how many did. A tie
 // goes to the one that more of them were measured against.
-fn most_passed(missed: [Card], passed: [Card]) -> (Text, Int)? {
+fn most_passed(found: [Slip], passed: [Card]) -> (Text, Int)? {
   claim if result is some((school, passes)) {
     school != ""
       and passed.any(card => card.school == school)
-      and passes == passes_of(missed, passed, school)
+      and passes == passes_of(found, school)
   }
 
   claim every card in passed {
     if card.school != "" {
-      result is some((_, passes)) and passes >= passes_of(missed, passed, card.school)
+      result is some((_, passes)) and passes >= passes_of(found, card.school)
     }
   }
 
   names = Set.of(passed.map(card => card.school)).keys().filter(name => name != "")
-  best = try names.max_by(name => tally(missed, passed, name))
-  (best, tally(missed, passed, best).0)
+  best = try names.max_by(name => tally(found, name))
+  (best, tally(found, best).0)
 }
 
-// How many of these cards went past one of the school's, and how many were measured against one.
-fn tally(missed: [Card], passed: [Card], school: Str) -> (Int, Int) {
-  claim result.0 == passes_of(missed, passed, school)
+// How many of these misses went past one of the school's cards, and how many were measured against
+// one.
+fn tally(found: [Slip], school: Str) -> (Int, Int) {
+  claim result.0 == passes_of(found, school)
 
-  ids = Set.of(passed.filter(card => card.school == school).map(card => card.id))
   (
-    missed.count(card => card.went_past().any(id => ids.has(id))),
-    missed.count(card => card.miss() is some(miss) and ids.has(miss.passed)),
+    found.count(slip => slip.passed.any(card => card.school == school)),
+    found.count(
+      slip => slip.passed.any(card => card.school == school and card.id == slip.miss.passed)
+    ),
   )
 }
 

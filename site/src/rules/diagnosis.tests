@@ -57,6 +57,29 @@ test "misses that each name just one card, as older decks' do, need two between 
   }
 }
 
+test "a miss only went past a card while that lies wholly on the side that it went" {
+  missed = [1510, 1520, 1530].map(
+    year => slipped(year, "Fog", :late, 70, passed: 1600, also_passed: [1650])
+  )
+  for (from, misses) in [(1531, some(3)), (1530, none), (1400, none)] {
+    moved = [1600, 1650].map(id => Card { ..known(id), span: Span { from, to: id } })
+    expect school_named(moved.list() + missed, "Fog").shift?.misses == misses
+  }
+}
+
+test "a second reading goes when its school's card turns out to be on the other side" {
+  missed = [1510, 1520, 1530].map(year => {
+    slipped(year, "Fog", :late, 70, passed: 1600, also_passed: [1800, 1810])
+  })
+
+  for (year, rival) in [(1521, some("Tin")), (1520, none)] {
+    cards = outsiders() + missed + [Card { ..known(year, school: "Tin"), id: 1600 }]
+    school = school_named(cards, "Fog")
+    expect school.shift == Shift { direction: :late, misses: 3, years: 70 }
+    expect school.rival(cards) == rival
+  }
+}
+
 test "cards that have no school can't shift together" {
   loose = school_of("eeee", name: "")
   expect loose.shift is none and loose.cause(:early) == :stray
