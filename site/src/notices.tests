@@ -69,7 +69,7 @@ fn drill(tab: BrowserTab, order: Str) {
 fn open_shifted(others: [Card] = []) -> BrowserTab {
   tab = open_deck(paintings + others)
   drill(tab, "Supper Matthew Watch Deposition Neck Venus Swing")
-  expect notice(tab) == too_late
+  expect tab.texts(css(".shift h2")) == too_late[..1]
   tab
 }
 
@@ -84,4 +84,60 @@ test "a notice goes when a corrected date shows that the misses never went past 
     expect notice(tab) == expected
     tab.close()
   }
+}
+
+fn verdicts(tab: BrowserTab) -> List<Text> { tab.texts(css(".verdict")).filter(text => text != "") }
+
+// How Deposition, Neck and Venus stand.
+fn standings(tab: BrowserTab) -> List<Text> {
+  ["Deposition", "Neck", "Venus"].map(title => "{card_named(tab, title).standing().label}")
+}
+
+fn stands(title: Str, tester: Str) -> Text {
+  "{title} is right in this row, but its miss stands until you have it right against a card such as “{tester}”."
+}
+
+test "an easy row is marked right, but leaves the misses and the notice as they were" {
+  tab = open_shifted()
+  before = saved(tab)
+  drill(tab, "Supper Deposition Neck Venus Swing")
+  expect tab.texts(css("h1")) == ["A clean row"] and saved(tab).level == before.level + 1
+  for _ in 0..2 {
+    expect verdicts(tab) == ["Right", "Right", "Right"] and notice(tab) == too_late
+    expect tab.texts(css(".remarks p"))
+      == ["Deposition", "Neck", "Venus"].map(title => stands(title, "Matthew"))
+    tab.reload()
+  }
+
+  for _ in 0..2 { drill(tab, "Supper Deposition Neck Venus Swing") }
+  expect standings(tab) == ["Too late", "Too late", "Too late"]
+  expect card_named(tab, "Neck") == Card { ..before.cards[2], last_round: 4 }
+}
+
+fn open_with_closer_anchors() -> BrowserTab {
+  open_shifted(others: [
+    dated("Hunters", 1565, rights: 2),
+    dated("Orgaz", 1586, school: "Mannerism", rights: 2),
+  ])
+}
+
+test "a schoolmate doesn't test a held miss, however close it is" {
+  tab = open_with_closer_anchors()
+  drill(tab, "Supper Deposition Neck Venus Orgaz Swing")
+  expect standings(tab) == ["Too late", "Too late", "Too late"] and tab.count(css(".shift")) == 1
+}
+
+test "a close card from outside the school clears the misses, though they never went past it" {
+  tab = open_with_closer_anchors()
+  drill(tab, "Supper Deposition Neck Venus Hunters Swing")
+  expect standings(tab) == ["Right once", "Right once", "Right once"] and notice(tab).is_empty()
+  expect tab.texts(css(".remarks p")).is_empty()
+}
+
+test "once the notice has gone, any right answer clears a miss" {
+  tab = open_with_closer_anchors()
+  drill(tab, "Supper Deposition Hunters Swing")
+  expect standings(tab) == ["Right once", "Too late", "Too late"] and notice(tab).is_empty()
+  drill(tab, "Supper Neck Swing")
+  expect standings(tab) == ["Right once", "Right once", "Too late"]
 }
