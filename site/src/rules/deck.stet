@@ -6,6 +6,7 @@ import ./card { Card, have_distinct_ids }
 import ./closeness
 import ./dealer
 import ./entry { Entry, Names, Problem, is_made_from }
+import ./held
 import ./level { Level }
 import ./marking { Mark }
 import ./order
@@ -233,6 +234,15 @@ pub fn Deck.check(edit self) {
   // Each card gets the answer that its mark gave it, and a card that wasn't asked is left alone.
   claim if is_finished and old @stage is :placing(finished) {
     have_recorded(old @cards, @cards, marking.mark_row(finished.row), @rounds)
+  }
+
+  // No right answer clears a held miss unless she was right against a card that tests it.
+  claim if old @stage is :placing(finished) {
+    every i, card in old @cards {
+      if held.is_held(card, old @cards) and @cards[i].was_right() {
+        held.passes_a_test(card, finished.row, old @cards)
+      }
+    }
   }
 
   // A drill among anchors takes the closeness one step by its mistakes, and no other row moves it.

@@ -78,7 +78,7 @@ pub fn School.slipped(self, direction: Direction) -> Int {
 
 // Whether this card's latest answer was a miss in this direction that went past the other card,
 // from outside its school. By today's dates, that card has to lie wholly on that side of it.
-spec fn went_outside(card: Card, direction: Direction, other: Card) -> Bool {
+pub spec fn went_outside(card: Card, direction: Direction, other: Card) -> Bool {
   card.miss() is some(miss)
     and miss.direction == direction
     and (miss.passed == other.id or miss.also_passed.has(other.id))
@@ -90,7 +90,7 @@ spec fn went_outside(card: Card, direction: Direction, other: Card) -> Bool {
     }
 }
 
-spec fn counts(card: Card, direction: Direction, cards: [Card]) -> Bool {
+pub spec fn counts(card: Card, direction: Direction, cards: [Card]) -> Bool {
   cards.any(other => went_outside(card, direction, other))
 }
 
@@ -132,7 +132,7 @@ spec fn tried_in(cards: [Card], name: Str) -> Int {
   cards.count(card => card.school == name and not card.is_new())
 }
 
-spec fn meets_the_rule(cards: [Card], name: Str, direction: Direction) -> Bool {
+pub spec fn meets_the_rule(cards: [Card], name: Str, direction: Direction) -> Bool {
   misses = counted(cards, name, direction)
   name != ""
     and (misses >= 3 or misses == cards.count(card => card.school == name) == 2)
