@@ -17,9 +17,6 @@ tried in Chromium. What you enter stays in your browser.
 - **Should the second reading have a Rebuild button too?** In 180 simulated runs with one school 70
   years out, 157 got a notice. In 50 of those it named another school, and the one that had moved was
   only the second reading, which can't be rebuilt.
-- **Should a right answer clear a miss only if it could have shown it again?** Today any does,
-  however far off the anchors were. For a simulated trainee who learns nothing, 77 of 107 rebuilds
-  still cleared the notice, and 211 of 348 probes of her shifted school were clean.
 - **Should anchors lapse with time?** "Recent" means the last two answers, however old they are.
 - **Is one slot of the browser's storage enough for her own deck?** A browser that's killed can lose
   its last minute of saves, and a change may be lost if two tabs save within a few milliseconds. A
@@ -72,6 +69,12 @@ with the deck that was last chosen, and doesn't follow other tabs' choices.
   and they outnumber those that count the other way by three to one. Between them they must have
   gone past at least two different outside cards, in one row or in several. The notice's count and
   size come from those misses.
+- **Held misses.** A miss is *held* while a notice counts it, by the deck as it was before the row. A
+  card *tests* it if it's outside the school, lies wholly on the side that the miss went, and is no
+  farther off than the farthest outside card that the miss went past. A right answer on a held card
+  is recorded only if she put it on the correct side of a card that tests it, pinned or not.
+  Otherwise it's marked right and counts as just asked, but its answers don't change, and the page
+  names the nearest outside card that it went past. A new miss replaces a held one.
 - **Strays.** A missed card is a stray if it has no schoolmates, if more of its school is right than
   missed, or if its school has shifted the other way. If its school has shifted the same way, it has
   slid with the rest. Otherwise it's too soon to tell. This takes in the misses that don't count
@@ -135,6 +138,9 @@ that the page is given to draw. They say nothing about a call that panics.
 
 - Checking adds each card's marked answer to its last five, notes when it was asked, and changes
   nothing else on any card. It does nothing to a row that's unfinished or already checked.
+- The one answer that isn't added is a right one on a held card that wasn't on the correct side of a
+  card that tests it. So no right answer clears a held miss without such a card. The card that she's
+  told of would test it.
 - Checking a drill among anchors moves the closeness as above. No other row moves it, and nothing
   else does but starting over.
 - New dates clear a card's answers, and any other edit keeps them. New capitals for its school go to

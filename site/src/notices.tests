@@ -141,3 +141,13 @@ test "once the notice has gone, any right answer clears a miss" {
   drill(tab, "Supper Neck Swing")
   expect standings(tab) == ["Right once", "Right once", "Too late"]
 }
+
+test "a miss that stands is still explained when the cards that it went past have gone" {
+  tab = open_shifted()
+  drill(tab, "Supper Neck Swing")
+  tab.click("Cards")
+  for title in ["Matthew", "Watch"] { tab.click("Remove {title}") }
+  tab.click("Drill")
+  expect tab.texts(css(".remarks p"))
+    == ["Neck is right in this row, but its miss stands until it's asked again."]
+}

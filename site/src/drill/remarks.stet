@@ -4,6 +4,7 @@ import ../parts/findings
 import ../rules/card { Card, Miss }
 import ../rules/dates
 import ../rules/diagnosis
+import ../rules/held
 import ../rules/marking { Mark }
 import ./threads { tone }
 
@@ -19,6 +20,10 @@ pub view Remarks(marks: [Mark]) {
           <p><strong>{card.title}</strong> " {describe_miss(miss, passed)}"</p>
           <span class="cause">{findings.describe_cause(school, miss.direction)}</span>
           if not card.note.is_empty() { <small>{card.note}</small> }
+        </li>
+      } else if mark.answer is some(:right) and standing_miss(card) is some(miss) {
+        <li data-tone={miss.direction}>
+          <p><strong>{card.title}</strong> " {describe_standing(card)}"</p>
         </li>
       } else if mark.must_move {
         <li data-tone="doubted">
@@ -50,6 +55,21 @@ fn describe_miss(miss: Miss, passed: Card) -> Text {
   side = if miss.direction == :early { "after" } else { "before" }
   years = Int(miss.years).with_noun("year", "years")
   "comes {side} “{passed.title}” ({dates.write(passed.span)}), so you had it at least {years} too {miss.direction.name}."
+}
+
+// A card that was marked right only has a miss now if its answer wasn't recorded.
+fn standing_miss(card: Card) -> Miss? {
+  library.deck.cards.first_where(now => now.id == card.id)?.miss()
+}
+
+// The cards that it went past may have been changed or removed since the row was checked.
+fn describe_standing(card: Card) -> Text {
+  until = match held.nearest_tester(card, library.deck.cards) {
+    some(tester) => "you have it right against a card such as “{tester.title}”"
+    none => "it's asked again"
+  }
+
+  "is right in this row, but its miss stands until {until}."
 }
 
 // A mark's card is as it was before the row, and the deck's is as it is now.

@@ -194,8 +194,8 @@ fn urgencies(timeline: [Card], round_number: Int) -> List<Int> {
   })
 }
 
-// Whether a card has been put on the wrong side of this anchor since it was last asked. The fault
-// may be with either, so the anchor gets a hearing too.
+// Whether a card that was put on the wrong side of this anchor has been asked more lately than it,
+// and is still missed. The fault may be with either, so the anchor gets a hearing too.
 fn is_contested(anchor: Card, timeline: [Card]) -> Bool {
   timeline.any(card => card.miss()?.passed == anchor.id and card.last_round > anchor.last_round)
 }

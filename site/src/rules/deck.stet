@@ -8,9 +8,9 @@ import ./dealer
 import ./entry { Entry, Names, Problem, is_made_from }
 import ./held
 import ./level { Level }
-import ./marking { Mark }
+import ./marking
 import ./order
-import ./round { Round, is_playable }
+import ./round { Piece, Round, is_playable }
 import ./school_rounds
 
 const outcomes_kept = 40
@@ -231,9 +231,10 @@ pub fn Deck.check(edit self) {
     self == old self
   }
 
-  // Each card gets the answer that its mark gave it, and a card that wasn't asked is left alone.
+  // Each card gets the answer that its mark gave it, unless that's right and its miss stands. A
+  // card that wasn't asked is left alone.
   claim if is_finished and old @stage is :placing(finished) {
-    have_recorded(old @cards, @cards, marking.mark_row(finished.row), @rounds)
+    have_recorded(old @cards, @cards, finished.row, @rounds)
   }
 
   // No right answer clears a held miss unless she was right against a card that tests it.
@@ -272,7 +273,7 @@ pub fn Deck.check(edit self) {
 
   @stage = :marked(round)
   @rounds += 1
-  record_answers(edit @cards, marking.mark_row(round.row), @rounds)
+  record_answers(edit @cards, round.row, @rounds)
 
   // Other rounds don't follow the level, so they say nothing about it.
   if round.purpose == :drill and not round.anchors().is_empty() {
@@ -283,9 +284,12 @@ pub fn Deck.check(edit self) {
   }
 }
 
-spec fn have_recorded(before: [Card], after: [Card], marks: [Mark], round_number: Int) -> Bool {
+spec fn have_recorded(before: [Card], after: [Card], row: [Piece], round_number: Int) -> Bool {
   after.size == before.size and every i, card in before {
-    match marks.first_where(mark => mark.piece.card.id == card.id)?.answer {
+    match marking.mark_row(row).first_where(mark => mark.piece.card.id == card.id)?.answer {
+      some(:right)
+        if held.is_held(card, before) and not held.passes_a_test(card, row, before) => after[i]
+          == Card { ..card, last_round: round_number }
       some(answer) => after[i].answers.last() == some(answer)
         and after[i].is_anchor() == (answer == :right and card.was_right())
         and after[i].answers == (card.answers + [answer])[Int(card.answers.size >= 6)..]
@@ -295,11 +299,20 @@ spec fn have_recorded(before: [Card], after: [Card], marks: [Mark], round_number
   }
 }
 
-fn record_answers(edit cards: List<Card>, marks: [Mark], round_number: Int) {
-  claim have_recorded(old cards, cards, marks, round_number)
+fn record_answers(edit cards: List<Card>, row: [Piece], round_number: Int) {
+  claim have_recorded(old cards, cards, row, round_number)
+
+  // What's held is settled first, since one answer can end the notice that holds the next.
+  marks = marking.mark_row(row)
+  standing = cards.filter(card => {
+    row.any(piece => piece.card.id == card.id) and held.miss_stands(card, row, cards)
+  })
 
   for edit card in cards {
-    if marks.first_where(mark => mark.piece.card.id == card.id)?.answer is some(answer) {
+    answer = marks.first_where(mark => mark.piece.card.id == card.id)?.answer else continue
+    if answer == :right and standing.has(card) {
+      card.last_round = round_number
+    } else {
       card.record(answer, round_number)
     }
   }

@@ -1,5 +1,5 @@
 // Telling a single stray card from a whole school that has shifted. Only each card's latest answer
-// counts, so a finding goes away as soon as she puts it right.
+// counts, so a finding goes away as soon as right answers are recorded (see held.stet).
 import ./card { Card, Direction, Miss, by_date, have_distinct_ids }
 import ./span { Span }
 
@@ -255,7 +255,7 @@ fn slip_of(card: Card, by_id: Map<Int, List<Card>>) -> Slip {
 
 // Those of these cards that the card's latest answer went past, outside its school. One whose dates
 // have since been corrected may no longer be on that side.
-fn outsiders_passed(card: Card, cards: [Card]) -> List<Card> {
+pub fn outsiders_passed(card: Card, cards: [Card]) -> List<Card> {
   miss = card.miss() else return []
   ids = miss.went_past()
   cards.filter(other => {

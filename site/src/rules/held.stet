@@ -31,3 +31,36 @@ pub spec fn passes_a_test(card: Card, row: [Piece], cards: [Card]) -> Bool {
     }
   }
 }
+
+// Whether the card's miss would stand, even if this row marked it right.
+pub fn miss_stands(card: Card, row: [Piece], cards: [Card]) -> Bool {
+  claim result == (is_held(card, cards) and not passes_a_test(card, row, cards))
+
+  miss = card.miss() else return false
+  passed = diagnosis.outsiders_passed(card, cards)
+  farthest = passed.map(other => other.span.distance_to(card.span)).max() else return false
+  if diagnosis.school_named(cards, card.school).shift?.direction != miss.direction { return false }
+
+  for at, own in row {
+    if own.card.id != card.id { continue }
+
+    correct_side = if miss.direction == :early { row[..at] } else { row[at + 1..] }
+    is_tested = correct_side.any(other => {
+      other.card.school != card.school
+        and miss.direction.leads(card.span, other.card.span)
+        and other.card.span.distance_to(card.span) <= farthest
+    })
+
+    if is_tested { return false }
+  }
+
+  true
+}
+
+// A card to tell her of, which would test this one's miss.
+pub fn nearest_tester(card: Card, cards: [Card]) -> Card? {
+  claim if result is some(tester) { cards.has(tester) and is_tested_by(card, tester, cards) }
+  claim if is_held(card, cards) { result is not none }
+
+  diagnosis.outsiders_passed(card, cards).min_by(other => other.span.distance_to(card.span))
+}

@@ -1,0 +1,86 @@
+import json
+import ./card { Answer, Direction, Miss }
+import ./deck { Deck }
+import ./examples { event, known, slipped }
+import ./round { Round }
+import ./span { Span }
+
+// Fog's three cards went past the anchors 1600 and 1650, but 1510 only went past the nearer.
+fn late_fog() -> List<Card> {
+  [
+    slipped(1510, "Fog", :late, 90, passed: 1600),
+    slipped(1520, "Fog", :late, 130, passed: 1650, also_passed: [1600]),
+    slipped(1530, "Fog", :late, 120, passed: 1650, also_passed: [1600]),
+    known(1600),
+    known(1650),
+  ]
+}
+
+// The same card with time running backward, so that each case is tried in both directions.
+fn mirrored(card: Card) -> Card {
+  answers = card.answers.map(answer => match answer {
+    :missed(miss) => Answer.missed(Miss { ..miss, direction: miss.direction.opposite() })
+    else => answer
+  })
+
+  Card { ..card, span: Span { from: 3000 - card.span.to, to: 3000 - card.span.from }, answers }
+}
+
+// Checks a row of the cards that have these ids, and gives the deck's cards afterward.
+fn checked(late: [Card], order: [Int], direction: Direction) -> List<Card> {
+  cards = late.map(card => if direction == :late { card } else { mirrored(card) })
+  ids = if direction == :late { order.list() } else { order.reversed() }
+  row = ids.map(id => cards.first_where(card => card.id == id) else panic("it's in the deck"))
+  var round = Round(:drill, row.filter(it => it.is_anchor()), row.filter(it => not it.is_anchor()))
+  for at, card in row { round.place(card.id, at) }
+
+  var deck = json.decode<Deck>(
+    "\{\"cards\":{json.encode(cards)},\"stage\":\{\"placing\":{json.encode(round)}}}"
+  )
+  deck.check()
+  deck.cards
+}
+
+test "a card tests a miss from the year after the missed card to the farthest that it went past" {
+  direction = each(Direction.early, :late)
+  for (from, to, is_cleared) in [
+    (1400, 1400, false), (1500, 1700, false), (1520, 1540, false), (1521, 1521, true),
+    (1650, 1650, true), (1650, 1900, true), (1651, 1651, false),
+  ] {
+    other = Card { ..known(1), span: Span { from, to } }
+    after = checked(late_fog() + [other], if to < 1520 { [1, 1520] } else { [1520, 1] }, direction)
+    expect (from, to, after[1].was_right()) == (from, to, is_cleared)
+  }
+}
+
+test "a miss stands if it was held before the row, though another answer ends the notice" {
+  after = checked(late_fog(), [1510, 1520, 1530, 1650], each(Direction.early, :late))
+  expect after[..3].map(card => card.was_right()) == [false, true, true]
+
+  later = late_fog().reversed()
+  expect checked(later, [1510, 1520, 1530, 1650], :late)[2..].map(card => card.was_right())
+    == [true, true, false]
+}
+
+test "a card that she placed tests a miss too, unless she had it on the wrong side" {
+  direction = each(Direction.early, :late)
+  cards = late_fog() + [event(1580)]
+  expect checked(cards, [1520, 1530, 1580], direction)[1].was_right()
+
+  after = checked(cards, [1580, 1520, 1530], direction)
+  expect after[1].answers == checked(cards, [1600, 1650], direction)[1].answers
+  expect after[1].last_round == 1 and after[5].miss() is not none
+}
+
+test "a new miss replaces a held one" {
+  after = checked(late_fog() + [known(1400)], [1520, 1400], :late)
+  expect after[1].miss() == Miss { direction: :early, years: 120, passed: 1400 }
+}
+
+test "a miss that the notice doesn't count is cleared by any right answer" {
+  inside = slipped(1500, "Fog", :late, 10, passed: 1510)
+  other_way = slipped(1500, "Fog", :early, 100, passed: 1400)
+  cards = late_fog() + [each(inside, other_way), known(1400), known(1900)]
+  after = checked(cards, [1500, 1510, 1900], each(Direction.early, :late))
+  expect after[5].was_right() and not after[0].was_right()
+}
