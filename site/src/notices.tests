@@ -151,3 +151,44 @@ test "a miss that stands is still explained when the cards that it went past hav
   expect tab.texts(css(".remarks p"))
     == ["Neck is right in this row, but its miss stands until it's asked again."]
 }
+
+const in_order = "Supper Deposition Neck Venus Matthew Watch Swing"
+
+// Starts a rebuild, and gives the titles that are pinned and those that are asked, in order of
+// date.
+fn rebuild(tab: BrowserTab, school: Str) -> (Text, Text) {
+  tab.click("Rebuild {school}")
+  shown = tab.texts(css(".hang .title"))
+  expect tab.count(css(".hang .date")) == shown.size
+  tab.click("Hide the dates")
+  (pinned, asked) = (row(tab), hand(tab))
+  expect shown.sorted() == (pinned + asked).sorted()
+  (pinned.join(" "), shown.filter(title => asked.has(title)).join(" "))
+}
+
+test "a rebuild asks a card that the school went past, and a clean row ends the notice" {
+  tab = open_shifted()
+  expect rebuild(tab, "Mannerism") == ("Supper Swing", "Deposition Neck Venus Matthew")
+  finish(tab, in_order)
+  expect tab.texts(css("h1")) == ["A clean row"] and notice(tab).is_empty()
+}
+
+test "a rebuild with the same fault leaves the notice, though the school's cards are marked right" {
+  tab = open_shifted()
+  _ = rebuild(tab, "Mannerism")
+  finish(tab, "Supper Matthew Watch Deposition Neck Venus Swing")
+  expect verdicts(tab) == ["Too early", "Right", "Right", "Right"] and notice(tab) == too_late
+}
+
+// She has made the same misses one at a time, so the Baroque cards are still anchors.
+fn open_shifted_slowly() -> BrowserTab {
+  tab = open_deck(paintings)
+  for title in ["Deposition", "Neck", "Venus"] { drill(tab, "Supper Matthew Watch {title} Swing") }
+  expect notice(tab) == too_late
+  tab
+}
+
+test "a rebuild pins the card that tests its misses, if that's an anchor" {
+  expect rebuild(open_shifted_slowly(), "Mannerism")
+    == ("Supper Matthew Watch Swing", "Deposition Neck Venus")
+}
