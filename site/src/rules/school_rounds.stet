@@ -3,6 +3,7 @@
 import random { Rng }
 import ./card { Card, have_distinct_ids }
 import ./diagnosis
+import ./held
 import ./marking
 import ./order
 import ./round { Purpose, Round, is_playable }
@@ -76,6 +77,13 @@ pub fn rebuild(cards: [Card], name: Str, edit rng: Rng) -> Round {
   proved require cards.any(card => card.is_anchor())
   claim result.purpose == :rebuild(name) and is_playable(result, cards)
   claim every card in result.hand { card.school == name and not card.is_anchor() }
+
+  // A rebuild never asks one of its notice's misses where she can't go wrong.
+  claim every card in result.hand {
+    if card.school == name and held.is_held(card, cards) {
+      result.cards().any(other => held.is_tested_by(card, other, cards))
+    }
+  }
 
   // It's never rebuilt around its own anchors while she has any other.
   claim if cards.any(card => card.is_anchor() and card.school != name) {
