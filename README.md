@@ -75,6 +75,11 @@ with the deck that was last chosen, and doesn't follow other tabs' choices.
   is recorded only if she put it on the correct side of a card that tests it, pinned or not.
   Otherwise it's marked right and counts as just asked, but its answers don't change, and the page
   names the nearest outside card that it went past. A new miss replaces a held one.
+- **Rebuilds.** A rebuild asks up to five of its school's cards that aren't anchors, starting with
+  the misses that its notice counts. Each of those comes with an outside card that it went past,
+  which tests it. That card is pinned if it's an anchor, and otherwise is shown and placed with the
+  rest. A rebuild has nine cards at most, and pins two anchors if it has two to choose from, so it
+  asks fewer cards if it must.
 - **Strays.** A missed card is a stray if it has no schoolmates, if more of its school is right than
   missed, or if its school has shifted the other way. If its school has shifted the same way, it has
   slid with the rest. Otherwise it's too soon to tell. This takes in the misses that don't count
@@ -128,8 +133,10 @@ that the page is given to draw. They say nothing about a call that panics.
   is due if she has tried it but not in the last row, or if it's new and few are unsettled. That a
   row also *fills* its stretch is only tested.
 - A probe only follows a drill that had a mistake. It asks two or more cards of one school, none of
-  them just placed, among anchors from outside it. A rebuild asks only its school's cards that
-  aren't anchors, and pins none of that school's own while she has any other anchor.
+  them just placed, among anchors from outside it.
+- A rebuild has a card that tests each of its notice's misses that it asks. It asks no anchor, and no
+  card from outside its school but such a tester. It pins none of the school's own while she has any
+  other anchor.
 - Every card pinned in an unfinished round is one of the deck's cards as it is now, and its last two
   answers are right. Anchors are dealt in order. Moving a card never reorders them, or loses or
   repeats a card, and nothing moves once the row has been checked.

@@ -234,6 +234,12 @@ spec fn is_slip(slip: Slip, cards: [Card]) -> Bool {
     }
 }
 
+// The misses that this school's notice counts, if it has one.
+pub fn counted_slips(cards: [Card], name: Str) -> List<Slip> {
+  shift = shift_of(cards, name) else return []
+  slips(cards, name, shift.direction)
+}
+
 // A school that slides keeps its own order, so a miss only counts if it went past a card that's now
 // in the deck and outside the school.
 fn slips(cards: [Card], name: Str, direction: Direction) -> List<Slip> {

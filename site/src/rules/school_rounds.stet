@@ -2,13 +2,17 @@
 // has. Both set its cards among anchors from outside it.
 import random { Rng }
 import ./card { Card, have_distinct_ids }
-import ./diagnosis
+import ./diagnosis { Slip }
 import ./held
 import ./marking
 import ./order
-import ./round { Purpose, Round, is_playable }
+import ./round { Purpose, Round, is_playable, max_cards }
 
 const most_anchors = 4
+
+// A rebuild keeps room for this many anchors, and asks at most this many of its school's cards.
+const least_anchors = 2
+const most_rebuilt = 5
 
 // After a drill in which a card was missed, asks its schoolmates. The card itself is left out,
 // since she has just seen its date.
@@ -41,7 +45,7 @@ pub fn probe(cards: [Card], finished: Round, edit rng: Rng) -> Round? {
     hand = mates.first_items(4).list()
     prove every card in hand { cards.has(card) and card.school == name }
     prove if have_distinct_ids(cards) { are_apart(outsiders, hand) }
-    return among(:probe(name), outsiders, hand, edit rng)
+    return among(:probe(name), outsiders, [], hand, edit rng)
   }
 
   none
@@ -76,7 +80,13 @@ pub fn rebuild(cards: [Card], name: Str, edit rng: Rng) -> Round {
   proved require cards.any(card => card.school == name and not card.is_anchor())
   proved require cards.any(card => card.is_anchor())
   claim result.purpose == :rebuild(name) and is_playable(result, cards)
-  claim every card in result.hand { card.school == name and not card.is_anchor() }
+
+  // It asks no anchor, and a card from outside the school only to test one of the misses.
+  claim every card in result.hand {
+    not card.is_anchor()
+      and (card.school == name
+        or result.hand.any(own => own.school == name and held.is_tested_by(own, card, cards)))
+  }
 
   // A rebuild never asks one of its notice's misses where she can't go wrong.
   claim every card in result.hand {
@@ -90,17 +100,56 @@ pub fn rebuild(cards: [Card], name: Str, edit rng: Rng) -> Round {
     every piece in result.row { piece.card.school != name }
   }
 
+  claim result.row.size >= min(2, cards.count(card => card.is_anchor() and card.school != name))
+
   // The school's own anchors may have drifted with it, so they're a last resort.
-  anchors = cards.filter(card => card.is_anchor())
-  outsiders = anchors.filter(card => card.school != name)
-  loose = diagnosis.school_named(cards, name).cards.filter(card => not card.is_anchor())
-  prove if have_distinct_ids(cards) { have_distinct_ids(loose) and have_distinct_ids(anchors) }
-  hand = loose.sorted_by(card => (card.miss() is none, card.is_new())).first_items(5).list()
-  posts = if outsiders.is_empty() { anchors } else { outsiders }
-  prove every card in hand { cards.has(card) and not card.is_anchor() }
-  prove every card in posts { cards.has(card) and card.is_anchor() }
-  prove if have_distinct_ids(cards) { are_apart(posts, hand) }
-  among(:rebuild(name), posts, hand, edit rng)
+  outsiders = cards.filter(card => is_outside_anchor(card, name))
+  posts = if outsiders.is_empty() { cards.filter(card => card.is_anchor()) } else { outsiders }
+  round_of(name, groups_to_rebuild(cards, name), posts, edit rng)
+}
+
+fn is_outside_anchor(card: Card, name: Str) -> Bool { card.is_anchor() and card.school != name }
+
+// The school's cards that most need asking. The misses that its notice counts come first, each with
+// a card that tests it.
+fn groups_to_rebuild(cards: [Card], name: Str) -> List<List<Card>> {
+  counted = diagnosis.counted_slips(cards, name)
+  ids = Set.of(counted.map(slip => slip.card.id))
+  slips = counted.sorted_by(slip => slip.card.span.middle()).first_items(most_rebuilt).list()
+  others = diagnosis.school_named(cards, name).cards
+    .filter(card => not card.is_anchor() and not ids.has(card.id))
+    .sorted_by(card => (card.miss() is none, card.is_new()))
+  slips.map(slip => [slip.card, tester(slip, slips)].list())
+    + others.first_items(most_rebuilt - slips.size).map(card => [card].list())
+}
+
+// A card that the miss went past goes on testing it, whatever she edits during the round. One that
+// serves several misses leaves more room, and so does an anchor.
+fn tester(slip: Slip, all: [Slip]) -> Card {
+  slip.passed.max_by(other => {
+    serves = all.count(it => it.passed.has(other))
+    (serves, other.is_anchor(), -other.span.distance_to(slip.card.span), other.id)
+  }) else panic("a miss that counts went past a card")
+}
+
+// Makes a rebuild of the groups that fit. Their anchors are pinned, unless they're the school's.
+fn round_of(name: Str, groups: [List<Card>], posts: [Card], edit rng: Rng) -> Round {
+  chosen = fitting(groups, name, min(least_anchors, posts.size))
+  needed = chosen.filter(card => is_outside_anchor(card, name))
+  hand = chosen.filter(card => not is_outside_anchor(card, name))
+  among(:rebuild(name), posts, needed, hand, edit rng)
+}
+
+// Takes each group in turn, whole or not at all, if that leaves room to pin `pins` anchors.
+fn fitting(groups: [List<Card>], name: Str, pins: Int) -> List<Card> {
+  var chosen = List<Card>()
+  for group in groups {
+    more = Set.of(copy chosen + group).keys()
+    asked = more.count(card => not is_outside_anchor(card, name))
+    if max(more.size, asked + pins) <= max_cards { chosen = more }
+  }
+
+  chosen
 }
 
 // Whether no id comes twice in these, or is in both.
@@ -110,14 +159,25 @@ spec fn are_apart(anchors: [Card], hand: [Card]) -> Bool {
   }
 }
 
-// Pins the last anchor before the hand's cards and the first after them, since those are the first
-// that a shifted school crosses, and then whichever others are nearest.
-fn among(purpose: Purpose, anchors: [Card], take hand: List<Card>, edit rng: Rng) -> Round {
-  proved require hand.size <= 5 and anchors.all(card => card.is_anchor())
+// Pins the `needed` anchors. While there's room it adds the last anchor before the hand's cards and
+// the first after them, since those are the first that a shifted school crosses, and then whichever
+// others are nearest.
+fn among(
+  purpose: Purpose,
+  anchors: [Card],
+  needed: [Card],
+  take hand: List<Card>,
+  edit rng: Rng,
+) -> Round {
+  proved require hand.size + needed.size <= max_cards and anchors.all(card => card.is_anchor())
+  proved require every card in needed { anchors.has(card) }
   claim result.purpose == purpose and is_permutation(result.hand, old hand)
-  claim result.row.size == min(anchors.size, most_anchors)
+  claim result.row.size >= min(anchors.size, min(most_anchors, max_cards - old hand.size))
   claim every piece in result.row { anchors.has(piece.card) }
-  claim if are_apart(anchors, old hand) { have_distinct_ids(result.cards()) }
+  claim every card in needed { result.row.any(piece => piece.card == card) }
+  claim if are_apart(anchors, old hand) and have_distinct_ids(needed) {
+    have_distinct_ids(result.cards())
+  }
 
   earlier = anchors.filter(anchor => hand.all(card => anchor.span.is_before(card.span)))
   later = anchors.filter(anchor => hand.all(card => card.span.is_before(anchor.span)))
@@ -128,8 +188,10 @@ fn among(purpose: Purpose, anchors: [Card], take hand: List<Card>, edit rng: Rng
     (not is_post, hand.map(card => card.span.distance_to(anchor.span)).min() else 0)
   })
 
+  room = max(0, min(most_anchors, max_cards - hand.size) - needed.size)
+  spare = ranked.filter(anchor => not needed.has(anchor))
   rng.shuffle(edit hand)
-  Round(purpose, ranked.first_items(most_anchors), hand)
+  Round(purpose, needed + spare.first_items(room), hand)
 }
 
 // The anchor that's closest to a card, for her to hang its date on.

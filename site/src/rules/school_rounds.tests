@@ -79,6 +79,50 @@ test "a rebuild of a large school takes its missed cards first" {
   expect ids(round.hand).sorted() == [1501, 1502, 1510, 1520, 1530]
 }
 
+test "a rebuild takes the misses that its notice counts before the school's other misses" {
+  inside = [1501, 1502, 1503].map(year => slipped(year, "Fog", :late, 5, passed: 1510))
+  counted = [1510, 1520, 1530, 1540].map(year => {
+    slipped(year, "Fog", :early, 30, passed: 1480, also_passed: [1490])
+  })
+
+  var rng = random.new(1)
+  round = rebuild(outsiders() + inside + counted, "Fog", edit rng)
+  expect ids(round.hand).sorted() == [1501, 1510, 1520, 1530, 1540]
+}
+
+// Five of Fog's cards, each of which went past the card that's ten years after it.
+fn scattered_fog(make: fn(Int) -> Card) -> List<Card> {
+  [1500, 1520, 1540, 1560, 1580].flat_map(year => {
+    [slipped(year, "Fog", :late, 10, passed: year + 10), make(year + 10)].list()
+  })
+}
+
+test "a rebuild asks fewer cards when their testers and two anchors wouldn't fit" {
+  var rng = random.new(1)
+  unpinned = scattered_fog(year => event(year))
+  round = rebuild([known(1400), known(1900)].list() + unpinned, "Fog", edit rng)
+  expect ids(round.anchors()) == [1400, 1900]
+  expect ids(round.hand).sorted() == [1500, 1510, 1520, 1530, 1540, 1550]
+
+  one_anchor = rebuild([known(1400)].list() + unpinned, "Fog", edit rng)
+  expect one_anchor.row.size == 1 and one_anchor.hand.size == 8
+
+  pinned = rebuild(outsiders() + scattered_fog(year => known(year)), "Fog", edit rng)
+  expect ids(pinned.anchors()) == [1510, 1530, 1550, 1570]
+  expect ids(pinned.hand).sorted() == [1500, 1520, 1540, 1560]
+}
+
+test "misses share a tester where they can, so that all five are asked" {
+  missed = [1500, 1510, 1520, 1530, 1540].map(year => {
+    slipped(year, "Fog", :late, 5, passed: 1600, also_passed: [year + 5])
+  })
+
+  nearer = missed.map(card => event(card.id + 5))
+  var rng = random.new(1)
+  round = rebuild(outsiders() + missed + nearer + [event(1600)], "Fog", edit rng)
+  expect ids(round.hand).sorted() == [1500, 1510, 1520, 1530, 1540, 1600] and round.row.size == 3
+}
+
 test "a school's cards are dealt in any order, so that the hand doesn't give their dates away" {
   cards = outsiders() + mates([1505, 1510, 1520])
   expect Set.of(List.filled_by(60, seed => probed(cards, seed: seed) else [])).size == 6
