@@ -14,9 +14,6 @@ tried in Chromium. What you enter stays in your browser.
 
 ## Open questions
 
-- **Should the second reading have a Rebuild button too?** In 180 simulated runs with one school 70
-  years out, 157 got a notice. In 50 of those it named another school, and the one that had moved was
-  only the second reading, which can't be rebuilt.
 - **Should anchors lapse with time?** "Recent" means the last two answers, however old they are.
 - **Is one slot of the browser's storage enough for her own deck?** A browser that's killed can lose
   its last minute of saves, and a change may be lost if two tabs save within a few milliseconds. A
@@ -32,7 +29,8 @@ with the deck that was last chosen, and doesn't follow other tabs' choices.
   thread runs from each card to its true date, and each miss is explained.
 - **Timeline.** Every card is drawn at its date, with an outline where you remember a shifted school.
   **Rebuild** ties that school's cards to your nearest anchors, then has you hang them from memory.
-  Cards that share a year go on separate lines, but dots that are only close may cover each other.
+  If a notice has a second reading, that has its own button. Cards that share a year go on separate
+  lines, but dots that are only close may cover each other.
 - **Cards.** Type cards in, paste a list, or open a CSV file. Dates can be `1520`, `1520–45`,
   `1520s`, `16th century`, `447–432 BC` or `c. 1520`, which means five years either way. Those
   that could be read two ways, such as `1500s`, `15–16th century`, `C16` and `27 BC–14`, are
@@ -78,8 +76,10 @@ with the deck that was last chosen, and doesn't follow other tabs' choices.
 - **Rebuilds.** A rebuild asks up to five of its school's cards that aren't anchors, starting with
   the misses that its notice counts. Each of those comes with an outside card that it went past,
   which tests it. That card is pinned if it's an anchor, and otherwise is shown and placed with the
-  rest. A rebuild has nine cards at most, and pins two anchors if it has two to choose from, so it
-  asks fewer cards if it must.
+  rest. The second reading's rebuild asks that school's cards that the misses went past, even if
+  they're anchors, together with the cards that missed them. It pins only anchors from outside that
+  school, and has no button if she has none. Either has nine cards at most, and pins two anchors if
+  it has two to choose from, so it asks fewer cards if it must.
 - **Strays.** A missed card is a stray if it has no schoolmates, if more of its school is right than
   missed, or if its school has shifted the other way. If its school has shifted the same way, it has
   slid with the rest. Otherwise it's too soon to tell. This takes in the misses that don't count

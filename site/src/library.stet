@@ -81,6 +81,11 @@ pub fn rebuild(school: Str) {
   change(it => it.rebuild(school, seed))
 }
 
+pub fn rebuild_rival(school: Str) {
+  seed = new_seed()
+  change(it => it.rebuild_rival(school, seed))
+}
+
 // The sample goes back to where its trainee left it, and the other decks to having no answers.
 pub fn start_over() {
   if @shelf == :sample {

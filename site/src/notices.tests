@@ -192,3 +192,31 @@ test "a rebuild pins the card that tests its misses, if that's an anchor" {
   expect rebuild(open_shifted_slowly(), "Mannerism")
     == ("Supper Matthew Watch Swing", "Deposition Neck Venus")
 }
+
+test "the second reading can be rebuilt from the drill or the Timeline, which ends the notice" {
+  tab = open_shifted()
+  tab.click(each("Drill", "Timeline"))
+  expect tab.texts(css(".shift button")) == ["Rebuild Mannerism", "Rebuild Baroque"]
+  expect rebuild(tab, "Baroque") == ("Supper Swing", "Deposition Neck Venus Matthew Watch")
+  tab.reload()
+  expect tab.texts(css("h1")) == ["Hang Baroque again"]
+  finish(tab, in_order)
+  expect tab.texts(css("h1")) == ["A clean row"] and notice(tab).is_empty()
+}
+
+test "the second reading's cards are asked even if they're anchors" {
+  expect rebuild(open_shifted_slowly(), "Baroque")
+    == ("Supper Swing", "Deposition Neck Venus Matthew Watch")
+}
+
+test "with no anchor, neither reading has a button" {
+  tab = open_deck(paintings[1..6])
+  drill(tab, "Matthew Watch Deposition Neck Venus")
+  expect notice(tab) == too_late and tab.count(css(".shift button")) == 0
+}
+
+test "the second reading has no button if her only anchors are its own" {
+  tab = open_deck(paintings[1..6])
+  for title in ["Deposition", "Neck", "Venus"] { drill(tab, "Matthew Watch {title}") }
+  expect notice(tab) == too_late and tab.texts(css(".shift button")) == ["Rebuild Mannerism"]
+}

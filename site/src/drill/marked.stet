@@ -45,7 +45,7 @@ pub view Marked(round: Round) {
       <Threads marks={@shown}/>
     </div>
   </div>
-  <Shifts on.rebuild={library.rebuild(value)}/>
+  <Shifts/>
   <Remarks marks={@marks}/>
 }
 

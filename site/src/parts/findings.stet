@@ -5,10 +5,22 @@ import ../rules/card { Direction }
 import ../rules/diagnosis { School }
 import ../rules/school_rounds
 
-// A notice for each school that has shifted, with the button that rebuilds it.
-pub view Shifts(on.rebuild: Text) {
+// A notice for each school that has shifted, with a button to rebuild each of its readings.
+// `on.rebuild` is told once a rebuild has been dealt.
+pub view Shifts(on.rebuild) {
+  fn rebuild(school: Str) {
+    library.rebuild(school)
+    on.rebuild()
+  }
+
+  fn rebuild_rival(school: Str) {
+    library.rebuild_rival(school)
+    on.rebuild()
+  }
+
   for school in diagnosis.shifted_schools(library.deck.cards) {
     shift = school.shift else continue
+    second = school.rival(library.deck.cards)
     <section class="shift" data-tone={shift.direction}>
       <Icon
         name={
@@ -25,7 +37,7 @@ pub view Shifts(on.rebuild: Text) {
           "{shift.misses} of the {school.tried()} cards you've tried went that way, "
           "typically by {shift.years.with_noun("year", "years")} or more."
         </p>
-        if school.rival(library.deck.cards) is some(rival) {
+        if second is some(rival) {
           <small>
             "Those misses were mostly against {rival}, so it may instead be that school that you "
             "have too {shift.direction.opposite().name}."
@@ -33,11 +45,16 @@ pub view Shifts(on.rebuild: Text) {
         }
       </div>
       if school_rounds.can_rebuild(library.deck.cards, school.name) {
-        <button on.click={on.rebuild(school.name)}>
+        <button on.click={rebuild(school.name)}>
           <Icon name={icons.hammer}/>"Rebuild {school.name}"
         </button>
       } else {
         <small>"Earn an anchor, and you can rebuild it around that."</small>
+      }
+      if second is some(rival) and school_rounds.can_rebuild_rival(library.deck.cards, rival) {
+        <button class="second" on.click={rebuild_rival(school.name)}>
+          <Icon name={icons.hammer}/>"Rebuild {rival}"
+        </button>
       }
     </section>
   }

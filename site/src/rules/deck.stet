@@ -5,6 +5,7 @@ import unicode
 import ./card { Card, have_distinct_ids }
 import ./closeness
 import ./dealer
+import ./diagnosis
 import ./entry { Entry, Names, Problem, is_made_from }
 import ./held
 import ./level { Level }
@@ -192,6 +193,20 @@ pub fn Deck.rebuild(edit self, school: Str, seed: Int) {
 
   var rng = random.new(seed)
   @stage = :studying(school_rounds.rebuild(@cards, school, edit rng))
+}
+
+// The same for the second reading of that school's notice.
+pub fn Deck.rebuild_rival(edit self, school: Str, seed: Int) {
+  claim @cards == old @cards
+  claim if diagnosis.school_named(@cards, school).rival(@cards) is some(rival)
+      and school_rounds.can_rebuild_rival(@cards, rival) {
+    @stage is :studying(dealt) and dealt.purpose == :rebuild(rival) and is_playable(dealt, @cards)
+  } else {
+    self == old self
+  }
+
+  var rng = random.new(seed)
+  @stage = :studying(school_rounds.rebuild_rival(@cards, school, edit rng) else return)
 }
 
 pub fn Deck.hide_dates(edit self) {

@@ -205,7 +205,8 @@ test "whatever she does to her own deck, it can be saved and a round can be play
         deck.remove(picked.id)
       }
       5 => deck.restore(removed.pop() else continue) catch _ {}
-      6 => deck.rebuild("Fog", step)
+      6 if step % 2 == 0 => deck.rebuild("Fog", step)
+      6 => deck.rebuild_rival("Fog", step)
       7 => deck.deal(step)
       else => {
         rounds = deck.rounds

@@ -108,6 +108,56 @@ pub fn rebuild(cards: [Card], name: Str, edit rng: Rng) -> Round {
   round_of(name, groups_to_rebuild(cards, name), posts, edit rng)
 }
 
+// Whether she has an anchor to rebuild a notice's second reading around.
+pub fn can_rebuild_rival(cards: [Card], rival: Str) -> Bool {
+  cards.any(card => is_outside_anchor(card, rival))
+}
+
+// Rebuilds the second reading of this school's notice. It asks the rival's cards that the misses
+// went past, even those that are anchors, with the cards that missed them.
+pub fn rebuild_rival(cards: [Card], name: Str, edit rng: Rng) -> Round? {
+  spec second = diagnosis.school_named(cards, name).rival(cards)
+  claim (result is not none)
+    == (second is some(rival) and cards.any(card => card.is_anchor() and card.school != rival))
+
+  claim if result is some(round) {
+    second is some(rival)
+      and round.purpose == :rebuild(rival)
+      and is_playable(round, cards)
+      and (every piece in round.row { piece.card.school != rival })
+      and round.row.size >= min(2, cards.count(card => card.is_anchor() and card.school != rival))
+  }
+
+  // Each card is asked along with one that it was confused with.
+  claim if result is some(round) and second is some(rival) {
+    every card in round.hand {
+      round.hand.any(other => {
+        is_confusion(card, other, name, rival, cards)
+          or is_confusion(other, card, name, rival, cards)
+      })
+    }
+  }
+
+  rival = try diagnosis.school_named(cards, name).rival(cards)
+  if not can_rebuild_rival(cards, rival) { return none }
+
+  pairs = diagnosis.counted_slips(cards, name).flat_map(slip => {
+    slip.passed.filter(other => other.school == rival).map(other => [copy slip.card, other].list())
+  })
+
+  round_of(rival, pairs, cards.filter(card => is_outside_anchor(card, rival)), edit rng)
+}
+
+// Whether this is a miss that the school's notice counts, and a card of the rival that it went
+// past.
+spec fn is_confusion(missed: Card, passed: Card, name: Str, rival: Str, cards: [Card]) -> Bool {
+  missed.school == name
+    and passed.school == rival
+    and held.is_held(missed, cards)
+    and missed.miss() is some(miss)
+    and diagnosis.went_outside(missed, miss.direction, passed)
+}
+
 fn is_outside_anchor(card: Card, name: Str) -> Bool { card.is_anchor() and card.school != name }
 
 // The school's cards that most need asking. The misses that its notice counts come first, each with

@@ -123,6 +123,25 @@ test "misses share a tester where they can, so that all five are asked" {
   expect ids(round.hand).sorted() == [1500, 1510, 1520, 1530, 1540, 1600] and round.row.size == 3
 }
 
+test "a second reading asks what was confused and no more, and as much of that as fits" {
+  tin = [1600, 1610, 1620, 1630, 1640].map(year => known(year, school: "Tin"))
+  fog = [1500, 1510, 1520, 1530].map(year => {
+    slipped(year, "Fog", :late, 90, passed: 1600, also_passed: [1610, 1620, 1630])
+  })
+
+  rest = tin.list() + [slipped(1540, "Fog", :late, 90, passed: 1900), event(1550, school: "Fog")]
+  var rng = random.new(1)
+  for (anchors, pinned, asked) in [
+    (outsiders(), [1495, 1900].list(), [1500, 1510, 1520].list()),
+    ([known(1400)].list(), [1400].list(), [1500, 1510, 1520, 1530].list()),
+  ] {
+    cards = anchors + fog + rest
+    round = rebuild_rival(cards, "Fog", edit rng) else panic("it can be rebuilt")
+    expect round.purpose == :rebuild("Tin") and ids(round.anchors()) == pinned
+    expect ids(round.hand).sorted() == asked + [1600, 1610, 1620, 1630]
+  }
+}
+
 test "a school's cards are dealt in any order, so that the hand doesn't give their dates away" {
   cards = outsiders() + mates([1505, 1510, 1520])
   expect Set.of(List.filled_by(60, seed => probed(cards, seed: seed) else [])).size == 6

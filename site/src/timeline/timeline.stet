@@ -22,7 +22,7 @@ pub view Timeline() {
       </p>
     </hgroup>
   </header>
-  <Shifts on.rebuild={rebuild(value)}/>
+  <Shifts on.rebuild={screens.go(:drill)}/>
   <Lanes/>
   <div class="below">
     <section>
@@ -34,11 +34,6 @@ pub view Timeline() {
       <Gaps outcomes={library.deck.outcomes}/>
     </section>
   </div>
-}
-
-fn rebuild(school: Str) {
-  library.rebuild(school)
-  screens.go(:drill)
 }
 
 view Misses(cards: [Card]) {

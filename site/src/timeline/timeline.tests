@@ -129,7 +129,7 @@ test "the sample trainee's school can be rebuilt, and her answers aren't mixed w
 
 test "a row's gap and mistakes can be read without a mouse" {
   tab = open_timeline(mixed_deck(), outcomes: [Outcome { round: 5, mistakes: 2, gap: 20 }])
-  tab.press_in("Rebuild Fog", "tab")
+  tab.press_in("Rebuild Tin", "tab")
   wait(1s)
   expect tab.texts(role(:tooltip)) == ["Row 5: 20 years, 2 mistakes"]
 }
