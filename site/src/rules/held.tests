@@ -1,9 +1,11 @@
 import json
+import random
 import ./card { Answer, Direction, Miss }
 import ./deck { Deck }
 import ./examples { event, known, slipped }
 import ./round { Round }
 import ./span { Span }
+import ./trainee
 
 // Fog's three cards went past the anchors 1600 and 1650, but 1510 only went past the nearer.
 fn late_fog() -> List<Card> {
@@ -83,4 +85,60 @@ test "a miss that the notice doesn't count is cleared by any right answer" {
   cards = late_fog() + [each(inside, other_way), known(1400), known(1900)]
   after = checked(cards, [1500, 1510, 1900], each(Direction.early, :late))
   expect after[5].was_right() and not after[0].was_right()
+}
+
+const school_names: List<Text> = ["Fog", "Fog", "Fog", "Tin", "Tin", ""]
+
+// Most of Fog has gone the same way past a few cards each, which may since have had new dates.
+fn draw_deck(edit rng: random.Rng) -> Deck {
+  (size, direction) = (6 + rng.below(20), Direction.all[rng.below(2)])
+  var cards = List<Card>()
+  for id in 0..size {
+    (from, school) = (1500 + rng.below(40), school_names[rng.below(6)])
+    passed = List.filled_by(1 + rng.below(size / 2), _ => rng.below(size))
+    miss = Miss { direction, years: 10, passed: passed[0], also_passed: passed[1..] }
+    is_missed = rng.below(8) < if school == "Fog" { 7 } else { 1 }
+    answers = if is_missed {
+      [Answer.missed(miss)].list()
+    } else {
+      List.filled(rng.below(3), Answer.right)
+    }
+
+    cards.push(Card {
+      id,
+      title: "{id}",
+      span: Span { from, to: from + rng.below(3) },
+      school,
+      answers,
+    })
+  }
+
+  Deck(cards: cards)
+}
+
+test "a clean rebuild clears its notice's misses, even if other cards are removed meanwhile" {
+  set_time_limit(120s)
+
+  is_second = each(false, true)
+  var (rebuilds, full) = (0, 0)
+  for seed in 0..1500 {
+    var rng = random.new(seed), deck = draw_deck(edit rng)
+    counted = diagnosis.counted_slips(deck.cards, "Fog").map(slip => slip.card.id)
+    if is_second { deck.rebuild_rival("Fog", seed) } else { deck.rebuild("Fog", seed) }
+    :studying(round) = copy deck.stage else continue
+    asked = round.hand.map(card => card.id).filter(id => counted.has(id))
+    expect not asked.is_empty()
+
+    for card in copy deck.cards {
+      if not round.cards().has(card) and rng.below(4) == 0 { deck.remove(card.id) }
+    }
+
+    trainee.play_round(edit deck, card => card.span.middle())
+    expect (seed, deck.cards.filter(card => asked.has(card.id) and not card.was_right()).size)
+      == (seed, 0)
+    rebuilds += 1
+    full += Int(round.cards().size == 9)
+  }
+
+  expect rebuilds >= 200 and full >= 50
 }

@@ -185,6 +185,37 @@ test "a school that's 70 years out is nearly always found, and is always among t
   expect found >= 54
 }
 
+test "for a trainee who learns nothing, no rebuild of the school that moved clears its notice" {
+  set_time_limit(120s)
+
+  var rebuilds = 0
+  for seed in 0..30 {
+    var deck = invented.orrevane()
+    for round in 0..50 {
+      deck.deal(100 * seed + round)
+      trainee.play_round(edit deck, card => harbor_early(card))
+      school = diagnosis.shifted_schools(deck.cards).first() else continue
+      if school.name == "Harbor School" {
+        deck.rebuild(school.name, round)
+      } else {
+        deck.rebuild_rival(school.name, round)
+      }
+
+      expect deck.stage is :studying(dealt) and dealt.purpose == :rebuild("Harbor School")
+      trainee.play_round(edit deck, card => harbor_early(card))
+      expect (seed, diagnosis.shifted_schools(deck.cards).is_empty()) == (seed, false)
+      rebuilds += 1
+      break
+    }
+  }
+
+  expect rebuilds >= 25
+}
+
+fn harbor_early(card: Card) -> Int {
+  card.span.middle() - 70 * Int(card.school == "Harbor School")
+}
+
 test "one card that she has wrong never gets a school blamed" {
   for seed in 0..10 {
     found = first_finding(seed, card => if card.title == "Fleet Becalmed" { -120 } else { 0 })
