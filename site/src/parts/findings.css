@@ -16,4 +16,4 @@ h2 { margin: 0 0 0.15rem; font-size: 1.25rem; color: var(--tone) }
 p { margin: 0 }
 small { color: var(--muted-foreground) }
 button { height: auto; min-height: 2.25rem; border-color: transparent; background: var(--tone); color: var(--background); font-weight: 600; white-space: normal }
-.second { border-color: var(--tone); background: none; color: var(--tone) }
+.second { border: 1px solid var(--tone); background: none; color: var(--tone) }
