@@ -184,7 +184,10 @@ pub fn Deck.deal(edit self, seed: Int) {
 pub fn Deck.rebuild(edit self, school: Str, seed: Int) {
   claim @cards == old @cards
   claim if school_rounds.can_rebuild(@cards, school) {
-    @stage is :studying(dealt) and dealt.purpose == :rebuild(school) and is_playable(dealt, @cards)
+    @stage is :studying(dealt)
+      and dealt.purpose == :rebuild(school)
+      and is_playable(dealt, @cards)
+      and held.tests_each_miss(dealt, school, @cards)
   } else {
     self == old self
   }
@@ -200,7 +203,10 @@ pub fn Deck.rebuild_rival(edit self, school: Str, seed: Int) {
   claim @cards == old @cards
   claim if diagnosis.school_named(@cards, school).rival(@cards) is some(rival)
       and school_rounds.can_rebuild_rival(@cards, rival) {
-    @stage is :studying(dealt) and dealt.purpose == :rebuild(rival) and is_playable(dealt, @cards)
+    @stage is :studying(dealt)
+      and dealt.purpose == :rebuild(rival)
+      and is_playable(dealt, @cards)
+      and held.tests_each_miss(dealt, school, @cards)
   } else {
     self == old self
   }
@@ -261,6 +267,16 @@ pub fn Deck.check(edit self) {
     }
   }
 
+  // A clean row clears each miss that it asks along with a card that tests it, as a rebuild does.
+  claim if is_finished and old @stage is :placing(finished) and is_clean(finished.row) {
+    every i, card in old @cards {
+      if finished.row.has(Piece { card, is_pinned: false })
+          and finished.row.any(other => held.is_tested_by(card, other.card, old @cards)) {
+        @cards[i].was_right()
+      }
+    }
+  }
+
   // A drill among anchors takes the closeness one step by its mistakes, and no other row moves it.
   claim if is_finished and old @stage is :placing(finished) {
     if finished.purpose == :drill and finished.row.any(piece => piece.is_pinned) {
@@ -297,6 +313,10 @@ pub fn Deck.check(edit self) {
     @outcomes.push(Outcome { round: @rounds, mistakes, gap: typical_gap(round.cards()) })
     if @outcomes.size > outcomes_kept { _ = @outcomes.remove(0) }
   }
+}
+
+spec fn is_clean(row: [Piece]) -> Bool {
+  order.is_in_order(marking.spans(row)) and row.all_distinct(piece => piece.card.id)
 }
 
 spec fn have_recorded(before: [Card], after: [Card], row: [Piece], round_number: Int) -> Bool {

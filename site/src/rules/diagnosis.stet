@@ -213,10 +213,49 @@ fn evidence(cards: [Card], name: Str, direction: Direction) -> Evidence {
   claim (result.outsiders.size >= 2) == passed_two_outsiders(cards, name, direction)
 
   found = slips(cards, name, direction)
-  Evidence { direction, misses: found.map(slip => slip.miss), outsiders: ids_passed(found) }
+  (misses, outsiders) = (found.map(slip => slip.miss), ids_passed(found))
+  spec counting = found.map(slip => slip.card)
+  prove every years in 0..=Int(u32.max_value()) + 1 {
+    misses.count(miss => miss.years >= years) == counted_from(cards, name, direction, years)
+  } by {
+    prove misses.count(miss => miss.years >= years)
+      == found.count(slip => is_out_by(slip.card, years))
+    prove found.count(slip => is_out_by(slip.card, years))
+      == counting.count(card => is_out_by(card, years))
+  }
+
+  prove every slip in found { cards.has(slip.card) and slip.card.school == name }
+  prove every id in outsiders {
+    any other in cards {
+      other.id == id
+        and cards.any(card => card.school == name and went_outside(card, direction, other))
+    }
+  }
+
+  prove every other in cards {
+    every card in cards {
+      if card.school == name and went_outside(card, direction, other) { outsiders.has(other.id) }
+    }
+  }
+
+  prove if outsiders.size >= 2 {
+    outsiders.keys()[0] != outsiders.keys()[1]
+      and outsiders.has(outsiders.keys()[0])
+      and outsiders.has(outsiders.keys()[1])
+  }
+
+  Evidence { direction, misses, outsiders }
 }
 
 fn ids_passed(found: [Slip]) -> Set<Int> {
+  claim every id in result {
+    any slip in found { slip.passed.any(card => card.id == id) }
+  }
+
+  claim every slip in found {
+    every card in slip.passed { result.has(card.id) }
+  }
+
   Set.of(found.flat_map(slip => slip.passed.map(card => card.id)))
 }
 
@@ -236,6 +275,23 @@ spec fn is_slip(slip: Slip, cards: [Card]) -> Bool {
 
 // The misses that this school's notice counts, if it has one.
 pub fn counted_slips(cards: [Card], name: Str) -> List<Slip> {
+  claim every slip in result {
+    cards.has(slip.card)
+      and slip.card.school == name
+      and is_slip(slip, cards)
+      and not slip.passed.is_empty()
+      and meets_the_rule(cards, name, slip.miss.direction)
+  }
+
+  claim every card in cards {
+    if card.school == name
+        and card.miss() is some(miss)
+        and meets_the_rule(cards, name, miss.direction)
+        and counts(card, miss.direction, cards) {
+      result.any(slip => slip.card == card)
+    }
+  }
+
   shift = shift_of(cards, name) else return []
   slips(cards, name, shift.direction)
 }
@@ -246,22 +302,94 @@ fn slips(cards: [Card], name: Str, direction: Direction) -> List<Slip> {
   claim result.map(slip => slip.card)
     == cards.filter(card => card.school == name and counts(card, direction, cards))
   claim every slip in result { slip.miss.direction == direction and is_slip(slip, cards) }
+  claim every slip in result {
+    cards.has(slip.card) and slip.card.school == name and not slip.passed.is_empty()
+  }
+
+  claim every card in cards {
+    if card.school == name and counts(card, direction, cards) {
+      result.any(slip => slip.card == card)
+    }
+  }
 
   missed = cards.filter(card => card.school == name and card.miss()?.direction == direction)
-  ids = Set.of(missed.flat_map(card => card.went_past()))
-  by_id = cards.filter(card => ids.has(card.id)).group_by(card => card.id)
-  missed.map(card => slip_of(card, by_id)).filter(slip => not slip.passed.is_empty())
+  prove every card in cards {
+    if counts(card, direction, cards) { card.miss()?.direction == direction }
+  }
+
+  prove missed.filter(it => counts(it, direction, cards))
+    == cards.filter(card => card.school == name and counts(card, direction, cards))
+  by_id = named_by_id(cards, missed)
+  var found = List<Slip>()
+  for at, card in missed {
+    invariant found.map(slip => slip.card)
+      == missed[..at].filter(it => counts(it, direction, cards))
+    invariant every slip in found { slip.miss.direction == direction and is_slip(slip, cards) }
+
+    miss = card.miss() else panic("it was missed")
+    prove card.went_past() == miss.went_past()
+    named = looked_up(miss.went_past(), by_id)
+    prove every other in named { cards.has(other) }
+    prove every other in cards {
+      if miss.went_past().has(other.id) { named.has(other) }
+    }
+
+    slip = Slip { card, miss, passed: outsiders_passed(card, named) }
+    prove is_slip(slip, cards)
+    prove slip.miss.direction == direction
+    prove if not slip.passed.is_empty() {
+      cards.has(slip.passed[0]) and went_outside(card, direction, slip.passed[0])
+    }
+
+    prove slip.passed.is_empty() != counts(card, direction, cards)
+    if not slip.passed.is_empty() { found.push(slip) }
+  }
+
+  prove found.map(slip => slip.card) == missed.filter(it => counts(it, direction, cards))
+  found
 }
 
-fn slip_of(card: Card, by_id: Map<Int, List<Card>>) -> Slip {
-  miss = card.miss() else panic("it was missed")
-  named = miss.went_past().flat_map(id => by_id.get(id) else [])
-  Slip { card, miss, passed: outsiders_passed(card, named) }
+// The cards that these misses name, so that each miss of a large school needn't search the deck.
+fn named_by_id(cards: [Card], missed: [Card]) -> Map<Int, List<Card>> {
+  claim every _, group in result {
+    every card in group { cards.has(card) }
+  }
+
+  claim every card in missed {
+    every other in cards {
+      if card.went_past().has(other.id) { result.get(other.id) is some(group) and group.has(other) }
+    }
+  }
+
+  ids = Set.of(missed.flat_map(card => card.went_past()))
+  cards.filter(card => ids.has(card.id)).group_by(card => card.id)
+}
+
+fn looked_up(ids: [Int], by_id: Map<Int, List<Card>>) -> List<Card> {
+  claim every card in result {
+    any id in ids { by_id.get(id) is some(group) and group.has(card) }
+  }
+
+  claim every id in ids {
+    if by_id.get(id) is some(group) {
+      every card in group { result.has(card) }
+    }
+  }
+
+  ids.flat_map(id => by_id.get(id) else [])
 }
 
 // Those of these cards that the card's latest answer went past, outside its school. One whose dates
 // have since been corrected may no longer be on that side.
 pub fn outsiders_passed(card: Card, cards: [Card]) -> List<Card> {
+  claim every other in result {
+    cards.has(other) and card.miss() is some(miss) and went_outside(card, miss.direction, other)
+  }
+
+  claim every other in cards {
+    if card.miss() is some(miss) and went_outside(card, miss.direction, other) { result.has(other) }
+  }
+
   miss = card.miss() else return []
   ids = miss.went_past()
   cards.filter(other => {
@@ -290,6 +418,16 @@ pub fn School.rival(self, cards: [Card]) -> Text? {
       and 2 * went_against(cards, @name, shift.direction, rival) > shift.misses
   }
 
+  claim if result is some(rival) and @shift is some(shift) {
+    any card in cards {
+      any other in cards {
+        card.school == @name
+          and other.school == rival
+          and went_outside(card, shift.direction, other)
+      }
+    }
+  }
+
   // If that's true of any school, one is named, and no other was passed by more of the misses.
   claim if @shift is some(shift) {
     every other in cards {
@@ -303,7 +441,34 @@ pub fn School.rival(self, cards: [Card]) -> Text? {
   shift = try @shift
   found = slips(cards, @name, shift.direction)
   outsiders = ids_passed(found)
-  (rival, passes) = try most_passed(found, cards.filter(card => outsiders.has(card.id)))
+  passed = cards.filter(card => outsiders.has(card.id) and card.school != @name)
+  prove every school: Text {
+    passes_of(found, school) == went_against(cards, @name, shift.direction, school)
+  } by {
+    prove every slip in found {
+      slip.passed.any(other => other.school == school) == cards.any(
+        other => other.school == school and went_outside(slip.card, shift.direction, other)
+      )
+    }
+
+    prove passes_of(found, school) == found
+      .map(slip => slip.card)
+      .count(
+        card => cards.any(
+          other => other.school == school and went_outside(card, shift.direction, other)
+        )
+      )
+  }
+
+  prove every slip in found {
+    every other in slip.passed { passed.has(other) }
+  }
+
+  prove every school: Text {
+    if passes_of(found, school) > 0 { passed.any(card => card.school == school) }
+  }
+
+  (rival, passes) = try most_passed(found, passed)
   if 2 * passes > shift.misses { rival } else { none }
 }
 

@@ -1,7 +1,7 @@
 // A miss is held while a notice counts it, and only a row that could have shown it again clears it.
-import ./card { Card }
+import ./card { Card, Direction }
 import ./diagnosis { counts, meets_the_rule, went_outside }
-import ./round { Piece }
+import ./round { Piece, Round }
 
 pub spec fn is_held(card: Card, cards: [Card]) -> Bool {
   card.miss() is some(miss)
@@ -25,9 +25,23 @@ pub spec fn is_tested_by(card: Card, other: Card, cards: [Card]) -> Bool {
 // Whether the row has this card on the correct side of one that tests its miss.
 pub spec fn passes_a_test(card: Card, row: [Piece], cards: [Card]) -> Bool {
   any at, own in row {
-    own.card.id == card.id and any i, other in row {
-      is_tested_by(card, other.card, cards)
-        and if other.card.span.to < card.span.from { i < at } else { at < i }
+    own.card.id == card.id and is_right_against_a_tester(card, at, row, cards)
+  }
+}
+
+spec fn is_right_against_a_tester(card: Card, at: Int, row: [Piece], cards: [Card]) -> Bool {
+  any i, other in row {
+    is_tested_by(card, other.card, cards)
+      and if other.card.span.to < card.span.from { i < at } else { at < i }
+  }
+}
+
+// Whether the round has a card to test each miss that it asks of those that this school's notice
+// counts.
+pub spec fn tests_each_miss(round: Round, name: Str, cards: [Card]) -> Bool {
+  every card in round.hand {
+    if card.school == name and is_held(card, cards) {
+      round.cards().any(other => is_tested_by(card, other, cards))
     }
   }
 }
@@ -42,19 +56,30 @@ pub fn miss_stands(card: Card, row: [Piece], cards: [Card]) -> Bool {
   if diagnosis.school_named(cards, card.school).shift?.direction != miss.direction { return false }
 
   for at, own in row {
+    invariant every done in 0..at {
+      if row[done].card.id == card.id { not is_right_against_a_tester(card, done, row, cards) }
+    }
+
     if own.card.id != card.id { continue }
 
-    correct_side = if miss.direction == :early { row[..at] } else { row[at + 1..] }
-    is_tested = correct_side.any(other => {
-      other.card.school != card.school
-        and miss.direction.leads(card.span, other.card.span)
-        and other.card.span.distance_to(card.span) <= farthest
-    })
+    prove every other in row {
+      is_tested_by(card, other.card, cards) == is_within(card, miss.direction, other.card, farthest)
+    }
 
-    if is_tested { return false }
+    correct_side = if miss.direction == :early { row[..at] } else { row[at + 1..] }
+    if correct_side.any(other => is_within(card, miss.direction, other.card, farthest)) {
+      return false
+    }
   }
 
   true
+}
+
+// Whether the other card is outside this one's school, and at most this far off on that side.
+fn is_within(card: Card, direction: Direction, other: Card, years: Int) -> Bool {
+  other.school != card.school
+    and direction.leads(card.span, other.span)
+    and other.span.distance_to(card.span) <= years
 }
 
 // A card to tell her of, which would test this one's miss.

@@ -89,23 +89,31 @@ pub fn rebuild(cards: [Card], name: Str, edit rng: Rng) -> Round {
   }
 
   // A rebuild never asks one of its notice's misses where she can't go wrong.
-  claim every card in result.hand {
-    if card.school == name and held.is_held(card, cards) {
-      result.cards().any(other => held.is_tested_by(card, other, cards))
+  claim held.tests_each_miss(result, name, cards)
+
+  claim is_well_pinned(result, name, cards)
+
+  groups = groups_to_rebuild(cards, name)
+  round = round_of(cards, name, groups, edit rng)
+  prove every card in round.hand {
+    any group in groups {
+      round.hand.has(group[0])
+        and (card == group[0] or (group.size == 2 and card == group[1]))
+        and if group.size == 2 { round.cards().has(group[1]) }
     }
   }
 
-  // It's never rebuilt around its own anchors while she has any other.
-  claim if cards.any(card => card.is_anchor() and card.school != name) {
-    every piece in result.row { piece.card.school != name }
-  }
+  round
+}
 
-  claim result.row.size >= min(2, cards.count(card => card.is_anchor() and card.school != name))
-
-  // The school's own anchors may have drifted with it, so they're a last resort.
-  outsiders = cards.filter(card => is_outside_anchor(card, name))
-  posts = if outsiders.is_empty() { cards.filter(card => card.is_anchor()) } else { outsiders }
-  round_of(name, groups_to_rebuild(cards, name), posts, edit rng)
+// Whether none of the school's own anchors is pinned while she has any other, and two are pinned if
+// there are two to choose from.
+spec fn is_well_pinned(round: Round, name: Str, cards: [Card]) -> Bool {
+  outside = cards.count(card => card.is_anchor() and card.school != name)
+  choices = if outside > 0 { outside } else { cards.count(card => card.is_anchor()) }
+  (if outside > 0 {
+    every piece in round.row { piece.card.school != name }
+  }) and if have_distinct_ids(cards) { round.row.size >= min(2, choices) }
 }
 
 // Whether she has an anchor to rebuild a notice's second reading around.
@@ -124,8 +132,8 @@ pub fn rebuild_rival(cards: [Card], name: Str, edit rng: Rng) -> Round? {
     second is some(rival)
       and round.purpose == :rebuild(rival)
       and is_playable(round, cards)
-      and (every piece in round.row { piece.card.school != rival })
-      and round.row.size >= min(2, cards.count(card => card.is_anchor() and card.school != rival))
+      and held.tests_each_miss(round, name, cards)
+      and is_well_pinned(round, rival, cards)
   }
 
   // Each card is asked along with one that it was confused with.
@@ -138,14 +146,73 @@ pub fn rebuild_rival(cards: [Card], name: Str, edit rng: Rng) -> Round? {
     }
   }
 
-  rival = try diagnosis.school_named(cards, name).rival(cards)
+  school = diagnosis.school_named(cards, name)
+  rival = try school.rival(cards)
+  prove school.shift is some(shift) and diagnosis.meets_the_rule(cards, name, shift.direction)
   if not can_rebuild_rival(cards, rival) { return none }
 
-  pairs = diagnosis.counted_slips(cards, name).flat_map(slip => {
-    slip.passed.filter(other => other.school == rival).map(other => [copy slip.card, other].list())
-  })
+  prove rival != name and any missed in cards {
+    any passed in cards { is_confusion(missed, passed, name, rival, cards) }
+  }
 
-  round_of(rival, pairs, cards.filter(card => is_outside_anchor(card, rival)), edit rng)
+  pairs = confusions(cards, name, rival)
+  prove every pair in pairs {
+    not is_outside_anchor(pair[0], rival) and not is_outside_anchor(pair[1], rival)
+  }
+
+  prove every pair in pairs { held.is_tested_by(pair[0], pair[1], cards) }
+  round = round_of(cards, rival, pairs, edit rng)
+  prove every card in round.hand {
+    any pair in pairs {
+      (card == pair[0] or card == pair[1]) and round.hand.has(pair[0]) and round.hand.has(pair[1])
+    }
+  }
+
+  round
+}
+
+// Each miss that the school's notice counts, paired with each card of the rival that it went past.
+fn confusions(cards: [Card], name: Str, rival: Str) -> List<List<Card>> {
+  claim every pair in result {
+    pair.size == 2
+      and cards.has(pair[0])
+      and cards.has(pair[1])
+      and is_confusion(pair[0], pair[1], name, rival, cards)
+  }
+
+  claim every missed in cards {
+    every passed in cards {
+      if is_confusion(missed, passed, name, rival, cards) { result.size > 0 }
+    }
+  }
+
+  slips = diagnosis.counted_slips(cards, name)
+  prove every missed in cards {
+    every passed in cards {
+      if is_confusion(missed, passed, name, rival, cards) {
+        slips.any(slip => slip.card == missed and slip.passed.has(passed))
+      }
+    }
+  }
+
+  var pairs = List<List<Card>>()
+  for at, slip in slips {
+    invariant pairs.is_empty()
+      != slips[..at].any(done => done.passed.any(other => other.school == rival))
+
+    pairs += pairs_with(slip, rival)
+  }
+
+  pairs
+}
+
+fn pairs_with(slip: Slip, rival: Str) -> List<List<Card>> {
+  claim result.is_empty() != slip.passed.any(other => other.school == rival)
+  claim every pair in result {
+    pair.size == 2 and pair[0] == slip.card and slip.passed.has(pair[1]) and pair[1].school == rival
+  }
+
+  slip.passed.filter(other => other.school == rival).map(other => [copy slip.card, other].list())
 }
 
 // Whether this is a miss that the school's notice counts, and a card of the rival that it went
@@ -160,41 +227,162 @@ spec fn is_confusion(missed: Card, passed: Card, name: Str, rival: Str, cards: [
 
 fn is_outside_anchor(card: Card, name: Str) -> Bool { card.is_anchor() and card.school != name }
 
+// One of the school's cards that isn't an anchor, and then a card that tests it if it's held.
+spec fn is_group(group: [Card], name: Str, cards: [Card]) -> Bool {
+  1 <= group.size <= 2
+    and (every card in group { cards.has(card) })
+    and group[0].school == name
+    and not group[0].is_anchor()
+    and if group.size == 1 {
+      not held.is_held(group[0], cards)
+    } else {
+      held.is_tested_by(group[0], group[1], cards)
+    }
+}
+
 // The school's cards that most need asking. The misses that its notice counts come first, each with
 // a card that tests it.
 fn groups_to_rebuild(cards: [Card], name: Str) -> List<List<Card>> {
+  claim if cards.any(card => card.school == name and not card.is_anchor()) { result.size > 0 }
+  claim every group in result { is_group(group, name, cards) }
+
   counted = diagnosis.counted_slips(cards, name)
   ids = Set.of(counted.map(slip => slip.card.id))
   slips = counted.sorted_by(slip => slip.card.span.middle()).first_items(most_rebuilt).list()
   others = diagnosis.school_named(cards, name).cards
     .filter(card => not card.is_anchor() and not ids.has(card.id))
     .sorted_by(card => (card.miss() is none, card.is_new()))
-  slips.map(slip => [slip.card, tester(slip, slips)].list())
-    + others.first_items(most_rebuilt - slips.size).map(card => [card].list())
+  prove every slip in slips {
+    every other in slip.passed {
+      cards.has(other) and held.is_tested_by(slip.card, other, cards)
+    }
+  }
+
+  prove every card in others {
+    cards.has(card) and card.school == name and not card.is_anchor() and not ids.has(card.id)
+  }
+
+  prove every card in others { not held.is_held(card, cards) }
+  pairs = slips.map(slip => [slip.card, tester(slip, slips)].list())
+  singles = others.first_items(most_rebuilt - slips.size).map(card => [card].list())
+  prove every group in pairs { is_group(group, name, cards) }
+  prove every group in singles { is_group(group, name, cards) }
+  pairs + singles
 }
 
 // A card that the miss went past goes on testing it, whatever she edits during the round. One that
 // serves several misses leaves more room, and so does an anchor.
 fn tester(slip: Slip, all: [Slip]) -> Card {
+  claim slip.passed.has(result)
+
   slip.passed.max_by(other => {
     serves = all.count(it => it.passed.has(other))
     (serves, other.is_anchor(), -other.span.distance_to(slip.card.span), other.id)
   }) else panic("a miss that counts went past a card")
 }
 
+spec fn is_dealt(card: Card, round: Round, name: Str) -> Bool {
+  if is_outside_anchor(card, name) {
+    round.row.any(piece => piece.card == card)
+  } else {
+    round.hand.has(card)
+  }
+}
+
+spec fn has_whole_groups(round: Round, groups: [List<Card>], name: Str) -> Bool {
+  every card in round.hand {
+    any group in groups {
+      group.has(card) and every mate in group { is_dealt(mate, round, name) }
+    }
+  }
+}
+
 // Makes a rebuild of the groups that fit. Their anchors are pinned, unless they're the school's.
-fn round_of(name: Str, groups: [List<Card>], posts: [Card], edit rng: Rng) -> Round {
+fn round_of(cards: [Card], name: Str, groups: [List<Card>], edit rng: Rng) -> Round {
+  proved require cards.any(card => card.is_anchor())
+  proved require groups.size > 0
+    and 1 <= groups[0].size <= 2
+    and not is_outside_anchor(groups[0][0], name)
+  proved require every group in groups {
+    every card in group { cards.has(card) }
+  }
+
+  proved require cards.any(card => is_outside_anchor(card, name)) or every group in groups {
+    every card in group { not card.is_anchor() }
+  }
+
+  claim result.purpose == :rebuild(name) and is_playable(result, cards)
+  claim is_well_pinned(result, name, cards)
+  claim every card in result.hand { not is_outside_anchor(card, name) }
+  claim has_whole_groups(result, groups, name)
+
+  // The school's own anchors may have drifted with it, so they're a last resort.
+  outsiders = cards.filter(card => is_outside_anchor(card, name))
+  prove outsiders.size == cards.count(card => card.is_anchor() and card.school != name)
+  posts = if outsiders.is_empty() { cards.filter(card => card.is_anchor()) } else { outsiders }
+  prove every card in cards {
+    if is_outside_anchor(card, name) { posts.has(card) }
+  }
+
   chosen = fitting(groups, name, min(least_anchors, posts.size))
   needed = chosen.filter(card => is_outside_anchor(card, name))
   hand = chosen.filter(card => not is_outside_anchor(card, name))
-  among(:rebuild(name), posts, needed, hand, edit rng)
+  prove hand.size + needed.size == chosen.size
+  prove every card in chosen { cards.has(card) }
+  prove every card in needed { cards.has(card) and is_outside_anchor(card, name) }
+  prove hand.has(groups[0][0]) and hand.size + min(2, posts.size) <= max_cards
+  prove every card in posts { cards.has(card) and card.is_anchor() and not hand.has(card) }
+  prove if have_distinct_ids(cards) { have_distinct_ids(posts) }
+  proof chosen_are_apart(cards, chosen, posts, name)
+  round = among(:rebuild(name), posts, needed, hand, edit rng)
+  prove if have_distinct_ids(cards) { round.row.size >= min(2, posts.size) }
+  prove every card in chosen {
+    if is_outside_anchor(card, name) { needed.has(card) } else { round.hand.has(card) }
+  }
+
+  prove every card in chosen { is_dealt(card, round, name) }
+  prove every card in round.hand { chosen.has(card) }
+  proof dealt_whole(chosen, groups, round, name)
+  round
+}
+
+spec fn came_whole(chosen: [Card], groups: [List<Card>]) -> Bool {
+  every card in chosen {
+    any group in groups {
+      group.has(card) and every mate in group { chosen.has(mate) }
+    }
+  }
+}
+
+proof fn dealt_whole(chosen: [Card], groups: [List<Card>], round: Round, name: Str) {
+  require came_whole(chosen, groups) and every card in chosen { is_dealt(card, round, name) }
+  require every card in round.hand { chosen.has(card) }
+  claim has_whole_groups(round, groups, name)
 }
 
 // Takes each group in turn, whole or not at all, if that leaves room to pin `pins` anchors.
 fn fitting(groups: [List<Card>], name: Str, pins: Int) -> List<Card> {
+  proved require 0 <= pins <= least_anchors
+  claim result.size <= max_cards
+    and result.count(card => not is_outside_anchor(card, name)) + pins <= max_cards
+  claim result.all_distinct(card => card) and came_whole(result, groups)
+  claim if groups.size > 0 and groups[0].size <= 2 {
+    every card in groups[0] { result.has(card) }
+  }
+
   var chosen = List<Card>()
-  for group in groups {
+  for at, group in groups {
+    invariant came_whole(chosen, groups)
+    invariant if at == 0 {
+      chosen.is_empty()
+    } else if groups[0].size <= 2 {
+      every card in groups[0] { chosen.has(card) }
+    }
+
     more = Set.of(copy chosen + group).keys()
+    prove every card in more { chosen.has(card) or group.has(card) }
+    prove every card in chosen { more.has(card) }
+    prove every card in group { more.has(card) }
     asked = more.count(card => not is_outside_anchor(card, name))
     if max(more.size, asked + pins) <= max_cards { chosen = more }
   }
@@ -207,6 +395,26 @@ spec fn are_apart(anchors: [Card], hand: [Card]) -> Bool {
   have_distinct_ids(anchors) and have_distinct_ids(hand) and every anchor in anchors {
     every card in hand { anchor.id != card.id }
   }
+}
+
+proof fn chosen_are_apart(cards: [Card], chosen: [Card], posts: [Card], name: Str) {
+  require chosen.all_distinct(card => card) and every card in chosen { cards.has(card) }
+  require every card in posts {
+    cards.has(card) and (is_outside_anchor(card, name) or not chosen.has(card))
+  }
+
+  claim if have_distinct_ids(cards) and have_distinct_ids(posts) {
+    are_apart(posts, chosen.filter(card => not is_outside_anchor(card, name)))
+      and have_distinct_ids(chosen.filter(card => is_outside_anchor(card, name)))
+  }
+
+  prove if have_distinct_ids(cards) {
+    every one in cards {
+      every other in cards { one == other or one.id != other.id }
+    }
+  }
+
+  prove if have_distinct_ids(cards) { have_distinct_ids(chosen) }
 }
 
 // Pins the `needed` anchors. While there's room it adds the last anchor before the hand's cards and
@@ -222,7 +430,14 @@ fn among(
   proved require hand.size + needed.size <= max_cards and anchors.all(card => card.is_anchor())
   proved require every card in needed { anchors.has(card) }
   claim result.purpose == purpose and is_permutation(result.hand, old hand)
-  claim result.row.size >= min(anchors.size, min(most_anchors, max_cards - old hand.size))
+  claim if needed.is_empty() and old hand.size <= 5 {
+    result.row.size == min(anchors.size, most_anchors)
+  }
+
+  claim result.row.size >= min(
+    min(anchors.size, if have_distinct_ids(anchors) { 2 } else { 1 }),
+    max_cards - old hand.size,
+  )
   claim every piece in result.row { anchors.has(piece.card) }
   claim every card in needed { result.row.any(piece => piece.card == card) }
   claim if are_apart(anchors, old hand) and have_distinct_ids(needed) {
@@ -240,8 +455,25 @@ fn among(
 
   room = max(0, min(most_anchors, max_cards - hand.size) - needed.size)
   spare = ranked.filter(anchor => not needed.has(anchor))
+  prove if needed.is_empty() { spare == ranked }
+  prove if have_distinct_ids(anchors) and anchors.size >= 2 and needed.size == 1 {
+    spare.has(anchors[0]) or spare.has(anchors[1])
+  }
+
+  pinned = needed + spare.first_items(room)
+  prove if have_distinct_ids(anchors) { have_distinct_ids(spare) }
+  prove every card in spare { anchors.has(card) and not needed.has(card) }
+  prove every card in pinned { anchors.has(card) }
+  prove if have_distinct_ids(anchors) and have_distinct_ids(needed) {
+    are_apart(needed, spare) and have_distinct_ids(pinned)
+  }
+
   rng.shuffle(edit hand)
-  Round(purpose, needed + spare.first_items(room), hand)
+  prove if are_apart(anchors, old hand) and have_distinct_ids(needed) {
+    are_apart(pinned, hand) and have_distinct_ids(pinned + hand)
+  }
+
+  Round(purpose, pinned, hand)
 }
 
 // The anchor that's closest to a card, for her to hang its date on.
