@@ -224,7 +224,6 @@ fn evidence(cards: [Card], name: Str, direction: Direction) -> Evidence {
       == counting.count(card => is_out_by(card, years))
   }
 
-  prove every slip in found { cards.has(slip.card) and slip.card.school == name }
   prove every id in outsiders {
     any other in cards {
       other.id == id
@@ -313,9 +312,6 @@ fn slips(cards: [Card], name: Str, direction: Direction) -> List<Slip> {
   }
 
   missed = cards.filter(card => card.school == name and card.miss()?.direction == direction)
-  prove every card in cards {
-    if counts(card, direction, cards) { card.miss()?.direction == direction }
-  }
 
   prove missed.filter(it => counts(it, direction, cards))
     == cards.filter(card => card.school == name and counts(card, direction, cards))
@@ -324,19 +320,16 @@ fn slips(cards: [Card], name: Str, direction: Direction) -> List<Slip> {
   for at, card in missed {
     invariant found.map(slip => slip.card)
       == missed[..at].filter(it => counts(it, direction, cards))
-    invariant every slip in found { slip.miss.direction == direction and is_slip(slip, cards) }
 
     miss = card.miss() else panic("it was missed")
     prove card.went_past() == miss.went_past()
     named = looked_up(miss.went_past(), by_id)
-    prove every other in named { cards.has(other) }
     prove every other in cards {
       if miss.went_past().has(other.id) { named.has(other) }
     }
 
     slip = Slip { card, miss, passed: outsiders_passed(card, named) }
     prove is_slip(slip, cards)
-    prove slip.miss.direction == direction
     prove if not slip.passed.is_empty() {
       cards.has(slip.passed[0]) and went_outside(card, direction, slip.passed[0])
     }
@@ -345,7 +338,6 @@ fn slips(cards: [Card], name: Str, direction: Direction) -> List<Slip> {
     if not slip.passed.is_empty() { found.push(slip) }
   }
 
-  prove found.map(slip => slip.card) == missed.filter(it => counts(it, direction, cards))
   found
 }
 

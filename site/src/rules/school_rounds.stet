@@ -8,6 +8,8 @@ import ./marking
 import ./order
 import ./round { Purpose, Round, is_playable, max_cards }
 
+part proofs/school_rounds
+
 const most_anchors = 4
 
 // A rebuild keeps room for this many anchors, and asks at most this many of its school's cards.
@@ -146,9 +148,7 @@ pub fn rebuild_rival(cards: [Card], name: Str, edit rng: Rng) -> Round? {
     }
   }
 
-  school = diagnosis.school_named(cards, name)
-  rival = try school.rival(cards)
-  prove school.shift is some(shift) and diagnosis.meets_the_rule(cards, name, shift.direction)
+  rival = try diagnosis.school_named(cards, name).rival(cards)
   if not can_rebuild_rival(cards, rival) { return none }
 
   prove rival != name and any missed in cards {
@@ -227,19 +227,6 @@ spec fn is_confusion(missed: Card, passed: Card, name: Str, rival: Str, cards: [
 
 fn is_outside_anchor(card: Card, name: Str) -> Bool { card.is_anchor() and card.school != name }
 
-// One of the school's cards that isn't an anchor, and then a card that tests it if it's held.
-spec fn is_group(group: [Card], name: Str, cards: [Card]) -> Bool {
-  1 <= group.size <= 2
-    and (every card in group { cards.has(card) })
-    and group[0].school == name
-    and not group[0].is_anchor()
-    and if group.size == 1 {
-      not held.is_held(group[0], cards)
-    } else {
-      held.is_tested_by(group[0], group[1], cards)
-    }
-}
-
 // The school's cards that most need asking. The misses that its notice counts come first, each with
 // a card that tests it.
 fn groups_to_rebuild(cards: [Card], name: Str) -> List<List<Card>> {
@@ -265,8 +252,6 @@ fn groups_to_rebuild(cards: [Card], name: Str) -> List<List<Card>> {
   prove every card in others { not held.is_held(card, cards) }
   pairs = slips.map(slip => [slip.card, tester(slip, slips)].list())
   singles = others.first_items(most_rebuilt - slips.size).map(card => [card].list())
-  prove every group in pairs { is_group(group, name, cards) }
-  prove every group in singles { is_group(group, name, cards) }
   pairs + singles
 }
 
@@ -279,22 +264,6 @@ fn tester(slip: Slip, all: [Slip]) -> Card {
     serves = all.count(it => it.passed.has(other))
     (serves, other.is_anchor(), -other.span.distance_to(slip.card.span), other.id)
   }) else panic("a miss that counts went past a card")
-}
-
-spec fn is_dealt(card: Card, round: Round, name: Str) -> Bool {
-  if is_outside_anchor(card, name) {
-    round.row.any(piece => piece.card == card)
-  } else {
-    round.hand.has(card)
-  }
-}
-
-spec fn has_whole_groups(round: Round, groups: [List<Card>], name: Str) -> Bool {
-  every card in round.hand {
-    any group in groups {
-      group.has(card) and every mate in group { is_dealt(mate, round, name) }
-    }
-  }
 }
 
 // Makes a rebuild of the groups that fit. Their anchors are pinned, unless they're the school's.
@@ -346,20 +315,6 @@ fn round_of(cards: [Card], name: Str, groups: [List<Card>], edit rng: Rng) -> Ro
   round
 }
 
-spec fn came_whole(chosen: [Card], groups: [List<Card>]) -> Bool {
-  every card in chosen {
-    any group in groups {
-      group.has(card) and every mate in group { chosen.has(mate) }
-    }
-  }
-}
-
-proof fn dealt_whole(chosen: [Card], groups: [List<Card>], round: Round, name: Str) {
-  require came_whole(chosen, groups) and every card in chosen { is_dealt(card, round, name) }
-  require every card in round.hand { chosen.has(card) }
-  claim has_whole_groups(round, groups, name)
-}
-
 // Takes each group in turn, whole or not at all, if that leaves room to pin `pins` anchors.
 fn fitting(groups: [List<Card>], name: Str, pins: Int) -> List<Card> {
   proved require 0 <= pins <= least_anchors
@@ -395,26 +350,6 @@ spec fn are_apart(anchors: [Card], hand: [Card]) -> Bool {
   have_distinct_ids(anchors) and have_distinct_ids(hand) and every anchor in anchors {
     every card in hand { anchor.id != card.id }
   }
-}
-
-proof fn chosen_are_apart(cards: [Card], chosen: [Card], posts: [Card], name: Str) {
-  require chosen.all_distinct(card => card) and every card in chosen { cards.has(card) }
-  require every card in posts {
-    cards.has(card) and (is_outside_anchor(card, name) or not chosen.has(card))
-  }
-
-  claim if have_distinct_ids(cards) and have_distinct_ids(posts) {
-    are_apart(posts, chosen.filter(card => not is_outside_anchor(card, name)))
-      and have_distinct_ids(chosen.filter(card => is_outside_anchor(card, name)))
-  }
-
-  prove if have_distinct_ids(cards) {
-    every one in cards {
-      every other in cards { one == other or one.id != other.id }
-    }
-  }
-
-  prove if have_distinct_ids(cards) { have_distinct_ids(chosen) }
 }
 
 // Pins the `needed` anchors. While there's room it adds the last anchor before the hand's cards and
