@@ -3,7 +3,7 @@ import json
 import test_tabs { BrowserTab, css, open_blank_tab }
 import ./rules/card { Card }
 import ./rules/deck { Deck }
-import ./rules/round { Round }
+import ./rules/round { Purpose, Round }
 import ./scenes { dated, hand, row }
 
 with test_tabs
@@ -54,9 +54,9 @@ fn finish(tab: BrowserTab, order: Str) {
 }
 
 // Deals a drill of just these cards, with the anchors pinned, and finishes it in this order.
-fn drill(tab: BrowserTab, order: Str) {
+fn drill(tab: BrowserTab, order: Str, purpose: Purpose = :drill) {
   cards = order.words().list().map(title => card_named(tab, title))
-  round = Round(:drill, cards.filter(it => it.is_anchor()), cards.filter(it => not it.is_anchor()))
+  round = Round(purpose, cards.filter(it => it.is_anchor()), cards.filter(it => not it.is_anchor()))
   deck = saved(tab)
   progress = "\"level\":{deck.level},\"rounds\":{deck.rounds},\"cards\":{json.encode(deck.cards)}"
   tab.store(:local, "anchors.own", "\{{progress},\"stage\":\{\"placing\":{json.encode(round)}}}")
@@ -219,4 +219,13 @@ test "the second reading has no button if her only anchors are its own" {
   tab = open_deck(paintings[1..6])
   for title in ["Deposition", "Neck", "Venus"] { drill(tab, "Matthew Watch {title}") }
   expect notice(tab) == too_late and tab.texts(css(".shift button")) == ["Rebuild Mannerism"]
+}
+
+// The program used to deal such a round, so a saved deck may have one under way.
+test "a saved rebuild that has no tester still opens, and can't clear the misses" {
+  tab = open_shifted()
+  before = saved(tab).cards.map(card => card.answers)
+  drill(tab, "Supper Deposition Neck Venus Swing", purpose: :rebuild("Mannerism"))
+  expect saved(tab).cards.map(card => card.answers) == before and notice(tab) == too_late
+  expect tab.texts(css(".remarks p")).has(stands("Neck", "Matthew"))
 }
