@@ -12,12 +12,19 @@ tried in Chromium. What you enter stays in your browser.
     stet prove          # proves the claims
     stet release        # writes the site to site/dist
 
-## Open questions
+## Limits
 
-- **Should anchors lapse with time?** "Recent" means the last two answers, however old they are.
-- **Is one slot of the browser's storage enough for her own deck?** A browser that's killed can lose
-  its last minute of saves, and a change may be lost if two tabs save within a few milliseconds. A
-  deck that can't be read is kept aside, but the page has no way to get it back.
+- **Anchors don't lapse with time.** "Recent" means the last two answers, however old they are.
+- **A second reading may rest on one card** of the other school.
+- **A clean probe doesn't clear a school,** since its anchors may be too far off to show a shift.
+- **A miss is only held while its notice lasts.** Once one cleared miss has ended the notice, any
+  right answer clears the others. Until then, a drill may ask a held card with nothing to test it,
+  and so may a rebuild that an older version of the page left under way.
+- **A miss outlasts the card that it went past.** If that card is corrected or removed, the miss stops
+  counting toward a shift, but is still listed until its own card is asked again.
+- **Each deck has one slot of the browser's storage.** A browser that's killed can lose its last
+  minute of saves, and a change may be lost if two tabs save within a few milliseconds. A deck that
+  can't be read is kept aside, but the page has no way to get it back.
 
 ## Using it
 
@@ -134,9 +141,11 @@ that the page is given to draw. They say nothing about a call that panics.
   row also *fills* its stretch is only tested.
 - A probe only follows a drill that had a mistake. It asks two or more cards of one school, none of
   them just placed, among anchors from outside it.
-- A rebuild has a card that tests each of its notice's misses that it asks. It asks no anchor, and no
-  card from outside its school but such a tester. It pins none of the school's own while she has any
-  other anchor.
+- A rebuild of either reading has a card that tests each of its notice's misses that it asks. It pins
+  two anchors if it has two to choose from, and none of its school's own while she has any other.
+- The first reading's rebuild asks no anchor, and no card from outside the school but a tester. The
+  second's is dealt exactly when she has an anchor outside that school. It asks only the notice's
+  misses and that school's cards that they went past, and each comes with one of the other kind.
 - Every card pinned in an unfinished round is one of the deck's cards as it is now, and its last two
   answers are right. Anchors are dealt in order. Moving a card never reorders them, or loses or
   repeats a card, and nothing moves once the row has been checked.
@@ -148,12 +157,15 @@ that the page is given to draw. They say nothing about a call that panics.
 - The one answer that isn't added is a right one on a held card that wasn't on the correct side of a
   card that tests it. So no right answer clears a held miss without such a card. The card that she's
   told of would test it.
+- A clean row clears each miss that it asks along with a card that tests it. So a clean rebuild clears
+  each of its notice's misses that it asks. That it still does if she removes other cards during the
+  round is only tested.
 - Checking a drill among anchors moves the closeness as above. No other row moves it, and nothing
   else does but starting over.
 - New dates clear a card's answers, and any other edit keeps them. New capitals for its school go to
   all of that school's cards, and an edit changes nothing else on any other card. Changing, respelling
   or removing a card ends the round that has it and no other, so a row is never marked by dates that
-  have since changed.
+  have since changed. Telling that two spellings differ only in capitals is only tested.
 - A card that's added or edited by itself has the title, dates and note that were read from the
   entry. Which entries are accepted, and the cards that a list makes, are only tested.
 - No two cards are given the same id. Opening a saved deck mends repeated ids and drops a round whose
@@ -176,17 +188,19 @@ that the page is given to draw. They say nothing about a call that panics.
 
 A saved deck is refused when it's read if a round has more than nine cards, if an unfinished one
 pins a card that isn't an anchor of that deck, or if a year or the closeness is out of range.
+
 ## What's only tested
 
 - Which card is most due, how many are asked, when anchors are asked again, that a better known
   anchor is preferred, which miss gets a probe, which of a school's cards and anchors a probe or a
-  rebuild takes, and that a hand is shuffled. Shifts are also compared with a slow model, after drawn
-  rows, changes of dates or school, and removals.
+  rebuild takes, that a rebuild asks as many as fit, and that a hand is shuffled. Shifts are also
+  compared with a slow model, after drawn rows, changes of dates or school, and removals.
 - That nothing panics, in drawn sessions of edits and rows and under random presses.
 - That shifts are found. A simulated trainee with one school 70 years out plays 60 runs of up to 50
   rows. At least 54 must report a shift, and in each of those the true one has to be among the
   readings. No school is blamed in 106 runs with a single wrong card, in which each card of the deck
-  gets a turn at being 120 years early and late.
+  gets a turn at being 120 years early and late. In 30 runs where she learns nothing, rebuilding the
+  school that moved never leaves her without a notice.
 - Reading dates and lists, tidying an entry, saving, and opening an older deck. Two tabs share a
   deck: a row that both check is counted once, and if both edit a card, each field is as it was last
   changed.
@@ -197,8 +211,9 @@ pins a card that isn't an anchor of that deck, or if a year or the closeness is 
 ## The code
 
 site/src/rules/ has the rules, with no vars or views. There closeness.stet says what a drill that
-fits its closeness is, and proofs/ has the dealer's lemmas. library.stet has what's saved, and
-drill/, timeline/ and cards/ are the three screens, which share parts/.
+fits its closeness is, held.stet says what clears a notice's miss, and proofs/ has the lemmas for
+dealing. library.stet has what's saved, and drill/, timeline/ and cards/ are the three screens, which
+share parts/.
 
 It uses Stet's look, icons, extra/sortable, extra/data_table, uploads, and the dialog, toast,
 tooltip, shortcut and combobox widgets. It leaves widgets/tabs, because the screens are links that
