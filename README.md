@@ -55,8 +55,13 @@ with the deck that was last chosen, and doesn't follow other tabs' choices.
 - **Misses.** A card you placed is missed if it must move, or if it's on the wrong side of an anchor.
   So three cards dropped past one anchor are one mistake and three misses. That anchor is then in
   doubt, which counts as a wrong answer.
-- **Anchors.** A card is an anchor only while its last two answers are right. Anchors are asked
-  again from time to time, and sooner if a card has been missed against them.
+- **Anchors.** A card is an anchor only while its last two answers in rows are right, and its latest
+  year, if it has one, isn't wrong. Anchors are asked again from time to time, and sooner if a card
+  has been missed against them.
+- **Barred cards.** A card that would be an anchor but for its year is *barred*. A right year lifts
+  the bar, and earns nothing more. A drill asks a barred card as it would an anchor, and counts it as
+  one when it decides whether there's room for new cards. A rebuild doesn't ask it either, unless it
+  would ask an anchor too, or a miss went past no other outside card that could test it.
 - **Gaps.** A row is drawn from the whole deck at closeness 1, and from around eight consecutive
   cards at closeness 8. A clean drill among anchors goes up a step, and two or more mistakes go down
   one. Where you have few anchors, the nearest are used, however far off they are, and so are the
@@ -92,11 +97,33 @@ with the deck that was last chosen, and doesn't follow other tabs' choices.
   slid with the rest. Otherwise it's too soon to tell. This takes in the misses that don't count
   toward a shift. After a miss in a drill, the next row *probes* its schoolmates, if there are two
   to ask and two anchors outside the school, and the school hasn't been found to have shifted.
-- **Editing.** New dates clear a card's answers. Changing or removing a card ends a round that has
-  it. Shifts take the cards as they are now, so they follow a change of dates or school, or a
-  removal. A card that joins a school takes the spelling in use. An edit that changes only the
-  capitals of a card's school, whatever it does to the other fields, respells all of that school's
-  cards. They keep their answers, and a round that has one of them ends.
+- **Appraisals.** An appraisal is a round, and replaces any that's under way. Its sheet has up to six
+  cards that she has tried, shuffled: up to two whose latest year is wrong, and then any others,
+  which may have wrong years too. The never appraised come first, and then the longest ago. It changes
+  no answer from a row, no shift, no held miss and no closeness, and doesn't count as a row.
+- **Claims.** A card whose latest year is wrong is claimed at that year. Any other claim is true or
+  false at even odds. A true one is any year of the card's dates. A false one is on either side, from
+  D to twice D years outside them, where D is 100 at closeness 1 and falls by ten a step. It stays
+  between 99999 BC and 9999, and a card that has begun by this year, on her device's calendar, is
+  never drawn a later one. If that leaves no room on one side, a false claim takes the other, and if
+  there's none on either, the claim is true.
+- **Her year** is the claim if she accepts it, or else the single year that she types. It's right
+  within 20 years of the card's dates, and otherwise too early or late by its distance from them.
+- **Misdated schools.** By latest years, a school is misdated if at least three of its cards (or
+  both, if it has two) are wrong the same way, they're more than half of those appraised, and they
+  outnumber those wrong the other way by three to one. Its size is their median distance, or the
+  lower of the middle two. Three or more that are misdated the same way share a notice. *Relearn*
+  shows up to six of the school's cards whose years are wrong either way, the longest ago first, each
+  tied to her nearest anchor of any school, and then appraises those.
+- **Two readings.** A shift that has a second reading can be appraised, with up to three cards of
+  each school, chosen for each as above. If just one of the two is misdated the way that its reading
+  says, her years point to that school, and its Rebuild is the main button.
+- **Editing.** New dates clear a card's answers and its year, as starting over does. Changing or
+  removing a card ends a round that has it. Shifts and misdated schools take the cards as they are
+  now, so they follow a change of dates or school, or a removal. A card that joins a school takes the
+  spelling in use. An edit that changes only the capitals of a card's school, whatever it does to the
+  other fields, respells all of that school's cards. They keep their answers and years, and a round
+  that has one of them ends.
 
 A row only shows order, which limits what can be found. **A school that has slid past only one card
 isn't reported,** since that card may be the stray, and one that has crossed none can't be seen. A
