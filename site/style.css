@@ -21,6 +21,7 @@ h1, h2, h3 { font-family: var(--font-heading); font-weight: 600; letter-spacing:
 [data-tone="learning"], [data-tone="right"] { --tone: var(--right) }
 [data-tone="early"] { --tone: var(--early) }
 [data-tone="late"] { --tone: var(--late) }
+[data-tone="barred"] { --tone: light-dark(#a3316f, #f0a0cb) }
 [data-tone="doubted"] { --tone: light-dark(#7a3fa0, #cfa6ec) }
 
 /* The gallery wall that cards hang on, which is dark in either color scheme. */

@@ -1,11 +1,14 @@
 // A card, what she has answered on it, and whether that makes it an anchor.
 import json { Json }
-import ./span { Span }
+import ./span { Span, Year }
 
-// A card is an anchor while this many of its latest answers are all right.
+// A card is only an anchor while this many of its latest answers are all right.
 pub const answers_to_anchor = 2
 
 pub const answers_kept = 6
+
+// A year is right if it's no farther than this from the card's dates.
+pub const years_of_grace = 20
 
 pub type Direction = early | late
 pub Direction is Json
@@ -43,6 +46,32 @@ pub type Answer =
 
 pub Answer is Json
 
+// The year that she gave a card, and in which appraisal. Later appraisals have higher numbers.
+pub data Estimate { year: Year, appraisal: Int }
+pub Estimate is Json
+
+// A wrong year, and how far it is from the card's dates.
+pub data WrongYear { year: Year, direction: Direction, distance: Int }
+
+// How this year is wrong for a card that has these dates, if it is.
+pub fn judge(year: Year, span: Span) -> WrongYear? {
+  claim (result is none) == (span.from - 20 <= year <= span.to + 20)
+  claim if result is some(wrong) {
+    wrong.year == year
+      and wrong.distance > 20
+      and year
+        == if wrong.direction == :early {
+          span.from - wrong.distance
+        } else {
+          span.to + wrong.distance
+        }
+  }
+
+  distance = span.distance_to(Span { from: year, to: year })
+  if distance <= years_of_grace { return none }
+  WrongYear { year, direction: if year < span.from { :early } else { :late }, distance }
+}
+
 pub data Card {
   key id: Int,
   title: Text,
@@ -51,11 +80,27 @@ pub data Card {
   note: Text = "",
   answers: List<Answer> = [],  // The oldest is first.
   last_round: Int = 0,
+  estimate: Estimate? = none,  // Only the latest is kept.
 }
 
 pub Card is Json
 
 pub fn Card.is_anchor(self) -> Bool {
+  claim result
+    == (@is_settled()
+      and if @estimate is some(latest) { @span.from - 20 <= latest.year <= @span.to + 20 })
+
+  @is_settled() and @wrong_year() is none
+}
+
+// How her latest year for it was wrong, if it was.
+pub fn Card.wrong_year(self) -> WrongYear? { judge((try @estimate).year, @span) }
+
+// Whether nothing but its year keeps it from being an anchor.
+pub fn Card.is_barred(self) -> Bool { @is_settled() and not @is_anchor() }
+
+// Whether its rows would make it an anchor, whatever its year.
+pub fn Card.is_settled(self) -> Bool {
   claim result
     == (@answers.size >= 2 and every answer in @answers[@answers.size - 2..] { answer == :right })
 
@@ -101,7 +146,7 @@ pub fn Card.record(edit self, answer: Answer, round: Int) {
 
   // Only the oldest answer is ever forgotten, and not until there are six.
   claim @answers == (old @answers + [answer])[Int(old @answers.size >= 6)..]
-  claim @is_anchor() == (answer == :right and old @was_right())
+  claim @is_settled() == (answer == :right and old @was_right())
   claim self == Card { ..old self, answers: @answers, last_round: round }
 
   @answers.push(answer)
@@ -111,6 +156,7 @@ pub fn Card.record(edit self, answer: Answer, round: Int) {
 
 pub table Standing | label: Str {
   anchor           | "Anchor"
+  barred           | "Barred only by its year"
   learning         | "Right once"
   early            | "Too early"
   late             | "Too late"
@@ -120,8 +166,10 @@ pub table Standing | label: Str {
 
 pub fn Card.standing(self) -> Standing {
   claim (result == :anchor) == @is_anchor()
+  claim (result == :barred) == (@is_settled() and @wrong_year() is not none)
 
   match @answers.last() else return :new {
+    :right if @is_barred() => :barred
     :right => if @is_anchor() { :anchor } else { :learning }
     :missed(miss) => if miss.direction == :early { :early } else { :late }
     :doubted => :doubted

@@ -1,4 +1,4 @@
-import ./examples { event, known }
+import ./examples { event, guessed, known }
 
 test "two right answers make an anchor, and one wrong one undoes it" {
   var card = event(1500), standings = [card.standing()].list()
@@ -17,4 +17,22 @@ test "a long run of right answers doesn't make up for the latest" {
   expect card.streak() == 6
   card.record(:doubted, 21)
   expect not card.is_anchor() and card.streak() == 0
+}
+
+test "a year is right within 20 years of either end of a card's dates" {
+  supper = Span { from: 1495, to: 1498 }
+  for year in [1475, 1496, 1518] { expect judge(year, supper) is none }
+  expect judge(1474, supper) == WrongYear { year: 1474, direction: :early, distance: 21 }
+  expect judge(1519, supper) == WrongYear { year: 1519, direction: :late, distance: 21 }
+}
+
+test "a wrong year bars a card whatever its rows say, and a right one earns nothing" {
+  var watch = guessed(known(1642), 1700)
+  for round in 1..=2 { watch.record(:right, round) }
+  expect watch.standing() == :barred and not watch.is_anchor()
+  expect guessed(watch, 1650).standing() == :anchor
+
+  for year in [1642, 1700] {
+    expect guessed(event(1642, answers: [:right]), year).standing() == :learning
+  }
 }

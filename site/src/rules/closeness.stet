@@ -61,8 +61,8 @@ pub spec fn leeway(reach: Int) -> Int { max(2, reach / 3) }
 // A card that she has tried can be asked unless it just was, and a new one while few are unsettled.
 pub spec fn is_due(card: Card, timeline: [Card], round_number: Int) -> Bool {
   if card.is_new() {
-    timeline.count(it => not it.is_new() and not it.is_anchor())
-      < 4 + min(timeline.count(it => it.is_anchor()), 6)
+    timeline.count(it => not it.is_new() and not it.is_settled())
+      < 4 + min(timeline.count(it => it.is_settled()), 6)
   } else {
     card.last_round < round_number - 1
   }

@@ -175,19 +175,20 @@ fn neighbors(timeline: [Card], asked: [Int], targets: [Int]) -> List<Int> {
 }
 
 // How much each card needs asking. New cards wait while too many others are still unsettled, but
-// otherwise come before the routine review of any anchor.
+// otherwise come before the routine review of any anchor. A row can't mend a wrong year, so a card
+// that's barred by one counts as an anchor here.
 fn urgencies(timeline: [Card], round_number: Int) -> List<Int> {
   claim result.size == timeline.size
   claim every at, card in timeline { result[at] >= Int(is_due(card, timeline, round_number)) }
 
-  unsettled = timeline.count(card => not card.is_new() and not card.is_anchor())
-  has_room = unsettled < hand_size + min(timeline.count(card => card.is_anchor()), 6)
+  unsettled = timeline.count(card => not card.is_new() and not card.is_settled())
+  has_room = unsettled < hand_size + min(timeline.count(card => card.is_settled()), 6)
   timeline.map(card => {
     waited = (round_number - card.last_round).clamp(1, 100)
     match card.standing() {
       :new => if has_room { 24 } else { 0 }
-      :anchor if is_contested(card, timeline) => 30
-      :anchor => min(waited * 3 / card.streak(), 20)
+      :anchor | :barred if is_contested(card, timeline) => 30
+      :anchor | :barred => min(waited * 3 / card.streak(), 20)
       :learning => waited * 10
       :early | :late | :doubted => waited * 15
     }

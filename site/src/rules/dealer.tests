@@ -1,4 +1,4 @@
-import ./examples { event, ids, known, slipped }
+import ./examples { event, guessed, ids, known, slipped }
 
 // Fifty cards, ten years apart.
 fn decades(make: fn(Int) -> Card) -> List<Card> { List.filled_by(50, i => make(1400 + 10 * i)) }
@@ -122,4 +122,31 @@ test "a card is never asked with nothing to compare it to" {
   missed = Card { ..slipped(1500, "", :late, 10, passed: 1510), last_round: 4 }
   round = dealt([missed, known(1510)], 1, 1)
   expect ids(round.cards()).sorted() == [1500, 1510]
+}
+
+fn barred(year: Int) -> Card { guessed(known(year), year + 100) }
+
+test "barred cards aren't pinned, and don't hold back new ones" (at_level: Level, seed: u8) {
+  cards = List.filled_by(30, i => {
+    year = 1400 + 10 * (7 * i % 30)
+    if i < 4 { known(year) } else if i < 16 { barred(year) } else { event(year) }
+  })
+
+  round = dealt(cards, at_level, seed)
+  expect round.hand.any(card => card.is_new())
+  expect round.anchors().all(card => card.estimate is none)
+}
+
+test "a drill asks the same cards if some of her anchors are barred" (at_level: Level, seed: u8) {
+  // Eight unsettled cards only leave room for a new one if six others are settled.
+  cards = decades(year => match year {
+    1400..=1470 => Card { ..slipped(year, "", :late, 10, passed: 1500), last_round: 4 }
+    1480..=1520 => Card { ..known(year), last_round: year / 10 % 5 }
+    1880 | 1890 => known(year)
+    else => event(year)
+  })
+
+  with_bars = cards.map(card => if 1500 <= card.id <= 1520 { guessed(card, 1000) } else { card })
+  expect urgencies(with_bars, 5) == urgencies(cards, 5)
+  expect ids(dealt(with_bars, at_level, seed).hand) == ids(dealt(cards, at_level, seed).hand)
 }

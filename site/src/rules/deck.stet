@@ -326,7 +326,8 @@ spec fn have_recorded(before: [Card], after: [Card], row: [Piece], round_number:
         if held.is_held(card, before) and not held.passes_a_test(card, row, before) => after[i]
           == Card { ..card, last_round: round_number }
       some(answer) => after[i].answers.last() == some(answer)
-        and after[i].is_anchor() == (answer == :right and card.was_right())
+        and after[i].is_anchor()
+          == (answer == :right and card.was_right() and card.wrong_year() is none)
         and after[i].answers == (card.answers + [answer])[Int(card.answers.size >= 6)..]
         and after[i] == Card { ..card, answers: after[i].answers, last_round: round_number }
       none => after[i] == card
@@ -410,8 +411,8 @@ spec fn respells(cards: [Card], id: Int, entry: Entry, school: Str) -> Bool {
     and unicode.trim(entry.school) != school
 }
 
-// A card's answers were about its old dates, so they're only kept if those are the same. If another
-// tab has removed the card, it's added again.
+// A card's answers and year were about its old dates, so they're only kept if those are the same.
+// If another tab has removed the card, it's added again.
 pub fn Deck.revise(edit self, id: Int, entry: Entry) {
   claim if fails { self == old self }
   claim if succeeds { @cards.any(card => is_made_from(card, entry)) }
@@ -427,7 +428,12 @@ pub fn Deck.revise(edit self, id: Int, entry: Entry) {
   claim every i, was in old @cards {
     now = @cards[i]
     if was.id == id {
-      now.id == id and now.answers == if now.span == was.span { was.answers } else { [] }
+      now.id == id
+        and if now.span == was.span {
+          now.answers == was.answers and now.estimate == was.estimate
+        } else {
+          now.answers.is_empty() and now.estimate is none
+        }
     } else if respells(old @cards, id, entry, was.school) {
       now == Card { ..was, school: now.school }
     } else {
@@ -448,7 +454,7 @@ pub fn Deck.revise(edit self, id: Int, entry: Entry) {
   var names = Names(@cards.filter(other => other.id != id))
   var card = names.admit(entry, id)
   if card.span == was.span {
-    (card.answers, card.last_round) = (was.answers, was.last_round)
+    (card.answers, card.last_round, card.estimate) = (was.answers, was.last_round, was.estimate)
   }
 
   if entry.is_in_school(was.school) {
@@ -515,11 +521,13 @@ fn Deck.drop_round_with(edit self, id: Int) {
   }
 }
 
-// Forgets every answer, and keeps the cards.
+// Forgets every answer and year, and keeps the cards.
 pub fn Deck.start_over(edit self) {
   claim @level == 1 and @stage == :idle and @cards.size == old @cards.size
-  claim every i, card in old @cards { @cards[i] == Card { ..card, answers: [], last_round: 0 } }
+  claim every i, card in old @cards {
+    @cards[i] == Card { ..card, answers: [], last_round: 0, estimate: none }
+  }
 
-  cards = @cards.map(card => Card { ..card, answers: [], last_round: 0 })
+  cards = @cards.map(card => Card { ..card, answers: [], last_round: 0, estimate: none })
   self = Deck { cards, is_invented: @is_invented, next_id: @next_id }
 }

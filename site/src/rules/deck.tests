@@ -1,4 +1,4 @@
-import ./examples { event, ids, known }
+import ./examples { event, guessed, ids, known }
 import ./invented
 import ./trainee
 
@@ -115,6 +115,21 @@ test "new dates cost a card its answers, and a new title doesn't" {
   expect deck.cards[0].title == "Renamed" and deck.cards[0].is_anchor()
   deck.revise(1500, entry("Renamed", "1501"))
   expect deck.cards[0].is_new()
+}
+
+test "new dates or starting over clear a card's year, and a new title or Undo keeps it" {
+  watch = guessed(known(1642), 1700)
+  var deck = Deck(cards: [watch])
+  deck.revise(1642, entry("Renamed", "1642"))
+  expect deck.cards == [Card { ..watch, title: "Renamed" }]
+  deck.revise(1642, entry("Renamed", "1643"))
+  expect deck.cards[0].estimate is none
+
+  deck.remove(1642)
+  deck.restore(watch)
+  expect deck.cards == [watch]
+  deck.start_over()
+  expect deck.cards == [event(1642)]
 }
 
 test "changing a card ends a round that has it, and no other" {

@@ -59,7 +59,7 @@ pub spec fn is_made_from(card: Card, entry: Entry) -> Bool {
 // capital would split the school in two.
 pub fn Names.admit(edit self, entry: Entry, id: Int) -> Card {
   claim if succeeds {
-    result.id == id and result.is_new() and is_made_from(result, entry)
+    result.id == id and result.is_new() and result.estimate is none and is_made_from(result, entry)
   }
 
   title = unicode.trim(entry.title)

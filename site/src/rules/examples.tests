@@ -1,5 +1,5 @@
 // Cards for the tests to use.
-import ./card { Answer, Card, Direction, Miss }
+import ./card { Answer, Card, Direction, Estimate, Miss }
 import ./span { Span, Year }
 
 // An event, whose id and title are its year.
@@ -20,6 +20,11 @@ pub fn slipped(
   also_passed: List<Int> = [],
 ) -> Card {
   event(year, school: school, answers: [:missed(Miss { direction, years, passed, also_passed })])
+}
+
+// The card once she has given it this year.
+pub fn guessed(card: Card, year: Year, appraisal: Int = 1) -> Card {
+  Card { ..card, estimate: Estimate { year, appraisal } }
 }
 
 pub fn ids(cards: [Card]) -> List<Int> { cards.map(card => card.id) }
