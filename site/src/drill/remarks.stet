@@ -1,7 +1,7 @@
 // What there is to say about a marked row, card by card.
 import ../library
 import ../parts/findings
-import ../rules/card { Card, Miss }
+import ../rules/card { Card, Miss, Standing }
 import ../rules/dates
 import ../rules/diagnosis
 import ../rules/held
@@ -10,6 +10,7 @@ import ./threads { tone }
 
 pub view Remarks(marks: [Mark]) {
   live earned = marks.filter(has_become_anchor).map(mark => mark.piece.card.title)
+  live barred = marks.filter(is_now_barred).map(mark => mark.piece.card.title)
 
   <ul class="remarks">
     for mark in marks key mark.piece.card.id {
@@ -48,6 +49,12 @@ pub view Remarks(marks: [Mark]) {
         </p>
       </li>
     }
+    if not @barred.is_empty() {
+      <li data-tone="barred">
+        <p><strong>"{Standing.barred.label}:"</strong> " {@barred.join(" · ")}"</p>
+        <small>"A row can't lift that. It takes a right year in an appraisal."</small>
+      </li>
+    }
   </ul>
 }
 
@@ -77,4 +84,8 @@ fn has_become_anchor(mark: Mark) -> Bool {
   before = mark.piece.card
   not before.is_anchor()
     and library.deck.cards.any(card => card.id == before.id and card.is_anchor())
+}
+
+fn is_now_barred(mark: Mark) -> Bool {
+  library.deck.cards.any(card => card.id == mark.piece.card.id and card.is_barred())
 }

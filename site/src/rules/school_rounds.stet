@@ -72,21 +72,21 @@ fn witnesses(school: diagnosis.School, finished: Round) -> List<Card> {
 // Whether the school has shifted, and she knows a date to rebuild it around.
 pub fn can_rebuild(cards: [Card], name: Str) -> Bool {
   claim if result {
-    cards.any(card => card.school == name and not card.is_anchor())
+    cards.any(card => card.school == name and not card.is_settled())
   }
 
   diagnosis.school_named(cards, name).shift is not none and cards.any(card => card.is_anchor())
 }
 
 pub fn rebuild(cards: [Card], name: Str, edit rng: Rng) -> Round {
-  proved require cards.any(card => card.school == name and not card.is_anchor())
+  proved require cards.any(card => card.school == name and not card.is_settled())
   proved require cards.any(card => card.is_anchor())
   claim result.purpose == :rebuild(name) and is_playable(result, cards)
 
-  // It asks no anchor, and a card from outside the school only to test one of the misses.
+  // It asks no anchor, and a barred card or one from outside the school only to test a miss.
   claim every card in result.hand {
     not card.is_anchor()
-      and (card.school == name
+      and ((card.school == name and not card.is_settled())
         or result.hand.any(own => own.school == name and held.is_tested_by(own, card, cards)))
   }
 
@@ -230,14 +230,14 @@ fn is_outside_anchor(card: Card, name: Str) -> Bool { card.is_anchor() and card.
 // The school's cards that most need asking. The misses that its notice counts come first, each with
 // a card that tests it.
 fn groups_to_rebuild(cards: [Card], name: Str) -> List<List<Card>> {
-  claim if cards.any(card => card.school == name and not card.is_anchor()) { result.size > 0 }
+  claim if cards.any(card => card.school == name and not card.is_settled()) { result.size > 0 }
   claim every group in result { is_group(group, name, cards) }
 
   counted = diagnosis.counted_slips(cards, name)
   ids = Set.of(counted.map(slip => slip.card.id))
   slips = counted.sorted_by(slip => slip.card.span.middle()).first_items(most_rebuilt).list()
   others = diagnosis.school_named(cards, name).cards
-    .filter(card => not card.is_anchor() and not ids.has(card.id))
+    .filter(card => not card.is_settled() and not ids.has(card.id))
     .sorted_by(card => (card.miss() is none, card.is_new()))
   prove every slip in slips {
     every other in slip.passed {
@@ -246,7 +246,7 @@ fn groups_to_rebuild(cards: [Card], name: Str) -> List<List<Card>> {
   }
 
   prove every card in others {
-    cards.has(card) and card.school == name and not card.is_anchor() and not ids.has(card.id)
+    cards.has(card) and card.school == name and not card.is_settled() and not ids.has(card.id)
   }
 
   prove every card in others { not held.is_held(card, cards) }
@@ -256,13 +256,15 @@ fn groups_to_rebuild(cards: [Card], name: Str) -> List<List<Card>> {
 }
 
 // A card that the miss went past goes on testing it, whatever she edits during the round. One that
-// serves several misses leaves more room, and so does an anchor.
+// serves several misses leaves more room, and so does an anchor. A barred card is the last resort,
+// since it can't be pinned and would have to be asked.
 fn tester(slip: Slip, all: [Slip]) -> Card {
   claim slip.passed.has(result)
 
   slip.passed.max_by(other => {
     serves = all.count(it => it.passed.has(other))
-    (serves, other.is_anchor(), -other.span.distance_to(slip.card.span), other.id)
+    distance = other.span.distance_to(slip.card.span)
+    (not other.is_barred(), serves, other.is_anchor(), -distance, other.id)
   }) else panic("a miss that counts went past a card")
 }
 

@@ -1,4 +1,4 @@
-import ./examples { event, ids, known, slipped }
+import ./examples { event, guessed, ids, known, slipped }
 import ./invented
 import ./trainee
 
@@ -19,6 +19,20 @@ test "a school is rebuilt between the outside anchors on either side of it" {
   expect ids(round.anchors()) == [1490, 1495, 1525, 1900]
   expect ids(round.hand).sorted() == [1510, 1520, 1530, 1540]
   expect nearest_anchor(round, event(1540))?.id == 1525
+}
+
+test "a rebuild only asks a barred card if nothing else that a miss went past could test it" {
+  for (barred, asked) in [
+    ([1505, 1490].list(), [1510, 1520, 1530, 1540].list()),
+    ([1505, 1490, 1480], [1490, 1510, 1520, 1530, 1540]),
+  ] {
+    cards =
+      (outsiders() + shifted_fog()).map(it => if barred.has(it.id) { guessed(it, 1) } else { it })
+    var rng = random.new(1)
+    round = rebuild(cards, "Fog", edit rng)
+    expect ids(round.hand).sorted() == asked
+    expect round.anchors().all(card => not barred.has(card.id))
+  }
 }
 
 test "a rebuild needs a shift, and a date that she knows" {

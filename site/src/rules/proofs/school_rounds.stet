@@ -1,12 +1,12 @@
 // What the proofs about rebuilds need to say of the groups that a round is made from.
 part of school_rounds
 
-// One of the school's cards that isn't an anchor, and then a card that tests it if it's held.
+// One of the school's cards that isn't settled, and then a card that tests it if it's held.
 spec fn is_group(group: [Card], name: Str, cards: [Card]) -> Bool {
   1 <= group.size <= 2
     and (every card in group { cards.has(card) })
     and group[0].school == name
-    and not group[0].is_anchor()
+    and not group[0].is_settled()
     and if group.size == 1 {
       not held.is_held(group[0], cards)
     } else {
