@@ -29,6 +29,13 @@ pub fn read(typed: Str) -> Span? {
   range(start, end)
 }
 
+// Reads a single year, such as "1520" or "447 BC", and nothing else that `read` does.
+pub fn read_year(typed: Str) -> Year? {
+  (term, end) = try read_terms(typed)
+  if end is not none or term.unit != :year or term.is_circa { return none }
+  (try term.span(term.era else :ad)).from
+}
+
 // Whether these dates have a term such as "1500s", which `read` refuses.
 pub fn has_round_hundred(typed: Str) -> Bool {
   (start, end) = read_terms(typed) else return false

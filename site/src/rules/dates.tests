@@ -99,3 +99,20 @@ test "a date with an s is read as ten years, unless it could as well be a hundre
     }
   }
 }
+
+test "a single year is read, and any other dates are refused as one" {
+  for (typed, year) in [(" 1642 ", 1642), ("30 BC", -29), ("1 bce", 0), ("11", 11), ("AD 11", 11)] {
+    expect read_year(typed) == year
+  }
+
+  for typed in [
+    "1640s", "1640–45", "1640–1640", "0", "", "c. 1640", "17th century", "-30", "1,642", "10000",
+    "16 42", "1642.5", "soon",
+  ] {
+    expect (typed, read_year(typed)) == (typed, none)
+  }
+}
+
+test "a year that's written out reads back the same" (year: Year) {
+  expect read_year(write_year(year)) == year
+}

@@ -1,9 +1,12 @@
 // When something happened: one year for an event, or a run of years for a period.
 import json { Json }
 
+pub const first_year = -99_998
+pub const last_year = 9999
+
 // Years are counted as astronomers count them, with 0 for 1 BC, so that subtracting two is right
 // on both sides of the era.
-pub type Year = Int where -99_998 <= it <= 9999
+pub type Year = Int where first_year <= it <= last_year
 
 // Both ends are included.
 pub data Span { from: Year, to: Year } where from <= to

@@ -1,0 +1,65 @@
+// An appraisal in play: a claimed year for each card, and what she has made of it so far.
+import json { Json }
+import ./card { Card, judge }
+import ./dates
+import ./span { Year }
+
+pub const max_lines = 6
+
+// What she types is kept as it is, so that a reload loses none of it.
+pub type Reply = accepted | typed(Text)
+pub Reply is Json
+
+pub data Line { card: Card, claimed: Year, reply: Reply = :typed("") }
+pub Line is Json
+
+// Her year for this card, once she has given one.
+pub fn Line.year(self) -> Year? {
+  match @reply {
+    :accepted => @claimed
+    :typed(text) => dates.read_year(text)
+  }
+}
+
+pub fn Line.is_true(self) -> Bool { @card.span.from <= @claimed <= @card.span.to }
+
+// Whether a wrong year is put to her again, and any other claim is either true or plainly wrong.
+pub fn Line.is_fair(self) -> Bool {
+  match @card.wrong_year() {
+    some(wrong) => @claimed == wrong.year
+    none => @is_true() or judge(@claimed, @card.span) is not none
+  }
+}
+
+pub type Sheet { pub readonly lines: List<Line> }
+  claim @lines.size <= max_lines
+  claim every line in @lines { line.is_fair() }
+
+pub Sheet is Json
+
+pub fn Sheet.new(lines: List<Line>) -> Sheet {
+  proved require lines.size <= max_lines and every line in lines { line.is_fair() }
+  claim result.lines == lines
+
+  Sheet { lines }
+}
+
+pub fn Sheet.cards(self) -> List<Card> { @lines.map(line => line.card) }
+
+pub fn Sheet.is_finished(self) -> Bool { @lines.all(line => line.year() is not none) }
+
+pub fn Sheet.answer(edit self, id: Int, reply: Reply) {
+  claim @cards() == old @cards()
+  claim @lines == (old @lines).map(line => if line.card.id == id { Line { ..line, reply } } else { line })
+
+  @lines = @lines.map(line => if line.card.id == id { Line { ..line, reply } } else { line })
+}
+
+// Accepting a false claim is never right, and accepting a true one always is.
+pub proof fn only_true_claims_can_be_accepted(sheet: Sheet) {
+  claim every line in sheet.lines {
+    if line.reply == :accepted {
+      line.year() is some(year) and (judge(year, line.card.span) is none) == line.is_true()
+    }
+  }
+}
