@@ -14,6 +14,6 @@ pub view Drill() {
     :studying(round) => <Study round={round}/>
     :placing(round) => <Placing round={round}/>
     :marked(round) => <Marked key={library.deck.rounds} round={round}/>
-    :idle => <Welcome/>
+    :idle | :appraising(_) | :appraised(_) => <Welcome/>
   }
 }

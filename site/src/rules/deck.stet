@@ -2,7 +2,8 @@
 import json { Json }
 import random
 import unicode
-import ./card { Card, have_distinct_ids }
+import ./appraiser
+import ./card { Card, Estimate, have_distinct_ids }
 import ./closeness
 import ./dealer
 import ./diagnosis
@@ -13,6 +14,8 @@ import ./marking
 import ./order
 import ./round { Piece, Round, is_playable }
 import ./school_rounds
+import ./sheet { Reply, Sheet }
+import ./span { Year }
 
 const outcomes_kept = 40
 
@@ -21,8 +24,20 @@ pub type Stage =
   | studying(Round)  // Some of the round's dates are shown before it starts.
   | placing(Round)
   | marked(Round)  // Its cards are as they were before the answers were recorded.
+  | appraising(Sheet)
+  | appraised(Sheet)  // Its cards are as they were before her years were recorded.
 
 pub Stage is Json
+
+fn Stage.cards(self) -> List<Card> {
+  match self {
+    :idle => []
+    :studying(round) | :placing(round) | :marked(round) => round.cards()
+    :appraising(sheet) | :appraised(sheet) => sheet.cards()
+  }
+}
+
+fn Stage.is_under_way(self) -> Bool { self is not (:idle | :marked(_) | :appraised(_)) }
 
 // How a row of the ordinary drill went. `gap` is the typical number of years between neighbors.
 pub data Outcome { round: Int, mistakes: Int, gap: Int }
@@ -42,7 +57,7 @@ pub type Deck {
   // card's recent answers are right.
   claim match @stage {
     :studying(round) | :placing(round) => has_current_anchors(round, @cards)
-    :idle | :marked(_) => true
+    :idle | :marked(_) | :appraising(_) | :appraised(_) => true
   }
   // Rounds, answers and misses all know a card by its id, so no two are ever given the same one.
   // A saved deck that breaks this is mended by `from_saved`, since she would lose one that's
@@ -54,10 +69,18 @@ pub type Deck {
   claim every method {
     if has_current_cards(old @stage, old @cards) { has_current_cards(@stage, @cards) }
   }
-  // Playing a row changes no card until it's checked.
-  claim every method except [check, add, add_all, revise, respell, remove, restore, start_over] {
-    @cards == old @cards
-  }
+  // Playing a round changes no card until it's checked.
+  claim every method except [
+    check,
+    check_sheet,
+    add,
+    add_all,
+    revise,
+    respell,
+    remove,
+    restore,
+    start_over,
+  ] { @cards == old @cards }
   // Nothing but checking a row or starting over moves the closeness or the record of her rows.
   claim every method except [check, start_over] {
     @level == old @level and @rounds == old @rounds and @outcomes == old @outcomes
@@ -70,19 +93,15 @@ fn has_current_anchors(round: Round, cards: [Card]) -> Bool {
 }
 
 spec fn has_current_cards(stage: Stage, cards: [Card]) -> Bool {
-  if stage is :studying(round) | :placing(round) {
-    every card in round.cards() { cards.has(card) }
+  if stage.is_under_way() {
+    every card in stage.cards() { cards.has(card) }
   }
 }
 
-spec fn has_in_play(stage: Stage, id: Int) -> Bool {
-  stage is :studying(round) | :placing(round) | :marked(round)
-    and round.cards().any(card => card.id == id)
-}
+spec fn has_in_play(stage: Stage, id: Int) -> Bool { stage.cards().any(card => card.id == id) }
 
 fn has_school_in_play(stage: Stage, school: Str) -> Bool {
-  stage is :studying(round) | :placing(round) | :marked(round)
-    and round.cards().any(card => card.school == school)
+  stage.cards().any(card => card.school == school)
 }
 
 pub fn Deck.new(cards: List<Card> = [], is_invented: Bool = false) -> Deck {
@@ -101,8 +120,7 @@ pub fn Deck.from_saved(text: Str) -> Deck? {
 
   found = try json.try_decode<Deck>(text)
   cards = with_own_ids(found.cards, found.first_free_id())
-  is_stale = found.stage is :studying(round) | :placing(round)
-    and not round.cards().all(card => cards.has(card))
+  is_stale = found.stage.is_under_way() and not found.stage.cards().all(card => cards.has(card))
   if cards == found.cards and not is_stale { return found }
 
   Deck { ..found, cards, stage: :idle, next_id: found.first_free_id() + cards.size }
@@ -141,14 +159,15 @@ pub fn Deck.can_deal(self) -> Bool { @cards.size >= 2 }
 // Starts the next round, unless one is already under way.
 pub fn Deck.deal(edit self, seed: Int) {
   claim @cards == old @cards
-  claim if @cards.size >= 2 and old @stage is :idle | :marked(_) {
+  claim if @cards.size >= 2 and old @stage is :idle | :marked(_) | :appraised(_) {
     @stage is :studying(dealt) | :placing(dealt) and is_playable(dealt, @cards)
   } else {
     self == old self
   }
 
   // A probe only follows a drill that had a mistake.
-  claim if old @stage is :idle | :marked(_) and @stage is :studying(dealt) | :placing(dealt) {
+  claim if old @stage is :idle | :marked(_) | :appraised(_)
+      and @stage is :studying(dealt) | :placing(dealt) {
     dealt.purpose == :drill
       or (old @stage is :marked(checked)
         and checked.purpose == :drill
@@ -156,12 +175,14 @@ pub fn Deck.deal(edit self, seed: Int) {
   }
 
   // The claim below would pass a drill that pinned nothing.
-  claim if old @stage is :idle | :marked(_) and @stage is :studying(dealt) | :placing(dealt) {
+  claim if old @stage is :idle | :marked(_) | :appraised(_)
+      and @stage is :studying(dealt) | :placing(dealt) {
     dealt.purpose is :probe(_) or dealer.uses_her_anchors(dealt, @cards)
   }
 
   // A drill is dealt to fit the closeness that she's at now.
-  claim if old @stage is :idle | :marked(_) and @stage is :studying(dealt) | :placing(dealt) {
+  claim if old @stage is :idle | :marked(_) | :appraised(_)
+      and @stage is :studying(dealt) | :placing(dealt) {
     dealt.purpose is :probe(_)
       or closeness.keeps_close(
         dealt,
@@ -171,7 +192,7 @@ pub fn Deck.deal(edit self, seed: Int) {
       )
   }
 
-  if not @can_deal() or @stage is :studying(_) | :placing(_) { return }
+  if not @can_deal() or @stage.is_under_way() { return }
 
   var rng = random.new(seed)
   probe = if @stage is :marked(last) { school_rounds.probe(@cards, last, edit rng) } else { none }
@@ -363,6 +384,34 @@ pub fn typical_gap(cards: [Card]) -> Int {
   gaps[gaps.size / 2]
 }
 
+pub fn Deck.can_appraise(self) -> Bool { @cards.any(card => not card.is_new()) }
+
+// Starts an appraisal, in place of any round that's under way.
+pub fn Deck.appraise(edit self, this_year: Year, seed: Int) {
+  if not @can_appraise() { return }
+
+  var rng = random.new(seed)
+  chosen = appraiser.choose(@cards, sheet.max_lines, edit rng)
+  @stage = :appraising(appraiser.sheet_of(chosen, @level, this_year, edit rng))
+}
+
+pub fn Deck.reply(edit self, id: Int, reply: Reply) {
+  if edit @stage is :appraising(open) { open.answer(id, reply) }
+}
+
+// Records her years, once every card on the sheet has one.
+pub fn Deck.check_sheet(edit self) {
+  :appraising(finished) = copy @stage else return
+  if not finished.is_finished() { return }
+
+  appraisal = (@cards.map(card => card.estimate?.appraisal else 0).max() else 0) + 1
+  @stage = :appraised(finished)
+  @cards = @cards.map(card => match finished.year_for(card) {
+    some(year) => Card { ..card, estimate: Estimate { year, appraisal } }
+    none => card
+  })
+}
+
 // The ids from here up are unused. A restored card may be from a deck whose count had got further.
 fn Deck.first_free_id(self) -> Int {
   claim result >= @next_id and every card in @cards { card.id < result }
@@ -444,8 +493,7 @@ pub fn Deck.revise(edit self, id: Int, entry: Entry) {
   // A change ends the round that has the card or one that was respelled with it, and no other.
   claim if (old @cards).any(card => card.id == id) {
     is_touched = has_in_play(old @stage, id)
-      or (old @stage is :studying(round) | :placing(round) | :marked(round)
-        and round.cards().any(card => respells(old @cards, id, entry, card.school)))
+      or (old @stage).cards().any(card => respells(old @cards, id, entry, card.school))
     @stage == if @cards != old @cards and is_touched { :idle } else { old @stage }
   }
 
@@ -513,12 +561,7 @@ fn Deck.drop_round_with(edit self, id: Int) {
     every anchor in round.anchors() { anchor.id != id }
   }
 
-  match @stage {
-    :studying(round) | :placing(round) | :marked(round) => {
-      if round.cards().any(card => card.id == id) { @stage = :idle }
-    }
-    :idle => {}
-  }
+  if @stage.cards().any(card => card.id == id) { @stage = :idle }
 }
 
 // Forgets every answer and year, and keeps the cards.

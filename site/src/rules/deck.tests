@@ -205,6 +205,103 @@ test "a restored card joins its school as that's spelled now" {
   expect deck.cards.map(card => card.school) == ["Fog", "Fog"]
 }
 
+// Finishes any appraisal that's under way.
+fn accept_the_rest(edit deck: Deck) {
+  :appraising(open) = copy deck.stage else return
+  for line in open.lines {
+    if line.year() is none { deck.reply(line.card.id, :accepted) }
+  }
+
+  deck.check_sheet()
+}
+
+fn open_sheet(deck: Deck) -> Sheet {
+  :appraising(open) = deck.stage else panic("an appraisal is under way")
+  open
+}
+
+test "an appraisal replaces a row if she has tried a card, and dealing doesn't replace it" {
+  var deck = Deck(cards: [event(1500), event(1600)])
+  deck.deal(1)
+  deck.appraise(2027, 1)
+  expect deck.stage is :placing(_)
+
+  deck = Deck(cards: [known(1500), event(1600)])
+  deck.deal(1)
+  deck.appraise(2027, 1)
+  deck.deal(2)
+  expect open_sheet(deck).cards() == [known(1500)]
+  accept_the_rest(edit deck)
+  deck.deal(3)
+  expect deck.stage is :placing(_)
+}
+
+test "a sheet is recorded once, when every card has a year, and changes nothing but years" {
+  before = Deck { cards: [known(1500), known(1600), event(1700)], level: 5, rounds: 9 }
+  var deck = copy before
+  deck.appraise(2027, 1)
+  deck.reply(1500, :typed("1510"))
+  for text in ["", "1640s"] {
+    deck.reply(1600, :typed(text))
+    deck.check_sheet()
+    expect deck.stage is :appraising(_) and deck.cards == before.cards
+  }
+
+  deck.reply(1600, :typed("1700"))
+  finished = open_sheet(deck)
+  cards: List<Card> = [guessed(known(1500), 1510), guessed(known(1600), 1700), event(1700)]
+  for _ in 0..2 {
+    deck.check_sheet()
+    expect deck == Deck { ..before, cards, stage: :appraised(finished) }
+    deck.reply(1600, :typed("1600"))
+  }
+}
+
+test "appraisals go through all of the cards before they come back to one" (seed: u8) {
+  var deck = Deck(cards: List.filled_by(18, i => known(1500 + i))), sheets = List<List<Int>>()
+  for step in 0..6 {
+    deck.appraise(2027, seed + step)
+    asked = ids(open_sheet(deck).cards())
+    for id in asked { deck.reply(id, :typed("{id}")) }
+    deck.check_sheet()
+    sheets.push(asked.sorted())
+  }
+
+  expect sheets[..3].flat_map(it => it).sorted() == ids(deck.cards) and sheets[3..] == sheets[..3]
+}
+
+test "changing, respelling or removing a card on the sheet ends an appraisal, and no other edit" {
+  cards: List<Card> = [known(1500, school: "fog"), event(1510, school: "fog"), event(1600)]
+  var started = Deck(cards: cards)
+  started.appraise(2027, 1)
+  if each(false, true) { accept_the_rest(edit started) }
+
+  for (id, typed, is_ended) in [
+    (1500, entry("Renamed", "1500", school: "fog"), true),
+    (1510, entry("1510", "1510", school: "Fog"), true),
+    (1510, entry("Renamed", "1511", school: "fog"), false),
+  ] {
+    var deck = copy started
+    deck.revise(id, typed)
+    expect deck.stage == if is_ended { :idle } else { started.stage }
+  }
+
+  var deck = copy started
+  deck.remove(1600)
+  expect deck.stage == started.stage
+  deck.remove(1500)
+  expect deck.stage == :idle
+}
+
+test "a saved sheet is dropped if one of its cards has changed" {
+  var deck = Deck(cards: [known(1500), event(1600)])
+  deck.appraise(2027, 1)
+  expect Deck.from_saved(json.encode(deck)) == deck
+  edited = Deck { ..deck, cards: [guessed(known(1500), 1400), event(1600)] }
+  opened = Deck.from_saved(json.encode(edited)) else panic("it can be read")
+  expect opened.stage == :idle and opened.cards == edited.cards
+}
+
 // The claims say nothing of a call that panics, or of a deck that can't be read back.
 test "whatever she does to her own deck, it can be saved and a round can be played" (seed: u16) {
   var rng = random.new(seed), deck = Deck(), removed = List<Card>()
@@ -212,7 +309,7 @@ test "whatever she does to her own deck, it can be saved and a round can be play
     school = ["Fog", "Fog", "FOG", "Tin", ""][rng.below(5)]
     typed = entry("Work {rng.below(20)}", "{1500 + rng.below(30)}", school: school)
     picked = rng.choice(deck.cards) else event(1500)
-    match rng.below(12) {
+    match rng.below(15) {
       0 | 1 | 2 => deck.add(typed) catch _ {}
       3 => deck.revise(picked.id, typed) catch _ {}
       4 => {
@@ -223,7 +320,14 @@ test "whatever she does to her own deck, it can be saved and a round can be play
       6 if step % 2 == 0 => deck.rebuild("Fog", step)
       6 => deck.rebuild_rival("Fog", step)
       7 => deck.deal(step)
+      8 => deck.appraise(2027, step)
+      9 => deck.reply(picked.id, :typed("{1400 + rng.below(200)}"))
+      10 => {
+        deck.appraise(2027, step)
+        accept_the_rest(edit deck)
+      }
       else => {
+        accept_the_rest(edit deck)
         rounds = deck.rounds
         deck.deal(step)
         trainee.play_round(edit deck, card => truly(card) - 15 * Int(card.school == "Fog"))

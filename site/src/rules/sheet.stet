@@ -48,6 +48,10 @@ pub fn Sheet.cards(self) -> List<Card> { @lines.map(line => line.card) }
 
 pub fn Sheet.is_finished(self) -> Bool { @lines.all(line => line.year() is not none) }
 
+pub fn Sheet.year_for(self, card: Card) -> Year? {
+  (try @lines.first_where(line => line.card == card)).year()
+}
+
 pub fn Sheet.answer(edit self, id: Int, reply: Reply) {
   claim @cards() == old @cards()
   claim @lines == (old @lines).map(line => if line.card.id == id { Line { ..line, reply } } else { line })
