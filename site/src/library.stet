@@ -1,10 +1,14 @@
 // The decks, which are saved in the browser, and everything that she can do to the one that's open.
 import json { Json }
+import locale
 import storage
+import time
 import ./rules/card { Card }
 import ./rules/deck { Deck }
 import ./rules/entry { Entry, Problem }
 import ./rules/invented
+import ./rules/sheet { Reply }
+import ./rules/span { Year }
 import ./rules/trainee
 
 pub table Shelf | label: Str {
@@ -85,6 +89,21 @@ pub fn rebuild_rival(school: Str) {
   seed = new_seed()
   change(it => it.rebuild_rival(school, seed))
 }
+
+// By her own calendar, or by UTC's if the browser doesn't know her zone.
+fn this_year() -> Year {
+  now = Clock.now()
+  locale.local_date(now)?.year else time.date(now).year
+}
+
+pub fn appraise() {
+  (year, seed) = (this_year(), new_seed())
+  change(it => it.appraise(year, seed))
+}
+
+pub fn reply(id: Int, reply: Reply) { change(it => it.reply(id, reply)) }
+
+pub fn check_sheet() { change(it => it.check_sheet()) }
 
 // The sample goes back to where its trainee left it, and the other decks to having no answers.
 pub fn start_over() {

@@ -1,10 +1,7 @@
 // What it takes for a notice to go, followed through the page on one small deck of her own.
-import json
-import test_tabs { BrowserTab, css, open_blank_tab }
+import test_tabs { BrowserTab, css }
 import ./rules/card { Card }
-import ./rules/deck { Deck }
-import ./rules/round { Purpose, Round }
-import ./scenes { dated, hand, row }
+import ./scenes { card_named, dated, drill, finish, hand, open_deck, row, saved }
 
 with test_tabs
 
@@ -25,45 +22,6 @@ const too_late: List<Text> = [
 ]
 
 fn notice(tab: BrowserTab) -> List<Text> { tab.texts(css(".shift h2, .shift p, .shift div small")) }
-
-fn saved(tab: BrowserTab) -> Deck {
-  json.decode<Deck>(tab.stored(:local, "anchors.own") else panic("it was saved"))
-}
-
-fn card_named(tab: BrowserTab, title: Str) -> Card {
-  saved(tab).cards.first_where(card => card.title == title) else panic("it's in the deck")
-}
-
-fn open_deck(cards: [Card]) -> BrowserTab {
-  tab = open_blank_tab()
-  tab.store(:local, "anchors.shelf", `"own"`)
-  tab.store(:local, "anchors.own", json.encode(Deck(cards: cards)))
-  tab.resize(1280, 900)
-  tab.visit("/")
-  tab
-}
-
-// Places the hand so that the row's titles come in this order, and checks it.
-fn finish(tab: BrowserTab, order: Str) {
-  for title in hand(tab) {
-    (earlier, _) = order.cut_text(title)
-    tab.press("{row(tab).count(other => earlier.contains(other)) + 1}")
-  }
-
-  tab.click("Check the row")
-}
-
-// Deals a drill of just these cards, with the anchors pinned, and finishes it in this order.
-fn drill(tab: BrowserTab, order: Str, purpose: Purpose = :drill) {
-  cards = order.words().list().map(title => card_named(tab, title))
-  round = Round(purpose, cards.filter(it => it.is_anchor()), cards.filter(it => not it.is_anchor()))
-  deck = saved(tab)
-  progress = "\"level\":{deck.level},\"rounds\":{deck.rounds},\"cards\":{json.encode(deck.cards)}"
-  tab.store(:local, "anchors.own", "\{{progress},\"stage\":\{\"placing\":{json.encode(round)}}}")
-  tab.reload()
-  finish(tab, order)
-  expect tab.texts(css(".marked .title")).join(" ") == order
-}
 
 // She has put all of Mannerism after the two Baroque anchors, which are now in doubt.
 fn open_shifted(others: [Card] = []) -> BrowserTab {

@@ -1,5 +1,6 @@
 // The drill's screen, which follows the stage that the deck is at.
 import ../library
+import ./appraising { Appraising }
 import ./lesson { Lesson }
 import ./marked { Marked }
 import ./placing { Placing }
@@ -14,6 +15,7 @@ pub view Drill() {
     :studying(round) => <Study round={round}/>
     :placing(round) => <Placing round={round}/>
     :marked(round) => <Marked key={library.deck.rounds} round={round}/>
-    :idle | :appraising(_) | :appraised(_) => <Welcome/>
+    :appraising(sheet) => <Appraising sheet={sheet}/>
+    :idle | :appraised(_) => <Welcome/>
   }
 }

@@ -1,5 +1,6 @@
-.progress { display: flex; flex-wrap: wrap; justify-content: space-between; gap: 0.25rem 1.5rem; margin-bottom: -0.4rem; font-size: 0.85rem; color: var(--muted-foreground) }
+.progress { display: flex; flex-wrap: wrap; align-items: center; gap: 0.25rem 1.5rem; margin-bottom: -0.4rem; font-size: 0.85rem; color: var(--muted-foreground) }
 .progress > span { display: flex; align-items: center; gap: 0.45rem }
+.anchored { margin-right: auto }
 .anchored :global(svg) { color: var(--brass) }
 .marks { display: flex; gap: 1px }
 .marks i { width: 3px; height: 14px; border-radius: 1px; background: color-mix(in srgb, currentColor 30%, transparent) }

@@ -1,8 +1,9 @@
 import icons { Icon }
 import ../library
+import ../parts/appraise_button { AppraiseButton }
 import ../rules/level { top_level }
 
-// How many anchors she has, and how far the gaps have closed.
+// How many anchors she has, how far the gaps have closed, and a way to an appraisal.
 pub view Progress() {
   live deck = library.deck
 
@@ -27,5 +28,6 @@ pub view Progress() {
       </span>
       "Closeness {@deck.level} of {top_level}"
     </span>
+    <AppraiseButton class="small"/>
   </div>
 }

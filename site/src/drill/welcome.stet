@@ -1,6 +1,7 @@
 // The first screen of a deck, and the one between rounds if there's no marked row to show.
 import icons { Icon }
 import ../library
+import ../parts/appraise_button { AppraiseButton }
 import ../parts/face { Face }
 import ../screens { Screen }
 
@@ -18,6 +19,7 @@ pub view Welcome() {
         <button class="primary" on.click={library.deal()}>"Try an invented art history"</button>
         <button on.click={visit(:own, :cards)}>"Enter my own dates"</button>
       }
+      <AppraiseButton/>
       <button on.click={visit(:sample, :timeline)}>"See a trainee who has shifted a school"</button>
     </div>
   </header>

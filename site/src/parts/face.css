@@ -47,6 +47,9 @@
   .date { font-size: clamp(0.8rem, 18cqi, 1.08rem) }
 }
 
+.lying { flex-direction: row; align-items: center; gap: 10px; height: auto; padding: 6px }
+.lying .picture { width: 66px }
+
 @media (width < 960px) {
   .face { flex-direction: row; align-items: center; gap: 10px; padding: 6px }
   .picture { width: 66px }

@@ -8,10 +8,11 @@ pub view Face(
   card: Card,
   is_anchor: Bool = false,
   shows_date: Bool = false,
+  is_wide: Bool = false,  // The picture is then beside the words, as it always is on a phone.
   children: view(),
   ...div,
 ) {
-  <div class="face" class.pinned={is_anchor} ...>
+  <div class="face" class.pinned={is_anchor} class.lying={is_wide} ...>
     <div class="picture"><Picture card={card}/></div>
     if is_anchor {
       <span class="pin"><Icon name={icons.anchor}/><span class="sr-only">"Anchor: "</span></span>

@@ -1,5 +1,6 @@
 // The whole deck at a glance: what she knows, what has shifted, and how the gaps have closed.
 import ../library
+import ../parts/appraise_button { AppraiseButton }
 import ../parts/findings { Shifts }
 import ../rules/card { Card }
 import ../rules/deck { Outcome }
@@ -21,6 +22,7 @@ pub view Timeline() {
         }
       </p>
     </hgroup>
+    <AppraiseButton on.start={screens.go(:drill)}/>
   </header>
   <Shifts on.rebuild={screens.go(:drill)}/>
   <Lanes/>
