@@ -2,7 +2,7 @@
 import test_tabs { BrowserTab, css, open_tab }
 import ./rules/card { Card }
 import ./rules/examples { guessed }
-import ./scenes { card_named, dated, open_deck, open_round, play }
+import ./scenes { card_named, dated, drill, open_deck, open_round, play, saved }
 
 with test_tabs
 
@@ -36,6 +36,19 @@ fn fill(tab: BrowserTab, years: [(Str, Str)] = []) {
     tab.type("Your year for {title}", given else "{card_named(tab, title).span.from}")
   }
 }
+
+fn finish_sheet(tab: BrowserTab, years: [(Str, Str)] = []) {
+  fill(tab, years: years)
+  tab.click("Check the sheet")
+}
+
+// The texts of this part of a card's result.
+fn result(tab: BrowserTab, title: Str, part: Str) -> List<Text> {
+  at = tab.texts(css(".results .title")).find(title) else panic("it's on the sheet")
+  tab.texts(css(".results li:nth-child({at + 1}) {part}"))
+}
+
+fn progress(tab: BrowserTab) -> List<Text> { tab.texts(css(".progress > span")) }
 
 test "a card that only its year bars says so after a row, on the Timeline and in the list" {
   hand = [guessed(dated("Watch", 1642, rights: 1), 1700), guessed(dated("Lark", 1450), 1700)]
@@ -115,4 +128,106 @@ test "a half-answered sheet is the same after a reload" {
   tab.reload()
   expect tab.texts(css(".sheet li")) == before and tab.count(css("[aria-pressed=true]")) == 1
   expect tab.value("Your year for Watch") == "1700" and tab.value("Your year for Supper") == "1490s"
+}
+
+test "a year is right within 20 years of a card's dates, whatever was claimed" {
+  tab = open_deck([paintings[0], dated("Altar", -9, rights: 1)])
+  for (title, typed, verdict) in [
+    ("Supper", "1475", "Right"),
+    ("Supper", "1474", "21 years too early"),
+    ("Supper", "1518", "Right"),
+    ("Supper", "1519", "21 years too late"),
+    ("Altar", "30 BC", "Right"),
+    ("Altar", "12", "21 years too late"),
+    ("Altar", "11", "Right"),
+  ] {
+    tab.click("Appraise dates")
+    fill(tab, years: [("Altar", "10 BC")])
+    tab.type("Your year for {title}", typed)
+    tab.click("Check the sheet")
+    expect (typed, result(tab, title, ".verdict")) == (typed, [verdict])
+  }
+}
+
+test "a wrong year unpins a card until she types a right one" {
+  tab = open_appraisal()
+  claim_made = claimed(tab, "Watch")
+  finish_sheet(tab, years: [("Watch", "1700")])
+  expect tab.texts(css("h1")) == ["4 of 5 years right"]
+  expect result(tab, "Watch", ":is(.verdict, .standing, .note, figcaption span)") == [
+    "58 years too late", "Barred only by its year", "A militia sets out.",
+    "Claimed {claim_made}", "Your year 1700", "Dated 1642",
+  ]
+  expect progress(tab) == ["4 of 8 anchored", "Closeness 1 of 8"]
+
+  for _ in 0..2 { drill(tab, "Supper Watch Swing") }
+  expect progress(tab) == ["4 of 8 anchored", "Closeness 3 of 8"]
+
+  tab.click("Appraise dates")
+  fill(tab)
+  tab.click("Accept 1700 for Watch")
+  tab.click("Check the sheet")
+  expect result(tab, "Watch", ":is(.verdict, .reply)")
+    == ["58 years too late", "You accepted a false claim."]
+
+  tab.click("Appraise dates")
+  finish_sheet(tab, years: [("Watch", "1650")])
+  expect result(tab, "Watch", ":is(.verdict, .reply, .standing)")
+    == ["Right", "The claim was false.", "Now an anchor"]
+  expect progress(tab) == ["5 of 8 anchored", "Closeness 3 of 8"]
+}
+
+test "the claim, her year and the true dates are drawn to one scale" {
+  tab = open_appraisal(cards: [
+    guessed(dated("Age", 1600, to: 1640, rights: 1), 1400),
+    paintings[1],
+  ])
+  finish_sheet(tab, years: [("Age", "1800")])
+  (claim_mark, hers) =
+    (tab.bounding_box(css(".marks .claimed")), tab.bounding_box(css(".marks .hers")))
+  years_a_pixel = 400.0 / (hers.x - claim_mark.x)
+  for (part, overhang, expected) in [
+    ("truth", 4.0, (1600.0, 1640.0)), ("grace", 0.0, (1580.0, 1660.0)),
+  ] {
+    shape = tab.bounding_box(css(".marks .{part}"))
+    from = 1400.0 + (shape.x + overhang - claim_mark.x - 6.0) * years_a_pixel
+    expect (from.round(), (from + (shape.width - 2.0 * overhang) * years_a_pixel).round())
+      == expected
+  }
+}
+
+test "two tabs share a sheet, and it counts once" {
+  tab = open_appraisal()
+  other = open_tab("/")
+  fill(tab, years: [("Watch", "1700")])
+  other.type("Your year for Swing", "1770")
+  expect tab.value("Your year for Swing") == "1770" and other.value("Your year for Watch") == "1700"
+
+  tab.click("Check the sheet")
+  expect other.texts(css("h1")) == ["4 of 5 years right"]
+    and not other.is_visible("Check the sheet")
+
+  // This is what the other tab's press would do, if it came before it had heard.
+  var again = saved(other)
+  again.check_sheet()
+  expect again == saved(tab) and card_named(tab, "Watch").estimate?.appraisal == 1
+}
+
+test "a sheet fits a phone, before and after it's checked" {
+  long = Card {
+    ..dated("W".repeat(80), -99_998, school: "S".repeat(60), rights: 2),
+    note: "n".repeat(90),
+  }
+
+  tab = open_appraisal(cards: paintings + [long])
+  tab.resize(each(320, 720), 640)
+  tab.click("Accept {claimed(tab, "Swing")} for Swing")
+  tab.type("Your year for Watch", "1640s")
+  expect not tab.overflows_horizontally(css("html"))
+    and not tab.overflows_horizontally(css(".sheet"))
+  expect not tab.overflows_horizontally(css("[aria-pressed=true]"))
+  expect tab.bounding_box("Your year for {long.title}").width >= 80.0
+  finish_sheet(tab, years: [(long.title, "9999")])
+  expect not tab.overflows_horizontally(css("html"))
+    and not tab.overflows_horizontally(css(".results"))
 }

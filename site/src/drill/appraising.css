@@ -9,6 +9,7 @@ li button, li input { width: 100%; height: 2.6rem; border: 1px solid #d9c48f99; 
 li input::placeholder { color: #b9c6bb }
 li button[aria-pressed="true"] { background: #e0b455; color: #2a251d }
 li input[aria-invalid="true"] { border-color: var(--late) }
+li input, .prompt button { scroll-margin-block: 5rem calc(var(--nav-height) + 2rem) }
 li :focus-visible { outline: 2px solid #f0cd78; outline-offset: 1px }
 .refusal { grid-column: 1 / -1; text-align: end; color: var(--late) }
 
@@ -17,7 +18,9 @@ li :focus-visible { outline: 2px solid #f0cd78; outline-offset: 1px }
 
 @media (width < 700px) {
   .sheet { gap: 1.1rem }
-  li { grid-template-columns: minmax(max-content, 1fr) minmax(0, 7rem) minmax(0, 7rem); gap: 0.4rem 0.5rem }
+  li { grid-template-columns: repeat(3, minmax(0, 1fr)); gap: 0.4rem 0.5rem }
+  li button, li input { padding-inline: 0.4rem }
+  li button :global(svg) { display: none }
   li > :global(.face) { grid-column: 1 / -1 }
-  .claim b { font-size: 1.25rem }
+  .claim b { font-size: 1.2rem }
 }

@@ -18,8 +18,9 @@ pub view Appraising(sheet: Sheet) {
       </p>
     </hgroup>
   </header>
-  <ol class="wall sheet">
-    for at, line in sheet.lines key (line.card.id, line.claimed) {
+  // The key gives a new sheet new fields, so that the focus starts at the top.
+  <ol class="wall sheet" key={sheet.lines.map(line => (line.card.id, line.claimed))}>
+    for at, line in sheet.lines key at {
       <Claim line={line} is_first={at == 0} on.done={move_on(at)}/>
     }
   </ol>
@@ -73,7 +74,7 @@ view Claim(line: Line, is_first: Bool, on.done) {
       aria-label="Your year for {line.card.title}"
       aria-describedby="about-{line.card.id}"
       aria-invalid={@is_refused}
-      placeholder="or your year"
+      placeholder="Your year"
       autocomplete="off"
       enterkeyhint="next"
       autofocus={is_first}

@@ -1,5 +1,6 @@
 // The drill's screen, which follows the stage that the deck is at.
 import ../library
+import ./appraised { Appraised }
 import ./appraising { Appraising }
 import ./lesson { Lesson }
 import ./marked { Marked }
@@ -16,6 +17,7 @@ pub view Drill() {
     :placing(round) => <Placing round={round}/>
     :marked(round) => <Marked key={library.deck.rounds} round={round}/>
     :appraising(sheet) => <Appraising sheet={sheet}/>
-    :idle | :appraised(_) => <Welcome/>
+    :appraised(sheet) => <Appraised sheet={sheet}/>
+    :idle => <Welcome/>
   }
 }

@@ -5,3 +5,9 @@
 .marks { display: flex; gap: 1px }
 .marks i { width: 3px; height: 14px; border-radius: 1px; background: color-mix(in srgb, currentColor 30%, transparent) }
 .marks .reached { background: var(--brass) }
+
+@media (width < 40rem) {
+  .progress { display: grid; grid-template-columns: minmax(0, 1fr) auto; column-gap: 0.5rem }
+  .progress > span { grid-column: 1; flex-wrap: wrap; row-gap: 0 }
+  .progress > :global(button) { grid-area: 1 / 2 / span 2 }
+}

@@ -28,6 +28,6 @@ pub view Progress() {
       </span>
       "Closeness {@deck.level} of {top_level}"
     </span>
-    <AppraiseButton class="small"/>
+    if @deck.stage is not :appraised(_) { <AppraiseButton class="small"/> }
   </div>
 }

@@ -1,7 +1,7 @@
 // What the page has found out about a school, in words.
 import icons { Icon }
 import ../library
-import ../rules/card { Direction }
+import ../rules/card { Direction, WrongYear }
 import ../rules/diagnosis { School }
 import ../rules/school_rounds
 
@@ -69,4 +69,8 @@ pub fn describe_cause(school: School, direction: Direction) -> Text {
     :stray => "A stray: you have {school.right()} of its schoolmates in place."
     :unclear => "It's too soon to tell whether its school has moved too."
   }
+}
+
+pub fn describe_year(wrong: WrongYear) -> Text {
+  "{wrong.distance.with_noun("year", "years")} too {wrong.direction.name}"
 }

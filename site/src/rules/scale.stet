@@ -5,8 +5,12 @@ pub data Scale { from: Int, to: Int } where from < to
 
 // A scale that has all of these years, and a little room at each end.
 pub fn covering(spans: [Span]) -> Scale {
-  from = spans.map(span => span.from).min() else 0
-  to = spans.map(span => span.to).max() else 0
+  around(spans.map(span => span.from).min() else 0, spans.map(span => span.to).max() else 0)
+}
+
+pub fn around(from: Int, to: Int) -> Scale {
+  require from <= to
+
   margin = (to - from) / 30 + 1
   Scale { from: from - margin, to: to + margin }
 }
