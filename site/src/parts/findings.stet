@@ -72,5 +72,5 @@ pub fn describe_cause(school: School, direction: Direction) -> Text {
 }
 
 pub fn describe_year(wrong: WrongYear) -> Text {
-  "{wrong.distance.with_noun("year", "years")} too {wrong.direction.name}"
+  "{Int(wrong.distance).with_noun("year", "years")} too {wrong.direction.name}"
 }

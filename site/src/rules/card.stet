@@ -51,7 +51,7 @@ pub data Estimate { year: Year, appraisal: Int }
 pub Estimate is Json
 
 // A wrong year, and how far it is from the card's dates.
-pub data WrongYear { year: Year, direction: Direction, distance: Int }
+pub data WrongYear { year: Year, direction: Direction, distance: u32 }
 
 // How this year is wrong for a card that has these dates, if it is.
 pub fn judge(year: Year, span: Span) -> WrongYear? {
@@ -69,7 +69,11 @@ pub fn judge(year: Year, span: Span) -> WrongYear? {
 
   distance = span.distance_to(Span { from: year, to: year })
   if distance <= years_of_grace { return none }
-  WrongYear { year, direction: if year < span.from { :early } else { :late }, distance }
+  WrongYear {
+    year,
+    direction: if year < span.from { :early } else { :late },
+    distance: u32(distance),
+  }
 }
 
 pub data Card {

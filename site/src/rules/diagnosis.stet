@@ -187,7 +187,15 @@ fn median_years(misses: [Miss]) -> u32 {
   claim 2 * misses.count(miss => miss.years >= result) > misses.size
   claim 2 * misses.count(miss => miss.years >= result + 1) <= misses.size
 
-  years = misses.map(miss => miss.years).sorted()
+  lower_median(misses.map(miss => miss.years))
+}
+
+pub fn lower_median(distances: [u32]) -> u32 {
+  require distances.size > 0
+  claim 2 * distances.count(it => it >= result) > distances.size
+  claim 2 * distances.count(it => it >= result + 1) <= distances.size
+
+  years = distances.sorted()
   middle = (years.size - 1) / 2
   median = years[middle]
   proof splits_at(years, middle, median)
