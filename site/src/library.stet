@@ -101,6 +101,11 @@ pub fn appraise() {
   change(it => it.appraise(year, seed))
 }
 
+pub fn relearn(school: Str) {
+  (year, seed) = (this_year(), new_seed())
+  change(it => it.relearn(school, year, seed))
+}
+
 pub fn reply(id: Int, reply: Reply) { change(it => it.reply(id, reply)) }
 
 pub fn check_sheet() { change(it => it.check_sheet()) }

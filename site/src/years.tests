@@ -231,3 +231,72 @@ test "a sheet fits a phone, before and after it's checked" {
   expect not tab.overflows_horizontally(css("html"))
     and not tab.overflows_horizontally(css(".results"))
 }
+
+const baroque_early: List<(Str, Str)> = [
+  ("Matthew", "1530"), ("Watch", "1582"), ("Meninas", "1576"),
+]
+
+fn misdated(tab: BrowserTab) -> List<Text> { tab.texts(css(".misdated :is(h2, p)")) }
+
+test "a misdated school is relearned beside her anchors, and right years end its notice" {
+  tab = open_appraisal()
+  finish_sheet(tab, years: baroque_early)
+  tab.click(each("Drill", "Timeline"))
+  expect misdated(tab) == [
+    "Baroque: misdated too early",
+    "3 of the 3 cards you've appraised were too early, typically by 70 years.",
+  ]
+
+  tab.click("Relearn Baroque")
+  tab.reload()
+  expect tab.texts(css(".hang .date")) == ["1495–1498", "1600", "1642", "1656", "1767"]
+  expect tab.texts(css(".pinned .title")) == ["Supper", "Swing"]
+  expect tab.texts(css(".ties p")) == [
+    "Matthew comes 102 years after Supper.",
+    "Watch comes 125 years before Swing.",
+    "Meninas comes 111 years before Swing.",
+  ]
+
+  tab.click("Hide the dates")
+  expect asked(tab).size == 3 and baroque_early.all(((title, year)) => claimed(tab, title) == year)
+  finish_sheet(tab)
+  expect misdated(tab).is_empty() and progress(tab)[0] == "5 of 8 anchored"
+}
+
+test "wrong years that go both ways make no notice" {
+  tab = open_appraisal()
+  finish_sheet(tab, years: baroque_early[..2] + [("Meninas", "1736")])
+  expect tab.texts(css("h1")) == ["2 of 5 years right"] and misdated(tab).is_empty()
+}
+
+test "with every year a century late, one notice lists the schools, and she can still play" {
+  tab = open_deck(List.filled_by(9, i => {
+    dated("Work {i}", 1500 + 30 * i, school: ["Fog", "Tin", "Wax"][i / 3], rights: 2)
+  }))
+
+  for _ in 0..2 {
+    tab.click("Appraise dates")
+    for title in asked(tab) {
+      tab.type("Your year for {title}", "{card_named(tab, title).span.from + 100}")
+    }
+
+    tab.click("Check the sheet")
+  }
+
+  notice = ["3 schools misdated too late"] + ["Fog", "Tin", "Wax"].map(school => {
+    "{school}: 3 of the 3 cards you've appraised were too late, typically by 100 years."
+  })
+
+  expect misdated(tab) == notice and progress(tab)[0] == "0 of 9 anchored"
+  tab.click("Next row")
+  expect tab.count(css(".pinned")) == 0
+  play(tab, "1111")
+  expect misdated(tab) == notice
+
+  tab.click("Relearn Tin")
+  expect tab.texts(css(".ties p"))
+    == ["Work 3 is dated 1590.", "Work 4 is dated 1620.", "Work 5 is dated 1650."]
+  tab.click("Hide the dates")
+  finish_sheet(tab)
+  expect tab.texts(css(".misdated h2")) == ["Fog: misdated too late", "Wax: misdated too late"]
+}

@@ -4,7 +4,7 @@ import ../library
 import ../parts/appraise_button { AppraiseButton }
 import ../parts/axis { Axis }
 import ../parts/face { Face }
-import ../parts/findings { Shifts }
+import ../parts/findings { Notices }
 import ../rules/card { Standing, judge, years_of_grace }
 import ../rules/dates
 import ../rules/scale
@@ -29,7 +29,7 @@ pub view Appraised(sheet: Sheet) {
       if line.year() is some(year) { <Result line={line} year={year}/> }
     }
   </ol>
-  <Shifts/>
+  <Notices/>
 }
 
 view Result(line: Line, year: Year) {

@@ -2,7 +2,7 @@
 import ../library
 import ./appraised { Appraised }
 import ./appraising { Appraising }
-import ./lesson { Lesson }
+import ./lesson { Lesson, Relearning }
 import ./marked { Marked }
 import ./placing { Placing }
 import ./progress { Progress }
@@ -16,6 +16,7 @@ pub view Drill() {
     :studying(round) => <Study round={round}/>
     :placing(round) => <Placing round={round}/>
     :marked(round) => <Marked key={library.deck.rounds} round={round}/>
+    :relearning(sheet) => <Relearning sheet={sheet}/>
     :appraising(sheet) => <Appraising sheet={sheet}/>
     :appraised(sheet) => <Appraised sheet={sheet}/>
     :idle => <Welcome/>

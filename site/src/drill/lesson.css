@@ -6,5 +6,6 @@ small { font-style: italic; color: var(--muted-foreground) }
 
 @media (width >= 960px) {
   .hang { padding-top: 0.5rem }
+  .long { flex-wrap: wrap; row-gap: 1.25rem }
   .hang :global(.date) { margin-top: auto }
 }

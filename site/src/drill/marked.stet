@@ -2,7 +2,7 @@
 import icons { Icon }
 import ../library
 import ../parts/face { Face }
-import ../parts/findings { Shifts }
+import ../parts/findings { Notices }
 import ../rules/marking { Mark }
 import ../rules/round { Purpose, Round }
 import ./remarks { Remarks }
@@ -45,7 +45,7 @@ pub view Marked(round: Round) {
       <Threads marks={@shown}/>
     </div>
   </div>
-  <Shifts/>
+  <Notices/>
   <Remarks marks={@marks}/>
 }
 

@@ -15,6 +15,6 @@ pub view AppraiseButton(on.start, ...button) {
 
   <button on.click={start()} ...>
     <Icon name={icons.stamp}/>
-    if library.deck.stage is :appraising(_) { "New appraisal" } else { "Appraise dates" }
+    if library.deck.stage is :relearning(_) | :appraising(_) { "New appraisal" } else { "Appraise dates" }
   </button>
 }

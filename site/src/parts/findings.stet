@@ -3,19 +3,31 @@ import icons { Icon }
 import ../library
 import ../rules/card { Direction, WrongYear }
 import ../rules/diagnosis { School }
+import ../rules/misdating { Misdating }
 import ../rules/school_rounds
 
+// `on.start` is told once one of the notices' buttons has started a round.
+pub view Notices(on.start) {
+  live misdated = misdating.misdated_schools(library.deck.cards)
+
+  <Shifts on.start={on.start()}/>
+  for direction in Direction.all {
+    for at, schools in misdating.notices(@misdated, direction) key at {
+      <Misdated schools={schools} direction={direction} on.start={on.start()}/>
+    }
+  }
+}
+
 // A notice for each school that has shifted, with a button to rebuild each of its readings.
-// `on.rebuild` is told once a rebuild has been dealt.
-pub view Shifts(on.rebuild) {
+view Shifts(on.start) {
   fn rebuild(school: Str) {
     library.rebuild(school)
-    on.rebuild()
+    on.start()
   }
 
   fn rebuild_rival(school: Str) {
     library.rebuild_rival(school)
-    on.rebuild()
+    on.start()
   }
 
   for school in diagnosis.shifted_schools(library.deck.cards) {
@@ -58,6 +70,39 @@ pub view Shifts(on.rebuild) {
       }
     </section>
   }
+}
+
+// One notice, for a school or for several that are misdated the same way.
+view Misdated(schools: [Misdating], direction: Direction, on.start) {
+  fn relearn(school: Str) {
+    library.relearn(school)
+    on.start()
+  }
+
+  <section class="misdated" data-tone={direction}>
+    <Icon name={icons.calendar_x}/>
+    <div>
+      if schools is [only] {
+        <h2>"{only.school}: misdated too {direction.name}"</h2>
+      } else {
+        <h2>"{schools.size.with_commas()} schools misdated too {direction.name}"</h2>
+      }
+      <ul>
+        for it in schools {
+          <li>
+            <p>
+              if schools.size > 1 { <strong>"{it.school}: "</strong> }
+              "{it.wrong} of the {it.appraised} cards you've appraised were too {direction.name}, "
+              "typically by {it.years.with_noun("year", "years")}."
+            </p>
+            <button on.click={relearn(it.school)}>
+              <Icon name={icons.book_open}/>"Relearn {it.school}"
+            </button>
+          </li>
+        }
+      </ul>
+    </div>
+  </section>
 }
 
 // Says whether a missed card of this school has strayed alone.

@@ -18,6 +18,12 @@ pub fn choose(cards: [Card], most: Size, edit rng: Rng) -> List<Card> {
   wrong + waiting.filter(card => not wrong.has(card)).first_items(most - wrong.size)
 }
 
+// Up to a sheet's worth of the school's cards whose years are wrong.
+pub fn to_relearn(cards: [Card], school: Str, edit rng: Rng) -> List<Card> {
+  wrong = cards.filter(card => card.school == school and card.wrong_year() is not none)
+  stalest_first(wrong, edit rng).first_items(max_lines).list()
+}
+
 // The never appraised, and then the longest ago. Ties fall at random.
 fn stalest_first(take cards: List<Card>, edit rng: Rng) -> List<Card> {
   rng.shuffle(edit cards)

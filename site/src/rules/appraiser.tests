@@ -72,3 +72,18 @@ test "a wrong year is claimed again, even one in the future, anywhere on the she
 
   expect times.all(it => 70 <= it <= 130)
 }
+
+test "relearning takes the six wrong years of a school that have waited longest" (seed: u8) {
+  fog = List.filled_by(
+    8,
+    i => guessed(known(1500 + i, school: "Fog"), 1000 + 900 * (i % 2), appraisal: 9 - i),
+  )
+  others = [
+    guessed(known(1510, school: "Fog"), 1510),
+    known(1520, school: "Fog"),
+    guessed(known(1600), 1000),
+  ]
+  var rng = random.new(seed)
+  expect ids(to_relearn(fog + others, "Fog", edit rng)).sorted()
+    == [1502, 1503, 1504, 1505, 1506, 1507]
+}

@@ -11,6 +11,7 @@ import ./entry { Entry, Names, Problem, is_made_from }
 import ./held
 import ./level { Level }
 import ./marking
+import ./misdating
 import ./order
 import ./round { Piece, Round, is_playable }
 import ./school_rounds
@@ -23,7 +24,8 @@ pub type Stage =
   | idle
   | studying(Round)  // Some of the round's dates are shown before it starts.
   | placing(Round)
-  | marked(Round)  // Its cards are as they were before the answers were recorded.
+  | marked(Round)      // Its cards are as they were before the answers were recorded.
+  | relearning(Sheet)  // The sheet's true dates are shown before it starts.
   | appraising(Sheet)
   | appraised(Sheet)  // Its cards are as they were before her years were recorded.
 
@@ -33,7 +35,7 @@ fn Stage.cards(self) -> List<Card> {
   match self {
     :idle => []
     :studying(round) | :placing(round) | :marked(round) => round.cards()
-    :appraising(sheet) | :appraised(sheet) => sheet.cards()
+    :relearning(sheet) | :appraising(sheet) | :appraised(sheet) => sheet.cards()
   }
 }
 
@@ -57,7 +59,7 @@ pub type Deck {
   // card's recent answers are right.
   claim match @stage {
     :studying(round) | :placing(round) => has_current_anchors(round, @cards)
-    :idle | :marked(_) | :appraising(_) | :appraised(_) => true
+    :idle | :marked(_) | :relearning(_) | :appraising(_) | :appraised(_) => true
   }
   // Rounds, answers and misses all know a card by its id, so no two are ever given the same one.
   // A saved deck that breaks this is mended by `from_saved`, since she would lose one that's
@@ -237,9 +239,14 @@ pub fn Deck.rebuild_rival(edit self, school: Str, seed: Int) {
 }
 
 pub fn Deck.hide_dates(edit self) {
-  claim @stage == if old @stage is :studying(shown) { :placing(shown) } else { old @stage }
+  claim @stage == match old @stage {
+    :studying(shown) => :placing(shown)
+    :relearning(shown) => :appraising(shown)
+    else => old @stage
+  }
 
   if @stage is :studying(round) { @stage = :placing(round) }
+  if @stage is :relearning(shown) { @stage = :appraising(shown) }
 }
 
 // Cards can only be moved while the dates are hidden, and never once the row has been checked.
@@ -393,6 +400,15 @@ pub fn Deck.appraise(edit self, this_year: Year, seed: Int) {
   var rng = random.new(seed)
   chosen = appraiser.choose(@cards, sheet.max_lines, edit rng)
   @stage = :appraising(appraiser.sheet_of(chosen, @level, this_year, edit rng))
+}
+
+// Starts the lesson for a school that's misdated, in place of any round that's under way.
+pub fn Deck.relearn(edit self, school: Str, this_year: Year, seed: Int) {
+  if misdating.misdating_of(@cards, school) is none { return }
+
+  var rng = random.new(seed)
+  chosen = appraiser.to_relearn(@cards, school, edit rng)
+  @stage = :relearning(appraiser.sheet_of(chosen, @level, this_year, edit rng))
 }
 
 pub fn Deck.reply(edit self, id: Int, reply: Reply) {

@@ -207,6 +207,7 @@ test "a restored card joins its school as that's spelled now" {
 
 // Finishes any appraisal that's under way.
 fn accept_the_rest(edit deck: Deck) {
+  deck.hide_dates()
   :appraising(open) = copy deck.stage else return
   for line in open.lines {
     if line.year() is none { deck.reply(line.card.id, :accepted) }
@@ -309,7 +310,7 @@ test "whatever she does to her own deck, it can be saved and a round can be play
     school = ["Fog", "Fog", "FOG", "Tin", ""][rng.below(5)]
     typed = entry("Work {rng.below(20)}", "{1500 + rng.below(30)}", school: school)
     picked = rng.choice(deck.cards) else event(1500)
-    match rng.below(15) {
+    match rng.below(16) {
       0 | 1 | 2 => deck.add(typed) catch _ {}
       3 => deck.revise(picked.id, typed) catch _ {}
       4 => {
@@ -322,7 +323,8 @@ test "whatever she does to her own deck, it can be saved and a round can be play
       7 => deck.deal(step)
       8 => deck.appraise(2027, step)
       9 => deck.reply(picked.id, :typed("{1400 + rng.below(200)}"))
-      10 => {
+      10 => deck.relearn("Fog", 2027, step)
+      11 => {
         deck.appraise(2027, step)
         accept_the_rest(edit deck)
       }

@@ -414,6 +414,6 @@ fn among(
 }
 
 // The anchor that's closest to a card, for her to hang its date on.
-pub fn nearest_anchor(round: Round, card: Card) -> Card? {
-  round.anchors().min_by(anchor => anchor.span.distance_to(card.span))
+pub fn nearest_anchor(anchors: [Card], card: Card) -> Card? {
+  anchors.min_by(anchor => anchor.span.distance_to(card.span))
 }

@@ -1,7 +1,7 @@
 // The whole deck at a glance: what she knows, what has shifted, and how the gaps have closed.
 import ../library
 import ../parts/appraise_button { AppraiseButton }
-import ../parts/findings { Shifts }
+import ../parts/findings { Notices }
 import ../rules/card { Card }
 import ../rules/deck { Outcome }
 import ../rules/diagnosis
@@ -24,7 +24,7 @@ pub view Timeline() {
     </hgroup>
     <AppraiseButton on.start={screens.go(:drill)}/>
   </header>
-  <Shifts on.rebuild={screens.go(:drill)}/>
+  <Notices on.start={screens.go(:drill)}/>
   <Lanes/>
   <div class="below">
     <section>
