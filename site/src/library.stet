@@ -101,6 +101,11 @@ pub fn appraise() {
   change(it => it.appraise(year, seed))
 }
 
+pub fn appraise_both(school: Str) {
+  (year, seed) = (this_year(), new_seed())
+  change(it => it.appraise_both(school, year, seed))
+}
+
 pub fn relearn(school: Str) {
   (year, seed) = (this_year(), new_seed())
   change(it => it.relearn(school, year, seed))

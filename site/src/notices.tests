@@ -21,6 +21,8 @@ const too_late: List<Text> = [
   "Those misses were mostly against Baroque, so it may instead be that school that you have too early.",
 ]
 
+const offer = "Appraise both schools"
+
 fn notice(tab: BrowserTab) -> List<Text> { tab.texts(css(".shift h2, .shift p, .shift div small")) }
 
 // She has put all of Mannerism after the two Baroque anchors, which are now in doubt.
@@ -154,7 +156,7 @@ test "a rebuild pins the card that tests its misses, if that's an anchor" {
 test "the second reading can be rebuilt from the drill or the Timeline, which ends the notice" {
   tab = open_shifted()
   tab.click(each("Drill", "Timeline"))
-  expect tab.texts(css(".shift button")) == ["Rebuild Mannerism", "Rebuild Baroque"]
+  expect tab.texts(css(".shift button")) == [offer, "Rebuild Mannerism", "Rebuild Baroque"]
   expect rebuild(tab, "Baroque") == ("Supper Swing", "Deposition Neck Venus Matthew Watch")
   tab.reload()
   expect tab.texts(css("h1")) == ["Hang Baroque again"]
@@ -167,16 +169,16 @@ test "the second reading's cards are asked even if they're anchors" {
     == ("Supper Swing", "Deposition Neck Venus Matthew Watch")
 }
 
-test "with no anchor, neither reading has a button" {
+test "with no anchor, neither reading has a Rebuild button" {
   tab = open_deck(paintings[1..6])
   drill(tab, "Matthew Watch Deposition Neck Venus")
-  expect notice(tab) == too_late and tab.count(css(".shift button")) == 0
+  expect notice(tab) == too_late and tab.texts(css(".shift button")) == [offer]
 }
 
 test "the second reading has no button if her only anchors are its own" {
   tab = open_deck(paintings[1..6])
   for title in ["Deposition", "Neck", "Venus"] { drill(tab, "Matthew Watch {title}") }
-  expect notice(tab) == too_late and tab.texts(css(".shift button")) == ["Rebuild Mannerism"]
+  expect notice(tab) == too_late and tab.texts(css(".shift button")) == [offer, "Rebuild Mannerism"]
 }
 
 // The program used to deal such a round, so a saved deck may have one under way.

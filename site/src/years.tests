@@ -2,7 +2,7 @@
 import test_tabs { BrowserTab, css, open_tab }
 import ./rules/card { Card }
 import ./rules/examples { guessed }
-import ./scenes { card_named, dated, drill, open_deck, open_round, play, saved }
+import ./scenes { card_named, dated, drill, finish, open_deck, open_round, play, saved }
 
 with test_tabs
 
@@ -299,4 +299,52 @@ test "with every year a century late, one notice lists the schools, and she can 
   tab.click("Hide the dates")
   finish_sheet(tab)
   expect tab.texts(css(".misdated h2")) == ["Fog: misdated too late", "Wax: misdated too late"]
+}
+
+const mannerism_late: List<(Str, Str)> = [
+  ("Deposition", "1660"), ("Neck", "1670"), ("Venus", "1680"),
+]
+
+// Mannerism has shifted too late, with Baroque as the second reading.
+fn open_shifted() -> BrowserTab {
+  tab = open_deck(paintings)
+  drill(tab, "Supper Matthew Watch Meninas Deposition Neck Venus Swing")
+  tab
+}
+
+test "appraising both readings can point to one, whose Rebuild is then the main button" {
+  (years, pointer, main_button) = each(
+    (baroque_early, "Baroque", "Rebuild Baroque"),
+    (mannerism_late, "Mannerism", "Rebuild Mannerism"),
+    (baroque_early + mannerism_late, "neither school", "Rebuild Mannerism"),
+    (List<(Str, Str)>(), "neither school", "Rebuild Mannerism"),
+  )
+
+  tab = open_shifted()
+  figures = tab.texts(css(".shift :is(h2, p, small)"))
+  expect figures[1]
+    == "3 of the 3 cards you've tried went that way, typically by 121 years or more."
+  expect tab.count(css(".shift strong")) == 0
+  tab.click("Timeline")
+  tab.click("Appraise both schools")
+  expect asked(tab).sorted() == ["Deposition", "Matthew", "Meninas", "Neck", "Venus", "Watch"]
+
+  finish_sheet(tab, years: years)
+  expect tab.texts(css(".shift strong")) == ["Your years point to {pointer}."]
+  expect tab.texts(css(".shift button:not(.second)")) == [main_button]
+  expect tab.texts(css(".shift :is(h2, p, small)")) == figures
+
+  drill(tab, "Supper Deposition Neck Venus Swing")
+  expect tab.texts(css(".remarks p")).count(text => text.contains("its miss stands")) == 3
+}
+
+test "either reading can be rebuilt while Baroque is barred, and neither pins it" {
+  tab = open_shifted()
+  tab.click("Appraise both schools")
+  finish_sheet(tab, years: baroque_early)
+  tab.click(each("Rebuild Baroque", "Rebuild Mannerism"))
+  expect tab.texts(css(".pinned .title")) == ["Supper", "Swing"]
+  tab.click("Hide the dates")
+  finish(tab, "Supper Deposition Neck Venus Matthew Watch Meninas Swing")
+  expect tab.count(css(".shift")) == 0 and misdated(tab)[0] == "Baroque: misdated too early"
 }

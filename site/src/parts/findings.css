@@ -17,6 +17,8 @@ p { margin: 0 }
 small { color: var(--muted-foreground) }
 button { height: auto; min-height: 2.25rem; border-color: transparent; background: var(--tone); color: var(--background); font-weight: 600; white-space: normal }
 .second { border: 1px solid var(--tone); background: none; color: var(--tone) }
+.years { display: flex; flex-wrap: wrap; align-items: center; gap: 0.3rem 1rem; margin-top: 0.4rem }
+.years button { min-height: 1.9rem }
 
 .misdated { align-items: start }
 ul { display: grid; gap: 0.5rem; margin: 0; padding: 0; list-style: none }

@@ -30,9 +30,21 @@ view Shifts(on.start) {
     on.start()
   }
 
+  fn appraise_both(school: Str) {
+    library.appraise_both(school)
+    on.start()
+  }
+
   for school in diagnosis.shifted_schools(library.deck.cards) {
     shift = school.shift else continue
     second = school.rival(library.deck.cards)
+    pointed_to = if second is some(rival) {
+      misdating.pointed_to(library.deck.cards, school.name, shift.direction, rival)
+    } else {
+      none
+    }
+
+    favors_rival = pointed_to is some(name) and name != school.name
     <section class="shift" data-tone={shift.direction}>
       <Icon
         name={
@@ -54,17 +66,25 @@ view Shifts(on.start) {
             "Those misses were mostly against {rival}, so it may instead be that school that you "
             "have too {shift.direction.opposite().name}."
           </small>
+          <div class="years">
+            if school.cards.any(card => card.estimate is not none) or pointed_to is not none {
+              <strong>"Your years point to {pointed_to else "neither school"}."</strong>
+            }
+            <button class="second small" on.click={appraise_both(school.name)}>
+              <Icon name={icons.stamp}/>"Appraise both schools"
+            </button>
+          </div>
         }
       </div>
       if school_rounds.can_rebuild(library.deck.cards, school.name) {
-        <button on.click={rebuild(school.name)}>
+        <button class.second={favors_rival} on.click={rebuild(school.name)}>
           <Icon name={icons.hammer}/>"Rebuild {school.name}"
         </button>
       } else {
         <small>"Earn an anchor, and you can rebuild it around that."</small>
       }
       if second is some(rival) and school_rounds.can_rebuild_rival(library.deck.cards, rival) {
-        <button class="second" on.click={rebuild_rival(school.name)}>
+        <button class.second={not favors_rival} on.click={rebuild_rival(school.name)}>
           <Icon name={icons.hammer}/>"Rebuild {rival}"
         </button>
       }

@@ -18,6 +18,12 @@ pub fn choose(cards: [Card], most: Size, edit rng: Rng) -> List<Card> {
   wrong + waiting.filter(card => not wrong.has(card)).first_items(most - wrong.size)
 }
 
+// Half a sheet from each of two schools.
+pub fn choose_from_both(cards: [Card], one: Str, other: Str, edit rng: Rng) -> List<Card> {
+  first = choose(cards.filter(card => card.school == one), max_lines / 2, edit rng)
+  first + choose(cards.filter(card => card.school == other), max_lines / 2, edit rng)
+}
+
 // Up to a sheet's worth of the school's cards whose years are wrong.
 pub fn to_relearn(cards: [Card], school: Str, edit rng: Rng) -> List<Card> {
   wrong = cards.filter(card => card.school == school and card.wrong_year() is not none)

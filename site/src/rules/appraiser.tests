@@ -87,3 +87,16 @@ test "relearning takes the six wrong years of a school that have waited longest"
   expect ids(to_relearn(fog + others, "Fog", edit rng)).sorted()
     == [1502, 1503, 1504, 1505, 1506, 1507]
 }
+
+test "each of two schools gives three tried cards at most, chosen as for any sheet" (seed: u8) {
+  fog = List.filled_by(4, i => guessed(known(1500 + i, school: "Fog"), 1000, appraisal: 9 - i))
+  others = [
+    known(1510, school: "Fog"),
+    known(1600, school: "Tin"),
+    event(1610, school: "Tin"),
+    known(1700),
+  ]
+  var rng = random.new(seed)
+  expect ids(choose_from_both(fog + others, "Fog", "Tin", edit rng)).sorted()
+    == [1502, 1503, 1510, 1600]
+}

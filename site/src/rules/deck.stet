@@ -402,6 +402,15 @@ pub fn Deck.appraise(edit self, this_year: Year, seed: Int) {
   @stage = :appraising(appraiser.sheet_of(chosen, @level, this_year, edit rng))
 }
 
+// The same for both readings of this school's notice.
+pub fn Deck.appraise_both(edit self, school: Str, this_year: Year, seed: Int) {
+  rival = diagnosis.school_named(@cards, school).rival(@cards) else return
+
+  var rng = random.new(seed)
+  chosen = appraiser.choose_from_both(@cards, school, rival, edit rng)
+  @stage = :appraising(appraiser.sheet_of(chosen, @level, this_year, edit rng))
+}
+
 // Starts the lesson for a school that's misdated, in place of any round that's under way.
 pub fn Deck.relearn(edit self, school: Str, this_year: Year, seed: Int) {
   if misdating.misdating_of(@cards, school) is none { return }

@@ -321,7 +321,8 @@ test "whatever she does to her own deck, it can be saved and a round can be play
       6 if step % 2 == 0 => deck.rebuild("Fog", step)
       6 => deck.rebuild_rival("Fog", step)
       7 => deck.deal(step)
-      8 => deck.appraise(2027, step)
+      8 if step % 2 == 0 => deck.appraise(2027, step)
+      8 => deck.appraise_both("Fog", 2027, step)
       9 => deck.reply(picked.id, :typed("{1400 + rng.below(200)}"))
       10 => deck.relearn("Fog", 2027, step)
       11 => {

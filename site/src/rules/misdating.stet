@@ -57,3 +57,12 @@ pub fn notices(misdated: [Misdating], direction: Direction) -> List<List<Misdati
   alike = misdated.filter(it => it.direction == direction)
   if alike.size >= schools_to_share_a_notice { [alike] } else { alike.map(it => [it].list()) }
 }
+
+// A shift's notice has `school` out in this direction, or else `rival` out in the other. This names
+// the one that her years point to.
+pub fn pointed_to(cards: [Card], school: Str, direction: Direction, rival: Str) -> Text? {
+  fits_first = misdating_of(cards, school)?.direction == direction
+  fits_second = misdating_of(cards, rival)?.direction == direction.opposite()
+  if fits_first == fits_second { return none }
+  if fits_first { school } else { rival }
+}

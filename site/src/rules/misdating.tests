@@ -62,3 +62,14 @@ test "three schools that are misdated the same way share a notice, and two don't
   expect listed.map(notice => notice.map(it => it.school).join(" "))
     == ["Ink", "Ash", "Fog Tin Wax"]
 }
+
+test "her years only point to a school that's misdated the way that its reading says" {
+  for (fog, tin, expected) in [
+    (50, 0, "Fog"), (50, 50, "Fog"), (0, -50, "Tin"), (-50, -50, "Tin"),
+    (50, -50, "neither"), (0, 0, "neither"), (-50, 0, "neither"), (0, 50, "neither"),
+    (-50, 50, "neither"),
+  ] {
+    cards = school("Fog", [fog, fog]) + school("Tin", [tin, tin], from: 1600)
+    expect (fog, tin, pointed_to(cards, "Fog", :late, "Tin") else "neither") == (fog, tin, expected)
+  }
+}
