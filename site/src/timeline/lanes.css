@@ -26,7 +26,15 @@ figure { margin: 0; padding-inline: 1.5rem }
 
 .dot { bottom: 14px; height: 10px; margin-left: -7px; padding-inline: 5px; border: 2px solid #1a332f; border-radius: 7px; background: var(--tone) }
 .dot[data-tone="new"] { border-color: #9db0a6; background: #24443e }
+.dot[data-tone="barred"] { border-color: var(--brass); background: #24443e }
 .track .dot:hover { z-index: 1; border-color: white }
+
+.wrong-years { position: relative; height: calc(var(--lines) * 12px + 4px) }
+.wrong-years i { position: absolute; top: calc(var(--tier) * 12px) }
+.reach { height: 6px; border: solid var(--tone); border-width: 0 0 2px 2px; border-bottom-left-radius: 5px }
+[data-tone="early"] > .reach { scale: -1 1 }
+.dot.year { width: 10px; height: 10px; padding: 0; border: 0; border-radius: 0; clip-path: polygon(50% 0, 100% 50%, 50% 100%, 0 50%) }
+.wrong-years .year { margin-left: -5px }
 
 figcaption { display: flex; flex-wrap: wrap; justify-content: center; gap: 0.25rem 1.25rem; margin-top: 0.5rem; font-size: 0.8rem; color: inherit }
 figcaption span { display: flex; align-items: center; gap: 0.35rem }

@@ -1,14 +1,17 @@
-// Every card at its true date, in a lane for its school, and where she has had the ones she missed.
+// Every card at its true date, in a lane for its school, and where she has had those she got wrong.
 import ../library
 import ../parts/axis { Axis }
+import ../parts/findings
 import ../parts/picture
 import ../rules/card { Card, Direction, Standing }
 import ../rules/dates
 import ../rules/diagnosis { School }
+import ../rules/misdating
 import ../rules/scale { Scale }
+import ../rules/span { Span }
 
 pub view Lanes() {
-  live years = scale.covering(library.deck.cards.map(card => card.span))
+  live years = scale.covering(library.deck.cards.map(with_wrong_year))
   live schools = diagnosis.schools(library.deck.cards).sorted_by(school => school.name.is_empty())
 
   <figure class="wall">
@@ -18,8 +21,17 @@ pub view Lanes() {
       for standing in Standing.all {
         <span><i class="dot" data-tone={standing}></i>{standing.label}</span>
       }
+      if library.deck.cards.any(card => card.wrong_year() is not none) {
+        <span><i class="dot year" data-tone=""></i>"Your wrong year"</span>
+      }
     </figcaption>
   </figure>
+}
+
+// A card's dates, stretched to take in her year if that's wrong.
+fn with_wrong_year(card: Card) -> Span {
+  wrong = card.wrong_year() else return card.span
+  Span { from: min(card.span.from, wrong.year), to: max(card.span.to, wrong.year) }
 }
 
 view Lane(school: School, years: Scale) {
@@ -54,6 +66,34 @@ view Lane(school: School, years: Scale) {
         }
       }
       for i, card in school.cards { <Dot card={card} years={years} tier={@tiers[i]}/> }
+    </div>
+  </div>
+  <WrongYears cards={misdating.wrongly_dated(school.cards)} years={years}/>
+}
+
+// Below a lane, a line from each wrongly dated card to her year for it.
+view WrongYears(cards: [Card], years: Scale) {
+  tiers = scale.tiers(cards.map(with_wrong_year))
+  last_tier = tiers.max() else return
+
+  <div class="lane">
+    <div></div>
+    <div class="wrong-years" style.--lines={last_tier + 1}>
+      for i, card in cards {
+        wrong = card.wrong_year() else continue
+        middle = card.span.middle()
+        label = "Your year for {card.title}, {dates.write_year(wrong.year)}: {findings.describe_year(wrong)}"
+        <div style.--tier={tiers[i]} data-tone={wrong.direction}>
+          <Stretch class="reach" years={years} from={min(middle, wrong.year)} to={max(middle, wrong.year)}/>
+          <i
+            class="dot year"
+            style.left="{years.percent(wrong.year)}%"
+            role="img"
+            aria-label={label}
+            data-tip={label}
+          ></i>
+        </div>
+      }
     </div>
   </div>
 }

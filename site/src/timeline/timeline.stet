@@ -3,8 +3,10 @@ import ../library
 import ../parts/appraise_button { AppraiseButton }
 import ../parts/findings { Notices }
 import ../rules/card { Card }
+import ../rules/dates
 import ../rules/deck { Outcome }
 import ../rules/diagnosis
+import ../rules/misdating
 import ../screens
 import ./lanes { Lanes }
 
@@ -36,6 +38,12 @@ pub view Timeline() {
       <Gaps outcomes={library.deck.outcomes}/>
     </section>
   </div>
+  if @cards.any(card => card.estimate is not none) {
+    <section>
+      <h2>"Wrong years"</h2>
+      <WrongYears cards={misdating.wrongly_dated(@cards)}/>
+    </section>
+  }
 }
 
 view Misses(cards: [Card]) {
@@ -52,6 +60,23 @@ view Misses(cards: [Card]) {
           " was at least {Int(miss.years).with_noun("year", "years")} too {miss.direction.name}."
         </p>
         <small>{findings.describe_cause(school, miss.direction)}</small>
+      </li>
+    }
+  </ul>
+}
+
+view WrongYears(cards: [Card]) {
+  if cards.is_empty() { <p class="muted">"Your latest years are all right."</p> }
+  <ul class="wrong">
+    for card in cards {
+      wrong = card.wrong_year() else continue
+      <li data-tone={wrong.direction}>
+        <p>
+          <strong>{card.title}</strong>
+          " ({dates.write(card.span)}): your year was {dates.write_year(wrong.year)}, "
+          "{findings.describe_year(wrong)}."
+        </p>
+        if card.is_barred() { <small>"{card.standing().label}."</small> }
       </li>
     }
   </ul>

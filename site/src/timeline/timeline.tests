@@ -1,7 +1,7 @@
 import json
 import test_tabs { BrowserTab, css, open_tab, role, wait }
 import ../rules/card
-import ../rules/examples { event, known, slipped }
+import ../rules/examples { event, guessed, known, slipped }
 import ../scenes { dated, open_with }
 
 with test_tabs
@@ -158,4 +158,40 @@ test "however their dates overlap, no card is drawn over another" {
   for one in cards {
     expect cards.filter(other => is_under(tab, one.title, other.title)) == [one]
   }
+}
+
+fn appraised_deck() -> List<Card> {
+  [
+    guessed(known(1400), 1420),
+    event(1800),
+    guessed(known(1700, school: "Fog"), 1900),
+    guessed(event(1720, school: "Fog", answers: [:right]), 1900),
+    guessed(known(1500), 1300),
+  ]
+}
+
+test "every wrong year is listed, and no right one" {
+  tab = open_timeline(appraised_deck())
+  expect tab.texts(css(".wrong :is(p, small)")) == [
+    "1500 (1500): your year was 1300, 200 years too early.",
+    "Barred only by its year.",
+    "1700 (1700): your year was 1900, 200 years too late.",
+    "Barred only by its year.",
+    "1720 (1720): your year was 1900, 180 years too late.",
+  ]
+  tab.close()
+
+  expect open_timeline(appraised_deck()[..2]).is_visible("Your latest years are all right.")
+}
+
+test "every wrong year is drawn where she has it, even beyond the deck's dates or on another" {
+  tab = open_timeline(appraised_deck())
+  expect tab.count(css(".wrong-years .year")) == 3
+  expect years_under(tab, "[aria-label^='Your year for 1500,']", 5.0) == (1300.0, 1300.0)
+  expect years_under(tab, "[aria-label^='Your year for 1720,']", 5.0) == (1900.0, 1900.0)
+  expect years_under(tab, "[data-tone=early] > .reach", 0.0) == (1300.0, 1500.0)
+  expect not is_under(tab, "Your year for 1700", "Your year for 1720")
+
+  tab.resize(360, 640)
+  expect not tab.overflows_horizontally(css("html"))
 }
