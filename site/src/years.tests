@@ -2,7 +2,9 @@
 import test_tabs { BrowserTab, css, open_tab }
 import ./rules/card { Card }
 import ./rules/examples { guessed }
-import ./scenes { card_named, dated, drill, finish, open_deck, open_round, play, saved }
+import ./scenes {
+  card_named, dated, drill, finish, hand, open_deck, open_round, open_with, play, row, saved,
+}
 
 with test_tabs
 
@@ -347,4 +349,43 @@ test "either reading can be rebuilt while Baroque is barred, and neither pins it
   tab.click("Hide the dates")
   finish(tab, "Supper Deposition Neck Venus Matthew Watch Meninas Swing")
   expect tab.count(css(".shift")) == 0 and misdated(tab)[0] == "Baroque: misdated too early"
+}
+
+fn edit_watch(tab: BrowserTab, field: Str, text: Str) {
+  tab.click("Cards")
+  tab.click(css("[aria-label^='Edit Watch']"))
+  tab.type(css("dialog [placeholder^='{field}']"), text)
+  tab.click("Save")
+}
+
+test "a new title ends an appraisal and keeps a wrong year, and new dates clear it" {
+  tab = open_appraisal()
+  finish_sheet(tab, years: [("Watch", "1700")])
+  tab.click("Appraise dates")
+  edit_watch(tab, "Olympia", "Watchmen")
+  tab.click("Drill")
+  expect tab.is_visible("Deal a row of my cards")
+  tab.click("Timeline")
+  expect tab.texts(css(".wrong p")) == ["Watchmen (1642): your year was 1700, 58 years too late."]
+
+  edit_watch(tab, "1863", "1641")
+  tab.click("Timeline")
+  expect tab.is_visible("Your latest years are all right.")
+}
+
+// The page saved this before it had appraisals, one card into a rebuild.
+const older_deck: Str = embed "before_appraisals.json"
+
+test "an older deck opens with its cards, answers, anchors and notice, and the row under way" {
+  tab = open_with(older_deck)
+  expect row(tab) == ["Supper", "Neck", "Swing"] and hand(tab) == ["Matthew", "Venus", "Deposition"]
+  tab.click("Timeline")
+  expect tab.texts(css(".shift p"))
+    == ["3 of the 3 cards you've tried went that way, typically by 107 years or more."]
+  tab.click("Cards")
+  expect tab.texts(css(".standing"))
+    == ["Anchor", "Too late", "Too late", "Too late", "In doubt", "In doubt", "Anchor"]
+  tab.click("Drill")
+  play(tab, "332")
+  expect tab.texts(css("h1")) == ["A clean row"]
 }
