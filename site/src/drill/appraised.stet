@@ -12,12 +12,15 @@ import ../rules/sheet { Line, Sheet }
 import ../rules/span { Span, Year }
 
 pub view Appraised(sheet: Sheet) {
-  live right = sheet.lines.count(line => line.year() is some(year) and judge(year, line.card.span) is none)
+  live right =
+    sheet.lines.count(line => line.year() is some(year) and judge(year, line.card.span) is none)
 
   <header class="heading">
     <hgroup>
       <h1>"{@right} of {sheet.lines.size.with_noun("year", "years")} right"</h1>
-      <p>"A year is right if it's within {years_of_grace} years of the true dates, in the shaded stretch."</p>
+      <p>
+        "A year is right if it's within {years_of_grace} years of the true dates, in the shaded stretch."
+      </p>
     </hgroup>
     <div class="row">
       <AppraiseButton class="primary" autofocus/>
@@ -79,7 +82,11 @@ view YearLine(span: Span, claimed: Year, year: Year) {
         style.left="{years.percent(earliest)}%"
         style.width="{years.percent(latest) - years.percent(earliest)}%"
       ></i>
-      <i class="truth" style.left="{years.percent(span.from)}%" style.width="{years.width(span)}%"></i>
+      <i
+        class="truth"
+        style.left="{years.percent(span.from)}%"
+        style.width="{years.width(span)}%"
+      ></i>
       <i class="claimed" style.left="{years.percent(claimed)}%"></i>
       <i class="hers" style.left="{years.percent(year)}%"></i>
     </div>

@@ -14,10 +14,13 @@ pub view Appraising(sheet: Sheet) {
       <h1>"Would you accept these dates?"</h1>
       <p>
         "Accept each claim, or type the year that you'd expect. Within {years_of_grace} years is right. "
-        <span class="wide-only">"Enter moves on, and accepts the claim if you've typed nothing."</span>
+        <span class="wide-only">
+          "Enter moves on, and accepts the claim if you've typed nothing."
+        </span>
       </p>
     </hgroup>
   </header>
+
   // The key gives a new sheet new fields, so that the focus starts at the top.
   <ol class="wall sheet" key={sheet.lines.map(line => (line.card.id, line.claimed))}>
     for at, line in sheet.lines key at {
@@ -25,7 +28,12 @@ pub view Appraising(sheet: Sheet) {
     }
   </ol>
   <div class="prompt">
-    <button id="check-sheet" class="primary" disabled={not @open.is_empty()} on.click={library.check_sheet()}>
+    <button
+      id="check-sheet"
+      class="primary"
+      disabled={not @open.is_empty()}
+      on.click={library.check_sheet()}
+    >
       <Icon name={icons.eye}/>"Check the sheet"
     </button>
     <small>
@@ -61,7 +69,9 @@ view Claim(line: Line, is_first: Bool, on.done) {
 
   <li>
     <Face card={line.card} is_wide/>
-    <p class="claim" id="about-{line.card.id}"><small>"Claimed"</small> <b>{dates.write_year(line.claimed)}</b></p>
+    <p class="claim" id="about-{line.card.id}">
+      <small>"Claimed"</small> <b>{dates.write_year(line.claimed)}</b>
+    </p>
     <button
       aria-label="Accept {dates.write_year(line.claimed)} for {line.card.title}"
       aria-pressed={line.reply == :accepted}
@@ -82,6 +92,8 @@ view Claim(line: Line, is_first: Bool, on.done) {
       on.input={library.reply(line.card.id, :typed(value))}
       on.keydown.enter.prevent={enter(event)}
     />
-    if @is_refused { <small class="refusal" role="alert">"Type a single year, such as 1520 or 447 BC."</small> }
+    if @is_refused {
+      <small class="refusal" role="alert">"Type a single year, such as 1520 or 447 BC."</small>
+    }
   </li>
 }

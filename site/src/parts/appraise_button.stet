@@ -9,12 +9,18 @@ pub view AppraiseButton(on.start, ...button) {
       library.appraise()
       on.start()
     } else {
-      toasts.show("There's nothing to appraise yet, since you haven't tried a card. Play a row first.")
+      toasts.show(
+        "There's nothing to appraise yet, since you haven't tried a card. Play a row first."
+      )
     }
   }
 
   <button on.click={start()} ...>
     <Icon name={icons.stamp}/>
-    if library.deck.stage is :relearning(_) | :appraising(_) { "New appraisal" } else { "Appraise dates" }
+    if library.deck.stage is :relearning(_) | :appraising(_) {
+      "New appraisal"
+    } else {
+      "Appraise dates"
+    }
   </button>
 }

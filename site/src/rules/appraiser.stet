@@ -1,6 +1,6 @@
 // Choosing the cards to appraise, and the year to claim for each.
 import random { Rng }
-import ./card { Card }
+import ./card { Card, have_distinct_ids }
 import ./level { Level }
 import ./sheet { Line, Sheet, max_lines }
 import ./span { Span, Year, first_year, last_year }
@@ -8,37 +8,127 @@ import ./span { Span, Year, first_year, last_year }
 // This many wrong years go on a sheet ahead of their turn.
 const wrong_years_first = 2
 
+fn has_wrong_year(card: Card) -> Bool { card.wrong_year() is not none }
+
+// Whether these are cards that she has tried, with none twice and two wrong years if she has two.
+pub spec fn is_well_chosen(chosen: [Card], cards: [Card], most: Int) -> Bool {
+  chosen.size <= most
+    and (every card in chosen { cards.has(card) and not card.is_new() })
+    and (if have_distinct_ids(cards) { have_distinct_ids(chosen) })
+    and chosen.count(has_wrong_year)
+      >= min(2, cards.count(card => not card.is_new() and has_wrong_year(card)))
+    and every left_out in cards {
+      left_out.is_new() or chosen.has(left_out) or can_wait(left_out, chosen, most)
+    }
+}
+
+// A card is only left off a full sheet, for those that have waited as long or have wrong years.
+spec fn can_wait(left_out: Card, chosen: [Card], most: Int) -> Bool {
+  chosen.size == most and every card in chosen {
+    card.last_appraised() <= left_out.last_appraised()
+      or (has_wrong_year(card) and not has_wrong_year(left_out))
+  }
+}
+
 // Up to `most` of the cards that she has tried: two whose years are wrong, and then any others.
 pub fn choose(cards: [Card], most: Size, edit rng: Rng) -> List<Card> {
   require most >= wrong_years_first
+  claim is_well_chosen(result, cards, most)
 
-  waiting = stalest_first(cards.filter(card => not card.is_new()), edit rng)
-  wrong =
-    waiting.filter(card => card.wrong_year() is not none).first_items(wrong_years_first).list()
-  wrong + waiting.filter(card => not wrong.has(card)).first_items(most - wrong.size)
+  tried = cards.filter(card => not card.is_new())
+  prove if have_distinct_ids(cards) { have_distinct_ids(tried) }
+  prove if have_distinct_ids(tried) { have_distinct_ids(tried.filter(has_wrong_year)) }
+  wrong = stalest(tried.filter(has_wrong_year), wrong_years_first, edit rng)
+  prove if have_distinct_ids(tried) { have_distinct_ids(tried.filter(card => not wrong.has(card))) }
+  others = stalest(tried.filter(card => not wrong.has(card)), most - wrong.size, edit rng)
+  prove wrong.count(has_wrong_year) == wrong.size
+  prove if have_distinct_ids(cards) { have_distinct_ids(wrong) and have_distinct_ids(others) }
+  prove every card in wrong {
+    cards.has(card) and not card.is_new() and has_wrong_year(card)
+  }
+
+  prove every card in others {
+    cards.has(card) and not card.is_new() and not wrong.has(card)
+  }
+
+  spec chosen = wrong + others
+  prove if have_distinct_ids(cards) { have_distinct_ids(chosen) }
+  prove wrong.size == min(2, cards.count(card => not card.is_new() and has_wrong_year(card)))
+  prove chosen.count(has_wrong_year) >= wrong.size
+  prove every left_out in cards {
+    left_out.is_new() or chosen.has(left_out) or can_wait(left_out, chosen, most)
+  }
+
+  wrong + others
 }
 
 // Half a sheet from each of two schools.
 pub fn choose_from_both(cards: [Card], one: Str, other: Str, edit rng: Rng) -> List<Card> {
+  proved require one != other
+  claim result.size <= max_lines
+  claim every card in result {
+    cards.has(card) and not card.is_new() and (card.school == one or card.school == other)
+  }
+
+  claim result.count(card => card.school == one) <= 3
+    and result.count(card => card.school == other) <= 3
+
   first = choose(cards.filter(card => card.school == one), max_lines / 2, edit rng)
   first + choose(cards.filter(card => card.school == other), max_lines / 2, edit rng)
 }
 
 // Up to a sheet's worth of the school's cards whose years are wrong.
 pub fn to_relearn(cards: [Card], school: Str, edit rng: Rng) -> List<Card> {
-  wrong = cards.filter(card => card.school == school and card.wrong_year() is not none)
-  stalest_first(wrong, edit rng).first_items(max_lines).list()
+  claim result.size
+    == min(6, cards.count(card => card.school == school and card.wrong_year() is not none))
+  claim every card in result {
+    cards.has(card) and card.school == school and card.wrong_year() is not none
+  }
+
+  wrong = cards.filter(card => card.school == school and has_wrong_year(card))
+  stalest(wrong, max_lines, edit rng)
 }
 
-// The never appraised, and then the longest ago. Ties fall at random.
-fn stalest_first(take cards: List<Card>, edit rng: Rng) -> List<Card> {
-  rng.shuffle(edit cards)
-  cards.sorted_by(card => card.estimate?.appraisal else 0)
+// Up to `most` of these: the never appraised, and then the longest ago. Ties fall at random.
+fn stalest(cards: [Card], most: Size, edit rng: Rng) -> List<Card> {
+  claim result.size == min(most, cards.size) and every card in result { cards.has(card) }
+  claim if have_distinct_ids(cards) { have_distinct_ids(result) }
+  claim every left_out in cards {
+    result.has(left_out)
+      or (result.size == most
+        and every card in result { card.last_appraised() <= left_out.last_appraised() })
+  }
+
+  var waiting = cards.list()
+  rng.shuffle(edit waiting)
+  waiting.sort_by(card => card.last_appraised())
+  prove is_permutation(waiting, cards)
+  waiting.first_items(most).list()
+}
+
+// Whether a drawn claim is true or from D to twice D years out, and keeps a past card in the past.
+spec fn is_well_drawn(claimed: Int, span: Span, level: Level, this_year: Year) -> Bool {
+  d = 100 - 10 * (level - 1)
+  (span.from <= claimed <= span.to
+      or d <= span.from - claimed <= 2 * d
+      or d <= claimed - span.to <= 2 * d)
+    and if span.from <= this_year { claimed <= this_year }
+}
+
+// Whether nothing is answered yet, and each claim is her own wrong year or else is well drawn.
+pub spec fn is_well_dealt(sheet: Sheet, level: Level, this_year: Year) -> Bool {
+  every line in sheet.lines {
+    line.reply == :typed("") and match line.card.wrong_year() {
+      some(wrong) => line.claimed == wrong.year
+      none => is_well_drawn(line.claimed, line.card.span, level, this_year)
+    }
+  }
 }
 
 // Shuffles the cards, and claims a year for each.
 pub fn sheet_of(take cards: List<Card>, level: Level, this_year: Year, edit rng: Rng) -> Sheet {
   proved require cards.size <= max_lines
+  claim is_permutation(result.cards(), old cards) and is_well_dealt(result, level, this_year)
 
   rng.shuffle(edit cards)
   var lines = List<Line>()
@@ -53,6 +143,8 @@ pub fn sheet_of(take cards: List<Card>, level: Level, this_year: Year, edit rng:
 // A true year or a false one, at even odds. The odds are settled before the side, so that they're
 // the same for a card that only has room on one.
 fn draw_claim(span: Span, level: Level, this_year: Year, edit rng: Rng) -> Year {
+  claim is_well_drawn(result, span, level, this_year)
+
   latest = if span.from <= this_year { this_year } else { last_year }
   gap = 110 - 10 * level
   sides = [

@@ -100,6 +100,9 @@ pub fn Card.is_anchor(self) -> Bool {
 // How her latest year for it was wrong, if it was.
 pub fn Card.wrong_year(self) -> WrongYear? { judge((try @estimate).year, @span) }
 
+// The number of its latest appraisal, which is 0 if it has had none.
+pub fn Card.last_appraised(self) -> Int { @estimate?.appraisal else 0 }
+
 // Whether nothing but its year keeps it from being an anchor.
 pub fn Card.is_barred(self) -> Bool { @is_settled() and not @is_anchor() }
 
@@ -181,6 +184,11 @@ pub fn Card.standing(self) -> Standing {
 }
 
 pub spec fn have_distinct_ids(cards: [Card]) -> Bool { cards.all_distinct(card => card.id) }
+
+pub spec fn differ_only_in_years(before: [Card], after: [Card]) -> Bool {
+  after.size == before.size
+    and every i, card in before { after[i] == Card { ..card, estimate: after[i].estimate } }
+}
 
 // Cards that are sorted by their middles are in order, whatever overlaps they have.
 pub fn by_date(cards: [Card]) -> List<Card> {

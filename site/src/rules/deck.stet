@@ -3,8 +3,9 @@ import json { Json }
 import random
 import unicode
 import ./appraiser
-import ./card { Card, Estimate, have_distinct_ids }
+import ./card { Card, Estimate, differ_only_in_years, have_distinct_ids }
 import ./closeness
+import ./dates
 import ./dealer
 import ./diagnosis
 import ./entry { Entry, Names, Problem, is_made_from }
@@ -15,7 +16,7 @@ import ./misdating
 import ./order
 import ./round { Piece, Round, is_playable }
 import ./school_rounds
-import ./sheet { Reply, Sheet }
+import ./sheet { Line, Reply, Sheet }
 import ./span { Year }
 
 const outcomes_kept = 40
@@ -324,6 +325,9 @@ pub fn Deck.check(edit self) {
     }
   }
 
+  // No row changes a year, so none can lift a bar.
+  claim every i, card in old @cards { @cards[i].wrong_year() == card.wrong_year() }
+
   // The row that she's then shown is the one that was recorded.
   claim if is_finished and old @stage is :placing(finished) { @stage == :marked(finished) }
 
@@ -395,6 +399,14 @@ pub fn Deck.can_appraise(self) -> Bool { @cards.any(card => not card.is_new()) }
 
 // Starts an appraisal, in place of any round that's under way.
 pub fn Deck.appraise(edit self, this_year: Year, seed: Int) {
+  claim if @cards.any(card => not card.is_new()) {
+    @stage is :appraising(dealt)
+      and appraiser.is_well_chosen(dealt.cards(), @cards, 6)
+      and appraiser.is_well_dealt(dealt, @level, this_year)
+  } else {
+    self == old self
+  }
+
   if not @can_appraise() { return }
 
   var rng = random.new(seed)
@@ -404,6 +416,16 @@ pub fn Deck.appraise(edit self, this_year: Year, seed: Int) {
 
 // The same for both readings of this school's notice.
 pub fn Deck.appraise_both(edit self, school: Str, this_year: Year, seed: Int) {
+  claim if diagnosis.school_named(@cards, school).rival(@cards) is some(rival) {
+    @stage is :appraising(dealt)
+      and appraiser.is_well_dealt(dealt, @level, this_year)
+      and every card in dealt.cards() {
+        not card.is_new() and (card.school == school or card.school == rival)
+      }
+  } else {
+    self == old self
+  }
+
   rival = diagnosis.school_named(@cards, school).rival(@cards) else return
 
   var rng = random.new(seed)
@@ -413,6 +435,16 @@ pub fn Deck.appraise_both(edit self, school: Str, this_year: Year, seed: Int) {
 
 // Starts the lesson for a school that's misdated, in place of any round that's under way.
 pub fn Deck.relearn(edit self, school: Str, this_year: Year, seed: Int) {
+  claim if misdating.misdating_of(@cards, school) is not none {
+    @stage is :relearning(dealt)
+      and dealt.lines.size
+        == min(6, @cards.count(card => card.school == school and card.wrong_year() is not none))
+      and appraiser.is_well_dealt(dealt, @level, this_year)
+      and every card in dealt.cards() { card.school == school and card.wrong_year() is not none }
+  } else {
+    self == old self
+  }
+
   if misdating.misdating_of(@cards, school) is none { return }
 
   var rng = random.new(seed)
@@ -421,20 +453,73 @@ pub fn Deck.relearn(edit self, school: Str, this_year: Year, seed: Int) {
 }
 
 pub fn Deck.reply(edit self, id: Int, reply: Reply) {
+  // Only that card's reply changes, and never while the dates are shown.
+  claim if old @stage is :appraising(was) {
+    @stage is :appraising(now)
+      and now.lines
+        == was.lines.map(line => if line.card.id == id { Line { ..line, reply } } else { line })
+  } else {
+    self == old self
+  }
+
   if edit @stage is :appraising(open) { open.answer(id, reply) }
 }
 
 // Records her years, once every card on the sheet has one.
 pub fn Deck.check_sheet(edit self) {
+  // A sheet is never counted twice, or before it's finished. Each of its cards then has her year,
+  // and is the latest to have been appraised. No other card is touched.
+  claim if old @stage is :appraising(open)
+      and every line in open.lines { line.year() is not none } {
+    @stage == :appraised(open) and every i, card in old @cards {
+      match open.lines.first_where(line => line.card == card) {
+        some(line) => @cards[i].estimate?.year == line.year()
+          and every other in old @cards { other.last_appraised() < @cards[i].last_appraised() }
+        none => @cards[i] == card
+      }
+    }
+  } else {
+    self == old self
+  }
+
+  // No answer from a row changes, and so no shift or held miss does.
+  claim differ_only_in_years(old @cards, @cards)
+  claim diagnosis.have_same_shifts(old @cards, @cards)
+  claim every i, card in old @cards {
+    held.is_held(@cards[i], @cards) == held.is_held(card, old @cards)
+  }
+
+  // Only a right year that she types lifts a bar.
+  claim every i, card in old @cards {
+    if card.wrong_year() is not none and @cards[i].wrong_year() is none {
+      old @stage is :appraising(open) and any line in open.lines {
+        line.card == card
+          and line.reply is :typed(text)
+          and dates.read_year(text) is some(year)
+          and card.span.from - 20 <= year <= card.span.to + 20
+      }
+    }
+  }
+
   :appraising(finished) = copy @stage else return
   if not finished.is_finished() { return }
 
-  appraisal = (@cards.map(card => card.estimate?.appraisal else 0).max() else 0) + 1
+  appraisal = (@cards.map(card => card.last_appraised()).max() else 0) + 1
   @stage = :appraised(finished)
   @cards = @cards.map(card => match finished.year_for(card) {
     some(year) => Card { ..card, estimate: Estimate { year, appraisal } }
     none => card
   })
+
+  proof diagnosis.years_move_no_shift(old @cards, @cards)
+}
+
+pub proof fn wrong_years_are_never_pinned(deck: Deck) {
+  claim if have_distinct_ids(deck.cards) and deck.stage is :studying(round) | :placing(round) {
+    every card in deck.cards {
+      if card.wrong_year() is not none { not round.anchors().any(anchor => anchor.id == card.id) }
+    }
+  }
 }
 
 // The ids from here up are unused. A restored card may be from a deck whose count had got further.

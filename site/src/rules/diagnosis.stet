@@ -1,7 +1,9 @@
 // Telling a single stray card from a whole school that has shifted. Only each card's latest answer
 // counts, so a finding goes away as soon as right answers are recorded (see held.stet).
-import ./card { Card, Direction, Miss, by_date, have_distinct_ids }
+import ./card { Card, Direction, Miss, by_date, differ_only_in_years, have_distinct_ids }
 import ./span { Span }
+
+part proofs/diagnosis
 
 // Two cards can easily slip the same way by chance.
 const cards_for_a_shift = 3

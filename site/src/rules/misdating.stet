@@ -14,18 +14,58 @@ pub data Misdating {
   years: Int,
 }
 
+// Whether her latest year for this card is at least this far from its dates, in this direction.
+spec fn is_out_by(card: Card, direction: Direction, years: Int) -> Bool {
+  card.estimate is some(latest)
+    and years
+      <= if direction == :early { card.span.from - latest.year } else { latest.year - card.span.to }
+}
+
+spec fn out_by(cards: [Card], school: Str, direction: Direction, years: Int) -> Int {
+  cards.count(card => card.school == school and is_out_by(card, direction, years))
+}
+
+spec fn appraised_in(cards: [Card], school: Str) -> Int {
+  cards.count(card => card.school == school and card.estimate is not none)
+}
+
+pub spec fn is_misdated(cards: [Card], school: Str, direction: Direction) -> Bool {
+  wrong = out_by(cards, school, direction, 21)
+  school != ""
+    and (wrong >= 3 or wrong == cards.count(card => card.school == school) == 2)
+    and 2 * wrong > appraised_in(cards, school)
+    and wrong >= 3 * out_by(cards, school, direction.opposite(), 21)
+}
+
+// Whether the notice's figures are true of the deck. Its years are the median, or the lower of the
+// middle two.
+spec fn has_true_figures(it: Misdating, cards: [Card]) -> Bool {
+  it.wrong == out_by(cards, it.school, it.direction, 21)
+    and it.appraised == appraised_in(cards, it.school)
+    and 2 * out_by(cards, it.school, it.direction, it.years) > it.wrong
+    and 2 * out_by(cards, it.school, it.direction, it.years + 1) <= it.wrong
+}
+
 pub fn misdating_of(cards: [Card], school: Str) -> Misdating? {
+  claim every direction: Direction {
+    (result?.direction == direction) == is_misdated(cards, school, direction)
+  }
+
+  claim if result is some(found) { found.school == school and has_true_figures(found, cards) }
+
   members = cards.filter(card => card.school == school)
+  prove every direction: Direction { out_by(cards, school, direction, 21) <= members.size }
   if school.is_empty() or members.size < 2 { return none }
 
-  (early, late) = (distances(members, :early), distances(members, :late))
+  (early, late) = (distances(cards, school, :early), distances(cards, school, :late))
   direction = if early.size > late.size { Direction.early } else { :late }
   (toward, against) = if direction == :early { (early, late) } else { (late, early) }
   appraised = members.count(card => card.estimate is not none)
-  is_misdated = toward.size >= min(members.size, cards_to_misdate)
+  prove appraised == appraised_in(cards, school)
+  meets_the_rule = toward.size >= min(members.size, cards_to_misdate)
     and 2 * toward.size > appraised
     and toward.size >= 3 * against.size
-  if not is_misdated { return none }
+  if not meets_the_rule { return none }
 
   Misdating {
     school,
@@ -36,20 +76,74 @@ pub fn misdating_of(cards: [Card], school: Str) -> Misdating? {
   }
 }
 
-fn distances(cards: [Card], direction: Direction) -> List<u32> {
-  cards
-    .filter(card => card.wrong_year()?.direction == direction)
-    .map(card => card.wrong_year()?.distance else panic("its year is wrong"))
+// How far out each of the school's years is, of those that are wrong in this direction.
+fn distances(cards: [Card], school: Str, direction: Direction) -> List<u32> {
+  claim result.size == out_by(cards, school, direction, 21)
+  claim every years in result { years >= 21 }
+  claim every least in 21..=Int(u32.max_value()) + 1 {
+    result.count(years => years >= least) == out_by(cards, school, direction, least)
+  }
+
+  var found = List<u32>()
+  for at, card in cards {
+    invariant found.size == out_by(cards[..at], school, direction, 21)
+    invariant every least in 21..=Int(u32.max_value()) + 1 {
+      found.count(years => years >= least) == out_by(cards[..at], school, direction, least)
+    }
+
+    if card.school == school and card.wrong_year() is some(wrong) and wrong.direction == direction {
+      found.push(wrong.distance)
+    }
+  }
+
+  found
 }
 
 // The cards whose latest years are wrong, from earliest to latest.
 pub fn wrongly_dated(cards: [Card]) -> List<Card> {
+  claim is_permutation(result, cards.filter(card => card.wrong_year() is not none))
+
   by_date(cards.filter(card => card.wrong_year() is not none))
 }
 
 pub fn misdated_schools(cards: [Card]) -> List<Misdating> {
+  // It has every school that meets the rule, once, and no other.
+  claim every found in result {
+    is_misdated(cards, found.school, found.direction) and has_true_figures(found, cards)
+  }
+
+  claim every school: Text {
+    every direction: Direction {
+      if is_misdated(cards, school, direction) { result.any(found => found.school == school) }
+    }
+  }
+
+  claim result.all_distinct(found => found.school)
+
   suspects = Set.of(wrongly_dated(cards).map(card => card.school)).keys()
-  suspects.filter_map(school => misdating_of(cards, school))
+  prove every school: Text {
+    every direction: Direction {
+      if is_misdated(cards, school, direction) { suspects.has(school) }
+    }
+  } by {
+    prove if is_misdated(cards, school, direction) {
+      any card in cards { card.school == school and is_out_by(card, direction, 21) }
+    }
+  }
+
+  var misdated = List<Misdating>()
+  for at, school in suspects {
+    invariant every found in misdated { suspects[..at].has(found.school) }
+    invariant every done in suspects[..at] {
+      every direction: Direction {
+        if is_misdated(cards, done, direction) { misdated.any(found => found.school == done) }
+      }
+    }
+
+    misdated.push(misdating_of(cards, school) else continue)
+  }
+
+  misdated
 }
 
 // The schools that each of this direction's notices lists.
@@ -61,6 +155,14 @@ pub fn notices(misdated: [Misdating], direction: Direction) -> List<List<Misdati
 // A shift's notice has `school` out in this direction, or else `rival` out in the other. This names
 // the one that her years point to.
 pub fn pointed_to(cards: [Card], school: Str, direction: Direction, rival: Str) -> Text? {
+  spec first = is_misdated(cards, school, direction)
+  spec second = is_misdated(cards, rival, direction.opposite())
+  claim if first == second {
+    result is none
+  } else {
+    result == if first { school } else { rival }
+  }
+
   fits_first = misdating_of(cards, school)?.direction == direction
   fits_second = misdating_of(cards, rival)?.direction == direction.opposite()
   if fits_first == fits_second { return none }

@@ -54,7 +54,8 @@ pub fn Sheet.year_for(self, card: Card) -> Year? {
 
 pub fn Sheet.answer(edit self, id: Int, reply: Reply) {
   claim @cards() == old @cards()
-  claim @lines == (old @lines).map(line => if line.card.id == id { Line { ..line, reply } } else { line })
+  claim @lines
+    == (old @lines).map(line => if line.card.id == id { Line { ..line, reply } } else { line })
 
   @lines = @lines.map(line => if line.card.id == id { Line { ..line, reply } } else { line })
 }

@@ -84,7 +84,12 @@ view WrongYears(cards: [Card], years: Scale) {
         middle = card.span.middle()
         label = "Your year for {card.title}, {dates.write_year(wrong.year)}: {findings.describe_year(wrong)}"
         <div style.--tier={tiers[i]} data-tone={wrong.direction}>
-          <Stretch class="reach" years={years} from={min(middle, wrong.year)} to={max(middle, wrong.year)}/>
+          <Stretch
+            class="reach"
+            years={years}
+            from={min(middle, wrong.year)}
+            to={max(middle, wrong.year)}
+          />
           <i
             class="dot year"
             style.left="{years.percent(wrong.year)}%"
