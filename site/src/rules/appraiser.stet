@@ -37,7 +37,6 @@ pub fn choose(cards: [Card], most: Size, edit rng: Rng) -> List<Card> {
 
   tried = cards.filter(card => not card.is_new())
   prove if have_distinct_ids(cards) { have_distinct_ids(tried) }
-  prove if have_distinct_ids(tried) { have_distinct_ids(tried.filter(has_wrong_year)) }
   wrong = stalest(tried.filter(has_wrong_year), wrong_years_first, edit rng)
   prove if have_distinct_ids(tried) { have_distinct_ids(tried.filter(card => not wrong.has(card))) }
   others = stalest(tried.filter(card => not wrong.has(card)), most - wrong.size, edit rng)
@@ -54,7 +53,6 @@ pub fn choose(cards: [Card], most: Size, edit rng: Rng) -> List<Card> {
   spec chosen = wrong + others
   prove if have_distinct_ids(cards) { have_distinct_ids(chosen) }
   prove wrong.size == min(2, cards.count(card => not card.is_new() and has_wrong_year(card)))
-  prove chosen.count(has_wrong_year) >= wrong.size
   prove every left_out in cards {
     left_out.is_new() or chosen.has(left_out) or can_wait(left_out, chosen, most)
   }

@@ -200,7 +200,6 @@ pub fn lower_median(distances: [u32]) -> u32 {
   years = distances.sorted()
   middle = (years.size - 1) / 2
   median = years[middle]
-  proof splits_at(years, middle, median)
   proof splits_at(years, middle + 1, median + 1)
   median
 }

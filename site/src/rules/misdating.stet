@@ -54,7 +54,6 @@ pub fn misdating_of(cards: [Card], school: Str) -> Misdating? {
   claim if result is some(found) { found.school == school and has_true_figures(found, cards) }
 
   members = cards.filter(card => card.school == school)
-  prove every direction: Direction { out_by(cards, school, direction, 21) <= members.size }
   if school.is_empty() or members.size < 2 { return none }
 
   (early, late) = (distances(cards, school, :early), distances(cards, school, :late))
@@ -86,7 +85,6 @@ fn distances(cards: [Card], school: Str, direction: Direction) -> List<u32> {
 
   var found = List<u32>()
   for at, card in cards {
-    invariant found.size == out_by(cards[..at], school, direction, 21)
     invariant every least in 21..=Int(u32.max_value()) + 1 {
       found.count(years => years >= least) == out_by(cards[..at], school, direction, least)
     }

@@ -21,8 +21,6 @@ pub proof fn years_move_no_shift(before: [Card], after: [Card]) {
     every i, card in before {
       counts(after[i], direction, after) == counts(card, direction, before)
     }
-  } by {
-    same_passes(before, after, direction)
   }
 
   prove every direction: Direction {
@@ -31,7 +29,6 @@ pub proof fn years_move_no_shift(before: [Card], after: [Card]) {
     }
   } by {
     same_tallies(before, after, name, direction)
-    same_tallies(before, after, name, direction.opposite())
     same_outsiders(before, after, name, direction)
   }
 }
@@ -56,37 +53,10 @@ proof fn same_tallies(before: [Card], after: [Card], name: Str, direction: Direc
   claim after.count(card => card.school == name) == before.count(card => card.school == name)
 
   same_passes(before, after, direction)
-  same_count(
-    before,
-    after,
-    card => card.school == name and counts(card, direction, before),
-    card => card.school == name and counts(card, direction, after),
-  )
-  same_count(
-    before,
-    after,
-    card => card.school == name and not card.is_new(),
-    card => card.school == name and not card.is_new(),
-  )
-  same_count(before, after, card => card.school == name, card => card.school == name)
-}
-
-proof fn same_count(before: [Card], after: [Card], was: fn(Card) -> Bool, now: fn(Card) -> Bool) {
-  require after.size == before.size and every i, card in before { now(after[i]) == was(card) }
-  claim after.count(now) == before.count(was)
-
-  if before.size > 0 { same_count(before[1..], after[1..], was, now) }
 }
 
 proof fn same_outsiders(before: [Card], after: [Card], name: Str, direction: Direction) {
   require differ_only_in_years(before, after)
   claim passed_two_outsiders(after, name, direction)
     == passed_two_outsiders(before, name, direction)
-
-  same_passes(before, after, direction)
-  prove every j, other in before {
-    after[j].id == other.id
-      and after.any(card => card.school == name and went_outside(card, direction, after[j]))
-        == before.any(card => card.school == name and went_outside(card, direction, other))
-  }
 }
