@@ -389,3 +389,25 @@ test "an older deck opens with its cards, answers, anchors and notice, and the r
   play(tab, "332")
   expect tab.texts(css("h1")) == ["A clean row"]
 }
+
+test "two thousand wrong years can be drawn, listed and relearned, on a phone" {
+  set_time_limit(120s)
+
+  tab = open_deck(List.filled_by(2000, i => {
+    card = dated("Work {i}", 1000 + i / 2, school: "School {i / 25}", rights: 2)
+    guessed(Card { ..card, id: i }, 1100 + i / 2)
+  }))
+
+  tab.resize(360, 640)
+  tab.click("Timeline")
+  expect tab.texts(css(".misdated h2")) == ["80 schools misdated too late"]
+  expect tab.count(css(".wrong li")) == 2000 and tab.count(css(".wrong-years .year")) == 2000
+  expect not tab.overflows_horizontally(css("html"))
+
+  tab.click("Relearn School 7")
+  expect tab.count(css(".ties li")) == 6 and not tab.overflows_horizontally(css("html"))
+  tab.click("Hide the dates")
+  finish_sheet(tab)
+  expect misdated(tab)
+    .has("School 7: 19 of the 25 cards you've appraised were too late, typically by 100 years.")
+}
