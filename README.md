@@ -2,7 +2,8 @@
 
 A chronology drill for anyone who needs to sense at once that a date is out of place. You drop cards
 among others whose dates are hidden. The page tells one stray card from a whole school remembered
-too early, and rebuilds that school around dates you know.
+too early, and rebuilds that school around dates you know. An appraisal then asks whether you'd accept
+a claimed year, which finds dates that are all wrong together.
 
 It's a web page with no server, written in Stet, whose pages are experimental. It has only been
 tried in Chromium. What you enter stays in your browser.
@@ -22,6 +23,9 @@ tried in Chromium. What you enter stays in your browser.
   and so may a rebuild that an older version of the page left under way.
 - **A miss outlasts the card that it went past.** If that card is corrected or removed, the miss stops
   counting toward a shift, but is still listed until its own card is asked again.
+- **A mistyped year counts like any other** once the sheet is checked. The Timeline widens to draw it,
+  so one that's thousands of years out crowds the rest until that card is appraised again.
+- **An appraisal takes the place of a probe** that the last row had called for, as a rebuild does.
 - **Each deck has one slot of the browser's storage.** A browser that's killed can lose its last
   minute of saves, and a change may be lost if two tabs save within a few milliseconds. A deck that
   can't be read is kept aside, but the page has no way to get it back.
@@ -34,10 +38,14 @@ with the deck that was last chosen, and doesn't follow other tabs' choices.
 
 - **Drill.** Drag each card into the row, or click a gap, or press its digit. Then check the row. A
   thread runs from each card to its true date, and each miss is explained.
+- **Appraise dates,** from the Drill or Timeline. Accept each claimed year, or type a single year of
+  your own, such as `1520` or `447 BC`. Enter goes to the next card that has no year, and accepts the
+  claim if you've typed nothing. The checked sheet draws each claim, your year and the true dates.
 - **Timeline.** Every card is drawn at its date, with an outline where you remember a shifted school.
   **Rebuild** ties that school's cards to your nearest anchors, then has you hang them from memory.
   If a notice has a second reading, that has its own button. Cards that share a year go on separate
-  lines, but dots that are only close may cover each other.
+  lines, but dots that are only close may cover each other. Each wrong year is drawn below its lane
+  and listed, and a misdated school has a **Relearn** button.
 - **Cards.** Type cards in, paste a list, or open a CSV file. Dates can be `1520`, `1520–45`,
   `1520s`, `16th century`, `447–432 BC` or `c. 1520`, which means five years either way. Those
   that could be read two ways, such as `1500s`, `15–16th century`, `C16` and `27 BC–14`, are
@@ -151,6 +159,8 @@ that the page is given to draw. They say nothing about a call that panics.
   Oak, and that Oak ended 30 years before it began, and likewise for too late. Which of the cards
   that it passed gets named is only tested.
 - A miss records just the cards that it went past, as above.
+- A year is right exactly when it's within 20 years of the card's dates, and is otherwise too early
+  or late by its distance from them. Accepting a claim is right exactly when the claim is true.
 
 **Dealing**
 
@@ -164,18 +174,37 @@ that the page is given to draw. They say nothing about a call that panics.
   the stretch, or for a rematch at the card that was passed. No anchor that was left out is more
   than two cards nearer to a pinned card's place. No due card that was left out is nearer to an
   asked card's place by more than a third of the stretch, or two cards if that's more. Here a card
-  is due if she has tried it but not in the last row, or if it's new and few are unsettled. That a
-  row also *fills* its stretch is only tested.
+  is due if she has tried it but not in the last row, or if it's new and few are unsettled, where a
+  barred card counts as an anchor. That a row also *fills* its stretch is only tested.
 - A probe only follows a drill that had a mistake. It asks two or more cards of one school, none of
   them just placed, among anchors from outside it.
 - A rebuild of either reading has a card that tests each of its notice's misses that it asks. It pins
   two anchors if it has two to choose from, and none of its school's own while she has any other.
-- The first reading's rebuild asks no anchor, and no card from outside the school but a tester. The
-  second's is dealt exactly when she has an anchor outside that school. It asks only the notice's
-  misses and that school's cards that they went past, and each comes with one of the other kind.
-- Every card pinned in an unfinished round is one of the deck's cards as it is now, and its last two
-  answers are right. Anchors are dealt in order. Moving a card never reorders them, or loses or
-  repeats a card, and nothing moves once the row has been checked.
+- The first reading's rebuild asks no anchor, and no barred card or card from outside the school but
+  a tester. The second's is dealt exactly when she has an anchor outside that school. It asks only the
+  notice's misses and that school's cards that they went past, and each comes with one of the other
+  kind.
+- Every card pinned in an unfinished round is one of the deck's cards as it is now, its last two
+  answers are right, and its latest year isn't wrong. Anchors are dealt in order. Moving a card never
+  reorders them, or loses or repeats a card, and nothing moves once the row has been checked.
+
+**Appraising**
+
+- An appraisal starts exactly when she has tried a card. It has up to six tried cards, none twice,
+  and at least two whose years are wrong if she has two. A tried card is only left off a full sheet,
+  for cards that have waited as long or whose years are wrong. That no more than two go ahead of their
+  turn is only tested.
+- Every sheet starts unanswered. A wrong year is claimed again. Any other claim is within the card's
+  dates or from D to twice D years outside them, and isn't after the year that the page says it is if
+  the card has begun by then. That false claims come at all, at even odds and on both sides, is only
+  tested.
+- Relearn takes six of a misdated school's wrongly dated cards, or all if it has fewer. Appraising
+  both readings takes only tried cards of those two schools, and at most three of each.
+- A sheet is recorded once, and only when every card has a year. Each of its cards then has her year
+  and is the latest appraised, and nothing else changes on any card. So the same schools have shifted
+  the same ways, the same misses count and are held, and the closeness is as it was.
+- No row changes a year. A sheet only puts a wrong year right if she typed a right one for that card.
+  Reading the year from what she typed is only tested.
 
 **Checking and editing**
 
@@ -189,10 +218,11 @@ that the page is given to draw. They say nothing about a call that panics.
   round is only tested.
 - Checking a drill among anchors moves the closeness as above. No other row moves it, and nothing
   else does but starting over.
-- New dates clear a card's answers, and any other edit keeps them. New capitals for its school go to
-  all of that school's cards, and an edit changes nothing else on any other card. Changing, respelling
-  or removing a card ends the round that has it and no other, so a row is never marked by dates that
-  have since changed. Telling that two spellings differ only in capitals is only tested.
+- New dates clear a card's answers and year, as starting over does, and any other edit keeps them.
+  New capitals for its school go to all of that school's cards, and an edit changes nothing else on
+  any other card. Changing, respelling or removing a card ends the round that has it and no other, so
+  a row or a sheet is never marked by dates that have since changed. Telling that two spellings differ
+  only in capitals is only tested.
 - A card that's added or edited by itself has the title, dates and note that were read from the
   entry. Which entries are accepted, and the cards that a list makes, are only tested.
 - No two cards are given the same id. Opening a saved deck mends repeated ids and drops a round whose
@@ -210,11 +240,17 @@ that the page is given to draw. They say nothing about a call that panics.
 - A miss is called a stray, part of a shift or too soon to tell by the rule above, and the
   Timeline's lists have just those cards. A card that has schoolmates is never called a stray when
   half of those tried, itself included, were missed the same way.
+- The list of misdated schools has every school that meets that rule, once, and no other, each with
+  the direction, count and median above. Which of them share a notice is only tested. The Timeline's
+  list of wrong years has just the cards that have one.
+- Her years point to a school exactly when it alone is misdated the way that its reading says.
 
 ## What's checked as it runs
 
 A saved deck is refused when it's read if a round has more than nine cards, if an unfinished one
-pins a card that isn't an anchor of that deck, or if a year or the closeness is out of range.
+pins a card that isn't an anchor of that deck, or if a year or the closeness is out of range. So is
+one whose sheet has more than six cards, a false claim that would count as right, or a card with a
+wrong year that's claimed at another.
 
 ## What's only tested
 
@@ -222,27 +258,32 @@ pins a card that isn't an anchor of that deck, or if a year or the closeness is 
   anchor is preferred, which miss gets a probe, which of a school's cards and anchors a probe or a
   rebuild takes, that a rebuild asks as many as fit, and that a hand is shuffled. Shifts are also
   compared with a slow model, after drawn rows, changes of dates or school, and removals.
-- That nothing panics, in drawn sessions of edits and rows and under random presses.
+- That a drill asks a barred card no more often than an anchor, and that a rebuild takes another
+  tester if it can. That a sheet is shuffled, which cards go first for Relearn or for two readings,
+  and which anchor Relearn ties each to. Misdated schools are also compared with a slow model.
+- That nothing panics, in drawn sessions of edits, rows and appraisals, and under random presses.
 - That shifts are found. A simulated trainee with one school 70 years out plays 60 runs of up to 50
   rows. At least 54 must report a shift, and in each of those the true one has to be among the
   readings. No school is blamed in 106 runs with a single wrong card, in which each card of the deck
   gets a turn at being 120 years early and late. In 30 runs where she learns nothing, rebuilding the
   school that moved never leaves her without a notice.
 - Reading dates and lists, tidying an entry, saving, and opening an older deck. Two tabs share a
-  deck: a row that both check is counted once, and if both edit a card, each field is as it was last
-  changed.
-- All that the page draws and says, including that a row shows no date or note until it's checked.
-  Page tests read back its figures, lists and drawings, and try dragging by mouse and by touch, the
-  keys, reloads, two tabs, a phone's width and a deck of 2,000 cards.
+  deck: a row or a sheet that both check is counted once, and if both edit a card, each field is as
+  it was last changed.
+- All that the page draws and says, including that a row or a sheet shows no true date or note until
+  it's checked. Page tests read back its figures, lists and drawings, and try dragging by mouse and by
+  touch, the keys, reloads, two tabs, a phone's width and a deck of 2,000 cards.
 
 ## The code
 
 site/src/rules/ has the rules, with no vars or views. There closeness.stet says what a drill that
-fits its closeness is, held.stet says what clears a notice's miss, and proofs/ has the lemmas for
-dealing. library.stet has what's saved, and drill/, timeline/ and cards/ are the three screens, which
-share parts/.
+fits its closeness is, held.stet says what clears a notice's miss, and proofs/ has the longer lemmas.
+For appraisals, appraiser.stet deals a sheet, sheet.stet holds her replies, and misdating.stet finds
+the schools. library.stet has what's saved, and drill/, timeline/ and cards/ are the three screens,
+which share parts/.
 
 It uses Stet's look, icons, extra/sortable, extra/data_table, uploads, and the dialog, toast,
 tooltip, shortcut and combobox widgets. It leaves widgets/tabs, because the screens are links that
 Back should follow, and widgets/menus, because a plain `<select>` is enough for three decks. It
-leaves extra/zoomable too, which would enlarge the timeline's labels along with its years.
+leaves extra/zoomable too, which would enlarge the timeline's labels along with its years. An
+appraisal's sheet isn't an extra/data_table, since it's a form whose shuffled order mustn't be sorted.
