@@ -96,12 +96,21 @@ fn has_current_anchors(round: Round, cards: [Card]) -> Bool {
 }
 
 spec fn has_current_cards(stage: Stage, cards: [Card]) -> Bool {
-  if stage.is_under_way() {
-    every card in stage.cards() { cards.has(card) }
+  if stage is :studying(_) | :placing(_) | :relearning(_) | :appraising(_) {
+    every card in in_play(stage) { cards.has(card) }
   }
 }
 
-spec fn has_in_play(stage: Stage, id: Int) -> Bool { stage.cards().any(card => card.id == id) }
+spec fn in_play(stage: Stage) -> [Card] {
+  if stage is :studying(round) | :placing(round) | :marked(round) { return round.cards() }
+  if stage is :relearning(sheet) | :appraising(sheet) | :appraised(sheet) {
+    sheet.cards()
+  } else {
+    []
+  }
+}
+
+spec fn has_in_play(stage: Stage, id: Int) -> Bool { in_play(stage).any(card => card.id == id) }
 
 fn has_school_in_play(stage: Stage, school: Str) -> Bool {
   stage.cards().any(card => card.school == school)
@@ -603,7 +612,7 @@ pub fn Deck.revise(edit self, id: Int, entry: Entry) {
   // A change ends the round that has the card or one that was respelled with it, and no other.
   claim if (old @cards).any(card => card.id == id) {
     is_touched = has_in_play(old @stage, id)
-      or (old @stage).cards().any(card => respells(old @cards, id, entry, card.school))
+      or in_play(old @stage).any(card => respells(old @cards, id, entry, card.school))
     @stage == if @cards != old @cards and is_touched { :idle } else { old @stage }
   }
 

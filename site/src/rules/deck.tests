@@ -306,7 +306,7 @@ test "a saved sheet is dropped if one of its cards has changed" {
 // The claims say nothing of a call that panics, or of a deck that can't be read back.
 test "whatever she does to her own deck, it can be saved and a round can be played" (seed: u16) {
   var rng = random.new(seed), deck = Deck(), removed = List<Card>()
-  for step in 0..60 {
+  for step in 0..80 {
     school = ["Fog", "Fog", "FOG", "Tin", ""][rng.below(5)]
     typed = entry("Work {rng.below(20)}", "{1500 + rng.below(30)}", school: school)
     picked = rng.choice(deck.cards) else event(1500)
