@@ -111,12 +111,20 @@ with the deck that was last chosen, and doesn't follow other tabs' choices.
   no answer from a row, no shift, no held miss and no closeness, and doesn't count as a row.
 - **Claims.** A card whose latest year is wrong is claimed at that year. Any other claim is true or
   false at even odds. A true one is any year of the card's dates. A false one is on either side, from
-  D to twice D years outside them, where D is 100 at closeness 1 and falls by ten a step. It stays
-  between 99999 BC and 9999, and a card that has begun by this year, on her device's calendar, is
-  never drawn a later one. If that leaves no room on one side, a false claim takes the other, and if
-  there's none on either, the claim is true.
-- **Her year** is the claim if she accepts it, or else the single year that she types. It's right
-  within 20 years of the card's dates, and otherwise too early or late by its distance from them.
+  D to twice D years outside them, where D is 100 at closeness 1 and falls by ten a step, and is never
+  drawn within the margin. It stays between 99999 BC and 9999, and a card that has begun by this year,
+  on her device's calendar, is never drawn a later one. If that leaves no room on one side, a false
+  claim takes the other, and if there's none on either, the claim is true.
+- **Her year** is the claim if she accepts it, or else the single year that she types. One that she
+  types is right within the margin of the card's dates, and one that she accepts only if it's true.
+  Otherwise it's too early or late by its whole distance from them.
+- **The margin** is 5, 10, 20 or 50 years. Each deck has its own, which starts at 20, and starting
+  over keeps it. A change applies at once to the latest years that she has typed, and so to her
+  anchors, the notices and a checked sheet. A false claim that she accepted stays wrong at any margin.
+- **A change of margin in mid-round.** An unfinished row ends if it pins a card that's now barred, and
+  otherwise goes on. An unfinished sheet goes on, with all that she has typed. A card on it gets a new
+  claim if its latest year is now wrong, or if its false claim would now pass for right. If she had
+  accepted the old claim, she's asked again.
 - **Misdated schools.** By latest years, a school is misdated if at least three of its cards (or
   both, if it has two) are wrong the same way, they're more than half of those appraised, and they
   outnumber those wrong the other way by three to one. Its size is their median distance, or the
