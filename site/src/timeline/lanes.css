@@ -10,14 +10,17 @@ figure { margin: 0; padding-inline: 1.5rem }
 .name small { font-size: 0.72rem; color: #b9c6bb }
 
 .track { position: relative; min-height: 42px; border-top: 1px solid #ffffff12 }
-.shifted .track { min-height: 70px }
+.shifted .track { min-height: calc(68px + 1rem) }
 .track i { position: absolute; box-sizing: content-box }
 
 .band { bottom: calc(8px - var(--below)); height: calc(26px + var(--below)); margin-left: -11px; padding-inline: 11px; border-radius: 13px; opacity: 0.42 }
 
-.ghost { bottom: 38px; height: 22px; margin-left: -11px; padding-inline: 10px; border: 1.5px dashed var(--tone); border-radius: 13px; color: var(--tone); font-size: 0.75rem; line-height: 22px; text-align: center; white-space: nowrap }
-.ghost[data-tone="early"]::after { content: "← as you remember it" }
-.ghost[data-tone="late"]::after { content: "as you remember it →" }
+.ghost { display: flex; justify-content: center; bottom: 38px; height: 22px; margin-left: -11px; padding-inline: 10px; border: 1.5px dashed var(--tone); border-radius: 13px; color: var(--tone); font-size: 0.75rem; line-height: 22px }
+.ghost[data-tone="early"]::after { content: "←" }
+.ghost[data-tone="late"]::after { content: "→" }
+
+/* The words go above the outline, which may be narrower than they are, and never leave the track. */
+.remembered { position: absolute; bottom: 64px; left: var(--middle); translate: calc(-1 * var(--middle)); color: var(--tone); font-size: 0.75rem; line-height: 1rem; white-space: nowrap }
 
 .track .slip { box-sizing: border-box; bottom: 24px; height: 12px; border: solid var(--tone); border-width: 2px 0 0 2px; border-top-left-radius: 8px }
 .track .slip[data-tone="early"] { border-width: 2px 2px 0 0; border-radius: 0 8px 0 0 }
@@ -46,6 +49,6 @@ figcaption .dot { width: 14px; height: 14px; margin: 0; padding: 0 }
   .name { display: flex; align-items: baseline; gap: 0.5rem; border-top: 1px solid #ffffff12 }
   .track { min-height: 40px; border: 0 }
   .track .dot { bottom: 16px; height: 7px; margin-left: -4px; padding-inline: 3px; border-width: 1px }
-  .ghost[data-tone="early"]::after { content: "←" }
-  .ghost[data-tone="late"]::after { content: "→" }
+  .shifted .track { min-height: 70px }
+  .remembered { display: none }
 }

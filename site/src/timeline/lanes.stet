@@ -115,13 +115,13 @@ view Band(school: School, years: Scale) {
     style.background-color={picture.manner_of(school.name).color}
   />
   if school.shift is some(shift) {
-    <Stretch
-      class="ghost"
-      data-tone={shift.direction}
-      years={years}
-      from={moved(span.from, shift.direction, shift.years)}
-      to={moved(span.to, shift.direction, shift.years)}
-    />
+    from = moved(span.from, shift.direction, shift.years)
+    to = moved(span.to, shift.direction, shift.years)
+    middle = (on_track(years, from) + on_track(years, to)) / 2.0
+    <Stretch class="ghost" data-tone={shift.direction} years={years} from={from} to={to}/>
+    <span class="remembered" data-tone={shift.direction} style.--middle="{middle}%">
+      "as you remember it"
+    </span>
   }
 }
 
@@ -147,6 +147,8 @@ view Dot(card: Card, years: Scale, tier: Int) {
 
 // A box that covers these years, as far as they're on the scale.
 view Stretch(years: Scale, from: Int, to: Int, ...i) {
-  (left, right) = (years.percent(from).clamp(0.0, 100.0), years.percent(to).clamp(0.0, 100.0))
+  (left, right) = (on_track(years, from), on_track(years, to))
   <i style.left="{left}%" style.width="{right - left}%" ...></i>
 }
+
+fn on_track(years: Scale, year: Int) -> F64 { years.percent(year).clamp(0.0, 100.0) }

@@ -104,6 +104,17 @@ test "a shifted school and a stray are drawn where she remembers them" {
   expect years_under(tab, ".slip[data-tone=late]", 0.0) == (1500.0, 1590.0)
 }
 
+test "the words for a narrow school's outline are clear of it, even at the end of the track" {
+  (direction, years) = each((card.Direction.late, 200), (:late, 900), (:early, 900))
+  tab = open_timeline(untried_posts() + slid("Fog", 1500, direction, u32(years)))
+  expect tab.texts(css(".remembered")) == ["as you remember it"]
+  words = tab.bounding_box(css(".remembered"))
+  (outline, track) = (tab.bounding_box(css(".ghost")), tab.bounding_box(css(".shifted .track")))
+  expect track.y + 1.0 < words.y and words.y + words.height <= outline.y
+  expect track.x <= words.x and words.x + words.width <= track.x + track.width + 0.5
+  expect words.x < outline.x + outline.width and outline.x < words.x + words.width
+}
+
 test "each row's gap is a bar in proportion to the widest" {
   outcomes = [
     Outcome { round: 3, mistakes: 0, gap: 80 },
