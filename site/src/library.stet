@@ -41,6 +41,8 @@ pub live deck = match @shelf {
   :sample => @sample_deck.value
 }
 
+pub live margin = @deck.margin
+
 // The storage keeps a copy of what it couldn't read, so her cards aren't erased.
 pub live is_unreadable = match @shelf {
   :invented => @invented_deck.is_unreadable

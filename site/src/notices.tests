@@ -50,7 +50,7 @@ fn verdicts(tab: BrowserTab) -> List<Text> { tab.texts(css(".verdict")).filter(t
 
 // How Deposition, Neck and Venus stand.
 fn standings(tab: BrowserTab) -> List<Text> {
-  ["Deposition", "Neck", "Venus"].map(title => "{card_named(tab, title).standing().label}")
+  ["Deposition", "Neck", "Venus"].map(title => "{card_named(tab, title).standing(:twenty).label}")
 }
 
 fn stands(title: Str, tester: Str) -> Text {

@@ -84,9 +84,11 @@ pub fn finish(tab: BrowserTab, order: Str) {
 // Deals a drill of just these cards, with the anchors pinned, and finishes it in this order.
 pub fn drill(tab: BrowserTab, order: Str, purpose: Purpose = :drill) {
   cards = order.words().list().map(title => card_named(tab, title))
-  round = Round(purpose, cards.filter(it => it.is_anchor()), cards.filter(it => not it.is_anchor()))
   deck = saved(tab)
-  progress = "\"level\":{deck.level},\"rounds\":{deck.rounds},\"cards\":{json.encode(deck.cards)}"
+  anchors = cards.filter(it => it.is_anchor(deck.margin))
+  round = Round(purpose, anchors, cards.filter(it => not anchors.has(it)))
+  settings = "\"level\":{deck.level},\"margin\":{json.encode(deck.margin)}"
+  progress = "{settings},\"rounds\":{deck.rounds},\"cards\":{json.encode(deck.cards)}"
   tab.store(:local, "anchors.own", "\{{progress},\"stage\":\{\"placing\":{json.encode(round)}}}")
   tab.reload()
   finish(tab, order)

@@ -31,7 +31,7 @@ fn line_of(card: Card) -> Line {
     dates: dates.write(card.span),
     year: card.span.from,
     school: card.school,
-    standing: card.standing().label,
+    standing: card.standing(library.margin).label,
   }
 }
 
@@ -62,7 +62,9 @@ pub view Listing(is_editable: Bool) {
         </div>
         "year" => <span class="dates">{line.dates}</span>
         "school" => "{card.school}"
-        "standing" => <span class="standing" data-tone={card.standing()}>{line.standing}</span>
+        "standing" => <span class="standing" data-tone={card.standing(library.margin)}>
+          {line.standing}
+        </span>
         else => <div class="actions">
           <button class="ghost icon" aria-label="Edit {card.title}" on.click={@revising = card}>
             <Icon name={icons.pencil}/>

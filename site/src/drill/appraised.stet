@@ -5,21 +5,22 @@ import ../parts/appraise_button { AppraiseButton }
 import ../parts/axis { Axis }
 import ../parts/face { Face }
 import ../parts/findings { Notices }
-import ../rules/card { Standing, judge, years_of_grace }
+import ../rules/card { Standing, judge }
 import ../rules/dates
 import ../rules/scale
 import ../rules/sheet { Line, Sheet }
 import ../rules/span { Span, Year }
 
 pub view Appraised(sheet: Sheet) {
-  live right =
-    sheet.lines.count(line => line.year() is some(year) and judge(year, line.card.span) is none)
+  live right = sheet.lines.count(
+    line => line.year() is some(year) and judge(year, line.card.span, library.margin) is none
+  )
 
   <header class="heading">
     <hgroup>
       <h1>"{@right} of {sheet.lines.size.with_noun("year", "years")} right"</h1>
       <p>
-        "A year is right if it's within {years_of_grace} years of the true dates, in the shaded stretch."
+        "A year is right if it's within {library.margin.years} years of the true dates, in the shaded stretch."
       </p>
     </hgroup>
     <div class="row">
@@ -36,7 +37,7 @@ pub view Appraised(sheet: Sheet) {
 }
 
 view Result(line: Line, year: Year) {
-  live wrong = judge(year, line.card.span)
+  live wrong = judge(year, line.card.span, library.margin)
 
   <li data-tone={if @wrong is some(it) { it.direction.name } else { "right" }}>
     <Face card={line.card} is_wide/>
@@ -49,9 +50,9 @@ view Result(line: Line, year: Year) {
         <span class="reply">{describe_reply(line)}</span>
       </p>
       if library.deck.cards.first_where(card => card.id == line.card.id) is some(now) {
-        if now.is_barred() {
+        if now.is_barred(library.margin) {
           <p class="standing" data-tone="barred">{Standing.barred.label}</p>
-        } else if now.is_anchor() and not line.card.is_anchor() {
+        } else if now.is_anchor(library.margin) and not line.card.is_anchor(library.margin) {
           <p class="standing" data-tone="anchor">"Now an anchor"</p>
         }
       }
@@ -67,7 +68,7 @@ fn describe_reply(line: Line) -> Text {
 }
 
 view YearLine(span: Span, claimed: Year, year: Year) {
-  (earliest, latest) = (span.from - years_of_grace, span.to + years_of_grace)
+  (earliest, latest) = (span.from - library.margin.years, span.to + library.margin.years)
   years = scale.around(min(earliest, min(claimed, year)), max(latest, max(claimed, year)))
 
   <figure>

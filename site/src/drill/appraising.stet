@@ -2,7 +2,6 @@
 import icons { Icon }
 import ../library
 import ../parts/face { Face }
-import ../rules/card { years_of_grace }
 import ../rules/dates
 import ../rules/sheet { Line, Sheet }
 
@@ -13,7 +12,7 @@ pub view Appraising(sheet: Sheet) {
     <hgroup>
       <h1>"Would you accept these dates?"</h1>
       <p>
-        "Accept each claim, or type the year that you'd expect. Within {years_of_grace} years is right. "
+        "Accept each claim, or type the year that you'd expect. Within {library.margin.years} years is right. "
         <span class="wide-only">
           "Enter moves on, and accepts the claim if you've typed nothing."
         </span>

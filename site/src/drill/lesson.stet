@@ -18,7 +18,7 @@ pub view Lesson(round: Round, school: Str) {
 pub view Relearning(sheet: Sheet) {
   cards = sheet.cards()
   first = cards.first() else return
-  known = library.deck.cards.filter(card => card.is_anchor())
+  known = library.deck.cards.filter(card => card.is_anchor(library.margin))
   anchors = Set.of(cards.filter_map(card => nearest_anchor(known, card))).keys()
 
   <Ties cards={cards} anchors={anchors}>

@@ -42,7 +42,7 @@ fn instructions(round: Round) -> Str {
   match round.purpose {
     :drill if not library.deck.cards.any(card => card.is_settled()) =>
       "You have no anchors yet. A card becomes one when you've placed it right twice running."
-    :drill if not library.deck.cards.any(card => card.is_anchor()) => "You have no anchors, since wrong years bar the cards that you know. Appraise them to lift that."
+    :drill if not library.deck.cards.any(card => card.is_anchor(library.margin)) => "You have no anchors, since wrong years bar the cards that you know. Appraise them to lift that."
     :drill if round.anchors().is_empty() =>
       "No card is pinned this time, since your anchors are being asked again."
     :drill => "The pinned cards are ones that you know, and they're already in order."

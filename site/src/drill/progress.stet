@@ -10,7 +10,7 @@ pub view Progress() {
   <div class="progress">
     <span class="anchored">
       <Icon name={icons.anchor}/>
-      "{@deck.cards.count(card => card.is_anchor())} of {@deck.cards.size} anchored"
+      "{@deck.cards.count(card => card.is_anchor(library.margin))} of {@deck.cards.size} anchored"
     </span>
     <span
       class="closeness"

@@ -82,10 +82,10 @@ fn describe_standing(card: Card) -> Text {
 // A mark's card is as it was before the row, and the deck's is as it is now.
 fn has_become_anchor(mark: Mark) -> Bool {
   before = mark.piece.card
-  not before.is_anchor()
-    and library.deck.cards.any(card => card.id == before.id and card.is_anchor())
+  not before.is_anchor(library.margin)
+    and library.deck.cards.any(card => card.id == before.id and card.is_anchor(library.margin))
 }
 
 fn is_now_barred(mark: Mark) -> Bool {
-  library.deck.cards.any(card => card.id == mark.piece.card.id and card.is_barred())
+  library.deck.cards.any(card => card.id == mark.piece.card.id and card.is_barred(library.margin))
 }

@@ -58,7 +58,7 @@ view Sampler() {
     <div class="hang">
       for i, card in @cards {
         <div class="sample" class.lifted={i == 3}>
-          <Face card={card} is_anchor={card.is_anchor()}/>
+          <Face card={card} is_anchor={card.is_anchor(library.margin)}/>
         </div>
       }
     </div>

@@ -8,7 +8,7 @@ import ../rules/school_rounds
 
 // `on.start` is told once one of the notices' buttons has started a round.
 pub view Notices(on.start) {
-  live misdated = misdating.misdated_schools(library.deck.cards)
+  live misdated = misdating.misdated_schools(library.deck.cards, library.margin)
 
   <Shifts on.start={on.start()}/>
   for direction in Direction.all {
@@ -39,7 +39,7 @@ view Shifts(on.start) {
     shift = school.shift else continue
     second = school.rival(library.deck.cards)
     pointed_to = if second is some(rival) {
-      misdating.pointed_to(library.deck.cards, school.name, shift.direction, rival)
+      misdating.pointed_to(library.deck.cards, school.name, shift.direction, rival, library.margin)
     } else {
       none
     }
@@ -76,14 +76,15 @@ view Shifts(on.start) {
           </div>
         }
       </div>
-      if school_rounds.can_rebuild(library.deck.cards, school.name) {
+      if school_rounds.can_rebuild(library.deck.cards, school.name, library.margin) {
         <button class.second={favors_rival} on.click={rebuild(school.name)}>
           <Icon name={icons.hammer}/>"Rebuild {school.name}"
         </button>
       } else {
         <small>"Earn an anchor, and you can rebuild it around that."</small>
       }
-      if second is some(rival) and school_rounds.can_rebuild_rival(library.deck.cards, rival) {
+      if second is some(rival)
+          and school_rounds.can_rebuild_rival(library.deck.cards, rival, library.margin) {
         <button class.second={not favors_rival} on.click={rebuild_rival(school.name)}>
           <Icon name={icons.hammer}/>"Rebuild {rival}"
         </button>

@@ -20,11 +20,11 @@ const venus = dated("Venus", 1545, school: "Mannerism")
 
 // Finishes a row in this order and checks it. Its anchors are pinned.
 fn check_row(cards: [Card], others: [Card] = []) -> BrowserTab {
-  anchors = cards.filter(card => card.is_anchor())
-  tab = open_round(anchors, cards.filter(card => not card.is_anchor()), others: others)
+  anchors = cards.filter(card => card.is_anchor(:twenty))
+  tab = open_round(anchors, cards.filter(card => not card.is_anchor(:twenty)), others: others)
   var digits = ""
   for at, card in cards {
-    if not card.is_anchor() { digits.add("{at + 1}") }
+    if not card.is_anchor(:twenty) { digits.add("{at + 1}") }
   }
 
   play(tab, digits)

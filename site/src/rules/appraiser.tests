@@ -1,10 +1,10 @@
 import ./examples { event, guessed, ids, known }
 
 // Many claims for a card with these dates, in 2027.
-fn claims(from: Year, to: Year, level: Level = 1) -> List<Int> {
+fn claims(from: Year, to: Year, level: Level = 1, margin: Margin = :twenty) -> List<Int> {
   var rng = random.new(1), drawn = List<Int>()
   for _ in 0..6000 {
-    drawn.push(draw_claim(Span { from, to }, level, 2027, edit rng))
+    drawn.push(draw_claim(Span { from, to }, level, 2027, margin, edit rng))
   }
 
   drawn
@@ -27,6 +27,19 @@ test "half of the claims are true, and the rest are from D to twice D years out 
   expect runs(claims(1495, 1498, level: 4)) == [(1355, 1425, 5), (1495, 1498, 10), (1568, 1638, 5)]
 }
 
+test "a false claim is never drawn within the margin, and the odds stay even" {
+  for (level, early, late) in [
+    (5, (1522, 1582, 5), (1702, 1762, 5)),
+    (6, (1542, 1591, 5), (1693, 1742, 5)),
+    (8, (1582, 1591, 5), (1693, 1702, 5)),
+  ] {
+    expect runs(claims(1642, 1642, level: level, margin: :fifty)) == [early, (1642, 1642, 10), late]
+  }
+
+  expect runs(claims(1980, 1980, level: 8, margin: :fifty)) == [(1920, 1929, 10), (1980, 1980, 10)]
+  expect claims(1642, 1642, level: 8, margin: :five) == claims(1642, 1642, level: 8)
+}
+
 test "a card that has begun is never claimed in the future, and the odds stay even" {
   expect runs(claims(2020, 2020, level: 8)) == [(1960, 1990, 10), (2020, 2020, 10)]
   expect runs(claims(1900, 1900)) == [(1700, 1800, 5), (1900, 1900, 10), (2000, 2027, 5)]
@@ -42,7 +55,7 @@ test "a claim stays within the years allowed" {
 
 fn chosen(cards: [Card], seed: Int) -> List<Int> {
   var rng = random.new(seed)
-  ids(choose(cards, 6, edit rng)).sorted()
+  ids(choose(cards, 6, :twenty, edit rng)).sorted()
 }
 
 test "two wrong years are chosen, then the never appraised, then the longest ago" (seed: u8) {
@@ -64,7 +77,7 @@ test "a wrong year is claimed again, even one in the future, anywhere on the she
   var times = List.filled(3, 0)
   for seed in 0..300 {
     var rng = random.new(seed)
-    lines = sheet_of(choose(cards, 6, edit rng), 1, 2027, edit rng).lines
+    lines = sheet_of(choose(cards, 6, :twenty, edit rng), 1, 2027, :twenty, edit rng).lines
     at = lines.find_where(line => line.card.id == 1642) else panic("it's on the sheet")
     expect lines[at].claimed == 3000
     times[at] += 1
@@ -84,7 +97,7 @@ test "relearning takes the six wrong years of a school that have waited longest"
     guessed(known(1600), 1000),
   ]
   var rng = random.new(seed)
-  expect ids(to_relearn(fog + others, "Fog", edit rng)).sorted()
+  expect ids(to_relearn(fog + others, "Fog", :twenty, edit rng)).sorted()
     == [1502, 1503, 1504, 1505, 1506, 1507]
 }
 
@@ -97,6 +110,6 @@ test "each of two schools gives three tried cards at most, chosen as for any she
     known(1700),
   ]
   var rng = random.new(seed)
-  expect ids(choose_from_both(fog + others, "Fog", "Tin", edit rng)).sorted()
+  expect ids(choose_from_both(fog + others, "Fog", "Tin", :twenty, edit rng)).sorted()
     == [1502, 1503, 1510, 1600]
 }

@@ -7,8 +7,15 @@ pub const answers_to_anchor = 2
 
 pub const answers_kept = 6
 
-// A year is right if it's no farther than this from the card's dates.
-pub const years_of_grace = 20
+// How far from a card's dates a year may be, and still be right.
+pub table Margin | years: Int {
+  five           | 5
+  ten            | 10
+  twenty         | 20
+  fifty          | 50
+}
+
+pub Margin is Json
 
 pub type Direction = early | late
 pub Direction is Json
@@ -54,11 +61,11 @@ pub Estimate is Json
 pub data WrongYear { year: Year, direction: Direction, distance: u32 }
 
 // How this year is wrong for a card that has these dates, if it is.
-pub fn judge(year: Year, span: Span) -> WrongYear? {
-  claim (result is none) == (span.from - 20 <= year <= span.to + 20)
+pub fn judge(year: Year, span: Span, margin: Margin) -> WrongYear? {
+  claim (result is none) == (span.from - margin.years <= year <= span.to + margin.years)
   claim if result is some(wrong) {
     wrong.year == year
-      and wrong.distance > 20
+      and wrong.distance > margin.years
       and year
         == if wrong.direction == :early {
           span.from - wrong.distance
@@ -68,7 +75,7 @@ pub fn judge(year: Year, span: Span) -> WrongYear? {
   }
 
   distance = span.distance_to(Span { from: year, to: year })
-  if distance <= years_of_grace { return none }
+  if distance <= margin.years { return none }
   WrongYear {
     year,
     direction: if year < span.from { :early } else { :late },
@@ -89,22 +96,26 @@ pub data Card {
 
 pub Card is Json
 
-pub fn Card.is_anchor(self) -> Bool {
+pub fn Card.is_anchor(self, margin: Margin) -> Bool {
   claim result
     == (@is_settled()
-      and if @estimate is some(latest) { @span.from - 20 <= latest.year <= @span.to + 20 })
+      and if @estimate is some(latest) {
+        @span.from - margin.years <= latest.year <= @span.to + margin.years
+      })
 
-  @is_settled() and @wrong_year() is none
+  @is_settled() and @wrong_year(margin) is none
 }
 
 // How her latest year for it was wrong, if it was.
-pub fn Card.wrong_year(self) -> WrongYear? { judge((try @estimate).year, @span) }
+pub fn Card.wrong_year(self, margin: Margin) -> WrongYear? {
+  judge((try @estimate).year, @span, margin)
+}
 
 // The number of its latest appraisal, which is 0 if it has had none.
 pub fn Card.last_appraised(self) -> Int { @estimate?.appraisal else 0 }
 
 // Whether nothing but its year keeps it from being an anchor.
-pub fn Card.is_barred(self) -> Bool { @is_settled() and not @is_anchor() }
+pub fn Card.is_barred(self, margin: Margin) -> Bool { @is_settled() and not @is_anchor(margin) }
 
 // Whether its rows would make it an anchor, whatever its year.
 pub fn Card.is_settled(self) -> Bool {
@@ -171,13 +182,13 @@ pub table Standing | label: Str {
   new              | "Not yet tried"
 }
 
-pub fn Card.standing(self) -> Standing {
-  claim (result == :anchor) == @is_anchor()
-  claim (result == :barred) == (@is_settled() and @wrong_year() is not none)
+pub fn Card.standing(self, margin: Margin) -> Standing {
+  claim (result == :anchor) == @is_anchor(margin)
+  claim (result == :barred) == (@is_settled() and @wrong_year(margin) is not none)
 
   match @answers.last() else return :new {
-    :right if @is_barred() => :barred
-    :right => if @is_anchor() { :anchor } else { :learning }
+    :right if @is_barred(margin) => :barred
+    :right => if @is_anchor(margin) { :anchor } else { :learning }
     :missed(miss) => if miss.direction == :early { :early } else { :late }
     :doubted => :doubted
   }

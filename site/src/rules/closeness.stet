@@ -1,13 +1,22 @@
 // What it means for a drill to fit its closeness. The dealer's claims are stated in these terms.
-import ./card { Card }
+import ./card { Card, Margin }
 import ./round { Round }
 
 // Whether there's a stretch of `reach` consecutive cards that the whole row was dealt for.
-pub spec fn keeps_close(round: Round, timeline: [Card], reach: Int, round_number: Int) -> Bool {
+pub spec fn keeps_close(
+  round: Round,
+  timeline: [Card],
+  reach: Int,
+  round_number: Int,
+  margin: Margin,
+) -> Bool {
   any start in 0..=timeline.size - reach {
     (every card in round.hand {
       is_asked_near(card, start, reach, round.hand, timeline, round_number)
-    }) and every piece in round.row { is_pinned_near(piece.card, start, reach, round, timeline) }
+    })
+      and every piece in round.row {
+        is_pinned_near(piece.card, start, reach, round, timeline, margin)
+      }
   }
 }
 
@@ -39,13 +48,14 @@ pub spec fn is_pinned_near(
   reach: Int,
   round: Round,
   timeline: [Card],
+  margin: Margin,
 ) -> Bool {
   any at in 0..timeline.size {
     timeline[at] == card and any target in 0..timeline.size {
       (start <= target < start + reach
           or round.hand.any(asked => asked.miss()?.passed == timeline[target].id))
         and every other, left_out in timeline {
-          if left_out.is_anchor()
+          if left_out.is_anchor(margin)
               and not round.hand.has(left_out)
               and not round.row.any(piece => piece.card == left_out) {
             (at - target).abs() <= (other - target).abs() + 2

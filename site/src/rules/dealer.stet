@@ -1,6 +1,6 @@
 // Choosing the cards to ask, and the anchors to ask them among.
 import random { Rng }
-import ./card { Card, by_date, have_distinct_ids }
+import ./card { Card, Margin, by_date, have_distinct_ids }
 import ./closeness { is_asked_near, is_due, is_pinned_near, keeps_close, leeway }
 import ./level { Level, places }
 import ./round { Round, is_playable }
@@ -11,9 +11,9 @@ const hand_size = 4
 const most_anchors = 4
 
 // Whether four anchors are pinned, or else every one that isn't being asked.
-pub spec fn uses_her_anchors(round: Round, cards: [Card]) -> Bool {
+pub spec fn uses_her_anchors(round: Round, cards: [Card], margin: Margin) -> Bool {
   round.row.size == 4 or every card in cards {
-    if card.is_anchor() {
+    if card.is_anchor(margin) {
       round.hand.has(card) or round.row.any(piece => piece.card == card)
     }
   }
@@ -21,55 +21,71 @@ pub spec fn uses_her_anchors(round: Round, cards: [Card]) -> Bool {
 
 // Deals the card that's most due, and fills a row around it. The row's places are spread evenly
 // over the level's reach, and each goes at random to an anchor or to another card to ask.
-pub fn drill(cards: [Card], at_level: Level, round_number: Int, edit rng: Rng) -> Round {
+pub fn drill(
+  cards: [Card],
+  at_level: Level,
+  round_number: Int,
+  margin: Margin,
+  edit rng: Rng,
+) -> Round {
   require cards.size >= 2
-  claim result.purpose == :drill and is_playable(result, cards) and uses_her_anchors(result, cards)
-  claim keeps_close(result, by_date(cards), level.reach(at_level, cards.size), round_number)
+  claim result.purpose == :drill
+    and is_playable(result, cards, margin)
+    and uses_her_anchors(result, cards, margin)
+  claim keeps_close(result, by_date(cards), level.reach(at_level, cards.size), round_number, margin)
 
   timeline = by_date(cards)
-  deal_from(timeline, level.reach(at_level, cards.size), round_number, edit rng)
+  deal_from(timeline, level.reach(at_level, cards.size), round_number, margin, edit rng)
 }
 
-fn deal_from(timeline: [Card], reach: Int, round_number: Int, edit rng: Rng) -> Round {
+fn deal_from(
+  timeline: [Card],
+  reach: Int,
+  round_number: Int,
+  margin: Margin,
+  edit rng: Rng,
+) -> Round {
   proved require timeline.size >= 2 and 1 <= reach <= timeline.size
-  claim result.purpose == :drill and is_playable(result, timeline)
-  claim keeps_close(result, timeline, reach, round_number)
-  claim uses_her_anchors(result, timeline)
+  claim result.purpose == :drill and is_playable(result, timeline, margin)
+  claim keeps_close(result, timeline, reach, round_number, margin)
+  claim uses_her_anchors(result, timeline, margin)
 
-  due = urgencies(timeline, round_number)
+  due = urgencies(timeline, round_number, margin)
   focus = most_urgent(due, edit rng)
   start = (focus - rng.below(reach)).clamp(0, timeline.size - reach)
   prove start <= focus < start + reach
   targets = targets_from(start, reach, focus, edit rng)
 
   // A small deck keeps up to half of its cards back to be anchors.
-  other_anchors = timeline.count(card => card.is_anchor() and card.id != timeline[focus].id)
+  other_anchors = timeline.count(card => card.is_anchor(margin) and card.id != timeline[focus].id)
   kept_back = min(timeline.size / 2, other_anchors)
   wanted = min(hand_size, timeline.size - kept_back)
   asked = to_ask(timeline, due, focus, targets.first_items(wanted - 1), reach, edit rng)
-  pinned = neighbors(timeline, asked, targets.reversed())
+  pinned = neighbors(timeline, asked, targets.reversed(), margin)
   prove if other_anchors > 0 {
-    any at in 0..timeline.size { at != focus and timeline[at].is_anchor() }
+    any at in 0..timeline.size { at != focus and timeline[at].is_anchor(margin) }
   }
 
-  round = round_at(timeline, asked, pinned)
+  round = round_at(timeline, asked, pinned, margin)
   prove every at in asked {
     is_asked_near(timeline[at], start, reach, round.hand, timeline, round_number)
   }
 
-  prove every at in pinned { is_pinned_near(timeline[at], start, reach, round, timeline) } by {
-    pinned_near(at, asked, pinned, start, reach, round, timeline)
+  prove every at in pinned {
+    is_pinned_near(timeline[at], start, reach, round, timeline, margin)
+  } by {
+    pinned_near(at, asked, pinned, start, reach, round, timeline, margin)
   }
 
   round
 }
 
 // Makes a drill of the cards at these positions.
-fn round_at(timeline: [Card], asked: [Int], pinned: [Int]) -> Round {
+fn round_at(timeline: [Card], asked: [Int], pinned: [Int], margin: Margin) -> Round {
   proved require are_positions(asked, timeline.size) and are_positions(pinned, timeline.size)
-  proved require every at in pinned { timeline[at].is_anchor() and not asked.has(at) }
+  proved require every at in pinned { timeline[at].is_anchor(margin) and not asked.has(at) }
   proved require asked.size >= 1 and 2 <= asked.size + pinned.size <= places
-  claim result.purpose == :drill and is_playable(result, timeline)
+  claim result.purpose == :drill and is_playable(result, timeline, margin)
   claim result.row.size == pinned.size
   claim every at in asked { result.hand.has(timeline[at]) }
   claim every at in pinned { result.row.any(piece => piece.card == timeline[at]) }
@@ -143,19 +159,21 @@ fn to_ask(
 
 // Picks the anchors. A card that was missed meets the anchor that it passed again, since getting it
 // right among easier neighbors would say nothing about that mistake.
-fn neighbors(timeline: [Card], asked: [Int], targets: [Int]) -> List<Int> {
+fn neighbors(timeline: [Card], asked: [Int], targets: [Int], margin: Margin) -> List<Int> {
   proved require every at in asked { 0 <= at < timeline.size }
   proved require every target in targets { 0 <= target < timeline.size }
   claim are_positions(result, timeline.size) and result.size <= most_anchors
-  claim every at in result { timeline[at].is_anchor() and not asked.has(at) }
+  claim every at in result { timeline[at].is_anchor(margin) and not asked.has(at) }
   claim if result.size < min(most_anchors, targets.size) {
-    every at, card in timeline { not card.is_anchor() or asked.has(at) or result.has(at) }
+    every at, card in timeline {
+      not card.is_anchor(margin) or asked.has(at) or result.has(at)
+    }
   }
 
   claim every at in result {
     any target in 0..timeline.size {
       (targets.has(target) or is_rematch(target, timeline, asked))
-        and is_nearest_anchor(at, target, timeline, asked + result)
+        and is_nearest_anchor(at, target, timeline, asked + result, margin)
     }
   }
 
@@ -168,7 +186,7 @@ fn neighbors(timeline: [Card], asked: [Int], targets: [Int]) -> List<Int> {
 
   var pinned = List<Int>()
   for target in aims.first_items(most_anchors) {
-    pinned.push(best_anchor(timeline, asked + copy pinned, target) else break)
+    pinned.push(best_anchor(timeline, asked + copy pinned, target, margin) else break)
   }
 
   pinned
@@ -177,7 +195,7 @@ fn neighbors(timeline: [Card], asked: [Int], targets: [Int]) -> List<Int> {
 // How much each card needs asking. New cards wait while too many others are still unsettled, but
 // otherwise come before the routine review of any anchor. A row can't mend a wrong year, so a card
 // that's barred by one counts as an anchor here.
-fn urgencies(timeline: [Card], round_number: Int) -> List<Int> {
+fn urgencies(timeline: [Card], round_number: Int, margin: Margin) -> List<Int> {
   claim result.size == timeline.size
   claim every at, card in timeline { result[at] >= Int(is_due(card, timeline, round_number)) }
 
@@ -185,7 +203,7 @@ fn urgencies(timeline: [Card], round_number: Int) -> List<Int> {
   has_room = unsettled < hand_size + min(timeline.count(card => card.is_settled()), 6)
   timeline.map(card => {
     waited = (round_number - card.last_round).clamp(1, 100)
-    match card.standing() {
+    match card.standing(margin) {
       :new => if has_room { 24 } else { 0 }
       :anchor | :barred if is_contested(card, timeline) => 30
       :anchor | :barred => min(waited * 3 / card.streak(), 20)
@@ -229,17 +247,17 @@ fn free_places(timeline: [Card], taken: [Int]) -> List<Int> {
 
 // The anchor at the target or else near it, where a long streak makes up for being a card or two
 // farther.
-fn best_anchor(timeline: [Card], taken: [Int], target: Int) -> Int? {
+fn best_anchor(timeline: [Card], taken: [Int], target: Int, margin: Margin) -> Int? {
   claim if result is some(at) {
-    0 <= at < timeline.size and timeline[at].is_anchor() and not taken.has(at)
+    0 <= at < timeline.size and timeline[at].is_anchor(margin) and not taken.has(at)
   }
 
-  claim if result is some(at) { is_nearest_anchor(at, target, timeline, taken) }
+  claim if result is some(at) { is_nearest_anchor(at, target, timeline, taken, margin) }
   claim if result is none {
-    every at, card in timeline { not card.is_anchor() or taken.has(at) }
+    every at, card in timeline { not card.is_anchor(margin) or taken.has(at) }
   }
 
-  anchors = free_places(timeline, taken).filter(at => timeline[at].is_anchor())
+  anchors = free_places(timeline, taken).filter(at => timeline[at].is_anchor(margin))
   anchors.min_by(at => (at != target, 2 * (at - target).abs() - timeline[at].streak()))
 }
 

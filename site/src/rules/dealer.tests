@@ -3,9 +3,9 @@ import ./examples { event, guessed, ids, known, slipped }
 // Fifty cards, ten years apart.
 fn decades(make: fn(Int) -> Card) -> List<Card> { List.filled_by(50, i => make(1400 + 10 * i)) }
 
-fn dealt(cards: [Card], at_level: Level, seed: Int) -> Round {
+fn dealt(cards: [Card], at_level: Level, seed: Int, margin: Margin = :twenty) -> Round {
   var rng = random.new(seed)
-  drill(cards, at_level, 5, edit rng)
+  drill(cards, at_level, 5, margin, edit rng)
 }
 
 fn years_covered(round: Round) -> Int {
@@ -80,7 +80,7 @@ test "no new cards come until the first four have settled" (seed: u8) {
 
 test "of two anchors that are as near, the better known is chosen" {
   veteran = event(1520, answers: [:right, :right, :right])
-  expect best_anchor([known(1500), event(1510), veteran], [], 1) == 2
+  expect best_anchor([known(1500), event(1510), veteran], [], 1, :twenty) == 2
 }
 
 type Year = Int where 1500 <= it <= 1520
@@ -108,7 +108,9 @@ test "an anchor that a card has been missed against is asked next" {
 
 test "an anchor that has had its hearing waits its turn again" {
   missed = Card { ..slipped(1620, "", :late, 10, passed: 1630), last_round: 3 }
-  due = [2, 4].map(last_round => urgencies([missed, Card { ..known(1630), last_round }], 5)[1])
+  due = [2, 4].map(
+    last_round => urgencies([missed, Card { ..known(1630), last_round }], 5, :twenty)[1]
+  )
   expect due == [30, 1]
 }
 
@@ -147,6 +149,12 @@ test "a drill asks the same cards if some of her anchors are barred" (at_level: 
   })
 
   with_bars = cards.map(card => if 1500 <= card.id <= 1520 { guessed(card, 1000) } else { card })
-  expect urgencies(with_bars, 5) == urgencies(cards, 5)
+  expect urgencies(with_bars, 5, :twenty) == urgencies(cards, 5, :twenty)
   expect ids(dealt(with_bars, at_level, seed).hand) == ids(dealt(cards, at_level, seed).hand)
+}
+
+test "a drill only pins cards whose years are within the margin" (seed: u8) {
+  cards = decades(year => guessed(known(year), year + if year % 100 == 0 { 10 } else { 11 }))
+  pinned = ids(dealt(cards, 8, seed, margin: :ten).anchors())
+  expect pinned.size >= 3 and pinned.all(year => year % 100 == 0)
 }

@@ -3,7 +3,7 @@ import json { Json }
 import random
 import unicode
 import ./appraiser
-import ./card { Card, Estimate, differ_only_in_years, have_distinct_ids }
+import ./card { Card, Estimate, Margin, differ_only_in_years, have_distinct_ids }
 import ./closeness
 import ./dates
 import ./dealer
@@ -51,16 +51,18 @@ pub type Deck {
   // Nobody can know an invented date, so those cards are shown before they're first asked.
   pub readonly is_invented: Bool = false,
   pub readonly level: Level = 1,
+  pub readonly margin: Margin = :twenty,
   pub readonly rounds: Int = 0,
   pub readonly outcomes: List<Outcome> = [],
   pub readonly stage: Stage = :idle,
   next_id: Int = 1,
 }
   // Every anchor in an unfinished round is one of the deck's cards just as it is now, and that
-  // card's recent answers are right.
+  // card's recent answers and year are right. An unfinished sheet's claims suit the margin.
   claim match @stage {
-    :studying(round) | :placing(round) => has_current_anchors(round, @cards)
-    :idle | :marked(_) | :relearning(_) | :appraising(_) | :appraised(_) => true
+    :studying(round) | :placing(round) => has_current_anchors(round, @cards, @margin)
+    :relearning(open) | :appraising(open) => open.is_fair(@margin)
+    :idle | :marked(_) | :appraised(_) => true
   }
   // Rounds, answers and misses all know a card by its id, so no two are ever given the same one.
   // A saved deck that breaks this is mended by `from_saved`, since she would lose one that's
@@ -88,11 +90,12 @@ pub type Deck {
   claim every method except [check, start_over] {
     @level == old @level and @rounds == old @rounds and @outcomes == old @outcomes
   }
+  claim every method { @margin == old @margin }
 
 pub Deck is Json
 
-fn has_current_anchors(round: Round, cards: [Card]) -> Bool {
-  round.anchors().all(anchor => cards.has(anchor) and anchor.is_anchor())
+fn has_current_anchors(round: Round, cards: [Card], margin: Margin) -> Bool {
+  round.anchors().all(anchor => cards.has(anchor) and anchor.is_anchor(margin))
 }
 
 spec fn has_current_cards(stage: Stage, cards: [Card]) -> Bool {
@@ -172,7 +175,7 @@ pub fn Deck.can_deal(self) -> Bool { @cards.size >= 2 }
 pub fn Deck.deal(edit self, seed: Int) {
   claim @cards == old @cards
   claim if @cards.size >= 2 and old @stage is :idle | :marked(_) | :appraised(_) {
-    @stage is :studying(dealt) | :placing(dealt) and is_playable(dealt, @cards)
+    @stage is :studying(dealt) | :placing(dealt) and is_playable(dealt, @cards, @margin)
   } else {
     self == old self
   }
@@ -189,7 +192,7 @@ pub fn Deck.deal(edit self, seed: Int) {
   // The claim below would pass a drill that pinned nothing.
   claim if old @stage is :idle | :marked(_) | :appraised(_)
       and @stage is :studying(dealt) | :placing(dealt) {
-    dealt.purpose is :probe(_) or dealer.uses_her_anchors(dealt, @cards)
+    dealt.purpose is :probe(_) or dealer.uses_her_anchors(dealt, @cards, @margin)
   }
 
   // A drill is dealt to fit the closeness that she's at now.
@@ -201,14 +204,20 @@ pub fn Deck.deal(edit self, seed: Int) {
         card.by_date(@cards),
         level.reach(@level, @cards.size),
         @rounds + 1,
+        @margin,
       )
   }
 
   if not @can_deal() or @stage.is_under_way() { return }
 
   var rng = random.new(seed)
-  probe = if @stage is :marked(last) { school_rounds.probe(@cards, last, edit rng) } else { none }
-  round = probe else dealer.drill(@cards, @level, @rounds + 1, edit rng)
+  probe = if @stage is :marked(last) {
+    school_rounds.probe(@cards, last, @margin, edit rng)
+  } else {
+    none
+  }
+
+  round = probe else dealer.drill(@cards, @level, @rounds + 1, @margin, edit rng)
   has_strangers = @is_invented and round.hand.any(card => card.is_new())
   @stage = if has_strangers { :studying(round) } else { :placing(round) }
 }
@@ -216,36 +225,36 @@ pub fn Deck.deal(edit self, seed: Int) {
 // Starts the lesson for a school that has shifted, in place of any round that's under way.
 pub fn Deck.rebuild(edit self, school: Str, seed: Int) {
   claim @cards == old @cards
-  claim if school_rounds.can_rebuild(@cards, school) {
+  claim if school_rounds.can_rebuild(@cards, school, @margin) {
     @stage is :studying(dealt)
       and dealt.purpose == :rebuild(school)
-      and is_playable(dealt, @cards)
+      and is_playable(dealt, @cards, @margin)
       and held.tests_each_miss(dealt, school, @cards)
   } else {
     self == old self
   }
 
-  if not school_rounds.can_rebuild(@cards, school) { return }
+  if not school_rounds.can_rebuild(@cards, school, @margin) { return }
 
   var rng = random.new(seed)
-  @stage = :studying(school_rounds.rebuild(@cards, school, edit rng))
+  @stage = :studying(school_rounds.rebuild(@cards, school, @margin, edit rng))
 }
 
 // The same for the second reading of that school's notice.
 pub fn Deck.rebuild_rival(edit self, school: Str, seed: Int) {
   claim @cards == old @cards
   claim if diagnosis.school_named(@cards, school).rival(@cards) is some(rival)
-      and school_rounds.can_rebuild_rival(@cards, rival) {
+      and school_rounds.can_rebuild_rival(@cards, rival, @margin) {
     @stage is :studying(dealt)
       and dealt.purpose == :rebuild(rival)
-      and is_playable(dealt, @cards)
+      and is_playable(dealt, @cards, @margin)
       and held.tests_each_miss(dealt, school, @cards)
   } else {
     self == old self
   }
 
   var rng = random.new(seed)
-  @stage = :studying(school_rounds.rebuild_rival(@cards, school, edit rng) else return)
+  @stage = :studying(school_rounds.rebuild_rival(@cards, school, @margin, edit rng) else return)
 }
 
 pub fn Deck.hide_dates(edit self) {
@@ -335,7 +344,7 @@ pub fn Deck.check(edit self) {
   }
 
   // No row changes a year, so none can lift a bar.
-  claim every i, card in old @cards { @cards[i].wrong_year() == card.wrong_year() }
+  claim every i, card in old @cards { @cards[i].wrong_year(@margin) == card.wrong_year(@margin) }
 
   // The row that she's then shown is the one that was recorded.
   claim if is_finished and old @stage is :placing(finished) { @stage == :marked(finished) }
@@ -367,8 +376,10 @@ spec fn have_recorded(before: [Card], after: [Card], row: [Piece], round_number:
         if held.is_held(card, before) and not held.passes_a_test(card, row, before) => after[i]
           == Card { ..card, last_round: round_number }
       some(answer) => after[i].answers.last() == some(answer)
-        and after[i].is_anchor()
-          == (answer == :right and card.was_right() and card.wrong_year() is none)
+        and (every margin: Margin {
+          after[i].is_anchor(margin)
+            == (answer == :right and card.was_right() and card.wrong_year(margin) is none)
+        })
         and after[i].answers == (card.answers + [answer])[Int(card.answers.size >= 6)..]
         and after[i] == Card { ..card, answers: after[i].answers, last_round: round_number }
       none => after[i] == card
@@ -410,8 +421,8 @@ pub fn Deck.can_appraise(self) -> Bool { @cards.any(card => not card.is_new()) }
 pub fn Deck.appraise(edit self, this_year: Year, seed: Int) {
   claim if @cards.any(card => not card.is_new()) {
     @stage is :appraising(dealt)
-      and appraiser.is_well_chosen(dealt.cards(), @cards, 6)
-      and appraiser.is_well_dealt(dealt, @level, this_year)
+      and appraiser.is_well_chosen(dealt.cards(), @cards, 6, @margin)
+      and appraiser.is_well_dealt(dealt, @level, this_year, @margin)
   } else {
     self == old self
   }
@@ -419,15 +430,15 @@ pub fn Deck.appraise(edit self, this_year: Year, seed: Int) {
   if not @can_appraise() { return }
 
   var rng = random.new(seed)
-  chosen = appraiser.choose(@cards, sheet.max_lines, edit rng)
-  @stage = :appraising(appraiser.sheet_of(chosen, @level, this_year, edit rng))
+  chosen = appraiser.choose(@cards, sheet.max_lines, @margin, edit rng)
+  @stage = :appraising(appraiser.sheet_of(chosen, @level, this_year, @margin, edit rng))
 }
 
 // The same for both readings of this school's notice.
 pub fn Deck.appraise_both(edit self, school: Str, this_year: Year, seed: Int) {
   claim if diagnosis.school_named(@cards, school).rival(@cards) is some(rival) {
     @stage is :appraising(dealt)
-      and appraiser.is_well_dealt(dealt, @level, this_year)
+      and appraiser.is_well_dealt(dealt, @level, this_year, @margin)
       and every card in dealt.cards() {
         not card.is_new() and (card.school == school or card.school == rival)
       }
@@ -438,27 +449,31 @@ pub fn Deck.appraise_both(edit self, school: Str, this_year: Year, seed: Int) {
   rival = diagnosis.school_named(@cards, school).rival(@cards) else return
 
   var rng = random.new(seed)
-  chosen = appraiser.choose_from_both(@cards, school, rival, edit rng)
-  @stage = :appraising(appraiser.sheet_of(chosen, @level, this_year, edit rng))
+  chosen = appraiser.choose_from_both(@cards, school, rival, @margin, edit rng)
+  @stage = :appraising(appraiser.sheet_of(chosen, @level, this_year, @margin, edit rng))
 }
 
 // Starts the lesson for a school that's misdated, in place of any round that's under way.
 pub fn Deck.relearn(edit self, school: Str, this_year: Year, seed: Int) {
-  claim if misdating.misdating_of(@cards, school) is not none {
+  claim if misdating.misdating_of(@cards, school, @margin) is not none {
     @stage is :relearning(dealt)
-      and dealt.lines.size
-        == min(6, @cards.count(card => card.school == school and card.wrong_year() is not none))
-      and appraiser.is_well_dealt(dealt, @level, this_year)
-      and every card in dealt.cards() { card.school == school and card.wrong_year() is not none }
+      and dealt.lines.size == min(
+        6,
+        @cards.count(card => card.school == school and card.wrong_year(@margin) is not none),
+      )
+      and appraiser.is_well_dealt(dealt, @level, this_year, @margin)
+      and every card in dealt.cards() {
+        card.school == school and card.wrong_year(@margin) is not none
+      }
   } else {
     self == old self
   }
 
-  if misdating.misdating_of(@cards, school) is none { return }
+  if misdating.misdating_of(@cards, school, @margin) is none { return }
 
   var rng = random.new(seed)
-  chosen = appraiser.to_relearn(@cards, school, edit rng)
-  @stage = :relearning(appraiser.sheet_of(chosen, @level, this_year, edit rng))
+  chosen = appraiser.to_relearn(@cards, school, @margin, edit rng)
+  @stage = :relearning(appraiser.sheet_of(chosen, @level, this_year, @margin, edit rng))
 }
 
 pub fn Deck.reply(edit self, id: Int, reply: Reply) {
@@ -500,12 +515,12 @@ pub fn Deck.check_sheet(edit self) {
 
   // Only a right year that she types lifts a bar.
   claim every i, card in old @cards {
-    if card.wrong_year() is not none and @cards[i].wrong_year() is none {
+    if card.wrong_year(@margin) is not none and @cards[i].wrong_year(@margin) is none {
       old @stage is :appraising(open) and any line in open.lines {
         line.card == card
           and line.reply is :typed(text)
           and dates.read_year(text) is some(year)
-          and card.span.from - 20 <= year <= card.span.to + 20
+          and card.span.from - @margin.years <= year <= card.span.to + @margin.years
       }
     }
   }
@@ -526,7 +541,9 @@ pub fn Deck.check_sheet(edit self) {
 pub proof fn wrong_years_are_never_pinned(deck: Deck) {
   claim if have_distinct_ids(deck.cards) and deck.stage is :studying(round) | :placing(round) {
     every card in deck.cards {
-      if card.wrong_year() is not none { not round.anchors().any(anchor => anchor.id == card.id) }
+      if card.wrong_year(deck.margin) is not none {
+        not round.anchors().any(anchor => anchor.id == card.id)
+      }
     }
   }
 }
@@ -683,7 +700,7 @@ fn Deck.drop_round_with(edit self, id: Int) {
   if @stage.cards().any(card => card.id == id) { @stage = :idle }
 }
 
-// Forgets every answer and year, and keeps the cards.
+// Forgets every answer and year, and keeps the cards and the margin.
 pub fn Deck.start_over(edit self) {
   claim @level == 1 and @stage == :idle and @cards.size == old @cards.size
   claim every i, card in old @cards {
@@ -691,5 +708,5 @@ pub fn Deck.start_over(edit self) {
   }
 
   cards = @cards.map(card => Card { ..card, answers: [], last_round: 0, estimate: none })
-  self = Deck { cards, is_invented: @is_invented, next_id: @next_id }
+  self = Deck { cards, is_invented: @is_invented, margin: @margin, next_id: @next_id }
 }

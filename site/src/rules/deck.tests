@@ -4,7 +4,7 @@ import ./trainee
 
 fn truly(card: Card) -> Int { card.span.middle() }
 
-fn anchor_count(deck: Deck) -> Int { deck.cards.count(card => card.is_anchor()) }
+fn anchor_count(deck: Deck) -> Int { deck.cards.count(card => card.is_anchor(:twenty)) }
 
 fn play(edit deck: Deck, rounds: Int, believed: fn(Card) -> Int) {
   for _ in 0..rounds {
@@ -40,7 +40,8 @@ test "an anchor that she forgets is asked again, and stops being one" {
   var was_lost = false
   for _ in 0..30 {
     play(edit deck, 1, card => if card.title == "Snuffed" { 1900 } else { truly(card) })
-    was_lost = was_lost or deck.cards.any(card => card.title == "Snuffed" and not card.is_anchor())
+    was_lost =
+      was_lost or deck.cards.any(card => card.title == "Snuffed" and not card.is_anchor(:twenty))
   }
 
   expect was_lost
@@ -112,7 +113,7 @@ test "an entry needs its own title, and dates that can be read" {
 test "new dates cost a card its answers, and a new title doesn't" {
   var deck = Deck(cards: [known(1500)])
   deck.revise(1500, entry("Renamed", "1500"))
-  expect deck.cards[0].title == "Renamed" and deck.cards[0].is_anchor()
+  expect deck.cards[0].title == "Renamed" and deck.cards[0].is_anchor(:twenty)
   deck.revise(1500, entry("Renamed", "1501"))
   expect deck.cards[0].is_new()
 }
@@ -193,7 +194,7 @@ test "a card comes back even if another has been given its id since" {
   var deck = Deck()
   deck.add(entry("Olympia", "1863"))
   deck.restore(Card { ..known(1500), id: 1 })
-  expect deck.cards.map(card => (card.title, card.is_anchor()))
+  expect deck.cards.map(card => (card.title, card.is_anchor(:twenty)))
     == [("Olympia", false), ("1500", true)]
 }
 

@@ -33,7 +33,11 @@ fn checked(late: [Card], order: [Int], direction: Direction) -> List<Card> {
   cards = late.map(card => if direction == :late { card } else { mirrored(card) })
   ids = if direction == :late { order.list() } else { order.reversed() }
   row = ids.map(id => cards.first_where(card => card.id == id) else panic("it's in the deck"))
-  var round = Round(:drill, row.filter(it => it.is_anchor()), row.filter(it => not it.is_anchor()))
+  var round = Round(
+    :drill,
+    row.filter(it => it.is_anchor(:twenty)),
+    row.filter(it => not it.is_anchor(:twenty)),
+  )
   for at, card in row { round.place(card.id, at) }
 
   var deck = json.decode<Deck>(

@@ -1,5 +1,5 @@
 // Finding the schools that her latest years have wrong. Unlike a shift, that needs no outside card.
-import ./card { Card, Direction, by_date }
+import ./card { Card, Direction, Margin, by_date }
 import ./diagnosis
 
 const cards_to_misdate = 3
@@ -29,34 +29,37 @@ spec fn appraised_in(cards: [Card], school: Str) -> Int {
   cards.count(card => card.school == school and card.estimate is not none)
 }
 
-pub spec fn is_misdated(cards: [Card], school: Str, direction: Direction) -> Bool {
-  wrong = out_by(cards, school, direction, 21)
+pub spec fn is_misdated(cards: [Card], school: Str, direction: Direction, margin: Margin) -> Bool {
+  wrong = out_by(cards, school, direction, margin.years + 1)
   school != ""
     and (wrong >= 3 or wrong == cards.count(card => card.school == school) == 2)
     and 2 * wrong > appraised_in(cards, school)
-    and wrong >= 3 * out_by(cards, school, direction.opposite(), 21)
+    and wrong >= 3 * out_by(cards, school, direction.opposite(), margin.years + 1)
 }
 
 // Whether the notice's figures are true of the deck. Its years are the median, or the lower of the
 // middle two.
-spec fn has_true_figures(it: Misdating, cards: [Card]) -> Bool {
-  it.wrong == out_by(cards, it.school, it.direction, 21)
+spec fn has_true_figures(it: Misdating, cards: [Card], margin: Margin) -> Bool {
+  it.wrong == out_by(cards, it.school, it.direction, margin.years + 1)
     and it.appraised == appraised_in(cards, it.school)
     and 2 * out_by(cards, it.school, it.direction, it.years) > it.wrong
     and 2 * out_by(cards, it.school, it.direction, it.years + 1) <= it.wrong
 }
 
-pub fn misdating_of(cards: [Card], school: Str) -> Misdating? {
+pub fn misdating_of(cards: [Card], school: Str, margin: Margin) -> Misdating? {
   claim every direction: Direction {
-    (result?.direction == direction) == is_misdated(cards, school, direction)
+    (result?.direction == direction) == is_misdated(cards, school, direction, margin)
   }
 
-  claim if result is some(found) { found.school == school and has_true_figures(found, cards) }
+  claim if result is some(found) {
+    found.school == school and has_true_figures(found, cards, margin)
+  }
 
   members = cards.filter(card => card.school == school)
   if school.is_empty() or members.size < 2 { return none }
 
-  (early, late) = (distances(cards, school, :early), distances(cards, school, :late))
+  (early, late) =
+    (distances(cards, school, :early, margin), distances(cards, school, :late, margin))
   direction = if early.size > late.size { Direction.early } else { :late }
   (toward, against) = if direction == :early { (early, late) } else { (late, early) }
   appraised = members.count(card => card.estimate is not none)
@@ -76,20 +79,22 @@ pub fn misdating_of(cards: [Card], school: Str) -> Misdating? {
 }
 
 // How far out each of the school's years is, of those that are wrong in this direction.
-fn distances(cards: [Card], school: Str, direction: Direction) -> List<u32> {
-  claim result.size == out_by(cards, school, direction, 21)
-  claim every years in result { years >= 21 }
-  claim every least in 21..=Int(u32.max_value()) + 1 {
+fn distances(cards: [Card], school: Str, direction: Direction, margin: Margin) -> List<u32> {
+  claim result.size == out_by(cards, school, direction, margin.years + 1)
+  claim every years in result { years > margin.years }
+  claim every least in (margin.years + 1)..=Int(u32.max_value()) + 1 {
     result.count(years => years >= least) == out_by(cards, school, direction, least)
   }
 
   var found = List<u32>()
   for at, card in cards {
-    invariant every least in 21..=Int(u32.max_value()) + 1 {
+    invariant every least in (margin.years + 1)..=Int(u32.max_value()) + 1 {
       found.count(years => years >= least) == out_by(cards[..at], school, direction, least)
     }
 
-    if card.school == school and card.wrong_year() is some(wrong) and wrong.direction == direction {
+    if card.school == school
+        and card.wrong_year(margin) is some(wrong)
+        and wrong.direction == direction {
       found.push(wrong.distance)
     }
   }
@@ -98,34 +103,39 @@ fn distances(cards: [Card], school: Str, direction: Direction) -> List<u32> {
 }
 
 // The cards whose latest years are wrong, from earliest to latest.
-pub fn wrongly_dated(cards: [Card]) -> List<Card> {
-  claim is_permutation(result, cards.filter(card => card.wrong_year() is not none))
+pub fn wrongly_dated(cards: [Card], margin: Margin) -> List<Card> {
+  claim is_permutation(result, cards.filter(card => card.wrong_year(margin) is not none))
 
-  by_date(cards.filter(card => card.wrong_year() is not none))
+  by_date(cards.filter(card => card.wrong_year(margin) is not none))
 }
 
-pub fn misdated_schools(cards: [Card]) -> List<Misdating> {
+pub fn misdated_schools(cards: [Card], margin: Margin) -> List<Misdating> {
   // It has every school that meets the rule, once, and no other.
   claim every found in result {
-    is_misdated(cards, found.school, found.direction) and has_true_figures(found, cards)
+    is_misdated(cards, found.school, found.direction, margin)
+      and has_true_figures(found, cards, margin)
   }
 
   claim every school: Text {
     every direction: Direction {
-      if is_misdated(cards, school, direction) { result.any(found => found.school == school) }
+      if is_misdated(cards, school, direction, margin) {
+        result.any(found => found.school == school)
+      }
     }
   }
 
   claim result.all_distinct(found => found.school)
 
-  suspects = Set.of(wrongly_dated(cards).map(card => card.school)).keys()
+  suspects = Set.of(wrongly_dated(cards, margin).map(card => card.school)).keys()
   prove every school: Text {
     every direction: Direction {
-      if is_misdated(cards, school, direction) { suspects.has(school) }
+      if is_misdated(cards, school, direction, margin) { suspects.has(school) }
     }
   } by {
-    prove if is_misdated(cards, school, direction) {
-      any card in cards { card.school == school and is_out_by(card, direction, 21) }
+    prove if is_misdated(cards, school, direction, margin) {
+      any card in cards {
+        card.school == school and is_out_by(card, direction, margin.years + 1)
+      }
     }
   }
 
@@ -134,11 +144,13 @@ pub fn misdated_schools(cards: [Card]) -> List<Misdating> {
     invariant every found in misdated { suspects[..at].has(found.school) }
     invariant every done in suspects[..at] {
       every direction: Direction {
-        if is_misdated(cards, done, direction) { misdated.any(found => found.school == done) }
+        if is_misdated(cards, done, direction, margin) {
+          misdated.any(found => found.school == done)
+        }
       }
     }
 
-    misdated.push(misdating_of(cards, school) else continue)
+    misdated.push(misdating_of(cards, school, margin) else continue)
   }
 
   misdated
@@ -152,17 +164,23 @@ pub fn notices(misdated: [Misdating], direction: Direction) -> List<List<Misdati
 
 // A shift's notice has `school` out in this direction, or else `rival` out in the other. This names
 // the one that her years point to.
-pub fn pointed_to(cards: [Card], school: Str, direction: Direction, rival: Str) -> Text? {
-  spec first = is_misdated(cards, school, direction)
-  spec second = is_misdated(cards, rival, direction.opposite())
+pub fn pointed_to(
+  cards: [Card],
+  school: Str,
+  direction: Direction,
+  rival: Str,
+  margin: Margin,
+) -> Text? {
+  spec first = is_misdated(cards, school, direction, margin)
+  spec second = is_misdated(cards, rival, direction.opposite(), margin)
   claim if first == second {
     result is none
   } else {
     result == if first { school } else { rival }
   }
 
-  fits_first = misdating_of(cards, school)?.direction == direction
-  fits_second = misdating_of(cards, rival)?.direction == direction.opposite()
+  fits_first = misdating_of(cards, school, margin)?.direction == direction
+  fits_second = misdating_of(cards, rival, margin)?.direction == direction.opposite()
   if fits_first == fits_second { return none }
   if fits_first { school } else { rival }
 }

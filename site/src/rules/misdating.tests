@@ -8,8 +8,8 @@ fn school(name: Str, errors: [Int], others: Size = 0, from: Int = 1500) -> List<
   })
 }
 
-fn found(errors: [Int], others: Size = 0) -> (Direction, Int, Int, Int)? {
-  it = try misdating_of(school("Fog", errors, others: others), "Fog")
+fn found(errors: [Int], others: Size = 0, margin: Margin = :twenty) -> (Direction, Int, Int, Int)? {
+  it = try misdating_of(school("Fog", errors, others: others), "Fog", margin)
   (it.direction, it.wrong, it.appraised, it.years)
 }
 
@@ -17,7 +17,7 @@ test "a school needs three wrong years, or both if it has two cards" {
   expect found([-70, -60, -80], others: 9) == (:early, 3, 3, 70)
   expect found([90, 30]) == (:late, 2, 2, 30)
   expect found([90, 30], others: 1) is none and found([90, 30, 20]) is none and found([90]) is none
-  expect misdated_schools(school("", [90, 90, 90])).is_empty()
+  expect misdated_schools(school("", [90, 90, 90]), :twenty).is_empty()
 }
 
 test "they have to be most of those appraised, and three times those wrong the other way" {
@@ -27,10 +27,10 @@ test "they have to be most of those appraised, and three times those wrong the o
 }
 
 // A slow model, written from the ticket.
-fn modeled(errors: [Int], others: Size) -> (Direction, Int, Int, Int)? {
+fn modeled(errors: [Int], others: Size, years: Int) -> (Direction, Int, Int, Int)? {
   for (direction, sign) in [(Direction.early, -1), (:late, 1)] {
-    same = errors.map(error => sign * error).filter(error => error > 20).sorted()
-    opposed = errors.count(error => sign * error < -20)
+    same = errors.map(error => sign * error).filter(error => error > years).sorted()
+    opposed = errors.count(error => sign * error < -years)
     is_enough = same.size >= 3 or (same.size == 2 and errors.size + others == 2)
     if is_enough and same.size > errors.size - same.size and same.size >= 3 * opposed {
       return (direction, same.size, errors.size, same[(same.size - 1) / 2])
@@ -41,12 +41,14 @@ fn modeled(errors: [Int], others: Size) -> (Direction, Int, Int, Int)? {
 }
 
 test "every small school is judged as the model judges it" {
-  choices = [-90, -21, 20, 21, 55]
+  (margin, years) = each((Margin.five, 5), (:ten, 10), (:twenty, 20), (:fifty, 50))
+  choices = [-90, -years - 1, years, years + 1, 55]
   for size in 0..=6 {
     for code in 0..5.pow(size) {
       errors = List.filled_by(size, i => choices[code / 5.pow(i) % 5])
       for others in 0..=1 {
-        expect (errors, found(errors, others: others)) == (errors, modeled(errors, others))
+        expect (errors, found(errors, others: others, margin: margin))
+          == (errors, modeled(errors, others, years))
       }
     }
   }
@@ -58,7 +60,7 @@ test "three schools that are misdated the same way share a notice, and two don't
     + school("Ink", [-50, -50], from: 1400)
     + school("Tin", [50, 50], from: 1600)
     + school("Ash", [-50, -50], from: 1800)
-  listed = Direction.all.flat_map(direction => notices(misdated_schools(cards), direction))
+  listed = Direction.all.flat_map(direction => notices(misdated_schools(cards, :twenty), direction))
   expect listed.map(notice => notice.map(it => it.school).join(" "))
     == ["Ink", "Ash", "Fog Tin Wax"]
 }
@@ -70,6 +72,7 @@ test "her years only point to a school that's misdated the way that its reading 
     (-50, 50, "neither"),
   ] {
     cards = school("Fog", [fog, fog]) + school("Tin", [tin, tin], from: 1600)
-    expect (fog, tin, pointed_to(cards, "Fog", :late, "Tin") else "neither") == (fog, tin, expected)
+    expect (fog, tin, pointed_to(cards, "Fog", :late, "Tin", :twenty) else "neither")
+      == (fog, tin, expected)
   }
 }

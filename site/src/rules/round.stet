@@ -1,6 +1,6 @@
 // A round in play: a row that starts with anchors, and a hand of cards to drop among them.
 import json { Json }
-import ./card { Card, by_date, have_distinct_ids }
+import ./card { Card, Margin, by_date, have_distinct_ids }
 
 pub const max_cards = 9
 
@@ -22,8 +22,9 @@ pub type Round {
   pub readonly hand: List<Card>,
 }
   claim @row.size + @hand.size <= max_cards
+  // Whether its years let a card be pinned depends on the margin, so the deck claims that.
   claim every piece in @row {
-    if piece.is_pinned { piece.card.is_anchor() }
+    if piece.is_pinned { piece.card.is_settled() }
   }
   claim every method { @purpose == old @purpose }
 
@@ -31,7 +32,7 @@ pub Round is Json
 
 pub fn Round.new(purpose: Purpose, anchors: [Card], hand: [Card]) -> Round {
   proved require anchors.size + hand.size <= max_cards
-  proved require anchors.all(card => card.is_anchor())
+  proved require anchors.all(card => card.is_settled())
   claim is_permutation(result.cards(), anchors + hand)
   claim result.hand == hand and result.purpose == purpose
   claim every piece in result.row { piece.is_pinned and anchors.has(piece.card) }
@@ -44,11 +45,11 @@ pub fn Round.new(purpose: Purpose, anchors: [Card], hand: [Card]) -> Round {
 }
 
 // Whether a round that has just been dealt has a card to ask and another to compare it with, all of
-// them from the deck, and none twice.
-pub spec fn is_playable(round: Round, deck: [Card]) -> Bool {
+// them from the deck, none twice, and only anchors pinned.
+pub spec fn is_playable(round: Round, deck: [Card], margin: Margin) -> Bool {
   round.hand.size >= 1
     and round.row.size + round.hand.size >= 2
-    and (every piece in round.row { deck.has(piece.card) })
+    and (every piece in round.row { deck.has(piece.card) and piece.card.is_anchor(margin) })
     and (every card in round.hand { deck.has(card) })
     and if have_distinct_ids(deck) { have_distinct_ids(round.cards()) }
 }

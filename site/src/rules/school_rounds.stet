@@ -1,7 +1,7 @@
 // The rounds that are about one school: a probe to see whether it has shifted, and a rebuild if it
 // has. Both set its cards among anchors from outside it.
 import random { Rng }
-import ./card { Card, have_distinct_ids }
+import ./card { Card, Margin, have_distinct_ids }
 import ./diagnosis { Slip }
 import ./held
 import ./marking
@@ -18,8 +18,10 @@ const most_rebuilt = 5
 
 // After a drill in which a card was missed, asks its schoolmates. The card itself is left out,
 // since she has just seen its date.
-pub fn probe(cards: [Card], finished: Round, edit rng: Rng) -> Round? {
-  claim if result is some(round) { finished.purpose == :drill and is_playable(round, cards) }
+pub fn probe(cards: [Card], finished: Round, margin: Margin, edit rng: Rng) -> Round? {
+  claim if result is some(round) {
+    finished.purpose == :drill and is_playable(round, cards, margin)
+  }
 
   claim if order.is_in_order(marking.spans(finished.row)) { result is none }
 
@@ -41,7 +43,7 @@ pub fn probe(cards: [Card], finished: Round, edit rng: Rng) -> Round? {
     if mark.passed is none or name.is_empty() or school.shift is not none { continue }
 
     mates = witnesses(school, finished)
-    outsiders = cards.filter(card => card.is_anchor() and card.school != name)
+    outsiders = cards.filter(card => card.is_anchor(margin) and card.school != name)
     if mates.size < 2 or outsiders.size < 2 { continue }
 
     hand = mates.first_items(4).list()
@@ -70,22 +72,23 @@ fn witnesses(school: diagnosis.School, finished: Round) -> List<Card> {
 }
 
 // Whether the school has shifted, and she knows a date to rebuild it around.
-pub fn can_rebuild(cards: [Card], name: Str) -> Bool {
+pub fn can_rebuild(cards: [Card], name: Str, margin: Margin) -> Bool {
   claim if result {
     cards.any(card => card.school == name and not card.is_settled())
   }
 
-  diagnosis.school_named(cards, name).shift is not none and cards.any(card => card.is_anchor())
+  diagnosis.school_named(cards, name).shift is not none
+    and cards.any(card => card.is_anchor(margin))
 }
 
-pub fn rebuild(cards: [Card], name: Str, edit rng: Rng) -> Round {
+pub fn rebuild(cards: [Card], name: Str, margin: Margin, edit rng: Rng) -> Round {
   proved require cards.any(card => card.school == name and not card.is_settled())
-  proved require cards.any(card => card.is_anchor())
-  claim result.purpose == :rebuild(name) and is_playable(result, cards)
+  proved require cards.any(card => card.is_anchor(margin))
+  claim result.purpose == :rebuild(name) and is_playable(result, cards, margin)
 
   // It asks no anchor, and a barred card or one from outside the school only to test a miss.
   claim every card in result.hand {
-    not card.is_anchor()
+    not card.is_anchor(margin)
       and ((card.school == name and not card.is_settled())
         or result.hand.any(own => own.school == name and held.is_tested_by(own, card, cards)))
   }
@@ -93,10 +96,10 @@ pub fn rebuild(cards: [Card], name: Str, edit rng: Rng) -> Round {
   // A rebuild never asks one of its notice's misses where she can't go wrong.
   claim held.tests_each_miss(result, name, cards)
 
-  claim is_well_pinned(result, name, cards)
+  claim is_well_pinned(result, name, cards, margin)
 
-  groups = groups_to_rebuild(cards, name)
-  round = round_of(cards, name, groups, edit rng)
+  groups = groups_to_rebuild(cards, name, margin)
+  round = round_of(cards, name, groups, margin, edit rng)
   prove every card in round.hand {
     any group in groups {
       round.hand.has(group[0])
@@ -110,32 +113,33 @@ pub fn rebuild(cards: [Card], name: Str, edit rng: Rng) -> Round {
 
 // Whether none of the school's own anchors is pinned while she has any other, and two are pinned if
 // there are two to choose from.
-spec fn is_well_pinned(round: Round, name: Str, cards: [Card]) -> Bool {
-  outside = cards.count(card => card.is_anchor() and card.school != name)
-  choices = if outside > 0 { outside } else { cards.count(card => card.is_anchor()) }
+spec fn is_well_pinned(round: Round, name: Str, cards: [Card], margin: Margin) -> Bool {
+  outside = cards.count(card => card.is_anchor(margin) and card.school != name)
+  choices = if outside > 0 { outside } else { cards.count(card => card.is_anchor(margin)) }
   (if outside > 0 {
     every piece in round.row { piece.card.school != name }
   }) and if have_distinct_ids(cards) { round.row.size >= min(2, choices) }
 }
 
 // Whether she has an anchor to rebuild a notice's second reading around.
-pub fn can_rebuild_rival(cards: [Card], rival: Str) -> Bool {
-  cards.any(card => is_outside_anchor(card, rival))
+pub fn can_rebuild_rival(cards: [Card], rival: Str, margin: Margin) -> Bool {
+  cards.any(card => is_outside_anchor(card, rival, margin))
 }
 
 // Rebuilds the second reading of this school's notice. It asks the rival's cards that the misses
 // went past, even those that are anchors, with the cards that missed them.
-pub fn rebuild_rival(cards: [Card], name: Str, edit rng: Rng) -> Round? {
+pub fn rebuild_rival(cards: [Card], name: Str, margin: Margin, edit rng: Rng) -> Round? {
   spec second = diagnosis.school_named(cards, name).rival(cards)
   claim (result is not none)
-    == (second is some(rival) and cards.any(card => card.is_anchor() and card.school != rival))
+    == (second is some(rival)
+      and cards.any(card => card.is_anchor(margin) and card.school != rival))
 
   claim if result is some(round) {
     second is some(rival)
       and round.purpose == :rebuild(rival)
-      and is_playable(round, cards)
+      and is_playable(round, cards, margin)
       and held.tests_each_miss(round, name, cards)
-      and is_well_pinned(round, rival, cards)
+      and is_well_pinned(round, rival, cards, margin)
   }
 
   // Each card is asked along with one that it was confused with.
@@ -149,7 +153,7 @@ pub fn rebuild_rival(cards: [Card], name: Str, edit rng: Rng) -> Round? {
   }
 
   rival = try diagnosis.school_named(cards, name).rival(cards)
-  if not can_rebuild_rival(cards, rival) { return none }
+  if not can_rebuild_rival(cards, rival, margin) { return none }
 
   prove rival != name and any missed in cards {
     any passed in cards { is_confusion(missed, passed, name, rival, cards) }
@@ -157,11 +161,11 @@ pub fn rebuild_rival(cards: [Card], name: Str, edit rng: Rng) -> Round? {
 
   pairs = confusions(cards, name, rival)
   prove every pair in pairs {
-    not is_outside_anchor(pair[0], rival) and not is_outside_anchor(pair[1], rival)
+    not is_outside_anchor(pair[0], rival, margin) and not is_outside_anchor(pair[1], rival, margin)
   }
 
   prove every pair in pairs { held.is_tested_by(pair[0], pair[1], cards) }
-  round = round_of(cards, rival, pairs, edit rng)
+  round = round_of(cards, rival, pairs, margin, edit rng)
   prove every card in round.hand {
     any pair in pairs {
       (card == pair[0] or card == pair[1]) and round.hand.has(pair[0]) and round.hand.has(pair[1])
@@ -225,11 +229,13 @@ spec fn is_confusion(missed: Card, passed: Card, name: Str, rival: Str, cards: [
     and diagnosis.went_outside(missed, miss.direction, passed)
 }
 
-fn is_outside_anchor(card: Card, name: Str) -> Bool { card.is_anchor() and card.school != name }
+fn is_outside_anchor(card: Card, name: Str, margin: Margin) -> Bool {
+  card.is_anchor(margin) and card.school != name
+}
 
 // The school's cards that most need asking. The misses that its notice counts come first, each with
 // a card that tests it.
-fn groups_to_rebuild(cards: [Card], name: Str) -> List<List<Card>> {
+fn groups_to_rebuild(cards: [Card], name: Str, margin: Margin) -> List<List<Card>> {
   claim if cards.any(card => card.school == name and not card.is_settled()) { result.size > 0 }
   claim every group in result { is_group(group, name, cards) }
 
@@ -250,7 +256,7 @@ fn groups_to_rebuild(cards: [Card], name: Str) -> List<List<Card>> {
   }
 
   prove every card in others { not held.is_held(card, cards) }
-  pairs = slips.map(slip => [slip.card, tester(slip, slips)].list())
+  pairs = slips.map(slip => [slip.card, tester(slip, slips, margin)].list())
   singles = others.first_items(most_rebuilt - slips.size).map(card => [card].list())
   pairs + singles
 }
@@ -258,70 +264,84 @@ fn groups_to_rebuild(cards: [Card], name: Str) -> List<List<Card>> {
 // A card that the miss went past goes on testing it, whatever she edits during the round. One that
 // serves several misses leaves more room, and so does an anchor. A barred card is the last resort,
 // since it can't be pinned and would have to be asked.
-fn tester(slip: Slip, all: [Slip]) -> Card {
+fn tester(slip: Slip, all: [Slip], margin: Margin) -> Card {
   claim slip.passed.has(result)
 
   slip.passed.max_by(other => {
     serves = all.count(it => it.passed.has(other))
     distance = other.span.distance_to(slip.card.span)
-    (not other.is_barred(), serves, other.is_anchor(), -distance, other.id)
+    (not other.is_barred(margin), serves, other.is_anchor(margin), -distance, other.id)
   }) else panic("a miss that counts went past a card")
 }
 
 // Makes a rebuild of the groups that fit. Their anchors are pinned, unless they're the school's.
-fn round_of(cards: [Card], name: Str, groups: [List<Card>], edit rng: Rng) -> Round {
-  proved require cards.any(card => card.is_anchor())
+fn round_of(
+  cards: [Card],
+  name: Str,
+  groups: [List<Card>],
+  margin: Margin,
+  edit rng: Rng,
+) -> Round {
+  proved require cards.any(card => card.is_anchor(margin))
   proved require groups.size > 0
     and 1 <= groups[0].size <= 2
-    and not is_outside_anchor(groups[0][0], name)
+    and not is_outside_anchor(groups[0][0], name, margin)
   proved require every group in groups {
     every card in group { cards.has(card) }
   }
 
-  proved require cards.any(card => is_outside_anchor(card, name)) or every group in groups {
-    every card in group { not card.is_anchor() }
+  proved require cards.any(card => is_outside_anchor(card, name, margin)) or every group in groups {
+    every card in group { not card.is_anchor(margin) }
   }
 
-  claim result.purpose == :rebuild(name) and is_playable(result, cards)
-  claim is_well_pinned(result, name, cards)
-  claim every card in result.hand { not is_outside_anchor(card, name) }
-  claim has_whole_groups(result, groups, name)
+  claim result.purpose == :rebuild(name) and is_playable(result, cards, margin)
+  claim is_well_pinned(result, name, cards, margin)
+  claim every card in result.hand { not is_outside_anchor(card, name, margin) }
+  claim has_whole_groups(result, groups, name, margin)
 
   // The school's own anchors may have drifted with it, so they're a last resort.
-  outsiders = cards.filter(card => is_outside_anchor(card, name))
-  prove outsiders.size == cards.count(card => card.is_anchor() and card.school != name)
-  posts = if outsiders.is_empty() { cards.filter(card => card.is_anchor()) } else { outsiders }
-  prove every card in cards {
-    if is_outside_anchor(card, name) { posts.has(card) }
+  outsiders = cards.filter(card => is_outside_anchor(card, name, margin))
+  prove outsiders.size == cards.count(card => card.is_anchor(margin) and card.school != name)
+  posts = if outsiders.is_empty() {
+    cards.filter(card => card.is_anchor(margin))
+  } else {
+    outsiders
   }
 
-  chosen = fitting(groups, name, min(least_anchors, posts.size))
-  needed = chosen.filter(card => is_outside_anchor(card, name))
-  hand = chosen.filter(card => not is_outside_anchor(card, name))
+  prove every card in cards {
+    if is_outside_anchor(card, name, margin) { posts.has(card) }
+  }
+
+  chosen = fitting(groups, name, min(least_anchors, posts.size), margin)
+  needed = chosen.filter(card => is_outside_anchor(card, name, margin))
+  hand = chosen.filter(card => not is_outside_anchor(card, name, margin))
   prove hand.size + needed.size == chosen.size
   prove every card in chosen { cards.has(card) }
-  prove every card in needed { cards.has(card) and is_outside_anchor(card, name) }
+  prove every card in needed { cards.has(card) and is_outside_anchor(card, name, margin) }
   prove hand.has(groups[0][0]) and hand.size + min(2, posts.size) <= max_cards
-  prove every card in posts { cards.has(card) and card.is_anchor() and not hand.has(card) }
+  prove every card in posts {
+    cards.has(card) and card.is_anchor(margin) and not hand.has(card)
+  }
+
   prove if have_distinct_ids(cards) { have_distinct_ids(posts) }
-  proof chosen_are_apart(cards, chosen, posts, name)
+  proof chosen_are_apart(cards, chosen, posts, name, margin)
   round = among(:rebuild(name), posts, needed, hand, edit rng)
   prove if have_distinct_ids(cards) { round.row.size >= min(2, posts.size) }
   prove every card in chosen {
-    if is_outside_anchor(card, name) { needed.has(card) } else { round.hand.has(card) }
+    if is_outside_anchor(card, name, margin) { needed.has(card) } else { round.hand.has(card) }
   }
 
-  prove every card in chosen { is_dealt(card, round, name) }
+  prove every card in chosen { is_dealt(card, round, name, margin) }
   prove every card in round.hand { chosen.has(card) }
-  proof dealt_whole(chosen, groups, round, name)
+  proof dealt_whole(chosen, groups, round, name, margin)
   round
 }
 
 // Takes each group in turn, whole or not at all, if that leaves room to pin `pins` anchors.
-fn fitting(groups: [List<Card>], name: Str, pins: Int) -> List<Card> {
+fn fitting(groups: [List<Card>], name: Str, pins: Int, margin: Margin) -> List<Card> {
   proved require 0 <= pins <= least_anchors
   claim result.size <= max_cards
-    and result.count(card => not is_outside_anchor(card, name)) + pins <= max_cards
+    and result.count(card => not is_outside_anchor(card, name, margin)) + pins <= max_cards
   claim result.all_distinct(card => card) and came_whole(result, groups)
   claim if groups.size > 0 and groups[0].size <= 2 {
     every card in groups[0] { result.has(card) }
@@ -340,7 +360,7 @@ fn fitting(groups: [List<Card>], name: Str, pins: Int) -> List<Card> {
     prove every card in more { chosen.has(card) or group.has(card) }
     prove every card in chosen { more.has(card) }
     prove every card in group { more.has(card) }
-    asked = more.count(card => not is_outside_anchor(card, name))
+    asked = more.count(card => not is_outside_anchor(card, name, margin))
     if max(more.size, asked + pins) <= max_cards { chosen = more }
   }
 
@@ -364,7 +384,7 @@ fn among(
   take hand: List<Card>,
   edit rng: Rng,
 ) -> Round {
-  proved require hand.size + needed.size <= max_cards and anchors.all(card => card.is_anchor())
+  proved require hand.size + needed.size <= max_cards and anchors.all(card => card.is_settled())
   proved require every card in needed { anchors.has(card) }
   claim result.purpose == purpose and is_permutation(result.hand, old hand)
   claim if needed.is_empty() and old hand.size <= 5 {

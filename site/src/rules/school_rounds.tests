@@ -15,7 +15,7 @@ fn shifted_fog() -> List<Card> {
 
 test "a school is rebuilt between the outside anchors on either side of it" {
   var rng = random.new(1)
-  round = rebuild(outsiders() + shifted_fog(), "Fog", edit rng)
+  round = rebuild(outsiders() + shifted_fog(), "Fog", :twenty, edit rng)
   expect ids(round.anchors()) == [1490, 1495, 1525, 1900]
   expect ids(round.hand).sorted() == [1510, 1520, 1530, 1540]
   expect nearest_anchor(round.anchors(), event(1540))?.id == 1525
@@ -29,7 +29,7 @@ test "a rebuild only asks a barred card if nothing else that a miss went past co
     cards =
       (outsiders() + shifted_fog()).map(it => if barred.has(it.id) { guessed(it, 1) } else { it })
     var rng = random.new(1)
-    round = rebuild(cards, "Fog", edit rng)
+    round = rebuild(cards, "Fog", :twenty, edit rng)
     expect ids(round.hand).sorted() == asked
     expect round.anchors().all(card => not barred.has(card.id))
   }
@@ -37,9 +37,9 @@ test "a rebuild only asks a barred card if nothing else that a miss went past co
 
 test "a rebuild needs a shift, and a date that she knows" {
   unknown = [event(1480), event(1490)]
-  expect can_rebuild(unknown + shifted_fog(), "Fog")
-  expect not can_rebuild(unknown + shifted_fog().first_items(3), "Fog")
-  expect not can_rebuild(outsiders() + shifted_fog().last_items(3), "Fog")
+  expect can_rebuild(unknown + shifted_fog(), "Fog", :twenty)
+  expect not can_rebuild(unknown + shifted_fog().first_items(3), "Fog", :twenty)
+  expect not can_rebuild(outsiders() + shifted_fog().last_items(3), "Fog", :twenty)
 }
 
 test "a miss is followed by its schoolmates, and a probe never by another" {
@@ -48,20 +48,20 @@ test "a miss is followed by its schoolmates, and a probe never by another" {
   var rng = random.new(1), finished = Round(:drill, [known(1400)], [event(1530, school: "Fog")])
   finished.place(1530, 0)
 
-  var next = probe(cards, finished, edit rng) else panic("there's a probe")
+  var next = probe(cards, finished, :twenty, edit rng) else panic("there's a probe")
   expect next.purpose == :probe("Fog") and ids(next.hand).sorted() == [1510, 1520]
   next.place(1510, 0)
-  expect probe(cards, next, edit rng) is none
+  expect probe(cards, next, :twenty, edit rng) is none
 
   finished.place(1530, 1)
-  expect probe(cards, finished, edit rng) is none
+  expect probe(cards, finished, :twenty, edit rng) is none
 }
 
 // The hand that's dealt after Fog's card for 1530 was put before 1400.
 fn probed(cards: [Card], seed: Int = 1) -> List<Int>? {
   var rng = random.new(seed), finished = Round(:drill, [known(1400)], [event(1530, school: "Fog")])
   finished.place(1530, 0)
-  ids((try probe(cards + [slipped(1530, "Fog", :early, 130)], finished, edit rng)).hand)
+  ids((try probe(cards + [slipped(1530, "Fog", :early, 130)], finished, :twenty, edit rng)).hand)
 }
 
 fn mates(years: [Int]) -> List<Card> { years.map(year => known(year, school: "Fog")) }
@@ -89,7 +89,7 @@ test "a probe asks the four schoolmates that have waited longest" {
 test "a rebuild of a large school takes its missed cards first" {
   untried = [1501, 1502, 1503, 1504].map(year => event(year, school: "Fog"))
   var rng = random.new(1)
-  round = rebuild(outsiders() + untried + shifted_fog(), "Fog", edit rng)
+  round = rebuild(outsiders() + untried + shifted_fog(), "Fog", :twenty, edit rng)
   expect ids(round.hand).sorted() == [1501, 1502, 1510, 1520, 1530]
 }
 
@@ -100,7 +100,7 @@ test "a rebuild takes the misses that its notice counts before the school's othe
   })
 
   var rng = random.new(1)
-  round = rebuild(outsiders() + inside + counted, "Fog", edit rng)
+  round = rebuild(outsiders() + inside + counted, "Fog", :twenty, edit rng)
   expect ids(round.hand).sorted() == [1501, 1510, 1520, 1530, 1540]
 }
 
@@ -114,14 +114,14 @@ fn scattered_fog(make: fn(Int) -> Card) -> List<Card> {
 test "a rebuild asks fewer cards when their testers and two anchors wouldn't fit" {
   var rng = random.new(1)
   unpinned = scattered_fog(year => event(year))
-  round = rebuild([known(1400), known(1900)].list() + unpinned, "Fog", edit rng)
+  round = rebuild([known(1400), known(1900)].list() + unpinned, "Fog", :twenty, edit rng)
   expect ids(round.anchors()) == [1400, 1900]
   expect ids(round.hand).sorted() == [1500, 1510, 1520, 1530, 1540, 1550]
 
-  one_anchor = rebuild([known(1400)].list() + unpinned, "Fog", edit rng)
+  one_anchor = rebuild([known(1400)].list() + unpinned, "Fog", :twenty, edit rng)
   expect one_anchor.row.size == 1 and one_anchor.hand.size == 8
 
-  pinned = rebuild(outsiders() + scattered_fog(year => known(year)), "Fog", edit rng)
+  pinned = rebuild(outsiders() + scattered_fog(year => known(year)), "Fog", :twenty, edit rng)
   expect ids(pinned.anchors()) == [1510, 1530, 1550, 1570]
   expect ids(pinned.hand).sorted() == [1500, 1520, 1540, 1560]
 }
@@ -133,7 +133,7 @@ test "misses share a tester where they can, so that all five are asked" {
 
   nearer = missed.map(card => event(card.id + 5))
   var rng = random.new(1)
-  round = rebuild(outsiders() + missed + nearer + [event(1600)], "Fog", edit rng)
+  round = rebuild(outsiders() + missed + nearer + [event(1600)], "Fog", :twenty, edit rng)
   expect ids(round.hand).sorted() == [1500, 1510, 1520, 1530, 1540, 1600] and round.row.size == 3
 }
 
@@ -150,7 +150,7 @@ test "a second reading asks what was confused and no more, and as much of that a
     ([known(1400)].list(), [1400].list(), [1500, 1510, 1520, 1530].list()),
   ] {
     cards = anchors + fog + rest
-    round = rebuild_rival(cards, "Fog", edit rng) else panic("it can be rebuilt")
+    round = rebuild_rival(cards, "Fog", :twenty, edit rng) else panic("it can be rebuilt")
     expect round.purpose == :rebuild("Tin") and ids(round.anchors()) == pinned
     expect ids(round.hand).sorted() == asked + [1600, 1610, 1620, 1630]
   }

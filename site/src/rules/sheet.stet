@@ -1,6 +1,6 @@
 // An appraisal in play: a claimed year for each card, and what she has made of it so far.
 import json { Json }
-import ./card { Card, judge }
+import ./card { Card, Margin, judge }
 import ./dates
 import ./span { Year }
 
@@ -24,21 +24,20 @@ pub fn Line.year(self) -> Year? {
 pub fn Line.is_true(self) -> Bool { @card.span.from <= @claimed <= @card.span.to }
 
 // Whether a wrong year is put to her again, and any other claim is either true or plainly wrong.
-pub fn Line.is_fair(self) -> Bool {
-  match @card.wrong_year() {
+pub fn Line.is_fair(self, margin: Margin) -> Bool {
+  match @card.wrong_year(margin) {
     some(wrong) => @claimed == wrong.year
-    none => @is_true() or judge(@claimed, @card.span) is not none
+    none => @is_true() or judge(@claimed, @card.span, margin) is not none
   }
 }
 
 pub type Sheet { pub readonly lines: List<Line> }
   claim @lines.size <= max_lines
-  claim every line in @lines { line.is_fair() }
 
 pub Sheet is Json
 
 pub fn Sheet.new(lines: List<Line>) -> Sheet {
-  proved require lines.size <= max_lines and every line in lines { line.is_fair() }
+  proved require lines.size <= max_lines
   claim result.lines == lines
 
   Sheet { lines }
@@ -47,6 +46,8 @@ pub fn Sheet.new(lines: List<Line>) -> Sheet {
 pub fn Sheet.cards(self) -> List<Card> { @lines.map(line => line.card) }
 
 pub fn Sheet.is_finished(self) -> Bool { @lines.all(line => line.year() is not none) }
+
+pub fn Sheet.is_fair(self, margin: Margin) -> Bool { @lines.all(line => line.is_fair(margin)) }
 
 pub fn Sheet.year_for(self, card: Card) -> Year? {
   (try @lines.first_where(line => line.card == card)).year()
@@ -61,10 +62,10 @@ pub fn Sheet.answer(edit self, id: Int, reply: Reply) {
 }
 
 // Accepting a false claim is never right, and accepting a true one always is.
-pub proof fn only_true_claims_can_be_accepted(sheet: Sheet) {
+pub proof fn only_true_claims_can_be_accepted(sheet: Sheet, margin: Margin) {
   claim every line in sheet.lines {
-    if line.reply == :accepted {
-      line.year() is some(year) and (judge(year, line.card.span) is none) == line.is_true()
+    if sheet.is_fair(margin) and line.reply == :accepted {
+      line.year() is some(year) and (judge(year, line.card.span, margin) is none) == line.is_true()
     }
   }
 }

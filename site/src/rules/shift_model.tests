@@ -107,9 +107,10 @@ fn draw_card(id: Int, edit rng: Rng) -> Card {
 // Cards are put anywhere, but often together at one end, since that's what makes a shift.
 fn draw_row(cards: [Card], edit rng: Rng) -> List<Piece> {
   dealt = card.by_date(rng.sample(cards, min(cards.size, 2 + rng.below(7))))
-  var row = dealt.filter(card => card.is_anchor()).map(card => Piece { card, is_pinned: true })
+  var row =
+    dealt.filter(card => card.is_anchor(:twenty)).map(card => Piece { card, is_pinned: true })
   habit = rng.below(3)
-  for card in dealt.filter(card => not card.is_anchor()) {
+  for card in dealt.filter(card => not card.is_anchor(:twenty)) {
     at = [0, row.size, rng.below(row.size + 1)][habit]
     row.insert(at, Piece { card, is_pinned: false })
   }

@@ -21,7 +21,7 @@ pub view Lanes() {
       for standing in Standing.all {
         <span><i class="dot" data-tone={standing}></i>{standing.label}</span>
       }
-      if library.deck.cards.any(card => card.wrong_year() is not none) {
+      if library.deck.cards.any(card => card.wrong_year(library.margin) is not none) {
         <span><i class="dot year" data-tone=""></i>"Your wrong year"</span>
       }
     </figcaption>
@@ -30,7 +30,7 @@ pub view Lanes() {
 
 // A card's dates, stretched to take in her year if that's wrong.
 fn with_wrong_year(card: Card) -> Span {
-  wrong = card.wrong_year() else return card.span
+  wrong = card.wrong_year(library.margin) else return card.span
   Span { from: min(card.span.from, wrong.year), to: max(card.span.to, wrong.year) }
 }
 
@@ -47,7 +47,7 @@ view Lane(school: School, years: Scale) {
         if school.name.is_empty() { "No school" } else { {school.name} }
       </strong>
       <small>
-        "{school.cards.count(card => card.is_anchor())} of {school.cards.size} anchored"
+        "{school.cards.count(card => card.is_anchor(library.margin))} of {school.cards.size} anchored"
       </small>
     </div>
     <div class="track">
@@ -68,7 +68,7 @@ view Lane(school: School, years: Scale) {
       for i, card in school.cards { <Dot card={card} years={years} tier={@tiers[i]}/> }
     </div>
   </div>
-  <WrongYears cards={misdating.wrongly_dated(school.cards)} years={years}/>
+  <WrongYears cards={misdating.wrongly_dated(school.cards, library.margin)} years={years}/>
 }
 
 // Below a lane, a line from each wrongly dated card to her year for it.
@@ -80,7 +80,7 @@ view WrongYears(cards: [Card], years: Scale) {
     <div></div>
     <div class="wrong-years" style.--lines={last_tier + 1}>
       for i, card in cards {
-        wrong = card.wrong_year() else continue
+        wrong = card.wrong_year(library.margin) else continue
         middle = card.span.middle()
         label = "Your year for {card.title}, {dates.write_year(wrong.year)}: {findings.describe_year(wrong)}"
         <div style.--tier={tiers[i]} data-tone={wrong.direction}>
@@ -130,7 +130,7 @@ fn moved(year: Int, direction: Direction, by: Int) -> Int {
 }
 
 view Dot(card: Card, years: Scale, tier: Int) {
-  label = "{card.title}, {dates.write(card.span)}: {card.standing().label}"
+  label = "{card.title}, {dates.write(card.span)}: {card.standing(library.margin).label}"
 
   <Stretch
     class="dot"
@@ -141,7 +141,7 @@ view Dot(card: Card, years: Scale, tier: Int) {
     role="img"
     aria-label={label}
     data-tip={label}
-    data-tone={card.standing()}
+    data-tone={card.standing(library.margin)}
   />
 }
 

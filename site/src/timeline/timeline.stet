@@ -17,7 +17,7 @@ pub view Timeline() {
     <hgroup>
       <h1>"The timeline as you know it"</h1>
       <p>
-        "{@cards.count(card => card.is_anchor())} of {@cards.size.with_noun("card", "cards")} "
+        "{@cards.count(card => card.is_anchor(library.margin))} of {@cards.size.with_noun("card", "cards")} "
         "anchored, after {library.deck.rounds.with_noun("row", "rows")}."
         if library.shelf == :sample {
           " This trainee is made up, and you can carry on in her place."
@@ -41,7 +41,7 @@ pub view Timeline() {
   if @cards.any(card => card.estimate is not none) {
     <section>
       <h2>"Wrong years"</h2>
-      <WrongYears cards={misdating.wrongly_dated(@cards)}/>
+      <WrongYears cards={misdating.wrongly_dated(@cards, library.margin)}/>
     </section>
   }
 }
@@ -69,14 +69,16 @@ view WrongYears(cards: [Card]) {
   if cards.is_empty() { <p class="muted">"Your latest years are all right."</p> }
   <ul class="wrong">
     for card in cards {
-      wrong = card.wrong_year() else continue
+      wrong = card.wrong_year(library.margin) else continue
       <li data-tone={wrong.direction}>
         <p>
           <strong>{card.title}</strong>
           " ({dates.write(card.span)}): your year was {dates.write_year(wrong.year)}, "
           "{findings.describe_year(wrong)}."
         </p>
-        if card.is_barred() { <small>"{card.standing().label}."</small> }
+        if card.is_barred(library.margin) {
+          <small>"{card.standing(library.margin).label}."</small>
+        }
       </li>
     }
   </ul>

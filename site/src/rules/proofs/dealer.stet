@@ -14,9 +14,15 @@ spec fn is_nearest_due(at: Int, target: Int, due: [Int], taken: [Int], reach: In
   }
 }
 
-spec fn is_nearest_anchor(at: Int, target: Int, timeline: [Card], taken: [Int]) -> Bool {
+spec fn is_nearest_anchor(
+  at: Int,
+  target: Int,
+  timeline: [Card],
+  taken: [Int],
+  margin: Margin,
+) -> Bool {
   every other, card in timeline {
-    if card.is_anchor() and not taken.has(other) {
+    if card.is_anchor(margin) and not taken.has(other) {
       (at - target).abs() <= (other - target).abs() + 2
     }
   }
@@ -71,6 +77,7 @@ proof fn pinned_near(
   reach: Int,
   round: Round,
   timeline: [Card],
+  margin: Margin,
 ) {
   require 0 <= at < timeline.size
   require every i in asked { 0 <= i < timeline.size and round.hand.has(timeline[i]) }
@@ -80,8 +87,8 @@ proof fn pinned_near(
 
   require any target in 0..timeline.size {
     (start <= target < start + reach or is_rematch(target, timeline, asked))
-      and is_nearest_anchor(at, target, timeline, asked + pinned)
+      and is_nearest_anchor(at, target, timeline, asked + pinned, margin)
   }
 
-  claim is_pinned_near(timeline[at], start, reach, round, timeline)
+  claim is_pinned_near(timeline[at], start, reach, round, timeline, margin)
 }

@@ -15,8 +15,8 @@ spec fn is_group(group: [Card], name: Str, cards: [Card]) -> Bool {
 }
 
 // Whether the card is pinned if it's an anchor from outside the school, and asked if it isn't.
-spec fn is_dealt(card: Card, round: Round, name: Str) -> Bool {
-  if is_outside_anchor(card, name) {
+spec fn is_dealt(card: Card, round: Round, name: Str, margin: Margin) -> Bool {
+  if is_outside_anchor(card, name, margin) {
     round.row.any(piece => piece.card == card)
   } else {
     round.hand.has(card)
@@ -24,10 +24,10 @@ spec fn is_dealt(card: Card, round: Round, name: Str) -> Bool {
 }
 
 // Whether each card that's asked came with all of a group that it's in.
-spec fn has_whole_groups(round: Round, groups: [List<Card>], name: Str) -> Bool {
+spec fn has_whole_groups(round: Round, groups: [List<Card>], name: Str, margin: Margin) -> Bool {
   every card in round.hand {
     any group in groups {
-      group.has(card) and every mate in group { is_dealt(mate, round, name) }
+      group.has(card) and every mate in group { is_dealt(mate, round, name, margin) }
     }
   }
 }
@@ -40,21 +40,28 @@ spec fn came_whole(chosen: [Card], groups: [List<Card>]) -> Bool {
   }
 }
 
-proof fn dealt_whole(chosen: [Card], groups: [List<Card>], round: Round, name: Str) {
-  require came_whole(chosen, groups) and every card in chosen { is_dealt(card, round, name) }
+proof fn dealt_whole(
+  chosen: [Card],
+  groups: [List<Card>],
+  round: Round,
+  name: Str,
+  margin: Margin,
+) {
+  require came_whole(chosen, groups)
+    and every card in chosen { is_dealt(card, round, name, margin) }
   require every card in round.hand { chosen.has(card) }
-  claim has_whole_groups(round, groups, name)
+  claim has_whole_groups(round, groups, name, margin)
 }
 
-proof fn chosen_are_apart(cards: [Card], chosen: [Card], posts: [Card], name: Str) {
+proof fn chosen_are_apart(cards: [Card], chosen: [Card], posts: [Card], name: Str, margin: Margin) {
   require chosen.all_distinct(card => card) and every card in chosen { cards.has(card) }
   require every card in posts {
-    cards.has(card) and (is_outside_anchor(card, name) or not chosen.has(card))
+    cards.has(card) and (is_outside_anchor(card, name, margin) or not chosen.has(card))
   }
 
   claim if have_distinct_ids(cards) and have_distinct_ids(posts) {
-    are_apart(posts, chosen.filter(card => not is_outside_anchor(card, name)))
-      and have_distinct_ids(chosen.filter(card => is_outside_anchor(card, name)))
+    are_apart(posts, chosen.filter(card => not is_outside_anchor(card, name, margin)))
+      and have_distinct_ids(chosen.filter(card => is_outside_anchor(card, name, margin)))
   }
 
   prove if have_distinct_ids(cards) { have_distinct_ids(chosen) }
