@@ -4,23 +4,21 @@ import ../library
 import ../parts/appraise_button { AppraiseButton }
 import ../parts/axis { Axis }
 import ../parts/face { Face }
-import ../parts/findings { Notices }
-import ../rules/card { Standing, judge }
+import ../parts/findings { Notices, WhyWrong }
+import ../rules/card { Standing }
 import ../rules/dates
 import ../rules/scale
 import ../rules/sheet { Line, Sheet }
 import ../rules/span { Span, Year }
 
 pub view Appraised(sheet: Sheet) {
-  live right = sheet.lines.count(
-    line => line.year() is some(year) and judge(year, line.card.span, library.margin) is none
-  )
+  live right = sheet.lines.count(line => line.year() is not none and line.wrong_year(library.margin) is none)
 
   <header class="heading">
     <hgroup>
       <h1>"{@right} of {sheet.lines.size.with_noun("year", "years")} right"</h1>
       <p>
-        "A year is right if it's within {library.margin.years} years of the true dates, in the shaded stretch."
+        "A year that you type is right if it's within {library.margin.years} years of the true dates, in the shaded stretch."
       </p>
     </hgroup>
     <div class="row">
@@ -37,7 +35,7 @@ pub view Appraised(sheet: Sheet) {
 }
 
 view Result(line: Line, year: Year) {
-  live wrong = judge(year, line.card.span, library.margin)
+  live wrong = line.wrong_year(library.margin)
 
   <li data-tone={if @wrong is some(it) { it.direction.name } else { "right" }}>
     <Face card={line.card} is_wide/>
@@ -49,6 +47,7 @@ view Result(line: Line, year: Year) {
         " "
         <span class="reply">{describe_reply(line)}</span>
       </p>
+      if @wrong is some(it) { <WhyWrong wrong={it}/> }
       if library.deck.cards.first_where(card => card.id == line.card.id) is some(now) {
         if now.is_barred(library.margin) {
           <p class="standing" data-tone="barred">{Standing.barred.label}</p>

@@ -24,3 +24,5 @@ button { height: auto; min-height: 2.25rem; border-color: transparent; backgroun
 ul { display: grid; gap: 0.5rem; margin: 0; padding: 0; list-style: none }
 li { display: flex; flex-wrap: wrap; align-items: center; gap: 0.3rem 1rem; margin: 0 }
 li p { flex: 1 1 14rem }
+
+.why-wrong { font-size: 0.85rem; opacity: 0.8 }

@@ -140,3 +140,10 @@ pub fn describe_cause(school: School, direction: Direction) -> Text {
 pub fn describe_year(wrong: WrongYear) -> Text {
   "{Int(wrong.distance).with_noun("year", "years")} too {wrong.direction.name}"
 }
+
+// Only a false claim that she accepted can be wrong within the margin.
+pub view WhyWrong(wrong: WrongYear) {
+  if wrong.distance <= library.margin.years {
+    <p class="why-wrong">"The margin is for years that you type, and not for a claim that you accept."</p>
+  }
+}

@@ -7,7 +7,7 @@ pub const answers_to_anchor = 2
 
 pub const answers_kept = 6
 
-// How far from a card's dates a year may be, and still be right.
+// How far from a card's dates a year that she types may be, and still be right.
 pub table Margin | years: Int {
   five           | 5
   ten            | 10
@@ -54,18 +54,32 @@ pub type Answer =
 pub Answer is Json
 
 // The year that she gave a card, and in which appraisal. Later appraisals have higher numbers.
-pub data Estimate { year: Year, appraisal: Int }
+pub data Estimate {
+  year: Year,
+  appraisal: Int,
+  was_accepted: Bool = false,  // Older decks didn't say, so their years count as typed.
+}
+
 pub Estimate is Json
 
 // A wrong year, and how far it is from the card's dates.
 pub data WrongYear { year: Year, direction: Direction, distance: u32 }
 
+// A claim that she accepts gets no margin, or a wider one would make a false claim right.
+pub spec fn is_right(year: Int, span: Span, margin: Margin, was_accepted: Bool) -> Bool {
+  if was_accepted {
+    span.from <= year <= span.to
+  } else {
+    span.from - margin.years <= year <= span.to + margin.years
+  }
+}
+
 // How this year is wrong for a card that has these dates, if it is.
-pub fn judge(year: Year, span: Span, margin: Margin) -> WrongYear? {
-  claim (result is none) == (span.from - margin.years <= year <= span.to + margin.years)
+pub fn judge(year: Year, span: Span, margin: Margin, was_accepted: Bool = false) -> WrongYear? {
+  claim (result is none) == is_right(year, span, margin, was_accepted)
   claim if result is some(wrong) {
     wrong.year == year
-      and wrong.distance > margin.years
+      and wrong.distance > 0
       and year
         == if wrong.direction == :early {
           span.from - wrong.distance
@@ -75,7 +89,7 @@ pub fn judge(year: Year, span: Span, margin: Margin) -> WrongYear? {
   }
 
   distance = span.distance_to(Span { from: year, to: year })
-  if distance <= margin.years { return none }
+  if distance == 0 or (distance <= margin.years and not was_accepted) { return none }
   WrongYear {
     year,
     direction: if year < span.from { :early } else { :late },
@@ -100,7 +114,7 @@ pub fn Card.is_anchor(self, margin: Margin) -> Bool {
   claim result
     == (@is_settled()
       and if @estimate is some(latest) {
-        @span.from - margin.years <= latest.year <= @span.to + margin.years
+        is_right(latest.year, @span, margin, latest.was_accepted)
       })
 
   @is_settled() and @wrong_year(margin) is none
@@ -108,7 +122,8 @@ pub fn Card.is_anchor(self, margin: Margin) -> Bool {
 
 // How her latest year for it was wrong, if it was.
 pub fn Card.wrong_year(self, margin: Margin) -> WrongYear? {
-  judge((try @estimate).year, @span, margin)
+  latest = try @estimate
+  judge(latest.year, @span, margin, was_accepted: latest.was_accepted)
 }
 
 // The number of its latest appraisal, which is 0 if it has had none.

@@ -3,7 +3,7 @@ import json { Json }
 import random
 import unicode
 import ./appraiser
-import ./card { Card, Estimate, Margin, differ_only_in_years, have_distinct_ids }
+import ./card { Card, Margin, differ_only_in_years, have_distinct_ids }
 import ./closeness
 import ./dates
 import ./dealer
@@ -506,6 +506,15 @@ pub fn Deck.check_sheet(edit self) {
     self == old self
   }
 
+  // At this margin or any that she sets later, a card's year is as right or wrong as its line says.
+  claim if old @stage is :appraising(open) and open.is_finished() {
+    every i, card in old @cards {
+      if open.lines.first_where(line => line.card == card) is some(line) {
+        every margin: Margin { @cards[i].wrong_year(margin) == line.wrong_year(margin) }
+      }
+    }
+  }
+
   // No answer from a row changes, and so no shift or held miss does.
   claim differ_only_in_years(old @cards, @cards)
   claim diagnosis.have_same_shifts(old @cards, @cards)
@@ -530,8 +539,8 @@ pub fn Deck.check_sheet(edit self) {
 
   appraisal = (@cards.map(card => card.last_appraised()).max() else 0) + 1
   @stage = :appraised(finished)
-  @cards = @cards.map(card => match finished.year_for(card) {
-    some(year) => Card { ..card, estimate: Estimate { year, appraisal } }
+  @cards = @cards.map(card => match finished.estimate_for(card, appraisal) {
+    some(estimate) => Card { ..card, estimate }
     none => card
   })
 

@@ -259,6 +259,18 @@ test "a sheet is recorded once, when every card has a year, and changes nothing 
   }
 }
 
+test "a false claim that she accepted is wrong at every margin, until she types that year" {
+  var deck = Deck(cards: [guessed(known(1600), 1570), event(1700)])
+  deck.appraise(2027, 1)
+  accept_the_rest(edit deck)
+  expect Margin.all.all(margin => deck.cards[0].wrong_year(margin)?.distance == 30)
+
+  deck.appraise(2027, 2)
+  deck.reply(1600, :typed("1570"))
+  deck.check_sheet()
+  expect Margin.all.filter(margin => deck.cards[0].is_anchor(margin)) == [:fifty]
+}
+
 test "appraisals go through all of the cards before they come back to one" (seed: u8) {
   var deck = Deck(cards: List.filled_by(18, i => known(1500 + i))), sheets = List<List<Int>>()
   for step in 0..6 {

@@ -1,5 +1,5 @@
 // Finding the schools that her latest years have wrong. Unlike a shift, that needs no outside card.
-import ./card { Card, Direction, Margin, by_date }
+import ./card { Card, Direction, Margin, by_date, is_right }
 import ./diagnosis
 
 const cards_to_misdate = 3
@@ -14,15 +14,22 @@ pub data Misdating {
   years: Int,
 }
 
-// Whether her latest year for this card is at least this far from its dates, in this direction.
-spec fn is_out_by(card: Card, direction: Direction, years: Int) -> Bool {
+// Whether her latest year for this card is wrong, by at least this much in this direction.
+spec fn is_out_by(card: Card, direction: Direction, years: Int, margin: Margin) -> Bool {
   card.estimate is some(latest)
+    and not is_right(latest.year, card.span, margin, latest.was_accepted)
     and years
       <= if direction == :early { card.span.from - latest.year } else { latest.year - card.span.to }
 }
 
-spec fn out_by(cards: [Card], school: Str, direction: Direction, years: Int) -> Int {
-  cards.count(card => card.school == school and is_out_by(card, direction, years))
+spec fn out_by(
+  cards: [Card],
+  school: Str,
+  direction: Direction,
+  years: Int,
+  margin: Margin,
+) -> Int {
+  cards.count(card => card.school == school and is_out_by(card, direction, years, margin))
 }
 
 spec fn appraised_in(cards: [Card], school: Str) -> Int {
@@ -30,20 +37,20 @@ spec fn appraised_in(cards: [Card], school: Str) -> Int {
 }
 
 pub spec fn is_misdated(cards: [Card], school: Str, direction: Direction, margin: Margin) -> Bool {
-  wrong = out_by(cards, school, direction, margin.years + 1)
+  wrong = out_by(cards, school, direction, 1, margin)
   school != ""
     and (wrong >= 3 or wrong == cards.count(card => card.school == school) == 2)
     and 2 * wrong > appraised_in(cards, school)
-    and wrong >= 3 * out_by(cards, school, direction.opposite(), margin.years + 1)
+    and wrong >= 3 * out_by(cards, school, direction.opposite(), 1, margin)
 }
 
 // Whether the notice's figures are true of the deck. Its years are the median, or the lower of the
 // middle two.
 spec fn has_true_figures(it: Misdating, cards: [Card], margin: Margin) -> Bool {
-  it.wrong == out_by(cards, it.school, it.direction, margin.years + 1)
+  it.wrong == out_by(cards, it.school, it.direction, 1, margin)
     and it.appraised == appraised_in(cards, it.school)
-    and 2 * out_by(cards, it.school, it.direction, it.years) > it.wrong
-    and 2 * out_by(cards, it.school, it.direction, it.years + 1) <= it.wrong
+    and 2 * out_by(cards, it.school, it.direction, it.years, margin) > it.wrong
+    and 2 * out_by(cards, it.school, it.direction, it.years + 1, margin) <= it.wrong
 }
 
 pub fn misdating_of(cards: [Card], school: Str, margin: Margin) -> Misdating? {
@@ -80,16 +87,16 @@ pub fn misdating_of(cards: [Card], school: Str, margin: Margin) -> Misdating? {
 
 // How far out each of the school's years is, of those that are wrong in this direction.
 fn distances(cards: [Card], school: Str, direction: Direction, margin: Margin) -> List<u32> {
-  claim result.size == out_by(cards, school, direction, margin.years + 1)
-  claim every years in result { years > margin.years }
-  claim every least in (margin.years + 1)..=Int(u32.max_value()) + 1 {
-    result.count(years => years >= least) == out_by(cards, school, direction, least)
+  claim result.size == out_by(cards, school, direction, 1, margin)
+  claim every years in result { years >= 1 }
+  claim every least in 1..=Int(u32.max_value()) + 1 {
+    result.count(years => years >= least) == out_by(cards, school, direction, least, margin)
   }
 
   var found = List<u32>()
   for at, card in cards {
-    invariant every least in (margin.years + 1)..=Int(u32.max_value()) + 1 {
-      found.count(years => years >= least) == out_by(cards[..at], school, direction, least)
+    invariant every least in 1..=Int(u32.max_value()) + 1 {
+      found.count(years => years >= least) == out_by(cards[..at], school, direction, least, margin)
     }
 
     if card.school == school
@@ -134,7 +141,7 @@ pub fn misdated_schools(cards: [Card], margin: Margin) -> List<Misdating> {
   } by {
     prove if is_misdated(cards, school, direction, margin) {
       any card in cards {
-        card.school == school and is_out_by(card, direction, margin.years + 1)
+        card.school == school and is_out_by(card, direction, 1, margin)
       }
     }
   }

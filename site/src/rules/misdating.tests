@@ -1,3 +1,4 @@
+import ./card { Estimate }
 import ./examples { event, guessed }
 
 // A school whose cards' years are out by these amounts, with `others` that haven't been appraised.
@@ -24,6 +25,15 @@ test "they have to be most of those appraised, and three times those wrong the o
   expect found([50, 60, 70, 0, 0]) == (:late, 3, 5, 60) and found([50, 60, 70, 0, 0, 0]) is none
   expect found([50, 60, 70, -900]) == (:late, 3, 4, 60)
   expect found([50, 50, 50, 50, 50, -30, -30]) is none and found([-70, -60, 80]) is none
+}
+
+test "false claims that she accepted misdate a school, even within the margin" {
+  cards = school("Fog", [30, 35, 45]).map(card => {
+    Card { ..card, estimate: card.estimate.map(it => Estimate { ..it, was_accepted: true }) }
+  })
+
+  expect misdating_of(cards, "Fog", :fifty)?.years == 35
+    and found([30, 35, 45], margin: :fifty) is none
 }
 
 // A slow model, written from the ticket.

@@ -1,6 +1,6 @@
 // An appraisal in play: a claimed year for each card, and what she has made of it so far.
 import json { Json }
-import ./card { Card, Margin, judge }
+import ./card { Card, Estimate, Margin, WrongYear, judge }
 import ./dates
 import ./span { Year }
 
@@ -19,6 +19,11 @@ pub fn Line.year(self) -> Year? {
     :accepted => @claimed
     :typed(text) => dates.read_year(text)
   }
+}
+
+// How her year is wrong, if she has given one that is.
+pub fn Line.wrong_year(self, margin: Margin) -> WrongYear? {
+  judge(try @year(), @card.span, margin, was_accepted: @reply == :accepted)
 }
 
 pub fn Line.is_true(self) -> Bool { @card.span.from <= @claimed <= @card.span.to }
@@ -49,8 +54,9 @@ pub fn Sheet.is_finished(self) -> Bool { @lines.all(line => line.year() is not n
 
 pub fn Sheet.is_fair(self, margin: Margin) -> Bool { @lines.all(line => line.is_fair(margin)) }
 
-pub fn Sheet.year_for(self, card: Card) -> Year? {
-  (try @lines.first_where(line => line.card == card)).year()
+pub fn Sheet.estimate_for(self, card: Card, appraisal: Int) -> Estimate? {
+  line = try @lines.first_where(it => it.card == card)
+  Estimate { year: try line.year(), appraisal, was_accepted: line.reply == :accepted }
 }
 
 pub fn Sheet.answer(edit self, id: Int, reply: Reply) {
@@ -61,11 +67,16 @@ pub fn Sheet.answer(edit self, id: Int, reply: Reply) {
   @lines = @lines.map(line => if line.card.id == id { Line { ..line, reply } } else { line })
 }
 
-// Accepting a false claim is never right, and accepting a true one always is.
-pub proof fn only_true_claims_can_be_accepted(sheet: Sheet, margin: Margin) {
-  claim every line in sheet.lines {
-    if sheet.is_fair(margin) and line.reply == :accepted {
-      line.year() is some(year) and (judge(year, line.card.span, margin) is none) == line.is_true()
-    }
+// At any margin, accepting a false claim is never right, and accepting a true one always is.
+pub proof fn only_true_claims_can_be_accepted(line: Line, margin: Margin) {
+  claim if line.reply == :accepted {
+    line.year() is not none and (line.wrong_year(margin) is none) == line.is_true()
+  }
+}
+
+pub proof fn a_typed_year_is_right_within_the_margin(line: Line, margin: Margin) {
+  claim if line.reply is :typed(text) and dates.read_year(text) is some(year) {
+    (line.wrong_year(margin) is none)
+      == (line.card.span.from - margin.years <= year <= line.card.span.to + margin.years)
   }
 }

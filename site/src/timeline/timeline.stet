@@ -1,7 +1,7 @@
 // The whole deck at a glance: what she knows, what has shifted, and how the gaps have closed.
 import ../library
 import ../parts/appraise_button { AppraiseButton }
-import ../parts/findings { Notices }
+import ../parts/findings { Notices, WhyWrong }
 import ../rules/card { Card }
 import ../rules/dates
 import ../rules/deck { Outcome }
@@ -76,6 +76,7 @@ view WrongYears(cards: [Card]) {
           " ({dates.write(card.span)}): your year was {dates.write_year(wrong.year)}, "
           "{findings.describe_year(wrong)}."
         </p>
+        <WhyWrong wrong={wrong}/>
         if card.is_barred(library.margin) {
           <small>"{card.standing(library.margin).label}."</small>
         }
