@@ -127,13 +127,18 @@ spec fn is_well_drawn(
     and if span.from <= this_year { claimed <= this_year }
 }
 
-// Whether nothing is answered yet, and each claim is her own wrong year or else is well drawn.
+// Whether the claim is her own wrong year, or else is well drawn.
+spec fn is_well_claimed(line: Line, level: Level, this_year: Year, margin: Margin) -> Bool {
+  match line.card.wrong_year(margin) {
+    some(wrong) => line.claimed == wrong.year
+    none => is_well_drawn(line.claimed, line.card.span, level, this_year, margin)
+  }
+}
+
+// Whether nothing is answered yet, and each card is well claimed.
 pub spec fn is_well_dealt(sheet: Sheet, level: Level, this_year: Year, margin: Margin) -> Bool {
   every line in sheet.lines {
-    line.reply == :typed("") and match line.card.wrong_year(margin) {
-      some(wrong) => line.claimed == wrong.year
-      none => is_well_drawn(line.claimed, line.card.span, level, this_year, margin)
-    }
+    line.reply == :typed("") and is_well_claimed(line, level, this_year, margin)
   }
 }
 
@@ -152,12 +157,50 @@ pub fn sheet_of(
   rng.shuffle(edit cards)
   var lines = List<Line>()
   for card in cards {
-    claimed =
-      card.wrong_year(margin)?.year else draw_claim(card.span, level, this_year, margin, edit rng)
-    lines.push(Line { card, claimed })
+    lines.push(Line { card, claimed: claim_for(card, level, this_year, margin, edit rng) })
   }
 
   Sheet(lines)
+}
+
+// Whether only the claims that are unfair at this margin have been replaced, and she has lost
+// nothing but her acceptance of those.
+pub spec fn is_refitted(
+  before: Sheet,
+  after: Sheet,
+  level: Level,
+  this_year: Year,
+  margin: Margin,
+) -> Bool {
+  after.lines.size == before.lines.size and every i, was in before.lines {
+    now = after.lines[i]
+    if was.is_fair(margin) {
+      now == was
+    } else {
+      now.card == was.card
+        and is_well_claimed(now, level, this_year, margin)
+        and now.reply == if was.reply == :accepted { :typed("") } else { was.reply }
+    }
+  }
+}
+
+// An unfinished sheet, with new claims for those that a change of margin has made unfair.
+pub fn refit(open: Sheet, level: Level, this_year: Year, margin: Margin, edit rng: Rng) -> Sheet {
+  claim result.is_fair(margin) and is_refitted(open, result, level, this_year, margin)
+
+  var lines = copy open.lines
+  for edit line in lines {
+    if line.is_fair(margin) { continue }
+
+    line.claimed = claim_for(line.card, level, this_year, margin, edit rng)
+    if line.reply == :accepted { line.reply = :typed("") }
+  }
+
+  Sheet(lines)
+}
+
+fn claim_for(card: Card, level: Level, this_year: Year, margin: Margin, edit rng: Rng) -> Year {
+  card.wrong_year(margin)?.year else draw_claim(card.span, level, this_year, margin, edit rng)
 }
 
 // A true year or a false one, at even odds. The odds are settled before the side, so that they're

@@ -90,7 +90,7 @@ pub type Deck {
   claim every method except [check, start_over] {
     @level == old @level and @rounds == old @rounds and @outcomes == old @outcomes
   }
-  claim every method { @margin == old @margin }
+  claim every method except [set_margin] { @margin == old @margin }
 
 pub Deck is Json
 
@@ -545,6 +545,34 @@ pub fn Deck.check_sheet(edit self) {
   })
 
   proof diagnosis.years_move_no_shift(old @cards, @cards)
+}
+
+// `this_year` and `seed` are for any claim that has to be drawn again.
+pub fn Deck.set_margin(edit self, margin: Margin, this_year: Year, seed: Int) {
+  // No card changes, and so no year, answer, shift or held miss does. Nor does the closeness.
+  claim self == Deck { ..old self, margin, stage: @stage }
+  claim if margin == old @margin { self == old self }
+
+  // A row only ends if it pins a card that's now barred, and a sheet never does.
+  claim match old @stage {
+    :studying(round) | :placing(round) => @stage
+      == if round.anchors().any(card => card.is_barred(margin)) { :idle } else { old @stage }
+    :relearning(was) =>
+      @stage is :relearning(now) and appraiser.is_refitted(was, now, @level, this_year, margin)
+    :appraising(was) =>
+      @stage is :appraising(now) and appraiser.is_refitted(was, now, @level, this_year, margin)
+    :idle | :marked(_) | :appraised(_) => @stage == old @stage
+  }
+
+  var rng = random.new(seed)
+  @stage = match @stage {
+    :studying(round) | :placing(round) if not has_current_anchors(round, @cards, margin) => :idle
+    :relearning(open) => :relearning(appraiser.refit(open, @level, this_year, margin, edit rng))
+    :appraising(open) => :appraising(appraiser.refit(open, @level, this_year, margin, edit rng))
+    else => @stage
+  }
+
+  @margin = margin
 }
 
 pub proof fn wrong_years_are_never_pinned(deck: Deck) {
