@@ -3,7 +3,7 @@ import json { Json }
 import locale
 import storage
 import time
-import ./rules/card { Card }
+import ./rules/card { Card, Margin }
 import ./rules/deck { Deck }
 import ./rules/entry { Entry, Problem }
 import ./rules/invented
@@ -117,10 +117,18 @@ pub fn reply(id: Int, reply: Reply) { change(it => it.reply(id, reply)) }
 
 pub fn check_sheet() { change(it => it.check_sheet()) }
 
+pub fn set_margin(next: Margin) {
+  (year, seed) = (this_year(), new_seed())
+  change(it => it.set_margin(next, year, seed))
+}
+
 // The sample goes back to where its trainee left it, and the other decks to having no answers.
+// Each keeps its margin.
 pub fn start_over() {
   if @shelf == :sample {
-    @sample_deck.set(trainees_orrevane)
+    var fresh = trainees_orrevane
+    fresh.set_margin(@margin, this_year(), new_seed())
+    @sample_deck.set(fresh)
   } else {
     change(it => it.start_over())
   }

@@ -18,7 +18,9 @@ pub view Lesson(round: Round, school: Str) {
 pub view Relearning(sheet: Sheet) {
   cards = sheet.cards()
   first = cards.first() else return
-  known = library.deck.cards.filter(card => card.is_anchor(library.margin))
+
+  // A wider margin may have made anchors of these cards themselves.
+  known = library.deck.cards.filter(card => card.is_anchor(library.margin) and not cards.has(card))
   anchors = Set.of(cards.filter_map(card => nearest_anchor(known, card))).keys()
 
   <Ties cards={cards} anchors={anchors}>

@@ -1,3 +1,8 @@
+.margin { display: flex; flex-wrap: wrap; align-items: center; gap: 0.4rem 0.75rem }
+.margin small { flex: 1 1 16rem }
+.margin .segmented { flex-wrap: wrap }
+@media (width < 400px) { .margin button { padding-inline: 0.45rem } }
+
 .below { display: grid; grid-template-columns: repeat(auto-fit, minmax(min(22rem, 100%), 1fr)); gap: 1.25rem 3rem }
 h2 { margin: 0 0 0.5rem; font-size: 1.25rem }
 

@@ -1,8 +1,9 @@
 // The whole deck at a glance: what she knows, what has shifted, and how the gaps have closed.
+import widgets/toasts
 import ../library
 import ../parts/appraise_button { AppraiseButton }
 import ../parts/findings { Notices, WhyWrong }
-import ../rules/card { Card }
+import ../rules/card { Card, Margin }
 import ../rules/dates
 import ../rules/deck { Outcome }
 import ../rules/diagnosis
@@ -26,6 +27,7 @@ pub view Timeline() {
     </hgroup>
     <AppraiseButton on.start={screens.go(:drill)}/>
   </header>
+  <MarginChoice/>
   <Notices on.start={screens.go(:drill)}/>
   <Lanes/>
   <div class="below">
@@ -44,6 +46,36 @@ pub view Timeline() {
       <WrongYears cards={misdating.wrongly_dated(@cards, library.margin)}/>
     </section>
   }
+}
+
+view MarginChoice() {
+  fn choose(margin: Margin) {
+    before = copy library.deck.stage
+    library.set_margin(margin)
+    if library.deck.stage == before { return }
+
+    toasts.show(
+      if library.deck.stage == :idle {
+        "Your unfinished row has ended, since this margin bars a card that was pinned in it."
+      } else {
+        "Your unfinished sheet has new claims where this margin needs them. What you typed is kept."
+      }
+    )
+  }
+
+  <div class="margin">
+    <strong id="margin-name">"Margin"</strong>
+    <div class="segmented" role="group" aria-labelledby="margin-name" aria-describedby="margin-use">
+      for margin in Margin.all {
+        <button aria-pressed={margin == library.margin} on.click={choose(margin)}>
+          "{margin.years} years"
+        </button>
+      }
+    </div>
+    <small id="margin-use" class="muted">
+      "A year that you type is right if it's this near. That goes for those you've already typed, too."
+    </small>
+  </div>
 }
 
 view Misses(cards: [Card]) {

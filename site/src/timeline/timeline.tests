@@ -1,5 +1,5 @@
 import json
-import test_tabs { BrowserTab, css, open_tab, role, wait }
+import test_tabs { BrowserTab, css, open_blank_tab, open_tab, role, wait }
 import ../rules/card
 import ../rules/examples { event, guessed, known, slipped }
 import ../scenes { dated, open_with }
@@ -205,4 +205,20 @@ test "every wrong year is drawn where she has it, even beyond the deck's dates o
 
   tab.resize(360, 640)
   expect not tab.overflows_horizontally(css("html"))
+}
+
+test "the margin can be set by the keys, or by touch on a phone" {
+  tab = open_blank_tab()
+  tab.add_touch_screen()
+  tab.resize(320, 640)
+  tab.visit("/?screen=timeline")
+  expect tab.texts(css(".margin button")) == ["5 years", "10 years", "20 years", "50 years"]
+  expect tab.has_text(css(".margin small"), "A year that you type is right if it's this near.")
+  expect not tab.overflows_horizontally(css("html"))
+
+  tab.press_in("Appraise dates", "tab")
+  tab.press("enter")
+  expect tab.texts(css(".margin [aria-pressed=true]")) == ["5 years"] and tab.is_focused("5 years")
+  tab.tap("50 years")
+  expect tab.texts(css(".margin [aria-pressed=true]")) == ["50 years"]
 }
