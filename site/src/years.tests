@@ -525,6 +525,73 @@ test "each deck keeps its own margin after a reload, in another tab and after st
   expect chosen_margin(tab) == ["20 years"]
 }
 
+test "a margin that bars a pinned card ends the row, in every tab, and she's told" {
+  tab = open_round([guessed(dated("Oak", 1500, rights: 2), 1508)], [dated("Lark", 1450)])
+  other = open_tab("/")
+  set_margin(tab, 10)
+  expect row(other) == ["Oak"] and tab.count(css(".toast")) == 0
+
+  tab.click("5 years")
+  expect tab.has_text(css(".toast"), "Your unfinished row has ended")
+  other.reload()
+  expect row(other).is_empty() and other.count(css(".alert")) == 0
+}
+
+test "a sheet keeps what she has typed when another tab changes the margin" {
+  tab = open_appraisal()
+  finish_sheet(tab, years: baroque_near)
+  tab.click("Appraise dates")
+  tab.type("Your year for Watch", "1630")
+  other = open_tab("/")
+  set_margin(other, 10)
+  expect other.has_text(css(".toast"), "Your unfinished sheet has new claims")
+  expect tab.has_text(css("hgroup p"), "Within 10 years")
+    and tab.value("Your year for Watch") == "1630"
+  expect baroque_near.all(((title, year)) => claimed(tab, title) == year)
+}
+
+test "Relearn doesn't tie a card to itself once a wider margin has made it an anchor" {
+  tab = open_appraisal()
+  finish_sheet(tab, years: baroque_near)
+  set_margin(tab, 10)
+  tab.click("Relearn Baroque")
+  ties = tab.texts(css(".ties p"))
+  set_margin(tab, 20)
+  tab.click("Drill")
+  expect ties.size == 3 and tab.texts(css(".ties p")) == ties
+}
+
+test "a false claim that she accepted stays wrong within a wider margin, and she's told why" {
+  tab = open_appraisal(cards: [guessed(paintings[4], 1570), paintings[1]])
+  tab.click("Accept 1570 for Matthew")
+  tab.click("Check the sheet")
+  expect tab.count(css(".why-wrong")) == 0
+
+  set_margin(tab, 50)
+  why = "The margin is for years that you type, and not for a claim that you accept."
+  expect tab.texts(css(".wrong p"))
+    == ["Matthew (1600): your year was 1570, 30 years too early.", why]
+  tab.click("Drill")
+  expect result(tab, "Matthew", ":is(.verdict, .why-wrong, .standing)")
+    == ["30 years too early", why, "Barred only by its year"]
+}
+
+// The page saved this before it had margins, two cards into a second sheet.
+const deck_with_years: Str = embed "before_margins.json"
+
+test "an older deck opens at 20, with its years, anchors and notice, and the sheet under way" {
+  tab = open_with(deck_with_years)
+  expect tab.value("Your year for Watch") == "1640" and tab.is_visible("3 cards have no year yet.")
+  tab.click("Timeline")
+  expect chosen_margin(tab) == ["20 years"]
+    and tab.is_visible("2 of 5 cards anchored, after 0 rows.")
+  expect misdated(tab)[1]
+    == "3 of the 3 cards you've appraised were too early, typically by 60 years."
+
+  tab.click("50 years")
+  expect tab.is_visible("3 of 5 cards anchored, after 0 rows.") and misdated(tab).is_empty()
+}
+
 test "two thousand wrong years can be drawn, listed and relearned, on a phone" {
   set_time_limit(120s)
 
@@ -545,4 +612,19 @@ test "two thousand wrong years can be drawn, listed and relearned, on a phone" {
   finish_sheet(tab)
   expect misdated(tab)
     .has("School 7: 19 of the 25 cards you've appraised were too late, typically by 100 years.")
+}
+
+test "the margin can bar two thousand anchors at once, and free them again" {
+  set_time_limit(120s)
+
+  tab = open_deck(List.filled_by(2000, i => {
+    card = dated("Work {i}", 1000 + i / 2, school: "School {i / 25}", rights: 2)
+    guessed(Card { ..card, id: i }, 1015 + i / 2)
+  }))
+
+  set_margin(tab, 10)
+  expect tab.texts(css(".misdated h2")) == ["80 schools misdated too late"]
+  expect tab.count(css(".wrong li")) == 2000
+  tab.click("20 years")
+  expect tab.is_visible("2000 of 2,000 cards anchored, after 0 rows.") and misdated(tab).is_empty()
 }
