@@ -12,7 +12,8 @@ import ../rules/sheet { Line, Sheet }
 import ../rules/span { Span, Year }
 
 pub view Appraised(sheet: Sheet) {
-  live right = sheet.lines.count(line => line.year() is not none and line.wrong_year(library.margin) is none)
+  live right =
+    sheet.lines.count(line => line.year() is not none and line.wrong_year(library.margin) is none)
 
   <header class="heading">
     <hgroup>

@@ -144,6 +144,8 @@ pub fn describe_year(wrong: WrongYear) -> Text {
 // Only a false claim that she accepted can be wrong within the margin.
 pub view WhyWrong(wrong: WrongYear) {
   if wrong.distance <= library.margin.years {
-    <p class="why-wrong">"The margin is for years that you type, and not for a claim that you accept."</p>
+    <p class="why-wrong">
+      "The margin is for years that you type, and not for a claim that you accept."
+    </p>
   }
 }

@@ -128,17 +128,23 @@ spec fn is_well_drawn(
 }
 
 // Whether the claim is her own wrong year, or else is well drawn.
-spec fn is_well_claimed(line: Line, level: Level, this_year: Year, margin: Margin) -> Bool {
-  match line.card.wrong_year(margin) {
-    some(wrong) => line.claimed == wrong.year
-    none => is_well_drawn(line.claimed, line.card.span, level, this_year, margin)
+spec fn is_well_claimed(
+  card: Card,
+  claimed: Int,
+  level: Level,
+  this_year: Year,
+  margin: Margin,
+) -> Bool {
+  match card.wrong_year(margin) {
+    some(wrong) => claimed == wrong.year
+    none => is_well_drawn(claimed, card.span, level, this_year, margin)
   }
 }
 
 // Whether nothing is answered yet, and each card is well claimed.
 pub spec fn is_well_dealt(sheet: Sheet, level: Level, this_year: Year, margin: Margin) -> Bool {
   every line in sheet.lines {
-    line.reply == :typed("") and is_well_claimed(line, level, this_year, margin)
+    line.reply == :typed("") and is_well_claimed(line.card, line.claimed, level, this_year, margin)
   }
 }
 
@@ -156,7 +162,13 @@ pub fn sheet_of(
 
   rng.shuffle(edit cards)
   var lines = List<Line>()
-  for card in cards {
+  for at, card in cards {
+    invariant lines.size == at and every i, line in lines {
+      line.card == cards[i]
+        and line.reply == :typed("")
+        and is_well_claimed(line.card, line.claimed, level, this_year, margin)
+    }
+
     lines.push(Line { card, claimed: claim_for(card, level, this_year, margin, edit rng) })
   }
 
@@ -178,7 +190,7 @@ pub spec fn is_refitted(
       now == was
     } else {
       now.card == was.card
-        and is_well_claimed(now, level, this_year, margin)
+        and is_well_claimed(now.card, now.claimed, level, this_year, margin)
         and now.reply == if was.reply == :accepted { :typed("") } else { was.reply }
     }
   }
@@ -200,6 +212,8 @@ pub fn refit(open: Sheet, level: Level, this_year: Year, margin: Margin, edit rn
 }
 
 fn claim_for(card: Card, level: Level, this_year: Year, margin: Margin, edit rng: Rng) -> Year {
+  claim is_well_claimed(card, result, level, this_year, margin)
+
   card.wrong_year(margin)?.year else draw_claim(card.span, level, this_year, margin, edit rng)
 }
 

@@ -126,6 +126,15 @@ pub fn Card.wrong_year(self, margin: Margin) -> WrongYear? {
   judge(latest.year, @span, margin, was_accepted: latest.was_accepted)
 }
 
+pub proof fn a_wider_margin_costs_her_nothing(card: Card, narrow: Margin, wide: Margin) {
+  claim if narrow.years <= wide.years and card.is_anchor(narrow) { card.is_anchor(wide) }
+
+  // A year that's still wrong is wrong by just as much.
+  claim if narrow.years <= wide.years and card.wrong_year(wide) is some(wrong) {
+    card.wrong_year(narrow) == wrong
+  }
+}
+
 // The number of its latest appraisal, which is 0 if it has had none.
 pub fn Card.last_appraised(self) -> Int { @estimate?.appraisal else 0 }
 

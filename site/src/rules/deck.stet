@@ -575,6 +575,18 @@ pub fn Deck.set_margin(edit self, margin: Margin, this_year: Year, seed: Int) {
   @margin = margin
 }
 
+spec fn with_margin(deck: Deck, margin: Margin, this_year: Year, seed: Int) -> Deck {
+  var changed = deck
+  changed.set_margin(margin, this_year, seed)
+  changed
+}
+
+// Her anchors and notices are worked out from the cards and the margin, and from nothing else.
+pub proof fn a_margin_can_be_taken_back(deck: Deck, margin: Margin, this_year: Year, seed: Int) {
+  spec back = with_margin(with_margin(deck, margin, this_year, seed), deck.margin, this_year, seed)
+  claim back.cards == deck.cards and back.margin == deck.margin
+}
+
 pub proof fn wrong_years_are_never_pinned(deck: Deck) {
   claim if have_distinct_ids(deck.cards) and deck.stage is :studying(round) | :placing(round) {
     every card in deck.cards {
