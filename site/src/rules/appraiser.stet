@@ -38,9 +38,7 @@ pub fn choose(cards: [Card], most: Size, margin: Margin, edit rng: Rng) -> List<
   tried = cards.filter(card => not card.is_new())
   prove if have_distinct_ids(cards) { have_distinct_ids(tried) }
   wrong = stalest(tried.filter(card => has_wrong_year(card, margin)), wrong_years_first, edit rng)
-  prove if have_distinct_ids(tried) { have_distinct_ids(tried.filter(card => not wrong.has(card))) }
   others = stalest(tried.filter(card => not wrong.has(card)), most - wrong.size, edit rng)
-  prove wrong.count(card => has_wrong_year(card, margin)) == wrong.size
   prove if have_distinct_ids(cards) { have_distinct_ids(wrong) and have_distinct_ids(others) }
   prove every card in wrong {
     cards.has(card) and not card.is_new() and has_wrong_year(card, margin)
