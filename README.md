@@ -25,6 +25,8 @@ tried in Chromium. What you enter stays in your browser.
   counting toward a shift, but is still listed until its own card is asked again.
 - **A mistyped year counts like any other** once the sheet is checked. The Timeline widens to draw it,
   so one that's thousands of years out crowds the rest until that card is appraised again.
+- **Years from before there were margins all count as typed,** since the page didn't record which
+  she had accepted. So a margin of 50 can make one of those false claims right.
 - **An appraisal takes the place of a probe** that the last row had called for, as a rebuild does.
 - **Each deck has one slot of the browser's storage.** A browser that's killed can lose its last
   minute of saves, and a change may be lost if two tabs save within a few milliseconds. A deck that
@@ -45,7 +47,8 @@ with the deck that was last chosen, and doesn't follow other tabs' choices.
   **Rebuild** ties that school's cards to your nearest anchors, then has you hang them from memory.
   If a notice has a second reading, that has its own button. Cards that share a year go on separate
   lines, but dots that are only close may cover each other. Each wrong year is drawn below its lane
-  and listed, and a misdated school has a **Relearn** button.
+  and listed, and a misdated school has a **Relearn** button. **Margin** sets how near a year that you
+  type must be, and shows at once how you stand by that measure.
 - **Cards.** Type cards in, paste a list, or open a CSV file. Dates can be `1520`, `1520–45`,
   `1520s`, `16th century`, `447–432 BC` or `c. 1520`, which means five years either way. Those
   that could be read two ways, such as `1500s`, `15–16th century`, `C16` and `27 BC–14`, are
@@ -167,8 +170,9 @@ that the page is given to draw. They say nothing about a call that panics.
   Oak, and that Oak ended 30 years before it began, and likewise for too late. Which of the cards
   that it passed gets named is only tested.
 - A miss records just the cards that it went past, as above.
-- A year is right exactly when it's within 20 years of the card's dates, and is otherwise too early
-  or late by its distance from them. Accepting a claim is right exactly when the claim is true.
+- A year that she types is right exactly when it's within the margin of the card's dates, and is
+  otherwise too early or late by its distance from them. At any margin, accepting a claim is right
+  exactly when the claim is true. That the page shows verdicts by the deck's own margin is only tested.
 
 **Dealing**
 
@@ -178,7 +182,7 @@ that the page is given to draw. They say nothing about a call that panics.
 - Each drill is dealt for a stretch of consecutive cards: the whole deck at closeness 1, and eight
   at closeness 8. The stretch never widens as the closeness rises, and with 15 cards or more it
   narrows at every step.
-- A drill leaves its stretch only as far as it must, give or take a margin. Each card has a place in
+- A drill leaves its stretch only as far as it must, give or take a little. Each card has a place in
   the stretch, or for a rematch at the card that was passed. No anchor that was left out is more
   than two cards nearer to a pinned card's place. No due card that was left out is nearer to an
   asked card's place by more than a third of the stretch, or two cards if that's more. Here a card
@@ -203,9 +207,9 @@ that the page is given to draw. They say nothing about a call that panics.
   for cards that have waited as long or whose years are wrong. That no more than two go ahead of their
   turn is only tested.
 - Every sheet starts unanswered. A wrong year is claimed again. Any other claim is within the card's
-  dates or from D to twice D years outside them, and isn't after the year that the page says it is if
-  the card has begun by then. That false claims come at all, at even odds and on both sides, is only
-  tested.
+  dates, or else is from D to twice D years outside them and beyond the margin. It isn't after the
+  year that the page says it is if the card has begun by then. That false claims come at all, at even
+  odds and on both sides, is only tested.
 - Relearn takes six of a misdated school's wrongly dated cards, or all if it has fewer. Appraising
   both readings takes only tried cards of those two schools, and at most three of each.
 - A sheet is recorded once, and only when every card has a year. Each of its cards then has her year
@@ -213,6 +217,18 @@ that the page is given to draw. They say nothing about a call that panics.
   the same ways, the same misses count and are held, and the closeness is as it was.
 - No row changes a year. A sheet only puts a wrong year right if she typed a right one for that card.
   Reading the year from what she typed is only tested.
+
+**The margin**
+
+- Setting it changes no card and no closeness, and so no recorded year, answer from a row, shift or
+  held miss. Setting it back leaves the same cards and margin, which are all that her anchors and
+  notices come from.
+- A wider margin never costs her an anchor, and a year that's still wrong is wrong by as much.
+- It ends a row exactly when that's unfinished and pins a card that's now barred. An unfinished sheet
+  keeps its cards and all that she has typed. Just the claims that no longer suit the margin are made
+  again, as above, and her acceptance of those is withdrawn.
+- Nothing else changes a deck's margin, including starting over. That the sample trainee keeps hers,
+  and that a new or an older deck starts at 20, is only tested.
 
 **Checking and editing**
 
@@ -257,8 +273,8 @@ that the page is given to draw. They say nothing about a call that panics.
 
 A saved deck is refused when it's read if a round has more than nine cards, if an unfinished one
 pins a card that isn't an anchor of that deck, or if a year or the closeness is out of range. So is
-one whose sheet has more than six cards, a false claim that would count as right, or a card with a
-wrong year that's claimed at another.
+one whose sheet has more than six cards, or whose unfinished sheet has a card with a wrong year that's
+claimed at another, or any other false claim within the margin.
 
 ## What's only tested
 
@@ -292,6 +308,7 @@ which share parts/.
 
 It uses Stet's look, icons, extra/sortable, extra/data_table, uploads, and the dialog, toast,
 tooltip, shortcut and combobox widgets. It leaves widgets/tabs, because the screens are links that
-Back should follow, and widgets/menus, because a plain `<select>` is enough for three decks. It
-leaves extra/zoomable too, which would enlarge the timeline's labels along with its years. An
-appraisal's sheet isn't an extra/data_table, since it's a form whose shuffled order mustn't be sorted.
+Back should follow, and widgets/menus, because a plain `<select>` is enough for three decks, and the
+look's segmented buttons for four margins. It leaves extra/zoomable too, which would enlarge the
+timeline's labels along with its years. An appraisal's sheet isn't an extra/data_table, since it's a
+form whose shuffled order mustn't be sorted.
