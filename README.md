@@ -154,8 +154,9 @@ most went past, and then the one that the most were measured against.
 
 ## What's proved
 
-The claims are in site/src/rules/. They hold for every row and every deck, and stop at the values
-that the page is given to draw. They say nothing about a call that panics.
+The proofs are in site/src/rules/, and hold for every row and every deck. They take a card's dates
+and her years as the page read them, so **reading what she types or pastes is only tested.** So are
+saving, and all that the page draws and says. They say nothing about a call that panics.
 
 **Marking**
 
@@ -182,41 +183,44 @@ that the page is given to draw. They say nothing about a call that panics.
 - Each drill is dealt for a stretch of consecutive cards: the whole deck at closeness 1, and eight
   at closeness 8. The stretch never widens as the closeness rises, and with 15 cards or more it
   narrows at every step.
-- A drill leaves its stretch only as far as it must, give or take a little. Each card has a place in
-  the stretch, or for a rematch at the card that was passed. No anchor that was left out is more
-  than two cards nearer to a pinned card's place. No due card that was left out is nearer to an
-  asked card's place by more than a third of the stretch, or two cards if that's more. Here a card
-  is due if she has tried it but not in the last row, or if it's new and few are unsettled, where a
-  barred card counts as an anchor. That a row also *fills* its stretch is only tested.
+- A drill leaves its stretch only as far as it must, give or take a little. That a row also *fills*
+  its stretch is only tested.
+  - Each pinned card is the nearest free anchor to some point in the stretch, give or take two cards.
+    It may instead be the nearest to a card that an asked one was missed against.
+  - Each asked card is as near to some point in the stretch as any due card that was left out, give
+    or take a third of the stretch, or two cards if that's more. A card is due if she has tried it
+    but not in the last row, or if it's new and there's room for new cards.
 - A probe only follows a drill that had a mistake. It asks two or more cards of one school, none of
-  them just placed, among anchors from outside it.
-- A rebuild of either reading has a card that tests each of its notice's misses that it asks. It pins
-  two anchors if it has two to choose from, and none of its school's own while she has any other.
-- The first reading's rebuild asks no anchor, and no barred card or card from outside the school but
-  a tester. The second's is dealt exactly when she has an anchor outside that school. It asks only the
-  notice's misses and that school's cards that they went past, and each comes with one of the other
-  kind.
+  them just placed, among anchors from outside it. That probes come at all, and are of a missed
+  card's school, is only tested.
+- When a rebuild of either reading asks one of its notice's misses, it has a card that tests that
+  miss. It pins two anchors if it has two to choose from, and none of its school's own while she has
+  any other.
+- The first reading's rebuild asks no anchor. It asks a barred card, or one from outside the school,
+  only to test a miss. That it starts with the notice's misses is only tested.
+- The second reading can be rebuilt exactly when she has an anchor outside that school. It asks only
+  pairs: one of the notice's misses, and a card of that school which the miss went past.
 - Every card pinned in an unfinished round is one of the deck's cards as it is now, its last two
   answers are right, and its latest year isn't wrong. Anchors are dealt in order. Moving a card never
   reorders them, or loses or repeats a card, and nothing moves once the row has been checked.
 
 **Appraising**
 
-- An appraisal starts exactly when she has tried a card. It has up to six tried cards, none twice,
-  and at least two whose years are wrong if she has two. A tried card is only left off a full sheet,
-  for cards that have waited as long or whose years are wrong. That no more than two go ahead of their
-  turn is only tested.
+- She can start an appraisal exactly when she has tried a card. It has up to six tried cards, none
+  twice, and at least two whose years are wrong if she has two. A tried card is only left out if the
+  sheet is full of cards that have waited as long or whose years are wrong. That no more than two go
+  ahead of their turn is only tested.
 - Every sheet starts unanswered. A wrong year is claimed again. Any other claim is within the card's
-  dates, or else is from D to twice D years outside them and beyond the margin. It isn't after the
-  year that the page says it is if the card has begun by then. That false claims come at all, at even
-  odds and on both sides, is only tested.
-- Relearn takes six of a misdated school's wrongly dated cards, or all if it has fewer. Appraising
-  both readings takes only tried cards of those two schools, and at most three of each.
+  dates, or else is from D to twice D years outside them and beyond the margin. If the card has begun
+  by this year, that claim isn't in the future. That false claims come at all, at even odds and on
+  both sides, is only tested.
+- Relearn takes only a misdated school's wrongly dated cards: six, or as many as it has. Appraising
+  both readings takes only tried cards of those two schools, and at most three of each. That it takes
+  some from each, and that neither sheet has a card twice, is only tested.
 - A sheet is recorded once, and only when every card has a year. Each of its cards then has her year
   and is the latest appraised, and nothing else changes on any card. So the same schools have shifted
   the same ways, the same misses count and are held, and the closeness is as it was.
 - No row changes a year. A sheet only puts a wrong year right if she typed a right one for that card.
-  Reading the year from what she typed is only tested.
 
 **The margin**
 
@@ -224,16 +228,18 @@ that the page is given to draw. They say nothing about a call that panics.
   held miss. Setting it back leaves the same cards and margin, which are all that her anchors and
   notices come from.
 - A wider margin never costs her an anchor, and a year that's still wrong is wrong by as much.
-- It ends a row exactly when that's unfinished and pins a card that's now barred. An unfinished sheet
-  keeps its cards and all that she has typed. Just the claims that no longer suit the margin are made
-  again, as above, and her acceptance of those is withdrawn.
+- A change of margin ends a row exactly when the row is unfinished and pins a card that's now barred.
+- An unfinished sheet keeps its cards and all that she has typed, and a card whose latest year is now
+  wrong is claimed at that year. Any new claim follows the rules above, and isn't yet accepted. That a
+  false claim is replaced once a wider margin takes it in is only tested.
 - Nothing else changes a deck's margin, including starting over. That the sample trainee keeps hers,
   and that a new or an older deck starts at 20, is only tested.
 
 **Checking and editing**
 
-- Checking adds each card's marked answer to its last five, notes when it was asked, and changes
-  nothing else on any card. It does nothing to a row that's unfinished or already checked.
+- Checking adds each card's marked answer to its record, which keeps the last six, and notes when it
+  was asked. It changes nothing else on any card, and does nothing to a row that's unfinished or
+  already checked.
 - The one answer that isn't added is a right one on a held card that wasn't on the correct side of a
   card that tests it. So no right answer clears a held miss without such a card. The card that she's
   told of would test it.
@@ -249,8 +255,10 @@ that the page is given to draw. They say nothing about a call that panics.
   only in capitals is only tested.
 - A card that's added or edited by itself has the title, dates and note that were read from the
   entry. Which entries are accepted, and the cards that a list makes, are only tested.
-- No two cards are given the same id. Opening a saved deck mends repeated ids and drops a round whose
-  cards are out of date, and keeps every card and answer.
+- No two cards are given the same id. A saved deck that can be read opens with every card and answer.
+  Repeated ids are mended, and a round whose cards are out of date is dropped. But if a *pinned* card
+  is out of date, the whole deck is refused, as it is in the other cases under "What's checked as it
+  runs".
 
 **Findings**
 
@@ -274,7 +282,8 @@ that the page is given to draw. They say nothing about a call that panics.
 A saved deck is refused when it's read if a round has more than nine cards, if an unfinished one
 pins a card that isn't an anchor of that deck, or if a year or the closeness is out of range. So is
 one whose sheet has more than six cards, or whose unfinished sheet has a card with a wrong year that's
-claimed at another, or any other false claim within the margin.
+claimed at another, or any other false claim within the margin. The page then says so, and starts
+that deck afresh.
 
 ## What's only tested
 
