@@ -1,0 +1,137 @@
+// Names that differ only in their spaces, followed through the page.
+import json
+import test_tabs { BrowserTab, css }
+import ./rules/card { Card }
+import ./rules/deck { Deck }
+import ./rules/entry { Entry }
+import ./rules/examples { guessed }
+import ./rules/round { Round }
+import ./scenes { dated, drill, open_deck, saved }
+
+with test_tabs
+
+const paintings: List<Card> = [
+  dated("Primavera", 1480, rights: 2),
+  dated("Supper", 1498, school: "High Renaissance"),
+  dated("David", 1504, school: "High\u{a0}Renaissance"),
+  dated("Athens", 1511, school: "High  Renaissance"),
+  dated("Venus", 1485, rights: 2),
+  dated("Pieta", 1499, school: "High Renaissance"),
+  dated("Swing", 1767, rights: 2),
+]
+
+const slid = "Supper David Athens Primavera Venus Swing"
+
+const too_early: List<Text> = [
+  "High Renaissance: a whole school remembered too early",
+  "3 of the 3 cards you've tried went that way, typically by 24 years or more.",
+]
+
+fn expect_one_shifted_school(tab: BrowserTab) {
+  expect tab.texts(css(".shift h2, .shift p")) == too_early
+  expect tab.texts(css(".cause"))
+    == List.filled(3, "It has slid with the rest of High Renaissance.")
+  tab.click("Timeline")
+  expect tab.texts(css(".lane .name > *"))
+    == ["High Renaissance", "0 of 4 anchored", "No school", "1 of 3 anchored"]
+}
+
+fn add(tab: BrowserTab, typed: Entry) {
+  tab.type("Event or period", typed.title)
+  tab.type("When", typed.dates)
+  tab.type("School (optional)", typed.school)
+  tab.press_in("When", "enter")
+}
+
+test "a school is one whatever its spaces, whether its cards are pasted, typed or edited" {
+  set_time_limit(120s)
+
+  tab = open_deck([])
+  entries = paintings.map(card => Entry.of(card))
+  tab.click("Cards")
+  match each("pasted", "typed", "edited") {
+    "pasted" => {
+      tab.click("Paste a list")
+      tab.type("List", entries.map(it => "{it.title}; {it.dates}; {it.school}").join("\n"))
+      tab.click("Add 7 cards")
+    }
+    "typed" => for it in entries { add(tab, it) }
+    else => for it in entries {
+      add(tab, Entry { ..it, school: "" })
+      tab.click("Edit {it.title}")
+      tab.type(css("dialog [role=combobox]"), it.school)
+      tab.press_in(css("dialog [aria-label=When]"), "enter")
+    }
+  }
+
+  tab.click("Drill")
+  for _ in 0..2 { drill(tab, "Primavera Venus Swing") }
+  drill(tab, slid)
+  expect_one_shifted_school(tab)
+}
+
+test "a title that differs only in a space is refused as a repeat" {
+  tab = open_deck([dated("Night Watch", 1642)])
+  tab.click("Cards")
+  add(tab, Entry { title: "Night\u{a0}Watch", dates: "1642" })
+  expect tab.is_visible("Another card has that title.") and saved(tab).cards.size == 1
+}
+
+// A deck whose spaces made three schools, with the row placed but not yet checked.
+fn older_deck() -> Deck {
+  cards = paintings.map(card => if card.title == "David" { guessed(card, 1450) } else { card })
+  var round = Round(:drill, cards.filter(card => card.is_settled()), cards[1..4])
+  for at, card in cards[1..4] { round.place(card.id, at) }
+  in_mid_row(cards, round)
+}
+
+fn in_mid_row(cards: [Card], round: Round) -> Deck {
+  json.decode<Deck>(
+    "\{\"cards\":{json.encode(cards)},\"stage\":\{\"placing\":{json.encode(round)}}}"
+  )
+}
+
+fn reopen(older: Deck) -> BrowserTab {
+  tab = open_deck([])
+  tab.store(:local, "anchors.own", json.encode(older))
+  tab.reload()
+  expect tab.count(css(".alert")) == 0
+  tab
+}
+
+// She changes the margin, so that the page saves the deck as it has opened it.
+fn expect_all_kept(tab: BrowserTab, older: Deck) {
+  tab.click("Timeline")
+  tab.click("50 years")
+  expect saved(tab).cards == older.cards.map(card => {
+    Card { ..card, school: if card.school == "" { "" } else { "High Renaissance" } }
+  })
+}
+
+test "a deck that was saved with a school split opens with it joined, and with its notice" {
+  var older = older_deck()
+  older.check()
+  tab = reopen(older)
+  expect_one_shifted_school(tab)
+  expect_all_kept(tab, older)
+}
+
+test "a deck that was saved in mid-row opens, though a pinned card's school has an odd space" {
+  david = dated("David", 1504, school: "High\u{a0}Renaissance", rights: 2)
+  cards = paintings.map(card => if card.id == david.id { david } else { card })
+  older = in_mid_row(cards, Round(:drill, [david], [cards[3]]))
+  expect_all_kept(reopen(older), older)
+}
+
+test "a deck that has both spellings of a title keeps both cards, through an edit and an Undo" {
+  twins: List<Card> = [dated("Night Watch", 1642), dated("Night\u{a0}Watch", 1643, rights: 2)]
+  tab = reopen(Deck(cards: twins))
+  tab.click("Cards")
+  tab.click(css("tbody tr:last-child [aria-label^=Edit]"))
+  tab.type(css("dialog [placeholder^=Shown]"), "A copy")
+  tab.click("Save")
+  tab.click(css("tbody tr:last-child [aria-label^=Remove]"))
+  tab.click("Undo")
+  expect tab.texts(css(".named small")).has("A copy")
+  expect tab.texts(css(".dates, .standing")) == ["1642", "Not yet tried", "1643", "Anchor"]
+}
