@@ -28,6 +28,9 @@ tried in Chromium. What you enter stays in your browser.
 - **Years from before there were margins all count as typed,** since the page didn't record which
   she had accepted. So a margin of 50 can make one of those false claims right.
 - **An appraisal takes the place of a probe** that the last row had called for, as a rebuild does.
+- **An older deck may have two cards with one title,** if they differed in a space. Until she renames
+  one, opening its download adds just the first, and warns of the second.
+- **A character with no width isn't white space,** so U+200B in a name still makes it a different one.
 - **Each deck has one slot of the browser's storage.** A browser that's killed can lose its last
   minute of saves, and a change may be lost if two tabs save within a few milliseconds. A deck that
   can't be read is kept aside, but the page has no way to get it back.
@@ -137,6 +140,11 @@ with the deck that was last chosen, and doesn't follow other tabs' choices.
 - **Two readings.** A shift that has a second reading can be appraised, with up to three cards of
   each school, chosen for each as above. If just one of the two is misdated the way that its reading
   says, her years point to that school, and its Rebuild is the main button.
+- **Names.** In a title or a school, any run of white space counts as one plain space, and names that
+  differ only in that or in their capitals are the same. A saved deck whose school was split by its
+  spaces opens with it joined, as its first card spells it. An unfinished row ends if that respells
+  one of its cards, and any other round stays. Two saved cards whose titles differ only in a space are
+  both kept, and each can still be edited, or removed and put back.
 - **Editing.** New dates clear a card's answers and its year, as starting over does. Changing or
   removing a card ends a round that has it. Shifts and misdated schools take the cards as they are
   now, so they follow a change of dates or school, or a removal. A card that joins a school takes the
@@ -252,13 +260,14 @@ saving, and all that the page draws and says. They say nothing about a call that
   New capitals for its school go to all of that school's cards, and an edit changes nothing else on
   any other card. Changing, respelling or removing a card ends the round that has it and no other, so
   a row or a sheet is never marked by dates that have since changed. Telling that two spellings differ
-  only in capitals is only tested.
+  only in capitals or spaces is only tested.
 - A card that's added or edited by itself has the title, dates and note that were read from the
   entry. Which entries are accepted, and the cards that a list makes, are only tested.
-- No two cards are given the same id. A saved deck that can be read opens with every card and answer.
-  Repeated ids are mended, and a round whose cards are out of date is dropped. But if a *pinned* card
-  is out of date, the whole deck is refused, as it is in the other cases under "What's checked as it
-  runs".
+- No two cards are given the same id. A saved deck that can be read opens with every card, answer and
+  year. Repeated ids are mended, schools whose names are found to be the same are joined under one of
+  their own spellings, and a round whose cards are out of date is dropped. But if a *pinned* card was
+  out of date when it was saved, the whole deck is refused, as it is in the other cases under "What's
+  checked as it runs".
 
 **Findings**
 

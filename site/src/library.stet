@@ -151,4 +151,6 @@ pub fn revise(was: Card, typed: Entry) {
 
 pub fn remove(id: Int) { @own_deck.change(it => it.remove(id)) }
 
-pub fn restore(card: Card) { @own_deck.change(it => it.restore(card)) }
+pub fn restore(card: Card, had_namesake: Bool) {
+  @own_deck.change(it => it.restore(card, had_namesake: had_namesake))
+}

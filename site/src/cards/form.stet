@@ -4,13 +4,14 @@ import widgets/combobox
 import ../library
 import ../rules/card { Card }
 import ../rules/dates
-import ../rules/entry { Entry, Problem }
+import ../rules/entry { Entry, Problem, tidy }
 
 // With no `card` it adds one, and keeps the school filled in for the next.
 pub view CardForm(card: Card? = none, on.save, children: view()) {
   var typed = card.map(it => Entry.of(it)) else Entry {}
   var problem: Problem? = none
-  live schools = library.school_names.filter(name => text_search.contains(name, @typed.school))
+  live schools =
+    library.school_names.filter(name => text_search.contains(name, tidy(@typed.school)))
 
   fn save() {
     sent = copy @typed

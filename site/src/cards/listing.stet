@@ -90,9 +90,10 @@ pub view Listing(is_editable: Bool) {
 action remove(card: Card) {
   overlap if running
 
+  had_namesake = library.deck.has_namesake(card)
   library.remove(card.id)
   if await toasts.show_with_button("Removed {card.title}", "Undo") {
-    library.restore(card) catch problem {
+    library.restore(card, had_namesake) catch problem {
       toasts.show("{card.title} can't be put back. {problem.message}", kind: :error)
     }
   }

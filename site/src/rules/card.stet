@@ -150,6 +150,10 @@ pub fn Card.is_settled(self) -> Bool {
     and @answers.last_items(answers_to_anchor).all(answer => answer == :right)
 }
 
+pub fn Card.respelled(self, spellings: Map<Text, Text>) -> Card {
+  Card { ..self, school: spellings.get(@school) else @school }
+}
+
 pub fn Card.is_new(self) -> Bool { @answers.is_empty() }
 
 pub fn Card.was_right(self) -> Bool { @answers.last() == some(Answer.right) }

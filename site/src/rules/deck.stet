@@ -1,14 +1,13 @@
 // A deck: its cards, her progress with them, and the round that's under way.
 import json { Json }
 import random
-import unicode
 import ./appraiser
 import ./card { Card, Margin, differ_only_in_years, have_distinct_ids }
 import ./closeness
 import ./dates
 import ./dealer
 import ./diagnosis
-import ./entry { Entry, Names, Problem, is_made_from }
+import ./entry { Entry, Names, Problem, is_made_from, key_of, spellings, tidy }
 import ./held
 import ./level { Level }
 import ./marking
@@ -41,6 +40,17 @@ fn Stage.cards(self) -> List<Card> {
 }
 
 fn Stage.is_under_way(self) -> Bool { self is not (:idle | :marked(_) | :appraised(_)) }
+
+// An unfinished row was dealt by which cards were outside a school, so it's left to be dropped.
+fn Stage.respelled(self, spelled: Map<Text, Text>) -> Stage {
+  match self {
+    :idle | :studying(_) | :placing(_) => self
+    :marked(round) => :marked(round.respelled(spelled))
+    :relearning(sheet) => :relearning(sheet.respelled(spelled))
+    :appraising(sheet) => :appraising(sheet.respelled(spelled))
+    :appraised(sheet) => :appraised(sheet.respelled(spelled))
+  }
+}
 
 // How a row of the ordinary drill went. `gap` is the typical number of years between neighbors.
 pub data Outcome { round: Int, mistakes: Int, gap: Int }
@@ -128,17 +138,47 @@ pub fn Deck.from_saved(text: Str) -> Deck? {
   claim (result is none) == (json.try_decode<Deck>(text) is none)
   claim if result is some(deck) { is_sound(deck) }
 
-  // She keeps every card and answer, and a deck that was sound is left as it was.
+  // She keeps every card, answer and year, and a deck that needed no mending is left as it was.
   claim if result is some(deck) and json.try_decode<Deck>(text) is some(saved) {
-    differ_only_in_ids(saved.cards, deck.cards) and if is_sound(saved) { deck == saved }
+    differ_only_in_ids_and_schools(saved.cards, deck.cards)
+      and are_joined(saved.cards, deck.cards)
+      and if is_sound(saved) and are_joined(saved.cards, saved.cards) { deck == saved }
   }
 
   found = try json.try_decode<Deck>(text)
-  cards = with_own_ids(found.cards, found.first_free_id())
-  is_stale = found.stage.is_under_way() and not found.stage.cards().all(card => cards.has(card))
-  if cards == found.cards and not is_stale { return found }
+  spelled = spellings(found.cards)
+  joined = found.cards.map(card => card.respelled(spelled))
+  prove are_joined(found.cards, joined)
+  prove if are_joined(found.cards, found.cards) { joined == found.cards }
+  stage = if joined == found.cards { copy found.stage } else { found.stage.respelled(spelled) }
+  cards = with_own_ids(joined, found.first_free_id())
+  is_stale = stage.is_under_way() and not stage.cards().all(card => cards.has(card))
+  prove if stage is :studying(round) | :placing(round) {
+    round.anchors().all(anchor => anchor.is_anchor(found.margin))
+      and if not is_stale { round.anchors().all(anchor => cards.has(anchor)) }
+  }
+
+  if cards == joined and not is_stale { return Deck { ..found, cards, stage } }
 
   Deck { ..found, cards, stage: :idle, next_id: found.first_free_id() + cards.size }
+}
+
+// Whether the schools whose names have one key are now one school, by one of its own spellings.
+spec fn are_joined(before: [Card], after: [Card]) -> Bool {
+  after.size == before.size and every i, card in before {
+    (any mate in before {
+      key_of(mate.school) == key_of(card.school) and after[i].school == tidy(mate.school)
+    })
+      and every j, other in before {
+        if key_of(other.school) == key_of(card.school) { after[j].school == after[i].school }
+      }
+  }
+}
+
+spec fn differ_only_in_ids_and_schools(before: [Card], after: [Card]) -> Bool {
+  after.size == before.size and every i, card in before {
+    after[i] == Card { ..card, id: after[i].id, school: after[i].school }
+  }
 }
 
 spec fn differ_only_in_ids(before: [Card], after: [Card]) -> Bool {
@@ -642,7 +682,7 @@ pub fn Deck.add_all(edit self, entries: [Entry]) -> List<Problem?> {
 spec fn respells(cards: [Card], id: Int, entry: Entry, school: Str) -> Bool {
   cards.first_where(card => card.id == id)?.school == school
     and entry.is_in_school(school)
-    and unicode.trim(entry.school) != school
+    and tidy(entry.school) != school
 }
 
 // A card's answers and year were about its old dates, so they're only kept if those are the same.
@@ -655,7 +695,7 @@ pub fn Deck.revise(edit self, id: Int, entry: Entry) {
   spec edited = (old @cards).first_where(card => card.id == id)
   claim if succeeds and edited is some(card) and entry.is_in_school(card.school) {
     every i, was in old @cards {
-      if was.school == card.school { @cards[i].school == unicode.trim(entry.school) }
+      if was.school == card.school { @cards[i].school == tidy(entry.school) }
     }
   }
 
@@ -685,13 +725,14 @@ pub fn Deck.revise(edit self, id: Int, entry: Entry) {
   at = @cards.find_where(card => card.id == id) else return @add(entry)
   was = copy @cards[at]
   var names = Names(@cards.filter(other => other.id != id))
+  names.allow_title(was.title)
   var card = names.admit(entry, id)
   if card.span == was.span {
     (card.answers, card.last_round, card.estimate) = (was.answers, was.last_round, was.estimate)
   }
 
   if entry.is_in_school(was.school) {
-    card.school = unicode.trim(entry.school)
+    card.school = tidy(entry.school)
     if card.school != was.school { @respell(was.school, card.school) }
   }
 
@@ -720,8 +761,14 @@ pub fn Deck.remove(edit self, id: Int) {
   @cards.retain(card => card.id != id)
 }
 
+// Whether another card has this one's title, which only an older deck allows.
+pub fn Deck.has_namesake(self, card: Card) -> Bool {
+  title = key_of(card.title)
+  @cards.any(other => other.id != card.id and key_of(other.title) == title)
+}
+
 // Puts a removed card back with its answers. It fails if its title has been taken since.
-pub fn Deck.restore(edit self, card: Card) {
+pub fn Deck.restore(edit self, card: Card, had_namesake: Bool = false) {
   claim every other in old @cards { @cards.has(other) }
   claim if succeeds { @cards.any(other => other.title == card.title) }
   claim if succeeds and not (old @cards).any(other => other.id == card.id) {
@@ -731,6 +778,7 @@ pub fn Deck.restore(edit self, card: Card) {
   if @cards.any(other => other.id == card.id and other.title == card.title) { return }
 
   var names = Names(@cards)
+  if had_namesake { names.allow_title(card.title) }
   checked = names.admit(Entry.of(card), card.id)
   id = if @cards.any(other => other.id == card.id) { @first_free_id() } else { card.id }
   @cards.push(Card { ..card, id, school: checked.school })

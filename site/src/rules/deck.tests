@@ -87,6 +87,18 @@ test "a saved round is dropped if its hand has a card whose dates have changed" 
   expect opened.stage == :idle and opened.cards == edited.cards
 }
 
+test "a saved school is joined under its first card's spelling, and its sheet goes on" {
+  fog: List<Card> = [known(1500, school: "High\u{a0}Fog"), known(1600, school: "high  fog")]
+  var older = Deck(cards: fog)
+  older.appraise(2027, 1)
+  older.reply(1600, :typed("1590"))
+  opened = Deck.from_saved(json.encode(older)) else panic("it can be read")
+  expect opened.cards == [known(1500, school: "High Fog"), known(1600, school: "High Fog")]
+  expect open_sheet(opened).lines == open_sheet(older).lines.map(line => {
+    Line { ..line, card: Card { ..line.card, school: "High Fog" } }
+  })
+}
+
 expect typical_gap([known(1500), known(1900), known(1510), known(1540)]) == 30
 
 fn entry(title: Str, dates: Str, school: Str = "") -> Entry { Entry { title, dates, school } }

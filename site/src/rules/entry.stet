@@ -21,10 +21,14 @@ pub fn Entry.of(card: Card) -> Entry {
   Entry { title: card.title, dates: dates.write(card.span), school: card.school, note: card.note }
 }
 
-// Whether this names that school, whatever its capitals.
-pub fn Entry.is_in_school(self, name: Str) -> Bool {
-  unicode.name_key(@school) == unicode.name_key(name)
-}
+// A title or a school with each run of white space as one plain space, and none at its ends.
+pub fn tidy(name: Str) -> Text { unicode.words(name).join(" ") }
+
+// Names that differ only in their capitals or their spaces have the same key.
+pub fn key_of(name: Str) -> Text { unicode.name_key(tidy(name)) }
+
+// Whether this names that school, whatever its capitals and spaces.
+pub fn Entry.is_in_school(self, name: Str) -> Bool { key_of(@school) == key_of(name) }
 
 // Her changes to what a card `was`, made to what it is `now`, which another tab may have edited.
 pub fn Entry.merged(self, was: Entry, now: Entry) -> Entry {
@@ -39,18 +43,21 @@ pub fn Entry.merged(self, was: Entry, now: Entry) -> Entry {
   }
 }
 
-// The titles and schools that a deck already has, by keys that ignore capitals.
+// The titles and schools that a deck already has, by their keys.
 pub type Names { titles: Set<Text>, schools: Map<Text, Text> }
 
 pub fn Names.new(cards: [Card]) -> Names {
   Names {
-    titles: Set.of(cards.map(card => unicode.name_key(card.title))),
-    schools: Map.of(cards, card => (unicode.name_key(card.school), card.school)),
+    titles: Set.of(cards.map(card => key_of(card.title))),
+    schools: Map.of(cards, card => (key_of(card.school), card.school)),
   }
 }
 
+// An older deck may have two cards whose titles differ only in a space, and each may keep its own.
+pub fn Names.allow_title(edit self, title: Str) { @titles.swap_remove(key_of(title)) }
+
 pub spec fn is_made_from(card: Card, entry: Entry) -> Bool {
-  card.title == unicode.trim(entry.title)
+  card.title == tidy(entry.title)
     and dates.read(entry.dates) == some(card.span)
     and card.note == unicode.trim(entry.note)
 }
@@ -62,14 +69,49 @@ pub fn Names.admit(edit self, entry: Entry, id: Int) -> Card {
     result.id == id and result.is_new() and result.estimate is none and is_made_from(result, entry)
   }
 
-  title = unicode.trim(entry.title)
+  title = tidy(entry.title)
   if title.is_empty() { fail Problem.no_title }
   if title.char_count() > longest_title { fail Problem.long_title }
   span = dates.read(entry.dates) else fail problem_with(entry.dates)
-  if not @titles.add(unicode.name_key(title)) { fail Problem.repeated_title }
+  if not @titles.add(key_of(title)) { fail Problem.repeated_title }
 
-  school = @schools.get_or_insert(unicode.name_key(entry.school), unicode.trim(entry.school))
+  school = @schools.get_or_insert(key_of(entry.school), tidy(entry.school))
   Card { id, title, span, school, note: unicode.trim(entry.note) }
+}
+
+// An older deck may have a school that's spelled in several ways. This gives the one spelling for
+// each of them, which is the first card's.
+pub fn spellings(cards: [Card]) -> Map<Text, Text> {
+  claim every card in cards {
+    any mate in cards {
+      key_of(mate.school) == key_of(card.school) and result.get(card.school) == tidy(mate.school)
+    }
+  }
+
+  claim every card in cards {
+    every other in cards {
+      if key_of(other.school) == key_of(card.school) {
+        result.get(other.school) == result.get(card.school)
+      }
+    }
+  }
+
+  var by_key = Map<Text, Text>(), spelled = Map<Text, Text>()
+  for at, card in cards {
+    invariant every done in cards[..at] { spelled.has(done.school) }
+    invariant every school, spelling in spelled { by_key.get(key_of(school)) == spelling }
+    invariant every name, spelling in by_key {
+      any mate in cards {
+        key_of(mate.school) == name and spelling == tidy(mate.school)
+      }
+    }
+
+    if not spelled.has(card.school) {
+      spelled[card.school] = by_key.get_or_insert(key_of(card.school), tidy(card.school))
+    }
+  }
+
+  spelled
 }
 
 // Why these dates can't be read.

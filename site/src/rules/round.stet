@@ -60,6 +60,14 @@ pub fn Round.anchors(self) -> List<Card> {
 
 pub fn Round.cards(self) -> List<Card> { @row.map(piece => piece.card) + @hand }
 
+pub fn Round.respelled(self, spellings: Map<Text, Text>) -> Round {
+  Round {
+    purpose: @purpose,
+    row: @row.map(piece => Piece { ..piece, card: piece.card.respelled(spellings) }),
+    hand: @hand.map(card => card.respelled(spellings)),
+  }
+}
+
 spec fn can_move(round: Round, id: Int) -> Bool {
   round.hand.any(card => card.id == id)
     or round.row.any(piece => piece.card.id == id and not piece.is_pinned)

@@ -50,6 +50,12 @@ pub fn Sheet.new(lines: List<Line>) -> Sheet {
 
 pub fn Sheet.cards(self) -> List<Card> { @lines.map(line => line.card) }
 
+pub fn Sheet.respelled(self, spellings: Map<Text, Text>) -> Sheet {
+  claim every margin: Margin { result.is_fair(margin) == @is_fair(margin) }
+
+  Sheet { lines: @lines.map(line => Line { ..line, card: line.card.respelled(spellings) }) }
+}
+
 pub fn Sheet.is_finished(self) -> Bool { @lines.all(line => line.year() is not none) }
 
 pub fn Sheet.is_fair(self, margin: Margin) -> Bool { @lines.all(line => line.is_fair(margin)) }
