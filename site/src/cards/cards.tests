@@ -216,3 +216,15 @@ test "a school's capitals can be corrected, and a new card takes the spelling in
   add(tab, "The Stone Breakers", "1849")
   expect tab.texts(css("tbody td:nth-child(3)")) == ["Realism", "Realism", "Realism"]
 }
+
+test "a short end year that runs backward is refused, and she's asked for it in full" {
+  tab = open_own()
+  for dates in ["1895–05", "1595–06", "1896–08", "1914-07", "1598–02"] {
+    add(tab, "Late works", dates)
+    expect titles(tab).is_empty()
+    expect tab.has_text(css("form [role=alert]"), "Write the end year in full")
+  }
+
+  add(tab, "Late works", "1895–1905")
+  expect tab.texts(css(".dates")) == ["1895–1905"]
+}

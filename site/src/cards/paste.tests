@@ -129,3 +129,17 @@ test "a line whose year has a comma in it is left out, and stays in the box" {
   tab.click("Paste a list")
   expect tab.value("List") == refused
 }
+
+test "a line whose short end year runs backward is left out, and she's asked for it in full" {
+  tab = open_dialog()
+  refused = "Late; 1895–05\nEarly; 1595–06\nGates; 1896–08\nJuly; 1914-07\nCalling; 1598–02"
+  tab.type("List", "{refused}\nLisa; 1503–06")
+  expect tab.texts(css(".problems span")) == [1, 2, 3, 4, 5].map(line => {
+    "Line {line}: That range would run backward. Write the end year in full, as in 1895–1905."
+  })
+
+  tab.click("Add 1 card")
+  expect tab.texts(css(".dates")) == ["1503–1506"]
+  tab.click("Paste a list")
+  expect tab.value("List") == refused
+}

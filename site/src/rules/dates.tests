@@ -116,3 +116,16 @@ test "a single year is read, and any other dates are refused as one" {
 test "a year that's written out reads back the same" (year: Year) {
   expect read_year(write_year(year)) == year
 }
+
+test "a short end year that begins with 0 has two digits, and is refused if it runs backward" {
+  for typed in ["1895–05", "1595–06", "1896–08", "1914-07", "1598–02"] {
+    expect (typed, reread(typed)) == (typed, "refused")
+  }
+
+  for (typed, meant) in [
+    ("1895–1905", "1895–1905"), ("1503–06", "1503–1506"), ("1500–09", "1500–1509"),
+    ("1512–4", "1512–1514"), ("1520–45", "1520–1545"), ("323–31 BC", "323–31 BC"),
+  ] {
+    expect reread(typed) == meant
+  }
+}
