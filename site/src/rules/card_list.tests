@@ -99,3 +99,9 @@ test "a school that starts with a number is kept, unless it could be the rest of
   card = Card { ..examples.event(year.to_int() else panic("it's a number")), school }
   expect entries(write([card])) == [Entry.of(card)]
 }
+
+test "a year in a note isn't taken for the date of a card whose short end runs backward" {
+  typed = each("1895–05", "1598–02", "1545–20", "1518–4", "1895–00", "c. 1896-08")
+  expect entries("Late works; {typed}; ; Moved, 1949")
+    == [Entry { title: "Late works", dates: typed, note: "Moved, 1949" }]
+}

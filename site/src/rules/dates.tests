@@ -129,3 +129,21 @@ test "a short end year that begins with 0 has two digits, and is refused if it r
     expect reread(typed) == meant
   }
 }
+
+// The year that's meant is put together as text, so this shares no arithmetic with the code.
+test "a range with a short end is read just as it is with the start's first digits written in" {
+  (circa, width) = (each("", "c. "), each(1, 2))
+  for start in List.filled_by(220, i => 1790 + i) + List.filled_by(220, i => 10 + i) {
+    for last in 0..10.pow(width) {
+      if width == 1 and (last == 0 or start < 100) { continue }
+
+      end = last.zero_pad(width)
+      (typed, first_digits) = ("{circa}{start}–{end}", "{start}"[.."{start}".size - width])
+      expect (typed, reread(typed)) == (typed, reread("{circa}{start}–{first_digits}{end}"))
+    }
+  }
+}
+
+test "an end of three digits or more is never taken for a short one" {
+  expect reread(each("1895–005", "1520–045", "1520–545", "1895–0005")) == "refused"
+}
