@@ -28,6 +28,8 @@ tried in Chromium. What you enter stays in your browser.
 - **Years from before there were margins all count as typed,** since the page didn't record which
   she had accepted. So a margin of 50 can make one of those false claims right.
 - **An appraisal takes the place of a probe** that the last row had called for, as a rebuild does.
+- **Months aren't read,** so `1908-12` is a range. `447–32 BC`, `C.16` and `60s` are taken literally,
+  as ending in 32 BC, as AD 11–21 and as AD 60–69.
 - **An older deck may have two cards with one title,** if they differed in a space. Until she renames
   one, opening its download adds just the first, and warns of the second.
 - **A character with no width isn't white space,** so U+200B in a name still makes it a different one.
@@ -53,12 +55,14 @@ with the deck that was last chosen, and doesn't follow other tabs' choices.
   and listed, and a misdated school has a **Relearn** button. **Margin** sets how near a year that you
   type must be, and shows at once how you stand by that measure.
 - **Cards.** Type cards in, paste a list, or open a CSV file. Dates can be `1520`, `1520–45`,
-  `1520s`, `16th century`, `447–432 BC` or `c. 1520`, which means five years either way. Those
-  that could be read two ways, such as `1500s`, `15–16th century`, `C16` and `27 BC–14`, are
-  refused. So is a year with a comma, such as `30,000 BC`. Between commas, that means dates which end
-  in one to three digits and run on into a comma and exactly three more, so write `800, 291 Gallery`
-  with a space, as Download does. A list's lines stay in its box until they're added or the page is
-  reloaded. Download saves the cards, but not your answers.
+  `1520s`, `16th century`, `447–432 BC` or `c. 1520`, which means five years either way. A two-digit
+  end replaces the start's last two digits, even if it begins with 0. If a short end runs backward, as
+  in `1895–05`, you're asked for the end year in full. `1500s`, `15–16th century`, `C16` and
+  `27 BC–14` could be read two ways, and are refused. So is a year with a comma, such as `30,000 BC`.
+  Between commas, that means dates which end in one to three digits and run on into a comma and
+  exactly three more, so write `800, 291 Gallery` with a space, as Download does.
+- **Lists.** A list's lines stay in its box until they're added or the page is reloaded. Download
+  saves the cards, but not your answers.
 
 ## The rules
 

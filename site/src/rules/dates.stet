@@ -42,6 +42,12 @@ pub fn has_round_hundred(typed: Str) -> Bool {
   start.is_round_hundred() or (end?.is_round_hundred() else false)
 }
 
+// Whether `read` refuses these dates since their short end would come first, as in "1895–05".
+pub fn has_backward_end(typed: Str) -> Bool {
+  (start, some(end)) = (read_terms(typed) else return false) else return false
+  is_short(end, start) and written_in_full(end, start).number < start.number and read(typed) is none
+}
+
 // Whether a comma between these would look like the one in "30,000".
 pub fn could_be_one_number(before: Str, after: Str) -> Bool {
   trailing = before.size - 1 - (before.bytes.find_last_where(byte => not byte.is_digit()) else -1)
@@ -81,8 +87,8 @@ fn range(start: Term, end: Term) -> Span? {
 type Era = ad | bc
 type Unit = year | decade | century
 
-// One side of a range.
-data Term { number: Int, unit: Unit, era: Era?, is_circa: Bool }
+// One side of a range. `digits` is how many the number was written with, so "05" has two.
+data Term { number: Int, digits: Int, unit: Unit, era: Era?, is_circa: Bool }
 
 const era_marks: List<(Str, Era)> = [("bce", :bc), ("bc", :bc), ("ce", :ad), ("ad", :ad)]
 const circa_marks: List<Str> = ["circa", "about", "ca", "c"]
@@ -96,7 +102,10 @@ fn read_term(text: Str) -> Term? {
   digits_from = try text.bytes.find_where(byte => byte.is_digit())
   digits_to = (try text.bytes.find_last_where(byte => byte.is_digit())) + 1
   number = try text[digits_from..digits_to].parse_digits(10)
-  if not (1 <= number <= 99_999) { return none }
+  digits = digits_to - digits_from
+
+  // "00" may be the short end of a range.
+  if number > 99_999 or (number == 0 and digits != 2) { return none }
 
   // Some catalogues write the 16th century as "C16", which looks like a circa.
   if text[..digits_from].trim_start() == "c" and number <= 21 { return none }
@@ -106,7 +115,8 @@ fn read_term(text: Str) -> Term? {
   if not (is_circa or before.is_empty()) { return none }
 
   (_, unit) = try unit_marks.first_where(((mark, _)) => mark == after)
-  Term { number, unit, era: if era_after is none { era_before } else { era_after }, is_circa }
+  era = if era_after is none { era_before } else { era_after }
+  Term { number, digits, unit, era, is_circa }
 }
 
 // Takes an era off the end of the words beside a number, and drops their spaces and dots.
@@ -119,12 +129,18 @@ fn split_era(words: Str) -> (Text, Era?) {
   (packed, none)
 }
 
+fn is_short(end: Term, start: Term) -> Bool {
+  (end.digits == 2 or (end.digits == 1 and start.number >= 100))
+    and end.unit != :century
+    and start.era != :bc
+    and end.era != :bc
+}
+
 // In "1520–45", the end borrows the start's first digits.
 fn written_in_full(end: Term, start: Term) -> Term {
-  is_short = end.unit != :century and end.number < 100 <= start.number
-  if not is_short or start.era == :bc or end.era == :bc { return end }
+  if not is_short(end, start) { return end }
 
-  size = if end.number < 10 { 10 } else { 100 }
+  size = if end.digits == 1 { 10 } else { 100 }
   Term { ..end, number: start.number - start.number % size + end.number }
 }
 
@@ -132,7 +148,7 @@ fn written_in_full(end: Term, start: Term) -> Term {
 fn Term.is_round_hundred(self) -> Bool { @unit == :decade and @number % 100 == 0 }
 
 fn Term.span(self, era: Era) -> Span? {
-  if (@unit == :decade and @number % 10 != 0) or @is_round_hundred() { return none }
+  if @number == 0 or (@unit == :decade and @number % 10 != 0) or @is_round_hundred() { return none }
 
   (low, high) = match @unit {
     :year => (@number, @number)

@@ -18,7 +18,7 @@ test "years before the era run backward, and there's no year 0" {
   expect reread("5th century BC") == "500–401 BC"
   expect reread("c. 480 B.C.") == "485–475 BC"
   expect read("1 BC–AD 1") == Span { from: 0, to: 1 }
-  expect reread("0") == "refused"
+  expect reread(each("0", "00", "c. 00", "00–50", "50–00 BC", "00th century")) == "refused"
 }
 
 test "what isn't a date is refused, and not guessed at" {

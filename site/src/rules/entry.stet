@@ -14,6 +14,7 @@ pub table Problem | message: Str {
   repeated_title  | "Another card has that title."
   bad_dates       | "Write the dates as 1520, 1520–45, c. 1520, 1520s, 16th century or 447–432 BC."
   round_hundred   | "That may be a decade or a century. Write the decade as 1500–09, and the century as 16th century."
+  backward_end    | "That range would run backward. Write the end year in full, as in 1895–1905."
   comma_in_year   | "Write a year with no comma, as in 30000 BC. In a list, put a space before a school that starts with a number."
 }
 
@@ -116,6 +117,7 @@ pub fn spellings(cards: [Card]) -> Map<Text, Text> {
 
 // Why these dates can't be read.
 fn problem_with(typed: Str) -> Problem {
+  if dates.has_backward_end(typed) { return :backward_end }
   if dates.has_round_hundred(typed) { return :round_hundred }
   if dates.has_comma_in_year(typed) { :comma_in_year } else { :bad_dates }
 }
