@@ -191,3 +191,46 @@ test "a placed card can be dragged back to the hand" {
   wait(500ms)
   expect row(tab) == ["Oak", "Elm", "Ash"] and hand(tab) == ["Lark", "Wren"]
 }
+
+// Whether all of this is in the window, and neither the header nor the nav covers any of it.
+fn is_clear_of_the_bars(tab: BrowserTab, target: Str, height: Int) -> Bool {
+  box = tab.bounding_box(target)
+  bars = [".shell > header", "nav"].map(bar => tab.bounding_box(css(bar)))
+  box.y >= 0.0
+    and box.y + box.height <= F64(height)
+    and bars.all(bar => box.y + box.height <= bar.y or bar.y + bar.height <= box.y)
+}
+
+fn start_rebuild(width: Int, height: Int) -> BrowserTab {
+  tab = open_tab("/")
+  tab.resize(width, height)
+  for step in [
+    "See a trainee who has shifted a school",
+    "Rebuild Harbor School",
+    "Hide the dates",
+  ] {
+    tab.click(step)
+  }
+
+  tab
+}
+
+test "with no scrolling, the nav hides neither the next card nor the button that checks the row" {
+  set_time_limit(120s)
+
+  (width, height) =
+    each((639, 700), (640, 700), (720, 700), (768, 700), (769, 700), (667, 375), (390, 800))
+  tab = start_rebuild(width, height)
+  for placed in 0..6 {
+    wait(500ms)
+    expect (placed, is_clear_of_the_bars(tab, css(".next"), height)) == (placed, true)
+
+    // A click by its label would scroll the gap into view first.
+    tab.point_at(css(".gap", text: "1"), 100, 16)
+    tab.pointer_down()
+    tab.pointer_up()
+    expect row(tab).size == 4 + placed
+  }
+
+  expect is_clear_of_the_bars(tab, "Check the row", height)
+}
