@@ -234,3 +234,22 @@ test "with no scrolling, the nav hides neither the next card nor the button that
 
   expect is_clear_of_the_bars(tab, "Check the row", height)
 }
+
+// A layout changes at some whole number of rems, so this tries each one and a pixel either side.
+test "at any width, the next card and then the button that checks the row are clear of the bars" {
+  set_time_limit(120s)
+
+  tab = start_rebuild(1280, 700)
+  is_placed = each(false, true)
+  if is_placed {
+    for _ in 0..6 { tab.press("1") }
+  }
+
+  target = if is_placed { css(".prompt button") } else { css(".next") }
+  for width in List.filled_by(45, i => 16 * (20 + i)).flat_map(it => [it - 1, it, it + 1].list()) {
+    // A short window makes the stacked row run on past its foot.
+    height = if width < 960 { 480 } else { 700 }
+    tab.resize(width, height)
+    expect (width, is_clear_of_the_bars(tab, target, height)) == (width, true)
+  }
+}
