@@ -318,7 +318,8 @@ that deck afresh.
   it was last changed.
 - All that the page draws and says, including that a row or a sheet shows no true date or note until
   it's checked. Page tests read back its figures, lists and drawings, and try dragging by mouse and by
-  touch, the keys, reloads, two tabs, a phone's width and a deck of 2,000 cards.
+  touch, the keys, reloads, two tabs, a phone's width and a deck of 2,000 cards. They also measure
+  that the navigation bar leaves the next card and "Check the row" clear, from 320 to 1,024 pixels wide.
 
 ## The code
 

@@ -49,8 +49,8 @@ h1, h2, h3 { font-family: var(--font-heading); font-weight: 600; letter-spacing:
 .heading hgroup { flex: 1 1 26rem }
 .heading p { color: var(--muted-foreground); max-width: 46rem }
 
-/* The look moves the nav to the bottom of a phone, and the hand has to sit above it. */
-@media (width < 40rem) {
+/* The look moves the nav to the bottom at this width, and the hand has to sit above it. */
+@media (width <= 48rem) {
   :root { --nav-height: 3.5rem }
 }
 

@@ -69,3 +69,9 @@
   .prompt { min-height: 0 }
   .prompt p { display: none }
 }
+
+/* A phone on its side has no room for the hint, which would cover the first gap. */
+@media (width < 960px) and (height < 26rem) {
+  .tray { gap: 0 }
+  .prompt small { display: none }
+}

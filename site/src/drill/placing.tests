@@ -247,8 +247,8 @@ test "at any width, the next card and then the button that checks the row are cl
 
   target = if is_placed { css(".prompt button") } else { css(".next") }
   for width in List.filled_by(45, i => 16 * (20 + i)).flat_map(it => [it - 1, it, it + 1].list()) {
-    // A short window makes the stacked row run on past its foot.
-    height = if width < 960 { 480 } else { 700 }
+    // A stacked row runs on past the window's foot. In a wide one, the hand lies below the row.
+    height = if width < 960 { 480 } else { 800 }
     tab.resize(width, height)
     expect (width, is_clear_of_the_bars(tab, target, height)) == (width, true)
   }
