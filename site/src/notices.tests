@@ -141,8 +141,8 @@ test "a rebuild with the same fault leaves the notice, though the school's cards
 }
 
 // She has made the same misses one at a time, so the Baroque cards are still anchors.
-fn open_shifted_slowly() -> BrowserTab {
-  tab = open_deck(paintings)
+fn open_shifted_slowly(others: [Card] = []) -> BrowserTab {
+  tab = open_deck(paintings + others)
   for title in ["Deposition", "Neck", "Venus"] { drill(tab, "Supper Matthew Watch {title} Swing") }
   expect notice(tab) == too_late
   tab
@@ -188,4 +188,43 @@ test "a saved rebuild that has no tester still opens, and can't clear the misses
   drill(tab, "Supper Deposition Neck Venus Swing", purpose: :rebuild("Mannerism"))
   expect saved(tab).cards.map(card => card.answers) == before and notice(tab) == too_late
   expect tab.texts(css(".remarks p")).has(stands("Neck", "Matthew"))
+}
+
+// With anchors this near to Mannerism, its rebuild has Matthew but no room for Watch.
+fn open_shifted_among_near_anchors() -> BrowserTab {
+  near = [("Tempest", 1508), ("Athens", 1511), ("Isenheim", 1516)]
+  open_shifted_slowly(others: near.map(((title, year)) => dated(title, year, rights: 2)))
+}
+
+test "failing a rebuild that has just one of the cards that she went past leaves the notice" {
+  tab = open_shifted_among_near_anchors()
+  expect rebuild(tab, "Mannerism") == ("Tempest Athens Isenheim Matthew", "Deposition Neck Venus")
+  finish(tab, "Tempest Athens Isenheim Matthew Deposition Neck Venus")
+  for screen in ["Drill", "Timeline"] {
+    tab.click(screen)
+    expect notice(tab) == too_late.map(line => line.replace("107", "65"))
+    expect tab.is_visible("Rebuild Mannerism")
+      and not tab.screen().lower_ascii().contains("too soon")
+  }
+}
+
+test "a drill that has the same misses leaves the notice, by the new misses' years" {
+  tab = open_shifted_among_near_anchors()
+  drill(tab, "Supper Matthew Deposition Neck Venus Swing")
+  for _ in 0..2 {
+    expect notice(tab) == too_late.map(line => line.replace("107", "65"))
+    tab.reload()
+  }
+}
+
+test "the notice ends if she's right about a card that tests the misses, even as she misses again" {
+  tab = open_shifted_among_near_anchors()
+  (order, causes) = each(
+    ("Supper Matthew Deposition Neck Venus Watch Swing", 3),
+    ("Supper Deposition Neck Venus Matthew Swing", 0),
+  )
+  drill(tab, order)
+  expect notice(tab).is_empty()
+  expect tab.texts(css(".cause"))
+    == List.filled(causes, "It's too soon to tell whether its school has moved too.")
 }
