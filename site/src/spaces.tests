@@ -4,7 +4,7 @@ import test_tabs { BrowserTab, css }
 import ./rules/card { Card }
 import ./rules/deck { Deck }
 import ./rules/entry { Entry }
-import ./rules/examples { guessed }
+import ./rules/examples { after_row, guessed, in_mid_row }
 import ./rules/round { Round }
 import ./scenes { dated, drill, open_deck, saved }
 
@@ -77,20 +77,6 @@ test "a title that differs only in a space is refused as a repeat" {
   expect tab.is_visible("Another card has that title.") and saved(tab).cards.size == 1
 }
 
-// A deck whose spaces made three schools, with the row placed but not yet checked.
-fn older_deck() -> Deck {
-  cards = paintings.map(card => if card.title == "David" { guessed(card, 1450) } else { card })
-  var round = Round(:drill, cards.filter(card => card.is_settled()), cards[1..4])
-  for at, card in cards[1..4] { round.place(card.id, at) }
-  in_mid_row(cards, round)
-}
-
-fn in_mid_row(cards: [Card], round: Round) -> Deck {
-  json.decode<Deck>(
-    "\{\"cards\":{json.encode(cards)},\"stage\":\{\"placing\":{json.encode(round)}}}"
-  )
-}
-
 fn reopen(older: Deck) -> BrowserTab {
   tab = open_deck([])
   tab.store(:local, "anchors.own", json.encode(older))
@@ -109,8 +95,8 @@ fn expect_all_kept(tab: BrowserTab, older: Deck) {
 }
 
 test "a deck that was saved with a school split opens with it joined, and with its notice" {
-  var older = older_deck()
-  older.check()
+  cards = paintings.map(card => if card.title == "David" { guessed(card, 1450) } else { card })
+  older = after_row(cards, [1, 2, 3, 0, 4, 6].map(at => cards[at]))
   tab = reopen(older)
   expect_one_shifted_school(tab)
   expect_all_kept(tab, older)

@@ -2,7 +2,7 @@
 import json { Json }
 import random
 import ./appraiser
-import ./card { Card, Margin, differ_only_in_years, have_distinct_ids }
+import ./card { Card, Direction, Margin, differ_only_in_years, have_distinct_ids }
 import ./closeness
 import ./dates
 import ./dealer
@@ -350,6 +350,18 @@ pub fn Deck.check(edit self) {
     every i, card in old @cards {
       if held.is_held(card, old @cards) and @cards[i].was_right() {
         held.passes_a_test(card, finished.row, old @cards)
+      }
+    }
+  }
+
+  // She never loses a notice by showing its fault again.
+  claim if old @stage is :placing(finished) {
+    every name: Text {
+      every direction: Direction {
+        if diagnosis.meets_the_rule(old @cards, name, direction)
+            and held.repeats_the_fault(finished.row, name, direction, old @cards) {
+          diagnosis.meets_the_rule(@cards, name, direction)
+        }
       }
     }
   }

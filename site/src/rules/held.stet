@@ -1,6 +1,7 @@
 // A miss is held while a notice counts it, and only a row that could have shown it again clears it.
 import ./card { Card, Direction }
 import ./diagnosis { counts, meets_the_rule, went_outside }
+import ./marking
 import ./round { Piece, Round }
 
 pub spec fn is_held(card: Card, cards: [Card]) -> Bool {
@@ -33,6 +34,27 @@ spec fn is_right_against_a_tester(card: Card, at: Int, row: [Piece], cards: [Car
   any i, other in row {
     is_tested_by(card, other.card, cards)
       and if other.card.span.to < card.span.from { i < at } else { at < i }
+  }
+}
+
+// Whether the row shows nothing in favor of a school that has shifted this way. It asks only the
+// cards that the notice counts, has none on the correct side of a card that tests it, and misses
+// none the other way. It may also put one of the school's anchors in doubt.
+pub spec fn repeats_the_fault(
+  row: [Piece],
+  name: Str,
+  direction: Direction,
+  cards: [Card],
+) -> Bool {
+  every card in cards {
+    answer = marking.mark_row(row).first_where(mark => mark.piece.card.id == card.id)?.answer
+    is_untested = is_held(card, cards) and not passes_a_test(card, row, cards)
+    card.school != name or match answer {
+      some(:missed(miss)) => is_untested and miss.direction == direction
+      some(:right) => is_untested
+      some(:doubted) => card.was_right()
+      none => true
+    }
   }
 }
 

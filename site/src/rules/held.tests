@@ -1,9 +1,7 @@
-import json
 import random
 import ./card { Answer, Direction, Miss }
 import ./deck { Deck }
-import ./examples { event, known, slipped }
-import ./round { Round }
+import ./examples { after_row, event, known, slipped }
 import ./span { Span }
 import ./trainee
 
@@ -33,18 +31,7 @@ fn checked(late: [Card], order: [Int], direction: Direction) -> List<Card> {
   cards = late.map(card => if direction == :late { card } else { mirrored(card) })
   ids = if direction == :late { order.list() } else { order.reversed() }
   row = ids.map(id => cards.first_where(card => card.id == id) else panic("it's in the deck"))
-  var round = Round(
-    :drill,
-    row.filter(it => it.is_anchor(:twenty)),
-    row.filter(it => not it.is_anchor(:twenty)),
-  )
-  for at, card in row { round.place(card.id, at) }
-
-  var deck = json.decode<Deck>(
-    "\{\"cards\":{json.encode(cards)},\"stage\":\{\"placing\":{json.encode(round)}}}"
-  )
-  deck.check()
-  deck.cards
+  after_row(cards, row).cards
 }
 
 test "a card tests a miss from the year after the missed card to the farthest that it went past" {

@@ -3,7 +3,7 @@
 import random { Rng }
 import ./card { Card, Direction }
 import ./diagnosis
-import ./examples { event }
+import ./examples { after_row, event }
 import ./marking { Mark }
 import ./round { Piece }
 import ./span
@@ -12,22 +12,25 @@ const school_names: List<Text> = ["Fog", "Fog", "Tin", ""]
 
 data Finding { school: Text, direction: Direction, misses: Int, years: Int }
 
-// A card's place in the row that gave it its latest answer.
-data Answered { marks: List<Mark>, at: Int }
+// A card's latest miss, and the ids of the cards that it went past.
+data Missed { direction: Direction, years: Int, passed: List<Int> }
 
-fn went_past(answered: Answered, direction: Direction) -> List<Int> {
-  mark = answered.marks[answered.at]
-  :missed(miss) = (mark.answer else return []) else return []
-  if miss.direction != direction { return [] }
+// How many years lie between a card and another on this side of it. It's above 0 if that's wholly
+// on this side.
+fn years_toward(direction: Direction, card: Card, other: Card) -> Int {
+  if direction == :early { card.span.from - other.span.to } else { other.span.from - card.span.to }
+}
 
+// Whether she put the card at `other` on this side of the one at `at`.
+fn is_put_toward(direction: Direction, at: Int, other: Int) -> Bool {
+  if direction == :early { other < at } else { at < other }
+}
+
+fn went_past(marks: [Mark], at: Int, direction: Direction) -> List<Int> {
   var ids = List<Int>()
-  for i, other in answered.marks {
-    (own, theirs) = (mark.piece.card.span, other.piece.card.span)
-    is_wrong_side = match direction {
-      :early => answered.at < i and theirs.to < own.from
-      :late => i < answered.at and own.to < theirs.from
-    }
-
+  for i, other in marks {
+    is_wrong_side = years_toward(direction, marks[at].piece.card, other.piece.card) > 0
+      and is_put_toward(direction.opposite(), at, i)
     if is_wrong_side and (other.piece.is_pinned or not other.must_move) {
       ids.push(other.piece.card.id)
     }
@@ -36,29 +39,68 @@ fn went_past(answered: Answered, direction: Direction) -> List<Int> {
   ids
 }
 
-fn finding(
-  cards: [Card],
-  latest: Map<Int, Answered>,
-  school: Str,
-  direction: Direction,
-) -> Finding? {
+// The outside cards that a miss went past, and that are still on that side.
+fn outside(cards: [Card], card: Card, miss: Missed) -> List<Card> {
+  cards.filter(other => {
+    miss.passed.has(other.id)
+      and other.school != card.school
+      and years_toward(miss.direction, card, other) > 0
+  })
+}
+
+// The miss of the card at this place in the row, if it's held and the row passes no test of it.
+fn untested(cards: [Card], latest: Map<Int, Missed>, marks: [Mark], at: Int) -> Missed? {
+  card = marks[at].piece.card
+  miss = try latest.get(card.id)
+  passed = outside(cards, card, miss)
+  farthest = try passed.map(other => years_toward(miss.direction, card, other)).max()
+  if card.school == "" or finding(cards, latest, card.school, miss.direction) is none {
+    return none
+  }
+
+  for i, mark in marks {
+    other = mark.piece.card
+    is_tester =
+      other.school != card.school and 0 < years_toward(miss.direction, card, other) <= farthest
+    if is_tester and is_put_toward(miss.direction, at, i) { return none }
+  }
+
+  Missed { ..miss, passed: passed.map(other => other.id) }
+}
+
+// The latest misses after a row, from the cards and their misses before it.
+fn after(cards: [Card], latest: Map<Int, Missed>, marks: [Mark]) -> Map<Int, Missed> {
+  var next = latest
+  for at, mark in marks {
+    (id, held) = (mark.piece.card.id, untested(cards, latest, marks, at))
+    match mark.answer else continue {
+      :missed(miss) => {
+        var passed = went_past(marks, at, miss.direction)
+        if held is some(earlier) and earlier.direction == miss.direction {
+          passed += earlier.passed
+        }
+
+        next[id] = Missed { direction: miss.direction, years: miss.years, passed }
+      }
+      :right if held is not none => {}
+      else => _ = next.swap_remove(id)
+    }
+  }
+
+  next
+}
+
+fn finding(cards: [Card], latest: Map<Int, Missed>, school: Str, direction: Direction) -> Finding? {
   members = cards.filter(card => card.school == school)
-  outside = cards.filter(card => card.school != school)
   var years = List<Int>(), against = 0, passed_by_any = Set<Int>()
   for card in members {
-    answered = latest.get(card.id) else continue
-    miss = card.miss() else continue
-    still_there = outside.filter(other => match miss.direction {
-      :early => other.span.to < card.span.from
-      :late => other.span.from > card.span.to
-    })
-
-    passed = went_past(answered, miss.direction).filter(id => still_there.any(it => it.id == id))
+    miss = latest.get(card.id) else continue
+    passed = outside(cards, card, miss)
     if passed.is_empty() { continue }
 
     if miss.direction == direction {
       years.push(miss.years)
-      for id in passed { _ = passed_by_any.add(id) }
+      for other in passed { _ = passed_by_any.add(other.id) }
     } else {
       against += 1
     }
@@ -73,7 +115,7 @@ fn finding(
   Finding { school, direction, misses: years.size, years: years.sorted()[(years.size - 1) / 2] }
 }
 
-fn expected(cards: [Card], latest: Map<Int, Answered>) -> List<Finding> {
+fn expected(cards: [Card], latest: Map<Int, Missed>) -> List<Finding> {
   var findings = List<Finding>()
   for school in ["Fog", "Tin"] {
     findings += Direction.all.filter_map(direction => finding(cards, latest, school, direction))
@@ -123,21 +165,21 @@ test "after any rows, edits and removals, the shifts are those that the rule giv
 
   var shifts = 0
   for seed in 0..1500 {
-    var rng = random.new(seed), cards = List<Card>(), latest = Map<Int, Answered>()
+    var rng = random.new(seed), cards = List<Card>(), latest = Map<Int, Missed>()
     for id in 0..4 + rng.below(7) { cards.push(draw_card(id, edit rng)) }
     for step in 0..6 {
       at = rng.below(cards.size)
       match rng.below(7) {
         0 => cards[at].school = school_names[rng.below(4)]
         1 if cards.size > 2 => _ = cards.remove(at)
-        2 => cards[at] = Card { ..cards[at], span: draw_card(0, edit rng).span, answers: [] }
+        2 => {
+          cards[at] = Card { ..cards[at], span: draw_card(0, edit rng).span, answers: [] }
+          _ = latest.swap_remove(cards[at].id)
+        }
         else => {
-          marks = marking.mark_row(draw_row(cards, edit rng))
-          for edit card in cards {
-            place = marks.find_where(mark => mark.piece.card.id == card.id) else continue
-            card.record(marks[place].answer else continue, step)
-            latest[card.id] = Answered { marks, at: place }
-          }
+          row = draw_row(cards, edit rng)
+          latest = after(cards, latest, marking.mark_row(row))
+          cards = after_row(cards, row.map(piece => piece.card)).cards
         }
       }
 
