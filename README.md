@@ -102,7 +102,10 @@ with the deck that was last chosen, and doesn't follow other tabs' choices.
   farther off than the farthest outside card that the miss went past. A right answer on a held card
   is recorded only if she put it on the correct side of a card that tests it, pinned or not.
   Otherwise it's marked right and counts as just asked, but its answers don't change, and the page
-  names the nearest outside card that it went past. A new miss replaces a held one.
+  names the nearest outside card that it went past. If she misses a held card again the same way, in
+  any row, and doesn't put it on the correct side of a card that tests it, the new miss has also gone
+  past the outside cards that the held one did. Its years are its own. Any other new miss replaces a
+  held one.
 - **Rebuilds.** A rebuild asks up to five of its school's cards that aren't anchors, starting with
   the misses that its notice counts. Each of those comes with an outside card that it went past,
   which tests it. That card is pinned if it's an anchor, and otherwise is shown and placed with the
@@ -255,6 +258,10 @@ saving, and all that the page draws and says. They say nothing about a call that
 - The one answer that isn't added is a right one on a held card that wasn't on the correct side of a
   card that tests it. So no right answer clears a held miss without such a card. The card that she's
   told of would test it.
+- The one answer that's added to is a held miss that she repeats in such a row. It gains just the
+  outside cards that the held one went past. So a school has still shifted after any row that asks
+  only those of its cards that the notice counts, has none on the correct side of a card that tests
+  it, and misses none the other way.
 - A clean row clears each miss that it asks along with a card that tests it. So a clean rebuild clears
   each of its notice's misses that it asks. That it still does if she removes other cards during the
   round is only tested.
@@ -302,8 +309,8 @@ that deck afresh.
 
 - Which card is most due, how many are asked, when anchors are asked again, that a better known
   anchor is preferred, which miss gets a probe, which of a school's cards and anchors a probe or a
-  rebuild takes, that a rebuild asks as many as fit, and that a hand is shuffled. Shifts are also
-  compared with a slow model, after drawn rows, changes of dates or school, and removals.
+  rebuild takes, that a rebuild asks as many as fit, and that a hand is shuffled. Shifts and held
+  misses are also compared with a slow model, after drawn rows, changes of dates or school, and removals.
 - That a drill asks a barred card no more often than an anchor, and that a rebuild takes another
   tester if it can. That a sheet is shuffled, which cards go first for Relearn or for two readings,
   and which anchor Relearn ties each to. Misdated schools are also compared with a slow model.

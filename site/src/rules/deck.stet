@@ -18,6 +18,8 @@ import ./school_rounds
 import ./sheet { Line, Reply, Sheet }
 import ./span { Year }
 
+part proofs/deck
+
 const outcomes_kept = 40
 
 pub type Stage =
@@ -340,7 +342,8 @@ pub fn Deck.check(edit self) {
   }
 
   // Each card gets the answer that its mark gave it, unless that's right and its miss stands. A
-  // card that wasn't asked is left alone.
+  // held miss that she repeats keeps the outside cards that it went past. A card that wasn't asked
+  // is left alone.
   claim if is_finished and old @stage is :placing(finished) {
     have_recorded(old @cards, @cards, finished.row, @rounds)
   }
@@ -407,6 +410,16 @@ pub fn Deck.check(edit self) {
   @stage = :marked(round)
   @rounds += 1
   record_answers(edit @cards, round.row, @rounds)
+  prove every name: Text {
+    every direction: Direction {
+      if diagnosis.meets_the_rule(old @cards, name, direction)
+          and held.repeats_the_fault(round.row, name, direction, old @cards) {
+        diagnosis.meets_the_rule(@cards, name, direction)
+      }
+    }
+  } by {
+    a_repeated_fault_keeps_its_shift(old @cards, @cards, round.row, @rounds, name, direction)
+  }
 
   // Other rounds don't follow the level, so they say nothing about it.
   if round.purpose == :drill and not round.anchors().is_empty() {
@@ -427,12 +440,13 @@ spec fn have_recorded(before: [Card], after: [Card], row: [Piece], round_number:
       some(:right)
         if held.is_held(card, before) and not held.passes_a_test(card, row, before) => after[i]
           == Card { ..card, last_round: round_number }
-      some(answer) => after[i].answers.last() == some(answer)
+      some(answer) => after[i].answers.last() is some(recorded)
+        and held.is_record_of(recorded, answer, card, row, before)
         and (every margin: Margin {
           after[i].is_anchor(margin)
             == (answer == :right and card.was_right() and card.wrong_year(margin) is none)
         })
-        and after[i].answers == (card.answers + [answer])[Int(card.answers.size >= 6)..]
+        and after[i].answers == (card.answers + [recorded])[Int(card.answers.size >= 6)..]
         and after[i] == Card { ..card, answers: after[i].answers, last_round: round_number }
       none => after[i] == card
     }
@@ -444,16 +458,13 @@ fn record_answers(edit cards: List<Card>, row: [Piece], round_number: Int) {
 
   // What's held is settled first, since one answer can end the notice that holds the next.
   marks = marking.mark_row(row)
-  standing = cards.filter(card => {
-    row.any(piece => piece.card.id == card.id) and held.miss_stands(card, row, cards)
-  })
-
-  for edit card in cards {
-    answer = marks.first_where(mark => mark.piece.card.id == card.id)?.answer else continue
-    if answer == :right and standing.has(card) {
-      card.last_round = round_number
-    } else {
+  marked = cards.map(card => marks.first_where(mark => mark.piece.card.id == card.id)?.answer)
+  records = List.filled_by(cards.size, at => held.to_record(try marked[at], cards[at], row, cards))
+  for at, edit card in cards {
+    if records[at] is some(answer) {
       card.record(answer, round_number)
+    } else if marked[at] is not none {
+      card.last_round = round_number
     }
   }
 }

@@ -1,5 +1,5 @@
 // A miss is held while a notice counts it, and only a row that could have shown it again clears it.
-import ./card { Card, Direction }
+import ./card { Answer, Card, Direction, Miss }
 import ./diagnosis { counts, meets_the_rule, went_outside }
 import ./marking
 import ./round { Piece, Round }
@@ -68,8 +68,69 @@ pub spec fn tests_each_miss(round: Round, name: Str, cards: [Card]) -> Bool {
   }
 }
 
+// Whether `recorded` is the answer that the row marked. A held miss that she repeats, and passes no
+// test of, has also gone past the outside cards that it did before, and no others.
+pub spec fn is_record_of(
+  recorded: Answer,
+  marked: Answer,
+  card: Card,
+  row: [Piece],
+  cards: [Card],
+) -> Bool {
+  if marked is :missed(miss)
+      and card.miss()?.direction == miss.direction
+      and is_held(card, cards)
+      and not passes_a_test(card, row, cards) {
+    recorded is :missed(now) and is_carried(now, miss, card, cards)
+  } else {
+    recorded == marked
+  }
+}
+
+spec fn is_carried(now: Miss, miss: Miss, card: Card, cards: [Card]) -> Bool {
+  now == Miss { ..miss, also_passed: now.also_passed }
+    and (every id in miss.also_passed { now.also_passed.has(id) })
+    and (every other in cards {
+      if went_outside(card, miss.direction, other) {
+        now.passed == other.id or now.also_passed.has(other.id)
+      }
+    })
+    and every id in now.also_passed {
+      miss.also_passed.has(id)
+        or cards.any(other => other.id == id and went_outside(card, miss.direction, other))
+    }
+}
+
+// What to record for a card that the row gave this answer. It's none if a held miss stands.
+pub fn to_record(marked: Answer, card: Card, row: [Piece], cards: [Card]) -> Answer? {
+  claim (result is none)
+    == (marked == :right and is_held(card, cards) and not passes_a_test(card, row, cards))
+  claim if result is some(recorded) { is_record_of(recorded, marked, card, row, cards) }
+
+  if not miss_stands(card, row, cards) { return marked }
+
+  match marked {
+    :right => none
+    :missed(miss) if card.miss()?.direction == miss.direction =>
+      Answer.missed(carried(miss, card, cards))
+    else => marked
+  }
+}
+
+// The new miss, with the outside cards that the card's last one went past.
+fn carried(miss: Miss, card: Card, cards: [Card]) -> Miss {
+  proved require card.miss()?.direction == miss.direction
+  claim is_carried(result, miss, card, cards)
+
+  earlier = diagnosis.outsiders_passed(card, cards).map(other => other.id)
+  Miss {
+    ..miss,
+    also_passed: miss.also_passed + earlier.filter(id => not miss.went_past().has(id)),
+  }
+}
+
 // Whether the card's miss would stand, even if this row marked it right.
-pub fn miss_stands(card: Card, row: [Piece], cards: [Card]) -> Bool {
+fn miss_stands(card: Card, row: [Piece], cards: [Card]) -> Bool {
   claim result == (is_held(card, cards) and not passes_a_test(card, row, cards))
 
   miss = card.miss() else return false

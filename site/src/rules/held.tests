@@ -65,7 +65,30 @@ test "a card that she placed tests a miss too, unless she had it on the wrong si
   expect after[1].last_round == 1 and after[5].miss() is not none
 }
 
-test "a new miss replaces a held one" {
+test "a held miss that she repeats keeps the outside cards that it went past, once each" {
+  direction = each(Direction.early, :late)
+  mate = known(1560, school: "Fog")
+  neck = slipped(1520, "Fog", :late, 130, passed: 1650, also_passed: [1560, 1600, 1999])
+  cards = late_fog().map(card => if card.id == 1520 { neck } else { card }) + [mate, known(1700)]
+  for (order, years, passed, also_passed) in [
+    ([1600, 1520].list(), 80, 1600, [1650].list()),
+    ([1600, 1520, 1700], 80, 1600, [1650]),
+    ([1700, 1520], 180, 1700, [1600, 1650]),
+    ([1560, 1520], 40, 1560, [1600, 1650]),
+  ] {
+    expect checked(cards, order, direction)[1].miss()
+      == Miss { direction, years: u32(years), passed, also_passed }
+  }
+}
+
+test "a miss the same way replaces one that she passes a test of, or that isn't held" {
+  direction = each(Direction.early, :late)
+  alone = Miss { direction, years: 80, passed: 1600 }
+  expect checked(late_fog(), [1600, 1520, 1650], direction)[1].miss() == alone
+  expect checked(late_fog()[2..], [1600, 1530], direction)[0].miss() == Miss { ..alone, years: 70 }
+}
+
+test "a miss the other way replaces a held one" {
   after = checked(late_fog() + [known(1400)], [1520, 1400], :late)
   expect after[1].miss() == Miss { direction: :early, years: 120, passed: 1400 }
 }

@@ -1,4 +1,4 @@
-// Why an appraisal can't make or end a shift.
+// Why an appraisal can't make or end a shift, and more evidence for one can't end it.
 part of diagnosis
 
 // Whether the same schools have shifted the same ways, and the same misses count.
@@ -59,4 +59,60 @@ proof fn same_outsiders(before: [Card], after: [Card], name: Str, direction: Dir
   require differ_only_in_years(before, after)
   claim passed_two_outsiders(after, name, direction)
     == passed_two_outsiders(before, name, direction)
+}
+
+pub spec fn is_same_work(was: Card, now: Card) -> Bool {
+  now.id == was.id and now.school == was.school and now.span == was.span
+}
+
+// Whether the card has still gone past all that it had in this direction, and nothing new the other
+// way, and is no more tried than it was.
+pub spec fn says_no_less(was: Card, now: Card, direction: Direction, cards: [Card]) -> Bool {
+  now.is_new() == was.is_new() and every other in cards {
+    (if went_outside(was, direction, other) { went_outside(now, direction, other) })
+      and if went_outside(now, direction.opposite(), other) {
+        went_outside(was, direction.opposite(), other)
+      }
+  }
+}
+
+pub proof fn more_evidence_keeps_a_shift(
+  before: [Card],
+  after: [Card],
+  name: Str,
+  direction: Direction,
+) {
+  require after.size == before.size and every i, card in before { is_same_work(card, after[i]) }
+  require every i, card in before {
+    if card.school == name { says_no_less(card, after[i], direction, before) }
+  }
+
+  require meets_the_rule(before, name, direction)
+  claim meets_the_rule(after, name, direction)
+
+  prove every i, card in before {
+    every j, other in before {
+      if card.school == name and went_outside(card, direction, other) {
+        went_outside(after[i], direction, after[j])
+      }
+    }
+  }
+
+  prove every i, card in before {
+    if card.school == name and counts(card, direction, before) {
+      counts(after[i], direction, after)
+    }
+  }
+
+  prove every i, card in before {
+    if card.school == name and counts(after[i], direction.opposite(), after) {
+      counts(card, direction.opposite(), before)
+    }
+  }
+
+  prove counted(after, name, direction) >= counted(before, name, direction)
+  prove counted(after, name, direction.opposite()) <= counted(before, name, direction.opposite())
+  prove tried_in(after, name) == tried_in(before, name)
+  prove after.count(card => card.school == name) == before.count(card => card.school == name)
+  prove passed_two_outsiders(after, name, direction)
 }
