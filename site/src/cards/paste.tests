@@ -1,4 +1,5 @@
 import test_tabs { BrowserTab, css, open_tab }
+import ../scenes { saved }
 
 with test_tabs
 
@@ -142,4 +143,53 @@ test "a line whose short end year runs backward is left out, and she's asked for
   expect tab.texts(css(".dates")) == ["1503–1506"]
   tab.click("Paste a list")
   expect tab.value("List") == refused
+}
+
+const ditto_warning =
+  "A quotation mark has nothing after it. If it's a ditto, write out what it stands for."
+
+test "lines that end in ditto marks are left out with a warning, and stay in the box" {
+  set_time_limit(120s)
+
+  tab = open_dialog()
+  (separator, before) = (each("; ", ",", "\t"), each("", "Baroque; "))
+  dittos = "Watch; 1642; {before}\"\nMeninas; 1656; {before}\"".replace("; ", separator)
+  tab.paste(
+    "List",
+    "Matthew; 1600; Baroque\n{dittos}\nSwing; 1767; Rococo".replace("; ", separator),
+  )
+  expect tab.texts(css(".problems > *"))
+    == ["2 lines will be left out.", "Line 2: {ditto_warning}", "Line 3: {ditto_warning}"]
+
+  tab.click("Add 2 cards")
+  expect tab.texts(css(".named strong, tbody td:nth-child(3)"))
+    == ["Matthew", "Baroque", "Swing", "Rococo"]
+  tab.click("Paste a list")
+  expect tab.value("List") == dittos and tab.is_disabled("Add 0 cards")
+}
+
+test "a single ditto costs only its own line" {
+  tab = open_dialog()
+  tab.type("List", "Matthew; 1600; Baroque\nWatch; 1642; \"\nMeninas; 1656; Baroque\nSwing; 1767")
+  expect tab.texts(css(".problems span")) == ["Line 2: {ditto_warning}"]
+  tab.click("Add 3 cards")
+  expect tab.texts(css(".named strong")) == ["Matthew", "Meninas", "Swing"]
+  tab.click("Paste a list")
+  expect tab.value("List") == "Watch; 1642; \""
+}
+
+test "she's told which lines make one card, and its download gives the same cards" {
+  tab = open_dialog()
+  tab.type("List", "Watch,1642,Baroque,\"Cut down\nin 1715\"\nSwing,1767,Rococo")
+  expect tab.texts(css(".joins > *")) == ["Lines 1 and 2 make one card."]
+  tab.click("Add 2 cards")
+  expect saved(tab).cards.map(card => card.note) == ["Cut down\nin 1715", ""]
+  tab.click("Download")
+
+  other = open_dialog(browser: "phone")
+  other.add_file("cards.csv", "text/csv", tab.downloads()[0].body)
+  other.type(css("input[type=file]"), "cards.csv")
+  expect other.texts(css(".joins > *")) == ["Lines 2 and 3 make one card."]
+  other.click("Add 2 cards")
+  expect saved(other).cards == saved(tab).cards
 }
