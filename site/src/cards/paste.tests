@@ -1,3 +1,4 @@
+import random
 import test_tabs { BrowserTab, css, open_tab }
 import ../scenes { saved }
 
@@ -192,4 +193,36 @@ test "she's told which lines make one card, and its download gives the same card
   expect other.texts(css(".joins > *")) == ["Lines 2 and 3 make one card."]
   other.click("Add 2 cards")
   expect saved(other).cards == saved(tab).cards
+}
+
+const endings: List<Text> = [
+  "", "; Fog", "; \"", "; Fog; \" ", "; \"Fog", "; Fog\"", "; \"; Gray", "; \"Fog\"", "; \"\"",
+  "; ; \"Gray; \"", "; \"\"\"",
+]
+
+// The numbers in what the box says.
+fn numbers_in(said: Str) -> List<Int> { said.words().list().filter_map(word => word.to_int()) }
+
+test "each line of any list is a card, or else the box says that it's left out or joined" {
+  set_time_limit(120s)
+
+  tab = open_dialog()
+  var rng = random.new(1), joined_in_all = 0
+  for _ in 0..150 {
+    lines = List.filled_by(2 + rng.below(5), i => {
+      "Work {i}; {["1500", "1600", "soon"][rng.below(3)]}{endings[rng.below(endings.size)]}"
+    })
+
+    list = lines.join("\n").replace("; ", ["; ", ",", "\t"][rng.below(3)])
+    tab.type("List", list)
+    if tab.is_visible("Nothing here can be added yet.") { continue }
+
+    [added] = numbers_in(tab.texts(css("dialog .primary"))[0]) else panic("it has a count")
+    left_out = tab.texts(css(".problems strong")).sum(said => numbers_in(said)[0])
+    joined = tab.texts(css(".joins > *")).sum(said => numbers_in(said)[1] - numbers_in(said)[0])
+    expect (list, added + left_out + joined) == (list, lines.size)
+    joined_in_all += joined
+  }
+
+  expect joined_in_all >= 20
 }

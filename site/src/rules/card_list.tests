@@ -1,3 +1,5 @@
+import random
+import ./deck { Deck }
 import ./examples
 import ./invented
 
@@ -104,4 +106,65 @@ test "a year in a note isn't taken for the date of a card whose short end runs b
   typed = each("1895–05", "1598–02", "1545–20", "1518–4", "1895–00", "c. 1896-08")
   expect entries("Late works; {typed}; ; Moved, 1949")
     == [Entry { title: "Late works", dates: typed, note: "Moved, 1949" }]
+}
+
+// The cards that this list would make in an empty deck.
+fn cards_made(text: Str) -> List<Entry> {
+  var deck = Deck()
+  _ = deck.add_all(read(text).map(line => line.entry))
+  deck.cards.map(card => Entry.of(card))
+}
+
+test "in any list, a ditto costs just its own line, and any other quoted cell may run on" (
+  seed: u16,
+) {
+  var rng = random.new(seed), rows = List<Text>(), meant = List<Entry>()
+  separator = [";", ",", "\t"][rng.below(3)]
+  for i in 0..1 + rng.below(8) {
+    (start, plain) = ("Work {i}|1600", Entry { title: "Work {i}", dates: "1600" })
+    pad = ["", " ", "\u{a0}"][rng.below(3)]
+    note = ["Cut\ndown", "Cut{separator}", "Cut\n\ndown{separator}", "\"\nCut", "\""][rng.below(5)]
+    match rng.below(5) {
+      0 => rows.push("{["", "Work {i}|", "{start}|", "{start}|Fog|"][rng.below(4)]}{pad}\"{pad}")
+      1 => rows.push("{start}|\"Fog\nPainters\"|{pad}\"{pad}")
+      2 => rows.push(pad)
+      3 => {
+        rows.push("{start}||\"{note.replace("\"", "\"\"")}\"")
+        meant.push(Entry { ..plain, note: note.trim() })
+      }
+      else => {
+        rows.push("{start}|Fog|Is 12\"")
+        meant.push(Entry { ..plain, school: "Fog", note: "Is 12\"" })
+      }
+    }
+  }
+
+  list = rows.join(["\n", "\r\n"][rng.below(2)]).replace("|", separator)
+  expect (list, cards_made(list)) == (list, meant)
+}
+
+const pieces: List<Text> = [
+  "Fog", "\"", "\"", "\n", "\n", ",", ";", "\t", " ", "\u{a0}", "'", "=", "-", "Dates", "291",
+  "\nHaze; 1600; Fog", "\nHaze\t1600\tFog",
+]
+
+fn draw_text(edit rng: random.Rng) -> Text {
+  List.filled_by(rng.below(6), _ => pieces[rng.below(pieces.size)]).join("")
+}
+
+test "whatever her cards say, their download reads back the same" (seed: u16) {
+  var rng = random.new(seed)
+  for _ in 0..20 {
+    var deck = Deck()
+    for _ in 0..1 + rng.below(3) {
+      deck.add(Entry {
+        title: draw_text(edit rng),
+        dates: ["800", "1895–1905", "447–432 BC"][rng.below(3)],
+        school: draw_text(edit rng),
+        note: draw_text(edit rng),
+      }) catch _ {}
+    }
+
+    expect cards_made("\u{feff}{write(deck.cards)}") == deck.cards.map(card => Entry.of(card))
+  }
 }
