@@ -17,6 +17,7 @@ tried in Chromium. What you enter stays in your browser.
 
 - **Anchors don't lapse with time.** "Recent" means the last two answers, however old they are.
 - **A second reading may rest on one card** of the other school.
+- **A missed card in a school of two is never called a stray.**
 - **A clean probe doesn't clear a school,** since its anchors may be too far off to show a shift.
 - **A miss is only held while its notice lasts.** Once one cleared miss has ended the notice, any
   right answer clears the others. Until then, a drill may ask a held card with nothing to test it,
@@ -28,6 +29,10 @@ tried in Chromium. What you enter stays in your browser.
 - **Years from before there were margins all count as typed,** since the page didn't record which
   she had accepted. So a margin of 50 can make one of those false claims right.
 - **An appraisal takes the place of a probe** that the last row had called for, as a rebuild does.
+- **A list's columns go by position,** whatever its headings. Its separator is a guess, which a title
+  with a year between commas can mislead.
+- **Only a straight quotation mark at the end of a line is taken for a ditto.** A curly one is text,
+  and two on one line are read as a quoted cell.
 - **Months aren't read,** so `1908-12` is a range. `447–32 BC`, `C.16` and `60s` are taken literally,
   as ending in 32 BC, as AD 11–21 and as AD 60–69.
 - **An older deck may have two cards with one title,** if they differed in a space. Until she renames
@@ -61,8 +66,11 @@ with the deck that was last chosen, and doesn't follow other tabs' choices.
   `27 BC–14` could be read two ways, and are refused. So is a year with a comma, such as `30,000 BC`.
   Between commas, that means dates which end in one to three digits and run on into a comma and
   exactly three more, so write `800, 291 Gallery` with a space, as Download does.
-- **Lists.** A list's lines stay in its box until they're added or the page is reloaded. Download
-  saves the cards, but not your answers.
+- **Lists.** A list's lines stay in its box until they're added or the page is reloaded. If a
+  quotation mark opens a cell and nothing follows it on its line, as with a ditto, that line is left
+  out with a warning, and the next is read by itself. Any other quoted cell may run over a line break,
+  and the box says which lines make one card. Only blank lines and one-line headings are skipped
+  without a word. Download saves the cards, but not your answers.
 
 ## The rules
 
@@ -273,7 +281,8 @@ saving, and all that the page draws and says. They say nothing about a call that
   a row or a sheet is never marked by dates that have since changed. Telling that two spellings differ
   only in capitals or spaces is only tested.
 - A card that's added or edited by itself has the title, dates and note that were read from the
-  entry. Which entries are accepted, and the cards that a list makes, are only tested.
+  entry. Which entries are accepted, and the cards that a list makes, are only tested. A line that's
+  found to end in a ditto never makes a card, and finding those is only tested.
 - No two cards are given the same id. A saved deck that can be read opens with every card, answer and
   year. Repeated ids are mended, schools whose names are found to be the same are joined under one of
   their own spellings, and a round whose cards are out of date is dropped. But if a *pinned* card was
@@ -320,7 +329,9 @@ that deck afresh.
   readings. No school is blamed in 106 runs with a single wrong card, in which each card of the deck
   gets a turn at being 120 years early and late. In 30 runs where she learns nothing, rebuilding the
   school that moved never leaves her without a notice.
-- Reading dates and lists, tidying an entry, saving, and opening an older deck. Two tabs share a
+- Reading dates and lists, tidying an entry, saving, and opening an older deck. Drawn tests try names
+  with every kind of white space, every short end year, that each line of a list is a card or is
+  reported, and that a download reads back the same. Two tabs share a
   deck: a row or a sheet that both check is counted once, and if both edit a card, each field is as
   it was last changed.
 - All that the page draws and says, including that a row or a sheet shows no true date or note until

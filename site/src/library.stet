@@ -4,6 +4,7 @@ import locale
 import storage
 import time
 import ./rules/card { Card, Margin }
+import ./rules/card_list { Line }
 import ./rules/deck { Deck }
 import ./rules/entry { Entry, Problem }
 import ./rules/invented
@@ -137,9 +138,7 @@ pub fn start_over() {
 // Only her own cards can be changed, so these don't depend on which deck is open.
 pub fn add(entry: Entry) { @own_deck.change(it => it.add(entry)) }
 
-pub fn add_all(entries: List<Entry>) -> List<Problem?> {
-  @own_deck.change(it => it.add_all(entries))
-}
+pub fn add_all(lines: List<Line>) -> List<Problem?> { @own_deck.change(it => it.add_all(lines)) }
 
 // `was` is the card as it was when she began to edit it.
 pub fn revise(was: Card, typed: Entry) {

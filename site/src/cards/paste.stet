@@ -16,20 +16,39 @@ const problems_shown = 5
 // This outlasts the dialog, so that a line stays until she has added it or deleted it.
 var text = ""
 
-// What adding a list would do. `ready` is how many of its lines would become cards.
-data Preview { lines: List<Line> = [], ready: Int = 0, problems: List<Text> = [] }
+// What adding a list would do. `ready` is how many cards it would make, and `left_out` how many of
+// the box's lines would make none.
+data Preview {
+  lines: List<Line> = [],
+  ready: Int = 0,
+  left_out: Int = 0,
+  problems: List<Text> = [],
+  joins: List<Text> = [],
+}
 
 fn preview(list: Str) -> Preview {
   lines = card_list.read(list) catch error { return Preview { problems: ["{error}"] } }
   var trial = copy library.deck, found = Preview { lines }
-  for i, problem in trial.add_all(lines.map(line => line.entry)) {
-    match problem {
-      some(it) => found.problems.push("Line {lines[i].number}: {it.message}")
-      none => found.ready += 1
+  for i, problem in trial.add_all(lines) {
+    line = lines[i]
+    if problem is some(it) {
+      found.left_out += 1 + line.breaks
+      found.problems.push("{whereabouts(line)}: {it.message}")
+    } else {
+      found.ready += 1
+      if line.breaks > 0 { found.joins.push("{whereabouts(line)} make one card.") }
     }
   }
 
   found
+}
+
+fn whereabouts(line: Line) -> Text {
+  match line.breaks {
+    0 => "Line {line.number}"
+    1 => "Lines {line.number} and {line.number + 1}"
+    else => "Lines {line.number} to {line.number + line.breaks}"
+  }
 }
 
 pub view PasteDialog(on.close) {
@@ -47,7 +66,7 @@ pub view PasteDialog(on.close) {
 
   fn add() {
     lines = copy @found.lines
-    problems = library.add_all(lines.map(line => line.entry))
+    problems = library.add_all(lines)
     var left_out = List<Text>()
     for i, written in card_list.as_written(@text, lines) {
       if problems[i] is not none { left_out.push(written) }
@@ -80,6 +99,12 @@ pub view PasteDialog(on.close) {
         </p>
       }
       if not @found.problems.is_empty() { <Problems found={@found}/> }
+      if not @found.joins.is_empty() {
+        // Nothing shows these once they're added, so none is left off the list.
+        <div class="alert joins" role="status" tabindex="0">
+          for i, join in @found.joins key i { <span>{join}</span> }
+        </div>
+      }
       <footer>
         <button class="primary" disabled={@found.ready == 0}>
           "Add {@found.ready.with_noun("card", "cards")}"
@@ -112,7 +137,7 @@ view Problems(found: Preview) {
       if found.ready == 0 {
         "Nothing here can be added yet."
       } else {
-        "{found.problems.size.with_noun("line", "lines")} will be left out."
+        "{found.left_out.with_noun("line", "lines")} will be left out."
       }
     </strong>
     for i, problem in found.problems.first_items(problems_shown) key i { <span>{problem}</span> }

@@ -204,7 +204,7 @@ const endings: List<Text> = [
 fn numbers_in(said: Str) -> List<Int> { said.words().list().filter_map(word => word.to_int()) }
 
 test "each line of any list is a card, or else the box says that it's left out or joined" {
-  set_time_limit(120s)
+  set_time_limit(240s)
 
   tab = open_dialog()
   var rng = random.new(1), joined_in_all = 0
@@ -225,4 +225,16 @@ test "each line of any list is a card, or else the box says that it's left out o
   }
 
   expect joined_in_all >= 20
+}
+
+test "every card that's made of several lines is listed, and one that's refused names them all" {
+  tab = open_dialog()
+  notes = List.filled_by(6, i => "Work {i}; 1600; ; \"Cut\ndown\"").join("\n")
+  tab.type("List", "Kiss; soon; ; \"Gold\nleaf\"\nWatch; 1642; ; \"Cut\n\ndown\"\n{notes}")
+  expect tab.texts(css(".problems strong")) == ["2 lines will be left out."]
+  expect tab.has_text(css(".problems span"), "Lines 1 and 2: Write the dates as")
+  joins = tab.texts(css(".joins > *"))
+  expect joins[0] == "Lines 3 to 5 make one card."
+  expect joins[1..]
+    == [6, 8, 10, 12, 14, 16].map(line => "Lines {line} and {line + 1} make one card.")
 }

@@ -1,15 +1,20 @@
 // Cards as lines of text, to paste from a spreadsheet or keep in a file.
 import csv
+import unicode
 import ./card { Card }
 import ./dates
 import ./entry { Entry }
 
-pub data Line { number: Int, entry: Entry }
+// One card's worth of a list. It runs on over `breaks` more lines if a quoted cell does.
+pub data Line { number: Int, entry: Entry, breaks: Int = 0, has_ditto: Bool = false }
 
 const headings: List<Text> = ["Title", "Dates", "School", "Note"]
 
 // A tab is last, since it may only be there to line up the cells after another separator.
 const separators: List<csv.Separator> = [';', ',', '\t']
+
+// A quoted cell that has just a quotation mark in it.
+const quoted_mark = `""""`
 
 // Reads a title, dates, school and note from each line. The last two may be left off.
 pub fn read(text: Str) -> List<Line> {
@@ -45,17 +50,63 @@ pub fn as_written(text: Str, lines: [Line]) -> List<Text> {
 // A text box takes each of these for a line break, and so the lines' numbers do too.
 fn with_plain_breaks(text: Str) -> Text { text.replace("\r\n", "\n").replace("\r", "\n") }
 
-fn read_with(text: Str, separator: csv.Separator) -> List<Line> {
-  repaired = csv.repair(text, separator, leniency: csv.Leniency {
+fn repaired(text: Str, separator: csv.Separator) -> Text {
+  csv.repair(text, separator, leniency: csv.Leniency {
     quotes: :allow_stray,
     trim_around_quotes: true,
   })
+}
 
-  var reader = csv.reader(repaired, separator), lines = List<Line>()
+// Whether this can be read by itself, with no quoted cell left open.
+fn is_closed(row: Str, separator: csv.Separator) -> Bool {
+  if not row.has('"') { return true }
+  _ = csv.rows(repaired(row, separator), separator) catch _ { return false }
+  true
+}
+
+// Whether a quotation mark opens the row's last cell, and nothing follows it.
+fn ends_in_ditto(row: Str, separator: csv.Separator) -> Bool {
+  (before, some(after)) = row.cut_last('"') else return false
+  last_cell = before.cut_last(separator).1 else before
+  unicode.trim(after).is_empty()
+    and unicode.trim(last_cell).is_empty()
+    and is_closed(before, separator)
+}
+
+// Makes each ditto a cell of its own, so that it can't take in the next line. It also gives the
+// numbers of their lines.
+fn with_dittos_closed(text: Str, separator: csv.Separator) -> (Text, Set<Int>) {
+  var closed = "", dittos = Set<Int>(), is_open = false
+  for i, line in text.lines() {
+    // A line that carries on a quoted cell reads as it would if it opened that cell.
+    row = if is_open { "\"{line}" } else { "{line}" }
+    if line.cut_last('"') is (before, some(_)) and ends_in_ditto(row, separator) {
+      dittos.add(i + 1)
+      closed.add("{before}{quoted_mark}\n")
+      is_open = false
+    } else {
+      closed.add("{line}\n")
+      is_open = not is_closed(row, separator)
+    }
+  }
+
+  (closed, dittos)
+}
+
+fn read_with(text: Str, separator: csv.Separator) -> List<Line> {
+  (closed, dittos) = with_dittos_closed(text, separator)
+  strict = repaired(closed, separator)
+  var reader = csv.reader(strict, separator), lines = List<Line>()
   while reader.next() {
     cells = reader.row.map(cell => csv.unescape_formula(cell.trim()))
+    breaks = reader.row.sum(cell => cell.bytes.count(byte => byte == '\n'))
+    has_ditto = dittos.has(reader.line + breaks)
+
+    // Headings are skipped without a word, so they mustn't take another line with them.
     is_heading = lines.is_empty() and cells.get(1)?.lower_ascii() == "dates"
-    if is_heading or cells.all(cell => cell.is_empty()) { continue }
+    if (is_heading or cells.all(cell => cell.is_empty())) and breaks == 0 and not has_ditto {
+      continue
+    }
 
     entry = Entry {
       title: cells[0],
@@ -64,7 +115,7 @@ fn read_with(text: Str, separator: csv.Separator) -> List<Line> {
       note: note_in(reader.row[min(3, cells.size)..], separator),
     }
 
-    lines.push(Line { number: reader.line, entry })
+    lines.push(Line { number: reader.line, entry, breaks, has_ditto })
   }
 
   lines
@@ -80,9 +131,18 @@ fn note_in(cells: [Text], separator: csv.Separator) -> Text {
 // Titles and notes may have any of the separators, so this takes the one that gives the most lines
 // a date. A tie goes to one that the first line has.
 fn separator_of(text: Str) -> csv.Separator {
+  if is_download(text) { return ',' }
+
   first = text.lines().first_where(line => line.bytes.any(byte => byte is '\t' | ';' | ',')) else ""
   separators.max_by(it => (dated_lines(text, it), first.bytes.has(it)))
     else panic("there are three")
+}
+
+// A download's notes may run over lines that would pass for a longer list with another separator.
+fn is_download(text: Str) -> Bool {
+  if not unicode.trim(text).starts_with("{headings.join(",")}\n") { return false }
+  lines = read_with(text, ',') catch _ { return false }
+  lines.all(line => is_dated(line.entry))
 }
 
 fn dated_lines(text: Str, separator: csv.Separator) -> Int {

@@ -111,7 +111,7 @@ test "a year in a note isn't taken for the date of a card whose short end runs b
 // The cards that this list would make in an empty deck.
 fn cards_made(text: Str) -> List<Entry> {
   var deck = Deck()
-  _ = deck.add_all(read(text).map(line => line.entry))
+  _ = deck.add_all(read(text))
   deck.cards.map(card => Entry.of(card))
 }
 
@@ -167,4 +167,16 @@ test "whatever her cards say, their download reads back the same" (seed: u16) {
 
     expect cards_made("\u{feff}{write(deck.cards)}") == deck.cards.map(card => Entry.of(card))
   }
+}
+
+test "headings don't take the next line with them" {
+  expect cards_made("Title; Dates; \"\nWatch; 1642") == [Entry { title: "Watch", dates: "1642" }]
+  expect read("Title; Dates; \"School\nWatch; 1642; \"\nSwing; 1767")
+      .map(it => (it.number, it.breaks))
+    == [(1, 1), (3, 0)]
+}
+
+test "a list under a download's headings may still have another separator" {
+  expect cards_made("Title,Dates,School,Note\nWatch; 1642")
+    == [Entry { title: "Watch", dates: "1642" }]
 }

@@ -3,6 +3,7 @@ import json { Json }
 import random
 import ./appraiser
 import ./card { Card, Direction, Margin, differ_only_in_years, have_distinct_ids }
+import ./card_list
 import ./closeness
 import ./dates
 import ./dealer
@@ -677,18 +678,26 @@ pub fn Deck.add(edit self, entry: Entry) {
   @next_id = id + 1
 }
 
-// Adds the entries that can be added, and gives the problem with each of the others.
-pub fn Deck.add_all(edit self, entries: [Entry]) -> List<Problem?> {
+// Adds the lines that can be added, and gives the problem with each of the others.
+pub fn Deck.add_all(edit self, lines: [card_list.Line]) -> List<Problem?> {
   claim @cards[..old @cards.size] == old @cards and @stage == old @stage
-  claim result.size == entries.size
+  claim result.size == lines.size
   claim @cards.size == old @cards.size + result.count(problem => problem is none)
+  claim every i, line in lines {
+    if line.has_ditto { result[i] == some(Problem.ditto) }
+  }
 
   var names = Names(@cards), added = List<Card>(), problems = List<Problem?>()
   first_id = @first_free_id()
-  for entry in entries {
+  for line in lines {
     invariant every i, card in added { card.id == first_id + i }
 
-    added.push(names.admit(entry, first_id + added.size)) catch problem {
+    if line.has_ditto {
+      problems.push(Problem.ditto)
+      continue
+    }
+
+    added.push(names.admit(line.entry, first_id + added.size)) catch problem {
       problems.push(problem)
       continue
     }

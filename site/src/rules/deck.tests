@@ -188,7 +188,7 @@ test "a removed card's id isn't used again, or the misses that went past it woul
   deck.remove(1600)
   deck.start_over()
   deck.add(entry("Olympia", "1863"))
-  _ = deck.add_all([entry("Guernica", "1937")])
+  _ = deck.add_all(card_list.read("Guernica; 1937"))
   expect ids(deck.cards) == [1500, 1601, 1602]
 }
 
@@ -198,7 +198,7 @@ test "a card that's restored to a deck that never had it doesn't get its id give
   deck.restore(Card { ..known(1500), id: 1 })
   deck.add(entry("Olympia", "1863"))
   deck.restore(Card { ..known(1600), id: 3 })
-  _ = deck.add_all([entry("Guernica", "1937")])
+  _ = deck.add_all(card_list.read("Guernica; 1937"))
   expect ids(deck.cards) == [1, 2, 3, 4]
 }
 

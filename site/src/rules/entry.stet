@@ -15,6 +15,7 @@ pub table Problem | message: Str {
   bad_dates       | "Write the dates as 1520, 1520–45, c. 1520, 1520s, 16th century or 447–432 BC."
   round_hundred   | "That may be a decade or a century. Write the decade as 1500–09, and the century as 16th century."
   backward_end    | "That range would run backward. Write the end year in full, as in 1895–1905."
+  ditto           | "A quotation mark has nothing after it. If it's a ditto, write out what it stands for."
   comma_in_year   | "Write a year with no comma, as in 30000 BC. In a list, put a space before a school that starts with a number."
 }
 

@@ -8,7 +8,7 @@ const catalogue: Str = embed "orrevane.txt"
 pub fn orrevane() -> Deck {
   lines = card_list.read(catalogue) catch _ { panic("the catalogue can be read") }
   var deck = Deck(is_invented: true)
-  problems = deck.add_all(lines.map(line => line.entry))
+  problems = deck.add_all(lines)
   if problems.any(problem => problem is not none) { panic("every line makes a card") }
   deck
 }
