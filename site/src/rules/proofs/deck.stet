@@ -17,11 +17,6 @@ proof fn a_repeated_fault_keeps_its_shift(
 
   if diagnosis.meets_the_rule(before, name, direction)
       and held.repeats_the_fault(row, name, direction, before) {
-    prove every i, card in before { diagnosis.is_same_work(card, after[i]) }
-    prove every i, card in before {
-      if card.school == name { diagnosis.says_no_less(card, after[i], direction, before) }
-    }
-
     diagnosis.more_evidence_keeps_a_shift(before, after, name, direction)
   }
 }
