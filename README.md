@@ -37,7 +37,7 @@ tried in Chromium. What you enter stays in your browser.
   as ending in 32 BC, as AD 11–21 and as AD 60–69.
 - **An older deck may have two cards with one title,** if they differed in a space. Until she renames
   one, opening its download adds just the first, and warns of the second.
-- **A character with no width isn't white space,** so U+200B in a name still makes it a different one.
+- **A zero-width space isn't white space** to Unicode, so it still makes a name a different one.
 - **Each deck has one slot of the browser's storage.** A browser that's killed can lose its last
   minute of saves, and a change may be lost if two tabs save within a few milliseconds. A deck that
   can't be read is kept aside, but the page has no way to get it back.
@@ -266,10 +266,11 @@ saving, and all that the page draws and says. They say nothing about a call that
 - The one answer that isn't added is a right one on a held card that wasn't on the correct side of a
   card that tests it. So no right answer clears a held miss without such a card. The card that she's
   told of would test it.
-- The one answer that's added to is a held miss that she repeats in such a row. It gains just the
-  outside cards that the held one went past. So a school has still shifted after any row that asks
-  only those of its cards that the notice counts, has none on the correct side of a card that tests
-  it, and misses none the other way.
+- If she misses a held card the same way, and it wasn't on the correct side of a card that tests it,
+  the new miss gains just the outside cards that the held one went past. Any other miss is recorded
+  as it was marked.
+- A school has still shifted after any row that asks only those of its cards that the notice counts,
+  has none on the correct side of a card that tests it, and misses none the other way.
 - A clean row clears each miss that it asks along with a card that tests it. So a clean rebuild clears
   each of its notice's misses that it asks. That it still does if she removes other cards during the
   round is only tested.
@@ -318,8 +319,9 @@ that deck afresh.
 
 - Which card is most due, how many are asked, when anchors are asked again, that a better known
   anchor is preferred, which miss gets a probe, which of a school's cards and anchors a probe or a
-  rebuild takes, that a rebuild asks as many as fit, and that a hand is shuffled. Shifts and held
-  misses are also compared with a slow model, after drawn rows, changes of dates or school, and removals.
+  rebuild takes, that a rebuild asks as many as fit, and that a hand is shuffled. Shifts are also
+  compared with a slow model that holds misses, after drawn rows, changes of dates or school, and
+  removals.
 - That a drill asks a barred card no more often than an anchor, and that a rebuild takes another
   tester if it can. That a sheet is shuffled, which cards go first for Relearn or for two readings,
   and which anchor Relearn ties each to. Misdated schools are also compared with a slow model.
@@ -329,15 +331,16 @@ that deck afresh.
   readings. No school is blamed in 106 runs with a single wrong card, in which each card of the deck
   gets a turn at being 120 years early and late. In 30 runs where she learns nothing, rebuilding the
   school that moved never leaves her without a notice.
-- Reading dates and lists, tidying an entry, saving, and opening an older deck. Drawn tests try names
-  with every kind of white space, every short end year, that each line of a list is a card or is
-  reported, and that a download reads back the same. Two tabs share a
-  deck: a row or a sheet that both check is counted once, and if both edit a card, each field is as
-  it was last changed.
+- Reading dates and lists, tidying an entry, saving, and opening an older deck. That includes drawn
+  names with every kind of white space, that each line of a drawn list is a card or is reported, and
+  that a download of drawn cards reads back the same.
+- That two tabs share a deck: a row or a sheet that both check is counted once, and if both edit a
+  card, each field is as it was last changed.
 - All that the page draws and says, including that a row or a sheet shows no true date or note until
   it's checked. Page tests read back its figures, lists and drawings, and try dragging by mouse and by
   touch, the keys, reloads, two tabs, a phone's width and a deck of 2,000 cards. They also measure
-  that the navigation bar leaves the next card and "Check the row" clear, from 320 to 1,024 pixels wide.
+  that the navigation bar leaves the next card and "Check the row" clear, at widths from 320 to 1,024
+  pixels.
 
 ## The code
 
