@@ -38,6 +38,14 @@ tried in Chromium. What you enter stays in your browser.
 - **An older deck may have two cards with one title,** if they differed in a space. Until she renames
   one, opening its download adds just the first, and warns of the second.
 - **A zero-width space isn't white space** to Unicode, so it still makes a name a different one.
+- **The Timeline's "latest row" is your latest drill among anchors,** and it gives 1 as the widest
+  gap when every gap was 0.
+- **"Your years point to neither school" is also said when they point to both.**
+- **An anchor that's a long period can make every tie "overlaps".**
+- **Undo brings back answers that starting over forgot.**
+- **A digit that's held down places the whole hand.**
+- **On a phone,** a long school name can push its Rebuild button off the screen, and prehistoric years
+  run together.
 - **Each deck has one slot of the browser's storage.** A browser that's killed can lose its last
   minute of saves, and a change may be lost if two tabs save within a few milliseconds. A deck that
   can't be read is kept aside, but the page has no way to get it back.
