@@ -1,7 +1,8 @@
-import json
 import test_tabs { BrowserTab, css, open_tab }
+import ./rules/card { Card }
+import ./rules/examples { SavedDeck }
 import ./rules/invented
-import ./scenes { dated, hand, open_round, open_with, play, posts, row }
+import ./scenes { dated, hand, open_invented_deck, open_round, play, posts, row, saved }
 
 with test_tabs
 
@@ -71,12 +72,13 @@ test "a digit does nothing to the row while another screen is open" {
 
 test "a saved round whose anchor has since been missed is refused, and she's told" {
   good = open_round(posts(), [dated("Lark", 1450)])
-  saved = good.stored(:local, "anchors.invented") else panic("it was stored")
+  deck = saved(good, shelf: :invented)
   expect good.count(css(".alert")) == 0
   good.close()
 
-  (cards, stage) = saved.cut_text(`"stage"`)
-  tab = open_with(cards.replace(`"right"]`, `"doubted"]`) + `"stage"` + (stage else ""))
+  var cards = copy deck.cards
+  cards[0].answers = [:right, :doubted]
+  tab = open_invented_deck(SavedDeck { cards, stage: deck.stage })
   expect tab.has_text(css(".alert"), "couldn't be read") and row(tab).is_empty()
 }
 
@@ -151,8 +153,8 @@ test "a deck of two thousand cards can be pasted, drilled and drawn" {
 }
 
 test "only the cards that she hasn't met are shown before a row" {
-  cards = json.encode([dated("Lark", 1450, rights: 1), dated("Wren", 1650)])
-  tab = open_with("\{\"is_invented\":true,\"cards\":{cards}}")
+  cards: List<Card> = [dated("Lark", 1450, rights: 1), dated("Wren", 1650)]
+  tab = open_invented_deck(SavedDeck { cards, is_invented: true })
   tab.click("Try an invented art history")
   expect tab.is_visible("Meet 1 new card") and tab.texts(css(".title")) == ["Wren"]
 }

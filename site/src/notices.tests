@@ -1,7 +1,7 @@
 // What it takes for a notice to go, followed through the page on one small deck of her own.
 import test_tabs { BrowserTab, css }
 import ./rules/card { Card }
-import ./scenes { card_named, dated, drill, finish, hand, open_deck, row, saved }
+import ./scenes { card_named, dated, drill, finish, hand, open_own_deck, row, saved }
 
 with test_tabs
 
@@ -27,7 +27,7 @@ fn notice(tab: BrowserTab) -> List<Text> { tab.texts(css(".shift h2, .shift p, .
 
 // She has put all of Mannerism after the two Baroque anchors, which are now in doubt.
 fn open_shifted(others: [Card] = []) -> BrowserTab {
-  tab = open_deck(paintings + others)
+  tab = open_own_deck(paintings + others)
   drill(tab, "Supper Matthew Watch Deposition Neck Venus Swing")
   expect tab.texts(css(".shift h2")) == too_late[..1]
   tab
@@ -142,7 +142,7 @@ test "a rebuild with the same fault leaves the notice, though the school's cards
 
 // She has made the same misses one at a time, so the Baroque cards are still anchors.
 fn open_shifted_slowly(others: [Card] = []) -> BrowserTab {
-  tab = open_deck(paintings + others)
+  tab = open_own_deck(paintings + others)
   for title in ["Deposition", "Neck", "Venus"] { drill(tab, "Supper Matthew Watch {title} Swing") }
   expect notice(tab) == too_late
   tab
@@ -170,13 +170,13 @@ test "the second reading's cards are asked even if they're anchors" {
 }
 
 test "with no anchor, neither reading has a Rebuild button" {
-  tab = open_deck(paintings[1..6])
+  tab = open_own_deck(paintings[1..6])
   drill(tab, "Matthew Watch Deposition Neck Venus")
   expect notice(tab) == too_late and tab.texts(css(".shift button")) == [offer]
 }
 
 test "the second reading has no button if her only anchors are its own" {
-  tab = open_deck(paintings[1..6])
+  tab = open_own_deck(paintings[1..6])
   for title in ["Deposition", "Neck", "Venus"] { drill(tab, "Matthew Watch {title}") }
   expect notice(tab) == too_late and tab.texts(css(".shift button")) == [offer, "Rebuild Mannerism"]
 }

@@ -1,8 +1,10 @@
-// Ways for the page tests to start in the middle of things.
+// What the page tests share: ways to start in the middle of things, to play, and to read back.
 import json
 import test_tabs { BrowserTab, css, open_blank_tab }
+import ./library { Shelf }
 import ./rules/card { Card }
-import ./rules/deck { Deck }
+import ./rules/deck { Deck, Stage }
+import ./rules/examples { SavedDeck, round_with }
 import ./rules/round { Purpose, Round }
 import ./rules/span { Span, Year }
 
@@ -17,30 +19,47 @@ pub fn dated(title: Str, from: Year, to: Year? = none, school: Str = "", rights:
   }
 }
 
-pub fn open_with(saved: Str) -> BrowserTab {
+pub fn posts() -> List<Card> {
+  [dated("Oak", 1500, rights: 2), dated("Elm", 1600, rights: 2), dated("Ash", 1700, rights: 2)]
+}
+
+// Where the browser keeps this deck.
+pub fn slot(shelf: Shelf) -> Text { "anchors.{shelf.name}" }
+
+// Opens the page on this deck, with `text` as what was saved for it.
+pub fn open_saved(shelf: Shelf, text: Str) -> BrowserTab {
   tab = open_blank_tab()
-  tab.store(:local, "anchors.invented", saved)
+  tab.store(:local, "anchors.shelf", "\"{shelf.name}\"")
+  tab.store(:local, slot(shelf), text)
   tab.resize(1280, 900)
   tab.visit("/")
   tab
 }
 
-// Opens a round with this hand, in a deck that also has the `others`.
-pub fn open_round(
-  anchors: [Card],
-  hand: [Card],
-  others: [Card] = [],
-  level: Int = 3,
-) -> BrowserTab {
-  cards = json.encode(anchors + hand + others)
-  round = json.encode(Round(Purpose.drill, anchors, hand))
-  open_with(
-    `{"next_id":5000,"level":` + "{level},\"cards\":{cards},\"stage\":\{\"placing\":{round}}}"
-  )
+pub fn open_invented_deck(deck: SavedDeck) -> BrowserTab {
+  open_saved(:invented, json.encode(deck))
 }
 
-pub fn posts() -> List<Card> {
-  [dated("Oak", 1500, rights: 2), dated("Elm", 1600, rights: 2), dated("Ash", 1700, rights: 2)]
+pub fn open_own_deck(cards: [Card]) -> BrowserTab {
+  open_saved(:own, json.encode(Deck(cards: cards)))
+}
+
+// Opens a round with this hand, in an invented deck that also has the `others`.
+pub fn open_round(anchors: [Card], hand: [Card], others: [Card] = []) -> BrowserTab {
+  open_invented_deck(SavedDeck {
+    cards: anchors + hand + others,
+    level: 3,
+    stage: Stage.placing(Round(:drill, anchors, hand)),
+  })
+}
+
+pub fn saved(tab: BrowserTab, shelf: Shelf = :own) -> Deck {
+  json.decode<Deck>(tab.stored(:local, slot(shelf)) else panic("it was saved"))
+}
+
+// One of her own cards, as it's saved.
+pub fn card_named(tab: BrowserTab, title: Str) -> Card {
+  saved(tab).cards.first_where(card => card.title == title) else panic("it's in the deck")
 }
 
 pub fn row(tab: BrowserTab) -> List<Text> { tab.texts(css(".row-cards .title")) }
@@ -53,43 +72,22 @@ pub fn play(tab: BrowserTab, digits: Str) {
   tab.click("Check the row")
 }
 
-// These are for a deck of her own.
-pub fn saved(tab: BrowserTab) -> Deck {
-  json.decode<Deck>(tab.stored(:local, "anchors.own") else panic("it was saved"))
-}
-
-pub fn card_named(tab: BrowserTab, title: Str) -> Card {
-  saved(tab).cards.first_where(card => card.title == title) else panic("it's in the deck")
-}
-
-pub fn open_deck(cards: [Card]) -> BrowserTab {
-  tab = open_blank_tab()
-  tab.store(:local, "anchors.shelf", `"own"`)
-  tab.store(:local, "anchors.own", json.encode(Deck(cards: cards)))
-  tab.resize(1280, 900)
-  tab.visit("/")
-  tab
-}
-
 // Places the hand so that the row's titles come in this order, and checks it.
 pub fn finish(tab: BrowserTab, order: Str) {
   for title in hand(tab) {
-    (earlier, _) = order.cut_text(title)
+    (earlier, some(_)) = order.cut_text(title) else panic("it's in the order")
     tab.press("{row(tab).count(other => earlier.contains(other)) + 1}")
   }
 
   tab.click("Check the row")
 }
 
-// Deals a drill of just these cards, with the anchors pinned, and finishes it in this order.
+// Deals a row of just these of her own cards, and finishes it in this order.
 pub fn drill(tab: BrowserTab, order: Str, purpose: Purpose = :drill) {
   cards = order.words().list().map(title => card_named(tab, title))
-  deck = saved(tab)
-  anchors = cards.filter(it => it.is_anchor(deck.margin))
-  round = Round(purpose, anchors, cards.filter(it => not anchors.has(it)))
-  settings = "\"level\":{deck.level},\"margin\":{json.encode(deck.margin)}"
-  progress = "{settings},\"rounds\":{deck.rounds},\"cards\":{json.encode(deck.cards)}"
-  tab.store(:local, "anchors.own", "\{{progress},\"stage\":\{\"placing\":{json.encode(round)}}}")
+  var deck = json.decode<SavedDeck>(json.encode(saved(tab)))
+  deck.stage = Stage.placing(round_with(cards, margin: saved(tab).margin, purpose: purpose))
+  tab.store(:local, slot(:own), json.encode(deck))
   tab.reload()
   finish(tab, order)
   expect tab.texts(css(".marked .title")).join(" ") == order

@@ -2,11 +2,10 @@
 import json
 import test_tabs { BrowserTab, css }
 import ./rules/card { Card }
-import ./rules/deck { Deck }
+import ./rules/deck { Deck, Stage }
 import ./rules/entry { Entry }
-import ./rules/examples { after_row, guessed, in_mid_row }
-import ./rules/round { Round }
-import ./scenes { dated, drill, open_deck, saved }
+import ./rules/examples { SavedDeck, after_row, guessed, round_with }
+import ./scenes { dated, drill, open_own_deck, open_saved, saved }
 
 with test_tabs
 
@@ -46,7 +45,7 @@ fn add(tab: BrowserTab, typed: Entry) {
 test "a school is one whatever its spaces, whether its cards are pasted, typed or edited" {
   set_time_limit(120s)
 
-  tab = open_deck([])
+  tab = open_own_deck([])
   entries = paintings.map(card => Entry.of(card))
   tab.click("Cards")
   match each("pasted", "typed", "edited") {
@@ -71,25 +70,23 @@ test "a school is one whatever its spaces, whether its cards are pasted, typed o
 }
 
 test "a title that differs only in a space is refused as a repeat" {
-  tab = open_deck([dated("Night Watch", 1642)])
+  tab = open_own_deck([dated("Night Watch", 1642)])
   tab.click("Cards")
   add(tab, Entry { title: "Night\u{a0}Watch", dates: "1642" })
   expect tab.is_visible("Another card has that title.") and saved(tab).cards.size == 1
 }
 
-fn reopen(older: Deck) -> BrowserTab {
-  tab = open_deck([])
-  tab.store(:local, "anchors.own", json.encode(older))
-  tab.reload()
+fn reopen(older: Str) -> BrowserTab {
+  tab = open_saved(:own, older)
   expect tab.count(css(".alert")) == 0
   tab
 }
 
 // She changes the margin, so that the page saves the deck as it has opened it.
-fn expect_all_kept(tab: BrowserTab, older: Deck) {
+fn expect_all_kept(tab: BrowserTab, older: [Card]) {
   tab.click("Timeline")
   tab.click("50 years")
-  expect saved(tab).cards == older.cards.map(card => {
+  expect saved(tab).cards == older.map(card => {
     Card { ..card, school: if card.school == "" { "" } else { "High Renaissance" } }
   })
 }
@@ -97,21 +94,21 @@ fn expect_all_kept(tab: BrowserTab, older: Deck) {
 test "a deck that was saved with a school split opens with it joined, and with its notice" {
   cards = paintings.map(card => if card.title == "David" { guessed(card, 1450) } else { card })
   older = after_row(cards, [1, 2, 3, 0, 4, 6].map(at => cards[at]))
-  tab = reopen(older)
+  tab = reopen(json.encode(older))
   expect_one_shifted_school(tab)
-  expect_all_kept(tab, older)
+  expect_all_kept(tab, older.cards)
 }
 
 test "a deck that was saved in mid-row opens, though a pinned card's school has an odd space" {
   david = dated("David", 1504, school: "High\u{a0}Renaissance", rights: 2)
   cards = paintings.map(card => if card.id == david.id { david } else { card })
-  older = in_mid_row(cards, Round(:drill, [david], [cards[3]]))
-  expect_all_kept(reopen(older), older)
+  older = SavedDeck { cards, stage: Stage.placing(round_with([david, cards[3]])) }
+  expect_all_kept(reopen(json.encode(older)), cards)
 }
 
 test "a deck that has both spellings of a title keeps both cards, through an edit and an Undo" {
   twins: List<Card> = [dated("Night Watch", 1642), dated("Night\u{a0}Watch", 1643, rights: 2)]
-  tab = reopen(Deck(cards: twins))
+  tab = reopen(json.encode(Deck(cards: twins)))
   tab.click("Cards")
   tab.click(css("tbody tr:last-child [aria-label^=Edit]"))
   tab.type(css("dialog [placeholder^=Shown]"), "A copy")

@@ -3,7 +3,7 @@ import test_tabs { BrowserTab, css, open_tab }
 import ./rules/card { Card }
 import ./rules/examples { guessed }
 import ./scenes {
-  card_named, dated, drill, finish, hand, open_deck, open_round, open_with, play, row, saved,
+  card_named, dated, drill, finish, hand, open_own_deck, open_round, open_saved, play, row, saved,
 }
 
 with test_tabs
@@ -20,7 +20,7 @@ const paintings: List<Card> = [
 ]
 
 fn open_appraisal(cards: [Card] = paintings) -> BrowserTab {
-  tab = open_deck(cards)
+  tab = open_own_deck(cards)
   tab.click("Appraise dates")
   tab
 }
@@ -68,7 +68,7 @@ test "a card that only its year bars says so after a row, on the Timeline and in
 }
 
 test "an appraisal starts from the Drill or Timeline, and shows no true date or note" {
-  tab = open_deck(paintings)
+  tab = open_own_deck(paintings)
   if each(false, true) { tab.click("Deal a row of my cards") }
   tab.click(each("Drill", "Timeline"))
   tab.click("Appraise dates")
@@ -133,7 +133,7 @@ test "a half-answered sheet is the same after a reload" {
 }
 
 test "a year is right within 20 years of a card's dates, whatever was claimed" {
-  tab = open_deck([paintings[0], dated("Altar", -9, rights: 1)])
+  tab = open_own_deck([paintings[0], dated("Altar", -9, rights: 1)])
   for (title, typed, verdict) in [
     ("Supper", "1475", "Right"),
     ("Supper", "1474", "21 years too early"),
@@ -272,7 +272,7 @@ test "wrong years that go both ways make no notice" {
 }
 
 test "with every year a century late, one notice lists the schools, and she can still play" {
-  tab = open_deck(List.filled_by(9, i => {
+  tab = open_own_deck(List.filled_by(9, i => {
     dated("Work {i}", 1500 + 30 * i, school: ["Fog", "Tin", "Wax"][i / 3], rights: 2)
   }))
 
@@ -309,7 +309,7 @@ const mannerism_late: List<(Str, Str)> = [
 
 // Mannerism has shifted too late, with Baroque as the second reading.
 fn open_shifted() -> BrowserTab {
-  tab = open_deck(paintings)
+  tab = open_own_deck(paintings)
   drill(tab, "Supper Matthew Watch Meninas Deposition Neck Venus Swing")
   tab
 }
@@ -377,7 +377,7 @@ test "a new title ends an appraisal and keeps a wrong year, and new dates clear 
 const older_deck: Str = embed "before_appraisals.json"
 
 test "an older deck opens with its cards, answers, anchors and notice, and the row under way" {
-  tab = open_with(older_deck)
+  tab = open_saved(:invented, older_deck)
   expect row(tab) == ["Supper", "Neck", "Swing"] and hand(tab) == ["Matthew", "Venus", "Deposition"]
   tab.click("Timeline")
   expect tab.texts(css(".shift p"))
@@ -410,7 +410,7 @@ test "a year that she types is right within the margin, which both sheets name" 
     (50, "Watch", "1693", "51 years too late"),
   )
 
-  tab = open_deck(paintings + [dated("Altar", -4, rights: 2)])
+  tab = open_own_deck(paintings + [dated("Altar", -4, rights: 2)])
   set_margin(tab, margin)
   tab.click("Appraise dates")
   expect tab.has_text(css("hgroup p"), "Within {margin} years is right.")
@@ -422,7 +422,7 @@ test "a year that she types is right within the margin, which both sheets name" 
 }
 
 test "the shaded stretch runs from the first right year to the last" {
-  tab = open_deck(paintings[..2])
+  tab = open_own_deck(paintings[..2])
   set_margin(tab, 5)
   (typed, side) = each(("1490", 0.0), ("1503", 1.0))
   tab.click("Appraise dates")
@@ -580,7 +580,7 @@ test "a false claim that she accepted stays wrong within a wider margin, and she
 const deck_with_years: Str = embed "before_margins.json"
 
 test "an older deck opens at 20, with its years, anchors and notice, and the sheet under way" {
-  tab = open_with(deck_with_years)
+  tab = open_saved(:invented, deck_with_years)
   expect tab.value("Your year for Watch") == "1640" and tab.is_visible("3 cards have no year yet.")
   tab.click("Timeline")
   expect chosen_margin(tab) == ["20 years"]
@@ -595,7 +595,7 @@ test "an older deck opens at 20, with its years, anchors and notice, and the she
 test "two thousand wrong years can be drawn, listed and relearned, on a phone" {
   set_time_limit(120s)
 
-  tab = open_deck(List.filled_by(2000, i => {
+  tab = open_own_deck(List.filled_by(2000, i => {
     card = dated("Work {i}", 1000 + i / 2, school: "School {i / 25}", rights: 2)
     guessed(Card { ..card, id: i }, 1100 + i / 2)
   }))
@@ -617,7 +617,7 @@ test "two thousand wrong years can be drawn, listed and relearned, on a phone" {
 test "the margin can bar two thousand anchors at once, and free them again" {
   set_time_limit(120s)
 
-  tab = open_deck(List.filled_by(2000, i => {
+  tab = open_own_deck(List.filled_by(2000, i => {
     card = dated("Work {i}", 1000 + i / 2, school: "School {i / 25}", rights: 2)
     guessed(Card { ..card, id: i }, 1015 + i / 2)
   }))

@@ -1,11 +1,12 @@
 import json
 import test_tabs { BrowserTab, css, open_tab, wait }
 import ../rules/card { Card }
-import ../scenes { dated, hand, play }
+import ../rules/examples { SavedDeck }
+import ../scenes { dated, hand, open_saved, play }
 
 with test_tabs
 
-fn open_own() -> BrowserTab {
+fn open_form() -> BrowserTab {
   tab = open_tab("/")
   tab.click("Enter my own dates")
   tab
@@ -21,7 +22,7 @@ fn titles(tab: BrowserTab) -> List<Text> { tab.texts(css(".named strong")) }
 
 // Two cards, with one clean row played.
 fn practiced() -> BrowserTab {
-  tab = open_own()
+  tab = open_form()
   add(tab, "Olympia", "1863")
   add(tab, "Parthenon", "447-432 BC")
   tab.click("Drill these cards")
@@ -32,7 +33,7 @@ fn practiced() -> BrowserTab {
 }
 
 test "cards are listed by date, and the school stays for the next one" {
-  tab = open_own()
+  tab = open_form()
   tab.type("School (optional)", "Realism")
   tab.type("When", "1850s")
   expect tab.texts(css(".reading")) == ["Read as 1850–1859"]
@@ -46,7 +47,7 @@ test "cards are listed by date, and the school stays for the next one" {
 }
 
 test "a card that's refused says why, and keeps what was typed" {
-  tab = open_own()
+  tab = open_form()
   add(tab, "Olympia", "1865-1863")
   expect tab.has_text(css("form [role=alert]"), "Write the dates as")
   expect tab.value("Event or period") == "Olympia"
@@ -56,7 +57,7 @@ test "a card that's refused says why, and keeps what was typed" {
 }
 
 test "one card isn't enough to drill" {
-  tab = open_own()
+  tab = open_form()
   add(tab, "Olympia", "1863")
   tab.click("Drill")
   expect tab.is_visible("A timeline needs at least two cards")
@@ -101,7 +102,7 @@ test "starting over asks first, and keeps the cards" {
 }
 
 test "two tabs can add cards in turn without losing any" {
-  tab = open_own()
+  tab = open_form()
   other = open_tab("/?screen=cards")
   other.type("Event or period", "Olympia")
   add(tab, "Olympia", "1863")
@@ -113,7 +114,7 @@ test "two tabs can add cards in turn without losing any" {
 }
 
 test "a list that she's typing isn't lost when another tab opens a different deck" {
-  tab = open_own()
+  tab = open_form()
   tab.click("Paste a list")
   tab.type("List", "Olympia; 1863")
   open_tab("/").type("Deck", "Invented history")
@@ -122,7 +123,7 @@ test "a list that she's typing isn't lost when another tab opens a different dec
 }
 
 test "giving a card a school doesn't undo the date that another tab has corrected" {
-  tab = open_own()
+  tab = open_form()
   add(tab, "Olympia", "1836")
   tab.click("Edit Olympia")
   other = open_tab("/?screen=cards")
@@ -138,7 +139,7 @@ test "when two tabs edit a card, each field ends up as it was last changed" {
   set_time_limit(120s)
 
   fields = ["Olympia", "1863", "Realism", "Shown"].map(hint => "dialog [placeholder^='{hint}']")
-  (tab, other) = (open_own(), open_tab("/?screen=cards"))
+  (tab, other) = (open_form(), open_tab("/?screen=cards"))
   add(tab, "1000", "1000")
   var expected: List<Text> = ["1000", "1000", "", ""]
   for turn in 0..16 {
@@ -164,7 +165,7 @@ test "a search finds a year before the era" {
 }
 
 test "a search finds a card by each word that's shown for it, and not by what's hidden" {
-  tab = open_own()
+  tab = open_form()
   add(tab, "Olympia", "1863")
   tab.type("School (optional)", "Classical")
   tab.type("Note (optional)", "Marble")
@@ -180,9 +181,8 @@ test "a search finds a card by each word that's shown for it, and not by what's 
 
 test "two cards that were saved with one id are both listed, and can be removed separately" {
   twins = [Card { ..dated("Olympia", 1863), id: 1 }, Card { ..dated("Guernica", 1937), id: 1 }]
-  tab = open_own()
-  tab.store(:local, "anchors.own", "\{\"cards\":{json.encode(twins)}}")
-  tab.reload()
+  tab = open_saved(:own, json.encode(SavedDeck { cards: twins }))
+  tab.click("Cards")
   expect titles(tab) == ["Olympia", "Guernica"]
   tab.click("Remove Olympia")
   tab.reload()
@@ -190,7 +190,7 @@ test "two cards that were saved with one id are both listed, and can be removed 
 }
 
 test "a round hundred with an s is refused, and she's shown how to write either meaning" {
-  tab = open_own()
+  tab = open_form()
   for dates in ["1500s", "c. 1900s", "1490s–1500s"] {
     add(tab, "Olympia", dates)
     expect titles(tab).is_empty()
@@ -206,7 +206,7 @@ test "a round hundred with an s is refused, and she's shown how to write either 
 }
 
 test "a school's capitals can be corrected, and a new card takes the spelling in use" {
-  tab = open_own()
+  tab = open_form()
   tab.type("School (optional)", "realism")
   add(tab, "Olympia", "1863")
   add(tab, "The Gleaners", "1857")
@@ -218,7 +218,7 @@ test "a school's capitals can be corrected, and a new card takes the spelling in
 }
 
 test "a short end year that runs backward is refused, and she's asked for it in full" {
-  tab = open_own()
+  tab = open_form()
   for dates in ["1895–05", "1595–06", "1896–08", "1914-07", "1598–02"] {
     add(tab, "Late works", dates)
     expect titles(tab).is_empty()

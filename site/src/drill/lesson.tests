@@ -1,6 +1,6 @@
 import test_tabs { BrowserTab, css }
 import ../rules/card { Card }
-import ../scenes { dated, hand, open_round, play, posts, row }
+import ../scenes { dated, finish, hand, open_round, play, posts, row }
 
 with test_tabs
 
@@ -17,16 +17,6 @@ fn put_all(tab: BrowserTab, first: Bool) {
   tab.click("Check the row")
 }
 
-// Puts the hand in its true places, given every title in order of date.
-fn put_right(tab: BrowserTab, order: [Str]) {
-  for title in hand(tab) {
-    earlier = order[..order.find_where(it => it == title) else panic("it's in the order")]
-    tab.press("{row(tab).count(other => earlier.any(it => it == other)) + 1}")
-  }
-
-  tab.click("Check the row")
-}
-
 fn one_miss() -> BrowserTab {
   tab = open_round(posts(), [fog("Haze", 1610)], others: [fog("Mist", 1630), fog("Murk", 1690)])
   play(tab, "2")
@@ -38,7 +28,7 @@ test "one miss is a stray, and its schoolmates are asked next to make sure" {
   expect tab.texts(css(".cause")) == ["A stray: you have 2 of its schoolmates in place."]
   tab.click("Next row")
   expect tab.is_visible("One stray, or all of Fog?") and hand(tab).sorted() == ["Mist", "Murk"]
-  put_right(tab, ["Oak", "Elm", "Mist", "Murk", "Ash"])
+  finish(tab, "Oak Elm Mist Murk Ash")
   expect tab.is_visible(
     "These cards of Fog are in place, so there's no sign yet that they've slipped too."
   )
@@ -48,10 +38,10 @@ test "one miss is a stray, and its schoolmates are asked next to make sure" {
 // She has all of Fog 70 years early, which takes Haze past Elm and leaves the others after it.
 test "a clean probe doesn't tell her that a school which has slipped hasn't" {
   tab = open_round(posts(), [fog("Haze", 1610)], others: [fog("Mist", 1680), fog("Murk", 1690)])
-  believed = ["Oak", "Haze", "Elm", "Mist", "Murk", "Ash"]
-  put_right(tab, believed)
+  believed = "Oak Haze Elm Mist Murk Ash"
+  finish(tab, believed)
   tab.click("Next row")
-  put_right(tab, believed)
+  finish(tab, believed)
   expect tab.texts(css("hgroup p"))
     == ["These cards of Fog are in place, so there's no sign yet that they've slipped too."]
 }
@@ -78,7 +68,7 @@ test "when the schoolmates slip too, the school is reported, and a clean rebuild
 
   tab.click("Hide the dates")
   expect row(tab) == ["Oak", "Elm", "Ash"] and tab.count(css(".date")) == 0
-  put_right(tab, ["Oak", "Elm", "Haze", "Mist", "Murk", "Ash"])
+  finish(tab, "Oak Elm Haze Mist Murk Ash")
   expect tab.is_visible("A clean row") and tab.count(css(".shift")) == 0
 }
 

@@ -2,8 +2,9 @@ import json
 import test_tabs { BrowserTab, css, open_blank_tab, open_tab, wait }
 import ../rules/card { Card }
 import ../rules/deck { Deck }
+import ../rules/examples { SavedDeck }
 import ../rules/span { Year }
-import ../scenes { dated, hand, open_round, open_with, posts, row }
+import ../scenes { dated, hand, open_invented_deck, open_round, posts, row, saved, slot }
 
 with test_tabs
 
@@ -69,7 +70,7 @@ test "until it's checked, a row reads the same whatever its cards' dates and not
 // Deals from a deck whose cards have these runs of right answers.
 fn deal_with_runs(runs: [Size]) -> BrowserTab {
   cards = List.filled_by(runs.size, i => dated("Work {i}", 1500 + i, rights: runs[i]))
-  tab = open_with("\{\"rounds\":9,\"cards\":{json.encode(cards)}}")
+  tab = open_invented_deck(SavedDeck { cards, rounds: 9 })
   tab.click("Try an invented art history")
   tab
 }
@@ -149,16 +150,12 @@ test "a half-played row survives a reload, and two tabs play the same one" {
 
 // The tab acts before it has heard what another one saved.
 fn race(tab: BrowserTab, other_tab_does: fn(edit Deck), step: Str) -> Deck {
-  var theirs = saved_deck(tab)
+  var theirs = saved(tab, shelf: :invented)
   other_tab_does(edit theirs)
-  tab.store(:local, "anchors.invented", json.encode(theirs), is_heard: false)
+  tab.store(:local, slot(:invented), json.encode(theirs), is_heard: false)
   tab.click(step)
-  expect saved_deck(tab) == theirs
+  expect saved(tab, shelf: :invented) == theirs
   theirs
-}
-
-fn saved_deck(tab: BrowserTab) -> Deck {
-  json.try_decode<Deck>(tab.stored(:local, "anchors.invented") else "") else panic("it was saved")
 }
 
 test "a row that two tabs check at once is counted once" {

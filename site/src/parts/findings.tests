@@ -1,8 +1,6 @@
-import json
-import test_tabs { BrowserTab, css, open_tab }
+import test_tabs { BrowserTab, css }
 import ../rules/card { Card, Miss }
-import ../rules/deck { Deck }
-import ../scenes { dated, open_round, play }
+import ../scenes { dated, drill, open_own_deck }
 
 with test_tabs
 
@@ -18,27 +16,16 @@ const deposition = dated("Deposition", 1528, school: "Mannerism")
 const neck = dated("Neck", 1535, school: "Mannerism")
 const venus = dated("Venus", 1545, school: "Mannerism")
 
-// Finishes a row in this order and checks it. Its anchors are pinned.
-fn check_row(cards: [Card], others: [Card] = []) -> BrowserTab {
-  anchors = cards.filter(card => card.is_anchor(:twenty))
-  tab = open_round(anchors, cards.filter(card => not card.is_anchor(:twenty)), others: others)
-  var digits = ""
-  for at, card in cards {
-    if not card.is_anchor(:twenty) { digits.add("{at + 1}") }
-  }
-
-  play(tab, digits)
-  expect tab.texts(css(".marked .title")) == cards.map(card => card.title)
+// Plays these cards as a row, in a deck that also has the `others`.
+fn open_after(row: [Card], others: [Card] = []) -> BrowserTab {
+  tab = open_own_deck(row + others)
+  drill(tab, row.map(card => card.title).join(" "))
   tab
 }
 
 fn verdicts(tab: BrowserTab) -> List<Text> { tab.texts(css(".verdict")).filter(text => text != "") }
 
 fn notice(tab: BrowserTab) -> List<Text> { tab.texts(css(".shift h2, .shift p")) }
-
-fn saved(tab: BrowserTab) -> Text {
-  tab.stored(:local, "anchors.invented") else panic("it was saved")
-}
 
 // Looks at the screen that's open and then at the Timeline.
 fn expect_no_shift(tab: BrowserTab) {
@@ -49,7 +36,7 @@ fn expect_no_shift(tab: BrowserTab) {
 
 test "a muddle inside a school isn't a shift" {
   school = "Impressionism"
-  tab = check_row([
+  tab = open_after([
     dated("Galette", 1876, school: school),
     dated("Rain", 1877, school: school),
     dated("Boating", 1881, school: school),
@@ -63,7 +50,7 @@ test "a muddle inside a school isn't a shift" {
 
 test "misses that only went past a schoolmate don't add to one that went outside" {
   orgaz = anchor("Orgaz", 1586, school: "Mannerism")
-  tab = check_row([supper, orgaz, deposition, neck, matthew, watch, venus, swing])
+  tab = open_after([supper, orgaz, deposition, neck, matthew, watch, venus, swing])
   expect tab.texts(css("h1")) == ["2 mistakes"]
   expect tab.texts(css(".moves .title")) == ["Orgaz", "Venus"]
   expect verdicts(tab) == ["In doubt", "Too late", "Too late", "Too late"]
@@ -83,7 +70,7 @@ test "the notice's count and size leave out a miss that only went past a schoolm
     Card { ..card, answers: [:missed(miss)] }
   })
 
-  tab = check_row(
+  tab = open_after(
     [supper, orgaz, dated("Perseus", 1554, school: "Mannerism"), matthew, watch],
     others: others,
   )
@@ -92,7 +79,7 @@ test "the notice's count and size leave out a miss that only went past a schoolm
 }
 
 test "three cards that went past one stray anchor aren't a shift" {
-  tab = check_row([supper, watch, deposition, neck, venus, swing], others: [matthew])
+  tab = open_after([supper, watch, deposition, neck, venus, swing], others: [matthew])
   expect tab.texts(css("h1")) == ["1 mistake"]
   expect verdicts(tab) == ["In doubt", "Too late", "Too late", "Too late"]
   expect tab.texts(css(".cause"))
@@ -101,7 +88,7 @@ test "three cards that went past one stray anchor aren't a shift" {
 }
 
 test "three cards that went past two outside cards are a shift, even after a reload" {
-  tab = check_row([supper, matthew, watch, deposition, neck, venus, swing])
+  tab = open_after([supper, matthew, watch, deposition, neck, venus, swing])
   expected: List<Text> = [
     "Mannerism: a whole school remembered too late",
     "3 of the 3 cards you've tried went that way, typically by 107 years or more.",
@@ -115,13 +102,8 @@ test "three cards that went past two outside cards are a shift, even after a rel
 }
 
 test "the two outside cards may come from different rows" {
-  first = check_row([supper, watch, deposition, neck, venus, swing], others: [matthew])
-  cards = json.decode<Deck>(saved(first)).cards
-  first.close()
-
-  asked = cards.filter(card => card.id == deposition.id)
-  rest = cards.filter(card => not [supper.id, matthew.id, deposition.id, swing.id].has(card.id))
-  tab = check_row([supper, matthew, asked[0], swing], others: rest)
+  tab = open_after([supper, watch, deposition, neck, venus, swing], others: [matthew])
+  drill(tab, "Supper Matthew Deposition Swing")
   expect tab.texts(css("h1")) == ["1 mistake"]
   expect notice(tab) == [
     "Mannerism: a whole school remembered too late",
@@ -130,11 +112,11 @@ test "the two outside cards may come from different rows" {
 }
 
 test "a school of two needs two outside cards as well" {
-  one = check_row([supper, watch, deposition, neck, swing], others: [matthew])
+  one = open_after([supper, watch, deposition, neck, swing], others: [matthew])
   expect_no_shift(one)
   one.close()
 
-  expect notice(check_row([supper, matthew, watch, deposition, neck, swing])) == [
+  expect notice(open_after([supper, matthew, watch, deposition, neck, swing])) == [
     "Mannerism: a whole school remembered too late",
     "2 of the 2 cards you've tried went that way, typically by 107 years or more.",
   ]
@@ -143,25 +125,20 @@ test "a school of two needs two outside cards as well" {
 test "another school gets the second reading only if most of the misses went past it" {
   hunters = anchor("Hunters", 1565)
   orgaz = anchor("Orgaz", 1586, school: "Mannerism")
-  one = check_row([supper, hunters, orgaz, deposition, neck, watch, venus, swing])
+  one = open_after([supper, hunters, orgaz, deposition, neck, watch, venus, swing])
   expect one.has_text(css(".shift p"), "3 of the 4 cards you've tried")
   expect one.texts(css(".shift small")).is_empty()
   one.close()
 
-  two = check_row([supper, hunters, orgaz, deposition, watch, neck, venus, swing])
+  two = open_after([supper, hunters, orgaz, deposition, watch, neck, venus, swing])
   expect two.texts(css(".shift small")) == [
     "Those misses were mostly against Dutch Golden Age, so it may instead be that school that you have too early.",
   ]
 }
 
-// Only her own cards can be changed, so this makes them hers, with Mannerism too late.
+// The Cards screen, once Mannerism has shifted too late.
 fn open_own_shift() -> BrowserTab {
-  played = check_row([supper, matthew, watch, deposition, neck, venus, swing])
-  played.store(:local, "anchors.own", saved(played))
-  played.close()
-
-  tab = open_tab("/?screen=timeline")
-  tab.type("Deck", "My own cards")
+  tab = open_after([supper, matthew, watch, deposition, neck, venus, swing])
   expect tab.count(css(".shift")) == 1
   tab.click("Cards")
   tab

@@ -1,8 +1,8 @@
-// Cards for the tests to use.
-import json
-import ./card { Answer, Card, Direction, Estimate, Miss }
-import ./deck { Deck }
-import ./round { Round }
+// Cards, rounds and decks for the tests to use.
+import json { Json }
+import ./card { Answer, Card, Direction, Estimate, Margin, Miss }
+import ./deck { Deck, Outcome, Stage }
+import ./round { Purpose, Round }
 import ./span { Span, Year }
 
 // An event, whose id and title are its year.
@@ -30,20 +30,33 @@ pub fn guessed(card: Card, year: Year, appraisal: Int = 1) -> Card {
   Card { ..card, estimate: Estimate { year, appraisal } }
 }
 
-// A deck with this round under way, and its cards just as they're given.
-pub fn in_mid_row(cards: [Card], round: Round) -> Deck {
-  json.decode<Deck>(
-    "\{\"cards\":{json.encode(cards)},\"stage\":\{\"placing\":{json.encode(round)}}}"
-  )
+// A deck as it's saved. Unlike a Deck, a test can give it any fields. Those that are none are left
+// out of its text.
+pub data SavedDeck {
+  cards: List<Card>,
+  is_invented: Bool? = none,
+  level: Int? = none,
+  margin: Margin? = none,
+  rounds: Int? = none,
+  outcomes: List<Outcome>? = none,
+  stage: Stage? = none,
+  next_id: Int? = none,
 }
 
-// The deck once she has checked a row in this order, in which the anchors were pinned.
-pub fn after_row(cards: [Card], row: [Card]) -> Deck {
-  anchors = row.filter(card => card.is_anchor(:twenty))
-  var round = Round(:drill, anchors, row.filter(card => not anchors.has(card)))
-  for at, card in row { round.place(card.id, at) }
+pub SavedDeck is Json
 
-  var deck = in_mid_row(cards, round)
+// A round of just these cards, in which the anchors are pinned and the others are in the hand.
+pub fn round_with(cards: [Card], margin: Margin = :twenty, purpose: Purpose = :drill) -> Round {
+  anchors = cards.filter(card => card.is_anchor(margin))
+  Round(purpose, anchors, cards.filter(card => not anchors.has(card)))
+}
+
+// The deck once she has checked a row in this order. Its cards are just as they're given.
+pub fn after_row(cards: [Card], row: [Card]) -> Deck {
+  var deck =
+    json.decode<Deck>(json.encode(SavedDeck { cards, stage: Stage.placing(round_with(row)) }))
+  for at, card in row { deck.place(card.id, at) }
+
   deck.check()
   deck
 }

@@ -1,15 +1,12 @@
-import json
 import test_tabs { BrowserTab, css, open_blank_tab, open_tab, role, wait }
 import ../rules/card
-import ../rules/examples { event, guessed, known, slipped }
-import ../scenes { dated, open_with }
+import ../rules/examples { SavedDeck, event, guessed, known, slipped }
+import ../scenes { dated, open_invented_deck }
 
 with test_tabs
 
 fn open_timeline(cards: [Card], outcomes: [Outcome] = []) -> BrowserTab {
-  tab = open_with(
-    "\{\"rounds\":7,\"cards\":{json.encode(cards)},\"outcomes\":{json.encode(outcomes)}}"
-  )
+  tab = open_invented_deck(SavedDeck { cards, rounds: 7, outcomes })
   tab.click("Timeline")
   tab
 }
