@@ -2,7 +2,7 @@ import test_tabs { BrowserTab, css, open_tab }
 import ./rules/card { Card }
 import ./rules/examples { SavedDeck }
 import ./rules/invented
-import ./scenes { dated, hand, open_invented_deck, open_round, play, posts, row, saved }
+import ./scenes { dated, hand, open_invented_deck, open_round, play, posts, progress, row, saved }
 
 with test_tabs
 
@@ -14,8 +14,6 @@ test "the invented history starts by showing four cards with their dates, even a
   tab.reload()
   expect tab.texts(css(".title")) == titles
 }
-
-fn progress(tab: BrowserTab) -> List<Text> { tab.texts(css(".progress > span")) }
 
 // Plays whatever row comes next, as someone who knows Orrevane by heart.
 fn play_perfectly(tab: BrowserTab) {

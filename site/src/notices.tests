@@ -1,19 +1,12 @@
 // What it takes for a notice to go, followed through the page on one small deck of her own.
 import test_tabs { BrowserTab, css }
+import ./paintings { open_shifted, paintings }
 import ./rules/card { Card }
-import ./scenes { card_named, dated, drill, finish, hand, open_own_deck, row, saved }
+import ./scenes {
+  card_named, dated, drill, finish, hand, notice, open_own_deck, row, saved, verdicts,
+}
 
 with test_tabs
-
-const paintings: List<Card> = [
-  dated("Supper", 1498, rights: 2),
-  dated("Deposition", 1528, school: "Mannerism"),
-  dated("Neck", 1535, school: "Mannerism"),
-  dated("Venus", 1545, school: "Mannerism"),
-  dated("Matthew", 1600, school: "Baroque", rights: 2),
-  dated("Watch", 1642, school: "Baroque", rights: 2),
-  dated("Swing", 1767, rights: 2),
-]
 
 const too_late: List<Text> = [
   "Mannerism: a whole school remembered too late",
@@ -23,19 +16,9 @@ const too_late: List<Text> = [
 
 const offer = "Appraise both schools"
 
-fn notice(tab: BrowserTab) -> List<Text> { tab.texts(css(".shift h2, .shift p, .shift div small")) }
-
-// She has put all of Mannerism after the two Baroque anchors, which are now in doubt.
-fn open_shifted(others: [Card] = []) -> BrowserTab {
-  tab = open_own_deck(paintings + others)
-  drill(tab, "Supper Matthew Watch Deposition Neck Venus Swing")
-  expect tab.texts(css(".shift h2")) == too_late[..1]
-  tab
-}
-
 test "a notice goes when a corrected date shows that the misses never went past that card" {
   for (year, expected) in [("1500", List<Text>()), ("1599", too_late)] {
-    tab = open_shifted()
+    tab = open_shifted(paintings)
     tab.click("Cards")
     tab.click("Edit Matthew")
     tab.type(css("dialog [aria-label=When]"), year)
@@ -45,8 +28,6 @@ test "a notice goes when a corrected date shows that the misses never went past 
     tab.close()
   }
 }
-
-fn verdicts(tab: BrowserTab) -> List<Text> { tab.texts(css(".verdict")).filter(text => text != "") }
 
 // How Deposition, Neck and Venus stand.
 fn standings(tab: BrowserTab) -> List<Text> {
@@ -58,7 +39,7 @@ fn stands(title: Str, tester: Str) -> Text {
 }
 
 test "an easy row is marked right, but leaves the misses and the notice as they were" {
-  tab = open_shifted()
+  tab = open_shifted(paintings)
   before = saved(tab)
   drill(tab, "Supper Deposition Neck Venus Swing")
   expect tab.texts(css("h1")) == ["A clean row"] and saved(tab).level == before.level + 1
@@ -75,7 +56,7 @@ test "an easy row is marked right, but leaves the misses and the notice as they 
 }
 
 fn open_with_closer_anchors() -> BrowserTab {
-  open_shifted(others: [
+  open_shifted(paintings, others: [
     dated("Hunters", 1565, rights: 2),
     dated("Orgaz", 1586, school: "Mannerism", rights: 2),
   ])
@@ -103,7 +84,7 @@ test "once the notice has gone, any right answer clears a miss" {
 }
 
 test "a miss that stands is still explained when the cards that it went past have gone" {
-  tab = open_shifted()
+  tab = open_shifted(paintings)
   drill(tab, "Supper Neck Swing")
   tab.click("Cards")
   for title in ["Matthew", "Watch"] { tab.click("Remove {title}") }
@@ -127,14 +108,14 @@ fn rebuild(tab: BrowserTab, school: Str) -> (Text, Text) {
 }
 
 test "a rebuild asks a card that the school went past, and a clean row ends the notice" {
-  tab = open_shifted()
+  tab = open_shifted(paintings)
   expect rebuild(tab, "Mannerism") == ("Supper Swing", "Deposition Neck Venus Matthew")
   finish(tab, in_order)
   expect tab.texts(css("h1")) == ["A clean row"] and notice(tab).is_empty()
 }
 
 test "a rebuild with the same fault leaves the notice, though the school's cards are marked right" {
-  tab = open_shifted()
+  tab = open_shifted(paintings)
   _ = rebuild(tab, "Mannerism")
   finish(tab, "Supper Matthew Watch Deposition Neck Venus Swing")
   expect verdicts(tab) == ["Too early", "Right", "Right", "Right"] and notice(tab) == too_late
@@ -154,7 +135,7 @@ test "a rebuild pins the card that tests its misses, if that's an anchor" {
 }
 
 test "the second reading can be rebuilt from the drill or the Timeline, which ends the notice" {
-  tab = open_shifted()
+  tab = open_shifted(paintings)
   tab.click(each("Drill", "Timeline"))
   expect tab.texts(css(".shift button")) == [offer, "Rebuild Mannerism", "Rebuild Baroque"]
   expect rebuild(tab, "Baroque") == ("Supper Swing", "Deposition Neck Venus Matthew Watch")
@@ -183,7 +164,7 @@ test "the second reading has no button if her only anchors are its own" {
 
 // The program used to deal such a round, so a saved deck may have one under way.
 test "a saved rebuild that has no tester still opens, and can't clear the misses" {
-  tab = open_shifted()
+  tab = open_shifted(paintings)
   before = saved(tab).cards.map(card => card.answers)
   drill(tab, "Supper Deposition Neck Venus Swing", purpose: :rebuild("Mannerism"))
   expect saved(tab).cards.map(card => card.answers) == before and notice(tab) == too_late

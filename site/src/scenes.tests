@@ -92,3 +92,22 @@ pub fn drill(tab: BrowserTab, order: Str, purpose: Purpose = :drill) {
   finish(tab, order)
   expect tab.texts(css(".marked .title")).join(" ") == order
 }
+
+// Fills in the form on the Cards screen, and sends it. With no `school`, that's left as it is.
+pub fn add(tab: BrowserTab, title: Str, dates: Str, school: Str? = none) {
+  if school is some(name) { tab.type("School (optional)", name) }
+  tab.type("Event or period", title)
+  tab.type("When", dates)
+  tab.click("Add card")
+}
+
+pub fn verdicts(tab: BrowserTab) -> List<Text> {
+  tab.texts(css(".verdict")).filter(text => text != "")
+}
+
+// Each shift's heading, its figures and any second reading.
+pub fn notice(tab: BrowserTab) -> List<Text> {
+  tab.texts(css(".shift h2, .shift p, .shift div small"))
+}
+
+pub fn progress(tab: BrowserTab) -> List<Text> { tab.texts(css(".progress > span")) }

@@ -5,11 +5,11 @@ import ./rules/card { Card }
 import ./rules/deck { Deck, Stage }
 import ./rules/entry { Entry }
 import ./rules/examples { SavedDeck, after_row, guessed, round_with }
-import ./scenes { dated, drill, open_own_deck, open_saved, saved }
+import ./scenes { add, dated, drill, open_own_deck, open_saved, saved }
 
 with test_tabs
 
-const paintings: List<Card> = [
+const respaced: List<Card> = [
   dated("Primavera", 1480, rights: 2),
   dated("Supper", 1498, school: "High Renaissance"),
   dated("David", 1504, school: "High\u{a0}Renaissance"),
@@ -35,18 +35,11 @@ fn expect_one_shifted_school(tab: BrowserTab) {
     == ["High Renaissance", "0 of 4 anchored", "No school", "1 of 3 anchored"]
 }
 
-fn add(tab: BrowserTab, typed: Entry) {
-  tab.type("Event or period", typed.title)
-  tab.type("When", typed.dates)
-  tab.type("School (optional)", typed.school)
-  tab.press_in("When", "enter")
-}
-
 test "a school is one whatever its spaces, whether its cards are pasted, typed or edited" {
   set_time_limit(120s)
 
   tab = open_own_deck([])
-  entries = paintings.map(card => Entry.of(card))
+  entries = respaced.map(card => Entry.of(card))
   tab.click("Cards")
   match each("pasted", "typed", "edited") {
     "pasted" => {
@@ -54,9 +47,9 @@ test "a school is one whatever its spaces, whether its cards are pasted, typed o
       tab.type("List", entries.map(it => "{it.title}; {it.dates}; {it.school}").join("\n"))
       tab.click("Add 7 cards")
     }
-    "typed" => for it in entries { add(tab, it) }
+    "typed" => for it in entries { add(tab, it.title, it.dates, school: it.school) }
     else => for it in entries {
-      add(tab, Entry { ..it, school: "" })
+      add(tab, it.title, it.dates)
       tab.click("Edit {it.title}")
       tab.type(css("dialog [role=combobox]"), it.school)
       tab.press_in(css("dialog [aria-label=When]"), "enter")
@@ -72,7 +65,7 @@ test "a school is one whatever its spaces, whether its cards are pasted, typed o
 test "a title that differs only in a space is refused as a repeat" {
   tab = open_own_deck([dated("Night Watch", 1642)])
   tab.click("Cards")
-  add(tab, Entry { title: "Night\u{a0}Watch", dates: "1642" })
+  add(tab, "Night\u{a0}Watch", "1642")
   expect tab.is_visible("Another card has that title.") and saved(tab).cards.size == 1
 }
 
@@ -92,7 +85,7 @@ fn expect_all_kept(tab: BrowserTab, older: [Card]) {
 }
 
 test "a deck that was saved with a school split opens with it joined, and with its notice" {
-  cards = paintings.map(card => if card.title == "David" { guessed(card, 1450) } else { card })
+  cards = respaced.map(card => if card.title == "David" { guessed(card, 1450) } else { card })
   older = after_row(cards, [1, 2, 3, 0, 4, 6].map(at => cards[at]))
   tab = reopen(json.encode(older))
   expect_one_shifted_school(tab)
@@ -101,7 +94,7 @@ test "a deck that was saved with a school split opens with it joined, and with i
 
 test "a deck that was saved in mid-row opens, though a pinned card's school has an odd space" {
   david = dated("David", 1504, school: "High\u{a0}Renaissance", rights: 2)
-  cards = paintings.map(card => if card.id == david.id { david } else { card })
+  cards = respaced.map(card => if card.id == david.id { david } else { card })
   older = SavedDeck { cards, stage: Stage.placing(round_with([david, cards[3]])) }
   expect_all_kept(reopen(json.encode(older)), cards)
 }

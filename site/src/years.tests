@@ -1,25 +1,29 @@
 // Appraisals and what comes of her years, followed through the page.
 import test_tabs { BrowserTab, css, open_tab }
+import ./paintings { deposition, matthew, neck, open_shifted, swing, venus, watch }
 import ./rules/card { Card }
 import ./rules/examples { guessed }
 import ./scenes {
-  card_named, dated, drill, finish, hand, open_own_deck, open_round, open_saved, play, row, saved,
+  card_named, dated, drill, finish, hand, open_own_deck, open_round, open_saved, play, progress,
+  row, saved,
 }
 
 with test_tabs
 
-const paintings: List<Card> = [
+// For appraisals, Supper is a period, Watch has a note, and Baroque has enough cards to be
+// misdated.
+const collection: List<Card> = [
   dated("Supper", 1495, to: 1498, rights: 2),
-  dated("Deposition", 1528, school: "Mannerism"),
-  dated("Neck", 1535, school: "Mannerism"),
-  dated("Venus", 1545, school: "Mannerism"),
-  dated("Matthew", 1600, school: "Baroque", rights: 2),
-  Card { ..dated("Watch", 1642, school: "Baroque", rights: 2), note: "A militia sets out." },
+  deposition,
+  neck,
+  venus,
+  matthew,
+  Card { ..watch, note: "A militia sets out." },
   dated("Meninas", 1656, school: "Baroque", rights: 2),
-  dated("Swing", 1767, rights: 2),
+  swing,
 ]
 
-fn open_appraisal(cards: [Card] = paintings) -> BrowserTab {
+fn open_appraisal(cards: [Card] = collection) -> BrowserTab {
   tab = open_own_deck(cards)
   tab.click("Appraise dates")
   tab
@@ -50,8 +54,6 @@ fn result(tab: BrowserTab, title: Str, part: Str) -> List<Text> {
   tab.texts(css(".results li:nth-child({at + 1}) {part}"))
 }
 
-fn progress(tab: BrowserTab) -> List<Text> { tab.texts(css(".progress > span")) }
-
 test "a card that only its year bars says so after a row, on the Timeline and in the list" {
   hand = [guessed(dated("Watch", 1642, rights: 1), 1700), guessed(dated("Lark", 1450), 1700)]
   tab = open_round([], hand, others: [guessed(dated("Oak", 1500, rights: 2), 1400)])
@@ -68,7 +70,7 @@ test "a card that only its year bars says so after a row, on the Timeline and in
 }
 
 test "an appraisal starts from the Drill or Timeline, and shows no true date or note" {
-  tab = open_own_deck(paintings)
+  tab = open_own_deck(collection)
   if each(false, true) { tab.click("Deal a row of my cards") }
   tab.click(each("Drill", "Timeline"))
   tab.click("Appraise dates")
@@ -133,7 +135,7 @@ test "a half-answered sheet is the same after a reload" {
 }
 
 test "a year is right within 20 years of a card's dates, whatever was claimed" {
-  tab = open_own_deck([paintings[0], dated("Altar", -9, rights: 1)])
+  tab = open_own_deck([collection[0], dated("Altar", -9, rights: 1)])
   for (title, typed, verdict) in [
     ("Supper", "1475", "Right"),
     ("Supper", "1474", "21 years too early"),
@@ -182,7 +184,7 @@ test "a wrong year unpins a card until she types a right one" {
 test "the claim, her year and the true dates are drawn to one scale" {
   tab = open_appraisal(cards: [
     guessed(dated("Age", 1600, to: 1640, rights: 1), 1400),
-    paintings[1],
+    collection[1],
   ])
   finish_sheet(tab, years: [("Age", "1800")])
   (claim_mark, hers) =
@@ -221,7 +223,7 @@ test "a sheet fits a phone, before and after it's checked" {
     note: "n".repeat(90),
   }
 
-  tab = open_appraisal(cards: paintings + [long])
+  tab = open_appraisal(cards: collection + [long])
   tab.resize(each(320, 720), 640)
   tab.click("Accept {claimed(tab, "Swing")} for Swing")
   tab.type("Your year for Watch", "1640s")
@@ -307,13 +309,6 @@ const mannerism_late: List<(Str, Str)> = [
   ("Deposition", "1660"), ("Neck", "1670"), ("Venus", "1680"),
 ]
 
-// Mannerism has shifted too late, with Baroque as the second reading.
-fn open_shifted() -> BrowserTab {
-  tab = open_own_deck(paintings)
-  drill(tab, "Supper Matthew Watch Meninas Deposition Neck Venus Swing")
-  tab
-}
-
 test "appraising both readings can point to one, whose Rebuild is then the main button" {
   (years, pointer, main_button) = each(
     (baroque_early, "Baroque", "Rebuild Baroque"),
@@ -322,7 +317,7 @@ test "appraising both readings can point to one, whose Rebuild is then the main 
     (List<(Str, Str)>(), "neither school", "Rebuild Mannerism"),
   )
 
-  tab = open_shifted()
+  tab = open_shifted(collection)
   figures = tab.texts(css(".shift :is(h2, p, small)"))
   expect figures[1]
     == "3 of the 3 cards you've tried went that way, typically by 121 years or more."
@@ -341,7 +336,7 @@ test "appraising both readings can point to one, whose Rebuild is then the main 
 }
 
 test "either reading can be rebuilt while Baroque is barred, and neither pins it" {
-  tab = open_shifted()
+  tab = open_shifted(collection)
   tab.click("Appraise both schools")
   finish_sheet(tab, years: baroque_early)
   tab.click(each("Rebuild Baroque", "Rebuild Mannerism"))
@@ -410,7 +405,7 @@ test "a year that she types is right within the margin, which both sheets name" 
     (50, "Watch", "1693", "51 years too late"),
   )
 
-  tab = open_own_deck(paintings + [dated("Altar", -4, rights: 2)])
+  tab = open_own_deck(collection + [dated("Altar", -4, rights: 2)])
   set_margin(tab, margin)
   tab.click("Appraise dates")
   expect tab.has_text(css("hgroup p"), "Within {margin} years is right.")
@@ -422,7 +417,7 @@ test "a year that she types is right within the margin, which both sheets name" 
 }
 
 test "the shaded stretch runs from the first right year to the last" {
-  tab = open_own_deck(paintings[..2])
+  tab = open_own_deck(collection[..2])
   set_margin(tab, 5)
   (typed, side) = each(("1490", 0.0), ("1503", 1.0))
   tab.click("Appraise dates")
@@ -482,7 +477,7 @@ test "a wider margin lifts a bar and ends a notice, and leaves the other years a
 }
 
 test "the margin can change which school her years point to, but not the shift or its misses" {
-  tab = open_shifted()
+  tab = open_shifted(collection)
   tab.click("Timeline")
   words = tab.bounding_box(css(".remembered"))
   expect words.y + words.height <= tab.bounding_box(css(".ghost")).y
@@ -503,7 +498,7 @@ test "the margin can change which school her years point to, but not the shift o
 }
 
 test "each deck keeps its own margin after a reload, in another tab and after starting over" {
-  tab = open_shifted()
+  tab = open_shifted(collection)
   deck = each("My own cards", "A sample trainee")
   tab.type("Deck", deck)
   other = open_tab("/?screen=timeline")
@@ -562,7 +557,7 @@ test "Relearn doesn't tie a card to itself once a wider margin has made it an an
 }
 
 test "a false claim that she accepted stays wrong within a wider margin, and she's told why" {
-  tab = open_appraisal(cards: [guessed(paintings[4], 1570), paintings[1]])
+  tab = open_appraisal(cards: [guessed(collection[4], 1570), collection[1]])
   tab.click("Accept 1570 for Matthew")
   tab.click("Check the sheet")
   expect tab.count(css(".why-wrong")) == 0

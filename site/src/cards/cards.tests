@@ -2,7 +2,7 @@ import json
 import test_tabs { BrowserTab, css, open_tab, wait }
 import ../rules/card { Card }
 import ../rules/examples { SavedDeck }
-import ../scenes { dated, hand, open_saved, play }
+import ../scenes { add, dated, hand, open_saved, play }
 
 with test_tabs
 
@@ -10,12 +10,6 @@ fn open_form() -> BrowserTab {
   tab = open_tab("/")
   tab.click("Enter my own dates")
   tab
-}
-
-fn add(tab: BrowserTab, title: Str, dates: Str) {
-  tab.type("Event or period", title)
-  tab.type("When", dates)
-  tab.click("Add card")
 }
 
 fn titles(tab: BrowserTab) -> List<Text> { tab.texts(css(".named strong")) }
@@ -44,6 +38,16 @@ test "cards are listed by date, and the school stays for the next one" {
   expect tab.texts(css(".dates")) == ["447–432 BC", "795–805", "1863"]
   expect tab.value("School (optional)") == "Realism" and tab.value("When") == ""
   expect tab.is_focused("Event or period")
+}
+
+test "Enter adds the card" {
+  tab = open_form()
+  tab.type("Event or period", "Olympia")
+  tab.type("When", "1863")
+  tab.type("School (optional)", "Realism")
+  tab.press_in("When", "enter")
+  expect tab.texts(css(".named strong, .dates, tbody td:nth-child(3)"))
+    == ["Olympia", "1863", "Realism"]
 }
 
 test "a card that's refused says why, and keeps what was typed" {

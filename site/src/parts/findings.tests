@@ -1,6 +1,7 @@
 import test_tabs { BrowserTab, css }
+import ../paintings { deposition, neck, open_shifted, supper, swing, venus }
 import ../rules/card { Card, Miss }
-import ../scenes { dated, drill, open_own_deck }
+import ../scenes { dated, drill, notice, open_own_deck, verdicts }
 
 with test_tabs
 
@@ -8,13 +9,11 @@ fn anchor(title: Str, year: Int, school: Str = "") -> Card {
   dated(title, year, school: school, rights: 2)
 }
 
-const supper = anchor("Supper", 1498)
-const matthew = anchor("Matthew", 1600)
-const watch = anchor("Watch", 1642, school: "Dutch Golden Age")
-const swing = anchor("Swing", 1767)
-const deposition = dated("Deposition", 1528, school: "Mannerism")
-const neck = dated("Neck", 1535, school: "Mannerism")
-const venus = dated("Venus", 1545, school: "Mannerism")
+// These two aren't schoolmates here, so that a miss can go past one school and not the other.
+const matthew = Card { ..paintings.matthew, school: "" }
+const watch = Card { ..paintings.watch, school: "Dutch Golden Age" }
+
+const second_reading = "Those misses were mostly against Dutch Golden Age, so it may instead be that school that you have too early."
 
 // Plays these cards as a row, in a deck that also has the `others`.
 fn open_after(row: [Card], others: [Card] = []) -> BrowserTab {
@@ -22,10 +21,6 @@ fn open_after(row: [Card], others: [Card] = []) -> BrowserTab {
   drill(tab, row.map(card => card.title).join(" "))
   tab
 }
-
-fn verdicts(tab: BrowserTab) -> List<Text> { tab.texts(css(".verdict")).filter(text => text != "") }
-
-fn notice(tab: BrowserTab) -> List<Text> { tab.texts(css(".shift h2, .shift p")) }
 
 // Looks at the screen that's open and then at the Timeline.
 fn expect_no_shift(tab: BrowserTab) {
@@ -92,6 +87,7 @@ test "three cards that went past two outside cards are a shift, even after a rel
   expected: List<Text> = [
     "Mannerism: a whole school remembered too late",
     "3 of the 3 cards you've tried went that way, typically by 107 years or more.",
+    second_reading,
   ]
   expect tab.texts(css("h1")) == ["2 mistakes"] and notice(tab) == expected
   tab.reload()
@@ -108,6 +104,7 @@ test "the two outside cards may come from different rows" {
   expect notice(tab) == [
     "Mannerism: a whole school remembered too late",
     "3 of the 3 cards you've tried went that way, typically by 97 years or more.",
+    second_reading,
   ]
 }
 
@@ -119,6 +116,7 @@ test "a school of two needs two outside cards as well" {
   expect notice(open_after([supper, matthew, watch, deposition, neck, swing])) == [
     "Mannerism: a whole school remembered too late",
     "2 of the 2 cards you've tried went that way, typically by 107 years or more.",
+    second_reading,
   ]
 }
 
@@ -131,21 +129,17 @@ test "another school gets the second reading only if most of the misses went pas
   one.close()
 
   two = open_after([supper, hunters, orgaz, deposition, watch, neck, venus, swing])
-  expect two.texts(css(".shift small")) == [
-    "Those misses were mostly against Dutch Golden Age, so it may instead be that school that you have too early.",
-  ]
+  expect two.texts(css(".shift small")) == [second_reading]
 }
 
-// The Cards screen, once Mannerism has shifted too late.
-fn open_own_shift() -> BrowserTab {
-  tab = open_after([supper, matthew, watch, deposition, neck, venus, swing])
-  expect tab.count(css(".shift")) == 1
+fn open_cards_after_shift() -> BrowserTab {
+  tab = open_shifted([supper, deposition, neck, venus, matthew, watch, swing])
   tab.click("Cards")
   tab
 }
 
 test "a shift goes when one of its two outside cards is removed, and returns if that's undone" {
-  tab = open_own_shift()
+  tab = open_cards_after_shift()
   tab.click("Remove Matthew")
   expect_no_shift(tab)
   tab.click("Undo")
@@ -153,7 +147,7 @@ test "a shift goes when one of its two outside cards is removed, and returns if 
 }
 
 test "a shift goes when one of its two outside cards joins the school" {
-  tab = open_own_shift()
+  tab = open_cards_after_shift()
   tab.click("Edit Matthew")
   tab.type(css("dialog [role=combobox]"), "Mannerism")
   tab.click("Save")
@@ -162,7 +156,7 @@ test "a shift goes when one of its two outside cards joins the school" {
 }
 
 test "a notice follows its school's new capitals, and keeps its figures" {
-  tab = open_own_shift()
+  tab = open_cards_after_shift()
   tab.click("Edit Neck")
   tab.type(css("dialog [role=combobox]"), "MANNERISM")
   tab.click("Save")
@@ -171,5 +165,6 @@ test "a notice follows its school's new capitals, and keeps its figures" {
   expect notice(tab) == [
     "MANNERISM: a whole school remembered too late",
     "3 of the 3 cards you've tried went that way, typically by 107 years or more.",
+    second_reading,
   ]
 }
