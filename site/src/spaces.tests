@@ -1,11 +1,12 @@
 // Names that differ only in their spaces, followed through the page.
 import json
 import test_tabs { BrowserTab, css }
+import ./paintings { open_shifted, paintings, swing }
 import ./rules/card { Card }
 import ./rules/deck { Deck, Stage }
 import ./rules/entry { Entry }
 import ./rules/examples { SavedDeck, after_row, guessed, round_with }
-import ./scenes { add, dated, drill, open_own_deck, open_saved, saved }
+import ./scenes { add, dated, drill, notice, open_own_deck, open_saved, saved }
 
 with test_tabs
 
@@ -97,6 +98,26 @@ test "a deck that was saved in mid-row opens, though a pinned card's school has 
   cards = respaced.map(card => if card.id == david.id { david } else { card })
   older = SavedDeck { cards, stage: Stage.placing(round_with([david, cards[3]])) }
   expect_all_kept(reopen(json.encode(older)), cards)
+}
+
+test "joining a saved school keeps the checked row, and mending a repeated id ends it" {
+  played = open_shifted(paintings)
+  var older = json.decode<SavedDeck>(json.encode(saved(played)))
+  played.close()
+  orgaz = dated("Orgaz", 1586, school: "Mannerism\u{a0}")
+  (id, heading) =
+    each((orgaz.id, "2 mistakes"), (swing.id, "Know at once when a date is out of place."))
+  older.cards.push(Card { ..orgaz, id })
+
+  tab = reopen(json.encode(older))
+  expect tab.texts(css("h1")) == [heading]
+  tab.click("Timeline")
+  expect tab.is_visible("2 of 8 cards anchored, after 1 row.")
+  expect tab.texts(css(".lane .name > *")) == [
+    "Mannerism", "0 of 4 anchored", "Baroque", "0 of 2 anchored", "No school", "2 of 2 anchored",
+  ]
+  expect notice(tab)[1]
+    == "3 of the 3 cards you've tried went that way, typically by 107 years or more."
 }
 
 test "a deck that has both spellings of a title keeps both cards, through an edit and an Undo" {

@@ -1,8 +1,9 @@
 import json
 import test_tabs { BrowserTab, css, open_tab, wait }
+import ../paintings { open_shifted, paintings }
 import ../rules/card { Card }
 import ../rules/examples { SavedDeck }
-import ../scenes { add, dated, hand, open_saved, play }
+import ../scenes { add, dated, hand, notice, open_saved, play }
 
 with test_tabs
 
@@ -231,4 +232,49 @@ test "a short end year that runs backward is refused, and she's asked for it in 
 
   add(tab, "Late works", "1895–1905")
   expect tab.texts(css(".dates")) == ["1895–1905"]
+}
+
+test "a card that has several faults is told of its title, then its dates, and last of a repeat" {
+  tab = open_form()
+  add(tab, "Watch", "1642")
+  for (title, dates, said) in [
+    ("", "soon", "The card needs a title."),
+    ("Watch", "soon", "Write the dates as 1520,"),
+    ("Gates", "1590s–00s", "Write the end year in full"),
+    ("Gates", "1500s–45", "That may be a decade or a century."),
+    ("Gates", "1,520–05", "Write a year with no comma"),
+  ] {
+    add(tab, title, dates)
+    expect tab.has_text(css("form [role=alert]"), said) and titles(tab) == ["Watch"]
+  }
+}
+
+fn standing(tab: BrowserTab, title: Str) -> Text {
+  tab.texts(css(".standing"))[titles(tab).find(title) else panic("it's listed")]
+}
+
+test "a removal can't be undone once another card has taken the title" {
+  tab = open_shifted(paintings)
+  expect notice(tab)[1].contains("by 107 years")
+  tab.click("Cards")
+  tab.click("Remove Watch")
+  add(tab, "watch", "1700")
+  tab.click("Undo")
+  expect tab.screen().contains("Watch can't be put back. Another card has that title.")
+  expect titles(tab).size == 7 and standing(tab, "watch") == "Not yet tried"
+  tab.click("Timeline")
+  expect notice(tab).is_empty()
+}
+
+test "saving an edit to a card that another tab has removed adds it again, untried" {
+  tab = open_shifted(paintings)
+  tab.click("Cards")
+  tab.click("Edit Supper")
+  tab.type(css("dialog [placeholder^=Shown]"), "In Milan")
+  open_tab("/?screen=cards").click("Remove Supper")
+  expect titles(tab).size == 6
+  tab.click("Save")
+  expect titles(tab).size == 7
+  expect tab.texts(css("tbody tr:first-child :is(strong, small, .dates, .standing)"))
+    == ["Supper", "In Milan", "1498", "Not yet tried"]
 }

@@ -238,3 +238,34 @@ test "every card that's made of several lines is listed, and one that's refused 
   expect joins[1..]
     == [6, 8, 10, 12, 14, 16].map(line => "Lines {line} and {line + 1} make one card.")
 }
+
+test "the box counts every line that's left out, and gives reasons for the first five" {
+  tab = open_dialog()
+  refused =
+    "Gates; 1500s\nLate works; 1895–05\nChauvet; 30,000 BC\nWatch; soon; \"\n; 1642\nMeninas; soon"
+  tab.type("List", "{refused}\nSwing; 1767\nSWING; 1768")
+  expect tab.texts(css(".problems > *")) == [
+    "7 lines will be left out.",
+    "Line 1: That may be a decade or a century. Write the decade as 1500–09, and the century as 16th century.",
+    "Line 2: That range would run backward. Write the end year in full, as in 1895–1905.",
+    "Line 3: Write a year with no comma, as in 30000 BC. In a list, put a space before a school that starts with a number.",
+    "Line 4: {ditto_warning}",
+    "Line 5: The card needs a title.",
+  ]
+
+  tab.click("Add 1 card")
+  expect tab.texts(css(".named strong")) == ["Swing"]
+  tab.click("Paste a list")
+  expect tab.value("List") == "{refused}\nSWING; 1768"
+}
+
+test "nothing can be added while a quote is left open" {
+  tab = open_dialog()
+  tab.type("List", "Matthew; 1600\nWatch; 1642; \"Baroque\nSwing; 1767")
+  expect tab.texts(css(".problems > *"))
+    == ["Nothing here can be added yet.", "a quote isn't closed, on line 2"]
+
+  tab.type("List", "Matthew; 1600\nWatch; 1642; \"Baroque\"\nSwing; 1767")
+  tab.click("Add 3 cards")
+  expect tab.texts(css(".named strong")) == ["Matthew", "Watch", "Swing"]
+}

@@ -1,7 +1,7 @@
 import test_tabs { BrowserTab, css, open_blank_tab, open_tab, role, wait }
 import ../rules/card
 import ../rules/examples { SavedDeck, event, guessed, known, slipped }
-import ../scenes { dated, open_invented_deck }
+import ../scenes { dated, drill, open_invented_deck, open_own_deck }
 
 with test_tabs
 
@@ -121,6 +121,20 @@ test "each row's gap is a bar in proportion to the widest" {
   expect tab.has_text(css(".summary"), "was 20 years in your latest row, and 80 at its widest")
   expect tab.attribute(css(".clean"), "aria-label") == "Row 3: 80 years, 0 mistakes"
   expect tab.attribute(css("[aria-label='Row 5: 20 years, 2 mistakes']"), "style") == "height: 25%;"
+}
+
+test "a row's typical gap is the higher of its middle two, unlike a notice's years" {
+  tab = open_own_deck([
+    dated("Oak", 1500, rights: 2),
+    dated("Elm", 1600, rights: 2),
+    dated("Lark", 1510),
+  ])
+  drill(tab, "Oak Lark Elm")
+  tab.click("Timeline")
+  expect tab.has_text(
+    css(".summary"),
+    "The typical gap was 90 years in your latest row, and 90 at its widest.",
+  )
 }
 
 test "the sample trainee's school can be rebuilt, and her answers aren't mixed with the visitor's" {
