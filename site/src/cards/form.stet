@@ -68,7 +68,7 @@ pub view CardForm(card: Card? = none, on.save, children: view()) {
 
 // Says how the dates were understood, before she commits to them.
 fn reading(typed: Str, card: Card?) -> Text {
-  span = dates.read(typed) else return "A year, range, decade or century"
+  span = dates.read(typed) catch _ { return "A year, range, decade or century" }
   loses_answers = card is some(it) and it.span != span and not it.is_new()
   "Read as {dates.write(span)}{if loses_answers { ". This clears its answers." } else { "" }}"
 }

@@ -155,10 +155,15 @@ fn dated_lines(text: Str, separator: csv.Separator) -> Int {
 // "1500s", "1895–05" and "17,500 BC" are refused, but they still show where a line's dates are.
 // After an earlier comma, "17,500" is likelier to be in the note of a line that commas separate.
 fn is_dated(entry: Entry) -> Bool {
-  dates.read(entry.dates) is not none
-    or dates.has_round_hundred(entry.dates)
-    or dates.has_backward_end(entry.dates)
-    or (dates.has_comma_in_year(entry.dates) and not entry.title.has(','))
+  _ = dates.read(entry.dates) catch refusal {
+    return match refusal {
+      :round_hundred | :backward_end => true
+      :comma_in_year => not entry.title.has(',')
+      :not_dates => false
+    }
+  }
+
+  true
 }
 
 pub fn write(cards: [Card]) -> Text {

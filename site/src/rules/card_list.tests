@@ -73,7 +73,7 @@ test "each line can be given back as it was written" {
 
 // The dates of the cards that this list would add.
 fn dates_added(text: Str) -> List<Text> {
-  entries(text).filter_map(entry => dates.write(try dates.read(entry.dates)))
+  entries(text).filter_map(entry => dates.write(dates.read(entry.dates) catch _ { return none }))
 }
 
 test "no part of a year that has a comma in it is taken for a card's date" {

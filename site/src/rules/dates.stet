@@ -17,16 +17,21 @@ pub fn write(span: Span) -> Text {
   "{span.from}–{span.to}"
 }
 
-// Reads a year, a range, a decade or a century: "1520", "c. 1520", "1520–45", "1520s",
-// "16th century" or "447–432 BC".
-pub fn read(typed: Str) -> Span? {
-  (start, second) = try read_terms(typed)
-  end = second else return start.span(start.era else :ad)
-  if is_ambiguous(start, end) { return none }
+// Why some dates can't be read.
+pub type Refusal =
+  | backward_end   // Their short end would come first, as in "1895–05".
+  | round_hundred  // They have a term such as "1500s", which may be a decade or a century.
+  | comma_in_year  // They have a year such as "30,000".
+  | not_dates
 
-  // The years that a circa adds mustn't hide that a range runs backward.
-  _ = try range(Term { ..start, is_circa: false }, Term { ..end, is_circa: false })
-  range(start, end)
+// Reads a year, a range, a decade or a century: "1520", "c. 1520", "1520–45", "1520s",
+// "16th century" or "447–432 BC". It fails with a Refusal.
+pub fn read(typed: Str) -> Span {
+  (start, end) = read_terms(typed) else {
+    fail if has_comma_in_year(typed) { Refusal.comma_in_year } else { :not_dates }
+  }
+
+  span_of(start, end) else fail refusal_of(start, end)
 }
 
 // Reads a single year, such as "1520" or "447 BC", and nothing else that `read` does.
@@ -36,18 +41,6 @@ pub fn read_year(typed: Str) -> Year? {
   (try term.span(term.era else :ad)).from
 }
 
-// Whether these dates have a term such as "1500s", which `read` refuses.
-pub fn has_round_hundred(typed: Str) -> Bool {
-  (start, end) = read_terms(typed) else return false
-  start.is_round_hundred() or (end?.is_round_hundred() else false)
-}
-
-// Whether `read` refuses these dates since their short end would come first, as in "1895–05".
-pub fn has_backward_end(typed: Str) -> Bool {
-  (start, some(end)) = (read_terms(typed) else return false) else return false
-  is_short(end, start) and written_in_full(end, start).number < start.number and read(typed) is none
-}
-
 // Whether a comma between these would look like the one in "30,000".
 pub fn could_be_one_number(before: Str, after: Str) -> Bool {
   trailing = before.size - 1 - (before.bytes.find_last_where(byte => not byte.is_digit()) else -1)
@@ -55,8 +48,7 @@ pub fn could_be_one_number(before: Str, after: Str) -> Bool {
   1 <= trailing <= 3 and leading == 3
 }
 
-// Whether these dates have a year such as "30,000", which `read` refuses.
-pub fn has_comma_in_year(typed: Str) -> Bool {
+fn has_comma_in_year(typed: Str) -> Bool {
   (before, some(after)) = typed.cut(',') else return false
   could_be_one_number(before, after)
 }
@@ -68,6 +60,28 @@ fn read_terms(typed: Str) -> (Term, Term?)? {
   start = try read_term(first)
   end_text = second else return (start, none)
   (start, some(try read_term(end_text)))
+}
+
+fn span_of(start: Term, second: Term?) -> Span? {
+  end = second else return start.span(start.era else :ad)
+  if is_ambiguous(start, end) { return none }
+
+  // The years that a circa adds mustn't hide that a range runs backward.
+  _ = try range(Term { ..start, is_circa: false }, Term { ..end, is_circa: false })
+  range(start, end)
+}
+
+// Why these terms make no span.
+fn refusal_of(start: Term, second: Term?) -> Refusal {
+  if second is some(end) {
+    if is_short(end, start) and written_in_full(end, start).number < start.number {
+      return :backward_end
+    }
+
+    if end.is_round_hundred() { return :round_hundred }
+  }
+
+  if start.is_round_hundred() { :round_hundred } else { :not_dates }
 }
 
 // "15–16th century" may start at a year or a century, and "27 BC–14" may end in either era.

@@ -1,4 +1,8 @@
-fn reread(typed: Str) -> Text { read(typed).map(span => write(span)) else "refused" }
+fn accepted(typed: Str) -> Span? {
+  read(typed) catch _ { return none }
+}
+
+fn reread(typed: Str) -> Text { accepted(typed).map(span => write(span)) else "refused" }
 
 test "years, ranges, decades and centuries are read" {
   for (typed, meant) in [
@@ -17,7 +21,7 @@ test "years before the era run backward, and there's no year 0" {
   expect reread("120–80 BCE") == "120–80 BC"
   expect reread("5th century BC") == "500–401 BC"
   expect reread("c. 480 B.C.") == "485–475 BC"
-  expect read("1 BC–AD 1") == Span { from: 0, to: 1 }
+  expect accepted("1 BC–AD 1") == Span { from: 0, to: 1 }
   expect reread(each("0", "00", "c. 00", "00–50", "50–00 BC", "00th century")) == "refused"
 }
 
@@ -73,17 +77,17 @@ test "a range is read if it runs forward and refused if it doesn't, with or with
 ) {
   (low, high) = (100 * century, 100 * century + step)
   (first, second) = (each("", "c. "), each("", "c. "))
-  expect read("{first}{low}–{second}{high}") is not none
-  expect read("{first}{high}–{second}{low}") is none
-  expect read("{first}{high}–{second}{low} BC") is not none
-  expect read("{first}{low}–{second}{high} BC") is none
+  expect accepted("{first}{low}–{second}{high}") is not none
+  expect accepted("{first}{high}–{second}{low}") is none
+  expect accepted("{first}{high}–{second}{low} BC") is not none
+  expect accepted("{first}{low}–{second}{high} BC") is none
 }
 
 test "a span that's written out reads back the same" (span: Span) {
-  expect read(write(span)) == span
+  expect accepted(write(span)) == span
 }
 
-test "any text can be tried" (typed: Text) { _ = read(typed) }
+test "any text can be tried" (typed: Text) { _ = accepted(typed) }
 
 test "a date with an s is read as ten years, unless it could as well be a hundred" {
   for tens in 1..999 {
@@ -95,7 +99,7 @@ test "a date with an s is read as ten years, unless it could as well be a hundre
       ("{year}s–9999", Span { from: year, to: 9999 }),
       ("AD 1 to {year}s", Span { from: 1, to: year + 9 }),
     ] {
-      expect (typed, read(typed)) == (typed, if year % 100 == 0 { none } else { some(meant) })
+      expect (typed, accepted(typed)) == (typed, if year % 100 == 0 { none } else { some(meant) })
     }
   }
 }
@@ -146,4 +150,11 @@ test "a range with a short end is read just as it is with the start's first digi
 
 test "an end of three digits or more is never taken for a short one" {
   expect reread(each("1895–005", "1520–045", "1520–545", "1895–0005")) == "refused"
+}
+
+test "a refusal says why, and a backward end comes before a round hundred" {
+  expect read(each("1895–05", "1590s–00s")) fails :backward_end
+  expect read(each("1500s", "1500s–45", "1490s–1500s")) fails :round_hundred
+  expect read(each("30,000 BC", "1,520–05")) fails :comma_in_year
+  expect read(each("soon", "1545–1520", "1520, 1545")) fails :not_dates
 }

@@ -60,7 +60,7 @@ pub fn Names.allow_title(edit self, title: Str) { @titles.swap_remove(key_of(tit
 
 pub spec fn is_made_from(card: Card, entry: Entry) -> Bool {
   card.title == tidy(entry.title)
-    and dates.read(entry.dates) == some(card.span)
+    and (dates.read(entry.dates) returns span and span == card.span)
     and card.note == unicode.trim(entry.note)
 }
 
@@ -74,7 +74,7 @@ pub fn Names.admit(edit self, entry: Entry, id: Int) -> Card {
   title = tidy(entry.title)
   if title.is_empty() { fail Problem.no_title }
   if title.char_count() > longest_title { fail Problem.long_title }
-  span = dates.read(entry.dates) else fail problem_with(entry.dates)
+  span = dates.read(entry.dates) catch refusal { fail problem_for(refusal) }
   if not @titles.add(key_of(title)) { fail Problem.repeated_title }
 
   school = @schools.get_or_insert(key_of(entry.school), tidy(entry.school))
@@ -116,9 +116,9 @@ pub fn spellings(cards: [Card]) -> Map<Text, Text> {
   spelled
 }
 
-// Why these dates can't be read.
-fn problem_with(typed: Str) -> Problem {
-  if dates.has_backward_end(typed) { return :backward_end }
-  if dates.has_round_hundred(typed) { return :round_hundred }
-  if dates.has_comma_in_year(typed) { :comma_in_year } else { :bad_dates }
+table problem_for(refusal: dates.Refusal) -> Problem {
+  :backward_end  => :backward_end
+  :round_hundred => :round_hundred
+  :comma_in_year => :comma_in_year
+  :not_dates     => :bad_dates
 }
