@@ -4,7 +4,7 @@ import locale
 import storage
 import time
 import ./rules/card { Card, Margin }
-import ./rules/card_list { Line }
+import ./rules/card_list { Item }
 import ./rules/deck { Deck }
 import ./rules/entry { Entry, Problem }
 import ./rules/invented
@@ -138,7 +138,7 @@ pub fn start_over() {
 // Only her own cards can be changed, so these don't depend on which deck is open.
 pub fn add(entry: Entry) { @own_deck.change(it => it.add(entry)) }
 
-pub fn add_all(lines: List<Line>) -> List<Problem?> { @own_deck.change(it => it.add_all(lines)) }
+pub fn add_all(items: List<Item>) -> List<Problem?> { @own_deck.change(it => it.add_all(items)) }
 
 // `was` is the card as it was when she began to edit it.
 pub fn revise(was: Card, typed: Entry) {

@@ -3,7 +3,7 @@ import uploads
 import widgets/dialog
 import widgets/toasts
 import ../library
-import ../rules/card_list { Line }
+import ../rules/card_list { Item }
 
 const example = """
   The Arnolfini Portrait; 1434; Early Netherlandish
@@ -19,7 +19,7 @@ var text = ""
 // What adding a list would do. `ready` is how many cards it would make, and `left_out` how many of
 // the box's lines would make none.
 data Preview {
-  lines: List<Line> = [],
+  items: List<Item> = [],
   ready: Int = 0,
   left_out: Int = 0,
   problems: List<Text> = [],
@@ -27,27 +27,27 @@ data Preview {
 }
 
 fn preview(list: Str) -> Preview {
-  lines = card_list.read(list) catch error { return Preview { problems: ["{error}"] } }
-  var trial = copy library.deck, found = Preview { lines }
-  for i, problem in trial.add_all(lines) {
-    line = lines[i]
+  items = card_list.read(list) catch error { return Preview { problems: ["{error}"] } }
+  var trial = copy library.deck, found = Preview { items }
+  for i, problem in trial.add_all(items) {
+    item = items[i]
     if problem is some(it) {
-      found.left_out += 1 + line.breaks
-      found.problems.push("{whereabouts(line)}: {it.message}")
+      found.left_out += 1 + item.breaks
+      found.problems.push("{whereabouts(item)}: {it.message}")
     } else {
       found.ready += 1
-      if line.breaks > 0 { found.joins.push("{whereabouts(line)} make one card.") }
+      if item.breaks > 0 { found.joins.push("{whereabouts(item)} make one card.") }
     }
   }
 
   found
 }
 
-fn whereabouts(line: Line) -> Text {
-  match line.breaks {
-    0 => "Line {line.number}"
-    1 => "Lines {line.number} and {line.number + 1}"
-    else => "Lines {line.number} to {line.number + line.breaks}"
+fn whereabouts(item: Item) -> Text {
+  match item.breaks {
+    0 => "Line {item.number}"
+    1 => "Lines {item.number} and {item.number + 1}"
+    else => "Lines {item.number} to {item.number + item.breaks}"
   }
 }
 
@@ -65,15 +65,15 @@ pub view PasteDialog(on.close) {
   }
 
   fn add() {
-    lines = copy @found.lines
-    problems = library.add_all(lines)
+    items = copy @found.items
+    problems = library.add_all(items)
     var left_out = List<Text>()
-    for i, written in card_list.as_written(@text, lines) {
+    for i, written in card_list.as_written(@text, items) {
       if problems[i] is not none { left_out.push(written) }
     }
 
     @text = left_out.join("\n")
-    added = lines.size - left_out.size
+    added = items.size - left_out.size
     toasts.show("Added {added.with_noun("card", "cards")}", kind: :success)
     on.close()
   }

@@ -3,7 +3,7 @@ import ./deck { Deck }
 import ./examples
 import ./invented
 
-fn entries(text: Str) -> List<Entry> { read(text).map(line => line.entry) }
+fn entries(text: Str) -> List<Entry> { read(text).map(item => item.entry()) }
 
 test "tabs, semicolons and commas all separate" {
   expected = [Entry { title: "Hill, Possibly", dates: "1763", school: "Fog" }]
@@ -35,10 +35,14 @@ test "a note that has the separator in it is kept as it was written" {
 
 test "a line keeps its number, its quotation marks and all of its note" {
   expect read("Olympia\n\nThe \"Night Watch\"; 1642; ; Cut down; twice") == [
-    Line { number: 1, entry: Entry { title: "Olympia" } },
-    Line {
+    Item { number: 1, content: :entry(Entry { title: "Olympia" }) },
+    Item {
       number: 3,
-      entry: Entry { title: "The \"Night Watch\"", dates: "1642", note: "Cut down; twice" },
+      content: :entry(Entry {
+        title: "The \"Night Watch\"",
+        dates: "1642",
+        note: "Cut down; twice",
+      }),
     },
   ]
 }
@@ -61,8 +65,8 @@ test "a deck that's written out reads back the same" {
 }
 
 test "any text is read or refused" (text: Text) {
-  lines = read(text) catch _ { [] }
-  expect as_written(text, lines).size == lines.size
+  items = read(text) catch _ { [] }
+  expect as_written(text, items).size == items.size
 }
 
 test "each line can be given back as it was written" {
@@ -179,4 +183,28 @@ test "headings don't take the next line with them" {
 test "a list under a download's headings may still have another separator" {
   expect cards_made("Title,Dates,School,Note\nWatch; 1642")
     == [Entry { title: "Watch", dates: "1642" }]
+}
+
+test "an error names its line in the whole list, after dittos and cells that run on" {
+  before = "Watch; 1642; \"\n\nKiss; 1908; ; \"Gold\nleaf\"\n"
+  expect read("{before}Haze; 1600; \"Fog\nMist; 1700") fails csv.ParseError {
+    line: 5,
+    kind: :unclosed_quote,
+  }
+
+  expect read("{before}Haze; 1600; \"Fog\nPainters\" too") fails csv.ParseError {
+    line: 6,
+    kind: :text_after_quote,
+  }
+}
+
+test "only the start of a list can have byte-order marks before a quoted cell" {
+  quoted = "\u{feff}\"Haze\"; 1600"
+  expect entries("{each("", "\u{feff}")}{quoted}\n{quoted}").map(entry => entry.title)
+    == ["Haze", "\u{feff}\"Haze\""]
+}
+
+test "a quotation mark after a byte-order mark in mid-list doesn't hide a later ditto" {
+  items = read("Haze; 1600\n\u{feff}\"Mist; 1610\nWatch; 1642; \"")
+  expect items.size == 3 and items[2].content == :refused(:ditto)
 }

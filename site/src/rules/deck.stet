@@ -678,26 +678,21 @@ pub fn Deck.add(edit self, entry: Entry) {
   @next_id = id + 1
 }
 
-// Adds the lines that can be added, and gives the problem with each of the others.
-pub fn Deck.add_all(edit self, lines: [card_list.Line]) -> List<Problem?> {
+// Adds the items that can be added, and gives the problem with each of the others.
+pub fn Deck.add_all(edit self, items: [card_list.Item]) -> List<Problem?> {
   claim @cards[..old @cards.size] == old @cards and @stage == old @stage
-  claim result.size == lines.size
+  claim result.size == items.size
   claim @cards.size == old @cards.size + result.count(problem => problem is none)
-  claim every i, line in lines {
-    if line.has_ditto { result[i] == some(Problem.ditto) }
+  claim every i, item in items {
+    if item.content is :refused(problem) { result[i] == some(problem) }
   }
 
   var names = Names(@cards), added = List<Card>(), problems = List<Problem?>()
   first_id = @first_free_id()
-  for line in lines {
+  for item in items {
     invariant every i, card in added { card.id == first_id + i }
 
-    if line.has_ditto {
-      problems.push(Problem.ditto)
-      continue
-    }
-
-    added.push(names.admit(line.entry, first_id + added.size)) catch problem {
+    added.push(names.admit(item.entry(), first_id + added.size)) catch problem {
       problems.push(problem)
       continue
     }

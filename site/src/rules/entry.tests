@@ -1,6 +1,6 @@
 import json
 import random { Rng }
-import ./card_list { Line }
+import ./card_list { Item }
 import ./deck { Deck }
 import ./examples { known }
 
@@ -54,7 +54,7 @@ test "however a card gets into a deck, only its words decide its school and its 
     is_taken = deck.cards.any(card => card.note.ends_with("/{title}"))
     match rng.below(5) {
       0 => deck.add(typed) catch _ {}
-      1 => _ = deck.add_all([Line { number: 1, entry: typed }])
+      1 => _ = deck.add_all([Item { number: 1, content: :entry(typed) }])
       2 => deck.revise(rng.choice(deck.cards)?.id else 0, typed) catch _ {}
       3 => deck.restore(older) catch _ {}
       else => if not is_taken {

@@ -6,9 +6,9 @@ import ./deck { Deck }
 const catalogue: Str = embed "orrevane.txt"
 
 pub fn orrevane() -> Deck {
-  lines = card_list.read(catalogue) catch _ { panic("the catalogue can be read") }
+  items = card_list.read(catalogue) catch _ { panic("the catalogue can be read") }
   var deck = Deck(is_invented: true)
-  problems = deck.add_all(lines)
+  problems = deck.add_all(items)
   if problems.any(problem => problem is not none) { panic("every line makes a card") }
   deck
 }
