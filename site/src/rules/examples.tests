@@ -2,7 +2,9 @@
 import json { Json }
 import ./card { Answer, Card, Direction, Estimate, Margin, Miss }
 import ./deck { Deck, Outcome, Stage }
+import ./entry { Entry }
 import ./round { Purpose, Round }
+import ./sheet { Sheet }
 import ./span { Span, Year }
 
 // An event, whose id and title are its year.
@@ -62,3 +64,21 @@ pub fn after_row(cards: [Card], row: [Card]) -> Deck {
 }
 
 pub fn ids(cards: [Card]) -> List<Int> { cards.map(card => card.id) }
+
+pub fn entry(title: Str, dates: Str, school: Str = "") -> Entry { Entry { title, dates, school } }
+
+// Finishes any appraisal that's under way.
+pub fn accept_the_rest(edit deck: Deck) {
+  deck.hide_dates()
+  :appraising(open) = copy deck.stage else return
+  for line in open.lines {
+    if line.year() is none { deck.reply(line.card.id, :accepted) }
+  }
+
+  deck.check_sheet()
+}
+
+pub fn open_sheet(deck: Deck) -> Sheet {
+  :appraising(open) = deck.stage else panic("an appraisal is under way")
+  open
+}

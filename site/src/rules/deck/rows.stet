@@ -1,0 +1,111 @@
+// Dealing a row, and moving its cards.
+part of deck
+
+pub fn Deck.can_deal(self) -> Bool { @cards.size >= 2 }
+
+// Starts the next round, unless one is already under way.
+pub fn Deck.deal(edit self, seed: Int) {
+  claim @cards == old @cards
+  claim if @cards.size >= 2 and old @stage is :idle | :marked(_) | :appraised(_) {
+    @stage is :studying(dealt) | :placing(dealt) and is_playable(dealt, @cards, @margin)
+  } else {
+    self == old self
+  }
+
+  // A probe only follows a drill that had a mistake.
+  claim if old @stage is :idle | :marked(_) | :appraised(_)
+      and @stage is :studying(dealt) | :placing(dealt) {
+    dealt.purpose == :drill
+      or (old @stage is :marked(checked)
+        and checked.purpose == :drill
+        and not order.is_in_order(marking.spans(checked.row)))
+  }
+
+  // The claim below would pass a drill that pinned nothing.
+  claim if old @stage is :idle | :marked(_) | :appraised(_)
+      and @stage is :studying(dealt) | :placing(dealt) {
+    dealt.purpose is :probe(_) or dealer.uses_her_anchors(dealt, @cards, @margin)
+  }
+
+  // A drill is dealt to fit the closeness that she's at now.
+  claim if old @stage is :idle | :marked(_) | :appraised(_)
+      and @stage is :studying(dealt) | :placing(dealt) {
+    dealt.purpose is :probe(_)
+      or closeness.keeps_close(
+        dealt,
+        card.by_date(@cards),
+        level.reach(@level, @cards.size),
+        @rounds + 1,
+        @margin,
+      )
+  }
+
+  if not @can_deal() or @stage.is_under_way() { return }
+
+  var rng = random.new(seed)
+  probe = if @stage is :marked(last) {
+    school_rounds.probe(@cards, last, @margin, edit rng)
+  } else {
+    none
+  }
+
+  round = probe else dealer.drill(@cards, @level, @rounds + 1, @margin, edit rng)
+  has_strangers = @is_invented and round.hand.any(card => card.is_new())
+  @stage = if has_strangers { :studying(round) } else { :placing(round) }
+}
+
+// Starts the lesson for a school that has shifted, in place of any round that's under way.
+pub fn Deck.rebuild(edit self, school: Str, seed: Int) {
+  claim @cards == old @cards
+  claim if school_rounds.can_rebuild(@cards, school, @margin) {
+    @stage is :studying(dealt)
+      and dealt.purpose == :rebuild(school)
+      and is_playable(dealt, @cards, @margin)
+      and held.tests_each_miss(dealt, school, @cards)
+  } else {
+    self == old self
+  }
+
+  if not school_rounds.can_rebuild(@cards, school, @margin) { return }
+
+  var rng = random.new(seed)
+  @stage = :studying(school_rounds.rebuild(@cards, school, @margin, edit rng))
+}
+
+// The same for the second reading of that school's notice.
+pub fn Deck.rebuild_rival(edit self, school: Str, seed: Int) {
+  claim @cards == old @cards
+  claim if diagnosis.school_named(@cards, school).rival(@cards) is some(rival)
+      and school_rounds.can_rebuild_rival(@cards, rival, @margin) {
+    @stage is :studying(dealt)
+      and dealt.purpose == :rebuild(rival)
+      and is_playable(dealt, @cards, @margin)
+      and held.tests_each_miss(dealt, school, @cards)
+  } else {
+    self == old self
+  }
+
+  var rng = random.new(seed)
+  @stage = :studying(school_rounds.rebuild_rival(@cards, school, @margin, edit rng) else return)
+}
+
+// Cards can only be moved while the dates are hidden, and never once the row has been checked.
+spec fn only_rearranges(before: Stage, after: Stage) -> Bool {
+  :placing(was) = before else return after == before
+  after is :placing(now)
+    and now.purpose == was.purpose
+    and now.anchors() == was.anchors()
+    and is_permutation(now.cards(), was.cards())
+}
+
+pub fn Deck.place(edit self, id: Int, at: Size) {
+  claim only_rearranges(old @stage, @stage)
+
+  if edit @stage is :placing(round) { round.place(id, at) }
+}
+
+pub fn Deck.hold(edit self, id: Int, at: Size) {
+  claim only_rearranges(old @stage, @stage)
+
+  if edit @stage is :placing(round) { round.hold(id, at) }
+}
