@@ -13,22 +13,27 @@ pub fn Deck.from_saved(text: Str) -> Deck? {
       and if is_sound(saved) and are_joined(saved.cards, saved.cards) { deck == saved }
   }
 
-  found = try json.try_decode<Deck>(text)
-  spelled = spellings(found.cards)
-  joined = found.cards.map(card => card.respelled(spelled))
-  prove are_joined(found.cards, joined)
-  prove if are_joined(found.cards, found.cards) { joined == found.cards }
-  stage = if joined == found.cards { copy found.stage } else { found.stage.respelled(spelled) }
-  cards = with_own_ids(joined, found.first_free_id())
-  is_stale = stage.is_under_way() and not stage.cards().all(card => cards.has(card))
-  prove if stage is :studying(round) | :placing(round) {
-    round.anchors().all(anchor => anchor.is_anchor(found.margin))
-      and if not is_stale { round.anchors().all(anchor => cards.has(anchor)) }
+  saved = try json.try_decode<Deck>(text)
+  (joined, stage) = with_schools_joined(saved.cards, saved.stage)
+  cards = with_own_ids(joined, saved.first_free_id())
+
+  // A round knows its cards by their ids, so even a checked one is dropped if any had to change.
+  if cards != joined or stage.is_stale(cards) {
+    return Deck { ..saved, cards, stage: :idle, next_id: saved.first_free_id() + cards.size }
   }
 
-  if cards == joined and not is_stale { return Deck { ..found, cards, stage } }
+  Deck { ..saved, cards, stage }
+}
 
-  Deck { ..found, cards, stage: :idle, next_id: found.first_free_id() + cards.size }
+// Gives each school one spelling, in the deck and in the stage's copies of its cards.
+fn with_schools_joined(cards: [Card], stage: Stage) -> (List<Card>, Stage) {
+  claim are_joined(cards, result.0) and differ_only_in_ids_and_schools(cards, result.0)
+  claim if are_joined(cards, cards) { result.0 == cards and result.1 == stage }
+  claim if result.1 is :studying(_) | :placing(_) { result.1 == stage }
+
+  spelled = spellings(cards)
+  joined = cards.map(card => card.respelled(spelled))
+  (joined, if joined == cards { stage } else { stage.respelled(spelled) })
 }
 
 // Whether the schools whose names have one key are now one school, by one of its own spellings.

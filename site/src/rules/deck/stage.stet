@@ -22,6 +22,16 @@ fn Stage.cards(self) -> List<Card> {
 
 fn Stage.is_under_way(self) -> Bool { self is not (:idle | :marked(_) | :appraised(_)) }
 
+// Whether it's under way with a card that isn't in the deck just as it is now.
+fn Stage.is_stale(self, cards: [Card]) -> Bool {
+  claim result != has_current_cards(self, cards)
+  claim if not result and self is :studying(round) | :placing(round) {
+    round.anchors().all(anchor => cards.has(anchor))
+  }
+
+  @is_under_way() and not @cards().all(card => cards.has(card))
+}
+
 // An unfinished row was dealt by which cards were outside a school, so it's left to be dropped.
 fn Stage.respelled(self, spelled: Map<Text, Text>) -> Stage {
   match self {
