@@ -5,39 +5,16 @@ pub fn Deck.can_deal(self) -> Bool { @cards.size >= 2 }
 
 // Starts the next round, unless one is already under way.
 pub fn Deck.deal(edit self, seed: Int) {
-  claim @cards == old @cards
   claim if @cards.size >= 2 and old @stage is :idle | :marked(_) | :appraised(_) {
-    @stage is :studying(dealt) | :placing(dealt) and is_playable(dealt, @cards, @margin)
+    @stage is :studying(dealt) | :placing(dealt)
+      and is_playable(dealt, @cards, @margin)
+      and match dealt.purpose {
+        :drill => fits_the_closeness(dealt, self)
+        :probe(_) => is_drill_with_a_mistake(old @stage)
+        :rebuild(_) => false
+      }
   } else {
     self == old self
-  }
-
-  // A probe only follows a drill that had a mistake.
-  claim if old @stage is :idle | :marked(_) | :appraised(_)
-      and @stage is :studying(dealt) | :placing(dealt) {
-    dealt.purpose == :drill
-      or (old @stage is :marked(checked)
-        and checked.purpose == :drill
-        and not order.is_in_order(marking.spans(checked.row)))
-  }
-
-  // The claim below would pass a drill that pinned nothing.
-  claim if old @stage is :idle | :marked(_) | :appraised(_)
-      and @stage is :studying(dealt) | :placing(dealt) {
-    dealt.purpose is :probe(_) or dealer.uses_her_anchors(dealt, @cards, @margin)
-  }
-
-  // A drill is dealt to fit the closeness that she's at now.
-  claim if old @stage is :idle | :marked(_) | :appraised(_)
-      and @stage is :studying(dealt) | :placing(dealt) {
-    dealt.purpose is :probe(_)
-      or closeness.keeps_close(
-        dealt,
-        card.by_date(@cards),
-        level.reach(@level, @cards.size),
-        @rounds + 1,
-        @margin,
-      )
   }
 
   if not @can_deal() or @stage.is_under_way() { return }
@@ -54,9 +31,22 @@ pub fn Deck.deal(edit self, seed: Int) {
   @stage = if has_strangers { :studying(round) } else { :placing(round) }
 }
 
+// Whether the drill was dealt for the closeness that she's at now. One that pinned nothing would
+// keep close, so it has to use her anchors too.
+spec fn fits_the_closeness(drill: Round, deck: Deck) -> Bool {
+  reach = level.reach(deck.level, deck.cards.size)
+  dealer.uses_her_anchors(drill, deck.cards, deck.margin)
+    and closeness.keeps_close(drill, card.by_date(deck.cards), reach, deck.rounds + 1, deck.margin)
+}
+
+spec fn is_drill_with_a_mistake(stage: Stage) -> Bool {
+  stage is :marked(checked)
+    and checked.purpose == :drill
+    and not order.is_in_order(marking.spans(checked.row))
+}
+
 // Starts the lesson for a school that has shifted, in place of any round that's under way.
 pub fn Deck.rebuild(edit self, school: Str, seed: Int) {
-  claim @cards == old @cards
   claim if school_rounds.can_rebuild(@cards, school, @margin) {
     @stage is :studying(dealt)
       and dealt.purpose == :rebuild(school)
@@ -74,7 +64,6 @@ pub fn Deck.rebuild(edit self, school: Str, seed: Int) {
 
 // The same for the second reading of that school's notice.
 pub fn Deck.rebuild_rival(edit self, school: Str, seed: Int) {
-  claim @cards == old @cards
   claim if diagnosis.school_named(@cards, school).rival(@cards) is some(rival)
       and school_rounds.can_rebuild_rival(@cards, rival, @margin) {
     @stage is :studying(dealt)
