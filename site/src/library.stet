@@ -5,7 +5,7 @@ import storage
 import time
 import ./rules/card { Card, Margin }
 import ./rules/card_list { Item }
-import ./rules/deck { Deck }
+import ./rules/deck { Deck, Removed }
 import ./rules/entry { Entry, Problem }
 import ./rules/invented
 import ./rules/sheet { Reply }
@@ -148,8 +148,10 @@ pub fn revise(was: Card, typed: Entry) {
   })
 }
 
-pub fn remove(id: Int) { @own_deck.change(it => it.remove(id)) }
-
-pub fn restore(card: Card, had_namesake: Bool) {
-  @own_deck.change(it => it.restore(card, had_namesake: had_namesake))
+pub fn remove(card: Card) -> Removed {
+  removed = Removed(card, @own_deck.value.cards)
+  @own_deck.change(it => it.remove(card.id))
+  removed
 }
+
+pub fn restore(removed: Removed) { @own_deck.change(it => it.restore(removed)) }

@@ -90,10 +90,9 @@ pub view Listing(is_editable: Bool) {
 action remove(card: Card) {
   overlap if running
 
-  had_namesake = library.deck.has_namesake(card)
-  library.remove(card.id)
+  removed = library.remove(card)
   if await toasts.show_with_button("Removed {card.title}", "Undo") {
-    library.restore(card, had_namesake) catch problem {
+    library.restore(removed) catch problem {
       toasts.show("{card.title} can't be put back. {problem.message}", kind: :error)
     }
   }

@@ -73,7 +73,7 @@ expect typical_gap([known(1500), known(1900), known(1510), known(1540)]) == 30
 
 // The claims say nothing of a call that panics, or of a deck that can't be read back.
 test "whatever she does to her own deck, it can be saved and a round can be played" (seed: u16) {
-  var rng = random.new(seed), deck = Deck(), removed = List<Card>()
+  var rng = random.new(seed), deck = Deck(), removed = List<Removed>()
   for step in 0..90 {
     school = ["Fog", "Fog", "FOG", "Tin", ""][rng.below(5)]
     typed = entry("Work {rng.below(20)}", "{1500 + rng.below(30)}", school: school)
@@ -82,7 +82,7 @@ test "whatever she does to her own deck, it can be saved and a round can be play
       0 | 1 | 2 => deck.add(typed) catch _ {}
       3 => deck.revise(picked.id, typed) catch _ {}
       4 => {
-        removed.push(picked)
+        removed.push(Removed(picked, deck.cards))
         deck.remove(picked.id)
       }
       5 => deck.restore(removed.pop() else continue) catch _ {}

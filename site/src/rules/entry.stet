@@ -48,15 +48,12 @@ pub fn Entry.merged(self, was: Entry, now: Entry) -> Entry {
 // The titles and schools that a deck already has, by their keys.
 pub type Names { titles: Set<Text>, schools: Map<Text, Text> }
 
-pub fn Names.new(cards: [Card]) -> Names {
-  Names {
-    titles: Set.of(cards.map(card => key_of(card.title))),
-    schools: Map.of(cards, card => (key_of(card.school), card.school)),
-  }
+// `own_title` is that of a card which is coming back to the deck, and may keep it.
+pub fn Names.new(cards: [Card], own_title: Str? = none) -> Names {
+  var titles = Set.of(cards.map(card => key_of(card.title)))
+  if own_title is some(title) { _ = titles.swap_remove(key_of(title)) }
+  Names { titles, schools: Map.of(cards, card => (key_of(card.school), card.school)) }
 }
-
-// An older deck may have two cards whose titles differ only in a space, and each may keep its own.
-pub fn Names.allow_title(edit self, title: Str) { @titles.swap_remove(key_of(title)) }
 
 pub spec fn is_made_from(card: Card, entry: Entry) -> Bool {
   card.title == tidy(entry.title)

@@ -1,7 +1,7 @@
 import json
 import random { Rng }
 import ./card_list { Item }
-import ./deck { Deck }
+import ./deck { Deck, Removed }
 import ./examples { known }
 
 const true_schools: List<Text> = ["", "Fog", "High Fog", "HighFog", "Late High Fog", "École du Sel"]
@@ -56,7 +56,7 @@ test "however a card gets into a deck, only its words decide its school and its 
       0 => deck.add(typed) catch _ {}
       1 => _ = deck.add_all([Item { number: 1, content: :entry(typed) }])
       2 => deck.revise(rng.choice(deck.cards)?.id else 0, typed) catch _ {}
-      3 => deck.restore(older) catch _ {}
+      3 => deck.restore(Removed(older, [])) catch _ {}
       else => if not is_taken {
         deck = Deck.from_saved(json.encode(Deck(cards: deck.cards + [older])))
           else panic("it can be read")

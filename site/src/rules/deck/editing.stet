@@ -84,8 +84,7 @@ pub fn Deck.revise(edit self, id: Int, entry: Entry) {
 
   at = @cards.find_where(card => card.id == id) else return @add(entry)
   was = copy @cards[at]
-  var names = Names(@cards.filter(other => other.id != id))
-  names.allow_title(was.title)
+  var names = Names(@cards.filter(other => other.id != id), own_title: was.title)
   var card = names.admit(entry, id)
   if card.span == was.span {
     (card.answers, card.last_round, card.estimate) = (was.answers, was.last_round, was.estimate)
@@ -121,24 +120,32 @@ pub fn Deck.remove(edit self, id: Int) {
   @cards.retain(card => card.id != id)
 }
 
-// Whether another card has this one's title, which only an older deck allows.
-pub fn Deck.has_namesake(self, card: Card) -> Bool {
+// What Undo needs to put a card back. Only an older deck can have two cards with one title, if they
+// differed in a space, and each of those may come back beside the other.
+pub type Removed { card: Card, shared_title: Text? }
+
+// `cards` are the deck's before the card is removed.
+pub fn Removed.new(card: Card, cards: [Card]) -> Removed {
+  claim result.card == card
+
   title = key_of(card.title)
-  @cards.any(other => other.id != card.id and key_of(other.title) == title)
+  is_shared = cards.any(other => other.id != card.id and key_of(other.title) == title)
+  Removed { card, shared_title: if is_shared { card.title } else { none } }
 }
 
-// Puts a removed card back with its answers. It fails if its title has been taken since.
-pub fn Deck.restore(edit self, card: Card, had_namesake: Bool = false) {
+// Puts a removed card back with its answers. It fails if another card has its title, unless it
+// shared that title before.
+pub fn Deck.restore(edit self, removed: Removed) {
   claim every other in old @cards { @cards.has(other) }
-  claim if succeeds { @cards.any(other => other.title == card.title) }
-  claim if succeeds and not (old @cards).any(other => other.id == card.id) {
-    @cards.any(other => other == Card { ..card, school: other.school })
+  claim if succeeds { @cards.any(other => other.title == removed.card.title) }
+  claim if succeeds and not (old @cards).any(other => other.id == removed.card.id) {
+    @cards.any(other => other == Card { ..removed.card, school: other.school })
   }
 
+  card = removed.card
   if @cards.any(other => other.id == card.id and other.title == card.title) { return }
 
-  var names = Names(@cards)
-  if had_namesake { names.allow_title(card.title) }
+  var names = Names(@cards, own_title: removed.shared_title)
   checked = names.admit(Entry.of(card), card.id)
   id = if @cards.any(other => other.id == card.id) { @first_free_id() } else { card.id }
   @cards.push(Card { ..card, id, school: checked.school })

@@ -36,7 +36,7 @@ test "new dates or starting over clear a card's year, and a new title or Undo ke
   expect deck.cards[0].estimate is none
 
   deck.remove(1642)
-  deck.restore(watch)
+  deck.restore(Removed(watch, []))
   expect deck.cards == [watch]
   deck.start_over()
   expect deck.cards == [event(1642)]
@@ -75,9 +75,18 @@ test "a card that moves to another school takes the spelling in use" {
 test "a removed card can be restored once, with its answers" {
   var deck = Deck(cards: [known(1500), event(1600)])
   deck.remove(1500)
-  deck.restore(known(1500))
-  deck.restore(known(1500))
+  deck.restore(Removed(known(1500), []))
+  deck.restore(Removed(known(1500), []))
   expect deck.cards == [known(1500), event(1600)]
+}
+
+test "a card only comes back beside another with its title if they shared it before" {
+  twins: List<Card> = [known(1500), Card { ..known(1600), title: "1500 " }]
+  var deck = Deck(cards: twins)
+  deck.remove(1500)
+  expect deck.restore(Removed(twins[0], twins[..1])) fails :repeated_title
+  deck.restore(Removed(twins[0], twins))
+  expect deck.cards == twins
 }
 
 test "a removed card's id isn't used again, or the misses that went past it would count again" {
@@ -92,9 +101,9 @@ test "a removed card's id isn't used again, or the misses that went past it woul
 // Undo can outlive the deck that it came from, as when the browser's storage is cleared.
 test "a card that's restored to a deck that never had it doesn't get its id given to another" {
   var deck = Deck()
-  deck.restore(Card { ..known(1500), id: 1 })
+  deck.restore(Removed(Card { ..known(1500), id: 1 }, []))
   deck.add(entry("Olympia", "1863"))
-  deck.restore(Card { ..known(1600), id: 3 })
+  deck.restore(Removed(Card { ..known(1600), id: 3 }, []))
   _ = deck.add_all(card_list.read("Guernica; 1937"))
   expect ids(deck.cards) == [1, 2, 3, 4]
 }
@@ -102,7 +111,7 @@ test "a card that's restored to a deck that never had it doesn't get its id give
 test "a card comes back even if another has been given its id since" {
   var deck = Deck()
   deck.add(entry("Olympia", "1863"))
-  deck.restore(Card { ..known(1500), id: 1 })
+  deck.restore(Removed(Card { ..known(1500), id: 1 }, []))
   expect deck.cards.map(card => (card.title, card.is_anchor(:twenty)))
     == [("Olympia", false), ("1500", true)]
 }
@@ -111,7 +120,7 @@ test "a restored card joins its school as that's spelled now" {
   var deck = Deck(cards: [known(1500, school: "fog")])
   deck.remove(1500)
   deck.add(entry("Haze", "1600", school: "Fog"))
-  deck.restore(known(1500, school: "fog"))
+  deck.restore(Removed(known(1500, school: "fog"), []))
   expect deck.cards.map(card => card.school) == ["Fog", "Fog"]
 }
 
