@@ -150,7 +150,10 @@ pub fn Card.is_settled(self) -> Bool {
     and @answers.last_items(answers_to_anchor).all(answer => answer == :right)
 }
 
-pub fn Card.respelled(self, spellings: Map<Text, Text>) -> Card {
+// The new spelling for each school that's to have one.
+pub type Spellings = Map<Text, Text>
+
+pub fn Card.respelled(self, spellings: Spellings) -> Card {
   Card { ..self, school: spellings.get(@school) else @school }
 }
 

@@ -3,7 +3,7 @@
 import json { Json }
 import random
 import ./appraiser
-import ./card { Card, Direction, Margin, differ_only_in_years, have_distinct_ids }
+import ./card { Card, Direction, Margin, Spellings, differ_only_in_years, have_distinct_ids }
 import ./card_list
 import ./closeness
 import ./dates

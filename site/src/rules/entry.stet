@@ -1,6 +1,6 @@
 // A card as she types it, and the checks that it has to pass to join a deck.
 import unicode
-import ./card { Card }
+import ./card { Card, Spellings }
 import ./dates
 
 // A longer title wouldn't fit on a card in a full row.
@@ -80,7 +80,7 @@ pub fn Names.admit(edit self, entry: Entry, id: Int) -> Card {
 
 // An older deck may have a school that's spelled in several ways. This gives the one spelling for
 // each of them, which is the first card's.
-pub fn spellings(cards: [Card]) -> Map<Text, Text> {
+pub fn spellings(cards: [Card]) -> Spellings {
   claim every card in cards {
     any mate in cards {
       key_of(mate.school) == key_of(card.school) and result.get(card.school) == tidy(mate.school)

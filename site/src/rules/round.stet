@@ -1,6 +1,6 @@
 // A round in play: a row that starts with anchors, and a hand of cards to drop among them.
 import json { Json }
-import ./card { Card, Margin, by_date, have_distinct_ids }
+import ./card { Card, Margin, Spellings, by_date, have_distinct_ids }
 
 pub const max_cards = 9
 
@@ -60,7 +60,7 @@ pub fn Round.anchors(self) -> List<Card> {
 
 pub fn Round.cards(self) -> List<Card> { @row.map(piece => piece.card) + @hand }
 
-pub fn Round.respelled(self, spellings: Map<Text, Text>) -> Round {
+pub fn Round.respelled(self, spellings: Spellings) -> Round {
   Round {
     purpose: @purpose,
     row: @row.map(piece => Piece { ..piece, card: piece.card.respelled(spellings) }),

@@ -1,6 +1,6 @@
 // An appraisal in play: a claimed year for each card, and what she has made of it so far.
 import json { Json }
-import ./card { Card, Estimate, Margin, WrongYear, judge }
+import ./card { Card, Estimate, Margin, Spellings, WrongYear, judge }
 import ./dates
 import ./span { Year }
 
@@ -50,7 +50,7 @@ pub fn Sheet.new(lines: List<Line>) -> Sheet {
 
 pub fn Sheet.cards(self) -> List<Card> { @lines.map(line => line.card) }
 
-pub fn Sheet.respelled(self, spellings: Map<Text, Text>) -> Sheet {
+pub fn Sheet.respelled(self, spellings: Spellings) -> Sheet {
   claim every margin: Margin { result.is_fair(margin) == @is_fair(margin) }
 
   Sheet { lines: @lines.map(line => Line { ..line, card: line.card.respelled(spellings) }) }

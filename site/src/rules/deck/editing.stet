@@ -92,7 +92,7 @@ pub fn Deck.revise(edit self, id: Int, entry: Entry) {
 
   if entry.is_in_school(was.school) {
     card.school = tidy(entry.school)
-    if card.school != was.school { @respell(was.school, card.school) }
+    if card.school != was.school { @respell(Map.of_pairs([(was.school, card.school)])) }
   }
 
   if card == was { return }
@@ -100,16 +100,16 @@ pub fn Deck.revise(edit self, id: Int, entry: Entry) {
   @cards[at] = card
 }
 
-fn Deck.respell(edit self, school: Str, spelling: Str) {
+// Respells the deck's cards, which ends a round that has one of them.
+fn Deck.respell(edit self, spelled: Spellings) {
   claim self == Deck { ..old self, cards: @cards, stage: @stage } and @cards.size == old @cards.size
-  claim @stage == if has_school_in_play(old @stage, school) { :idle } else { old @stage }
+  claim @stage == if has_school_in_play(old @stage, spelled) { :idle } else { old @stage }
   claim every i, card in old @cards {
-    @cards[i] == if card.school == school { Card { ..card, school: spelling } } else { card }
+    @cards[i] == Card { ..card, school: spelled.get(card.school) else card.school }
   }
 
-  if has_school_in_play(@stage, school) { @stage = :idle }
-  @cards =
-    @cards.map(card => if card.school == school { Card { ..card, school: spelling } } else { card })
+  if has_school_in_play(@stage, spelled) { @stage = :idle }
+  @cards = @cards.map(card => card.respelled(spelled))
 }
 
 pub fn Deck.remove(edit self, id: Int) {

@@ -33,7 +33,7 @@ fn Stage.is_stale(self, cards: [Card]) -> Bool {
 }
 
 // An unfinished row was dealt by which cards were outside a school, so it's left to be dropped.
-fn Stage.respelled(self, spelled: Map<Text, Text>) -> Stage {
+fn Stage.respelled(self, spelled: Spellings) -> Stage {
   match self {
     :idle | :studying(_) | :placing(_) => self
     :marked(round) => :marked(round.respelled(spelled))
@@ -60,6 +60,6 @@ spec fn in_play(stage: Stage) -> [Card] {
 
 spec fn has_in_play(stage: Stage, id: Int) -> Bool { in_play(stage).any(card => card.id == id) }
 
-fn has_school_in_play(stage: Stage, school: Str) -> Bool {
-  stage.cards().any(card => card.school == school)
+fn has_school_in_play(stage: Stage, schools: Spellings) -> Bool {
+  stage.cards().any(card => schools.has(card.school))
 }
