@@ -3,9 +3,9 @@ import ../library
 import ../parts/findings
 import ../rules/card { Card, Miss, Standing }
 import ../rules/dates
-import ../rules/diagnosis
 import ../rules/held
 import ../rules/marking { Mark }
+import ../rules/shifts
 import ./threads { tone }
 
 pub view Remarks(marks: [Mark]) {
@@ -16,7 +16,7 @@ pub view Remarks(marks: [Mark]) {
     for mark in marks key mark.piece.card.id {
       card = mark.piece.card
       if mark.answer is some(:missed(miss)) and mark.passed is some(passed) {
-        school = diagnosis.school_named(library.deck.cards, card.school)
+        school = shifts.school_named(library.deck.cards, card.school)
         <li data-tone={tone(mark)}>
           <p><strong>{card.title}</strong> " {describe_miss(miss, passed)}"</p>
           <span class="cause">{findings.describe_cause(school, miss.direction)}</span>

@@ -2,9 +2,11 @@
 import icons { Icon }
 import ../library
 import ../rules/card { Direction, WrongYear }
-import ../rules/diagnosis { School }
 import ../rules/misdating { Misdating }
 import ../rules/school_rounds
+import ../rules/second_reading
+import ../rules/shifts { School }
+import ../rules/strays
 
 // `on.start` is told once one of the notices' buttons has started a round.
 pub view Notices(on.start) {
@@ -35,9 +37,9 @@ view Shifts(on.start) {
     on.start()
   }
 
-  for school in diagnosis.shifted_schools(library.deck.cards) {
+  for school in shifts.shifted_schools(library.deck.cards) {
     shift = school.shift else continue
-    second = school.rival(library.deck.cards)
+    second = second_reading.rival_of(school, library.deck.cards)
     pointed_to = if second is some(rival) {
       misdating.pointed_to(library.deck.cards, school.name, shift.direction, rival, library.margin)
     } else {
@@ -128,7 +130,7 @@ view Misdated(schools: [Misdating], direction: Direction, on.start) {
 
 // Says whether a missed card of this school has strayed alone.
 pub fn describe_cause(school: School, direction: Direction) -> Text {
-  match school.cause(direction) {
+  match strays.cause_of(school, direction) {
     :with_school => "It has slid with the rest of {school.name}."
     :stray if school.name.is_empty() or school.cards.size == 1 => "A stray, with no schoolmates."
     :stray if school.shift is not none => "A stray: the rest of its school has gone the other way."

@@ -13,7 +13,7 @@ fn anchor(title: Str, year: Int, school: Str = "") -> Card {
 const matthew = Card { ..paintings.matthew, school: "" }
 const watch = Card { ..paintings.watch, school: "Dutch Golden Age" }
 
-const second_reading = "Those misses were mostly against Dutch Golden Age, so it may instead be that school that you have too early."
+const against_the_dutch = "Those misses were mostly against Dutch Golden Age, so it may instead be that school that you have too early."
 
 // Plays these cards as a row, in a deck that also has the `others`.
 fn open_after(row: [Card], others: [Card] = []) -> BrowserTab {
@@ -87,7 +87,7 @@ test "three cards that went past two outside cards are a shift, even after a rel
   expected: List<Text> = [
     "Mannerism: a whole school remembered too late",
     "3 of the 3 cards you've tried went that way, typically by 107 years or more.",
-    second_reading,
+    against_the_dutch,
   ]
   expect tab.texts(css("h1")) == ["2 mistakes"] and notice(tab) == expected
   tab.reload()
@@ -104,7 +104,7 @@ test "the two outside cards may come from different rows" {
   expect notice(tab) == [
     "Mannerism: a whole school remembered too late",
     "3 of the 3 cards you've tried went that way, typically by 97 years or more.",
-    second_reading,
+    against_the_dutch,
   ]
 }
 
@@ -116,7 +116,7 @@ test "a school of two needs two outside cards as well" {
   expect notice(open_after([supper, matthew, watch, deposition, neck, swing])) == [
     "Mannerism: a whole school remembered too late",
     "2 of the 2 cards you've tried went that way, typically by 107 years or more.",
-    second_reading,
+    against_the_dutch,
   ]
 }
 
@@ -129,7 +129,7 @@ test "another school gets the second reading only if most of the misses went pas
   one.close()
 
   two = open_after([supper, hunters, orgaz, deposition, watch, neck, venus, swing])
-  expect two.texts(css(".shift small")) == [second_reading]
+  expect two.texts(css(".shift small")) == [against_the_dutch]
 }
 
 fn open_cards_after_shift() -> BrowserTab {
@@ -165,6 +165,6 @@ test "a notice follows its school's new capitals, and keeps its figures" {
   expect notice(tab) == [
     "MANNERISM: a whole school remembered too late",
     "3 of the 3 cards you've tried went that way, typically by 107 years or more.",
-    second_reading,
+    against_the_dutch,
   ]
 }

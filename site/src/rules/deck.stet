@@ -8,7 +8,6 @@ import ./card_list
 import ./closeness
 import ./dates
 import ./dealer
-import ./diagnosis
 import ./entry { Entry, Names, Problem, is_made_from, key_of, spellings, tidy }
 import ./held
 import ./level { Level }
@@ -17,7 +16,9 @@ import ./misdating
 import ./order
 import ./round { Piece, Round, is_playable }
 import ./school_rounds
+import ./second_reading
 import ./sheet { Line, Reply, Sheet }
+import ./shifts
 import ./span { Year }
 
 part deck/stage, deck/opening, deck/rows, deck/checking

@@ -1,8 +1,9 @@
 // A miss is held while a notice counts it, and only a row that could have shown it again clears it.
 import ./card { Answer, Card, Direction, Miss }
-import ./diagnosis { counts, meets_the_rule, went_outside }
+import ./counting { counts, went_outside }
 import ./marking
 import ./round { Piece, Round }
+import ./shifts { meets_the_rule }
 
 pub spec fn is_held(card: Card, cards: [Card]) -> Bool {
   card.miss() is some(miss)
@@ -122,7 +123,7 @@ fn carried(miss: Miss, card: Card, cards: [Card]) -> Miss {
   proved require card.miss()?.direction == miss.direction
   claim is_carried(result, miss, card, cards)
 
-  earlier = diagnosis.outsiders_passed(card, cards).map(other => other.id)
+  earlier = counting.outsiders_passed(card, cards).map(other => other.id)
   Miss {
     ..miss,
     also_passed: miss.also_passed + earlier.filter(id => not miss.went_past().has(id)),
@@ -134,9 +135,9 @@ fn miss_stands(card: Card, row: [Piece], cards: [Card]) -> Bool {
   claim result == (is_held(card, cards) and not passes_a_test(card, row, cards))
 
   miss = card.miss() else return false
-  passed = diagnosis.outsiders_passed(card, cards)
+  passed = counting.outsiders_passed(card, cards)
   farthest = passed.map(other => other.span.distance_to(card.span)).max() else return false
-  if diagnosis.school_named(cards, card.school).shift?.direction != miss.direction { return false }
+  if shifts.school_named(cards, card.school).shift?.direction != miss.direction { return false }
 
   for at, own in row {
     invariant every done in 0..at {
@@ -170,5 +171,5 @@ pub fn nearest_tester(card: Card, cards: [Card]) -> Card? {
   claim if result is some(tester) { cards.has(tester) and is_tested_by(card, tester, cards) }
   claim if is_held(card, cards) { result is not none }
 
-  diagnosis.outsiders_passed(card, cards).min_by(other => other.span.distance_to(card.span))
+  counting.outsiders_passed(card, cards).min_by(other => other.span.distance_to(card.span))
 }

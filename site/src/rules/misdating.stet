@@ -1,6 +1,6 @@
 // Finding the schools that her latest years have wrong. Unlike a shift, that needs no outside card.
 import ./card { Card, Direction, Margin, by_date, is_right }
-import ./diagnosis
+import ./median
 
 const cards_to_misdate = 3
 const schools_to_share_a_notice = 3
@@ -76,13 +76,7 @@ pub fn misdating_of(cards: [Card], school: Str, margin: Margin) -> Misdating? {
     and toward.size >= 3 * against.size
   if not meets_the_rule { return none }
 
-  Misdating {
-    school,
-    direction,
-    wrong: toward.size,
-    appraised,
-    years: diagnosis.lower_median(toward),
-  }
+  Misdating { school, direction, wrong: toward.size, appraised, years: median.lower_median(toward) }
 }
 
 // How far out each of the school's years is, of those that are wrong in this direction.

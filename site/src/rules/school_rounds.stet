@@ -2,11 +2,13 @@
 // has. Both set its cards among anchors from outside it.
 import random { Rng }
 import ./card { Card, Margin, have_distinct_ids }
-import ./diagnosis { Slip }
+import ./counting { Slip }
 import ./held
 import ./marking
 import ./order
 import ./round { Purpose, Round, is_playable, max_cards }
+import ./second_reading
+import ./shifts
 
 part proofs/school_rounds
 
@@ -39,7 +41,7 @@ pub fn probe(cards: [Card], finished: Round, margin: Margin, edit rng: Rng) -> R
 
   for mark in marking.mark_row(finished.row) {
     name = mark.piece.card.school
-    school = diagnosis.school_named(cards, name)
+    school = shifts.school_named(cards, name)
     if mark.passed is none or name.is_empty() or school.shift is not none { continue }
 
     mates = witnesses(school, finished)
@@ -61,7 +63,7 @@ spec fn was_asked(card: Card, round: Round) -> Bool {
 
 // The schoolmates that are worth asking, stalest first. Those that she hasn't tried yet are only
 // brought in once two have slipped the same way.
-fn witnesses(school: diagnosis.School, finished: Round) -> List<Card> {
+fn witnesses(school: shifts.School, finished: Round) -> List<Card> {
   claim every card in result { school.cards.has(card) and not was_asked(card, finished) }
   claim if have_distinct_ids(school.cards) { have_distinct_ids(result) }
 
@@ -77,8 +79,7 @@ pub fn can_rebuild(cards: [Card], name: Str, margin: Margin) -> Bool {
     cards.any(card => card.school == name and not card.is_settled())
   }
 
-  diagnosis.school_named(cards, name).shift is not none
-    and cards.any(card => card.is_anchor(margin))
+  shifts.school_named(cards, name).shift is not none and cards.any(card => card.is_anchor(margin))
 }
 
 pub fn rebuild(cards: [Card], name: Str, margin: Margin, edit rng: Rng) -> Round {
@@ -129,7 +130,7 @@ pub fn can_rebuild_rival(cards: [Card], rival: Str, margin: Margin) -> Bool {
 // Rebuilds the second reading of this school's notice. It asks the rival's cards that the misses
 // went past, even those that are anchors, with the cards that missed them.
 pub fn rebuild_rival(cards: [Card], name: Str, margin: Margin, edit rng: Rng) -> Round? {
-  spec second = diagnosis.school_named(cards, name).rival(cards)
+  spec second = second_reading.rival_of(shifts.school_named(cards, name), cards)
   claim (result is not none)
     == (second is some(rival)
       and cards.any(card => card.is_anchor(margin) and card.school != rival))
@@ -152,7 +153,7 @@ pub fn rebuild_rival(cards: [Card], name: Str, margin: Margin, edit rng: Rng) ->
     }
   }
 
-  rival = try diagnosis.school_named(cards, name).rival(cards)
+  rival = try second_reading.rival_of(shifts.school_named(cards, name), cards)
   if not can_rebuild_rival(cards, rival, margin) { return none }
 
   prove rival != name and any missed in cards {
@@ -190,7 +191,7 @@ fn confusions(cards: [Card], name: Str, rival: Str) -> List<List<Card>> {
     }
   }
 
-  slips = diagnosis.counted_slips(cards, name)
+  slips = shifts.counted_slips(cards, name)
   prove every missed in cards {
     every passed in cards {
       if is_confusion(missed, passed, name, rival, cards) {
@@ -226,7 +227,7 @@ spec fn is_confusion(missed: Card, passed: Card, name: Str, rival: Str, cards: [
     and passed.school == rival
     and held.is_held(missed, cards)
     and missed.miss() is some(miss)
-    and diagnosis.went_outside(missed, miss.direction, passed)
+    and counting.went_outside(missed, miss.direction, passed)
 }
 
 fn is_outside_anchor(card: Card, name: Str, margin: Margin) -> Bool {
@@ -239,10 +240,10 @@ fn groups_to_rebuild(cards: [Card], name: Str, margin: Margin) -> List<List<Card
   claim if cards.any(card => card.school == name and not card.is_settled()) { result.size > 0 }
   claim every group in result { is_group(group, name, cards) }
 
-  counted = diagnosis.counted_slips(cards, name)
+  counted = shifts.counted_slips(cards, name)
   ids = Set.of(counted.map(slip => slip.card.id))
   slips = counted.sorted_by(slip => slip.card.span.middle()).first_items(most_rebuilt).list()
-  others = diagnosis.school_named(cards, name).cards
+  others = shifts.school_named(cards, name).cards
     .filter(card => not card.is_settled() and not ids.has(card.id))
     .sorted_by(card => (card.miss() is none, card.is_new()))
   prove every slip in slips {

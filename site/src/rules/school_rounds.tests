@@ -1,5 +1,6 @@
 import ./examples { event, guessed, ids, known, slipped }
 import ./invented
+import ./strays
 import ./trainee
 
 fn outsiders() -> List<Card> {
@@ -168,10 +169,13 @@ fn first_finding(seed: Int, error: fn(Card) -> Int) -> List<Text> {
   for round in 0..50 {
     deck.deal(100 * seed + round)
     trainee.play_round(edit deck, card => card.span.middle() + error(card))
-    school = diagnosis.shifted_schools(deck.cards).first() else continue
+    school = shifts.shifted_schools(deck.cards).first() else continue
     way = school.shift?.direction else panic("it has shifted")
     var readings: List<Text> = ["{school.name} {way.name}"]
-    if school.rival(deck.cards) is some(rival) { readings.push("{rival} {way.opposite().name}") }
+    if second_reading.rival_of(school, deck.cards) is some(rival) {
+      readings.push("{rival} {way.opposite().name}")
+    }
+
     return readings
   }
 
@@ -208,7 +212,7 @@ test "for a trainee who learns nothing, no rebuild of the school that moved clea
     for round in 0..50 {
       deck.deal(100 * seed + round)
       trainee.play_round(edit deck, card => harbor_early(card))
-      school = diagnosis.shifted_schools(deck.cards).first() else continue
+      school = shifts.shifted_schools(deck.cards).first() else continue
       if school.name == "Harbor School" {
         deck.rebuild(school.name, round)
       } else {
@@ -217,7 +221,7 @@ test "for a trainee who learns nothing, no rebuild of the school that moved clea
 
       expect deck.stage is :studying(dealt) and dealt.purpose == :rebuild("Harbor School")
       trainee.play_round(edit deck, card => harbor_early(card))
-      expect (seed, diagnosis.shifted_schools(deck.cards).is_empty()) == (seed, false)
+      expect (seed, shifts.shifted_schools(deck.cards).is_empty()) == (seed, false)
       rebuilds += 1
       break
     }
@@ -250,10 +254,10 @@ test "no school is blamed when any one of the cards is 120 years out, either way
 
 test "the sample trainee has both her faults found, and a clean rebuild clears the shift" {
   var deck = trainee.sample()
-  expect diagnosis.shifted_schools(deck.cards).map(school => school.name) == ["Harbor School"]
-  expect diagnosis.missed_as(deck.cards, :stray).map(card => card.title) == ["Hill, Possibly"]
+  expect shifts.shifted_schools(deck.cards).map(school => school.name) == ["Harbor School"]
+  expect strays.missed_as(deck.cards, :stray).map(card => card.title) == ["Hill, Possibly"]
 
   deck.rebuild("Harbor School", 1)
   trainee.play_round(edit deck, card => card.span.middle())
-  expect diagnosis.shifted_schools(deck.cards).is_empty()
+  expect shifts.shifted_schools(deck.cards).is_empty()
 }

@@ -2,10 +2,10 @@
 // and so doesn't rely on what a miss says that it went past.
 import random { Rng }
 import ./card { Card, Direction }
-import ./diagnosis
 import ./examples { after_row, event }
 import ./marking { Mark }
 import ./round { Piece }
+import ./shifts
 import ./span
 
 const school_names: List<Text> = ["Fog", "Fog", "Tin", ""]
@@ -125,7 +125,7 @@ fn expected(cards: [Card], latest: Map<Int, Missed>) -> List<Finding> {
 }
 
 fn reported(cards: [Card]) -> List<Finding> {
-  diagnosis.shifted_schools(cards).sorted_by(school => copy school.name).filter_map(school => {
+  shifts.shifted_schools(cards).sorted_by(school => copy school.name).filter_map(school => {
     shift = try school.shift
     Finding {
       school: school.name,
@@ -163,7 +163,7 @@ fn draw_row(cards: [Card], edit rng: Rng) -> List<Piece> {
 test "after any rows, edits and removals, the shifts are those that the rule gives" {
   set_time_limit(120s)
 
-  var shifts = 0
+  var found = 0
   for seed in 0..1500 {
     var rng = random.new(seed), cards = List<Card>(), latest = Map<Int, Missed>()
     for id in 0..4 + rng.below(7) { cards.push(draw_card(id, edit rng)) }
@@ -185,9 +185,9 @@ test "after any rows, edits and removals, the shifts are those that the rule giv
 
       findings = expected(cards, latest)
       expect (seed, step, reported(cards)) == (seed, step, findings)
-      shifts += findings.size
+      found += findings.size
     }
   }
 
-  expect shifts >= 200
+  expect found >= 200
 }

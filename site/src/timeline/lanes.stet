@@ -5,14 +5,15 @@ import ../parts/findings
 import ../parts/picture
 import ../rules/card { Card, Direction, Standing }
 import ../rules/dates
-import ../rules/diagnosis { School }
 import ../rules/misdating
 import ../rules/scale { Scale }
+import ../rules/shifts { School }
 import ../rules/span { Span }
+import ../rules/strays
 
 pub view Lanes() {
   live years = scale.covering(library.deck.cards.map(with_wrong_year))
-  live schools = diagnosis.schools(library.deck.cards).sorted_by(school => school.name.is_empty())
+  live schools = shifts.schools(library.deck.cards).sorted_by(school => school.name.is_empty())
 
   <figure class="wall">
     for school in @schools { <Lane school={school} years={@years}/> }
@@ -53,7 +54,7 @@ view Lane(school: School, years: Scale) {
     <div class="track">
       if not school.name.is_empty() { <Band school={school} years={years}/> }
       for card in school.cards {
-        if card.miss() is some(miss) and school.cause(miss.direction) != :with_school {
+        if card.miss() is some(miss) and strays.cause_of(school, miss.direction) != :with_school {
           middle = card.span.middle()
           (from, to) = (middle, moved(middle, miss.direction, miss.years))
           <Stretch

@@ -6,8 +6,9 @@ import ../parts/findings { Notices, WhyWrong }
 import ../rules/card { Card, Margin }
 import ../rules/dates
 import ../rules/deck { Outcome }
-import ../rules/diagnosis
 import ../rules/misdating
+import ../rules/shifts
+import ../rules/strays
 import ../screens
 import ./lanes { Lanes }
 
@@ -33,7 +34,7 @@ pub view Timeline() {
   <div class="below">
     <section>
       <h2>"Cards out of place"</h2>
-      <Misses cards={diagnosis.missed_as(@cards, :stray) + diagnosis.missed_as(@cards, :unclear)}/>
+      <Misses cards={strays.missed_as(@cards, :stray) + strays.missed_as(@cards, :unclear)}/>
     </section>
     <section>
       <h2>"Years between neighbors"</h2>
@@ -79,7 +80,7 @@ view MarginChoice() {
 }
 
 view Misses(cards: [Card]) {
-  live schools = Map.of(diagnosis.schools(library.deck.cards), school => (school.name, school))
+  live schools = Map.of(shifts.schools(library.deck.cards), school => (school.name, school))
 
   if cards.is_empty() { <p class="muted">"No card is out of place by itself."</p> }
   <ul class="misses">

@@ -22,7 +22,7 @@ pub fn Deck.appraise(edit self, this_year: Year, seed: Int) {
 
 // The same for both readings of this school's notice.
 pub fn Deck.appraise_both(edit self, school: Str, this_year: Year, seed: Int) {
-  claim if diagnosis.school_named(@cards, school).rival(@cards) is some(rival) {
+  claim if second_reading.rival_of(shifts.school_named(@cards, school), @cards) is some(rival) {
     @stage is :appraising(dealt)
       and appraiser.is_well_dealt(dealt, @level, this_year, @margin)
       and every card in dealt.cards() {
@@ -32,7 +32,7 @@ pub fn Deck.appraise_both(edit self, school: Str, this_year: Year, seed: Int) {
     self == old self
   }
 
-  rival = diagnosis.school_named(@cards, school).rival(@cards) else return
+  rival = second_reading.rival_of(shifts.school_named(@cards, school), @cards) else return
 
   var rng = random.new(seed)
   chosen = appraiser.choose_from_both(@cards, school, rival, @margin, edit rng)
@@ -103,7 +103,7 @@ pub fn Deck.check_sheet(edit self) {
 
   // No answer from a row changes, and so no shift or held miss does.
   claim differ_only_in_years(old @cards, @cards)
-  claim diagnosis.have_same_shifts(old @cards, @cards)
+  claim shifts.have_same_shifts(old @cards, @cards)
   claim every i, card in old @cards {
     held.is_held(@cards[i], @cards) == held.is_held(card, old @cards)
   }
@@ -130,5 +130,5 @@ pub fn Deck.check_sheet(edit self) {
     none => card
   })
 
-  proof diagnosis.years_move_no_shift(old @cards, @cards)
+  proof shifts.years_move_no_shift(old @cards, @cards)
 }

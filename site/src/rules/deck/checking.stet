@@ -126,9 +126,9 @@ spec fn keeps_its_shift(
   name: Str,
   direction: Direction,
 ) -> Bool {
-  if diagnosis.meets_the_rule(before, name, direction)
+  if shifts.meets_the_rule(before, name, direction)
       and held.repeats_the_fault(row, name, direction, before) {
-    diagnosis.meets_the_rule(after, name, direction)
+    shifts.meets_the_rule(after, name, direction)
   }
 }
 

@@ -64,7 +64,7 @@ pub fn Deck.rebuild(edit self, school: Str, seed: Int) {
 
 // The same for the second reading of that school's notice.
 pub fn Deck.rebuild_rival(edit self, school: Str, seed: Int) {
-  claim if diagnosis.school_named(@cards, school).rival(@cards) is some(rival)
+  claim if second_reading.rival_of(shifts.school_named(@cards, school), @cards) is some(rival)
       and school_rounds.can_rebuild_rival(@cards, rival, @margin) {
     @stage is :studying(dealt)
       and dealt.purpose == :rebuild(rival)

@@ -15,9 +15,9 @@ proof fn repeated_faults_keep_their_shifts(
   prove every name: Text {
     every direction: Direction { keeps_its_shift(before, after, row, name, direction) }
   } by {
-    if diagnosis.meets_the_rule(before, name, direction)
+    if shifts.meets_the_rule(before, name, direction)
         and held.repeats_the_fault(row, name, direction, before) {
-      diagnosis.more_evidence_keeps_a_shift(before, after, name, direction)
+      shifts.more_evidence_keeps_a_shift(before, after, name, direction)
     }
   }
 }

@@ -1,5 +1,5 @@
 // Why an appraisal can't make or end a shift, and more evidence for one can't end it.
-part of diagnosis
+part of shifts
 
 // Whether the same schools have shifted the same ways, and the same misses count.
 pub spec fn have_same_shifts(before: [Card], after: [Card]) -> Bool {
