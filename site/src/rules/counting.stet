@@ -20,43 +20,55 @@ pub spec fn counts(card: Card, direction: Direction, cards: [Card]) -> Bool {
 }
 
 // A miss that counts, and the cards outside its school that it went past.
-pub data Slip { card: Card, miss: Miss, passed: List<Card> }
+pub data CountedMiss { card: Card, miss: Miss, passed: List<Card> }
 
 // Whether this has the card's latest miss, and just the deck's cards that it went outside past.
-pub spec fn is_slip(slip: Slip, cards: [Card]) -> Bool {
-  slip.card.miss() == some(slip.miss)
-    and (every other in slip.passed {
-      cards.has(other) and went_outside(slip.card, slip.miss.direction, other)
+pub spec fn is_accurate(counted: CountedMiss, cards: [Card]) -> Bool {
+  counted.card.miss() == some(counted.miss)
+    and (every other in counted.passed {
+      cards.has(other) and went_outside(counted.card, counted.miss.direction, other)
     })
     and every other in cards {
-      if went_outside(slip.card, slip.miss.direction, other) { slip.passed.has(other) }
+      if went_outside(counted.card, counted.miss.direction, other) { counted.passed.has(other) }
     }
 }
 
-// A school that slides keeps its own order, so a miss only counts if it went past a card that's now
-// in the deck and outside the school.
-pub fn slips(cards: [Card], name: Str, direction: Direction) -> List<Slip> {
-  claim result.map(slip => slip.card)
-    == cards.filter(card => card.school == name and counts(card, direction, cards))
-  claim every slip in result { slip.miss.direction == direction and is_slip(slip, cards) }
-  claim every slip in result {
-    cards.has(slip.card) and slip.card.school == name and not slip.passed.is_empty()
-  }
-
-  claim every card in cards {
-    if card.school == name and counts(card, direction, cards) {
-      result.any(slip => slip.card == card)
+// Whether these are just the school's misses that count in this direction, in the deck's order.
+pub spec fn are_those_that_count(
+  found: [CountedMiss],
+  cards: [Card],
+  name: Str,
+  direction: Direction,
+) -> Bool {
+  found.map(counted => counted.card)
+      == cards.filter(card => card.school == name and counts(card, direction, cards))
+    and (every counted in found {
+      counted.miss.direction == direction and is_accurate(counted, cards)
+    })
+    and (every counted in found {
+      cards.has(counted.card) and counted.card.school == name and not counted.passed.is_empty()
+    })
+    and every card in cards {
+      if card.school == name and counts(card, direction, cards) {
+        found.any(counted => counted.card == card)
+      }
     }
-  }
+}
+
+// A school's misses that count in this direction, whether or not it has shifted. A school that
+// slides keeps its own order, so a miss only counts if it went past a card that's now in the deck
+// and outside the school.
+pub fn misses_that_count(cards: [Card], name: Str, direction: Direction) -> List<CountedMiss> {
+  claim are_those_that_count(result, cards, name, direction)
 
   missed = cards.filter(card => card.school == name and card.miss()?.direction == direction)
 
   prove missed.filter(it => counts(it, direction, cards))
     == cards.filter(card => card.school == name and counts(card, direction, cards))
   by_id = named_by_id(cards, missed)
-  var found = List<Slip>()
+  var found = List<CountedMiss>()
   for at, card in missed {
-    invariant found.map(slip => slip.card)
+    invariant found.map(counted => counted.card)
       == missed[..at].filter(it => counts(it, direction, cards))
 
     miss = card.miss() else panic("it was missed")
@@ -66,14 +78,14 @@ pub fn slips(cards: [Card], name: Str, direction: Direction) -> List<Slip> {
       if miss.went_past().has(other.id) { named.has(other) }
     }
 
-    slip = Slip { card, miss, passed: outsiders_passed(card, named) }
-    prove is_slip(slip, cards)
-    prove if not slip.passed.is_empty() {
-      cards.has(slip.passed[0]) and went_outside(card, direction, slip.passed[0])
+    counted = CountedMiss { card, miss, passed: outsiders_passed(card, named) }
+    prove is_accurate(counted, cards)
+    prove if not counted.passed.is_empty() {
+      cards.has(counted.passed[0]) and went_outside(card, direction, counted.passed[0])
     }
 
-    prove slip.passed.is_empty() != counts(card, direction, cards)
-    if not slip.passed.is_empty() { found.push(slip) }
+    prove counted.passed.is_empty() != counts(card, direction, cards)
+    if not counted.passed.is_empty() { found.push(counted) }
   }
 
   found
@@ -129,14 +141,17 @@ pub fn outsiders_passed(card: Card, cards: [Card]) -> List<Card> {
   })
 }
 
-pub fn ids_passed(found: [Slip]) -> Set<Int> {
-  claim every id in result {
-    any slip in found { slip.passed.any(card => card.id == id) }
-  }
+pub spec fn are_ids_passed(ids: Set<Int>, found: [CountedMiss]) -> Bool {
+  (every id in ids {
+    any counted in found { counted.passed.any(card => card.id == id) }
+  })
+    and every counted in found {
+      every card in counted.passed { ids.has(card.id) }
+    }
+}
 
-  claim every slip in found {
-    every card in slip.passed { result.has(card.id) }
-  }
+pub fn ids_passed(found: [CountedMiss]) -> Set<Int> {
+  claim are_ids_passed(result, found)
 
-  Set.of(found.flat_map(slip => slip.passed.map(card => card.id)))
+  Set.of(found.flat_map(counted => counted.passed.map(card => card.id)))
 }

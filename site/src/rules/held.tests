@@ -137,7 +137,7 @@ test "a clean rebuild clears its notice's misses, even if other cards are remove
   var (rebuilds, full) = (0, 0)
   for seed in 0..1500 {
     var rng = random.new(seed), deck = draw_deck(edit rng)
-    counted = shifts.counted_slips(deck.cards, "Fog").map(slip => slip.card.id)
+    counted = shifts.held_misses(deck.cards, "Fog").map(it => it.card.id)
     if is_second { deck.rebuild_rival("Fog", seed) } else { deck.rebuild("Fog", seed) }
     :studying(round) = copy deck.stage else continue
     asked = round.hand.map(card => card.id).filter(id => counted.has(id))

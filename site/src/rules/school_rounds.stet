@@ -2,7 +2,7 @@
 // has. Both set its cards among anchors from outside it.
 import random { Rng }
 import ./card { Card, Margin, have_distinct_ids }
-import ./counting { Slip }
+import ./counting { CountedMiss }
 import ./held
 import ./marking
 import ./order
@@ -68,7 +68,7 @@ fn witnesses(school: shifts.School, finished: Round) -> List<Card> {
   claim if have_distinct_ids(school.cards) { have_distinct_ids(result) }
 
   asked = finished.row.filter(piece => not piece.is_pinned).map(piece => piece.card.id)
-  is_suspect = max(school.slipped(:early), school.slipped(:late)) >= 2
+  is_suspect = max(school.missed(:early), school.missed(:late)) >= 2
   mates = school.cards.filter(card => card.was_right() or (is_suspect and card.is_new()))
   mates.filter(card => not asked.has(card.id)).sorted_by(card => card.last_round)
 }
@@ -191,33 +191,38 @@ fn confusions(cards: [Card], name: Str, rival: Str) -> List<List<Card>> {
     }
   }
 
-  slips = shifts.counted_slips(cards, name)
+  misses = shifts.held_misses(cards, name)
   prove every missed in cards {
     every passed in cards {
       if is_confusion(missed, passed, name, rival, cards) {
-        slips.any(slip => slip.card == missed and slip.passed.has(passed))
+        misses.any(counted => counted.card == missed and counted.passed.has(passed))
       }
     }
   }
 
   var pairs = List<List<Card>>()
-  for at, slip in slips {
+  for at, counted in misses {
     invariant pairs.is_empty()
-      != slips[..at].any(done => done.passed.any(other => other.school == rival))
+      != misses[..at].any(done => done.passed.any(other => other.school == rival))
 
-    pairs += pairs_with(slip, rival)
+    pairs += pairs_with(counted, rival)
   }
 
   pairs
 }
 
-fn pairs_with(slip: Slip, rival: Str) -> List<List<Card>> {
-  claim result.is_empty() != slip.passed.any(other => other.school == rival)
+fn pairs_with(counted: CountedMiss, rival: Str) -> List<List<Card>> {
+  claim result.is_empty() != counted.passed.any(other => other.school == rival)
   claim every pair in result {
-    pair.size == 2 and pair[0] == slip.card and slip.passed.has(pair[1]) and pair[1].school == rival
+    pair.size == 2
+      and pair[0] == counted.card
+      and counted.passed.has(pair[1])
+      and pair[1].school == rival
   }
 
-  slip.passed.filter(other => other.school == rival).map(other => [copy slip.card, other].list())
+  counted.passed
+    .filter(other => other.school == rival)
+    .map(other => [copy counted.card, other].list())
 }
 
 // Whether this is a miss that the school's notice counts, and a card of the rival that it went
@@ -240,15 +245,16 @@ fn groups_to_rebuild(cards: [Card], name: Str, margin: Margin) -> List<List<Card
   claim if cards.any(card => card.school == name and not card.is_settled()) { result.size > 0 }
   claim every group in result { is_group(group, name, cards) }
 
-  counted = shifts.counted_slips(cards, name)
-  ids = Set.of(counted.map(slip => slip.card.id))
-  slips = counted.sorted_by(slip => slip.card.span.middle()).first_items(most_rebuilt).list()
+  all_held = shifts.held_misses(cards, name)
+  ids = Set.of(all_held.map(counted => counted.card.id))
+  misses =
+    all_held.sorted_by(counted => counted.card.span.middle()).first_items(most_rebuilt).list()
   others = shifts.school_named(cards, name).cards
     .filter(card => not card.is_settled() and not ids.has(card.id))
     .sorted_by(card => (card.miss() is none, card.is_new()))
-  prove every slip in slips {
-    every other in slip.passed {
-      cards.has(other) and held.is_tested_by(slip.card, other, cards)
+  prove every counted in misses {
+    every other in counted.passed {
+      cards.has(other) and held.is_tested_by(counted.card, other, cards)
     }
   }
 
@@ -257,20 +263,20 @@ fn groups_to_rebuild(cards: [Card], name: Str, margin: Margin) -> List<List<Card
   }
 
   prove every card in others { not held.is_held(card, cards) }
-  pairs = slips.map(slip => [slip.card, tester(slip, slips, margin)].list())
-  singles = others.first_items(most_rebuilt - slips.size).map(card => [card].list())
+  pairs = misses.map(counted => [counted.card, tester(counted, misses, margin)].list())
+  singles = others.first_items(most_rebuilt - misses.size).map(card => [card].list())
   pairs + singles
 }
 
 // A card that the miss went past goes on testing it, whatever she edits during the round. One that
 // serves several misses leaves more room, and so does an anchor. A barred card is the last resort,
 // since it can't be pinned and would have to be asked.
-fn tester(slip: Slip, all: [Slip], margin: Margin) -> Card {
-  claim slip.passed.has(result)
+fn tester(counted: CountedMiss, all: [CountedMiss], margin: Margin) -> Card {
+  claim counted.passed.has(result)
 
-  slip.passed.max_by(other => {
+  counted.passed.max_by(other => {
     serves = all.count(it => it.passed.has(other))
-    distance = other.span.distance_to(slip.card.span)
+    distance = other.span.distance_to(counted.card.span)
     (not other.is_barred(margin), serves, other.is_anchor(margin), -distance, other.id)
   }) else panic("a miss that counts went past a card")
 }

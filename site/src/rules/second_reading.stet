@@ -1,8 +1,10 @@
 // A notice's second reading, which is that another school has shifted the other way. The code calls
 // that school the rival.
 import ./card { Card, Direction }
-import ./counting { Slip, ids_passed, slips, went_outside }
+import ./counting { CountedMiss, are_those_that_count, ids_passed, misses_that_count, went_outside }
 import ./shifts { School }
+
+part proofs/second_reading
 
 // How many of a school's misses in this direction went past a card of the `rival` school.
 spec fn went_against(cards: [Card], name: Str, direction: Direction, rival: Str) -> Int {
@@ -44,47 +46,22 @@ pub fn rival_of(school: School, cards: [Card]) -> Text? {
   }
 
   shift = try school.shift
-  found = slips(cards, school.name, shift.direction)
+  found = misses_that_count(cards, school.name, shift.direction)
   outsiders = ids_passed(found)
   passed = cards.filter(card => outsiders.has(card.id) and card.school != school.name)
-  prove every other_school: Text {
-    passes_of(found, other_school)
-      == went_against(cards, school.name, shift.direction, other_school)
-  } by {
-    prove every slip in found {
-      slip.passed.any(other => other.school == other_school) == cards.any(
-        other => other.school == other_school and went_outside(slip.card, shift.direction, other)
-      )
-    }
-
-    prove passes_of(found, other_school) == found
-      .map(slip => slip.card)
-      .count(
-        card => cards.any(
-          other => other.school == other_school and went_outside(card, shift.direction, other)
-        )
-      )
-  }
-
-  prove every slip in found {
-    every other in slip.passed { passed.has(other) }
-  }
-
-  prove every other_school: Text {
-    if passes_of(found, other_school) > 0 { passed.any(card => card.school == other_school) }
-  }
-
+  proof passes_are_the_decks(found, cards, school.name, shift.direction)
+  proof no_school_is_overlooked(found, passed)
   (rival, passes) = try most_passed(found, passed)
   if 2 * passes > shift.misses { rival } else { none }
 }
 
-spec fn passes_of(found: [Slip], school: Str) -> Int {
-  found.count(slip => slip.passed.any(other => other.school == school))
+spec fn passes_of(found: [CountedMiss], school: Str) -> Int {
+  found.count(counted => counted.passed.any(other => other.school == school))
 }
 
 // Of the schools that were passed, the one that the most misses went past, and how many did. A tie
 // goes to the one that more of them were measured against.
-fn most_passed(found: [Slip], passed: [Card]) -> (Text, Int)? {
+fn most_passed(found: [CountedMiss], passed: [Card]) -> (Text, Int)? {
   claim if result is some((school, passes)) {
     school != ""
       and passed.any(card => card.school == school)
@@ -104,13 +81,15 @@ fn most_passed(found: [Slip], passed: [Card]) -> (Text, Int)? {
 
 // How many of these misses went past one of the school's cards, and how many were measured against
 // one.
-fn tally(found: [Slip], school: Str) -> (Int, Int) {
+fn tally(found: [CountedMiss], school: Str) -> (Int, Int) {
   claim result.0 == passes_of(found, school)
 
   (
-    found.count(slip => slip.passed.any(card => card.school == school)),
+    found.count(counted => counted.passed.any(card => card.school == school)),
     found.count(
-      slip => slip.passed.any(card => card.school == school and card.id == slip.miss.passed)
+      counted => counted.passed.any(
+        card => card.school == school and card.id == counted.miss.passed
+      )
     ),
   )
 }

@@ -1,7 +1,10 @@
 // Finding the schools that have shifted. Only each card's latest answer counts, so a notice goes
 // away as soon as right answers are recorded (see held.stet).
 import ./card { Card, Direction, Miss, by_date, differ_only_in_years, have_distinct_ids }
-import ./counting { Slip, counts, ids_passed, is_slip, slips, went_outside }
+import ./counting {
+  CountedMiss, are_ids_passed, are_those_that_count, counts, ids_passed, is_accurate,
+  misses_that_count, went_outside,
+}
 import ./median
 import ./span { Span }
 
@@ -26,7 +29,7 @@ pub spec fn describes(school: School, cards: [Card]) -> Bool {
       (school.shift?.direction == direction) == meets_the_rule(cards, school.name, direction)
     })
     and if school.shift is some(shift) {
-      shift.misses == counted(cards, school.name, shift.direction)
+      shift.misses == counted_in(cards, school.name, shift.direction)
         and has_median_size(shift, cards, school.name)
     }
 }
@@ -64,7 +67,7 @@ pub fn School.tried(self) -> Int { @cards.count(card => not card.is_new()) }
 // The notice's "3 of the 5 cards you've tried" is true of the deck.
 pub proof fn notice_counts_the_deck(school: School, cards: [Card]) {
   claim if describes(school, cards) and school.shift is some(shift) {
-    shift.misses == counted(cards, school.name, shift.direction)
+    shift.misses == counted_in(cards, school.name, shift.direction)
       and school.tried() == tried_in(cards, school.name)
       and shift.misses <= school.tried()
   }
@@ -76,12 +79,13 @@ pub proof fn notice_counts_the_deck(school: School, cards: [Card]) {
 
 pub fn School.right(self) -> Int { @cards.count(card => card.was_right()) }
 
-pub fn School.slipped(self, direction: Direction) -> Int {
+// How many of its cards were last missed this way, whether or not those misses count.
+pub fn School.missed(self, direction: Direction) -> Int {
   @cards.count(card => card.miss()?.direction == direction)
 }
 
 // How many of a school's misses count in this direction.
-pub spec fn counted(cards: [Card], name: Str, direction: Direction) -> Int {
+pub spec fn counted_in(cards: [Card], name: Str, direction: Direction) -> Int {
   cards.count(card => card.school == name and counts(card, direction, cards))
 }
 
@@ -119,11 +123,11 @@ spec fn tried_in(cards: [Card], name: Str) -> Int {
 }
 
 pub spec fn meets_the_rule(cards: [Card], name: Str, direction: Direction) -> Bool {
-  misses = counted(cards, name, direction)
+  misses = counted_in(cards, name, direction)
   name != ""
     and (misses >= 3 or misses == cards.count(card => card.school == name) == 2)
     and 2 * misses > tried_in(cards, name)
-    and misses >= 3 * counted(cards, name, direction.opposite())
+    and misses >= 3 * counted_in(cards, name, direction.opposite())
     and passed_two_outsiders(cards, name, direction)
 }
 
@@ -131,7 +135,7 @@ fn shift_of(cards: [Card], name: Str) -> Shift? {
   // A school is only blamed if most of the cards that she has tried, and never just one, went the
   // way that's reported, past a card outside it.
   claim if result is some(shift) {
-    shift.misses == counted(cards, name, shift.direction)
+    shift.misses == counted_in(cards, name, shift.direction)
       and shift.misses >= 2
       and 2 * shift.misses > tried_in(cards, name)
   }
@@ -157,15 +161,15 @@ fn shift_of(cards: [Card], name: Str) -> Shift? {
     (late, early)
   }
 
-  slipped = toward.misses.size
+  misses = toward.misses.size
   prove members.count(card => not card.is_new()) == tried_in(cards, name)
-  has_shifted = slipped >= min(members.size, cards_for_a_shift)
-    and 2 * slipped > members.count(card => not card.is_new())
-    and slipped >= 3 * against.misses.size
+  has_shifted = misses >= min(members.size, cards_for_a_shift)
+    and 2 * misses > members.count(card => not card.is_new())
+    and misses >= 3 * against.misses.size
     and toward.outsiders.size >= outsiders_for_a_shift
   if not has_shifted { return none }
 
-  Shift { direction: toward.direction, misses: slipped, years: median_years(toward.misses) }
+  Shift { direction: toward.direction, misses: misses, years: median_years(toward.misses) }
 }
 
 fn median_years(misses: [Miss]) -> u32 {
@@ -180,55 +184,29 @@ fn median_years(misses: [Miss]) -> u32 {
 data Evidence { direction: Direction, misses: List<Miss>, outsiders: Set<Int> }
 
 fn evidence(cards: [Card], name: Str, direction: Direction) -> Evidence {
-  claim result.direction == direction and result.misses.size == counted(cards, name, direction)
+  claim result.direction == direction and result.misses.size == counted_in(cards, name, direction)
   claim every years in 0..=Int(u32.max_value()) + 1 {
     result.misses.count(miss => miss.years >= years) == counted_from(cards, name, direction, years)
   }
 
   claim (result.outsiders.size >= 2) == passed_two_outsiders(cards, name, direction)
 
-  found = slips(cards, name, direction)
-  (misses, outsiders) = (found.map(slip => slip.miss), ids_passed(found))
-  spec counting = found.map(slip => slip.card)
-  prove every years in 0..=Int(u32.max_value()) + 1 {
-    misses.count(miss => miss.years >= years) == counted_from(cards, name, direction, years)
-  } by {
-    prove misses.count(miss => miss.years >= years)
-      == found.count(slip => is_out_by(slip.card, years))
-    prove found.count(slip => is_out_by(slip.card, years))
-      == counting.count(card => is_out_by(card, years))
-  }
-
-  prove every id in outsiders {
-    any other in cards {
-      other.id == id
-        and cards.any(card => card.school == name and went_outside(card, direction, other))
-    }
-  }
-
-  prove every other in cards {
-    every card in cards {
-      if card.school == name and went_outside(card, direction, other) { outsiders.has(other.id) }
-    }
-  }
-
-  prove if outsiders.size >= 2 {
-    outsiders.keys()[0] != outsiders.keys()[1]
-      and outsiders.has(outsiders.keys()[0])
-      and outsiders.has(outsiders.keys()[1])
-  }
-
+  found = misses_that_count(cards, name, direction)
+  (misses, outsiders) = (found.map(counted => counted.miss), ids_passed(found))
+  proof sizes_are_the_decks(found, cards, name, direction)
+  proof outsiders_are_the_decks(found, outsiders, cards, name, direction)
   Evidence { direction, misses, outsiders }
 }
 
-// The misses that this school's notice counts, if it has one.
-pub fn counted_slips(cards: [Card], name: Str) -> List<Slip> {
-  claim every slip in result {
-    cards.has(slip.card)
-      and slip.card.school == name
-      and is_slip(slip, cards)
-      and not slip.passed.is_empty()
-      and meets_the_rule(cards, name, slip.miss.direction)
+// The misses that this school's notice counts, which are those that count in the direction of its
+// shift. There are none if it hasn't shifted.
+pub fn held_misses(cards: [Card], name: Str) -> List<CountedMiss> {
+  claim every counted in result {
+    cards.has(counted.card)
+      and counted.card.school == name
+      and is_accurate(counted, cards)
+      and not counted.passed.is_empty()
+      and meets_the_rule(cards, name, counted.miss.direction)
   }
 
   claim every card in cards {
@@ -236,12 +214,12 @@ pub fn counted_slips(cards: [Card], name: Str) -> List<Slip> {
         and card.miss() is some(miss)
         and meets_the_rule(cards, name, miss.direction)
         and counts(card, miss.direction, cards) {
-      result.any(slip => slip.card == card)
+      result.any(counted => counted.card == card)
     }
   }
 
   shift = shift_of(cards, name) else return []
-  slips(cards, name, shift.direction)
+  misses_that_count(cards, name, shift.direction)
 }
 
 // There's a notice for each of these.

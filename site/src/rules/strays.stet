@@ -24,21 +24,21 @@ pub proof fn causes_follow_the_rule(school: School, cards: [Card], direction: Di
     cause_of(school, direction) == cause_by_the_rule(cards, school.name, direction)
   }
 
-  prove school.slipped(:early) + school.slipped(:late)
+  prove school.missed(:early) + school.missed(:late)
     == school.cards.count(card => card.miss() is not none)
 }
 
 // She's never told to look at one card alone when half of its school has gone the same way.
 pub proof fn strays_are_a_minority(school: School, cards: [Card], direction: Direction) {
   claim if describes(school, cards) and cause_of(school, direction) == :stray {
-    school.name == "" or school.cards.size == 1 or 2 * school.slipped(direction) < school.tried()
+    school.name == "" or school.cards.size == 1 or 2 * school.missed(direction) < school.tried()
   }
 
   shifts.notice_counts_the_deck(school, cards)
-  prove school.right() + school.slipped(:early) + school.slipped(:late) <= school.tried()
+  prove school.right() + school.missed(:early) + school.missed(:late) <= school.tried()
   other_way = direction.opposite()
   prove if describes(school, cards) {
-    shifts.counted(cards, school.name, other_way) <= school.slipped(other_way)
+    shifts.counted_in(cards, school.name, other_way) <= school.missed(other_way)
   }
 }
 
@@ -50,7 +50,7 @@ pub fn cause_of(school: School, direction: Direction) -> Cause {
   }
 
   is_alone = school.name.is_empty() or school.cards.size == 1
-  missed = school.slipped(:early) + school.slipped(:late)
+  missed = school.missed(:early) + school.missed(:late)
   if is_alone or school.right() > missed { :stray } else { :unclear }
 }
 
