@@ -5,7 +5,6 @@ import ../parts/face { Face }
 import ../rules/card { Card, by_date }
 import ../rules/dates
 import ../rules/round { Round, max_cards }
-import ../rules/school_rounds { nearest_anchor }
 import ../rules/sheet { Sheet }
 
 pub view Lesson(round: Round, school: Str) {
@@ -64,6 +63,11 @@ view Ties(cards: [Card], anchors: [Card], children: view()) {
       </li>
     }
   </ol>
+}
+
+// The anchor that's closest to a card, for her to hang its date on.
+fn nearest_anchor(anchors: [Card], card: Card) -> Card? {
+  anchors.min_by(anchor => anchor.span.distance_to(card.span))
 }
 
 fn tie(card: Card, anchor: Card) -> Text {

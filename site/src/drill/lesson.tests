@@ -1,5 +1,6 @@
 import test_tabs { BrowserTab, css }
 import ../rules/card { Card }
+import ../rules/examples { event, known }
 import ../scenes { dated, finish, hand, open_round, play, posts, row }
 
 with test_tabs
@@ -94,4 +95,9 @@ test "a shift counts only the cards that she has tried" {
   ])
   put_all(tab, true)
   expect tab.has_text(css(".shift p"), "3 of the 4 cards you've tried")
+}
+
+test "a card is tied to its nearest anchor" {
+  anchors = [1490, 1495, 1525, 1900].map(year => known(year))
+  expect nearest_anchor(anchors, event(1540))?.id == 1525
 }

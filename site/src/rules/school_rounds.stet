@@ -13,6 +13,7 @@ import ./shifts
 part proofs/school_rounds
 
 const most_anchors = 4
+const most_probed = 4
 
 // A rebuild keeps room for this many anchors, and asks at most this many of its school's cards.
 const least_anchors = 2
@@ -48,7 +49,7 @@ pub fn probe(cards: [Card], finished: Round, margin: Margin, edit rng: Rng) -> R
     outsiders = cards.filter(card => card.is_anchor(margin) and card.school != name)
     if mates.size < 2 or outsiders.size < 2 { continue }
 
-    hand = mates.first_items(4).list()
+    hand = mates.first_items(most_probed).list()
     prove every card in hand { cards.has(card) and card.school == name }
     prove if have_distinct_ids(cards) { are_apart(outsiders, hand) }
     return among(:probe(name), outsiders, [], hand, edit rng)
@@ -71,6 +72,14 @@ fn witnesses(school: shifts.School, finished: Round) -> List<Card> {
   is_suspect = max(school.missed(:early), school.missed(:late)) >= 2
   mates = school.cards.filter(card => card.was_right() or (is_suspect and card.is_new()))
   mates.filter(card => not asked.has(card.id)).sorted_by(card => card.last_round)
+}
+
+// A card for a rebuild to ask. If its miss is held, it comes with a card that tests it, and the two
+// are dealt together or not at all.
+data Question { card: Card, tester: Card? = none }
+
+fn Question.cards(self) -> List<Card> {
+  if @tester is some(tester) { [@card, tester] } else { [@card] }
 }
 
 // Whether the school has shifted, and she knows a date to rebuild it around.
@@ -99,17 +108,7 @@ pub fn rebuild(cards: [Card], name: Str, margin: Margin, edit rng: Rng) -> Round
 
   claim is_well_pinned(result, name, cards, margin)
 
-  groups = groups_to_rebuild(cards, name, margin)
-  round = round_of(cards, name, groups, margin, edit rng)
-  prove every card in round.hand {
-    any group in groups {
-      round.hand.has(group[0])
-        and (card == group[0] or (group.size == 2 and card == group[1]))
-        and if group.size == 2 { round.cards().has(group[1]) }
-    }
-  }
-
-  round
+  round_of(cards, name, questions_for(cards, name, margin), margin, edit rng)
 }
 
 // Whether none of the school's own anchors is pinned while she has any other, and two are pinned if
@@ -160,29 +159,17 @@ pub fn rebuild_rival(cards: [Card], name: Str, margin: Margin, edit rng: Rng) ->
     any passed in cards { is_confusion(missed, passed, name, rival, cards) }
   }
 
-  pairs = confusions(cards, name, rival)
-  prove every pair in pairs {
-    not is_outside_anchor(pair[0], rival, margin) and not is_outside_anchor(pair[1], rival, margin)
-  }
-
-  prove every pair in pairs { held.is_tested_by(pair[0], pair[1], cards) }
-  round = round_of(cards, rival, pairs, margin, edit rng)
-  prove every card in round.hand {
-    any pair in pairs {
-      (card == pair[0] or card == pair[1]) and round.hand.has(pair[0]) and round.hand.has(pair[1])
-    }
-  }
-
-  round
+  round_of(cards, rival, confusions(cards, name, rival), margin, edit rng)
 }
 
-// Each miss that the school's notice counts, paired with each card of the rival that it went past.
-fn confusions(cards: [Card], name: Str, rival: Str) -> List<List<Card>> {
-  claim every pair in result {
-    pair.size == 2
-      and cards.has(pair[0])
-      and cards.has(pair[1])
-      and is_confusion(pair[0], pair[1], name, rival, cards)
+// Asks each miss that the school's notice counts with each card of the rival that it went past.
+fn confusions(cards: [Card], name: Str, rival: Str) -> List<Question> {
+  claim every question in result {
+    question.tester is some(tester)
+      and cards.has(question.card)
+      and cards.has(tester)
+      and is_confusion(question.card, tester, name, rival, cards)
+      and held.is_tested_by(question.card, tester, cards)
   }
 
   claim every missed in cards {
@@ -200,29 +187,29 @@ fn confusions(cards: [Card], name: Str, rival: Str) -> List<List<Card>> {
     }
   }
 
-  var pairs = List<List<Card>>()
+  var questions = List<Question>()
   for at, counted in misses {
-    invariant pairs.is_empty()
+    invariant questions.is_empty()
       != misses[..at].any(done => done.passed.any(other => other.school == rival))
 
-    pairs += pairs_with(counted, rival)
+    questions += tested_by_rival(counted, rival)
   }
 
-  pairs
+  questions
 }
 
-fn pairs_with(counted: CountedMiss, rival: Str) -> List<List<Card>> {
+fn tested_by_rival(counted: CountedMiss, rival: Str) -> List<Question> {
   claim result.is_empty() != counted.passed.any(other => other.school == rival)
-  claim every pair in result {
-    pair.size == 2
-      and pair[0] == counted.card
-      and counted.passed.has(pair[1])
-      and pair[1].school == rival
+  claim every question in result {
+    question.card == counted.card
+      and question.tester is some(tester)
+      and counted.passed.has(tester)
+      and tester.school == rival
   }
 
   counted.passed
     .filter(other => other.school == rival)
-    .map(other => [copy counted.card, other].list())
+    .map(tester => Question { card: counted.card, tester })
 }
 
 // Whether this is a miss that the school's notice counts, and a card of the rival that it went
@@ -241,9 +228,9 @@ fn is_outside_anchor(card: Card, name: Str, margin: Margin) -> Bool {
 
 // The school's cards that most need asking. The misses that its notice counts come first, each with
 // a card that tests it.
-fn groups_to_rebuild(cards: [Card], name: Str, margin: Margin) -> List<List<Card>> {
+fn questions_for(cards: [Card], name: Str, margin: Margin) -> List<Question> {
   claim if cards.any(card => card.school == name and not card.is_settled()) { result.size > 0 }
-  claim every group in result { is_group(group, name, cards) }
+  claim every question in result { is_worth_asking(question, name, cards) }
 
   all_held = shifts.held_misses(cards, name)
   ids = Set.of(all_held.map(counted => counted.card.id))
@@ -263,15 +250,18 @@ fn groups_to_rebuild(cards: [Card], name: Str, margin: Margin) -> List<List<Card
   }
 
   prove every card in others { not held.is_held(card, cards) }
-  pairs = misses.map(counted => [counted.card, tester(counted, misses, margin)].list())
-  singles = others.first_items(most_rebuilt - misses.size).map(card => [card].list())
-  pairs + singles
+  tested = misses.map(counted => Question {
+    card: counted.card,
+    tester: tester_for(counted, misses, margin),
+  })
+
+  tested + others.first_items(most_rebuilt - misses.size).map(card => Question { card })
 }
 
 // A card that the miss went past goes on testing it, whatever she edits during the round. One that
 // serves several misses leaves more room, and so does an anchor. A barred card is the last resort,
 // since it can't be pinned and would have to be asked.
-fn tester(counted: CountedMiss, all: [CountedMiss], margin: Margin) -> Card {
+fn tester_for(counted: CountedMiss, all: [CountedMiss], margin: Margin) -> Card {
   claim counted.passed.has(result)
 
   counted.passed.max_by(other => {
@@ -281,92 +271,56 @@ fn tester(counted: CountedMiss, all: [CountedMiss], margin: Margin) -> Card {
   }) else panic("a miss that counts went past a card")
 }
 
-// Makes a rebuild of the groups that fit. Their anchors are pinned, unless they're the school's.
+// Makes a rebuild of the questions that fit. Their anchors are pinned, unless they're the school's.
 fn round_of(
   cards: [Card],
   name: Str,
-  groups: [List<Card>],
+  questions: [Question],
   margin: Margin,
   edit rng: Rng,
 ) -> Round {
-  proved require cards.any(card => card.is_anchor(margin))
-  proved require groups.size > 0
-    and 1 <= groups[0].size <= 2
-    and not is_outside_anchor(groups[0][0], name, margin)
-  proved require every group in groups {
-    every card in group { cards.has(card) }
-  }
-
-  proved require cards.any(card => is_outside_anchor(card, name, margin)) or every group in groups {
-    every card in group { not card.is_anchor(margin) }
-  }
-
+  proved require can_be_dealt(questions, cards, name, margin)
   claim result.purpose == :rebuild(name) and is_playable(result, cards, margin)
   claim is_well_pinned(result, name, cards, margin)
   claim every card in result.hand { not is_outside_anchor(card, name, margin) }
-  claim has_whole_groups(result, groups, name, margin)
+  claim has_whole_questions(result, questions, name, margin)
 
-  // The school's own anchors may have drifted with it, so they're a last resort.
-  outsiders = cards.filter(card => is_outside_anchor(card, name, margin))
-  prove outsiders.size == cards.count(card => card.is_anchor(margin) and card.school != name)
-  posts = if outsiders.is_empty() {
-    cards.filter(card => card.is_anchor(margin))
-  } else {
-    outsiders
-  }
-
-  prove every card in cards {
-    if is_outside_anchor(card, name, margin) { posts.has(card) }
-  }
-
-  chosen = fitting(groups, name, min(least_anchors, posts.size), margin)
+  posts = anchors_to_pin(cards, name, margin)
+  chosen = fitting(questions, name, min(least_anchors, posts.size), margin)
   needed = chosen.filter(card => is_outside_anchor(card, name, margin))
   hand = chosen.filter(card => not is_outside_anchor(card, name, margin))
-  prove hand.size + needed.size == chosen.size
-  prove every card in chosen { cards.has(card) }
-  prove every card in needed { cards.has(card) and is_outside_anchor(card, name, margin) }
-  prove hand.has(groups[0][0]) and hand.size + min(2, posts.size) <= max_cards
-  prove every card in posts {
-    cards.has(card) and card.is_anchor(margin) and not hand.has(card)
-  }
-
-  prove if have_distinct_ids(cards) { have_distinct_ids(posts) }
-  proof chosen_are_apart(cards, chosen, posts, name, margin)
+  proof chosen_divide(chosen, needed, hand, posts, questions, cards, name, margin)
   round = among(:rebuild(name), posts, needed, hand, edit rng)
-  prove if have_distinct_ids(cards) { round.row.size >= min(2, posts.size) }
-  prove every card in chosen {
-    if is_outside_anchor(card, name, margin) { needed.has(card) } else { round.hand.has(card) }
-  }
-
-  prove every card in chosen { is_dealt(card, round, name, margin) }
-  prove every card in round.hand { chosen.has(card) }
-  proof dealt_whole(chosen, groups, round, name, margin)
+  proof dealt_whole(chosen, needed, questions, round, name, margin)
   round
 }
 
-// Takes each group in turn, whole or not at all, if that leaves room to pin `pins` anchors.
-fn fitting(groups: [List<Card>], name: Str, pins: Int, margin: Margin) -> List<Card> {
+// The anchors that a rebuild may pin. The school's own may have drifted with it, so they're a last
+// resort.
+fn anchors_to_pin(cards: [Card], name: Str, margin: Margin) -> List<Card> {
+  claim may_be_pinned(result, cards, name, margin)
+
+  outsiders = cards.filter(card => is_outside_anchor(card, name, margin))
+  if outsiders.is_empty() { cards.filter(card => card.is_anchor(margin)) } else { outsiders }
+}
+
+// Takes each question in turn, whole or not at all, if that leaves room to pin `pins` anchors.
+fn fitting(questions: [Question], name: Str, pins: Int, margin: Margin) -> List<Card> {
   proved require 0 <= pins <= least_anchors
   claim result.size <= max_cards
     and result.count(card => not is_outside_anchor(card, name, margin)) + pins <= max_cards
-  claim result.all_distinct(card => card) and came_whole(result, groups)
-  claim if groups.size > 0 and groups[0].size <= 2 {
-    every card in groups[0] { result.has(card) }
-  }
+  claim result.all_distinct(card => card) and came_whole(result, questions)
+  claim if questions.size > 0 { has_all_of(result, questions[0]) }
 
   var chosen = List<Card>()
-  for at, group in groups {
-    invariant came_whole(chosen, groups)
-    invariant if at == 0 {
-      chosen.is_empty()
-    } else if groups[0].size <= 2 {
-      every card in groups[0] { chosen.has(card) }
-    }
+  for at, question in questions {
+    invariant came_whole(chosen, questions)
+    invariant if at == 0 { chosen.is_empty() } else { has_all_of(chosen, questions[0]) }
 
-    more = Set.of(copy chosen + group).keys()
-    prove every card in more { chosen.has(card) or group.has(card) }
+    more = Set.of(copy chosen + question.cards()).keys()
+    prove every card in more { chosen.has(card) or is_in(card, question) }
     prove every card in chosen { more.has(card) }
-    prove every card in group { more.has(card) }
+    prove has_all_of(more, question)
     asked = more.count(card => not is_outside_anchor(card, name, margin))
     if max(more.size, asked + pins) <= max_cards { chosen = more }
   }
@@ -438,9 +392,4 @@ fn among(
   }
 
   Round(purpose, pinned, hand)
-}
-
-// The anchor that's closest to a card, for her to hang its date on.
-pub fn nearest_anchor(anchors: [Card], card: Card) -> Card? {
-  anchors.min_by(anchor => anchor.span.distance_to(card.span))
 }

@@ -19,7 +19,6 @@ test "a school is rebuilt between the outside anchors on either side of it" {
   round = rebuild(outsiders() + shifted_fog(), "Fog", :twenty, edit rng)
   expect ids(round.anchors()) == [1490, 1495, 1525, 1900]
   expect ids(round.hand).sorted() == [1510, 1520, 1530, 1540]
-  expect nearest_anchor(round.anchors(), event(1540))?.id == 1525
 }
 
 test "a rebuild only asks a barred card if nothing else that a miss went past could test it" {
