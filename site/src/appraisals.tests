@@ -146,7 +146,7 @@ test "the claim, her year and the true dates are drawn to one scale" {
     (tab.bounding_box(css(".marks .claimed")), tab.bounding_box(css(".marks .hers")))
   years_a_pixel = 400.0 / (hers.x - claim_mark.x)
   for (part, overhang, expected) in [
-    ("truth", 4.0, (1600.0, 1640.0)), ("grace", 0.0, (1580.0, 1660.0)),
+    ("truth", 4.0, (1600.0, 1640.0)), ("within-margin", 0.0, (1580.0, 1660.0)),
   ] {
     shape = tab.bounding_box(css(".marks .{part}"))
     from = 1400.0 + (shape.x + overhang - claim_mark.x - 6.0) * years_a_pixel

@@ -47,7 +47,7 @@ test "the shaded stretch runs from the first right year to the last" {
   (typed, side) = each(("1490", 0.0), ("1503", 1.0))
   tab.click("Appraise dates")
   finish_sheet(tab, years: [("Supper", typed)])
-  (shade, hers) = (tab.bounding_box(css(".grace")), tab.bounding_box(css(".marks .hers")))
+  (shade, hers) = (tab.bounding_box(css(".within-margin")), tab.bounding_box(css(".marks .hers")))
   expect (shade.x + side * shade.width - hers.x - hers.width / 2.0).abs() < 0.1
 }
 

@@ -10,8 +10,9 @@ import ../rules/card { Card }
 import ../rules/dates
 import ./form { CardForm }
 
-// The Dates column sorts by `year`, which isn't what she sees, so the search goes by `dates`.
-pub data Line {
+// A card as the table has it. The Dates column sorts by `year`, which isn't what she sees,
+// so the search goes by `dates`.
+pub data Listed {
   id: Int,
   title: Text,
   note: Text,
@@ -21,10 +22,10 @@ pub data Line {
   standing: Text,
 }
 
-pub Line is fields.Fields
+pub Listed is fields.Fields
 
-fn line_of(card: Card) -> Line {
-  Line {
+fn listed_for(card: Card) -> Listed {
+  Listed {
     id: card.id,
     title: card.title,
     note: card.note,
@@ -46,24 +47,24 @@ pub view Listing(is_editable: Bool) {
   ] + if is_editable { [data_table.actions_column("Actions", width: 96)].list() } else { [] }
 
   live table = data_table.table(
-    library.deck.cards.map(line_of),
-    line => "{line.id}",
+    library.deck.cards.map(listed_for),
+    listed => "{listed.id}",
     @columns,
     default_sort: "year",
   )
 
   <DataTable table={@table} label="Cards" empty="No cards yet. Add your first above.">
-    view cell(line, field) {
-      card = library.deck.cards.first_where(it => it.id == line.id) else return
+    view cell(listed, field) {
+      card = library.deck.cards.first_where(it => it.id == listed.id) else return
       match field {
         "title" => <div class="named">
           <span class="thumb"><Picture card={card}/></span>
           <div><strong>{card.title}</strong><small>{card.note}</small></div>
         </div>
-        "year" => <span class="dates">{line.dates}</span>
+        "year" => <span class="dates">{listed.dates}</span>
         "school" => "{card.school}"
         "standing" => <span class="standing" data-tone={card.standing(library.margin)}>
-          {line.standing}
+          {listed.standing}
         </span>
         else => <div class="actions">
           <button class="ghost icon" aria-label="Edit {card.title}" on.click={@revising = card}>

@@ -19,7 +19,7 @@ figcaption span { display: flex; align-items: center; gap: 0.35rem }
 .claimed { width: 12px; height: 10px; background: #f1ead9; clip-path: polygon(0 0, 100% 0, 50% 100%) }
 .hers { width: 12px; height: 12px; background: var(--tone); clip-path: polygon(50% 0, 100% 50%, 50% 100%, 0 50%) }
 .truth { box-sizing: content-box; height: 8px; padding-inline: 4px; border-radius: 4px; background: var(--brass) }
-.grace { height: 100%; border-radius: 4px 4px 0 0; background: #ffffff14 }
+.within-margin { height: 100%; border-radius: 4px 4px 0 0; background: #ffffff14 }
 .marks .claimed { bottom: 20px; margin-left: -6px }
 .marks .hers { bottom: 6px; margin-left: -6px }
 .marks .truth { bottom: -4px; margin-left: -4px }

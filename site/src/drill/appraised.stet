@@ -79,7 +79,7 @@ view YearLine(span: Span, claimed: Year, year: Year) {
     </figcaption>
     <div class="marks" aria-hidden="true">
       <i
-        class="grace"
+        class="within-margin"
         style.left="{years.percent(earliest)}%"
         style.width="{years.percent(latest) - years.percent(earliest)}%"
       ></i>

@@ -32,7 +32,7 @@ pub type Deck {
   pub readonly cards: List<Card> = [],
   // Nobody can know an invented date, so those cards are shown before they're first asked.
   pub readonly is_invented: Bool = false,
-  pub readonly level: Level = 1,
+  pub readonly level: Level = 1,  // The page calls this the closeness.
   pub readonly margin: Margin = :twenty,
   pub readonly rounds: Int = 0,
   pub readonly outcomes: List<Outcome> = [],

@@ -1,4 +1,5 @@
-// How close together a row's cards are. Closeness is counted in cards and not in years, so that one
+// How close together a row's cards are. The page and README.md call this the closeness, and the
+// code and the saved decks call it the level. It's counted in cards and not in years, so that one
 // ancient card doesn't stretch every row of a deck that's otherwise modern.
 
 pub const top_level = 8

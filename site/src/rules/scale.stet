@@ -11,8 +11,8 @@ pub fn covering(spans: [Span]) -> Scale {
 pub fn around(from: Int, to: Int) -> Scale {
   require from <= to
 
-  margin = (to - from) / 30 + 1
-  Scale { from: from - margin, to: to + margin }
+  padding = (to - from) / 30 + 1
+  Scale { from: from - padding, to: to + padding }
 }
 
 pub fn Scale.percent(self, year: Int) -> F64 { 100.0 * F64(year - @from) / F64(@to - @from) }

@@ -62,7 +62,7 @@ pub fn Deck.rebuild(edit self, school: Str, seed: Int) {
   @stage = :studying(school_rounds.rebuild(@cards, school, @margin, edit rng))
 }
 
-// The same for the second reading of that school's notice.
+// The same for the second reading of that school's notice, whose school is the rival.
 pub fn Deck.rebuild_rival(edit self, school: Str, seed: Int) {
   claim if second_reading.rival_of(shifts.school_named(@cards, school), @cards) is some(rival)
       and school_rounds.can_rebuild_rival(@cards, rival, @margin) {
