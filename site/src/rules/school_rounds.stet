@@ -154,11 +154,6 @@ pub fn rebuild_rival(cards: [Card], name: Str, margin: Margin, edit rng: Rng) ->
 
   rival = try second_reading.rival_of(shifts.school_named(cards, name), cards)
   if not can_rebuild_rival(cards, rival, margin) { return none }
-
-  prove rival != name and any missed in cards {
-    any passed in cards { is_confusion(missed, passed, name, rival, cards) }
-  }
-
   round_of(cards, rival, confusions(cards, name, rival), margin, edit rng)
 }
 

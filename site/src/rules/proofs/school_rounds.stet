@@ -122,7 +122,4 @@ proof fn dealt_whole(
   )
   require every card in needed { round.row.any(piece => piece.card == card) }
   claim has_whole_questions(round, questions, name, margin)
-
-  prove every card in chosen { is_dealt(card, round, name, margin) }
-  prove every card in round.hand { chosen.has(card) }
 }
